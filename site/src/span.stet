@@ -1,0 +1,15 @@
+import json { Json }
+
+// A stretch of a text, counted in characters. It includes `from` and stops before `to`.
+pub data Span { from: Size, to: Size } where from < to
+
+pub Span is Json
+
+pub fn Span.overlaps(self, other: Span) -> Bool { @from < other.to and other.from < @to }
+
+pub fn Span.covers(self, other: Span) -> Bool { @from <= other.from and other.to <= @to }
+
+// The shortest span that covers both.
+pub fn Span.through(self, other: Span) -> Span {
+  Span { from: min(@from, other.from), to: max(@to, other.to) }
+}

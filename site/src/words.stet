@@ -1,0 +1,63 @@
+// What counts as one word, and when two words count as the same.
+import text_search
+import unicode
+
+// Chinese and Japanese have no spaces, so each of their characters is taken as a word.
+fn stands_alone(c: Char) -> Bool {
+  c is '\u{3040}'..='\u{30ff}' | '\u{3400}'..='\u{9fff}' | '\u{20000}'..='\u{3ffff}'
+}
+
+fn is_letter_at(chars: [Char], at: Int) -> Bool {
+  0 <= at < chars.size and unicode.is_word_char(chars[at]) and not stands_alone(chars[at])
+}
+
+fn is_hyphen(c: Char) -> Bool { c is '-' | '\u{ad}' | '\u{2010}' | '\u{2011}' }
+
+fn is_apostrophe(c: Char) -> Bool { c is '\'' | '’' | '‘' }
+
+// Whether this is the punctuation inside a word such as "don't", "well-known", "U.S" or "1,000".
+fn is_joiner_at(chars: [Char], at: Int) -> Bool {
+  if not (is_letter_at(chars, at - 1) and is_letter_at(chars, at + 1)) { return false }
+  c = chars[at]
+  if c is ',' | ':' { return chars[at - 1].is_digit() and chars[at + 1].is_digit() }
+  is_hyphen(c) or is_apostrophe(c) or c is '.' | '_' or unicode.is_default_ignorable(c)
+}
+
+// Text that's copied from a PDF has words that a hyphen breaks over two lines.
+fn is_broken_at(chars: [Char], at: Int) -> Bool {
+  is_letter_at(chars, at - 1)
+    and is_letter_at(chars, at + 2)
+    and is_hyphen(chars[at])
+    and chars[at + 1] == '\n'
+}
+
+fn is_in_word(chars: [Char], at: Int) -> Bool {
+  is_letter_at(chars, at)
+    or is_joiner_at(chars, at)
+    or is_broken_at(chars, at)
+    or is_broken_at(chars, at - 1)
+}
+
+// Whether a cut just before this character would leave part of a word on each side.
+pub fn splits_word(chars: [Char], at: Size) -> Bool {
+  claim if is_letter_at(chars, at - 1) and is_letter_at(chars, at) { result }
+
+  is_in_word(chars, at - 1) and is_in_word(chars, at)
+}
+
+// The form in which wording is compared. It ignores what a reader would, which is case, accents,
+// hyphens, spacing, and the style of quotes and dashes.
+pub fn key_of(text: Str) -> Text {
+  var key = ""
+  for c in text_search.fold(unicode.nfkc(text)).chars {
+    if c.is_space() or is_hyphen(c) or c == '–' or unicode.is_default_ignorable(c) { continue }
+    key.push_char(if is_apostrophe(c) { '\'' } else if c is '“' | '”' { '"' } else { c })
+  }
+
+  key
+}
+
+expect key_of("Sieyès’s") == "sieyes's"
+expect key_of("Revo-\nlution") == "revolution"
+expect key_of("ﬁssion") == "fission"
+expect key_of("ΟΔΟΣ") == key_of("οδος")
