@@ -80,3 +80,16 @@ pub fn text_of(tokens: [Token]) -> Text {
   for token in tokens { text.add(token.text) }
   text
 }
+
+// The span from the first of these tokens to the last, without any white space at its ends.
+pub fn span_of(tokens: [Token]) -> Span? {
+  first = try tokens.first_where(token => token.kind != :space)
+  last = try tokens.last_where(token => token.kind != :space)
+  first.span.through(last.span)
+}
+
+// A word such as "pH" or "mRNA" doesn't count, since it may begin a sentence.
+pub fn Token.is_lowercase(self) -> Bool {
+  chars = @text.char_list()
+  chars.first_items(1).any(unicode.is_lower) and not chars.any(unicode.is_upper)
+}

@@ -57,6 +57,8 @@ pub fn key_of(text: Str) -> Text {
   key
 }
 
+pub fn word_list(words: Str) -> List<Text> { words.words().list().map(word => "{word}") }
+
 expect key_of("Sieyès’s") == "sieyes's"
 expect key_of("Revo-\nlution") == "revolution"
 expect key_of("ﬁssion") == "fission"

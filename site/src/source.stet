@@ -1,0 +1,66 @@
+import ./paragraphs { Paragraph, paragraphs_of }
+import ./sentences { sentences_of }
+import ./span { Span }
+import ./tokens { Token, chars_of, is_in_order, is_whole_in, text_of, tokenize }
+import ./words { word_list }
+
+const punctuation = word_list(`. , ; : ! ? ... 。 — " ' « » ( ) [ ]`)
+
+// A text that has been read into its words, sentences and paragraphs.
+pub type Source {
+  pub readonly text: Text,
+  pub readonly tokens: List<Token>,
+  pub readonly paragraphs: List<Paragraph>,
+  pub readonly sentences: List<Span>,
+}
+  claim chars_of(@tokens) == @text.char_list()
+  claim every token in @tokens { is_whole_in(token, @text.char_list()) }
+  claim is_in_order(@tokens)
+
+pub fn Source.new(text: Str) -> Source {
+  claim result.text == text
+
+  tokens = tokenize(text)
+  paragraphs = paragraphs_of(tokens)
+  sentences = paragraphs.flat_map(paragraph => sentences_of(touched_by(tokens, paragraph.span)))
+  Source { text, tokens, paragraphs, sentences }
+}
+
+// The range of the tokens that a span touches, even by one character.
+fn range_touched(tokens: [Token], span: Span) -> (Int, Int) {
+  proved require is_in_order(tokens)
+  claim 0 <= result.0 <= result.1 <= tokens.size
+  claim every at, token in tokens { token.span.overlaps(span) == (result.0 <= at < result.1) }
+
+  first = tokens.partition_point(token => token.span.to <= span.from)
+  (first, tokens.partition_point(token => token.span.from < span.to))
+}
+
+fn touched_by(tokens: [Token], span: Span) -> [Token] {
+  proved require is_in_order(tokens)
+
+  (first, end) = range_touched(tokens, span)
+  tokens[first..end]
+}
+
+// A span that cuts into a word gets all of that word.
+pub fn Source.tokens_in(self, span: Span) -> [Token] { touched_by(@tokens, span) }
+
+pub fn Source.text_in(self, span: Span) -> Text { text_of(@tokens_in(span)) }
+
+// Turns a stroke of the pen into a highlight, which has whole words and no stray punctuation at its
+// ends. Returns none if there's nothing in it to remember.
+pub fn Source.snap(self, stroke: Span) -> Span? {
+  tokens = @tokens_in(stroke)
+  first = try tokens.find_where(can_end_highlight)
+  last = try tokens.find_last_where(can_end_highlight)
+  kept = tokens[first..=last]
+  if kept.all(token => token.key.is_empty()) { return none }
+
+  closes_bracket = tokens.get(last + 1)?.key == ")" and kept.any(token => token.key == "(")
+  tokens[first].span.through(tokens[if closes_bracket { last + 1 } else { last }].span)
+}
+
+fn can_end_highlight(token: Token) -> Bool {
+  token.kind != :space and not punctuation.has(token.key)
+}

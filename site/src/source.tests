@@ -1,0 +1,50 @@
+fn outline(text: Str) -> List<Text> {
+  source = Source(text)
+  source.paragraphs.map(paragraph => {
+    words = source.text_in(paragraph.span).replace("\n", " ")
+    if paragraph.is_heading { "# {words}" } else { words }
+  })
+}
+
+expect outline("").is_empty() and outline(" \n\n ").is_empty()
+
+test "a blank line or a finished line ends a paragraph" {
+  expect outline("\n Cells\n\nAll life has them.\nSome are large.\n\n")
+    == ["# Cells", "All life has them.", "Some are large."]
+  expect outline("They need:\n- water\n- salt") == ["They need:", "- water", "- salt"]
+}
+
+test "the lines of a PDF are joined, but not its headings" {
+  text = """
+    The Bastille
+    In July the crowd marched across the city of
+    Paris to the old fortress, where it met Dr.
+    Guillotin.
+    """
+  expect outline(text) == [
+    "# The Bastille",
+    "In July the crowd marched across the city of Paris to the old fortress, where it met Dr. Guillotin.",
+  ]
+}
+
+test "a heading is a sentence of its own" {
+  source = Source("Cells\n\nThey divide. Some die.")
+  expect source.sentences.map(span => source.text_in(span))
+    == ["Cells", "They divide.", "Some die."]
+}
+
+fn snapped(text: Str, from: Size, to: Size) -> Text? {
+  source = Source(text)
+  source.snap(Span { from, to }).map(span => source.text_in(span))
+}
+
+test "a stroke grows to whole words, and sheds its punctuation" {
+  expect snapped("the Estates-General met", 14, 21) == "Estates-General met"
+  expect snapped("bread, up 88%. Then", 5, 15) == "up 88%"
+  expect snapped("at -40 degrees", 2, 5) == "-40"
+  expect snapped("the “Terror”.", 4, 13) == "Terror"
+  expect snapped("salt (NaCl).", 5, 12) == "NaCl"
+  expect snapped("salt (NaCl).", 0, 12) == "salt (NaCl)"
+  expect snapped("bread, - salt", 5, 9) is none
+  expect snapped("bread", 7, 9) is none
+}
