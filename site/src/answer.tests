@@ -1,0 +1,35 @@
+import ./tokens { tokenize }
+
+fn gives_away(words: Str, answer: Str) -> Bool {
+  tokens = tokenize(words)
+  Answer(tokenize(answer)).giveaway_at(tokens, 0) == tokens.size
+}
+
+test "case, accents, hyphens and spacing don't disguise an answer" {
+  expect gives_away("BASTILLE", "Bastille")
+  expect gives_away("sieyes", "Sieyès")
+  expect gives_away("Third\n  Estate", "Third Estate")
+  expect gives_away("Estates General", "Estates-General")
+  expect gives_away("Estates-General", "Estates General")
+  expect gives_away("revo-\nlution", "revolution")
+  expect gives_away("E=mc2", "E = mc²")
+}
+
+test "a long answer is found inside other words" {
+  expect gives_away("multicellular", "cell")
+  expect gives_away("cell walls", "cell wall")
+  expect not gives_away("cell door", "cell wall")
+}
+
+test "a plural or a possessive is given away by its plain form" {
+  expect gives_away("enzyme", "enzymes") and gives_away("Napoleon", "Napoleon’s")
+  expect not gives_away("a", "as")
+}
+
+test "a short answer is found only where it would be noticed" {
+  expect gives_away("ionic", "ion") and not gives_away("solution", "ion")
+  expect gives_away("post-war", "war") and not gives_away("toward", "war")
+  expect gives_away("mRNA", "RNA") and not gives_away("internal", "RNA")
+  expect gives_away("14th", "14") and not gives_away("1492", "14")
+  expect gives_away("K", "K") and not gives_away("Kidneys", "K")
+}
