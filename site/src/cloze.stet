@@ -1,0 +1,116 @@
+// Puts the blanks in a passage or a hint. The page's three rules are kept here.
+import ./answer { Answer }
+import ./span { Span }
+import ./tokens { Token, text_of }
+
+// A `repeat` wasn't highlighted, and is hidden because it would give an answer away.
+pub type Role = shown | answer | repeat
+
+// Some words that show, or one blank. A piece has whole tokens, so it can't have half a word.
+pub data Piece { role: Role, tokens: List<Token> }
+
+pub fn Piece.text(self) -> Text { text_of(@tokens) }
+
+// Some text with blanks in it.
+pub type Cloze { pub readonly pieces: List<Piece> }
+  // Each piece that shows runs from one blank to the next, so no wording can straddle two.
+  claim every i in 1..@pieces.size { @pieces[i - 1].role != @pieces[i].role }
+
+// The text with its blanks filled in.
+pub spec fn Cloze.filled(self) -> [Token] { @pieces.flat_map(piece => piece.tokens) }
+
+// None of the answers can be read in what shows.
+pub spec fn Cloze.conceals(self, answers: [Answer]) -> Bool {
+  every piece in @pieces {
+    piece.role != :shown or every answer in answers {
+      every at in 0..piece.tokens.size { not answer.stands_at(piece.tokens, at) }
+    }
+  }
+}
+
+// The blanks to answer are just the tokens that a highlight touches, even by one letter.
+pub spec fn Cloze.asks_for(self, highlights: [Span]) -> Bool {
+  every piece in @pieces {
+    every token in piece.tokens { (piece.role == :answer) == is_highlighted(token, highlights) }
+  }
+}
+
+pub fn Cloze.new(tokens: [Token], highlights: [Span], answers: [Answer]) -> Cloze {
+  claim result.filled() == tokens
+  claim result.conceals(answers)
+  claim result.asks_for(highlights)
+
+  Cloze { pieces: into_pieces(tokens, roles_of(tokens, highlights, answers)) }
+}
+
+pub fn Cloze.count_repeats(self) -> Int { @pieces.count(piece => piece.role == :repeat) }
+
+fn is_highlighted(token: Token, highlights: [Span]) -> Bool {
+  highlights.any(highlight => highlight.overlaps(token.span))
+}
+
+// How many tokens, beginning at this one, would give any of the answers away.
+fn longest_giveaway(tokens: [Token], at: Size, answers: [Answer]) -> Size {
+  require at < tokens.size
+  claim every answer in answers {
+    not answer.stands_at(tokens, at) or result >= answer.tokens.size
+  }
+
+  var longest: Size = 0
+  for answer in answers { longest = max(longest, answer.giveaway_at(tokens, at)) }
+  longest
+}
+
+fn roles_of(tokens: [Token], highlights: [Span], answers: [Answer]) -> List<Role> {
+  claim result.size == tokens.size
+  claim every at, token in tokens { (result[at] == :answer) == is_highlighted(token, highlights) }
+  claim every at in 0..tokens.size {
+    result[at] != :shown or every answer in answers { not answer.stands_at(tokens, at) }
+  }
+
+  var roles = List<Role>(), hidden_until = 0
+  for at, token in tokens {
+    hidden_until = max(hidden_until, at + longest_giveaway(tokens, at, answers))
+    roles.push(
+      if is_highlighted(token, highlights) {
+        :answer
+      } else if at < hidden_until {
+        :repeat
+      } else {
+        :shown
+      }
+    )
+  }
+
+  roles
+}
+
+// The piece is the tokens from `start` on, and they all have its role.
+spec fn Piece.lies_at(self, start: Int, tokens: [Token], roles: [Role]) -> Bool {
+  0 <= start <= tokens.size - @tokens.size
+    and roles.size == tokens.size
+    and every i, token in @tokens { token == tokens[start + i] and roles[start + i] == @role }
+}
+
+fn into_pieces(tokens: [Token], roles: [Role]) -> List<Piece> {
+  require roles.size == tokens.size
+  claim result.flat_map(piece => piece.tokens) == tokens
+  claim every i in 1..result.size { result[i - 1].role != result[i].role }
+  claim every piece in result {
+    any at in 0..tokens.size { piece.lies_at(at, tokens, roles) }
+  }
+
+  var pieces = List<Piece>(), start = 0
+  for end in 1..=tokens.size {
+    invariant 0 <= start < end and (end <= tokens.size or start == tokens.size)
+    invariant pieces.flat_map(piece => piece.tokens) == tokens[..start]
+    invariant every at in start..min(end, tokens.size) { roles[at] == roles[start] }
+    invariant start == tokens.size or pieces.last()?.role != roles[start]
+
+    if end < tokens.size and roles[end] == roles[start] { continue }
+    pieces.push(Piece { role: roles[start], tokens: tokens[start..end] })
+    start = end
+  }
+
+  pieces
+}

@@ -1,0 +1,24 @@
+import ./tokens { tokenize }
+
+fn masked(text: Str, answers: [Str]) -> Text {
+  cloze = Cloze(tokenize(text), [], answers.map(answer => Answer(tokenize(answer))))
+  cloze.pieces.map(piece => if piece.role == :shown { piece.text() } else { "~" }).join("")
+}
+
+expect masked("", ["cell"]) == ""
+
+test "every repeat of every answer is hidden, and nothing else is" {
+  expect masked("A cell, two Cells, a wall.", ["cell"]) == "A ~, two ~, a wall."
+  expect masked("A cell wall is a wall.", ["cell wall", "is"]) == "A ~ ~ a wall."
+}
+
+test "repeats that overlap are hidden together" {
+  expect masked("so very very very far", ["very very"]) == "so ~ far"
+  expect masked("in New York City now", ["New York City", "York"]) == "in ~ now"
+}
+
+test "a highlight that cuts into a word blanks all of it" {
+  cloze = Cloze(tokenize("the nucleus is"), [Span { from: 6, to: 8 }], [])
+  expect cloze.pieces.map(piece => "{piece.role.name}:{piece.text()}")
+    == ["shown:the ", "answer:nucleus", "shown: is"]
+}
