@@ -1,0 +1,94 @@
+// Chooses how much of the chapter goes on a card.
+import ./source { Source }
+import ./span { Span }
+import ./tokens { Token }
+import ./words { word_list }
+
+// A chain of sentences that each lean on the last is followed only this far, so that it fits a
+// card.
+const most_pulled_in = 3
+
+const pronouns = word_list("it its they their them he his him she her")
+const pointers = word_list("this that these those such latter")
+
+const connectives =
+  word_list("however therefore thus hence consequently instead nevertheless then here")
+
+// After one of these, as in "In 1793 he was tried", the subject comes a few words later.
+const lead_ins =
+  word_list("in on at by for as after before during when once because although if and but yet so")
+
+const opening_size = 5
+
+// How many more sentences the student has asked for on each side.
+pub data Margin { before: u8 = 0, after: u8 = 0 }
+
+// "It's" and "they're" count as "it" and "they".
+fn is_one_of(word: Token, list: [Text]) -> Bool { list.has(word.key.cut('\'').0) }
+
+// The word in a sentence's opening that refers back to an earlier one, if there is any.
+fn leaning_word(source: Source, sentence: Span) -> Text? {
+  words = source.tokens_in(sentence).filter(token => token.kind == :word)
+  first = try words.first()
+  if is_one_of(first, connectives) { return first.text }
+
+  reach = if is_one_of(first, lead_ins) { opening_size } else if first.key == "the" { 2 } else { 1 }
+  words.first_items(reach)
+    .first_where(word => is_one_of(word, pronouns) or is_one_of(word, pointers))?.text
+}
+
+fn first_sentence(source: Source, span: Span) -> Int {
+  source.sentences.partition_point(sentence => sentence.to <= span.from)
+}
+
+fn last_sentence(source: Source, span: Span) -> Int {
+  source.sentences.partition_point(sentence => sentence.from < span.to) - 1
+}
+
+// The word for whose sake this highlight's card also has the sentence before it.
+pub fn reason_to_pull_in(source: Source, highlight: Span) -> Text? {
+  at = first_sentence(source, highlight)
+  if at == 0 { return none }
+  leaning_word(source, try source.sentences.get(at))
+}
+
+fn passage_around(source: Source, highlight: Span, margin: Margin) -> Span {
+  claim result.covers(highlight)
+
+  (own, last) = (first_sentence(source, highlight), last_sentence(source, highlight))
+  if last < own { return highlight }
+
+  var first = own
+  while first > max(0, own - most_pulled_in)
+      and leaning_word(source, source.sentences[first]) is not none {
+    first -= 1
+  }
+
+  opening = source.sentences[max(first - margin.before, 0)]
+  closing = source.sentences[min(last + margin.after, source.sentences.size - 1)]
+  highlight.through(opening).through(closing)
+}
+
+// A gap of one sentence isn't worth breaking a passage for.
+fn are_close(source: Source, earlier: Span, later: Span) -> Bool {
+  first_sentence(source, later) - last_sentence(source, earlier) <= 2
+}
+
+// The passages of a card, in reading order. There's just one unless the highlights are far apart.
+pub fn passages_around(source: Source, highlights: [Span], margin: Margin) -> List<Span> {
+  claim every highlight in highlights {
+    any passage in result { passage.covers(highlight) }
+  }
+
+  wanted = highlights.map(highlight => passage_around(source, highlight, margin))
+  var passages = List<Span>()
+  for passage in wanted.sorted_by(span => span.from) {
+    if passages.last() is some(last) and are_close(source, last, passage) {
+      passages[passages.size - 1] = last.through(passage)
+    } else {
+      passages.push(passage)
+    }
+  }
+
+  passages
+}
