@@ -1,4 +1,5 @@
 // Chooses how much of the chapter goes on a card.
+import json { Json }
 import ./source { Source }
 import ./span { Span }
 import ./tokens { Token }
@@ -22,6 +23,8 @@ const opening_size = 5
 
 // How many more sentences the student has asked for on each side.
 pub data Margin { before: u8 = 0, after: u8 = 0 }
+
+pub Margin is Json
 
 // "It's" and "they're" count as "it" and "they".
 fn is_one_of(word: Token, list: [Text]) -> Bool { list.has(word.key.cut('\'').0) }
