@@ -1,0 +1,65 @@
+// Cuts a card around a group of highlights.
+import ./answer { Answer }
+import ./cloze { Cloze }
+import ./context { passages_around }
+import ./deck { Deck, Group }
+import ./source { Source }
+import ./span { Span }
+import ./tokens { tokenize }
+
+pub data Passage { span: Span, cloze: Cloze }
+
+// The topic, the passages and the hint are all the words that a card has on its front.
+pub type Card {
+  pub readonly group: Group,
+  pub readonly answers: List<Answer>,
+  pub readonly topic: Cloze,
+  pub readonly passages: List<Passage>,
+  pub readonly hint: Cloze,
+}
+  // No card shows an answer anywhere on its front.
+  claim @topic.conceals(@answers) and @hint.conceals(@answers)
+  claim every passage in @passages { passage.cloze.conceals(@answers) }
+
+pub fn Card.new(source: Source, title: Str, group: Group) -> Card {
+  claim result.answers.size == group.highlights.size
+  claim every i, highlight in group.highlights {
+    result.answers[i].tokens == source.tokens_in(highlight)
+  }
+
+  // Filling in the blanks gives the source's passage exactly.
+  claim every passage in result.passages {
+    passage.cloze.filled() == source.tokens_in(passage.span)
+  }
+
+  // Each highlight is on the card, and every word that it touches is blanked whole. The highlights
+  // of other cards play no part, so it makes no difference how they overlap these.
+  claim every highlight in group.highlights {
+    any passage in result.passages { passage.span.covers(highlight) }
+  }
+
+  claim every passage in result.passages { passage.cloze.asks_for(group.highlights) }
+
+  answers = group.highlights.map(highlight => Answer(source.tokens_in(highlight)))
+  passages = passages_around(source, group.highlights, group.margin)
+    .map(span => Passage { span, cloze: Cloze(source.tokens_in(span), group.highlights, answers) })
+  topic = Cloze(tokenize(title), [], answers)
+  hint = Cloze(tokenize(group.hint.trim()), [], answers)
+  Card { group, answers, topic, passages, hint }
+}
+
+// The cards, and the answers on each, are in the order in which the chapter has them.
+pub fn cut_cards(source: Source, title: Str, deck: Deck) -> List<Card> {
+  claim result.size == deck.groups.size
+
+  groups = deck.groups.map(group => Group {
+    ..group,
+    highlights: group.highlights.sorted_by(reading_order),
+  })
+
+  groups
+    .sorted_by(group => reading_order(group.highlights[0]))
+    .map(group => Card(source, title, group))
+}
+
+fn reading_order(span: Span) -> (Int, Int) { (span.from, span.to) }
