@@ -1,0 +1,21 @@
+import json { Json }
+import unicode
+import ./deck { Deck }
+
+// All that's saved about a chapter. Its cards are cut afresh from this whenever it changes.
+pub data Chapter { title: Text, text: Text, deck: Deck }
+
+pub Chapter is Json
+
+pub fn Chapter.new(title: Str, text: Str) -> Chapter {
+  Chapter { title: unicode.trim(title), text, deck: Deck() }
+}
+
+// A chapter with no title is known by its first words.
+pub fn Chapter.name(self) -> Text {
+  if @title != "" { return @title }
+  unicode.truncate(unicode.trim(@text).cut('\n').0, 40)
+}
+
+expect Chapter(" Cells ", "All life has them.").name() == "Cells"
+expect Chapter(" ", "\nCells\nAll life has them.").name() == "Cells"
