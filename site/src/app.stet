@@ -1,8 +1,9 @@
 import icons { Icon }
 import site
+import widgets/tooltips
 import ./library
-import ./reader { Reader }
 import ./welcome { Welcome }
+import ./workspace { Workspace }
 
 const config = site.Config { base: "./" }
 
@@ -14,6 +15,7 @@ view Page() {
         if library.is_open { {library.chapter.name()} } else { "Highlights Into Study Cards" }
       </strong>
     </header>
-    if library.is_open { <Reader/> } else if not library.is_loading { <Welcome/> }
+    if library.is_open { <main><Workspace/></main> } else if not library.is_loading { <Welcome/> }
+    <tooltips.Tooltips/>
   </div>
 }

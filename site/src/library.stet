@@ -2,6 +2,7 @@
 import page
 import storage
 import ./chapter { Chapter }
+import ./deck { Deck }
 import ./source { Source }
 
 const last_open_key = "last-open"
@@ -28,4 +29,10 @@ pub fn add(added: Chapter) {
   id = page.uuid()
   @saved.set(id, added)
   open(id)
+}
+
+pub fn change_deck(make_change: fn(edit Deck)) {
+  var changed = @chapter
+  make_change(edit changed.deck)
+  if @is_open and changed != @chapter { @saved.set(@open_id, changed) }
 }

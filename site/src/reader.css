@@ -6,9 +6,31 @@ article {
   padding: calc(var(--gutter) * 1.5) calc(var(--gutter) * 2);
   font: 1.2rem/1.75 var(--font-book);
   overflow-wrap: anywhere;
+  cursor: text;
+  -webkit-user-select: none;
+  user-select: none;
+  /* A finger scrolls up and down, and highlights sideways. */
+  touch-action: pan-y pinch-zoom;
 }
 
 article > * + * { margin-top: 0.9em; }
 h2 { font: 700 1.25em/1.4 var(--font-book); }
 p + h2 { margin-top: 1.4em; }
 h2 + p { margin-top: 0.4em; }
+
+/* The padding fills the gap between lines, so that the pointer is always over some word. */
+span { padding-block: 0.32em; }
+.on-card { background-color: light-dark(#f3eee1, #35312a); }
+
+[data-ink], .stroked { background-image: linear-gradient(transparent 12%, var(--ink) 0 88%, transparent 0); }
+.shared { text-decoration: underline double var(--ink-line); text-underline-offset: 0.2em; }
+span.stroked { --ink: light-dark(#ffc95c, #8a5d00); }
+
+@media (hover: hover) {
+  .word:hover { text-decoration: underline 2px var(--ink-line); text-underline-offset: 0.2em; }
+  [data-ink] { cursor: pointer; }
+}
+
+@media (forced-colors: active) {
+  [data-ink], .stroked { forced-color-adjust: none; background: Mark; color: MarkText; }
+}

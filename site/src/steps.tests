@@ -1,5 +1,5 @@
 // Steps that the page tests share.
-import test_tabs { BrowserTab, open_tab }
+import test_tabs { BrowserTab, css, open_tab }
 
 pub fn open_chapter(text: Str, title: Str = "") -> BrowserTab {
   tab = open_tab("/")
@@ -8,3 +8,17 @@ pub fn open_chapter(text: Str, title: Str = "") -> BrowserTab {
   tab.click("Start highlighting")
   tab
 }
+
+// A word of the chapter, which has to be there only once.
+pub fn word(text: Str) -> Text { css("#chapter span", text: text) }
+
+pub fn sweep(tab: BrowserTab, from: Str, to: Str) {
+  tab.hover(word(from))
+  tab.pointer_down()
+  tab.point_at(word(to), 2.0, 8.0)
+  tab.pointer_up()
+}
+
+pub fn fronts(tab: BrowserTab) -> List<Text> { tab.texts(css(".cards .front .body")) }
+
+pub fn answers(tab: BrowserTab) -> List<Text> { tab.texts(css(".cards .answers")) }

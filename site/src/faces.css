@@ -1,0 +1,39 @@
+/* A face takes its size from the font size of whatever it's drawn in. */
+.face {
+  display: flex;
+  flex-direction: column;
+  gap: 0.6em;
+  min-width: 0;
+  padding: 0.9em 1.1em;
+  font-family: var(--font-book);
+  line-height: 1.45;
+  overflow-wrap: anywhere;
+}
+
+.body { margin-block: auto; }
+
+.topic {
+  padding-bottom: 0.5em;
+  border-bottom: 1px solid var(--ink-line);
+  font: 600 0.7em var(--font-sans);
+  letter-spacing: 0.03em;
+  color: var(--muted-foreground);
+}
+
+/* This marks where some of the chapter is left out, between highlights that are far apart. */
+.passage + .passage { margin-top: 0.5em; padding-top: 0.5em; border-top: 1px dotted var(--muted-foreground); }
+
+.hint { display: flex; gap: 0.4em; font-size: 0.9em; font-style: italic; color: var(--muted-foreground); }
+.hint :global(svg) { flex: none; width: 1em; height: 1.45em; color: var(--ink-line); }
+
+.blank, .repeat { display: inline-block; line-height: 1.1; white-space: nowrap; }
+
+.blank {
+  width: 4em;
+  border-bottom: 2px solid var(--ink-line);
+  border-radius: 0.2em 0.2em 0 0;
+  background: var(--ink);
+  color: transparent;
+}
+
+.repeat { padding-inline: 0.5em; border: 1px dashed var(--ink-line); border-radius: 0.25em; color: var(--ink-line); }

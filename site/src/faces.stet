@@ -1,0 +1,33 @@
+// Draws the sides of a card.
+import icons { Icon }
+import ./card { Card }
+import ./cloze { Cloze }
+
+// Which of the style sheet's five highlighters a card has.
+pub fn ink(id: Int) -> Int { id.floor_mod(5) }
+
+// The front has no words of its own, not even "Hint" or a number, since one could be the answer.
+pub view Front(card: Card) {
+  <div class="face front" dir="auto" data-ink={ink(card.group.id)}>
+    if card.topic.pieces.size > 0 { <p class="topic"><Blanked cloze={card.topic}/></p> }
+    <div class="body">
+      for i, passage in card.passages key i {
+        <p class="passage"><Blanked cloze={passage.cloze}/></p>
+      }
+    </div>
+    if card.hint.pieces.size > 0 {
+      <p class="hint"><Icon name={icons.lightbulb}/><span><Blanked cloze={card.hint}/></span></p>
+    }
+  </div>
+}
+
+// Every blank has the same width, so that it doesn't even give away the answer's length.
+view Blanked(cloze: Cloze) {
+  for i, piece in cloze.pieces key i {
+    match piece.role {
+      :shown => "{piece.text()}"
+      :answer => <span class="blank" role="img" aria-label="blank">"_____"</span>
+      :repeat => <span class="repeat" role="img" aria-label="hidden">"•••"</span>
+    }
+  }
+}

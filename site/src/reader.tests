@@ -1,0 +1,64 @@
+import test_tabs { css }
+import ./steps { answers, fronts, open_chapter, sweep, word }
+
+with test_tabs
+
+const text = "Rome slept. Paris swore the Tennis Court Oath. It held in 1789."
+
+test "a click makes a card, and the chapter shades the passage that it was cut from" {
+  tab = open_chapter(text)
+  expect tab.is_visible("No cards yet")
+  tab.click(word("1789"))
+  expect fronts(tab) == ["Paris swore the Tennis Court Oath. It held in _____."]
+  expect tab.texts(css(".word.on-card")).join(" ")
+    == "Paris swore the Tennis Court Oath It held in 1789"
+  tab.click(word("Rome"))
+  tab.reload()
+  expect answers(tab) == ["Rome", "1789"] and tab.is_visible("2 cards")
+  expect tab.texts(css(".word[data-ink]")) == ["Rome", "1789"]
+}
+
+test "drags in either direction take whole words, and may overlap" {
+  tab = open_chapter(text)
+  sweep(tab, "Tennis", "Court")
+  sweep(tab, "Oath", "Court")
+  expect fronts(tab) == ["Paris swore the _____ Oath.", "Paris swore the Tennis _____."]
+  tab.click(word("Court"))
+  expect tab.texts(css(".selected .answers")) == ["Tennis Court"]
+  tab.click(word("Court"))
+  expect tab.texts(css(".selected .answers")) == ["Court Oath"]
+}
+
+test "a double click makes one card, and a right click or a full stop makes none" {
+  tab = open_chapter("Paris rose.")
+  tab.double_click(word("Paris"))
+  tab.click(word("."))
+  tab.right_click(word("rose"))
+  expect answers(tab) == ["Paris"]
+}
+
+test "a finger highlights sideways, unless it's interrupted" {
+  tab = open_chapter(text)
+  tab.finger_down(word("Rome"), 4.0, 8.0)
+  tab.cancel_touch()
+  expect tab.count(css(".stroked")) == 0
+  tab.finger_down(word("Tennis"), 4.0, 8.0)
+  tab.finger_move(word("Oath"), 4.0, 8.0)
+  expect tab.texts(css(".word.stroked")) == ["Tennis", "Court", "Oath"]
+  tab.finger_up()
+  expect answers(tab) == ["Tennis Court Oath"]
+}
+
+test "an answer's repeats are hidden in the passage and the title" {
+  tab = open_chapter("Cells come from a cell.", title: "The CELL cycle")
+  tab.click(word("cell"))
+  expect tab.texts(css(".cards .front")) == ["The ••• cycle ••• come from a _____."]
+}
+
+test "deleting a card takes its highlight away" {
+  tab = open_chapter(text)
+  tab.click(word("Rome"))
+  tab.click(word("Paris"))
+  tab.click(css("#card-0 [aria-label='Delete card']"))
+  expect tab.texts(css(".word[data-ink]")) == ["Paris"] and tab.is_visible("1 card")
+}

@@ -1,0 +1,1 @@
+.reading { display: flex; flex-direction: column; height: 100%; }
