@@ -19,3 +19,5 @@ footer { display: flex; align-items: start; gap: 0.25rem; padding: 0 0.6rem 0.7r
   font-weight: 600;
   overflow-wrap: anywhere;
 }
+
+.answers li:has(:global(button)) { padding-inline-end: 0; }

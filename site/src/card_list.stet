@@ -1,8 +1,11 @@
 // The cards, beside the chapter that they're cut from.
 import icons { Icon }
 import ./card { Card }
+import ./card_editor { CardEditor }
 import ./desk
 import ./faces { Front, ink }
+import ./icon_button { IconButton }
+import ./library
 import ./reader
 
 pub view CardList() {
@@ -25,7 +28,7 @@ view Preview(card: Card) {
   live is_selected = desk.selected_id == @id
 
   fn choose() {
-    desk.select(@id)
+    desk.pick(@id)
     reader.scroll_to(card.group.highlights[0])
   }
 
@@ -34,17 +37,36 @@ view Preview(card: Card) {
       <Front card={card}/>
     </button>
     <footer>
-      <ul class="answers" aria-label="Answers">
-        for i, answer in card.answers key i { <li><span>{answer.text()}</span></li> }
-      </ul>
-      <button
-        class="ghost icon small"
-        aria-label="Delete card"
-        data-tip="Delete card"
-        on.click={desk.remove(@id)}
-      >
+      <Answers card={card} can_split={@is_selected and card.answers.size > 1}/>
+      <IconButton label="Delete card" on.click={desk.remove(@id)}>
         <Icon name={icons.trash_2}/>
-      </button>
+      </IconButton>
     </footer>
+    if @is_selected { <CardEditor card={card}/> }
   </article>
+}
+
+view Answers(card: Card, can_split: Bool) {
+  <ul class="answers" aria-label="Answers">
+    for i, span in card.group.highlights key i {
+      text = card.answers[i].text()
+      <li>
+        <span>{text}</span>
+        if can_split {
+          <IconButton
+            label="Unlink “{text}”"
+            on.click={library.change_deck(deck => deck.unlink(card.group.id, span))}
+          >
+            <Icon name={icons.unlink}/>
+          </IconButton>
+          <IconButton
+            label="Erase “{text}”"
+            on.click={library.change_deck(deck => deck.remove_highlight(card.group.id, span))}
+          >
+            <Icon name={icons.x}/>
+          </IconButton>
+        }
+      </li>
+    }
+  </ul>
 }

@@ -17,30 +17,61 @@ pub var selected_id: Int? = none
 pub live selected = @cards.first_where(card => card.group.id == @selected_id)
 pub live selected_passages = @selected?.passages.map(passage => passage.span) else []
 
+var wants_link = false
+
+// While this is true, the next highlight or card that's picked joins the selected card.
+pub live is_linking = @wants_link and @selected is not none
+
+// A word that was just tapped inside a longer highlight, and so could have a card of its own.
+pub var inner_word: Span? = none
+
 pub fn select(id: Int) {
+  deselect()
   @selected_id = id
   Window.scroll_into_view("card-{id}")
 }
 
-pub fn deselect() { @selected_id = none }
-
-pub fn highlight(stroke: Span) {
-  span = library.source.snap(stroke) else return
-  var id = 0
-  library.change_deck(deck => id = deck.add(span))
-  select(id)
+pub fn deselect() {
+  @selected_id = none
+  @wants_link = false
+  @inner_word = none
 }
 
-// Highlights one word. If it's highlighted already, each tap selects the next card that has it.
-pub fn tap(word: Span) {
+pub fn toggle_linking() { @wants_link = not @is_linking }
+
+// Selects a card, or links it into the selected one.
+pub fn pick(id: Int, links: Bool = false) {
+  if (links or @is_linking) and @selected?.group.id is some(target) {
+    library.change_deck(deck => deck.link(target, id))
+    select(target)
+  } else {
+    select(id)
+  }
+}
+
+pub fn highlight(stroke: Span, links: Bool = false) {
+  span = library.source.snap(stroke) else return
+  target = if links or @is_linking { @selected?.group.id } else { none }
+  var id = 0
+  library.change_deck(deck => {
+    id = deck.add(span)
+    if target is some(card) { deck.link(card, id) }
+  })
+
+  select(target else id)
+}
+
+// Highlights one word. If it's highlighted already, each tap picks the next card that has it.
+pub fn tap(word: Span, links: Bool = false) {
   var ids = List<Int>()
   for mark in @marks {
     if mark.span.overlaps(word) { ids.push_unique(mark.id) }
   }
 
-  if ids.is_empty() { return highlight(word) }
+  if ids.is_empty() { return highlight(word, links: links) }
   current = ids.find_where(id => id == @selected_id) else -1
-  select(ids[(current + 1) % ids.size])
+  pick(ids[(current + 1) % ids.size], links: links)
+  if @marks.all(mark => mark.span != word) { @inner_word = library.source.snap(word) }
 }
 
 pub fn remove(id: Int) { library.change_deck(deck => deck.remove(id)) }

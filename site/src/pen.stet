@@ -15,13 +15,14 @@ pub fn drag_to(token: Span) {
   if @stroke is some(stroke) { @stroke = Stroke { ..stroke, tip: token } }
 }
 
-pub fn lift() {
+// With `links`, the highlight joins the selected card.
+pub fn lift(links: Bool) {
   made = @stroke else return
   @stroke = none
   if made.anchor == made.tip {
-    desk.tap(made.tip)
+    desk.tap(made.tip, links: links)
   } else {
-    desk.highlight(made.anchor.through(made.tip))
+    desk.highlight(made.anchor.through(made.tip), links: links)
   }
 }
 

@@ -33,7 +33,7 @@ pub view Reader() {
           pen.drag_to(token)
         }
       }
-      on.pointerup={pen.lift()}
+      on.pointerup={pen.lift(event.shift)}
       on.pointercancel={pen.cancel()}
     >
       for paragraph in library.source.paragraphs key paragraph.span.from {

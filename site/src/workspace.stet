@@ -1,5 +1,6 @@
 // The chapter and its cards, side by side, or one above the other on a phone.
 import extra/panes { Pane, Panes }
+import ./action_bar { ActionBar }
 import ./card_list { CardList }
 import ./reader { Reader }
 
@@ -27,7 +28,7 @@ pub view Workspace() {
 
   <Panes panes={if @is_narrow { stacked } else { side_by_side }} is_stacked={@is_narrow}>
     view pane(index) {
-      if index == 0 { <div class="reading"><Reader/></div> } else { <CardList/> }
+      if index == 0 { <div class="reading"><Reader/><ActionBar/></div> } else { <CardList/> }
     }
   </Panes>
 }

@@ -1,0 +1,40 @@
+import test_tabs { css }
+import ./steps { fronts, open_chapter, word }
+
+with test_tabs
+
+test "a hint is on the front, without any of the answer" {
+  tab = open_chapter("They took the Bastille.")
+  tab.click(word("Bastille"))
+  tab.click("Write hint")
+  expect tab.is_focused("Hint")
+  tab.type("Hint", "as in bastille Day")
+  expect tab.texts(css(".cards .hint")) == ["as in ••• Day"]
+  warning = "Your hint gives the answer away, so that part is hidden."
+  expect tab.is_visible(warning)
+  tab.type("Hint", "a prison")
+  expect not tab.is_visible(warning)
+  tab.reload()
+  expect tab.texts(css(".cards .hint")) == ["a prison"]
+}
+
+test "sentences can be added until the chapter runs out, and taken off again" {
+  tab = open_chapter("Ann sat. Bo ran. Cy hid. Di won.")
+  tab.click(word("ran"))
+  tab.click("One more sentence before")
+  tab.click("One more sentence after")
+  expect fronts(tab) == ["Ann sat. Bo _____. Cy hid."]
+  expect tab.is_disabled("One more sentence before") and tab.is_enabled("One more sentence after")
+  tab.click("One sentence fewer before")
+  expect fronts(tab) == ["Bo _____. Cy hid."]
+  expect tab.texts(css(".stepper")) == ["0 before", "1 after"]
+}
+
+test "the notes say what was pulled in and what was hidden" {
+  tab = open_chapter("Cells need ATP. They burn atp.", title: "Making ATP")
+  tab.click(word("atp"))
+  expect tab.texts(css(".note")) == [
+    "The sentence before is pulled in, to explain “They”.",
+    "2 repeats of the answer hidden as •••.",
+  ]
+}

@@ -1,0 +1,53 @@
+import test_tabs { css }
+import ./steps { answers, fronts, open_chapter, sweep, word }
+
+with test_tabs
+
+const text = "Paris swore the Tennis Court Oath in 1789."
+
+test "Link joins the next highlight to the card, and only that one" {
+  tab = open_chapter(text)
+  tab.click(word("1789"))
+  tab.type("Hint", "Paris rose")
+  tab.click("Link")
+  tab.click(word("Paris"))
+  expect tab.texts(css(".cards .front")) == ["_____ swore the Tennis Court Oath in _____. ••• rose"]
+  tab.click(word("swore"))
+  expect answers(tab) == ["Paris 1789", "swore"]
+}
+
+test "cards are joined by Shift or from the list, and can be taken apart" {
+  tab = open_chapter(text)
+  for name in ["Paris", "Oath", "1789"] { tab.click(word(name)) }
+  tab.key_down("shift")
+  tab.click(word("Oath"))
+  tab.key_up("shift")
+  expect answers(tab) == ["Paris", "Oath 1789"]
+  tab.click("Link")
+  tab.click(css("#card-0 .choose"))
+  expect answers(tab) == ["Paris Oath 1789"]
+  tab.click("Unlink “Oath”")
+  tab.click("Erase “Paris”")
+  expect answers(tab) == ["Oath", "1789"]
+}
+
+test "linking ends if it's canceled, or if its card is deleted" {
+  tab = open_chapter(text)
+  tab.click(word("Paris"))
+  tab.click("Link")
+  tab.click("Cancel")
+  tab.click(word("Oath"))
+  tab.click("Link")
+  tab.click(css(".selected [aria-label='Delete card']"))
+  tab.click(word("1789"))
+  expect answers(tab) == ["Paris", "1789"]
+}
+
+test "a word inside a highlight can have a card of its own" {
+  tab = open_chapter(text)
+  sweep(tab, "Tennis", "Oath")
+  tab.click(word("Court"))
+  tab.click("Just “Court”")
+  expect fronts(tab)
+    == ["Paris swore the _____ in 1789.", "Paris swore the Tennis _____ Oath in 1789."]
+}

@@ -1,0 +1,6 @@
+// A button that shows only an icon, and has its label as a tooltip.
+pub view IconButton(label: Str, children: view(), ...button) {
+  <button type="button" class="ghost icon small" aria-label={label} data-tip={label} ...>
+    children()
+  </button>
+}
