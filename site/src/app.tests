@@ -1,5 +1,5 @@
 import test_tabs { css, open_tab, role }
-import ./steps { open_chapter }
+import ./steps { answers, open_chapter }
 
 with test_tabs
 
@@ -25,4 +25,13 @@ test "a text file fills the form, and any other file leaves it alone" {
   tab.type(css("input[type=file]"), "cells.pdf")
   expect tab.value("Chapter text") == "Cells\nThey divide."
   expect tab.has_text(role(:alert), "That isn’t a plain text file.")
+}
+
+test "the welcome screen shows a card, and offers a sample that has more" {
+  tab = open_tab("/")
+  expect tab.texts(css(".front .body"))
+    == ["Mitochondria supply a cell with _____. They make ••• by using _____."]
+  tab.click("Try a sample")
+  expect answers(tab)
+    == ["1614", "Third Estate", "Tennis Court Oath", "Bastille 14 July 1789", "Olympe de Gouges"]
 }

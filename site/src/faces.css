@@ -26,10 +26,11 @@
 .hint { display: flex; gap: 0.4em; font-size: 0.9em; font-style: italic; color: var(--muted-foreground); }
 .hint :global(svg) { flex: none; width: 1em; height: 1.45em; color: var(--ink-line); }
 
-.blank, .repeat { display: inline-block; line-height: 1.1; white-space: nowrap; }
+/* These stay inline, so that a comma after one never drops to the next line. */
+.blank, .repeat { white-space: nowrap; }
 
 .blank {
-  width: 4em;
+  padding-inline: 0.7em;
   border-bottom: 2px solid var(--ink-line);
   border-radius: 0.2em 0.2em 0 0;
   background: var(--ink);

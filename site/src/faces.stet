@@ -31,3 +31,14 @@ view Blanked(cloze: Cloze) {
     }
   }
 }
+
+// The card's passages as the chapter has them, with the answers highlighted.
+pub view FilledPassages(card: Card) {
+  for at, passage in card.passages key at {
+    <p class="passage">
+      for i, piece in passage.cloze.pieces key i {
+        if piece.role == :answer { <mark>{piece.text()}</mark> } else { "{piece.text()}" }
+      }
+    </p>
+  }
+}

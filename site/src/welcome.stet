@@ -1,6 +1,11 @@
+import icons { Icon }
+import ./card { cut_cards }
 import ./chapter { Chapter }
 import ./chapter_form { ChapterForm }
+import ./faces { FilledPassages, Front }
 import ./library
+import ./sample { demo_chapter, sample_chapter }
+import ./source { Source }
 
 pub view Welcome() {
   <main class="welcome">
@@ -10,14 +15,28 @@ pub view Welcome() {
         "Mark the terms, dates and phrases you want to remember. Each becomes a fill-in-the-blank "
         "card, with enough context to answer and no answers left showing."
       </p>
+      <Demo/>
     </div>
     <div class="paper">
       <ChapterForm
         first={Chapter("", "")}
         submit_label="Start highlighting"
         on.save={library.add(value)}
-      />
+      >
+        <button type="button" on.click={library.add(sample_chapter())}>"Try a sample"</button>
+      </ChapterForm>
       <small class="muted">"Your chapters are saved in this browser, and never leave it."</small>
     </div>
   </main>
+}
+
+view Demo() {
+  chapter = demo_chapter()
+  for card in cut_cards(Source(chapter.text), chapter.title, chapter.deck) key card.group.id {
+    <figure aria-label="A passage and its card">
+      <blockquote><FilledPassages card={card}/></blockquote>
+      <span class="arrow"><Icon name={icons.corner_down_right}/></span>
+      <div class="demo-card"><Front card={card}/></div>
+    </figure>
+  }
 }
