@@ -7,7 +7,8 @@ import ./source { Source }
 import ./span { Span }
 import ./tokens { tokenize }
 
-pub data Passage { span: Span, cloze: Cloze }
+// `breaks` are the places in a passage where a new paragraph begins.
+pub data Passage { span: Span, cloze: Cloze, breaks: List<Size> }
 
 // The topic, the passages and the hint are all the words that a card has on its front.
 pub type Card {
@@ -41,8 +42,12 @@ pub fn Card.new(source: Source, title: Str, group: Group) -> Card {
   claim every passage in result.passages { passage.cloze.asks_for(group.highlights) }
 
   answers = group.highlights.map(highlight => Answer(source.tokens_in(highlight)))
-  passages = passages_around(source, group.highlights, group.margin)
-    .map(span => Passage { span, cloze: Cloze(source.tokens_in(span), group.highlights, answers) })
+  passages = passages_around(source, group.highlights, group.margin).map(span => Passage {
+    span,
+    cloze: Cloze(source.tokens_in(span), group.highlights, answers),
+    breaks: source.breaks_in(span),
+  })
+
   topic = Cloze(tokenize(title), [], answers)
   hint = Cloze(tokenize(group.hint.trim()), [], answers)
   Card { group, answers, topic, passages, hint }

@@ -9,8 +9,8 @@ import ./words { word_list }
 // card.
 const most_pulled_in = 3
 
-const pronouns = word_list("it its they their them he his him she her")
-const pointers = word_list("this that these those such latter")
+const pronouns = word_list("it its they their them he his him she her this these")
+const pointers = word_list("that those such")
 
 const connectives =
   word_list("however therefore thus hence consequently instead nevertheless then here")
@@ -19,7 +19,7 @@ const connectives =
 const lead_ins =
   word_list("in on at by for as after before during when once because although if and but yet so")
 
-const opening_size = 5
+const opening_size = 6
 
 // How many more sentences the student has asked for on each side.
 pub data Margin { before: u8 = 0, after: u8 = 0 }
@@ -31,13 +31,22 @@ fn is_one_of(word: Token, list: [Text]) -> Bool { list.has(word.key.cut('\'').0)
 
 // The word in a sentence's opening that refers back to an earlier one, if there is any.
 fn leaning_word(source: Source, sentence: Span) -> Text? {
-  words = source.tokens_in(sentence).filter(token => token.kind == :word)
+  words = source.tokens_in(sentence).filter(token => token.kind == :word or token.key == ",")
   first = try words.first()
-  if is_one_of(first, connectives) { return first.text }
+  if is_one_of(first, connectives) or is_one_of(first, pointers) { return first.text }
 
-  reach = if is_one_of(first, lead_ins) { opening_size } else if first.key == "the" { 2 } else { 1 }
-  words.first_items(reach)
-    .first_where(word => is_one_of(word, pronouns) or is_one_of(word, pointers))?.text
+  for at, word in words.first_items(opening_size) {
+    opens = at == 0 or is_one_of(first, lead_ins) or words[at - 1].key == ","
+    if (opens and is_one_of(word, pronouns)) or word.key == "latter" { return word.text }
+  }
+
+  none
+}
+
+// Whether every word here is highlighted, which would leave a card with nothing to go on.
+fn is_all_blank(source: Source, span: Span, highlights: [Span]) -> Bool {
+  source.tokens_in(span)
+    .all(token => token.kind != :word or highlights.any(it => it.overlaps(token.span)))
 }
 
 fn first_sentence(source: Source, span: Span) -> Int {
@@ -55,7 +64,7 @@ pub fn reason_to_pull_in(source: Source, highlight: Span) -> Text? {
   leaning_word(source, try source.sentences.get(at))
 }
 
-fn passage_around(source: Source, highlight: Span, margin: Margin) -> Span {
+fn passage_around(source: Source, highlight: Span, linked: [Span], margin: Margin) -> Span {
   claim result.covers(highlight)
 
   (own, last) = (first_sentence(source, highlight), last_sentence(source, highlight))
@@ -67,8 +76,10 @@ fn passage_around(source: Source, highlight: Span, margin: Margin) -> Span {
     first -= 1
   }
 
-  opening = source.sentences[max(first - margin.before, 0)]
-  closing = source.sentences[min(last + margin.after, source.sentences.size - 1)]
+  own_sentences = source.sentences[own].through(source.sentences[last])
+  padding = if is_all_blank(source, own_sentences, linked) { 1 } else { 0 }
+  opening = source.sentences[max(min(first, own - padding) - margin.before, 0)]
+  closing = source.sentences[min(last + padding + margin.after, source.sentences.size - 1)]
   highlight.through(opening).through(closing)
 }
 
@@ -83,7 +94,7 @@ pub fn passages_around(source: Source, highlights: [Span], margin: Margin) -> Li
     any passage in result { passage.covers(highlight) }
   }
 
-  wanted = highlights.map(highlight => passage_around(source, highlight, margin))
+  wanted = highlights.map(highlight => passage_around(source, highlight, highlights, margin))
   var passages = List<Span>()
   for passage in wanted.sorted_by(span => span.from) {
     if passages.last() is some(last) and are_close(source, last, passage) {

@@ -11,7 +11,16 @@ test "a sentence that stands alone is the whole passage" {
 }
 
 test "one that leans on the sentence before pulls that in" {
-  opening = each("It", "They", "“They’re", "This", "However,", "In July 1789, he", "The latter")
+  opening = each(
+    "It",
+    "They",
+    "“They’re",
+    "This",
+    "However,",
+    "In July 1789, he",
+    "The latter",
+    "Two years later, she",
+  )
   expect cut("Rome slept. Paris rose. {opening} <won>.") == ["Paris rose. {opening} won."]
 }
 
@@ -40,4 +49,9 @@ test "a margin adds sentences, as far as the chapter goes" {
   text = "Ann sat. Bo ran. He <hid>. Di won. Ed lost."
   expect cut(text, margin: Margin { after: 1 }) == ["Bo ran. He hid. Di won."]
   expect cut(text, margin: Margin { before: 9 }) == ["Ann sat. Bo ran. He hid."]
+}
+
+test "a sentence that's blanked whole gets its neighbors" {
+  expect cut("Ann sat. Bo ran. <Cy> <hid>. Di won. Ed lost.") == ["Bo ran. Cy hid. Di won."]
+  expect cut("<Cells>\nThey divide. Some die.") == ["Cells\nThey divide."]
 }

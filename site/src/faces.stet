@@ -1,7 +1,8 @@
 // Draws the sides of a card.
 import icons { Icon }
 import ./card { Card }
-import ./cloze { Cloze }
+import ./cloze { Cloze, Piece }
+import ./tokens { text_of }
 
 // Which of the style sheet's five highlighters a card has.
 pub fn ink(id: Int) -> Int { id.floor_mod(5) }
@@ -12,7 +13,7 @@ pub view Front(card: Card) {
     if card.topic.pieces.size > 0 { <p class="topic"><Blanked cloze={card.topic}/></p> }
     <div class="body">
       for i, passage in card.passages key i {
-        <p class="passage"><Blanked cloze={passage.cloze}/></p>
+        <p class="passage"><Blanked cloze={passage.cloze} breaks={passage.breaks}/></p>
       }
     </div>
     if card.hint.pieces.size > 0 {
@@ -22,10 +23,10 @@ pub view Front(card: Card) {
 }
 
 // Every blank has the same width, so that it doesn't even give away the answer's length.
-view Blanked(cloze: Cloze) {
+view Blanked(cloze: Cloze, breaks: [Size] = []) {
   for i, piece in cloze.pieces key i {
     match piece.role {
-      :shown => "{piece.text()}"
+      :shown => <Lines piece={piece} breaks={breaks}/>
       :answer => <span class="blank" role="img" aria-label="blank">"_____"</span>
       :repeat => <span class="repeat" role="img" aria-label="hidden">"•••"</span>
     }
@@ -37,8 +38,22 @@ pub view FilledPassages(card: Card) {
   for at, passage in card.passages key at {
     <p class="passage">
       for i, piece in passage.cloze.pieces key i {
-        if piece.role == :answer { <mark>{piece.text()}</mark> } else { "{piece.text()}" }
+        if piece.role == :answer {
+          <mark>{piece.text()}</mark>
+        } else {
+          <Lines piece={piece} breaks={passage.breaks}/>
+        }
       }
     </p>
+  }
+}
+
+// Begins a line for each paragraph, so that a heading doesn't run into the sentence after it.
+view Lines(piece: Piece, breaks: [Size]) {
+  lines = piece.tokens.chunks_by(token => breaks.count(at => at <= token.span.from)).map(text_of)
+
+  for i, line in lines key i {
+    if i > 0 { <br/> }
+    "{line}"
   }
 }

@@ -62,3 +62,10 @@ test "deleting a card takes its highlight away" {
   tab.click(css("#card-0 [aria-label='Delete card']"))
   expect tab.texts(css(".word[data-ink]")) == ["Paris"] and tab.is_visible("1 card")
 }
+
+test "a heading that's pulled in has a line to itself, but a wrapped line doesn't" {
+  tab = open_chapter("Cells\nThey divide\nby mitosis.")
+  tab.click(word("mitosis"))
+  expect fronts(tab) == ["Cells They divide by _____."]
+  expect tab.count(css(".cards .front br")) == 1
+}

@@ -48,6 +48,10 @@ pub fn Source.tokens_in(self, span: Span) -> [Token] { touched_by(@tokens, span)
 
 pub fn Source.text_in(self, span: Span) -> Text { text_of(@tokens_in(span)) }
 
+pub fn Source.breaks_in(self, span: Span) -> List<Size> {
+  @paragraphs.map(paragraph => paragraph.span.from).filter(from => span.from < from < span.to)
+}
+
 // Turns a stroke of the pen into a highlight, which has whole words and no stray punctuation at its
 // ends. Returns none if there's nothing in it to remember.
 pub fn Source.snap(self, stroke: Span) -> Span? {

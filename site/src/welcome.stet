@@ -32,6 +32,7 @@ pub view Welcome() {
 
 view Demo() {
   chapter = demo_chapter()
+
   for card in cut_cards(Source(chapter.text), chapter.title, chapter.deck) key card.group.id {
     <figure aria-label="A passage and its card">
       <blockquote><FilledPassages card={card}/></blockquote>
