@@ -1,0 +1,14 @@
+import ./deck { Group }
+import ./helpers { read_marked }
+
+fn size_for(words: Size, hint_words: Size = 0) -> Int? {
+  (source, highlights) = read_marked("<Paris>" + " rose".repeat(words))
+  type_size(Card(source, "France", Group { id: 0, highlights, hint: "city ".repeat(hint_words) }))
+}
+
+test "the type shrinks as a card grows, until it doesn't fit at all" {
+  expect size_for(5) == 13
+  expect size_for(70) is some(9..=10)
+  expect size_for(200) is none
+  expect size_for(5, hint_words: 200) is none
+}
