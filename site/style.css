@@ -20,18 +20,15 @@
 p, h1, h2 { margin: 0; }
 mark { background: var(--ink); color: inherit; }
 
-.app { display: flex; flex-direction: column; height: 100dvh; background: var(--desk); }
-.app > main { flex: 1; min-height: 0; }
+.paper { background: var(--paper); border-radius: 0.5rem; box-shadow: var(--paper-shadow); }
 
-.app > header {
-  display: flex;
-  align-items: center;
-  gap: 0.5rem;
-  min-height: 3.5rem;
-  padding: 0 var(--gutter);
-  background: var(--paper);
-  border-bottom: 1px solid var(--border);
+@media screen {
+  .app { display: flex; flex-direction: column; height: 100dvh; background: var(--desk); }
+  .app > main { flex: 1; min-height: 0; }
+  [role="tabpanel"] { height: 100%; }
 }
 
-.logo { display: grid; flex: none; place-items: center; width: 2rem; height: 2rem; border-radius: 0.6rem; background: var(--ink); }
-.paper { background: var(--paper); border-radius: 0.5rem; box-shadow: var(--paper-shadow); }
+[role="tabpanel"] { margin: 0; padding: 0; }
+
+/* Equal margins keep the cards centered, so that the two sides of a sheet line up. */
+@page { size: portrait; margin: 12mm; }

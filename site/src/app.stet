@@ -1,7 +1,12 @@
 import icons { Icon }
 import site
+import widgets/tabs
 import widgets/tooltips
+import ./desk
 import ./library
+import ./modes
+import ./print_view { PrintView }
+import ./top_bar { TopBar }
 import ./welcome { Welcome }
 import ./workspace { Workspace }
 
@@ -9,13 +14,32 @@ const config = site.Config { base: "./" }
 
 view Page() {
   <div class="app">
-    <header>
-      <span class="logo"><Icon name={icons.highlighter}/></span>
-      <strong>
-        if library.is_open { {library.chapter.name()} } else { "Highlights Into Study Cards" }
-      </strong>
-    </header>
-    if library.is_open { <main><Workspace/></main> } else if not library.is_loading { <Welcome/> }
+    <TopBar/>
+    if library.is_open {
+      <OpenChapter key={library.open_id}/>
+    } else if not library.is_loading {
+      <Welcome/>
+    }
     <tooltips.Tooltips/>
+  </div>
+}
+
+view OpenChapter() {
+  <main>
+    <tabs.Panel id="modes">
+      match modes.current {
+        :highlight => <Workspace/>
+        _ if desk.cards.is_empty() => <NoCards/>
+        :print => <PrintView/>
+      }
+    </tabs.Panel>
+  </main>
+}
+
+view NoCards() {
+  <div class="empty">
+    <Icon name={icons.highlighter}/>
+    <h2>"No cards yet"</h2>
+    <button class="primary" on.click={modes.switch_to(:highlight)}>"Highlight something"</button>
   </div>
 }

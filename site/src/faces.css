@@ -38,3 +38,11 @@
 }
 
 .repeat { padding-inline: 0.5em; border: 1px dashed var(--ink-line); border-radius: 0.25em; color: var(--ink-line); }
+
+.back { justify-content: center; text-align: center; }
+.answer-list { margin: 0; padding: 0; font-size: 1.25em; font-weight: 700; list-style: none; }
+.answer-list li { margin: 0; }
+.numbered { list-style: decimal inside; }
+.numbered ::marker { font: 600 0.7em var(--font-sans); color: var(--ink-line); }
+.source { font-size: 0.75em; color: var(--muted-foreground); }
+mark { border-radius: 0.15em; color: var(--foreground); }

@@ -57,3 +57,12 @@ view Lines(piece: Piece, breaks: [Size]) {
     "{line}"
   }
 }
+
+pub view Back(card: Card) {
+  <div class="face back" dir="auto" data-ink={ink(card.group.id)}>
+    <ol class="answer-list" class.numbered={card.answers.size > 1}>
+      for i, answer in card.answers key i { <li>{answer.text()}</li> }
+    </ol>
+    <div class="source"><FilledPassages card={card}/></div>
+  </div>
+}

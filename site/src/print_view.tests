@@ -1,0 +1,67 @@
+import test_tabs { BrowserTab, css }
+import ./steps { open_chapter, word }
+
+with test_tabs
+
+// Card n has the answer Wn, and `filler` times n more words.
+fn open_deck(cards: Int, filler: Str = "") -> BrowserTab {
+  tab = open_chapter(
+    List.filled_by(cards, n => "W{n} is S{n}{filler.repeat(n)}.").join(" "),
+    title: "Deck",
+  )
+  for n in reverse 0..cards { tab.click(word("W{n}")) }
+  tab.click("Print")
+  tab
+}
+
+test "a folded deck has each front beside its back" {
+  tab = open_deck(5)
+  expect tab.texts(css(".total")) == ["5 cards on 2 pages"]
+  expect tab.texts(css(".page:nth-child(1) .answer-list")) == ["W0", "W1", "W2", "W3"]
+  expect tab.texts(css(".page:nth-child(2) .cell")) == ["Deck _____ is S4.", "W4 W4 is S4."]
+}
+
+test "a double-sided deck has each back behind its front" {
+  tab = open_deck(3)
+  tab.click("Double-sided")
+  expect tab.texts(css(".total")) == ["3 cards on 2 pages"]
+  tab.set_printing(true)
+  pages = tab.bounding_boxes(css(".page"))
+  for n in 0..3 {
+    front = tab.bounding_box(css(".front", showing: "S{n}"))
+    back = tab.bounding_box(css(".back", showing: "S{n}"))
+    expect ((front.y - pages[0].y) - (back.y - pages[1].y)).abs() < 1.0
+    expect (front.x - (pages[1].width - back.x - back.width)).abs() < 1.0
+  }
+}
+
+test "no card outgrows its slot, and one that would is printed larger" {
+  tab = open_deck(
+    8,
+    filler: " and then the members of the National Assembly met again at the royal palace, in the long summer of 1789",
+  )
+  expect tab.is_visible("2 long cards are printed larger, at the end.")
+  expect tab.texts(css(".total")) == ["8 cards on 4 pages"] and tab.count(css(".page")) == 4
+  tab.click("Double-sided")
+  expect tab.texts(css(".total")) == ["8 cards on 6 pages"] and tab.count(css(".page")) == 6
+  expect tab.texts(css(".one-card .answer-list")) == ["W6", "W7"]
+  tab.set_printing(true)
+  slot_pixels = 60.0 * 96.0 / 25.4
+  for cell in tab.bounding_boxes(css(".grid:not(.one-card) .cell")) {
+    expect (cell.height - slot_pixels).abs() < 1.0
+  }
+}
+
+test "the browser's own Print command prints just the deck" {
+  tab = open_chapter("Paris rose. Rome slept.")
+  tab.click(word("Paris"))
+  tab.set_printing(true)
+  expect tab.texts(css(".app")) == ["_____ rose. Paris Paris rose."]
+}
+
+test "with no cards, there's a way back to the chapter" {
+  tab = open_chapter("Paris rose.")
+  tab.click("Print")
+  tab.click("Highlight something")
+  expect tab.is_visible(word("Paris"))
+}
