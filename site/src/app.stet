@@ -2,6 +2,7 @@ import icons { Icon }
 import site
 import widgets/tabs
 import widgets/tooltips
+import ./commands
 import ./desk
 import ./library
 import ./modes
@@ -13,13 +14,14 @@ import ./workspace { Workspace }
 const config = site.Config { base: "./" }
 
 view Page() {
-  <div class="app">
+  <div class="app" on.keydown={commands.press(event)}>
     <TopBar/>
     if library.is_open {
       <OpenChapter key={library.open_id}/>
     } else if not library.is_loading {
       <Welcome/>
     }
+    <commands.Help/>
     <tooltips.Tooltips/>
   </div>
 }

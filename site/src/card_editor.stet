@@ -4,6 +4,7 @@ import ./card { Card }
 import ./context { Margin, reason_to_pull_in }
 import ./icon_button { IconButton }
 import ./library
+import ./reader
 
 pub view CardEditor(card: Card) {
   live margin = card.group.margin
@@ -21,7 +22,8 @@ pub view CardEditor(card: Card) {
       placeholder="Add a hint"
       autocomplete="off"
       value={card.group.hint}
-      on.input={library.change_deck(deck => deck.set_hint(card.group.id, value))}
+      on.input={library.set_hint(card.group.id, value)}
+      on.keydown.enter={reader.focus()}
     />
     if card.hint.count_repeats() > 0 {
       <p class="alert warning" role="status">

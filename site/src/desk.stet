@@ -17,13 +17,18 @@ pub var selected_id: Int? = none
 pub live selected = @cards.first_where(card => card.group.id == @selected_id)
 pub live selected_passages = @selected?.passages.map(passage => passage.span) else []
 
-var wants_link = false
-
 // While this is true, the next highlight or card that's picked joins the selected card.
-pub live is_linking = @wants_link and @selected is not none
+pub var is_linking = false
 
 // A word that was just tapped inside a longer highlight, and so could have a card of its own.
 pub var inner_word: Span? = none
+
+// A card that Undo brings back shouldn't still be waiting for a link.
+task forget_missing_card {
+  run while @selected is none
+
+  deselect()
+}
 
 pub fn select(id: Int) {
   deselect()
@@ -33,11 +38,11 @@ pub fn select(id: Int) {
 
 pub fn deselect() {
   @selected_id = none
-  @wants_link = false
+  @is_linking = false
   @inner_word = none
 }
 
-pub fn toggle_linking() { @wants_link = not @is_linking }
+pub fn toggle_linking() { @is_linking = @selected is not none and not @is_linking }
 
 // Selects a card, or links it into the selected one.
 pub fn pick(id: Int, links: Bool = false) {

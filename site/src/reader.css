@@ -1,4 +1,4 @@
-.scroller { flex: 1; min-height: 0; padding: var(--gutter); overflow: auto; }
+.scroller { position: relative; flex: 1; min-height: 0; padding: var(--gutter); overflow: auto; }
 
 article {
   max-width: 44rem;
@@ -19,12 +19,14 @@ p + h2 { margin-top: 1.4em; }
 h2 + p { margin-top: 0.4em; }
 
 /* The padding fills the gap between lines, so that the pointer is always over some word. */
-span { padding-block: 0.32em; }
+span { padding-block: 0.32em; scroll-margin: 3em; }
 .on-card { background-color: light-dark(#f3eee1, #35312a); }
 
 [data-ink], .stroked { background-image: linear-gradient(transparent 12%, var(--ink) 0 88%, transparent 0); }
 .shared { text-decoration: underline double var(--ink-line); text-underline-offset: 0.2em; }
 span.stroked { --ink: light-dark(#ffc95c, #8a5d00); }
+article:focus-visible { outline: 1px solid var(--ink-line); }
+article:focus .caret { background: var(--foreground) content-box; color: var(--paper); }
 
 @media (hover: hover) {
   .word:hover { text-decoration: underline 2px var(--ink-line); text-underline-offset: 0.2em; }

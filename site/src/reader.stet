@@ -1,5 +1,6 @@
-// Draws the chapter with its highlights, and lets the pointer add more.
+// Draws the chapter with its highlights, and lets the pointer and the keys add more.
 import browser
+import ./caret
 import ./desk { Mark }
 import ./faces { ink }
 import ./library
@@ -18,14 +19,24 @@ pub fn scroll_to(span: Span) {
   word.scroll_into_view(block: :center)
 }
 
+pub fn focus() {
+  if document.get_element_by_id("chapter")?.as<HTMLElement>() is some(chapter) {
+    chapter.focus(prevent_scroll: true)
+  }
+}
+
 pub view Reader() {
   <div class="scroller">
     <article
       id="chapter"
       class="paper"
+      tabindex="0"
+      aria-label="Chapter. The arrow keys move by word, Shift selects more, and Enter highlights."
+      on.keydown={if caret.press(event) { event.prevent_default() }}
       on.pointerdown={
         if event.button == 0 and token_under(event.client_x, event.client_y) is some(token) {
           pen.put_down(token)
+          caret.place(token)
         }
       }
       on.pointermove={
@@ -44,18 +55,25 @@ pub view Reader() {
         }
       }
     </article>
+    <CaretAnnouncement/>
   </div>
+}
+
+view CaretAnnouncement() {
+  <div class="sr-only" aria-live="polite">
+    if caret.covered is some(span) { {library.source.text_in(span)} }
+  </div>
+}
+
+fn if_in(paragraph: Paragraph, span: Span?) -> Span? {
+  if paragraph.span.overlaps(try span) { span } else { none }
 }
 
 view Words(paragraph: Paragraph) {
   // Each of these is narrowed to the paragraph, so that a change elsewhere doesn't redraw it.
   live marks: List<Mark> = desk.marks.filter(mark => mark.span.overlaps(paragraph.span))
-  live stroke = if pen.covered is some(span) and span.overlaps(paragraph.span) {
-    some(span)
-  } else {
-    none
-  }
-
+  live stroke = if_in(paragraph, pen.covered)
+  live cursor = if_in(paragraph, caret.covered)
   live passages = desk.selected_passages.filter(span => span.overlaps(paragraph.span))
 
   for token in library.source.tokens_in(paragraph.span) key token.span.from {
@@ -66,6 +84,7 @@ view Words(paragraph: Paragraph) {
       class.word={token.kind == :word}
       class.shared={inks.size > 1}
       class.stroked={@stroke?.covers(token.span) else false}
+      class.caret={@cursor?.covers(token.span) else false}
       class.on-card={@passages.any(span => span.covers(token.span))}
     >
       {token.text}

@@ -1,5 +1,7 @@
 import icons { Icon }
 import widgets/tabs
+import ./commands
+import ./icon_button { IconButton }
 import ./library
 import ./modes { Mode }
 
@@ -21,7 +23,25 @@ pub view TopBar() {
       >
         view label(mode) { {mode.label} }
       </tabs.Tabs>
-      <div class="side tools"></div>
+      <Tools/>
     }
   </header>
+}
+
+view Tools() {
+  <div class="side tools">
+    if modes.current == :highlight {
+      <IconButton label="Undo" disabled={not library.can_undo} on.click={commands.run(:undo)}>
+        <Icon name={icons.undo_2}/>
+      </IconButton>
+      <IconButton label="Redo" disabled={not library.can_redo} on.click={commands.run(:redo)}>
+        <Icon name={icons.redo_2}/>
+      </IconButton>
+      <span class="wide-only">
+        <IconButton label="Keyboard shortcuts" on.click={commands.run(:help)}>
+          <Icon name={icons.keyboard}/>
+        </IconButton>
+      </span>
+    }
+  </div>
 }
