@@ -1,7 +1,10 @@
 import icons { Icon }
 import site
+import widgets/dialog
 import widgets/tabs
+import widgets/toasts
 import widgets/tooltips
+import ./caret
 import ./commands
 import ./desk
 import ./library
@@ -13,6 +16,14 @@ import ./workspace { Workspace }
 
 const config = site.Config { base: "./" }
 
+task start_chapter_afresh {
+  restart on library.open_id
+
+  desk.deselect()
+  caret.place(none)
+  modes.switch_to(:highlight)
+}
+
 view Page() {
   <div class="app" on.keydown={commands.press(event)}>
     <TopBar/>
@@ -22,6 +33,8 @@ view Page() {
       <Welcome/>
     }
     <commands.Help/>
+    <dialog.ConfirmDialog/>
+    <toasts.ToastList/>
     <tooltips.Tooltips/>
   </div>
 }

@@ -79,3 +79,16 @@ pub fn Deck.set_hint(edit self, id: Int, hint: Str) {
 pub fn Deck.set_margin(edit self, id: Int, margin: Margin) {
   if @position(id) is some(at) { @groups[at].margin = margin }
 }
+
+pub fn Deck.count_highlights(self) -> Int { @groups.sum(group => group.highlights.size) }
+
+// The deck with each highlight in a new place, less those that have none.
+pub fn Deck.moved(self, new_place: fn(Span) -> Span?) -> Deck {
+  var groups = List<Group>()
+  for group in @groups {
+    highlights = group.highlights.filter_map(span => new_place(span))
+    if highlights.size > 0 { groups.push(Group { ..group, highlights }) }
+  }
+
+  Deck { groups, next_id: @next_id }
+}

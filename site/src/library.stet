@@ -23,6 +23,9 @@ pub live is_loading = @saved.is_loading
 pub live is_open = @saved.all.has(@open_id)
 pub live chapter = @saved.all.get(@open_id) else Chapter("", "")
 
+// Each chapter's name and id.
+pub live shelf = @saved.all.map((id, it) => (it.name(), id)).sorted()
+
 // The text is a value of its own, so that a change to the deck doesn't have it read again.
 live text = @chapter.text
 pub live source = Source(@text)
@@ -41,13 +44,17 @@ pub fn open(id: Str) {
   _ = Storage.set(:local, last_open_key, id)
 }
 
+pub fn close() { open("") }
+
+pub fn remove(id: Str) { @saved.remove(id) }
+
 pub fn add(added: Chapter) {
   id = page.uuid()
   @saved.set(id, added)
   open(id)
 }
 
-fn save(changed: Chapter, hinted_card: Int? = none) {
+pub fn save(changed: Chapter, hinted_card: Int? = none) {
   if not @is_open or changed == @chapter { return }
   if hinted_card is none or hinted_card != @typing_in { @history.record(@chapter) }
   @typing_in = hinted_card

@@ -1,5 +1,6 @@
 import icons { Icon }
 import widgets/tabs
+import ./chapter_menu { ChapterMenu }
 import ./commands
 import ./icon_button { IconButton }
 import ./library
@@ -9,9 +10,7 @@ pub view TopBar() {
   <header>
     <div class="side">
       <span class="logo" class.wide-only={library.is_open}><Icon name={icons.highlighter}/></span>
-      <strong>
-        if library.is_open { {library.chapter.name()} } else { "Highlights Into Study Cards" }
-      </strong>
+      if library.is_open { <ChapterMenu/> } else { <strong>"Highlights Into Study Cards"</strong> }
     </div>
     if library.is_open {
       <tabs.Tabs
@@ -24,6 +23,8 @@ pub view TopBar() {
         view label(mode) { {mode.label} }
       </tabs.Tabs>
       <Tools/>
+    } else if library.shelf.size > 0 {
+      <ChapterMenu/>
     }
   </header>
 }

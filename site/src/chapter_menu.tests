@@ -1,0 +1,55 @@
+import test_tabs { BrowserTab, css, role }
+import ./steps { answers, open_chapter, word }
+
+with test_tabs
+
+fn choose(tab: BrowserTab, item: Str) {
+  tab.click(css("#chapters"))
+  tab.click(item)
+}
+
+test "each chapter has its own cards, and nothing half done follows to another" {
+  tab = open_chapter("Paris rose.", title: "France")
+  tab.click(word("Paris"))
+  tab.click("Link")
+  choose(tab, "New chapter")
+  tab.click("Try a sample")
+  expect answers(tab).size == 5 and tab.is_disabled("Undo") and tab.count(css(".selected")) == 0
+  choose(tab, role(:menuitemradio, "France"))
+  tab.click(word("rose"))
+  expect answers(tab) == ["Paris", "rose"]
+}
+
+test "an edit keeps the cards that it can, and can be undone" {
+  tab = open_chapter("Paris rose in 1798.")
+  tab.click(word("Paris"))
+  tab.click(word("1798"))
+  choose(tab, "Edit title or text")
+  tab.type("Title (optional)", "Old Paris")
+  tab.type("Chapter text", "All Paris rose in 1789.")
+  tab.click("Save")
+  expect tab.texts(css(".cards .front")) == ["Old ••• All _____ rose in 1789."]
+  expect tab.is_visible("That edit removed 1 highlight. You can undo it.")
+  tab.click("Undo")
+  expect answers(tab) == ["Paris", "1798"]
+}
+
+test "an edit that's canceled is forgotten" {
+  tab = open_chapter("Paris rose.")
+  choose(tab, "Edit title or text")
+  tab.type("Chapter text", "Oops")
+  tab.click("Cancel")
+  choose(tab, "Edit title or text")
+  expect tab.value("Chapter text") == "Paris rose."
+}
+
+test "deleting a chapter asks first" {
+  tab = open_chapter("Paris rose.")
+  choose(tab, "Delete chapter")
+  tab.click("Cancel")
+  expect tab.is_visible(word("Paris"))
+  choose(tab, "Delete chapter")
+  tab.click("Delete")
+  tab.reload()
+  expect tab.is_visible("Start highlighting") and tab.count(css("#chapters")) == 0
+}
