@@ -9,6 +9,7 @@ import ./commands
 import ./desk
 import ./library
 import ./modes
+import ./practice { Practice }
 import ./print_view { PrintView }
 import ./top_bar { TopBar }
 import ./welcome { Welcome }
@@ -45,6 +46,7 @@ view OpenChapter() {
       match modes.current {
         :highlight => <Workspace/>
         _ if desk.cards.is_empty() => <NoCards/>
+        :practice => <Practice/>
         :print => <PrintView/>
       }
     </tabs.Panel>

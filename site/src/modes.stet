@@ -1,6 +1,7 @@
 // The things that can be done with an open chapter, each of which has a tab.
 pub table Mode | label: Str {
   highlight    | "Highlight"
+  practice     | "Practice"
   print        | "Print"
 }
 
