@@ -18,6 +18,7 @@
 [data-ink="4"] { --ink: light-dark(#e2d5ff, #4b3980); --ink-line: light-dark(#7d57d1, #b59df5); }
 
 p, h1, h2 { margin: 0; }
+dialog > :is(h2, p) { margin-bottom: 0.75rem; }
 mark { background: var(--ink); color: inherit; }
 
 .paper { background: var(--paper); border-radius: 0.5rem; box-shadow: var(--paper-shadow); }
@@ -28,7 +29,7 @@ mark { background: var(--ink); color: inherit; }
   [role="tabpanel"] { height: 100%; }
 }
 
-[role="tabpanel"] { margin: 0; padding: 0; }
+[role="tabpanel"] { margin: 0; padding: 0; outline-offset: -2px; }
 
 /* Equal margins keep the cards centered, so that the two sides of a sheet line up. */
 @page { size: portrait; margin: 12mm; }

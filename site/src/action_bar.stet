@@ -3,6 +3,13 @@ import icons { Icon }
 import ./desk
 import ./faces { ink }
 import ./library
+import ./reader
+
+// The button that was pressed goes away, so the focus returns to the chapter.
+fn toggle_linking() {
+  desk.toggle_linking()
+  reader.focus()
+}
 
 pub view ActionBar() {
   <div
@@ -14,9 +21,9 @@ pub view ActionBar() {
       answers = card.answers.map(answer => answer.text()).join(" + ")
       if desk.is_linking {
         <p role="status">"Highlight or click what to blank with " <b>{answers}</b></p>
-        <button class="small" on.click={desk.toggle_linking()}>"Cancel"</button>
+        <button class="small" on.click={toggle_linking()}>"Cancel"</button>
       } else {
-        <p class="chosen" role="status"><mark>{answers}</mark></p>
+        <p class="chosen wide-only" role="status"><mark>{answers}</mark></p>
         <Actions/>
       }
     } else {
@@ -30,7 +37,10 @@ view Actions() {
     <button
       class="small"
       data-tip="Make another card, for this word alone"
-      on.click={desk.highlight(word)}
+      on.click={
+        desk.highlight(word)
+        reader.focus()
+      }
     >
       <Icon name={icons.plus}/>"Just “{library.source.text_in(word)}”"
     </button>
@@ -38,11 +48,11 @@ view Actions() {
   <button
     class="small"
     data-tip="Blank another highlight on this card, or hold Shift as you highlight"
-    on.click={desk.toggle_linking()}
+    on.click={toggle_linking()}
   >
     <Icon name={icons.link}/>"Link"
   </button>
-  <button class="small wide-only" on.click={Window.focus("hint")}>
+  <button class="small" on.click={Window.focus("hint")}>
     <Icon name={icons.lightbulb}/>"Write hint"
   </button>
 }

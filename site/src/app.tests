@@ -35,3 +35,23 @@ test "the welcome screen shows a card, and offers a sample that has more" {
   expect answers(tab)
     == ["1614", "Third Estate", "Tennis Court Oath", "Bastille 14 July 1789", "Olympe de Gouges"]
 }
+
+test "every screen fits a phone" {
+  tab = open_tab("/")
+  tab.resize(360, 740)
+  for step in [
+    "Try a sample", css("#card-2 .choose"), "Practice", "Show answer", "Print", "Double-sided",
+  ] {
+    tab.click(step)
+    expect not tab.overflows_horizontally(
+      css("html, header, .scroller, .action-bar, .cards, .print-view, .buttons")
+    )
+  }
+}
+
+test "the page survives random use" {
+  set_time_limit(120s)
+  tab = open_tab("/")
+  tab.click("Try a sample")
+  tab.run_random_steps(150)
+}

@@ -46,6 +46,7 @@ action delete_chapter() {
 pub view ChapterMenu() {
   <menus.Menu id="chapters" class="ghost chapters">
     view label() {
+      <span class="narrow-only"><Icon name={icons.book_open}/></span>
       <strong>
         if library.is_open { {library.chapter.name()} } else { "Your chapters" }
       </strong>

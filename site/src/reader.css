@@ -4,7 +4,7 @@ article {
   max-width: 44rem;
   margin: 0 auto;
   padding: calc(var(--gutter) * 1.5) calc(var(--gutter) * 2);
-  font: 1.2rem/1.75 var(--font-book);
+  font: clamp(1.08rem, 2.5vw, 1.2rem) / 1.75 var(--font-book);
   overflow-wrap: anywhere;
   cursor: text;
   -webkit-user-select: none;

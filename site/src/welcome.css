@@ -23,5 +23,6 @@ blockquote { grid-column: 1 / -1; margin: 0; padding: 0; font: 1em/1.5 var(--fon
   border-radius: 0.5rem;
   background: var(--paper);
   box-shadow: var(--paper-shadow), 5px 6px 0 var(--paper), 5px 6px 0 1px var(--border), 10px 12px 0 var(--paper), 10px 12px 0 1px var(--border);
+  margin-right: 0.75rem;
   rotate: -1.5deg;
 }
