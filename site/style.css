@@ -26,7 +26,7 @@ mark { background: var(--ink); color: inherit; }
 @media screen {
   .app { display: flex; flex-direction: column; height: 100dvh; background: var(--desk); }
   .app > main { flex: 1; min-height: 0; }
-  [role="tabpanel"] { height: 100%; }
+  [role="tabpanel"], .workspace { height: 100%; }
 }
 
 [role="tabpanel"] { margin: 0; padding: 0; outline-offset: -2px; }

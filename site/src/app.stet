@@ -17,8 +17,9 @@ import ./workspace { Workspace }
 
 const config = site.Config { base: "./" }
 
-task start_chapter_afresh {
-  restart on library.open_id
+// The selection and the caret point into one text, and mean nothing in another.
+task start_afresh {
+  restart on library.open_id, library.text
 
   desk.deselect()
   caret.place(none)
@@ -43,8 +44,10 @@ view Page() {
 view OpenChapter() {
   <main>
     <tabs.Panel id="modes">
+      // This is hidden and not removed, so that the student keeps her place in the chapter.
+      <div class="workspace" hidden={modes.current != :highlight}><Workspace/></div>
       match modes.current {
-        :highlight => <Workspace/>
+        :highlight => {}
         _ if desk.cards.is_empty() => <NoCards/>
         :practice => <Practice/>
         :print => <PrintView/>

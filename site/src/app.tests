@@ -1,5 +1,5 @@
 import test_tabs { css, open_tab, role }
-import ./steps { answers, open_chapter }
+import ./steps { answers, open_chapter, word }
 
 with test_tabs
 
@@ -54,4 +54,17 @@ test "the page survives random use" {
   tab = open_tab("/")
   tab.click("Try a sample")
   tab.run_random_steps(150)
+}
+
+test "her place in a long chapter is kept while she looks at the printout" {
+  set_time_limit(120s)
+  tab = open_chapter(
+    "The price of bread rose again in every town that year.\n\n".repeat(500) + "Paris starved."
+  )
+  tab.click(word("Paris"))
+  place = tab.bounding_box(word("Paris"))
+  tab.click("Print")
+  expect tab.texts(css(".front")) == ["_____ starved."]
+  tab.click("Highlight")
+  expect tab.bounding_box(word("Paris")) == place
 }

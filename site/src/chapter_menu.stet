@@ -3,7 +3,6 @@ import icons { Icon }
 import widgets/dialog
 import widgets/menus
 import widgets/toasts
-import ./caret
 import ./chapter { Chapter }
 import ./chapter_form { ChapterForm }
 import ./library
@@ -22,7 +21,6 @@ fn save_edit(edited: Chapter) {
   chapter = revised(library.chapter, edited.title, edited.text)
   lost = library.chapter.deck.count_highlights() - chapter.deck.count_highlights()
   library.save(chapter)
-  caret.place(none)
   @is_editing = false
   if lost > 0 {
     toasts.show(

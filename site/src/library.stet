@@ -27,7 +27,7 @@ pub live chapter = @saved.all.get(@open_id) else Chapter("", "")
 pub live shelf = @saved.all.map((id, it) => (it.name(), id)).sorted()
 
 // The text is a value of its own, so that a change to the deck doesn't have it read again.
-live text = @chapter.text
+pub live text = @chapter.text
 pub live source = Source(@text)
 
 pub live can_undo = @history.can_undo()
