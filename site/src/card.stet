@@ -23,7 +23,7 @@ pub type Card {
   claim every passage in @passages { passage.cloze.conceals(@answers) }
 
 pub fn Card.new(source: Source, title: Str, group: Group) -> Card {
-  claim result.answers.size == group.highlights.size
+  claim result.group == group and result.answers.size == group.highlights.size
   claim every i, highlight in group.highlights {
     result.answers[i].tokens == source.tokens_in(highlight)
   }
@@ -56,6 +56,11 @@ pub fn Card.new(source: Source, title: Str, group: Group) -> Card {
 // The cards, and the answers on each, are in the order in which the chapter has them.
 pub fn cut_cards(source: Source, title: Str, deck: Deck) -> List<Card> {
   claim result.size == deck.groups.size
+  claim every group in deck.groups {
+    any card in result {
+      card.group.id == group.id and is_permutation(card.group.highlights, group.highlights)
+    }
+  }
 
   groups = deck.groups.map(group => Group {
     ..group,

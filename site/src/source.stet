@@ -44,7 +44,13 @@ fn touched_by(tokens: [Token], span: Span) -> [Token] {
 }
 
 // A span that cuts into a word gets all of that word.
-pub fn Source.tokens_in(self, span: Span) -> [Token] { touched_by(@tokens, span) }
+pub fn Source.tokens_in(self, span: Span) -> [Token] {
+  // The result is an unbroken run of the text, with all the tokens that the span touches.
+  spec touched = range_touched(@tokens, span)
+  claim result == @tokens[touched.0..touched.1]
+
+  touched_by(@tokens, span)
+}
 
 pub fn Source.text_in(self, span: Span) -> Text { text_of(@tokens_in(span)) }
 

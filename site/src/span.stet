@@ -5,7 +5,11 @@ pub data Span { from: Size, to: Size } where from < to
 
 pub Span is Json
 
-pub fn Span.overlaps(self, other: Span) -> Bool { @from < other.to and other.from < @to }
+pub fn Span.overlaps(self, other: Span) -> Bool {
+  claim result == (max(@from, other.from) < min(@to, other.to))
+
+  @from < other.to and other.from < @to
+}
 
 pub fn Span.covers(self, other: Span) -> Bool { @from <= other.from and other.to <= @to }
 
