@@ -34,7 +34,7 @@ pub fn Answer.giveaway_at(self, tokens: [Token], at: Size) -> Size {
 
   is_echoed = at + @tokens.size <= tokens.size
     and every i in 0..@tokens.size { echoes(tokens[at + i], @tokens[i], @is_long) }
-  max(if is_echoed { @tokens.size } else { 0 }, count_spelling(tokens[at..], @key))
+  max(if is_echoed { @tokens.size } else { 0 }, count_spelling(tokens[at..], @key, @is_long))
 }
 
 // Whether a word is a part of the answer, or some form of that part.
@@ -62,10 +62,13 @@ fn stands_out_in(word: Token, part: Token) -> Bool {
 
 // How many of the first tokens spell this key between them, or 0 if they don't. This finds an
 // answer that's spaced another way, as "Estates General" is for "Estates-General".
-fn count_spelling(tokens: [Token], key: Str) -> Size {
+fn count_spelling(tokens: [Token], key: Str, is_long: Bool) -> Size {
   claim result <= tokens.size
 
-  if tokens.first()?.key == "" { return 0 }
+  first = tokens.first() else return 0
+  if first.key.is_empty() { return 0 }
+  if is_long and first.key.contains(key) { return 1 }
+
   var rest = key
   for at, token in tokens {
     rest = rest.strip_prefix(token.key) else return 0

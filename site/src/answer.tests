@@ -18,6 +18,7 @@ test "case, accents, hyphens and spacing don't disguise an answer" {
 test "a long answer is found inside other words" {
   expect gives_away("multicellular", "cell")
   expect gives_away("cell walls", "cell wall")
+  expect gives_away("anti-cell-wall", "cell wall")
   expect not gives_away("cell door", "cell wall")
 }
 
