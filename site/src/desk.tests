@@ -51,3 +51,15 @@ test "a word inside a highlight can have a card of its own" {
   expect fronts(tab)
     == ["Paris swore the _____ in 1789.", "Paris swore the Tennis _____ Oath in 1789."]
 }
+
+test "highlights that are far apart each have a passage, on both sides of their card" {
+  tab = open_chapter("Ann sat. Bo ran. Cy hid. Di thanked ANN.")
+  tab.click(word("Di"))
+  tab.click("Link")
+  tab.click(word("Ann"))
+  expect tab.texts(css(".front .passage")) == ["_____ sat.", "_____ thanked •••."]
+  tab.click("Print")
+  expect tab.texts(css(".back .passage")) == ["Ann sat.", "Di thanked ANN."]
+  expect tab.texts(css(".back mark")) == ["Ann", "Di"]
+    and tab.texts(css(".back li")) == ["Ann", "Di"]
+}

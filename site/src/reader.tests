@@ -69,3 +69,14 @@ test "a heading that's pulled in has a line to itself, but a wrapped line doesn'
   expect fronts(tab) == ["Cells They divide by _____."]
   expect tab.count(css(".cards .front br")) == 1
 }
+
+test "a card has its highlight's color, and a click on it brings that into view" {
+  tab = open_chapter("Rome slept.\n\n" + "Time passed.\n\n".repeat(60) + "Paris rose.")
+  tab.click(word("Rome"))
+  tab.click(word("Paris"))
+  expect tab.attribute(word("Paris"), "data-ink") == tab.attribute(css("#card-1"), "data-ink")
+  expect tab.attribute(word("Paris"), "data-ink") != tab.attribute(word("Rome"), "data-ink")
+  expect tab.bounding_box(word("Rome")).y < 0.0
+  tab.click(css("#card-0 .choose"))
+  expect tab.bounding_box(word("Rome")).y > 0.0
+}
