@@ -25,7 +25,7 @@ The menu on the chapter's name switches chapters and edits the text. Press `?` f
 **No card shows its answer's exact wording on its front, including the hint.** Where the passage,
 the chapter's title or the hint repeats an answer, the card has ••• instead.
 
-- Proved: an answer's words never appear, whole and in order, in any part of the front that shows.
+- Proved: an answer never stands word for word, as whole words, in any part of the front that shows.
 - Only tested: that other case, accents, hyphens or spacing don't disguise an answer, that it's
   hidden inside longer words too, and that nothing else is hidden.
 
@@ -43,7 +43,7 @@ the chapter's title or the hint repeats an answer, the card has ••• instea
   and no blank begins or ends inside a word.
 - Only tested: what counts as one word beyond a run of letters and digits, as "don't" and "1,000" do.
 
-It's also proved that linking and unlinking lose no highlight, that a round of practice loses no
+It's also proved that linking and unlinking lose no highlight, that grading in practice loses no
 card, and that the grid of printed cards has each back beside or behind its own front.
 
 All that's drawn is only tested, and so are saving, undo, carrying highlights through an edit, the
