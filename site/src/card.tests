@@ -31,6 +31,45 @@ test "overlapping highlights on separate cards leave whole words, in reading ord
   expect cards.map(card => card.front()) == ["The _ Oath held.", "The Tennis _ held."]
 }
 
+fn front_of(marked: Str) -> Text {
+  (source, highlights) = read_marked(marked)
+  Card(source, "", Group { id: 0, highlights }).front()
+}
+
+test "an item that's blanked whole has its lead-in and both neighbors" {
+  expect front_of("Three branches share power:\n1. Legislative\n2. <Executive>\n3. Judicial")
+    == "Three branches share power:\n1. Legislative\n2. _\n3. Judicial"
+}
+
+test "a lead-in that's far from the item is a passage of its own" {
+  text = """
+    Cells divide. Mitosis has four stages:
+    1) Chromosomes condense.
+    2) Chromosomes line up.
+    3) Chromatids part.
+    4) Two <nuclei> form.
+    """
+  expect front_of(text) == "Mitosis has four stages: … 4) Two _ form."
+}
+
+test "a lead-in pulls in what it leans on, and neither shows the answer" {
+  text = "Rome grew. Blood is mostly plasma. It has two parts:\n• Living cells\n• Liquid <plasma>"
+  expect front_of(text) == "Blood is mostly ~. It has two parts:\n• Living cells\n• Liquid _"
+  expect front_of("Kinds of rock\na) Lava\nb) Chalk\nc) Folded <rock>")
+    == "Kinds of ~ … c) Folded _"
+}
+
+test "a long item ends before the next one's marker" {
+  opening = "Causes:\n1. The crown had borrowed far more money than it could ever repay\n2. The"
+  rest = "failed in two years running and bread was very dear"
+  expect front_of("{opening} <harvest> {rest}\n3. New ideas spread") == "{opening} _ {rest}"
+}
+
+test "the paragraph after a list has no lead-in" {
+  expect front_of("Two powers fought:\n1. Athens\n2. Sparta\n\nPersia paid for the <fleet>.")
+    == "Persia paid for the _."
+}
+
 // These words are chosen to contain one another, and to end or lean on sentences.
 const vocabulary: List<Text> = [
   "cell", "Cell", "cells", "excellent", "cell-wall", "wall", "wall’s", "It", "ion", "é", "Dr",
