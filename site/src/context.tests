@@ -55,3 +55,94 @@ test "a sentence that's blanked whole gets its neighbors" {
   expect cut("Ann sat. Bo ran. <Cy> <hid>. Di won. Ed lost.") == ["Bo ran. Cy hid. Di won."]
   expect cut("<Cells>\nThey divide. Some die.") == ["Cells\nThey divide."]
 }
+
+table Numbering  | markers: Str {
+  bullets        | "• ◦ ▪ * - –"
+  digits         | "7. 8. 9. 10. 11. 12."
+  digits_closed  | "1) 2) 3) 4) 5) 6)"
+  letters        | "a. b. c. d. e. f."
+  letters_closed | "a) b) c) d) e) f)"
+}
+
+// A bar divides sentences, and each sentence has one word that may be highlighted.
+table LeadIn | sentences: Str {
+  missing    | ""
+  heading    | "<Causes>"
+  colon      | "Rome <slept>.|France had <troubles>:"
+  leaning    | "Rome <slept>.|France <fell>.|It had <troubles>."
+  long_chain | "France <fell>.|It <ate>.|It <ran>.|It <grew>.|It had <troubles>:"
+  full_line  | "Rome <slept>.|The historians of the next century agreed on these <causes>:"
+}
+
+table Wording | sentences: Str {
+  one_word    | "<Taxes>"
+  small       | "taxes <rose>"
+  leaning     | "It <failed>."
+  full_line   | "The crown had borrowed far more money than it could ever <repay>"
+  wrapped     | "The crown had borrowed far more money than the bankers of old\nParis <had>."
+  several     | "<Prices>.|Bread was\n<dear>.|Wages <fell>."
+}
+
+// One sentence of a made-up chapter, with the white space before it.
+data Written { gap: Text, marker: Text = "", words: Text }
+
+fn written(sentences: Str, gap: Str, marker: Str = "") -> List<Written> {
+  var found = List<Written>()
+  for words in sentences.split('|') {
+    if words == "" { continue }
+    found.push(
+      if found.is_empty() { Written { gap, marker, words } } else { Written { gap: " ", words } }
+    )
+  }
+
+  found
+}
+
+fn typed(chapter: [Written]) -> Text { chapter.map(it => it.gap + it.marker + it.words).join("") }
+
+fn unmarked(chapter: [Written]) -> Text { typed(chapter).replace("<", "").replace(">", "") }
+
+fn want(edit wanted: List<Int>, chapter: [Written], sentence: Int) {
+  for at in reverse max(0, sentence - 3)..=sentence {
+    wanted.push(at)
+    if not chapter[at].words.starts_with("It ") { break }
+  }
+}
+
+type MoreItems = List<Wording> where it.size <= 4
+
+// The chapter is built from its sentences, so the test knows them without having to find them.
+test "a card from any list has its own sentence, the lead-in, what they lean on and no more" (
+  lead_in: LeadIn,
+  numbering: Numbering,
+  items: (Wording, Wording, MoreItems),
+  gaps: (u8, u8),
+) {
+  line_breaks: List<Text> = ["\n", "\n\n", "\n  ", " \r\n\t"]
+  var chapter = written(lead_in.sentences, "")
+  start = chapter.size
+  markers = numbering.markers.words().list()
+  for i, item in [items.0, items.1] + items.2 {
+    gap = line_breaks[(if i == 0 { gaps.0 } else { gaps.1 }) % line_breaks.size]
+    chapter += written(item.sentences, gap, marker: "{markers[i]} ")
+  }
+
+  chapter += written("Persia paid for the <fleet>.", "\n\n")
+  for at, sentence in chapter {
+    var wanted = List<Int>()
+    want(edit wanted, chapter, at)
+    if 0 < start <= at < chapter.size - 1 { want(edit wanted, chapter, start - 1) }
+    if not sentence.words.has(' ') { wanted += [max(0, at - 1), at + 1] }
+    wanted.sort()
+
+    var expected = List<Text>(), from = wanted[0]
+    for i, last in wanted {
+      if wanted.get(i + 1) is some(next) and next - last <= 2 { continue }
+      expected.push(unmarked(chapter[from..=last]).trim())
+      from = wanted.get(i + 1) else break
+    }
+
+    expect cut(unmarked(chapter[..at]) + typed([sentence]) + unmarked(chapter[at + 1..]))
+      == expected
+  }
+}
