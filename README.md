@@ -43,11 +43,28 @@ the chapter's title or the hint repeats an answer, the card has ••• instea
   and no blank begins or ends inside a word.
 - Only tested: what counts as one word beyond a run of letters and digits, as "don't" and "1,000" do.
 
+**A card cut from a list has the list's lead-in, if there is one.**
+
+- Proved: for each list that was found, a card with a highlight in it has the whole of the last
+  sentence or heading before it. That's in a passage, so the rules above hold for it too.
+- Only tested: finding the lists and their items, and what a lead-in pulls in.
+
 It's also proved that linking and unlinking lose no highlight, that grading in practice loses no
 card, and that the grid of printed cards has each back beside or behind its own front.
 
 All that's drawn is only tested, and so are saving, undo, carrying highlights through an edit, the
 size of printed type, and the sheets for cards that are too long for the grid.
+
+## Lists
+
+- An item begins at a line that opens with a marker and white space. A marker is a bullet
+  (`• ◦ ▪ * - –`), or one or two digits or one small letter followed by "." or ")".
+- A list is two or more items with no ordinary paragraph between them, though there may be blank
+  lines. A list inside another is part of that one. A lone marked line is ordinary text.
+- A marker stays with its item's first sentence, but isn't one of its words. So "2. Executive" can
+  be blanked whole, and "2. It failed" pulls in the sentence before.
+- The lead-in is the sentence or heading just before the first item, and pulls in earlier sentences
+  as any other does. A gap of one sentence after it is filled, and a longer one gets a dotted line.
 
 ## Where the brief was silent
 
@@ -71,8 +88,8 @@ It's all in site/src, with each file's tests and styles beside it.
 
 | Part | Files |
 |-|-|
-| Reading a chapter | `span`, `words`, `tokens`, `sentences`, `paragraphs`, `source` |
-| Cutting cards | `answer`, `cloze`, `context`, and `card`, which states the three rules |
+| Reading a chapter | `span`, `words`, `tokens`, `sentences`, `markers`, `lines`, `lists`, `paragraphs`, `source` |
+| Cutting cards | `answer`, `cloze`, `context`, and `card`, which states the four rules |
 | Other rules | `deck`, `chapter`, `revision`, `round`, `sheets`, `fitting` |
 | State | `library`, `desk`, `pen`, `caret`, `modes`, `commands` |
 | Views | `app`, and the files that it draws |

@@ -1,7 +1,7 @@
 // Cuts a card around a group of highlights.
 import ./answer { Answer }
 import ./cloze { Cloze }
-import ./context { passages_around }
+import ./context { has_lead_ins, passages_around }
 import ./deck { Deck, Group }
 import ./source { Source }
 import ./span { Span }
@@ -40,6 +40,9 @@ pub fn Card.new(source: Source, title: Str, group: Group) -> Card {
   }
 
   claim every passage in result.passages { passage.cloze.asks_for(group.highlights) }
+
+  // A card that's cut from a list says what the list is about.
+  claim has_lead_ins(source, group.highlights, result.passages.map(passage => passage.span))
 
   answers = group.highlights.map(highlight => Answer(source.tokens_in(highlight)))
   passages = passages_around(source, group.highlights, group.margin).map(span => Passage {

@@ -16,7 +16,7 @@ const connectives =
   word_list("however therefore thus hence consequently instead nevertheless then here")
 
 // After one of these, as in "In 1793 he was tried", the subject comes a few words later.
-const lead_ins =
+const openers =
   word_list("in on at by for as after before during when once because although if and but yet so")
 
 const opening_size = 6
@@ -31,12 +31,12 @@ fn is_one_of(word: Token, list: [Text]) -> Bool { list.has(word.key.cut('\'').0)
 
 // The word in a sentence's opening that refers back to an earlier one, if there is any.
 fn leaning_word(source: Source, sentence: Span) -> Text? {
-  words = source.tokens_in(sentence).filter(token => token.kind == :word or token.key == ",")
+  words = source.wording_of(sentence).filter(token => token.kind == :word or token.key == ",")
   first = try words.first()
   if is_one_of(first, connectives) or is_one_of(first, pointers) { return first.text }
 
   for at, word in words.first_items(opening_size) {
-    opens = at == 0 or is_one_of(first, lead_ins) or words[at - 1].key == ","
+    opens = at == 0 or is_one_of(first, openers) or words[at - 1].key == ","
     if (opens and is_one_of(word, pronouns)) or word.key == "latter" { return word.text }
   }
 
@@ -44,8 +44,8 @@ fn leaning_word(source: Source, sentence: Span) -> Text? {
 }
 
 // Whether every word here is highlighted, which would leave a card with nothing to go on.
-fn is_all_blank(source: Source, span: Span, highlights: [Span]) -> Bool {
-  source.tokens_in(span)
+fn is_all_blank(source: Source, sentence: Span, highlights: [Span]) -> Bool {
+  source.wording_of(sentence)
     .all(token => token.kind != :word or highlights.any(it => it.overlaps(token.span)))
 }
 
@@ -64,23 +64,51 @@ pub fn reason_to_pull_in(source: Source, highlight: Span) -> Text? {
   leaning_word(source, try source.sentences.get(at))
 }
 
-fn passage_around(source: Source, highlight: Span, linked: [Span], margin: Margin) -> Span {
-  claim result.covers(highlight)
-
-  (own, last) = (first_sentence(source, highlight), last_sentence(source, highlight))
-  if last < own { return highlight }
-
+// The earliest sentence that has to come with this one.
+fn first_pulled_in(source: Source, own: Int) -> Int {
   var first = own
   while first > max(0, own - most_pulled_in)
       and leaning_word(source, source.sentences[first]) is not none {
     first -= 1
   }
 
-  own_sentences = source.sentences[own].through(source.sentences[last])
-  padding = if is_all_blank(source, own_sentences, linked) { 1 } else { 0 }
+  first
+}
+
+fn passage_around(source: Source, highlight: Span, linked: [Span], margin: Margin) -> Span {
+  claim result.covers(highlight)
+
+  (own, last) = (first_sentence(source, highlight), last_sentence(source, highlight))
+  if last < own { return highlight }
+
+  first = first_pulled_in(source, own)
+  is_blank = source.sentences[own..=last].all(sentence => is_all_blank(source, sentence, linked))
+  padding = if is_blank { 1 } else { 0 }
   opening = source.sentences[max(min(first, own - padding) - margin.before, 0)]
   closing = source.sentences[min(last + padding + margin.after, source.sentences.size - 1)]
   highlight.through(opening).through(closing)
+}
+
+// Each list that has a highlight in it has its lead-in in one of the passages.
+pub spec fn has_lead_ins(source: Source, highlights: [Span], passages: [Span]) -> Bool {
+  every list in source.lists {
+    if highlights.any(it => it.overlaps(list.span())) and source.lead_in(list) is some(at) {
+      any passage in passages { passage.covers(source.sentences[at]) }
+    }
+  }
+}
+
+fn lead_ins_for(source: Source, highlights: [Span]) -> List<Span> {
+  claim has_lead_ins(source, highlights, result)
+
+  var lead_ins = List<Span>()
+  for list in source.lists {
+    if not highlights.any(it => it.overlaps(list.span())) { continue }
+    at = source.lead_in(list) else continue
+    lead_ins.push(source.sentences[first_pulled_in(source, at)].through(source.sentences[at]))
+  }
+
+  lead_ins
 }
 
 // A gap of one sentence isn't worth breaking a passage for.
@@ -88,13 +116,17 @@ fn are_close(source: Source, earlier: Span, later: Span) -> Bool {
   first_sentence(source, later) - last_sentence(source, earlier) <= 2
 }
 
-// The passages of a card, in reading order. There's just one unless the highlights are far apart.
+// The passages of a card, in reading order. There's just one unless the highlights are far from
+// each other, or from their list's lead-in.
 pub fn passages_around(source: Source, highlights: [Span], margin: Margin) -> List<Span> {
   claim every highlight in highlights {
     any passage in result { passage.covers(highlight) }
   }
 
-  wanted = highlights.map(highlight => passage_around(source, highlight, highlights, margin))
+  claim has_lead_ins(source, highlights, result)
+
+  wanted = lead_ins_for(source, highlights)
+    + highlights.map(highlight => passage_around(source, highlight, highlights, margin))
   var passages = List<Span>()
   for passage in wanted.sorted_by(span => span.from) {
     if passages.last() is some(last) and are_close(source, last, passage) {

@@ -56,6 +56,12 @@ test "a sentence that's blanked whole gets its neighbors" {
   expect cut("<Cells>\nThey divide. Some die.") == ["Cells\nThey divide."]
 }
 
+test "each list that's highlighted brings its own lead-in" {
+  expect cut("Foes:\n- Ann\n- Bo\n- Old <Cy>\n\nDi sat. Ed ran. Allies:\n- Flo\n- Gus\n- Big <Hal>")
+    == ["Foes:", "- Old Cy", "Allies:", "- Big Hal"]
+  expect cut("Foes:\n- Ann\n- Bo\n- Old <Cy\n\nDi> sat.") == ["Foes:", "- Old Cy\n\nDi sat."]
+}
+
 table Numbering  | markers: Str {
   bullets        | "• ◦ ▪ * - –"
   digits         | "7. 8. 9. 10. 11. 12."

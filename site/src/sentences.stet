@@ -54,7 +54,8 @@ fn ends_without_space(so_far: [Token], next: Token) -> Bool {
   last.text is "。" | "！" | "？" and not closers.has(next.key)
 }
 
-pub fn sentences_of(paragraph: [Token]) -> List<Span> {
+// An item's marker stays with its first sentence.
+pub fn sentences_of(paragraph: [Token], marker: Span? = none) -> List<Span> {
   var sentences = List<Span>(), start = 0
   for at in 1..paragraph.size {
     is_start = if paragraph[at - 1].kind == :space {
@@ -63,7 +64,7 @@ pub fn sentences_of(paragraph: [Token]) -> List<Span> {
       ends_without_space(paragraph[start..at], paragraph[at])
     }
 
-    if is_start and span_of(paragraph[start..at]) is some(sentence) {
+    if is_start and span_of(paragraph[start..at]) is some(sentence) and sentence != marker {
       sentences.push(sentence)
       start = at
     }

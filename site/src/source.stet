@@ -1,3 +1,5 @@
+import ./lines { lines_of }
+import ./lists { ItemList, lists_of }
 import ./paragraphs { Paragraph, paragraphs_of }
 import ./sentences { sentences_of }
 import ./span { Span }
@@ -6,10 +8,11 @@ import ./words { word_list }
 
 const punctuation = word_list(`. , ; : ! ? ... 。 — " ' « » ( ) [ ]`)
 
-// A text that has been read into its words, sentences and paragraphs.
+// A text that has been read into its words, sentences, paragraphs and lists.
 pub type Source {
   pub readonly text: Text,
   pub readonly tokens: List<Token>,
+  pub readonly lists: List<ItemList>,
   pub readonly paragraphs: List<Paragraph>,
   pub readonly sentences: List<Span>,
 }
@@ -21,9 +24,13 @@ pub fn Source.new(text: Str) -> Source {
   claim result.text == text
 
   tokens = tokenize(text)
-  paragraphs = paragraphs_of(tokens)
-  sentences = paragraphs.flat_map(paragraph => sentences_of(touched_by(tokens, paragraph.span)))
-  Source { text, tokens, paragraphs, sentences }
+  lines = lines_of(text.char_list(), tokens)
+  lists = lists_of(lines)
+  paragraphs = paragraphs_of(lines, lists)
+  sentences = paragraphs.flat_map(
+    paragraph => sentences_of(touched_by(tokens, paragraph.span), marker: paragraph.marker)
+  )
+  Source { text, tokens, lists, paragraphs, sentences }
 }
 
 // The range of the tokens that a span touches, even by one character.
@@ -53,6 +60,19 @@ pub fn Source.tokens_in(self, span: Span) -> [Token] {
 }
 
 pub fn Source.text_in(self, span: Span) -> Text { text_of(@tokens_in(span)) }
+
+// What a sentence says, which leaves out its item's marker.
+pub fn Source.wording_of(self, sentence: Span) -> [Token] {
+  paragraph = @paragraphs[@paragraphs.partition_point(it => it.span.to <= sentence.from)]
+  tokens = @tokens_in(sentence)
+  marker = paragraph.marker else return tokens
+  tokens[tokens.count(token => marker.covers(token.span))..]
+}
+
+// The position of the sentence or heading just before a list's first item.
+pub fn Source.lead_in(self, list: ItemList) -> Int? {
+  @sentences.find_last_where(sentence => sentence.to <= list.items[0].span.from)
+}
 
 pub fn Source.breaks_in(self, span: Span) -> List<Size> {
   @paragraphs.map(paragraph => paragraph.span.from).filter(from => span.from < from < span.to)

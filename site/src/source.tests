@@ -2,7 +2,13 @@ fn outline(text: Str) -> List<Text> {
   source = Source(text)
   source.paragraphs.map(paragraph => {
     words = source.text_in(paragraph.span).replace("\n", " ")
-    if paragraph.is_heading { "# {words}" } else { words }
+    if paragraph.is_heading {
+      "# {words}"
+    } else if paragraph.marker is none {
+      words
+    } else {
+      "[{words}]"
+    }
   })
 }
 
@@ -11,7 +17,7 @@ expect outline("").is_empty() and outline(" \n\n ").is_empty()
 test "a blank line or a finished line ends a paragraph" {
   expect outline("\n Cells\n\nAll life has them.\nSome are large.\n\n")
     == ["# Cells", "All life has them.", "Some are large."]
-  expect outline("They need:\n- water\n- salt") == ["They need:", "- water", "- salt"]
+  expect outline("They need:\n- water\n- salt") == ["They need:", "[- water]", "[- salt]"]
 }
 
 test "the lines of a PDF are joined, but not its headings" {
@@ -25,6 +31,20 @@ test "the lines of a PDF are joined, but not its headings" {
     "# The Bastille",
     "In July the crowd marched across the city of Paris to the old fortress, where it met Dr. Guillotin.",
   ]
+}
+
+test "a list is two or more items with no ordinary paragraph between them" {
+  expect outline("Powers\n1. Athens\n\n2. Sparta\nAllies\na) Thebes\nb) Argos")
+    == ["# Powers", "[1. Athens]", "[2. Sparta]", "# Allies", "[a) Thebes]", "[b) Argos]"]
+  expect outline("1. Athens\nShips sailed.\n2. Sparta")
+    == ["# 1. Athens", "Ships sailed.", "# 2. Sparta"]
+  expect outline("The deputies met at Versailles on April\n2. Nobody came.")
+    == ["The deputies met at Versailles on April 2. Nobody came."]
+}
+
+test "other openings aren't markers" {
+  opening = each("100. ", "A. ", "ab) ", "(a) ", "1: ", "1.", "1.5 ", "-", "— ")
+  expect Source("{opening}Athens\n{opening}Sparta").lists.is_empty()
 }
 
 test "a heading is a sentence of its own" {
