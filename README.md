@@ -61,6 +61,9 @@ size of printed type, and the sheets for cards that are too long for the grid.
   (`• ◦ ▪ * - –`), or one or two digits or one small letter followed by "." or ")".
 - A list is two or more items with no ordinary paragraph between them, though there may be blank
   lines. A list inside another is part of that one. A lone marked line is ordinary text.
+- An item wraps as a paragraph does, and also onto a line that's indented to its first word. If a
+  full line ends just as a sentence does, an unindented next line can't be told from a new
+  paragraph. It's read as one, unless the list's numbering goes on below it.
 - A marker stays with its item's first sentence, but isn't one of its words. So "2. Executive" can
   be blanked whole, and "2. It failed" pulls in the sentence before.
 - The lead-in is the sentence or heading just before the first item, and pulls in earlier sentences

@@ -11,8 +11,15 @@ pub const longest_heading = 60
 // In a narrow column, even a line this short may have been wrapped.
 const shortest_wrapped_line = 30
 
-// A line that isn't blank. It `runs_on` into the next if it was broken only for lack of room.
-pub data Line { tokens: [Token], span: Span, marker: Span?, runs_on: Bool }
+// No column is wider than this, so a longer line is a whole paragraph.
+const longest_wrapped_line = 100
+
+// A line is `wrapped` if it was broken only because it ran out of room. It's `unclear` if it ran out
+// of room just as a sentence ended.
+pub type Ending = wrapped | unclear | finished | before_blank
+
+// A line that isn't blank.
+pub data Line { tokens: [Token], span: Span, indent: Int, marker: Span?, ending: Ending }
 
 fn line_breaks(token: Token) -> Int {
   if token.kind == :space { token.text.count("\n") } else { 0 }
@@ -26,12 +33,14 @@ pub fn opens_with_bullet(tokens: [Token]) -> Bool {
 }
 
 // `rest` is all that follows the line, beginning with its line break.
-fn is_wrapped(line: [Token], rest: [Token], full_width: Int) -> Bool {
-  [gap, next, ..] = rest else return false
-  if line_breaks(gap) > 1 or opens_with_bullet(rest[1..]) { return false }
-  next.is_lowercase()
-    or line.last()?.key == ","
-    or (width(line) >= full_width and not ends_sentence(line, next))
+fn ending_of(line: [Token], rest: [Token], full_width: Int) -> Ending {
+  [gap, next, ..] = rest else return :finished
+  if line_breaks(gap) > 1 { return :before_blank }
+  if opens_with_bullet(rest) { return :finished }
+  if next.is_lowercase() or line.last()?.key == "," { return :wrapped }
+  if width(line) < full_width { return :finished }
+  if not ends_sentence(line, next) { return :wrapped }
+  if width(line) <= longest_wrapped_line { :unclear } else { :finished }
 }
 
 pub fn lines_of(chars: [Char], tokens: [Token]) -> List<Line> {
@@ -43,8 +52,9 @@ pub fn lines_of(chars: [Char], tokens: [Token]) -> List<Line> {
   for row in rows {
     rest = tokens[start + row.size..]
     if span_of(row) is some(span) {
+      indent = span.from - (chars[..span.from].find_last('\n').map(at => at + 1) else 0)
       marker = marker_at(chars, span.from)
-      lines.push(Line { tokens: row, span, marker, runs_on: is_wrapped(row, rest, full_width) })
+      lines.push(Line { tokens: row, span, indent, marker, ending: ending_of(row, rest, full_width) })
     }
 
     start += row.size + 1

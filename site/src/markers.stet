@@ -16,3 +16,11 @@ pub fn marker_at(chars: [Char], from: Size) -> Span? {
   after = try chars.get(from + size)
   if after.is_space() { Span { from, to: from + size } } else { none }
 }
+
+// Whether the lines on both sides of this line break open with markers, and so are items of a list.
+pub fn is_between_items(chars: [Char], line_break: Size) -> Bool {
+  if marker_at(chars, line_break + 1) is none { return false }
+  var start: Size = chars[..line_break].find_last('\n') else 0
+  while start < line_break and chars[start].is_space() { start += 1 }
+  marker_at(chars, start) is not none
+}

@@ -22,7 +22,7 @@ pub fn paragraphs_of(lines: [Line], lists: [ItemList]) -> List<Paragraph> {
       if line.span.to < item.span.to { continue }
       paragraphs.push(Paragraph { span: item.span, marker: item.marker })
     } else {
-      if line.runs_on and not items.has(lines[at + 1].span.from) { continue }
+      if line.ending == :wrapped and not items.has(lines[at + 1].span.from) { continue }
       paragraphs.push(ordinary_paragraph(lines[start], line))
     }
 

@@ -42,6 +42,34 @@ test "a list is two or more items with no ordinary paragraph between them" {
     == ["The deputies met at Versailles on April 2. Nobody came."]
 }
 
+fn items_of(text: Str) -> List<Text> {
+  source = Source(text)
+  source.lists.flat_map(list => list.items.map(item => source.text_in(item.span)))
+}
+
+test "an item goes on under its first word, or below a marker that stands alone" {
+  expect items_of("• King\n  Louis\n • Bread rose.\n   Wages fell.\n\tParis starved.")
+    == ["• King\n  Louis", "• Bread rose.\n   Wages fell."]
+  expect items_of("1.\nAthens\n2.\nSparta\nPersia paid.") == ["1.\nAthens", "2.\nSparta"]
+}
+
+test "an item that wraps just as a sentence ends goes on, if the numbering does" {
+  full = "The crown had borrowed far more money than it could ever repay."
+  (one, two) = each(("9.", "10."), ("a)", "b)"))
+  expect items_of("{one} {full}\nTaxes rose.\n\n{two} {full}\nParis starved.")
+    == ["{one} {full}\nTaxes rose.", "{two} {full}"]
+  expect items_of("{two} {full}\nTaxes rose.\n{one} Bread").is_empty()
+  expect items_of("{one} {full}\n\nTaxes rose.\n{two} Bread").is_empty()
+  expect items_of("{one} {full}\nTaxes rose.\nWages fell.\n{two} Bread").is_empty()
+  expect items_of("{one} {full} {full}\nTaxes rose.\n{two} Bread").is_empty()
+}
+
+test "a hyphen doesn't join an item to the next, but still joins a lone marked line" {
+  expect items_of("Prefixes:\n a. hyper-\nb. hypo-\nc. iso-")
+    == ["a. hyper-", "b. hypo-", "c. iso-"]
+  expect snapped("Then came COVID-\n19. It spread.", 10, 11) == "COVID-\n19"
+}
+
 test "other openings aren't markers" {
   opening = each("100. ", "A. ", "ab) ", "(a) ", "1: ", "1.", "1.5 ", "-", "— ")
   expect Source("{opening}Athens\n{opening}Sparta").lists.is_empty()

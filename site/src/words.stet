@@ -1,6 +1,7 @@
 // What counts as one word, and when two words count as the same.
 import text_search
 import unicode
+import ./markers { is_between_items }
 
 // Chinese and Japanese have no spaces, so each of their characters is taken as a word.
 fn stands_alone(c: Char) -> Bool {
@@ -29,6 +30,7 @@ fn is_broken_at(chars: [Char], at: Int) -> Bool {
     and is_letter_at(chars, at + 2)
     and is_hyphen(chars[at])
     and chars[at + 1] == '\n'
+    and not is_between_items(chars, at + 1)
 }
 
 fn is_in_word(chars: [Char], at: Int) -> Bool {
