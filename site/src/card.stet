@@ -7,8 +7,9 @@ import ./source { Source }
 import ./span { Span }
 import ./tokens { tokenize }
 
-// `breaks` are the places in a passage where a new paragraph begins.
-pub data Passage { span: Span, cloze: Cloze, breaks: List<Size> }
+// `breaks` are the places in a passage where a new paragraph begins. Those beside an item are also
+// in `list_breaks`, and begin a line even where the first word is hidden.
+pub data Passage { span: Span, cloze: Cloze, breaks: List<Size>, list_breaks: List<Size> }
 
 // The topic, the passages and the hint are all the words that a card has on its front.
 pub type Card {
@@ -49,6 +50,7 @@ pub fn Card.new(source: Source, title: Str, group: Group) -> Card {
     span,
     cloze: Cloze(source.tokens_in(span), group.highlights, answers),
     breaks: source.breaks_in(span),
+    list_breaks: source.list_breaks_in(span),
   })
 
   topic = Cloze(tokenize(title), [], answers)

@@ -13,7 +13,9 @@ pub view Front(card: Card) {
     if card.topic.pieces.size > 0 { <p class="topic"><Blanked cloze={card.topic}/></p> }
     <div class="body">
       for i, passage in card.passages key i {
-        <p class="passage"><Blanked cloze={passage.cloze} breaks={passage.breaks}/></p>
+        <p class="passage">
+          <Blanked cloze={passage.cloze} breaks={passage.breaks} list_breaks={passage.list_breaks}/>
+        </p>
       }
     </div>
     if card.hint.pieces.size > 0 {
@@ -23,8 +25,9 @@ pub view Front(card: Card) {
 }
 
 // Every blank has the same width, so that it doesn't even give away the answer's length.
-view Blanked(cloze: Cloze, breaks: [Size] = []) {
+view Blanked(cloze: Cloze, breaks: [Size] = [], list_breaks: [Size] = []) {
   for i, piece in cloze.pieces key i {
+    if opens_line(piece, list_breaks) { <br/> }
     match piece.role {
       :shown => <Lines piece={piece} breaks={breaks}/>
       :answer => <span class="blank" role="img" aria-label="blank">"_____"</span>
@@ -38,14 +41,19 @@ pub view FilledPassages(card: Card) {
   for at, passage in card.passages key at {
     <p class="passage">
       for i, piece in passage.cloze.pieces key i {
+        if opens_line(piece, passage.list_breaks) { <br/> }
         if piece.role == :answer {
-          <mark>{piece.text()}</mark>
+          <mark><Lines piece={piece} breaks={passage.list_breaks}/></mark>
         } else {
           <Lines piece={piece} breaks={passage.breaks}/>
         }
       }
     </p>
   }
+}
+
+fn opens_line(piece: Piece, breaks: [Size]) -> Bool {
+  piece.tokens.first() is some(first) and breaks.has(first.span.from)
 }
 
 // Begins a line for each paragraph, so that a heading doesn't run into the sentence after it.

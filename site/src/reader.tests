@@ -70,6 +70,30 @@ test "a heading that's pulled in has a line to itself, but a wrapped line doesn'
   expect tab.count(css(".cards .front br")) == 1
 }
 
+test "each item begins its own line, in the chapter and on the card" {
+  lines: List<Text> = [
+    "Causes:",
+    "1. The crown had borrowed far more money than it could ever repay",
+    "2. The harvest failed in two years running and bread was very dear",
+    "3. New ideas spread",
+  ]
+  tab = open_chapter(lines.join("\n"))
+  expect tab.texts(css("#chapter p")) == lines
+  tab.click(word("harvest"))
+  expect fronts(tab) == [lines[..3].join(" ").replace("harvest", "_____")]
+  expect tab.count(css(".cards .front br")) == 2
+}
+
+test "an item has its own line even if its marker is hidden" {
+  tab = open_chapter("Bonds:\n1. Oxygen makes two\n2. Carbon makes four\n3. Neon makes none")
+  tab.click(word("2"))
+  sweep(tab, "two", "Carbon")
+  expect tab.count(css("#card-0 .front br")) == 2
+  expect tab.count(css("#card-1 .front br")) == 1
+  tab.click("Print")
+  expect tab.count(css(".back br")) == 4 and tab.count(css(".back mark br")) == 1
+}
+
 test "a card has its highlight's color, and a click on it brings that into view" {
   tab = open_chapter("Rome slept.\n\n" + "Time passed.\n\n".repeat(60) + "Paris rose.")
   tab.click(word("Rome"))

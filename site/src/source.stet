@@ -61,11 +61,14 @@ pub fn Source.tokens_in(self, span: Span) -> [Token] {
 
 pub fn Source.text_in(self, span: Span) -> Text { text_of(@tokens_in(span)) }
 
+fn Source.paragraph_at(self, from: Size) -> Int {
+  @paragraphs.partition_point(paragraph => paragraph.span.to <= from)
+}
+
 // What a sentence says, which leaves out its item's marker.
 pub fn Source.wording_of(self, sentence: Span) -> [Token] {
-  paragraph = @paragraphs[@paragraphs.partition_point(it => it.span.to <= sentence.from)]
   tokens = @tokens_in(sentence)
-  marker = paragraph.marker else return tokens
+  marker = @paragraphs[@paragraph_at(sentence.from)].marker else return tokens
   tokens[tokens.count(token => marker.covers(token.span))..]
 }
 
@@ -76,6 +79,14 @@ pub fn Source.lead_in(self, list: ItemList) -> Int? {
 
 pub fn Source.breaks_in(self, span: Span) -> List<Size> {
   @paragraphs.map(paragraph => paragraph.span.from).filter(from => span.from < from < span.to)
+}
+
+// The breaks that come before or after an item.
+pub fn Source.list_breaks_in(self, span: Span) -> List<Size> {
+  @breaks_in(span).filter(from => {
+    at = @paragraph_at(from)
+    @paragraphs[..=at].last_items(2).any(paragraph => paragraph.marker is not none)
+  })
 }
 
 // Turns a stroke of the pen into a highlight, which has whole words and no stray punctuation at its
