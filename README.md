@@ -68,6 +68,7 @@ size of printed type, and the sheets for cards that are too long for the grid.
   be blanked whole, and "2. It failed" pulls in the sentence before.
 - The lead-in is the sentence or heading just before the first item, and pulls in earlier sentences
   as any other does. A gap of one sentence after it is filled, and a longer one gets a dotted line.
+  Extra sentences before an item first close that gap, and then go back past the lead-in.
 
 ## Where the brief was silent
 

@@ -8,7 +8,10 @@ import ./reader
 
 pub view CardEditor(card: Card) {
   live margin = card.group.margin
-  live has_more_before = card.passages.first()?.span.from != library.source.sentences.first()?.from
+
+  // A lead-in may open the chapter, and still leave sentences to add between it and the item.
+  live own_passage = card.passages.first_where(it => it.span.covers(card.group.highlights[0]))
+  live has_more_before = @own_passage?.span.from != library.source.sentences.first()?.from
   live has_more_after = card.passages.last()?.span.to != library.source.sentences.last()?.to
 
   fn set_margin(wanted: Margin) {

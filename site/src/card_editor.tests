@@ -30,6 +30,20 @@ test "sentences can be added until the chapter runs out, and taken off again" {
   expect tab.texts(css(".stepper")) == ["0 before", "1 after"]
 }
 
+test "in a list, each sentence that's added closes the gap to the lead-in, and then goes past it" {
+  opening = each("", "Ann sat. ")
+  tab = open_chapter("{opening}Foes:\n1. Bo\n2. Cy\n3. Di\n4. Old Ed")
+  tab.click(word("Ed"))
+  expect tab.texts(css(".cards .passage")) == ["Foes:", "4. Old _____"]
+  tab.click("One more sentence before")
+  expect tab.texts(css(".cards .passage")) == ["Foes:", "3. Di 4. Old _____"]
+  tab.click("One more sentence before")
+  whole_list = "Foes: 1. Bo 2. Cy 3. Di 4. Old _____"
+  expect tab.texts(css(".cards .passage")) == [whole_list]
+  if opening != "" { tab.click("One more sentence before") }
+  expect fronts(tab) == ["{opening}{whole_list}"] and tab.is_disabled("One more sentence before")
+}
+
 test "the notes say what was pulled in and what was hidden" {
   tab = open_chapter("Cells need ATP. They burn atp.", title: "Making ATP")
   tab.click(word("atp"))

@@ -9,6 +9,9 @@ import ./words { word_list }
 // card.
 const most_pulled_in = 3
 
+// A gap of one sentence isn't worth breaking a passage for.
+const longest_filled_gap = 1
+
 const pronouns = word_list("it its they their them he his him she her this these")
 const pointers = word_list("that those such")
 
@@ -75,16 +78,25 @@ fn first_pulled_in(source: Source, own: Int) -> Int {
   first
 }
 
+// Goes back from a passage's first sentence by this many that the card wouldn't have anyway.
+fn step_back(source: Source, highlight: Span, first: Int, count: Int) -> Int {
+  list = source.lists.first_where(it => it.span().overlaps(highlight)) else return first - count
+  lead_in = source.lead_in(list) else return first - count
+  steps_to_join = max(0, first - lead_in - 1 - longest_filled_gap)
+  if count <= steps_to_join { return first - count }
+  min(first, first_pulled_in(source, lead_in)) - (count - steps_to_join)
+}
+
 fn passage_around(source: Source, highlight: Span, linked: [Span], margin: Margin) -> Span {
   claim result.covers(highlight)
 
   (own, last) = (first_sentence(source, highlight), last_sentence(source, highlight))
   if last < own { return highlight }
 
-  first = first_pulled_in(source, own)
   is_blank = source.sentences[own..=last].all(sentence => is_all_blank(source, sentence, linked))
   padding = if is_blank { 1 } else { 0 }
-  opening = source.sentences[max(min(first, own - padding) - margin.before, 0)]
+  first = min(first_pulled_in(source, own), own - padding)
+  opening = source.sentences[max(step_back(source, highlight, first, margin.before), 0)]
   closing = source.sentences[min(last + padding + margin.after, source.sentences.size - 1)]
   highlight.through(opening).through(closing)
 }
@@ -111,9 +123,8 @@ fn lead_ins_for(source: Source, highlights: [Span]) -> List<Span> {
   lead_ins
 }
 
-// A gap of one sentence isn't worth breaking a passage for.
 fn are_close(source: Source, earlier: Span, later: Span) -> Bool {
-  first_sentence(source, later) - last_sentence(source, earlier) <= 2
+  first_sentence(source, later) - last_sentence(source, earlier) - 1 <= longest_filled_gap
 }
 
 // The passages of a card, in reading order. There's just one unless the highlights are far from
