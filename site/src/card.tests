@@ -70,6 +70,36 @@ test "the paragraph after a list has no lead-in" {
     == "Persia paid for the _."
 }
 
+// The card that a stroke over the marked letters makes.
+fn stroked(marked: Str) -> Card {
+  (source, strokes) = read_marked(marked)
+  Card(source, "", Group { id: 0, highlights: strokes.filter_map(stroke => source.snap(stroke)) })
+}
+
+fn Card.sides(self) -> (Text, Text) { (@front(), @answers.map(answer => answer.text()).join("|")) }
+
+test "a footnote number is no part of the word before it" {
+  card = stroked("Mendel studied dominance. He named it <d>ominance.2 Others forgot it.3")
+  expect card.sides() == ("Mendel studied ~. He named it _.2", "dominance")
+}
+
+test "a sentence ends with its footnote number" {
+  text =
+    "Paris rose in 1789.¹² The king said “I go.”13 He was caught at <Varennes>.¹⁴ War followed."
+  expect front_of(text) == "The king said “I go.”13 He was caught at _.¹⁴"
+}
+
+test "a decimal or a reference has no footnote number" {
+  expect stroked("Blood has a pH of <7>.4 (Fig.2 Left, p.12 Top).").sides()
+    == ("Blood has a pH of _ (Fig.2 Left, p.12 Top).", "7.4")
+}
+
+test "a saved highlight that takes in a footnote number still hides its word" {
+  expect front_of("Mendel studied dominance. He named it <dominance.2> Others forgot it.3")
+    == "Mendel studied ~. He named it _"
+  expect front_of("Salt has ions. It loses an <ion.12>") == "Salt has ~. It loses an _"
+}
+
 // These words are chosen to contain one another, and to end or lean on sentences.
 const vocabulary: List<Text> = [
   "cell", "Cell", "cells", "excellent", "cell-wall", "wall", "wall’s", "It", "ion", "é", "Dr",
