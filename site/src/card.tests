@@ -151,3 +151,53 @@ test "the three rules hold for the text that's drawn" (
 test "any saved highlight makes a card of any text" (text: Text, group: Group) {
   expect Card(Source(text), text, group).passages.size > 0
 }
+
+// Any footnote number may stand at a #, and only a raised one at a ^.
+const annotated: List<Text> = [
+  "Mendel studied <d>ominance.#",
+  "He named it <d>ominance.#",
+  "<D>ominance.#",
+  "Was it <d>ominance?#",
+  "They cried “<D>ominance!”#",
+  "(The idea was <M>endel’s.)#",
+  "Peas have two forms (<a>lleles).#",
+  "It showed in <5>0%.#",
+  "Peas need <H>2O.#",
+  "He wrote in <1>866.^ Nobody read it.#",
+  "Peas have vitamin <C>.^ They keep well.#",
+  "Bateson et al.^ <s>tudied peas.#",
+  "“Why <p>eas?”# asked Dr.^ Unger.#",
+]
+
+const numbers: List<(Text, Text)> = [("", ""), ("3", "³"), ("47", "⁴⁷"), ("934", "⁹³⁴"), ("⁷", "⁷")]
+
+fn without_numbers(text: Str) -> Text {
+  Text.from_chars(text.char_list().filter(c => not "3479³⁴⁷⁹".char_list().has(c)))
+}
+
+type Sentences = List<(u8, u8, u8)> where 1 <= it.size <= 6
+
+test "footnote numbers change nothing on a card, and stay with their sentences" (
+  sentences: Sentences,
+  clicked: u8,
+) {
+  gaps: List<Text> = [" ", "\n", "\n\n"]
+  var text = ""
+  for i, (sentence, number, gap) in sentences {
+    (any_digits, raised) = numbers[number % numbers.size]
+    words = annotated[sentence % annotated.size].replace("#", any_digits).replace("^", raised)
+    text.add(gaps[gap % gaps.size])
+    text.add(
+      if i == clicked % sentences.size { words } else { words.replace("<", "").replace(">", "") }
+    )
+  }
+
+  card = stroked(text)
+  (front, answer) = card.sides()
+  expect (without_numbers(front), answer) == stroked(without_numbers(text)).sides()
+
+  source = read_marked(text).0
+  after = source.text.char_list().get(card.passages[0].span.to)
+  expect after is none | some(' ' | '\n')
+  expect not source.paragraphs.any(paragraph => paragraph.is_heading)
+}
