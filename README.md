@@ -41,7 +41,8 @@ the chapter's title or the hint repeats an answer, the card has ••• instea
 
 - Proved: a card blanks all of every word that its highlights touch, whatever other cards there are,
   and no blank begins or ends inside a word.
-- Only tested: what counts as one word beyond a run of letters and digits, as "don't" and "1,000" do.
+- Only tested: what counts as one word beyond a run of letters and digits, as "don't" and "1,000" do
+  and "dominance.2" doesn't.
 
 **A card cut from a list has the list's lead-in, if there is one.**
 
@@ -70,6 +71,19 @@ size of printed type, and the sheets for cards that are too long for the grid.
   as any other does. A gap of one sentence after it is filled, and a longer one gets a dotted line.
   Extra sentences before an item first close that gap, and then go back past the lead-in.
 
+## Footnote numbers
+
+- A footnote number is one to three digits straight after a sentence's ".", "!" or "?", or after its
+  closing quote or bracket, with white space or the text's end after them. So "it.2,3" has none.
+- It's no part of the word before it. The sentence ends where it would without the number, keeps
+  the number at its end, and can be blanked whole without it.
+- Plain digits after the period of a number, an initial or a known abbreviation aren't one, so
+  "7.4", "p.12" and "Fig.2" are each one word. Raised digits, as in "1789.¹²", are one there too.
+- **A limit:** "1789.12" can't be told from a decimal, so it stays one word and doesn't end its
+  sentence. The same goes for any word that ends in a digit, as in "CO2.3".
+- A highlight that takes in a footnote number keeps it, and its words are hidden elsewhere on the
+  card with or without the number.
+
 ## Where the brief was silent
 
 - **What is "exact wording" inside a longer word?** An answer of four or more characters is hidden
@@ -92,7 +106,7 @@ It's all in site/src, with each file's tests and styles beside it.
 
 | Part | Files |
 |-|-|
-| Reading a chapter | `span`, `words`, `tokens`, `sentences`, `markers`, `lines`, `lists`, `paragraphs`, `source` |
+| Reading a chapter | `span`, `abbreviations`, `words`, `tokens`, `sentences`, `markers`, `lines`, `lists`, `paragraphs`, `source` |
 | Cutting cards | `answer`, `cloze`, `context`, and `card`, which states the four rules |
 | Other rules | `deck`, `chapter`, `revision`, `round`, `sheets`, `fitting` |
 | State | `library`, `desk`, `pen`, `caret`, `modes`, `commands` |

@@ -1,5 +1,6 @@
 // Decides which words would give an answer away.
 import unicode
+import ./sentences { without_footnote }
 import ./tokens { Token, text_of }
 import ./words { key_of }
 
@@ -7,14 +8,24 @@ import ./words { key_of }
 // "multicellular". Doing that for a shorter one, such as "ion", would hide half of its card.
 const long_answer = 4
 
-// The wording of one highlight.
-pub type Answer { pub readonly tokens: List<Token>, key: Text, is_long: Bool }
+// The wording of one highlight. Its first `core_size` tokens are enough to give it away.
+pub type Answer { pub readonly tokens: List<Token>, core_size: Size, key: Text, is_long: Bool }
+  claim @core_size <= @tokens.size
 
 pub fn Answer.new(tokens: [Token]) -> Answer {
   claim result.tokens == tokens
 
-  key = tokens.map(token => token.key).join("")
-  Answer { tokens, is_long: key.char_count() >= long_answer, key }
+  core = core_of(tokens)
+  key = core.map(token => token.key).join("")
+  Answer { tokens, core_size: core.size, is_long: key.char_count() >= long_answer, key }
+}
+
+// A highlight may take in a footnote number, but "dominance" still gives "dominance.2" away.
+fn core_of(tokens: [Token]) -> [Token] {
+  said = without_footnote(tokens)
+  if said.size == tokens.size { return tokens }
+  last_word = said.find_last_where(token => token.kind == :word) else return tokens
+  tokens[..=last_word]
 }
 
 pub fn Answer.text(self) -> Text { text_of(@tokens) }
@@ -32,9 +43,20 @@ pub fn Answer.giveaway_at(self, tokens: [Token], at: Size) -> Size {
   claim at + result <= tokens.size
   claim if @stands_at(tokens, at) { result >= @tokens.size }
 
-  is_echoed = at + @tokens.size <= tokens.size
-    and every i in 0..@tokens.size { echoes(tokens[at + i], @tokens[i], @is_long) }
-  max(if is_echoed { @tokens.size } else { 0 }, count_spelling(tokens[at..], @key, @is_long))
+  echoed = if not @is_echoed_at(tokens, at, @core_size) {
+    0
+  } else if @is_echoed_at(tokens, at, @tokens.size) {
+    @tokens.size
+  } else {
+    @core_size
+  }
+
+  max(echoed, count_spelling(tokens[at..], @key, @is_long))
+}
+
+// Whether the tokens from this one on echo the answer's first `size` tokens.
+fn Answer.is_echoed_at(self, tokens: [Token], at: Size, size: Size) -> Bool {
+  at + size <= tokens.size and every i in 0..size { echoes(tokens[at + i], @tokens[i], @is_long) }
 }
 
 // Whether a word is a part of the answer, or some form of that part.

@@ -94,6 +94,12 @@ test "a decimal or a reference has no footnote number" {
     == ("Blood has a pH of _ (Fig.2 Left, p.12 Top).", "7.4")
 }
 
+test "a lead-in and its items may have footnote numbers" {
+  expect front_of(
+    "Rome slept.1 Kings had foes.2\n1. Lords.3\n2. Popes.4\n3. <Towns>.5\n4. Peasants.6"
+  ) == "Kings had foes.2\n1. Lords.3\n2. Popes.4\n3. _.5\n4. Peasants.6"
+}
+
 test "a saved highlight that takes in a footnote number still hides its word" {
   expect front_of("Mendel studied dominance. He named it <dominance.2> Others forgot it.3")
     == "Mendel studied ~. He named it _"
@@ -105,7 +111,9 @@ const vocabulary: List<Text> = [
   "cell", "Cell", "cells", "excellent", "cell-wall", "wall", "wall’s", "It", "ion", "é", "Dr",
 ]
 
-const separators: List<Text> = [" ", " ", ". ", ", ", "\n", "\n\n", "  ", " (", ""]
+const separators: List<Text> = [
+  " ", " ", ". ", ", ", "\n", "\n\n", "  ", " (", "", ".2 ", ".¹ ", "\n1. ", "\n• ",
+]
 
 fn plain(text: Str) -> Text {
   unicode.lower(text).words().list().map(word => "{word}").join(" ")

@@ -14,8 +14,8 @@ const shortest_wrapped_line = 30
 // No column is wider than this, so a longer line is a whole paragraph.
 const longest_wrapped_line = 100
 
-// A line is `wrapped` if it was broken only because it ran out of room. It's `unclear` if it ran out
-// of room just as a sentence ended.
+// A line is `wrapped` if it was broken only because it ran out of room. It's `unclear` if it ran
+// out of room just as a sentence ended.
 pub type Ending = wrapped | unclear | finished | before_blank
 
 // A line that isn't blank.
@@ -54,7 +54,13 @@ pub fn lines_of(chars: [Char], tokens: [Token]) -> List<Line> {
     if span_of(row) is some(span) {
       indent = span.from - (chars[..span.from].find_last('\n').map(at => at + 1) else 0)
       marker = marker_at(chars, span.from)
-      lines.push(Line { tokens: row, span, indent, marker, ending: ending_of(row, rest, full_width) })
+      lines.push(Line {
+        tokens: row,
+        span,
+        indent,
+        marker,
+        ending: ending_of(row, rest, full_width),
+      })
     }
 
     start += row.size + 1

@@ -36,7 +36,10 @@ fn count_item_lines(lines: [Line], marker: Span) -> Int {
     (above, line) = (lines[at - 1], lines[at])
     if counts_on(lines[0], line) { return at }
     if line.marker is not none or above.ending == :before_blank { return first_unclear else at }
-    if above.ending == :wrapped or above.span == marker or hangs_under(lines[0], marker, line) { continue }
+    if above.ending == :wrapped or above.span == marker or hangs_under(lines[0], marker, line) {
+      continue
+    }
+
     if above.ending == :finished { return first_unclear else at }
     if first_unclear is none { first_unclear = at }
   }

@@ -1,6 +1,7 @@
 // Finds the paragraphs and headings of pasted text.
 import ./lines { Line, longest_heading, opens_with_bullet }
 import ./lists { ItemList }
+import ./sentences { without_footnote }
 import ./span { Span }
 
 // Each item of a list is a paragraph, and only those have a marker.
@@ -8,8 +9,9 @@ pub data Paragraph { span: Span, is_heading: Bool = false, marker: Span? = none 
 
 fn ordinary_paragraph(first: Line, last: Line) -> Paragraph {
   span = first.span.through(last.span)
+  ending = last.tokens[..last.tokens.count(token => token.span.to <= span.to)]
   is_heading = span.to - span.from <= longest_heading
-    and last.tokens.last_where(token => token.kind != :space)?.kind == :word
+    and without_footnote(ending).last()?.kind == :word
     and not opens_with_bullet(first.tokens)
   Paragraph { span, is_heading }
 }

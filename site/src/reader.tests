@@ -94,6 +94,13 @@ test "an item has its own line even if its marker is hidden" {
   expect tab.count(css(".back br")) == 4 and tab.count(css(".back mark br")) == 1
 }
 
+test "a click on a word leaves its footnote number out" {
+  tab = open_chapter("Dominance puzzled Mendel. He named it dominance.2 Others forgot it.3")
+  tab.click(word("dominance"))
+  expect fronts(tab) == ["••• puzzled Mendel. He named it _____.2"]
+  expect answers(tab) == ["dominance"]
+}
+
 test "a card has its highlight's color, and a click on it brings that into view" {
   tab = open_chapter("Rome slept.\n\n" + "Time passed.\n\n".repeat(60) + "Paris rose.")
   tab.click(word("Rome"))

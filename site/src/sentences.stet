@@ -1,17 +1,14 @@
 // Finds where the sentences of a paragraph end. The words listed here are English.
+import ./abbreviations { is_title, may_be_abbreviation }
 import ./span { Span }
-import ./tokens { Token, span_of }
-import ./words { word_list }
+import ./tokens { Token, span_of, text_of }
+import ./words { is_footnote_number, word_list }
 
 const stops = word_list(". ! ? ... 。")
 const closers = word_list(`" ' ) ] » 」`)
 
-// These come before a name or an example, so their period never ends a sentence.
-const titles = word_list("mr mrs dr prof st mt gen capt lt col gov rev sen vs cf e.g i.e approx")
-
-// The period of one of these, or of an initial, ends a sentence only if a usual first word follows.
-const abbreviations =
-  word_list("etc al fig figs no vol ch pp ca eq ms jr sr inc ltd co jan feb aug sept oct nov dec")
+// A period after one of these is a decimal point, as in "p<.05".
+const number_openers = word_list("= < > ≤ ≥ ≈ ± × / , : ( [ - –")
 
 const usual_first_words = word_list("""
   a an the it its they their he his she her we this that these those there such in on at by for
@@ -33,19 +30,33 @@ fn ends_with_stop(tokens: [Token]) -> Bool {
   without_closers(tokens).last() is some(last) and stops.has(last.key)
 }
 
-fn may_be_abbreviation(word: Token) -> Bool {
-  is_initials = word.key.split('.').all(part => part.size == 1 and not part[0].is_digit())
-  word.kind == :word and (is_initials or abbreviations.has(word.key))
+// Leaves out a footnote number at the end. White space or the text's end has to come next.
+pub fn without_footnote(tokens: [Token]) -> [Token] {
+  before = tokens.find_last_where(token => not is_footnote_number(token.text.char_list()))
+    else return tokens
+  (said, number) = (tokens[..=before], text_of(tokens[before + 1..]).char_list())
+  if not is_footnote_number(number) { return tokens }
+
+  follows_stop = without_closers(said).last() is some(stop) and stop.text is "." | "!" | "?"
+  is_decimal = number[0].is_digit() and ends_with_decimal_point(said)
+  if follows_stop and not is_decimal { said } else { tokens }
 }
 
-pub fn ends_sentence(so_far: [Token], next: Token) -> Bool {
+// Whether the last token is a period that closes no word, as in "a .45 Colt" or "$.50".
+fn ends_with_decimal_point(tokens: [Token]) -> Bool {
+  nearest = tokens.last_where(token => token.kind != :symbol or number_openers.has(token.text))
+  tokens.last()?.text == "." and nearest?.kind != :word
+}
+
+pub fn ends_sentence(tokens: [Token], next: Token) -> Bool {
+  so_far = without_footnote(tokens)
   if not ends_with_stop(so_far) or next.is_lowercase() or stops.has(next.key) { return false }
   [word, stop] = without_closers(so_far).last_items(2) else return false
   if stop.key != "." { return true }
 
   is_list_number = so_far.size == 2 and word.key.to_int() is not none
-  if is_list_number or titles.has(word.key) { return false }
-  not may_be_abbreviation(word) or usual_first_words.has(next.key)
+  if is_list_number or is_title(word.key) { return false }
+  word.kind != :word or not may_be_abbreviation(word.key) or usual_first_words.has(next.key)
 }
 
 // Chinese and Japanese put no space after a full stop.

@@ -15,6 +15,17 @@ test "a sentence ends at its stop, and keeps its quotes and notes" {
   splits_at_bars("北京很大。|它是首都。")
 }
 
+test "it keeps its footnote number too" {
+  splits_at_bars(
+    "Paris rose.1| Why?22| “Bread!”333| It was 1789.¹²| (It was July.)4| It held.[3]5| So."
+  )
+  splits_at_bars("Paris rose!1789 Came.¹²³⁴ Then.")
+}
+
+test "a decimal with no whole part isn't a footnote number" {
+  splits_at_bars("A .45 Colt cost $.50 In Ohio.| We found p<.05 (r = +.45 (Table 2)).")
+}
+
 test "an abbreviation or an initial doesn't end one" {
   splits_at_bars("Dr. Guillotin met J. P. Marat in St. Cloud.| See Fig. 3 for a map.")
   splits_at_bars("The U.S. Senate met c. 1790, e.g. in New York.")

@@ -1,7 +1,7 @@
 import ./lines { lines_of }
 import ./lists { ItemList, lists_of }
 import ./paragraphs { Paragraph, paragraphs_of }
-import ./sentences { sentences_of }
+import ./sentences { sentences_of, without_footnote }
 import ./span { Span }
 import ./tokens { Token, chars_of, is_in_order, is_whole_in, text_of, tokenize }
 import ./words { word_list }
@@ -65,9 +65,9 @@ fn Source.paragraph_at(self, from: Size) -> Int {
   @paragraphs.partition_point(paragraph => paragraph.span.to <= from)
 }
 
-// What a sentence says, which leaves out its item's marker.
+// What a sentence says, which leaves out its item's marker and its footnote number.
 pub fn Source.wording_of(self, sentence: Span) -> [Token] {
-  tokens = @tokens_in(sentence)
+  tokens = without_footnote(@tokens_in(sentence))
   marker = @paragraphs[@paragraph_at(sentence.from)].marker else return tokens
   tokens[tokens.count(token => marker.covers(token.span))..]
 }

@@ -75,6 +75,8 @@ test "other openings aren't markers" {
   expect Source("{opening}Athens\n{opening}Sparta").lists.is_empty()
 }
 
+expect outline("Others forgot it.3\n\nSome did not.4 ") == ["Others forgot it.3", "Some did not.4"]
+
 test "a heading is a sentence of its own" {
   source = Source("Cells\n\nThey divide. Some die.")
   expect source.sentences.map(span => source.text_in(span))

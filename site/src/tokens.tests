@@ -25,6 +25,27 @@ test "punctuation between words does" {
   expect cut_up("'no'--never") == "'|no|'|-|-|never"
 }
 
+test "a footnote number is a word of its own" {
+  word = each("dominance", "Mendel’s", "H2O", "1790s", "Mexi-\nco")
+  expect cut_up("{word}.2 {word}.123") == "{word}|.|2| |{word}|.|123"
+}
+
+test "other digits after a period stay in their word" {
+  word = each(
+    "7.4",
+    "1789.12",
+    "v2.0",
+    "p.12",
+    "U.S.3",
+    "Fig.2",
+    "approx.40",
+    "p.12-p.14",
+    "file.1234",
+    "file.2b",
+  )
+  expect cut_up("{word} ") == "{word}| "
+}
+
 test "each Chinese character is a word" { expect cut_up("北京ABC。") == "北|京|ABC|。" }
 
 test "any text can be put together again" (text: Text) { expect text_of(tokenize(text)) == text }

@@ -1,7 +1,10 @@
 // What counts as one word, and when two words count as the same.
 import text_search
 import unicode
+import ./abbreviations { is_title, may_be_abbreviation }
 import ./markers { is_between_items }
+
+const most_footnote_digits = 3
 
 // Chinese and Japanese have no spaces, so each of their characters is taken as a word.
 fn stands_alone(c: Char) -> Bool {
@@ -33,11 +36,49 @@ fn is_broken_at(chars: [Char], at: Int) -> Bool {
     and not is_between_items(chars, at + 1)
 }
 
-fn is_in_word(chars: [Char], at: Int) -> Bool {
+// A run is some letters and digits, with the punctuation that joins them.
+fn is_in_run(chars: [Char], at: Int) -> Bool {
   is_letter_at(chars, at)
     or is_joiner_at(chars, at)
     or is_broken_at(chars, at)
     or is_broken_at(chars, at - 1)
+}
+
+fn is_raised_digit(c: Char) -> Bool { c is '⁰' | '¹' | '²' | '³' | '⁴'..='⁹' }
+
+// Whether these would be a footnote's number, if they came straight after a sentence.
+pub fn is_footnote_number(chars: [Char]) -> Bool {
+  1 <= chars.size <= most_footnote_digits and chars.all(c => c.is_digit() or is_raised_digit(c))
+}
+
+fn is_footnote_number_at(chars: [Char], at: Int) -> Bool {
+  ahead = chars[at..].first_items(most_footnote_digits + 1)
+  is_footnote_number(ahead[..ahead.find_where(c => c.is_space()) else ahead.size])
+}
+
+// The key of the word that ends here. In a range such as "p.12-p.14", each end is a word.
+fn key_before(chars: [Char], end: Int) -> Text {
+  var start = end
+  while is_in_run(chars, start - 1) {
+    if is_hyphen(chars[start - 1]) and chars[start - 2].is_digit() { break }
+    start -= 1
+  }
+
+  key_of(Text.from_chars(chars[start..end]))
+}
+
+// Whether this is the period of "dominance.2", as against that of "7.4", "p.12" or "Fig.2".
+fn is_footnote_stop_at(chars: [Char], at: Int) -> Bool {
+  if chars[at] != '.' or chars[at - 1].is_digit() or not is_footnote_number_at(chars, at + 1) {
+    return false
+  }
+
+  key = key_before(chars, at)
+  not is_title(key) and not may_be_abbreviation(key)
+}
+
+fn is_in_word(chars: [Char], at: Int) -> Bool {
+  is_in_run(chars, at) and not is_footnote_stop_at(chars, at)
 }
 
 // Whether a cut just before this character would leave part of a word on each side.
