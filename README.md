@@ -64,7 +64,9 @@ size of printed type, and the sheets for cards that are too long for the grid.
   lines. A list inside another is part of that one. A lone marked line is ordinary text.
 - An item wraps as a paragraph does, and also onto a line that's indented to its first word. If a
   full line ends just as a sentence does, an unindented next line can't be told from a new
-  paragraph. It's read as one, unless the list's numbering goes on below it.
+  paragraph. It's read as one, unless the list's numbering goes on below it and the full line has
+  at most 100 characters.
+- Each item begins its own line, though a blank that runs from one item into the next is one blank.
 - A marker stays with its item's first sentence, but isn't one of its words. So "2. Executive" can
   be blanked whole, and "2. It failed" pulls in the sentence before.
 - The lead-in is the sentence or heading just before the first item, and pulls in earlier sentences

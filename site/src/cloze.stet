@@ -1,4 +1,4 @@
-// Puts the blanks in a passage or a hint. The page's three rules are kept here.
+// Puts the blanks in a passage or a hint. The brief's three rules are kept here.
 import ./answer { Answer }
 import ./span { Span }
 import ./tokens { Token, text_of }

@@ -11,7 +11,7 @@ pub const longest_heading = 60
 // In a narrow column, even a line this short may have been wrapped.
 const shortest_wrapped_line = 30
 
-// No column is wider than this, so a longer line is a whole paragraph.
+// No column is wider than this, so a longer line that ends a sentence is surely finished.
 const longest_wrapped_line = 100
 
 // A line is `wrapped` if it was broken only because it ran out of room. It's `unclear` if it ran

@@ -17,6 +17,8 @@ test "highlights stay on their words through edits around them" {
     "Née Lutèce, <Paris> rose up in <July\n1789>!",
   )
   carries_over("A cell makes a <cell>.", "One old cell makes a new <cell>.")
+  carries_over("It is <dominance.2> So.", "It was <dominance.2> So.")
+  carries_over("It is <dominance>. So.", "It is <dominance>.2 So.")
   carries_over("In <paris> it rained.", "In <Paris> it rained.")
 }
 

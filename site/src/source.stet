@@ -74,6 +74,12 @@ pub fn Source.wording_of(self, sentence: Span) -> [Token] {
 
 // The position of the sentence or heading just before a list's first item.
 pub fn Source.lead_in(self, list: ItemList) -> Int? {
+  spec start = list.items[0].span.from
+  claim if result is some(found) { @sentences[found].to <= start }
+  claim every at, sentence in @sentences {
+    sentence.to > start or (result is some(found) and at <= found)
+  }
+
   @sentences.find_last_where(sentence => sentence.to <= list.items[0].span.from)
 }
 
