@@ -1,3 +1,5 @@
+import json
+
 fn at(from: Size) -> Span { Span { from, to: from + 1 } }
 
 fn deck_of(starts: [Size]) -> Deck {
@@ -41,4 +43,24 @@ test "a card goes with its last highlight" {
   expect deck.starts() == [[7]]
   deck.remove_highlight(0, at(7))
   expect deck.groups.is_empty()
+}
+
+test "linking says a shared hint once, and drops a blank one" {
+  (first, second, joined) = each(("a", "a", "a"), (" ", "b", "b"), ("a", "", "a"), (" ", " ", ""))
+  var deck = deck_of([3, 7])
+  deck.set_hint(0, first)
+  deck.set_hint(1, second)
+  deck.link(0, 1)
+  expect deck.groups.map(group => group.hint) == [joined]
+}
+
+fn saved_with_ids(first: Int, second: Int) -> Deck? {
+  saved = `{"next_id":4,"groups":[{"id":A,"highlights":[{"from":3,"to":4}]},`
+    + `{"id":B,"highlights":[{"from":7,"to":8}],"hint":"a year","margin":{"before":1,"after":0}}]}`
+  json.try_decode<Deck>(saved.replace("A", "{first}").replace("B", "{second}"))
+}
+
+test "a saved deck is read, unless two of its cards share an id" {
+  expect saved_with_ids(3, 1)?.starts() == [[3], [7]]
+  expect saved_with_ids(1, 1) is none
 }
