@@ -1,7 +1,7 @@
 // Decides which words would give an answer away.
 import unicode
 import ./sentences { without_footnote }
-import ./tokens { Token, text_of }
+import ./tokens { Token, spelling, text_of }
 import ./words { key_of }
 
 // An answer of this many characters is hidden even inside a longer word, as "cell" is in
@@ -11,6 +11,8 @@ const long_answer = 4
 // The wording of one highlight. Its first `core_size` tokens are enough to give it away.
 pub type Answer { pub readonly tokens: List<Token>, core_size: Size, key: Text, is_long: Bool }
   claim @core_size <= @tokens.size
+  claim @key.bytes == spelling(@tokens[..@core_size])
+  claim @is_long == (@key.char_count() >= 4)
 
 pub fn Answer.new(tokens: [Token]) -> Answer {
   claim result.tokens == tokens
@@ -22,6 +24,10 @@ pub fn Answer.new(tokens: [Token]) -> Answer {
 
 // A highlight may take in a footnote number, but "dominance" still gives "dominance.2" away.
 fn core_of(tokens: [Token]) -> [Token] {
+  // The only word that's left out is the footnote number.
+  claim result.is_prefix_of(tokens)
+  claim every at, token in without_footnote(tokens) { token.kind != :word or at < result.size }
+
   said = without_footnote(tokens)
   if said.size == tokens.size { return tokens }
   last_word = said.find_last_where(token => token.kind == :word) else return tokens
@@ -37,11 +43,28 @@ pub spec fn Answer.stands_at(self, tokens: [Token], at: Int) -> Bool {
     and every i in 0..@tokens.size { tokens[at + i].key == @tokens[i].key }
 }
 
+// These words would give the answer away, so there's a reason to hide them.
+pub spec fn Answer.is_given_away_by(self, words: [Token]) -> Bool {
+  is_word_for_word = (words.size == @tokens.size or words.size == @core_size)
+    and every i, word in words { is_form_of(word, @tokens[i], @is_long) }
+  is_inside_a_word = @is_long and words.size == 1 and words[0].key.contains(@key)
+  is_word_for_word or is_inside_a_word or spelling(words) == @key.bytes
+}
+
+// The word is this part of an answer, or its singular, or a longer word in which it can be seen.
+spec fn is_form_of(word: Token, part: Token, is_long: Bool) -> Bool {
+  word.key == part.key
+    or part.key == "{word.key}'s"
+    or (is_long and part.key == "{word.key}s")
+    or (word.key.contains(part.key) and (is_long or stands_out_in(word, part)))
+}
+
 // How many tokens, beginning at this one, would give the answer away. It's 0 if none would.
 pub fn Answer.giveaway_at(self, tokens: [Token], at: Size) -> Size {
   require at < tokens.size
   claim at + result <= tokens.size
   claim if @stands_at(tokens, at) { result >= @tokens.size }
+  claim result == 0 or @is_given_away_by(tokens[at..at + result])
 
   echoed = if not @is_echoed_at(tokens, at, @core_size) {
     0
@@ -51,17 +74,24 @@ pub fn Answer.giveaway_at(self, tokens: [Token], at: Size) -> Size {
     @core_size
   }
 
+  prove echoed == 0 or @is_given_away_by(tokens[at..at + echoed])
   max(echoed, count_spelling(tokens[at..], @key, @is_long))
 }
 
 // Whether the tokens from this one on echo the answer's first `size` tokens.
 fn Answer.is_echoed_at(self, tokens: [Token], at: Size, size: Size) -> Bool {
+  proved require size <= @tokens.size
+  claim if result {
+    every i, word in tokens[at..at + size] { is_form_of(word, @tokens[i], @is_long) }
+  }
+
   at + size <= tokens.size and every i in 0..size { echoes(tokens[at + i], @tokens[i], @is_long) }
 }
 
 // Whether a word is a part of the answer, or some form of that part.
 fn echoes(word: Token, part: Token, is_long: Bool) -> Bool {
   claim if word.key == part.key { result }
+  claim if result { is_form_of(word, part, is_long) }
 
   if word.key == part.key { return true }
   if word.kind != :word or part.kind != :word { return false }
@@ -86,6 +116,9 @@ fn stands_out_in(word: Token, part: Token) -> Bool {
 // answer that's spaced another way, as "Estates General" is for "Estates-General".
 fn count_spelling(tokens: [Token], key: Str, is_long: Bool) -> Size {
   claim result <= tokens.size
+  claim result == 0
+    or spelling(tokens[..result]) == key.bytes
+    or (result == 1 and is_long and tokens[0].key.contains(key))
 
   first = tokens.first() else return 0
   if first.key.is_empty() { return 0 }
@@ -93,6 +126,8 @@ fn count_spelling(tokens: [Token], key: Str, is_long: Bool) -> Size {
 
   var rest = key
   for at, token in tokens {
+    invariant spelling(tokens[..at]) + rest.bytes == key.bytes
+
     rest = rest.strip_prefix(token.key) else return 0
     if rest.is_empty() { return at + 1 }
   }

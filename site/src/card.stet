@@ -5,7 +5,7 @@ import ./context { has_lead_ins, passages_around }
 import ./deck { Deck, Group }
 import ./source { Source }
 import ./span { Span }
-import ./tokens { tokenize }
+import ./tokens { chars_of, tokenize }
 
 // `breaks` are the places in a passage where a new paragraph begins. Those beside an item are also
 // in `list_breaks`, and begin a line even where the first word is hidden.
@@ -22,6 +22,9 @@ pub type Card {
   // No card shows an answer anywhere on its front.
   claim @topic.conceals(@answers) and @hint.conceals(@answers)
   claim every passage in @passages { passage.cloze.conceals(@answers) }
+  // Nor does it hide a word that gives nothing away.
+  claim @topic.hides_only(@answers) and @hint.hides_only(@answers)
+  claim every passage in @passages { passage.cloze.hides_only(@answers) }
 
 pub fn Card.new(source: Source, title: Str, group: Group) -> Card {
   claim result.group == group and result.answers.size == group.highlights.size
@@ -41,6 +44,10 @@ pub fn Card.new(source: Source, title: Str, group: Group) -> Card {
   }
 
   claim every passage in result.passages { passage.cloze.asks_for(group.highlights) }
+
+  // The title and the hint are there in full, and have no blanks to answer.
+  claim chars_of(result.topic.filled()) == title.char_list() and result.topic.asks_for([])
+  claim chars_of(result.hint.filled()) == group.hint.trim().char_list() and result.hint.asks_for([])
 
   // A card that's cut from a list says what the list is about.
   claim has_lead_ins(source, group.highlights, result.passages.map(passage => passage.span))

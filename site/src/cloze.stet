@@ -35,10 +35,35 @@ pub spec fn Cloze.asks_for(self, highlights: [Span]) -> Bool {
   }
 }
 
+// Nothing else is hidden, unless it's among some words that would give an answer away.
+pub spec fn Cloze.hides_only(self, answers: [Answer]) -> Bool {
+  every piece in @pieces {
+    piece.role != :repeat
+      or every token in piece.tokens { is_in_giveaway(token, @filled(), answers) }
+  }
+}
+
+spec fn is_in_giveaway(token: Token, tokens: [Token], answers: [Answer]) -> Bool {
+  opaque
+
+  any from in 0..tokens.size {
+    any to in from..=tokens.size {
+      tokens[from..to].has(token) and gives_any_away(tokens[from..to], answers)
+    }
+  }
+}
+
+spec fn gives_any_away(words: [Token], answers: [Answer]) -> Bool {
+  opaque
+
+  any answer in answers { answer.is_given_away_by(words) }
+}
+
 pub fn Cloze.new(tokens: [Token], highlights: [Span], answers: [Answer]) -> Cloze {
   claim result.filled() == tokens
   claim result.conceals(answers)
   claim result.asks_for(highlights)
+  claim result.hides_only(answers)
 
   Cloze { pieces: into_pieces(tokens, roles_of(tokens, highlights, answers)) }
 }
@@ -56,6 +81,9 @@ fn longest_giveaway(tokens: [Token], at: Size, answers: [Answer]) -> Size {
     not answer.stands_at(tokens, at) or result >= answer.tokens.size
   }
 
+  claim at + result <= tokens.size
+  claim result == 0 or gives_any_away(tokens[at..at + result], answers)
+
   var longest: Size = 0
   for answer in answers { longest = max(longest, answer.giveaway_at(tokens, at)) }
   longest
@@ -68,9 +96,23 @@ fn roles_of(tokens: [Token], highlights: [Span], answers: [Answer]) -> List<Role
     result[at] != :shown or every answer in answers { not answer.stands_at(tokens, at) }
   }
 
+  claim every at, token in tokens {
+    result[at] != :repeat or is_in_giveaway(token, tokens, answers)
+  }
+
   var roles = List<Role>(), hidden_until = 0
+  spec var hidden_from = 0
   for at, token in tokens {
-    hidden_until = max(hidden_until, at + longest_giveaway(tokens, at, answers))
+    invariant 0 <= hidden_from <= at and hidden_until <= tokens.size
+    invariant hidden_until <= at or gives_any_away(tokens[hidden_from..hidden_until], answers)
+
+    end = at + longest_giveaway(tokens, at, answers)
+    spec hidden_from = if end > hidden_until { at } else { hidden_from }
+    hidden_until = max(hidden_until, end)
+    prove if at < hidden_until { is_in_giveaway(token, tokens, answers) } by {
+      prove tokens[hidden_from..hidden_until][at - hidden_from] == token
+    }
+
     roles.push(
       if is_highlighted(token, highlights) {
         :answer

@@ -58,6 +58,9 @@ pub fn tokenize(text: Str) -> List<Token> {
 
 pub spec fn chars_of(tokens: [Token]) -> [Char] { tokens.flat_map(token => token.text.char_list()) }
 
+// The tokens' keys, run together.
+pub spec fn spelling(tokens: [Token]) -> [u8] { tokens.flat_map(token => token.key.bytes) }
+
 // The token is what the text has at its span, and neither of its ends is in the middle of a word.
 pub spec fn is_whole_in(token: Token, chars: [Char]) -> Bool {
   (from, to) = (token.span.from, token.span.to)
