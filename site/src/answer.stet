@@ -43,20 +43,27 @@ pub spec fn Answer.stands_at(self, tokens: [Token], at: Int) -> Bool {
     and every i in 0..@tokens.size { tokens[at + i].key == @tokens[i].key }
 }
 
-// These words would give the answer away, so there's a reason to hide them.
+// These words would give the answer away. That's the one reason for a card to hide them.
 pub spec fn Answer.is_given_away_by(self, words: [Token]) -> Bool {
+  opaque
+
   is_word_for_word = (words.size == @tokens.size or words.size == @core_size)
     and every i, word in words { is_form_of(word, @tokens[i], @is_long) }
-  is_inside_a_word = @is_long and words.size == 1 and words[0].key.contains(@key)
-  is_word_for_word or is_inside_a_word or spelling(words) == @key.bytes
+  is_word_for_word or spells(words, @key, @is_long)
 }
 
 // The word is this part of an answer, or its singular, or a longer word in which it can be seen.
 spec fn is_form_of(word: Token, part: Token, is_long: Bool) -> Bool {
-  word.key == part.key
-    or part.key == "{word.key}'s"
-    or (is_long and part.key == "{word.key}s")
-    or (word.key.contains(part.key) and (is_long or stands_out_in(word, part)))
+  is_singular = part.key == "{word.key}'s" or (is_long and part.key == "{word.key}s")
+  is_longer = word.key.contains(part.key) and (is_long or stands_out_in(word, part))
+  word.key == part.key or (word.kind == :word and part.kind == :word and (is_singular or is_longer))
+}
+
+// The words have this key, however they're spaced, or they're one word with a long key inside it.
+spec fn spells(words: [Token], key: Str, is_long: Bool) -> Bool {
+  words.first() is some(first)
+    and first.key != ""
+    and (spelling(words) == key.bytes or (is_long and words.size == 1 and first.key.contains(key)))
 }
 
 // How many tokens, beginning at this one, would give the answer away. It's 0 if none would.
@@ -65,6 +72,7 @@ pub fn Answer.giveaway_at(self, tokens: [Token], at: Size) -> Size {
   claim at + result <= tokens.size
   claim if @stands_at(tokens, at) { result >= @tokens.size }
   claim result == 0 or @is_given_away_by(tokens[at..at + result])
+  claim result > 0 or every end in at + 1..=tokens.size { not @is_given_away_by(tokens[at..end]) }
 
   echoed = if not @is_echoed_at(tokens, at, @core_size) {
     0
@@ -81,9 +89,9 @@ pub fn Answer.giveaway_at(self, tokens: [Token], at: Size) -> Size {
 // Whether the tokens from this one on echo the answer's first `size` tokens.
 fn Answer.is_echoed_at(self, tokens: [Token], at: Size, size: Size) -> Bool {
   proved require size <= @tokens.size
-  claim if result {
-    every i, word in tokens[at..at + size] { is_form_of(word, @tokens[i], @is_long) }
-  }
+  claim result
+    == (at + size <= tokens.size
+      and every i, word in tokens[at..at + size] { is_form_of(word, @tokens[i], @is_long) })
 
   at + size <= tokens.size and every i in 0..size { echoes(tokens[at + i], @tokens[i], @is_long) }
 }
@@ -91,7 +99,7 @@ fn Answer.is_echoed_at(self, tokens: [Token], at: Size, size: Size) -> Bool {
 // Whether a word is a part of the answer, or some form of that part.
 fn echoes(word: Token, part: Token, is_long: Bool) -> Bool {
   claim if word.key == part.key { result }
-  claim if result { is_form_of(word, part, is_long) }
+  claim result == is_form_of(word, part, is_long)
 
   if word.key == part.key { return true }
   if word.kind != :word or part.kind != :word { return false }
@@ -116,9 +124,8 @@ fn stands_out_in(word: Token, part: Token) -> Bool {
 // answer that's spaced another way, as "Estates General" is for "Estates-General".
 fn count_spelling(tokens: [Token], key: Str, is_long: Bool) -> Size {
   claim result <= tokens.size
-  claim result == 0
-    or spelling(tokens[..result]) == key.bytes
-    or (result == 1 and is_long and tokens[0].key.contains(key))
+  claim result == 0 or spells(tokens[..result], key, is_long)
+  claim result > 0 or every size in 1..=tokens.size { not spells(tokens[..size], key, is_long) }
 
   first = tokens.first() else return 0
   if first.key.is_empty() { return 0 }
@@ -127,6 +134,16 @@ fn count_spelling(tokens: [Token], key: Str, is_long: Bool) -> Size {
   var rest = key
   for at, token in tokens {
     invariant spelling(tokens[..at]) + rest.bytes == key.bytes
+    invariant rest != "" or at == 0
+    invariant every size in 1..=at { spelling(tokens[..size]).size < key.size }
+
+    prove every size in at + 1..=tokens.size {
+      if spelling(tokens[..size]) == key.bytes { rest.starts_with(token.key) }
+    } by {
+      prove tokens[..size] == tokens[..at] + [token] + tokens[at + 1..size]
+      prove spelling(tokens[..size])
+        == spelling(tokens[..at]) + token.key.bytes + spelling(tokens[at + 1..size])
+    }
 
     rest = rest.strip_prefix(token.key) else return 0
     if rest.is_empty() { return at + 1 }

@@ -22,6 +22,8 @@ pub type Card {
   // No card shows an answer anywhere on its front.
   claim @topic.conceals(@answers) and @hint.conceals(@answers)
   claim every passage in @passages { passage.cloze.conceals(@answers) }
+  claim @topic.conceals_disguised(@answers) and @hint.conceals_disguised(@answers)
+  claim every passage in @passages { passage.cloze.conceals_disguised(@answers) }
   // Nor does it hide a word that gives nothing away.
   claim @topic.hides_only(@answers) and @hint.hides_only(@answers)
   claim every passage in @passages { passage.cloze.hides_only(@answers) }

@@ -28,6 +28,14 @@ pub spec fn Cloze.conceals(self, answers: [Answer]) -> Bool {
   }
 }
 
+// Nor can one be read there in disguise, as when it's spaced another way or is in a longer word.
+pub spec fn Cloze.conceals_disguised(self, answers: [Answer]) -> Bool {
+  every piece in @pieces {
+    piece.role != :shown
+      or every at in 0..piece.tokens.size { not opens_giveaway(piece.tokens, at, answers) }
+  }
+}
+
 // The blanks to answer are just the tokens that a highlight touches, even by one letter.
 pub spec fn Cloze.asks_for(self, highlights: [Span]) -> Bool {
   every piece in @pieces {
@@ -41,6 +49,12 @@ pub spec fn Cloze.hides_only(self, answers: [Answer]) -> Bool {
     piece.role != :repeat
       or every token in piece.tokens { is_in_giveaway(token, @filled(), answers) }
   }
+}
+
+spec fn opens_giveaway(tokens: [Token], at: Int, answers: [Answer]) -> Bool {
+  opaque
+
+  0 <= at and any end in at + 1..=tokens.size { gives_any_away(tokens[at..end], answers) }
 }
 
 spec fn is_in_giveaway(token: Token, tokens: [Token], answers: [Answer]) -> Bool {
@@ -62,10 +76,17 @@ spec fn gives_any_away(words: [Token], answers: [Answer]) -> Bool {
 pub fn Cloze.new(tokens: [Token], highlights: [Span], answers: [Answer]) -> Cloze {
   claim result.filled() == tokens
   claim result.conceals(answers)
+  claim result.conceals_disguised(answers)
   claim result.asks_for(highlights)
   claim result.hides_only(answers)
 
-  Cloze { pieces: into_pieces(tokens, roles_of(tokens, highlights, answers)) }
+  roles = roles_of(tokens, highlights, answers)
+  pieces = into_pieces(tokens, roles)
+  prove every piece in pieces { piece.role != :shown or piece.is_clear_of(answers) } by {
+    shown_piece_is_clear(piece, tokens, roles, answers)
+  }
+
+  Cloze { pieces }
 }
 
 pub fn Cloze.count_repeats(self) -> Int { @pieces.count(piece => piece.role == :repeat) }
@@ -83,19 +104,24 @@ fn longest_giveaway(tokens: [Token], at: Size, answers: [Answer]) -> Size {
 
   claim at + result <= tokens.size
   claim result == 0 or gives_any_away(tokens[at..at + result], answers)
+  claim result > 0 or not opens_giveaway(tokens, at, answers)
 
   var longest: Size = 0
-  for answer in answers { longest = max(longest, answer.giveaway_at(tokens, at)) }
+  for done, answer in answers {
+    invariant longest > 0 or every end in at + 1..=tokens.size {
+      every i in 0..done { not answers[i].is_given_away_by(tokens[at..end]) }
+    }
+
+    longest = max(longest, answer.giveaway_at(tokens, at))
+  }
+
   longest
 }
 
 fn roles_of(tokens: [Token], highlights: [Span], answers: [Answer]) -> List<Role> {
   claim result.size == tokens.size
   claim every at, token in tokens { (result[at] == :answer) == is_highlighted(token, highlights) }
-  claim every at in 0..tokens.size {
-    result[at] != :shown or every answer in answers { not answer.stands_at(tokens, at) }
-  }
-
+  claim every at, role in result { role != :shown or is_clear_at(tokens, at, answers) }
   claim every at, token in tokens {
     result[at] != :repeat or is_in_giveaway(token, tokens, answers)
   }
@@ -155,4 +181,42 @@ fn into_pieces(tokens: [Token], roles: [Role]) -> List<Piece> {
   }
 
   pieces
+}
+
+spec fn is_clear_at(tokens: [Token], at: Int, answers: [Answer]) -> Bool {
+  not opens_giveaway(tokens, at, answers)
+    and every answer in answers { not answer.stands_at(tokens, at) }
+}
+
+spec fn Piece.is_clear_of(self, answers: [Answer]) -> Bool {
+  every at in 0..@tokens.size { is_clear_at(@tokens, at, answers) }
+}
+
+// What could be read in a piece could be read at the same place in the whole text.
+proof fn shown_piece_is_clear(piece: Piece, tokens: [Token], roles: [Role], answers: [Answer]) {
+  require any start in 0..tokens.size { piece.lies_at(start, tokens, roles) }
+  require every at, role in roles { role != :shown or is_clear_at(tokens, at, answers) }
+  claim piece.role != :shown or piece.is_clear_of(answers)
+
+  prove every start in 0..tokens.size {
+    every at in 0..piece.tokens.size {
+      if piece.lies_at(start, tokens, roles) and piece.role == :shown {
+        is_clear_at(piece.tokens, at, answers)
+      }
+    }
+  } by {
+    prove piece.tokens[at] == tokens[start + at] and roles[start + at] == :shown
+    prove is_clear_at(tokens, start + at, answers)
+    part_is_clear(piece.tokens, at, tokens, start, answers)
+  }
+}
+
+proof fn part_is_clear(part: [Token], at: Int, whole: [Token], start: Int, answers: [Answer]) {
+  require 0 <= start <= whole.size - part.size and 0 <= at < part.size
+  require part == whole[start..start + part.size] and is_clear_at(whole, start + at, answers)
+  claim is_clear_at(part, at, answers)
+
+  prove every end in at + 1..=part.size { not gives_any_away(part[at..end], answers) } by {
+    prove part[at..end] == whole[start + at..start + end]
+  }
 }
