@@ -3,7 +3,7 @@
 import ./markers { is_bullet, marker_at }
 import ./sentences { ends_sentence }
 import ./span { Span }
-import ./tokens { Token, span_of }
+import ./tokens { Token, is_divided_into, is_divided_up_to, is_in_order, next_run_divides, span_of }
 
 // A line of more characters than this is too long for a heading.
 pub const longest_heading = 60
@@ -21,9 +21,25 @@ pub type Ending = wrapped | unclear | finished | before_blank
 // A line that isn't blank.
 pub data Line { tokens: [Token], span: Span, indent: Int, marker: Span?, ending: Ending }
 
+pub spec fn spans_of(lines: [Line]) -> [Span] { lines.map(line => line.span) }
+
+pub spec fn are_lines_in_order(lines: [Line]) -> Bool {
+  every later in 0..lines.size {
+    every earlier in 0..later { lines[earlier].span.to <= lines[later].span.from }
+  }
+}
+
+// The span begins where one of the lines does, and ends where one does.
+pub spec fn has_whole_lines(span: Span, lines: [Line]) -> Bool {
+  (any line in lines { line.span.from == span.from })
+    and any line in lines { line.span.to == span.to }
+}
+
 fn line_breaks(token: Token) -> Int {
   if token.kind == :space { token.text.count("\n") } else { 0 }
 }
+
+fn is_line_break(token: Token) -> Bool { line_breaks(token) > 0 }
 
 fn width(line: [Token]) -> Int { span_of(line).map(span => span.to - span.from) else 0 }
 
@@ -44,12 +60,23 @@ fn ending_of(line: [Token], rest: [Token], full_width: Int) -> Ending {
 }
 
 pub fn lines_of(chars: [Char], tokens: [Token]) -> List<Line> {
-  rows = tokens.split_where(token => line_breaks(token) > 0)
+  proved require is_in_order(tokens)
+  claim is_divided_into(tokens, spans_of(result))
+  claim are_lines_in_order(result)
+  claim every line in result { line.marker == marker_at(chars, line.span.from) }
+
+  rows = tokens.split_where(is_line_break)
   widest = rows.map(width).max() else 0
   full_width = (widest * 3 / 4).clamp(shortest_wrapped_line, longest_heading)
 
   var lines = List<Line>(), start = 0
-  for row in rows {
+  for done, row in rows {
+    invariant 0 <= start and (done < rows.size) == (start <= tokens.size)
+    invariant done == rows.size or rows[done..] == tokens[start..].split_where(is_line_break)
+    invariant is_divided_up_to(tokens, min(start, tokens.size), spans_of(lines))
+
+    prove start + row.size <= tokens.size and row == tokens[start..start + row.size]
+    proof next_run_divides(tokens, start, start + row.size, spans_of(lines))
     rest = tokens[start + row.size..]
     if span_of(row) is some(span) {
       indent = span.from - (chars[..span.from].find_last('\n').map(at => at + 1) else 0)

@@ -1,5 +1,5 @@
 // Finds the lists of pasted text.
-import ./lines { Line }
+import ./lines { Line, are_lines_in_order, has_whole_lines }
 import ./span { Span }
 
 // An item's span begins with its marker.
@@ -9,6 +9,20 @@ pub data Item { marker: Span, span: Span }
 pub data ItemList { items: List<Item> } where items.size >= 2
 
 pub fn ItemList.span(self) -> Span { @items[0].span.through(@items[@items.size - 1].span) }
+
+// Each item ends before the next begins.
+pub spec fn are_items_in_order(items: [Item]) -> Bool {
+  every later in 0..items.size {
+    every earlier in 0..later { items[earlier].span.to <= items[later].span.from }
+  }
+}
+
+// No list overlaps another, and no item does.
+pub spec fn are_lists_in_order(lists: [ItemList]) -> Bool {
+  (every list in lists { are_items_in_order(list.items) }) and every later in 0..lists.size {
+    every earlier in 0..later { lists[earlier].span().to <= lists[later].span().from }
+  }
+}
 
 // Whether the later line's marker is the next after the earlier one's, as "3." is after "2.".
 fn counts_on(earlier: Line, later: Line) -> Bool {
@@ -30,6 +44,9 @@ fn hangs_under(first: Line, marker: Span, line: Line) -> Bool {
 
 // How many lines belong to the item that begins with the first of these.
 fn count_item_lines(lines: [Line], marker: Span) -> Int {
+  proved require lines.size > 0
+  claim 1 <= result <= lines.size
+
   // After an unclear ending, the lines are the item's only if the numbering goes on below them.
   var first_unclear: Int? = none
   for at in 1..lines.size {
@@ -47,17 +64,68 @@ fn count_item_lines(lines: [Line], marker: Span) -> Int {
   first_unclear else lines.size
 }
 
-pub fn lists_of(lines: [Line]) -> List<ItemList> {
-  var lists = List<ItemList>(), at = 0
-  while at < lines.size {
-    var items = List<Item>()
-    while lines.get(at)?.marker is some(marker) {
-      at += count_item_lines(lines[at..], marker)
-      items.push(Item { marker, span: marker.through(lines[at - 1].span) })
+// Each item is some whole lines, and no line falls between two items.
+pub spec fn ItemList.is_made_of(self, lines: [Line]) -> Bool {
+  opaque
+
+  (every item in @items { has_whole_lines(item.span, lines) }) and every line in lines {
+    not @span().overlaps(line.span) or any item in @items { item.span.covers(line.span) }
+  }
+}
+
+// The items that follow one another from this line on, and the position of the line after them.
+fn items_from(lines: [Line], start: Size) -> (List<Item>, Size) {
+  proved require are_lines_in_order(lines) and start < lines.size
+  spec items = result.0
+  spec end = result.1
+  claim start <= end <= lines.size and are_items_in_order(items)
+  claim every item in items { has_whole_lines(item.span, lines) }
+  claim every item in items {
+    start < end
+      and lines[start].span.from <= item.span.from
+      and item.span.to <= lines[end - 1].span.to
+  }
+
+  claim every i in start..end {
+    any item in items { item.span.covers(lines[i].span) }
+  }
+
+  var found = List<Item>(), at = start
+  while lines.get(at)?.marker is some(marker) {
+    invariant start <= at <= lines.size and are_items_in_order(found)
+    invariant every item in found { has_whole_lines(item.span, lines) }
+    invariant every item in found {
+      start < at
+        and lines[start].span.from <= item.span.from
+        and item.span.to <= lines[at - 1].span.to
     }
 
+    invariant every i in start..at {
+      any item in found { item.span.covers(lines[i].span) }
+    }
+
+    first = lines[at]
+    at += count_item_lines(lines[at..], marker)
+    found.push(Item { marker, span: first.span.through(lines[at - 1].span) })
+  }
+
+  (found, at)
+}
+
+pub fn lists_of(lines: [Line]) -> List<ItemList> {
+  proved require are_lines_in_order(lines)
+  claim are_lists_in_order(result)
+  claim every list in result { list.is_made_of(lines) }
+
+  var lists = List<ItemList>(), at = 0
+  while at < lines.size {
+    invariant 0 <= at and are_lists_in_order(lists)
+    invariant every list in lists { list.is_made_of(lines) }
+    invariant at >= lines.size or every list in lists { list.span().to <= lines[at].span.from }
+
+    (items, end) = items_from(lines, at)
     if items.size >= 2 { lists.push(ItemList { items }) }
-    at += 1
+    at = end + 1
   }
 
   lists

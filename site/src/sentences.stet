@@ -1,7 +1,9 @@
 // Finds where the sentences of a paragraph end. The words listed here are English.
 import ./abbreviations { is_title, may_be_abbreviation }
 import ./span { Span }
-import ./tokens { Token, span_of, text_of }
+import ./tokens {
+  Token, is_divided_into, is_divided_up_to, is_in_order, next_run_divides, span_of, text_of,
+}
 import ./words { is_footnote_number, word_list }
 
 const stops = word_list(". ! ? ... 。")
@@ -67,8 +69,15 @@ fn ends_without_space(so_far: [Token], next: Token) -> Bool {
 
 // An item's marker stays with its first sentence.
 pub fn sentences_of(paragraph: [Token], marker: Span? = none) -> List<Span> {
+  proved require is_in_order(paragraph)
+  claim is_divided_into(paragraph, result)
+
   var sentences = List<Span>(), start = 0
   for at in 1..paragraph.size {
+    invariant 0 <= start < at
+      and start <= paragraph.size
+      and is_divided_up_to(paragraph, start, sentences)
+
     is_start = if paragraph[at - 1].kind == :space {
       ends_sentence(paragraph[start..at - 1], paragraph[at])
     } else {
@@ -76,11 +85,13 @@ pub fn sentences_of(paragraph: [Token], marker: Span? = none) -> List<Span> {
     }
 
     if is_start and span_of(paragraph[start..at]) is some(sentence) and sentence != marker {
+      proof next_run_divides(paragraph, start, at, sentences)
       sentences.push(sentence)
       start = at
     }
   }
 
+  proof next_run_divides(paragraph, start, paragraph.size, sentences)
   if span_of(paragraph[start..]) is some(sentence) { sentences.push(sentence) }
   sentences
 }

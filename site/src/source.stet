@@ -1,9 +1,12 @@
-import ./lines { lines_of }
-import ./lists { ItemList, lists_of }
-import ./paragraphs { Paragraph, paragraphs_of }
+import ./lines { Line, has_whole_lines, lines_of, spans_of }
+import ./lists { ItemList, are_lists_in_order, lists_of }
+import ./paragraphs { Paragraph, are_paragraphs_in_order, is_a_paragraph, paragraphs_of }
 import ./sentences { sentences_of, without_footnote }
-import ./span { Span }
-import ./tokens { Token, chars_of, is_in_order, is_whole_in, text_of, tokenize }
+import ./span { Span, are_in_order }
+import ./tokens {
+  Token, chars_of, has_ends_in, is_accounted_for, is_divided_into, is_in_order, is_whole_in,
+  text_of, tokenize,
+}
 import ./words { word_list }
 
 const punctuation = word_list(`. , ; : ! ? ... 。 — " ' « » ( ) [ ]`)
@@ -19,6 +22,28 @@ pub type Source {
   claim chars_of(@tokens) == @text.char_list()
   claim every token in @tokens { is_whole_in(token, @text.char_list()) }
   claim is_in_order(@tokens)
+  // Each word is in just one paragraph and just one sentence, and no sentence leaves its paragraph.
+  claim is_divided_into(@tokens, @paragraphs.map(paragraph => paragraph.span))
+  claim is_divided_into(@tokens, @sentences)
+  claim every sentence in @sentences {
+    any paragraph in @paragraphs { paragraph.span.covers(sentence) }
+  }
+  // Each word of a list is in just one item, and each item is a paragraph.
+  claim are_lists_in_order(@lists)
+  claim every list in @lists { leaves_no_word_out(list, @tokens) }
+  claim every list in @lists {
+    every item in list.items { is_a_paragraph(item, @paragraphs) }
+  }
+
+spec fn leaves_no_word_out(list: ItemList, tokens: [Token]) -> Bool {
+  opaque
+
+  every token in tokens {
+    token.kind == :space
+      or not list.span().overlaps(token.span)
+      or any item in list.items { item.span.covers(token.span) }
+  }
+}
 
 pub fn Source.new(text: Str) -> Source {
   claim result.text == text
@@ -27,10 +52,56 @@ pub fn Source.new(text: Str) -> Source {
   lines = lines_of(text.char_list(), tokens)
   lists = lists_of(lines)
   paragraphs = paragraphs_of(lines, lists)
-  sentences = paragraphs.flat_map(
-    paragraph => sentences_of(touched_by(tokens, paragraph.span), marker: paragraph.marker)
-  )
+  sentences = sentences_in(tokens, paragraphs)
   Source { text, tokens, lists, paragraphs, sentences }
+}
+
+fn sentences_in(tokens: [Token], paragraphs: [Paragraph]) -> List<Span> {
+  proved require is_in_order(tokens) and are_paragraphs_in_order(paragraphs)
+  proved require every paragraph in paragraphs { has_ends_in(paragraph.span, tokens) }
+  claim are_in_order(result) and every sentence in result { has_ends_in(sentence, tokens) }
+  claim every sentence in result {
+    any paragraph in paragraphs { paragraph.span.covers(sentence) }
+  }
+
+  claim every paragraph in paragraphs {
+    every token in tokens {
+      not paragraph.span.covers(token.span) or is_accounted_for(token, result)
+    }
+  }
+
+  var sentences = List<Span>()
+  for at, paragraph in paragraphs {
+    invariant are_in_order(sentences)
+      and every sentence in sentences { has_ends_in(sentence, tokens) }
+    invariant every sentence in sentences {
+      any i in 0..at { paragraphs[i].span.covers(sentence) }
+    }
+
+    invariant every i in 0..at {
+      every token in tokens {
+        not paragraphs[i].span.covers(token.span) or is_accounted_for(token, sentences)
+      }
+    }
+
+    sentences += paragraph_sentences(tokens, paragraph)
+  }
+
+  sentences
+}
+
+fn paragraph_sentences(tokens: [Token], paragraph: Paragraph) -> List<Span> {
+  proved require is_in_order(tokens) and has_ends_in(paragraph.span, tokens)
+  claim are_in_order(result)
+  claim every sentence in result {
+    has_ends_in(sentence, tokens) and paragraph.span.covers(sentence)
+  }
+
+  claim every token in tokens {
+    not paragraph.span.covers(token.span) or is_accounted_for(token, result)
+  }
+
+  sentences_of(touched_by(tokens, paragraph.span), marker: paragraph.marker)
 }
 
 // The range of the tokens that a span touches, even by one character.
@@ -45,6 +116,9 @@ fn range_touched(tokens: [Token], span: Span) -> (Int, Int) {
 
 fn touched_by(tokens: [Token], span: Span) -> [Token] {
   proved require is_in_order(tokens)
+  claim is_in_order(result)
+  claim every token in result { tokens.has(token) and token.span.overlaps(span) }
+  claim every token in tokens { result.has(token) or not token.span.overlaps(span) }
 
   (first, end) = range_touched(tokens, span)
   tokens[first..end]

@@ -98,3 +98,54 @@ test "a stroke grows to whole words, and sheds its punctuation" {
   expect snapped("bread, - salt", 5, 9) is none
   expect snapped("bread", 7, 9) is none
 }
+
+// Whatever begins or ends a line, an item, a sentence or a word.
+const scraps: List<Text> = [
+  " ",
+  " ",
+  "\n",
+  "\n",
+  "\n\n",
+  "\r\n",
+  "\n  ",
+  "\t",
+  "\u{a0}",
+  "\u{c}",
+  "\n1.",
+  "\n2. ",
+  "\né) ",
+  "\n- ",
+  "\n•",
+  "-",
+  "-\n",
+  ".",
+  ". ",
+  "?",
+  "。",
+  ",",
+  "”",
+  "[",
+  "]",
+  "2",
+  "¹",
+  "\u{301}",
+  "\u{ad}",
+  "北",
+  "It",
+  "cell",
+  "Dr",
+  "p",
+  "The crown had borrowed far more money than it could ever repay",
+]
+
+fn without_spaces(text: Str) -> List<Char> { text.char_list().filter(c => not c.is_space()) }
+
+// The proofs are only about calls that return, so this also looks for a panic.
+test "the sentences of any jumble, and its paragraphs, add up to its text" (picks: List<u8>) {
+  text = picks.map(pick => scraps[pick % scraps.size]).join("")
+  source = Source(text)
+  for spans in [source.sentences, source.paragraphs.map(paragraph => paragraph.span)] {
+    found = spans.flat_map(span => text.char_list()[span.from..span.to])
+    expect without_spaces(Text.from_chars(found)) == without_spaces(text)
+  }
+}

@@ -17,3 +17,10 @@ pub fn Span.covers(self, other: Span) -> Bool { @from <= other.from and other.to
 pub fn Span.through(self, other: Span) -> Span {
   Span { from: min(@from, other.from), to: max(@to, other.to) }
 }
+
+// Each span ends before the next begins, so none overlap.
+pub spec fn are_in_order(spans: [Span]) -> Bool {
+  every later in 0..spans.size {
+    every earlier in 0..later { spans[earlier].to <= spans[later].from }
+  }
+}

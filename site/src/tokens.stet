@@ -1,6 +1,6 @@
 // Cuts a text into tokens, which are the smallest things that a card can hide or show.
 import unicode
-import ./span { Span }
+import ./span { Span, are_in_order }
 import ./words { key_of, splits_word }
 
 pub type Kind = word | space | symbol
@@ -76,6 +76,24 @@ pub spec fn is_in_order(tokens: [Token]) -> Bool {
   }
 }
 
+// The spans are in order and don't overlap, and each word or symbol is whole in one of them.
+pub spec fn is_divided_into(tokens: [Token], spans: [Span]) -> Bool {
+  are_in_order(spans)
+    and (every span in spans { has_ends_in(span, tokens) })
+    and every token in tokens { is_accounted_for(token, spans) }
+}
+
+// Only white space may be left out.
+pub spec fn is_accounted_for(token: Token, spans: [Span]) -> Bool {
+  token.kind == :space or any span in spans { span.covers(token.span) }
+}
+
+// The span begins with one of these words or symbols, and ends with one.
+pub spec fn has_ends_in(span: Span, tokens: [Token]) -> Bool {
+  (any token in tokens { token.kind != :space and token.span.from == span.from })
+    and any token in tokens { token.kind != :space and token.span.to == span.to }
+}
+
 pub fn text_of(tokens: [Token]) -> Text {
   claim result.char_list() == chars_of(tokens)
 
@@ -86,6 +104,11 @@ pub fn text_of(tokens: [Token]) -> Text {
 
 // The span from the first of these tokens to the last, without any white space at its ends.
 pub fn span_of(tokens: [Token]) -> Span? {
+  claim if result is some(span) { has_ends_in(span, tokens) }
+  claim not is_in_order(tokens) or every token in tokens {
+    token.kind == :space or (result is some(span) and span.covers(token.span))
+  }
+
   first = try tokens.first_where(token => token.kind != :space)
   last = try tokens.last_where(token => token.kind != :space)
   first.span.through(last.span)
@@ -95,4 +118,31 @@ pub fn span_of(tokens: [Token]) -> Span? {
 pub fn Token.is_lowercase(self) -> Bool {
   chars = @text.char_list()
   chars.first_items(1).any(unicode.is_lower) and not chars.any(unicode.is_upper)
+}
+
+// The spans divide the tokens before this one, and touch none of the rest.
+pub spec fn is_divided_up_to(tokens: [Token], end: Int, spans: [Span]) -> Bool {
+  opaque
+
+  are_in_order(spans)
+    and (every span in spans { has_ends_in(span, tokens) })
+    and every at, token in tokens {
+      if at < end {
+        is_accounted_for(token, spans)
+      } else {
+        every span in spans { span.to <= token.span.from }
+      }
+    }
+}
+
+pub proof fn next_run_divides(tokens: [Token], start: Int, end: Int, spans: [Span]) {
+  require 0 <= start <= end <= tokens.size and is_in_order(tokens)
+  require is_divided_up_to(tokens, start, spans)
+  claim if span_of(tokens[start..end]) is some(span) {
+    is_divided_up_to(tokens, end, spans + [span])
+  } else {
+    is_divided_up_to(tokens, end, spans)
+  }
+
+  prove every at in start..end { tokens[start..end][at - start] == tokens[at] }
 }
