@@ -4,8 +4,8 @@ import ./paragraphs { Paragraph, are_paragraphs_in_order, is_a_paragraph, paragr
 import ./sentences { sentences_of, without_footnote }
 import ./span { Span, are_in_order }
 import ./tokens {
-  Token, chars_of, has_ends_in, is_accounted_for, is_divided_into, is_in_order, is_whole_in,
-  text_of, tokenize,
+  Token, chars_of, has_ends_in, is_accounted_for, is_divided_into, is_in_order, is_single_in,
+  is_whole_in, text_of, tokenize,
 }
 import ./words { word_list }
 
@@ -21,6 +21,7 @@ pub type Source {
 }
   claim chars_of(@tokens) == @text.char_list()
   claim every token in @tokens { is_whole_in(token, @text.char_list()) }
+  claim every token in @tokens { is_single_in(token, @text.char_list()) }
   claim is_in_order(@tokens)
   // Each word is in just one paragraph and just one sentence, and no sentence leaves its paragraph.
   claim is_divided_into(@tokens, @paragraphs.map(paragraph => paragraph.span))
@@ -52,24 +53,39 @@ pub fn Source.new(text: Str) -> Source {
   lines = lines_of(text.char_list(), tokens)
   lists = lists_of(lines)
   paragraphs = paragraphs_of(lines, lists)
+  proof paragraphs_divide(tokens, lines, paragraphs)
+  prove every list in lists { leaves_no_word_out(list, tokens) } by {
+    items_divide(tokens, lines, list)
+  }
+
   sentences = sentences_in(tokens, paragraphs)
   Source { text, tokens, lists, paragraphs, sentences }
 }
 
+proof fn paragraphs_divide(tokens: [Token], lines: [Line], paragraphs: [Paragraph]) {
+  require is_divided_into(tokens, spans_of(lines)) and are_paragraphs_in_order(paragraphs)
+  require every paragraph in paragraphs { has_whole_lines(paragraph.span, lines) }
+  require every line in lines {
+    any paragraph in paragraphs { paragraph.span.covers(line.span) }
+  }
+
+  claim is_divided_into(tokens, paragraphs.map(paragraph => paragraph.span))
+}
+
+proof fn items_divide(tokens: [Token], lines: [Line], list: ItemList) {
+  require is_divided_into(tokens, spans_of(lines)) and list.is_made_of(lines)
+  claim leaves_no_word_out(list, tokens)
+}
+
 fn sentences_in(tokens: [Token], paragraphs: [Paragraph]) -> List<Span> {
-  proved require is_in_order(tokens) and are_paragraphs_in_order(paragraphs)
-  proved require every paragraph in paragraphs { has_ends_in(paragraph.span, tokens) }
-  claim are_in_order(result) and every sentence in result { has_ends_in(sentence, tokens) }
+  proved require is_in_order(tokens)
+  proved require is_divided_into(tokens, paragraphs.map(paragraph => paragraph.span))
+  claim is_divided_into(tokens, result)
   claim every sentence in result {
     any paragraph in paragraphs { paragraph.span.covers(sentence) }
   }
 
-  claim every paragraph in paragraphs {
-    every token in tokens {
-      not paragraph.span.covers(token.span) or is_accounted_for(token, result)
-    }
-  }
-
+  prove are_paragraphs_in_order(paragraphs)
   var sentences = List<Span>()
   for at, paragraph in paragraphs {
     invariant are_in_order(sentences)

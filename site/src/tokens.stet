@@ -1,7 +1,7 @@
 // Cuts a text into tokens, which are the smallest things that a card can hide or show.
 import unicode
 import ./span { Span, are_in_order }
-import ./words { key_of, splits_word }
+import ./words { key_of, may_be_in_word, splits_word }
 
 pub type Kind = word | space | symbol
 
@@ -16,7 +16,7 @@ pub type Token {
 
 fn Token.new(chars: [Char], span: Span) -> Token {
   require span.to <= chars.size
-  claim result.span == span
+  claim result.span == span and (result.kind == :space) == chars[span.from].is_space()
   claim result.text.char_list() == chars[span.from..span.to]
 
   text = Text.from_chars(chars[span.from..span.to])
@@ -38,6 +38,7 @@ pub fn tokenize(text: Str) -> List<Token> {
   claim chars_of(result) == text.char_list()
 
   claim every token in result { is_whole_in(token, text.char_list()) }
+  claim every token in result { is_single_in(token, text.char_list()) }
   claim is_in_order(result)
 
   chars = text.char_list()
@@ -47,6 +48,10 @@ pub fn tokenize(text: Str) -> List<Token> {
     invariant chars_of(tokens) == chars[..from] and not splits_word(chars, from)
     invariant every token in tokens { is_whole_in(token, chars) and token.span.to <= from }
     invariant is_in_order(tokens)
+    invariant every token in tokens { is_single_in(token, chars) }
+    invariant every at in from..min(to, chars.size) {
+      if chars[from].is_space() { chars[at].is_space() } else { may_be_in_word(chars, at) }
+    }
 
     if to < chars.size and continues_token(chars, to) { continue }
     tokens.push(Token(chars, Span { from, to }))
@@ -68,6 +73,16 @@ pub spec fn is_whole_in(token: Token, chars: [Char]) -> Bool {
     and token.text.char_list() == chars[from..to]
     and not splits_word(chars, from)
     and not splits_word(chars, to)
+}
+
+// The token is all white space, or else has none that divides words.
+pub spec fn is_single_in(token: Token, chars: [Char]) -> Bool {
+  opaque
+
+  (from, to) = (token.span.from, token.span.to)
+  to <= chars.size and every at in from..to {
+    if token.kind == :space { chars[at].is_space() } else { may_be_in_word(chars, at) }
+  }
 }
 
 pub spec fn is_in_order(tokens: [Token]) -> Bool {

@@ -12,6 +12,8 @@ fn stands_alone(c: Char) -> Bool {
 }
 
 fn is_letter_at(chars: [Char], at: Int) -> Bool {
+  claim if result { 0 <= at < chars.size and not chars[at].is_space() }
+
   0 <= at < chars.size and unicode.is_word_char(chars[at]) and not stands_alone(chars[at])
 }
 
@@ -81,9 +83,19 @@ fn is_in_word(chars: [Char], at: Int) -> Bool {
   is_in_run(chars, at) and not is_footnote_stop_at(chars, at)
 }
 
+// The only white space that a word may have in it is one line break after a hyphen.
+pub spec fn may_be_in_word(chars: [Char], at: Int) -> Bool {
+  is_break = 0 < at < chars.size - 1
+    and is_hyphen(chars[at - 1])
+    and chars[at] == '\n'
+    and not chars[at + 1].is_space()
+  is_break or (0 <= at < chars.size and not chars[at].is_space())
+}
+
 // Whether a cut just before this character would leave part of a word on each side.
 pub fn splits_word(chars: [Char], at: Size) -> Bool {
   claim if is_letter_at(chars, at - 1) and is_letter_at(chars, at) { result }
+  claim if result { may_be_in_word(chars, at - 1) and may_be_in_word(chars, at) }
 
   is_in_word(chars, at - 1) and is_in_word(chars, at)
 }
