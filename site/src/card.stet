@@ -1,7 +1,10 @@
 // Cuts a card around a group of highlights.
 import ./answer { Answer }
 import ./cloze { Cloze }
-import ./context { has_lead_ins, passages_around }
+import ./context {
+  are_separate, explains_it_and_they, explains_lead_ins, has_context, has_lead_ins,
+  has_nothing_more, passages_around,
+}
 import ./deck { Deck, Group }
 import ./source { Source }
 import ./span { Span }
@@ -51,17 +54,27 @@ pub fn Card.new(source: Source, title: Str, group: Group) -> Card {
   claim chars_of(result.topic.filled()) == title.char_list() and result.topic.asks_for([])
   claim chars_of(result.hint.filled()) == group.hint.trim().char_list() and result.hint.asks_for([])
 
+  // The passages are in order, and have all the context that the rules call for, and no more.
+  spec spans = result.passages.map(passage => passage.span)
+  claim are_separate(source, spans)
+  claim has_context(source, group.highlights, group.margin, spans)
+  claim explains_it_and_they(source, group.highlights, spans)
+  claim has_nothing_more(source, group.highlights, group.margin, spans)
+
   // A card that's cut from a list says what the list is about.
-  claim has_lead_ins(source, group.highlights, result.passages.map(passage => passage.span))
+  claim has_lead_ins(source, group.highlights, spans)
+  claim explains_lead_ins(source, group.highlights, spans)
 
   answers = group.highlights.map(highlight => Answer(source.tokens_in(highlight)))
-  passages = passages_around(source, group.highlights, group.margin).map(span => Passage {
+  places = passages_around(source, group.highlights, group.margin)
+  passages = places.map(span => Passage {
     span,
     cloze: Cloze(source.tokens_in(span), group.highlights, answers),
     breaks: source.breaks_in(span),
     list_breaks: source.list_breaks_in(span),
   })
 
+  prove passages.map(passage => passage.span) == places
   topic = Cloze(tokenize(title), [], answers)
   hint = Cloze(tokenize(group.hint.trim()), [], answers)
   Card { group, answers, topic, passages, hint }

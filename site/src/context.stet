@@ -1,9 +1,13 @@
 // Chooses how much of the chapter goes on a card.
 import json { Json }
+import ./lists { ItemList }
 import ./source { Source }
-import ./span { Span }
+import ./span { Span, are_in_order }
 import ./tokens { Token }
 import ./words { word_list }
+
+part context_rules
+part proofs/context
 
 // A chain of sentences that each lean on the last is followed only this far, so that it fits a
 // card.
@@ -32,9 +36,16 @@ pub Margin is Json
 // "It's" and "they're" count as "it" and "they".
 fn is_one_of(word: Token, list: [Text]) -> Bool { list.has(word.key.cut('\'').0) }
 
+fn is_word_or_comma(token: Token) -> Bool { token.kind == :word or token.key == "," }
+
 // The word in a sentence's opening that refers back to an earlier one, if there is any.
 fn leaning_word(source: Source, sentence: Span) -> Text? {
-  words = source.wording_of(sentence).filter(token => token.kind == :word or token.key == ",")
+  claim if opens_with_it_or_they(source, sentence) { result is not none }
+  claim if result is some(text) {
+    any word in source.wording_of(sentence) { word.text == text and refers_back(word) }
+  }
+
+  words = source.wording_of(sentence).filter(is_word_or_comma)
   first = try words.first()
   if is_one_of(first, connectives) or is_one_of(first, pointers) { return first.text }
 
@@ -53,10 +64,16 @@ fn is_all_blank(source: Source, sentence: Span, highlights: [Span]) -> Bool {
 }
 
 fn first_sentence(source: Source, span: Span) -> Int {
+  claim 0 <= result <= source.sentences.size
+  claim every at, sentence in source.sentences { (at < result) == (sentence.to <= span.from) }
+
   source.sentences.partition_point(sentence => sentence.to <= span.from)
 }
 
 fn last_sentence(source: Source, span: Span) -> Int {
+  claim -1 <= result < source.sentences.size
+  claim every at, sentence in source.sentences { (at <= result) == (sentence.from < span.to) }
+
   source.sentences.partition_point(sentence => sentence.from < span.to) - 1
 }
 
@@ -69,9 +86,16 @@ pub fn reason_to_pull_in(source: Source, highlight: Span) -> Text? {
 
 // The earliest sentence that has to come with this one.
 fn first_pulled_in(source: Source, own: Int) -> Int {
+  proved require 0 <= own < source.sentences.size
+  claim 0 <= result <= own
+  claim every at in 0..=own { (at >= result) == is_pulled_in(source, own, at) }
+
   var first = own
   while first > max(0, own - most_pulled_in)
       and leaning_word(source, source.sentences[first]) is not none {
+    invariant max(0, own - 3) <= first <= own
+    invariant every later in first + 1..=own { leans(source, later) }
+
     first -= 1
   }
 
@@ -79,7 +103,10 @@ fn first_pulled_in(source: Source, own: Int) -> Int {
 }
 
 // Goes back from a passage's first sentence by this many that the card wouldn't have anyway.
-fn step_back(source: Source, highlight: Span, first: Int, count: Int) -> Int {
+fn step_back(source: Source, highlight: Span, first: Int, count: u8) -> Int {
+  claim result <= first - count
+  claim every at in max(0, result)..first - count { leads_in(source, highlight, count, at) }
+
   list = source.lists.first_where(it => it.span().overlaps(highlight)) else return first - count
   lead_in = source.lead_in(list) else return first - count
   steps_to_join = max(0, first - lead_in - 1 - longest_filled_gap)
@@ -88,7 +115,15 @@ fn step_back(source: Source, highlight: Span, first: Int, count: Int) -> Int {
 }
 
 fn passage_around(source: Source, highlight: Span, linked: [Span], margin: Margin) -> Span {
-  claim result.covers(highlight)
+  claim result.covers(highlight) and has_whole_sentences(source, result)
+  claim result == highlight or first_sentence(source, result) <= last_sentence(source, result)
+  claim every at, sentence in source.sentences {
+    if is_context(source, highlight, linked, margin, at) {
+      result.covers(sentence)
+    } else {
+      not result.overlaps(sentence) or leads_in(source, highlight, margin.before, at)
+    }
+  }
 
   (own, last) = (first_sentence(source, highlight), last_sentence(source, highlight))
   if last < own { return highlight }
@@ -101,30 +136,111 @@ fn passage_around(source: Source, highlight: Span, linked: [Span], margin: Margi
   highlight.through(opening).through(closing)
 }
 
-// Each list that has a highlight in it has its lead-in in one of the passages.
-pub spec fn has_lead_ins(source: Source, highlights: [Span], passages: [Span]) -> Bool {
-  every list in source.lists {
-    if highlights.any(it => it.overlaps(list.span())) and source.lead_in(list) is some(at) {
-      any passage in passages { passage.covers(source.sentences[at]) }
-    }
-  }
-}
-
 fn lead_ins_for(source: Source, highlights: [Span]) -> List<Span> {
   claim has_lead_ins(source, highlights, result)
+  claim explains_lead_ins(source, highlights, result)
+  claim every passage in result {
+    has_whole_sentences(source, passage)
+      and first_sentence(source, passage) <= last_sentence(source, passage)
+  }
+
+  claim every passage in result {
+    every at, sentence in source.sentences {
+      not passage.overlaps(sentence)
+        or any highlight in highlights { leads_in(source, highlight, 0, at) }
+    }
+  }
 
   var lead_ins = List<Span>()
-  for list in source.lists {
+  for done, list in source.lists {
+    invariant every i in 0..done {
+      not highlights.any(it => it.overlaps(source.lists[i].span()))
+        or source.lead_in(source.lists[i]) is none
+        or any span in lead_ins { is_introduction(source, source.lists[i], span) }
+    }
+
+    invariant every span in lead_ins {
+      any one in source.lists {
+        highlights.any(it => it.overlaps(one.span())) and is_introduction(source, one, span)
+      }
+    }
+
     if not highlights.any(it => it.overlaps(list.span())) { continue }
-    at = source.lead_in(list) else continue
-    lead_ins.push(source.sentences[first_pulled_in(source, at)].through(source.sentences[at]))
+    lead_ins.push(introduction(source, list) else continue)
   }
 
   lead_ins
 }
 
+// A list's lead-in, with the sentences that it pulls in.
+fn introduction(source: Source, list: ItemList) -> Span? {
+  claim if result is some(span) {
+    is_introduction(source, list, span)
+  } else {
+    source.lead_in(list) is none
+  }
+
+  at = try source.lead_in(list)
+  source.sentences[first_pulled_in(source, at)].through(source.sentences[at])
+}
+
 fn are_close(source: Source, earlier: Span, later: Span) -> Bool {
   first_sentence(source, later) - last_sentence(source, earlier) - 1 <= longest_filled_gap
+}
+
+// Makes one passage of any that overlap or are close.
+fn joined(source: Source, wanted: [Span]) -> List<Span> {
+  proved require every later in 0..wanted.size {
+    every earlier in 0..later { wanted[earlier].from <= wanted[later].from }
+  }
+
+  proved require every span in wanted { has_whole_sentences(source, span) }
+  claim are_separate(source, result)
+  claim every span in wanted {
+    any passage in result { passage.covers(span) }
+  }
+
+  claim every passage in result { is_joined_from(source, wanted, passage) }
+
+  var passages = List<Span>()
+  for done, passage in wanted {
+    invariant are_separate(source, passages)
+    invariant every i in 0..done {
+      any made in passages { made.covers(wanted[i]) }
+    }
+
+    invariant every made in passages { is_joined_from(source, wanted, made) }
+    invariant every made in passages {
+      every i in done..wanted.size { made.from <= wanted[i].from }
+    }
+
+    prove is_joined_from(source, wanted, passage)
+    if passages.last() is some(last) and are_close(source, last, passage) {
+      proof join_close(source, wanted, last, passage)
+      passages[passages.size - 1] = last.through(passage)
+    } else {
+      passages.push(passage)
+    }
+  }
+
+  passages
+}
+
+// What each highlight and each of their lists would have on a card by itself.
+fn wanted_spans(source: Source, highlights: [Span], margin: Margin) -> List<Span> {
+  claim has_context(source, highlights, margin, result)
+  claim has_lead_ins(source, highlights, result) and explains_lead_ins(source, highlights, result)
+  claim every span in result { has_whole_sentences(source, span) }
+  claim every span in result { is_all_called_for(source, highlights, margin, span) }
+
+  lead_ins = lead_ins_for(source, highlights)
+  prove every span in lead_ins { is_all_called_for(source, highlights, margin, span) } by {
+    lead_in_is_called_for(source, highlights, margin, span)
+  }
+
+  around = highlights.map(highlight => passage_around(source, highlight, highlights, margin))
+  prove every span in around { is_all_called_for(source, highlights, margin, span) }
+  lead_ins + around
 }
 
 // The passages of a card, in reading order. There's just one unless the highlights are far from
@@ -135,17 +251,20 @@ pub fn passages_around(source: Source, highlights: [Span], margin: Margin) -> Li
   }
 
   claim has_lead_ins(source, highlights, result)
+  claim explains_lead_ins(source, highlights, result)
+  claim has_context(source, highlights, margin, result)
+  claim explains_it_and_they(source, highlights, result)
+  claim has_nothing_more(source, highlights, margin, result)
+  claim are_separate(source, result)
 
-  wanted = lead_ins_for(source, highlights)
-    + highlights.map(highlight => passage_around(source, highlight, highlights, margin))
-  var passages = List<Span>()
-  for passage in wanted.sorted_by(span => span.from) {
-    if passages.last() is some(last) and are_close(source, last, passage) {
-      passages[passages.size - 1] = last.through(passage)
-    } else {
-      passages.push(passage)
-    }
+  wanted = wanted_spans(source, highlights, margin).sorted_by(span => span.from)
+  prove every at in 0..source.sentences.size {
+    not has_or_flanks(source, wanted, at) or has_a_reason(source, highlights, margin, at)
+  } by {
+    joining_has_a_reason(source, highlights, margin, wanted, at)
   }
 
+  passages = joined(source, wanted)
+  proof context_explains_it_and_they(source, highlights, margin, passages)
   passages
 }

@@ -152,3 +152,22 @@ test "a card from any list has its own sentence, the lead-in, what they lean on 
       == expected
   }
 }
+
+test "each word that refers back pulls in the sentence before" {
+  words = """
+    It Its They Their Them He His Him She Her This These That Those Such
+    However Therefore Thus Hence Consequently Instead Nevertheless Then Here
+    """
+  for word in words.words() {
+    expect cut("Rome slept. Paris rose. {word} <won>.") == ["Paris rose. {word} won."]
+  }
+}
+
+test "after an opening phrase, a pronoun counts if it's among the first six words" {
+  for opener in "In On At By For As After Before During When Once Because Although If And But Yet So".words() {
+    (near, far) =
+      ("{opener} one more long year they <won>.", "{opener} one more very long year they <won>.")
+    expect cut("Paris rose. {near}")[0].starts_with("Paris")
+    expect cut("Paris rose. {far}")[0].starts_with(opener)
+  }
+}

@@ -1,0 +1,103 @@
+// The steps from each highlight's own passage to a card's passages.
+part of context
+
+spec fn is_introduction(source: Source, list: ItemList, span: Span) -> Bool {
+  opaque
+
+  source.lead_in(list) is some(lead_in)
+    and span.covers(source.sentences[lead_in])
+    and has_whole_sentences(source, span)
+    and first_sentence(source, span) <= last_sentence(source, span)
+    and every at, sentence in source.sentences {
+      span.overlaps(sentence) == introduces(source, list, 0, at)
+    }
+}
+
+// One of the spans has the sentence `at`, or else it's all that lies between two of them.
+spec fn has_or_flanks(source: Source, spans: [Span], at: Int) -> Bool {
+  opaque
+
+  (any span in spans {
+    first_sentence(source, span) <= at <= last_sentence(source, span)
+  })
+    or ((any span in spans { last_sentence(source, span) == at - 1 })
+      and any span in spans { first_sentence(source, span) == at + 1 })
+}
+
+spec fn is_joined_from(source: Source, wanted: [Span], passage: Span) -> Bool {
+  opaque
+
+  (any span in wanted {
+    last_sentence(source, span) == last_sentence(source, passage)
+  })
+    and every at, sentence in source.sentences {
+      not passage.overlaps(sentence) or has_or_flanks(source, wanted, at)
+    }
+}
+
+proof fn join_close(source: Source, wanted: [Span], earlier: Span, later: Span) {
+  require is_joined_from(source, wanted, earlier) and wanted.has(later)
+  require earlier.from <= later.from and are_close(source, earlier, later)
+  claim is_joined_from(source, wanted, earlier.through(later))
+
+  prove last_sentence(source, earlier.through(later))
+    == max(last_sentence(source, earlier), last_sentence(source, later))
+}
+
+spec fn is_all_called_for(source: Source, highlights: [Span], margin: Margin, span: Span) -> Bool {
+  opaque
+
+  (first, last) = (first_sentence(source, span), last_sentence(source, span))
+  every at in min(first, last)..=max(first, last) { is_called_for(source, highlights, margin, at) }
+}
+
+proof fn lead_in_is_called_for(source: Source, highlights: [Span], margin: Margin, span: Span) {
+  require first_sentence(source, span) <= last_sentence(source, span)
+  require every at, sentence in source.sentences {
+    not span.overlaps(sentence)
+      or any highlight in highlights { leads_in(source, highlight, 0, at) }
+  }
+
+  claim is_all_called_for(source, highlights, margin, span)
+
+  prove every at in first_sentence(source, span)..=last_sentence(source, span) {
+    is_called_for(source, highlights, margin, at)
+  } by {
+    prove span.overlaps(source.sentences[at])
+    prove every list in source.lists {
+      not introduces(source, list, 0, at) or introduces(source, list, margin.before, at)
+    }
+  }
+}
+
+proof fn joining_has_a_reason(
+  source: Source,
+  highlights: [Span],
+  margin: Margin,
+  wanted: [Span],
+  at: Int,
+) {
+  require every span in wanted { is_all_called_for(source, highlights, margin, span) }
+  claim not has_or_flanks(source, wanted, at) or has_a_reason(source, highlights, margin, at)
+}
+
+proof fn context_explains_it_and_they(
+  source: Source,
+  highlights: [Span],
+  margin: Margin,
+  passages: [Span],
+) {
+  require has_context(source, highlights, margin, passages)
+  claim explains_it_and_they(source, highlights, passages)
+
+  prove every highlight in highlights {
+    every at, sentence in source.sentences {
+      if at > 0 and highlight.overlaps(sentence) and needs_explaining(source, sentence) {
+        is_context(source, highlight, highlights, margin, at - 1)
+          and is_context(source, highlight, highlights, margin, at)
+      }
+    }
+  } by {
+    prove leans(source, at)
+  }
+}
