@@ -9,7 +9,7 @@ import ./tokens {
 }
 import ./words { word_list }
 
-const punctuation = word_list(`. , ; : ! ? ... 。 — " ' « » ( ) [ ]`)
+const punctuation = word_list(`. , ; : ! ? ... 。 " ' « » ( ) [ ]`)
 
 // A text that has been read into its words, sentences, paragraphs and lists.
 pub type Source {
@@ -145,6 +145,7 @@ pub fn Source.tokens_in(self, span: Span) -> [Token] {
   // The result is an unbroken run of the text, with all the tokens that the span touches.
   spec touched = range_touched(@tokens, span)
   claim result == @tokens[touched.0..touched.1]
+  claim is_in_order(result)
 
   touched_by(@tokens, span)
 }
@@ -188,16 +189,43 @@ pub fn Source.list_breaks_in(self, span: Span) -> List<Size> {
 // Turns a stroke of the pen into a highlight, which has whole words and no stray punctuation at its
 // ends. Returns none if there's nothing in it to remember.
 pub fn Source.snap(self, stroke: Span) -> Span? {
+  spec touched = @tokens_in(stroke)
+  claim if touched.any(token => can_end_highlight(token) and token.key != "") { result is not none }
+  claim if result is some(highlight) { has_ends_in(highlight, touched) }
+  claim if result is some(highlight) { sheds_only_punctuation(highlight, touched) }
+
   tokens = @tokens_in(stroke)
   first = try tokens.find_where(can_end_highlight)
   last = try tokens.find_last_where(can_end_highlight)
   kept = tokens[first..=last]
   if kept.all(token => token.key.is_empty()) { return none }
 
-  closes_bracket = tokens.get(last + 1)?.key == ")" and kept.any(token => token.key == "(")
+  closes_bracket = tokens.get(last + 1) is some(next)
+    and next.kind == :symbol
+    and next.key == ")"
+    and kept.any(token => token.key == "(")
   tokens[first].span.through(tokens[if closes_bracket { last + 1 } else { last }].span)
 }
 
-fn can_end_highlight(token: Token) -> Bool {
-  token.kind != :space and not punctuation.has(token.key)
+// The highlight has all of each word, and no punctuation at its ends, unless that closes its
+// bracket.
+spec fn sheds_only_punctuation(highlight: Span, touched: [Token]) -> Bool {
+  opens_bracket = any token in touched { token.key == "(" and highlight.covers(token.span) }
+  every token in touched {
+    if can_end_highlight(token) {
+      highlight.covers(token.span)
+    } else {
+      token.span.from != highlight.from
+        and (token.span.to != highlight.to or (token.key == ")" and opens_bracket))
+    }
+  }
 }
+
+fn can_end_highlight(token: Token) -> Bool {
+  claim token.kind == :symbol or result == (token.kind == :word)
+
+  token.kind == :word or (token.kind == :symbol and not is_punctuation(token))
+}
+
+// Every dash has an empty key, so a long one is told from a minus sign by its text.
+fn is_punctuation(token: Token) -> Bool { punctuation.has(token.key) or token.text == "—" }

@@ -99,6 +99,13 @@ test "a stroke grows to whole words, and sheds its punctuation" {
   expect snapped("bread", 7, 9) is none
 }
 
+test "each kind of punctuation is shed, and is no highlight by itself" {
+  for mark in `. , ; : ! ? … 。 — " ' “ ” ‘ ’ « » ( ) [ ]`.words() {
+    expect snapped("{mark}bread{mark}", 0, 7) == "bread"
+    expect snapped("bread {mark} salt", 5, 8) is none
+  }
+}
+
 // Whatever begins or ends a line, an item, a sentence or a word.
 const scraps: List<Text> = [
   " ",
