@@ -26,3 +26,51 @@ test "a highlight goes if its words change" {
   carries_over("The <Third Estate> met in <1789>.", "The Third and last Estate met in <1789>.")
   carries_over("<Paris> rose.", "Lyon rose.")
 }
+
+test "a highlight stays in its own sentence, when one that opens alike is added or cut" {
+  carries_over("<Paris> rose.", "Paris starved. <Paris> rose.")
+  carries_over("<The cell wall> grows.", "The cell divides. <The cell wall> grows.")
+  carries_over("The cell divides. The <cell> grows.", "The <cell> grows.")
+  carries_over("The <cell> divides. The cell grows.", "The cell grows.")
+}
+
+test "it stays through an edit that joins or splits its sentence" {
+  (split, joined) =
+    ("Rome slept. <Paris> rose. It <won>. So.", "Rome slept. <Paris> rose and <won>. So.")
+  carries_over(split, joined)
+  carries_over(joined, split)
+}
+
+test "it doesn't jump from a sentence that's cut to one that's added further on" {
+  carries_over(
+    "The <cell> divides. Rome slept. Paris rose.",
+    "Rome slept. Paris rose. A cell died.",
+  )
+}
+
+type Fate = kept | cut | added
+type Fates = List<(Fate, u8)> where it.size <= 12
+
+// The sentences differ only in their numbers, so each highlight has twins all around it.
+test "the highlights of untouched sentences stay put, whatever is added and cut" (fates: Fates) {
+  patterns: List<Text> = [
+    "The <cell> had # walls. ",
+    "<The cell had #> walls.\n\n",
+    "The cell had # <walls>. ",
+  ]
+  var before = "", after = ""
+  for number, (fate, pick) in fates {
+    marked = patterns[pick % patterns.size].replace("#", "{number}")
+    plain = marked.replace("<", "").replace(">", "")
+    match fate {
+      :kept => {
+        before.add(marked)
+        after.add(marked)
+      }
+      :cut => before.add(plain)
+      :added => after.add(plain)
+    }
+  }
+
+  carries_over(before, after)
+}
