@@ -158,6 +158,18 @@ pub fn Deck.count_highlights(self) -> Int { @groups.sum(group => group.highlight
 
 // The deck with each highlight in a new place, less those that have none.
 pub fn Deck.moved(self, new_place: fn(Span) -> Span?) -> Deck {
+  claim every group in result.groups {
+    any was in @groups {
+      (group.id, group.hint, group.margin) == (was.id, was.hint, was.margin)
+        and group.highlights == was.highlights.filter_map(span => new_place(span))
+    }
+  }
+
+  claim every was in @groups {
+    was.highlights.all(span => new_place(span) is none)
+      or any group in result.groups { group.id == was.id }
+  }
+
   var groups = List<Group>()
   for at, group in @groups {
     invariant have_distinct_ids(groups)

@@ -1,6 +1,7 @@
 // Carries a chapter's highlights over to an edited text.
 import diff
 import ./chapter { Chapter }
+import ./deck { Deck }
 import ./source { Source }
 import ./span { Span }
 import ./tokens { Token }
@@ -40,11 +41,21 @@ fn surviving_tokens(before: Source, after: Source) -> Map<Size, Span> {
   places
 }
 
-fn wording(source: Source, span: Span) -> Text {
-  source.tokens_in(span).map(token => token.key).join("")
+// The span's words and symbols, in the form in which wording is compared.
+spec fn words_at(source: Source, span: Span) -> [Text] {
+  source.tokens_in(span).filter(token => token.kind != :space).map(token => token.key)
 }
 
+fn wording(source: Source, span: Span) -> List<Text> {
+  claim result == words_at(source, span)
+
+  keys_of(without_spaces(source.tokens_in(span)))
+}
+
+// The places are only a proposal, since the diff isn't proved. Comparing the words decides.
 fn follow(highlight: Span, before: Source, after: Source, places: Map<Size, Span>) -> Span? {
+  claim if result is some(place) { words_at(after, place) == words_at(before, highlight) }
+
   tokens = before.tokens_in(highlight)
   first = try places.get((try tokens.first()).span.from)
   last = try places.get((try tokens.last()).span.from)
@@ -52,9 +63,36 @@ fn follow(highlight: Span, before: Source, after: Source, places: Map<Size, Span
   if wording(after, moved) == wording(before, highlight) { moved } else { none }
 }
 
+// Each card is one of the old ones, with its hint and its extra sentences, and each of its
+// highlights is on the same words as one that it had.
+spec fn has_the_same_words(deck: Deck, after: Source, old_deck: Deck, before: Source) -> Bool {
+  every group in deck.groups {
+    any was in old_deck.groups {
+      (group.id, group.hint, group.margin) == (was.id, was.hint, was.margin)
+        and group.highlights.size <= was.highlights.size
+        and every place in group.highlights {
+          any highlight in was.highlights { words_at(after, place) == words_at(before, highlight) }
+        }
+    }
+  }
+}
+
+fn carried_over(deck: Deck, before: Source, after: Source) -> Deck {
+  claim has_the_same_words(result, after, deck, before)
+
+  places = surviving_tokens(before, after)
+  deck.moved(span => follow(span, before, after, places))
+}
+
 // A highlight stays on its words, and is dropped if they've changed.
 pub fn revised(chapter: Chapter, title: Str, text: Str) -> Chapter {
-  (before, after) = (Source(chapter.text), Source(text))
-  places = surviving_tokens(before, after)
-  Chapter { title, text, deck: chapter.deck.moved(span => follow(span, before, after, places)) }
+  claim result.title == title and result.text == text
+  claim if text == chapter.text {
+    result.deck == chapter.deck
+  } else {
+    has_the_same_words(result.deck, Source(text), chapter.deck, Source(chapter.text))
+  }
+
+  if text == chapter.text { return Chapter { ..chapter, title } }
+  Chapter { title, text, deck: carried_over(chapter.deck, Source(chapter.text), Source(text)) }
 }

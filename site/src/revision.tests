@@ -74,3 +74,20 @@ test "the highlights of untouched sentences stay put, whatever is added and cut"
 
   carries_over(before, after)
 }
+
+test "it goes if the words inside it change, even to others with the same letters" {
+  carries_over("He is <a notable man>.", "He is a not able man.")
+  carries_over("It froze <at -40 C>.", "It froze at 40 C.")
+  carries_over("It takes <about 1–2 days>.", "It takes about 12 days.")
+}
+
+test "a linked card keeps its hint and its other highlight, when one of them goes" {
+  var chapter = Chapter("", "Paris rose in 1789.")
+  id = chapter.deck.add(Span { from: 0, to: 5 })
+  other = chapter.deck.add(Span { from: 14, to: 18 })
+  chapter.deck.link(id, other)
+  chapter.deck.set_hint(id, "a year")
+  groups = revised(chapter, "", "Lyon rose in 1789.").deck.groups
+  expect groups.map(group => (group.id, group.hint)) == [(id, "a year")]
+  expect groups[0].highlights == [Span { from: 13, to: 17 }]
+}
