@@ -85,7 +85,22 @@ pub fn cut_cards(source: Source, title: Str, deck: Deck) -> List<Card> {
   claim result.size == deck.groups.size
   claim every group in deck.groups {
     any card in result {
-      card.group.id == group.id and is_permutation(card.group.highlights, group.highlights)
+      card.group.id == group.id
+        and is_permutation(card.group.highlights, group.highlights)
+        and (card.group.hint, card.group.margin) == (group.hint, group.margin)
+    }
+  }
+
+  // So all that `Card.new` claims is true of the cards that the page gets.
+  claim every card in result { card == Card(source, title, card.group) }
+
+  claim every i in 1..result.size {
+    not comes_before(result[i].group.highlights[0], result[i - 1].group.highlights[0])
+  }
+
+  claim every card in result {
+    every i in 1..card.group.highlights.size {
+      not comes_before(card.group.highlights[i], card.group.highlights[i - 1])
     }
   }
 
@@ -100,3 +115,7 @@ pub fn cut_cards(source: Source, title: Str, deck: Deck) -> List<Card> {
 }
 
 fn reading_order(span: Span) -> (Int, Int) { (span.from, span.to) }
+
+spec fn comes_before(span: Span, other: Span) -> Bool {
+  span.from < other.from or (span.from == other.from and span.to < other.to)
+}

@@ -13,6 +13,16 @@ pub fn Round.new(order: [Int]) -> Round { Round { waiting: order, known: [], mis
 pub fn Round.grade(edit self, knew_it: Bool) {
   claim is_permutation(@known + @waiting, old @known + old @waiting)
   claim knew_it or @known == old @known
+  claim if (old @waiting).first() is some(asked) {
+    if knew_it {
+      @known == old @known + [asked] and @waiting == (old @waiting)[1..] and @missed == old @missed
+    } else {
+      @waiting == (old @waiting)[1..] + [asked]
+        and @missed == if (old @missed).has(asked) { old @missed } else { old @missed + [asked] }
+    }
+  } else {
+    self == old self
+  }
 
   if @waiting.is_empty() { return }
   card = @waiting.remove(0)

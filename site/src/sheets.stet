@@ -52,6 +52,18 @@ pub proof fn each_back_is_behind_its_front(card: Size, cards: Size) {
   claim Layout.two_sided.slot(sheet * 2 + 1, row * 2 + (1 - column), cards) == :back(card)
 }
 
+pub proof fn no_side_is_printed_twice(
+  layout: Layout,
+  one: (Size, Size),
+  other: (Size, Size),
+  cards: Size,
+) {
+  require one.1 < 8 and other.1 < 8 and one != other
+
+  spec side = layout.slot(one.0, one.1, cards)
+  claim side == :empty or side != layout.slot(other.0, other.1, cards)
+}
+
 expect Layout.folded.count_pages(0) == 0 and Layout.folded.count_pages(8) == 2
 expect Layout.two_sided.count_pages(8) == 2 and Layout.two_sided.count_pages(9) == 4
 expect Layout.two_sided.slot(3, 0, 9) == :empty and Layout.two_sided.slot(3, 1, 9) == :back(8)
