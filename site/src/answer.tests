@@ -15,6 +15,12 @@ test "case, accents, hyphens and spacing don't disguise an answer" {
   expect gives_away("E=mc2", "E = mc²")
 }
 
+test "nor do the styles of quotes and dashes, or characters that can't be seen" {
+  expect gives_away(`the "Terror" years`, "the “Terror” years")
+  expect gives_away("1789-1799", "1789–1799")
+  expect gives_away("Bas{each("\u{200b}", "\u{200d}", "\u{2060}", "\u{feff}")}tille", "Bastille")
+}
+
 test "a long answer is found inside other words" {
   expect gives_away("multicellular", "cell")
   expect gives_away("cell walls", "cell wall")

@@ -10,6 +10,18 @@ test "a pasted chapter is shown, and is still there after a reload" {
   expect tab.texts(css("#chapter p")) == ["All life has <b>cells</b>.", "They divide."]
 }
 
+test "a card keeps its links, its hint and its extra sentences through a reload" {
+  tab = open_chapter("Rome slept. Paris rose in 1789.")
+  for step in [word("Rome"), word("Paris"), "Link", word("1789"), "One more sentence before"] {
+    tab.click(step)
+  }
+
+  tab.type("Hint", "a city")
+  tab.reload()
+  expect tab.texts(css(".cards .front"))
+    == ["_____ slept.", "Rome slept. _____ rose in _____. a city"]
+}
+
 test "a blank chapter is refused until there's some text" {
   tab = open_chapter(" \n\u{a0}")
   expect tab.is_visible("Paste some text first.")

@@ -38,4 +38,37 @@ test "unless a new sentence plainly follows" {
   splits_at_bars("She moved to the U.S.| The war followed.")
 }
 
+test "only a period can be an abbreviation's" {
+  splits_at_bars("Was it vitamin C?| No!| Limes helped.")
+}
+
+test "a Chinese sentence ends at any of its stops, and keeps its closing quote" {
+  splits_at_bars("大吗？|很大！|他说「好。」|好")
+}
+
+test "a sentence keeps each kind of closing quote and bracket" {
+  for closer in `" ' ” ’ ) ] » 」`.words() { splits_at_bars("Paris rose.{closer}| Rome slept.") }
+}
+
+// The next tests write out the lists of words again, so that none can go missing unnoticed.
+test "no title ends a sentence" {
+  for title in "Mr Mrs Dr Prof St Mt Gen Capt Lt Col Gov Rev Sen vs cf e.g i.e approx".words() {
+    splits_at_bars("See {title}. The Hague.")
+  }
+}
+
+test "each other abbreviation ends one only before a usual first word" {
+  for short in "etc al Fig Figs No Vol Ch pp ca Eq Ms Jr Sr Inc Ltd Co Jan Feb Aug Sept Oct Nov Dec".words() {
+    splits_at_bars("See {short}. 3 and {short}.| The rest is lost.")
+  }
+
+  first_words = """
+    A An The It Its They Their He His She Her We This That These Those There Such In On At By For
+    After Before During When While As If But Yet However Many Most Some Each Both
+    """
+  for word in first_words.words() {
+    splits_at_bars("Limes have vitamin C.| {word} rest is lost.")
+  }
+}
+
 expect sentences_of([]).is_empty()

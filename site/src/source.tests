@@ -70,6 +70,18 @@ test "a hyphen doesn't join an item to the next, but still joins a lone marked l
   expect snapped("Then came COVID-\n19. It spread.", 10, 11) == "COVID-\n19"
 }
 
+test "a hyphen still joins a word that's broken inside an item" {
+  expect snapped("1. A revo-\nlution\n2. A war", 5, 6) == "revo-\nlution"
+}
+
+test "a marker may be two digits and a bracket" {
+  expect items_of("10) Athens\n11) Sparta") == ["10) Athens", "11) Sparta"]
+}
+
+test "a lone bullet begins a paragraph, even after a comma" {
+  expect outline("They need water,\n• and salt") == ["They need water,", "• and salt"]
+}
+
 test "other openings aren't markers" {
   opening = each("100. ", "A. ", "ab) ", "(a) ", "1: ", "1.", "1.5 ", "-", "— ")
   expect Source("{opening}Athens\n{opening}Sparta").lists.is_empty()

@@ -15,6 +15,11 @@ test "punctuation inside a word doesn't split it" {
     "revo-\nlution",
     "cafe\u{301}s",
     "co\u{ad}operate",
+    "co\u{ad}\noperate",
+    "well\u{2010}known",
+    "well\u{2011}known",
+    "Hawai‘i",
+    "snake_case",
   )
   expect cut_up("({word})") == "(|{word}|)"
 }
@@ -22,6 +27,7 @@ test "punctuation inside a word doesn't split it" {
 test "punctuation between words does" {
   expect cut_up("1789–1799") == "1789|–|1799"
   expect cut_up("bread,salt") == "bread|,|salt"
+  expect cut_up("1789,bread:3") == "1789|,|bread|:|3"
   expect cut_up("'no'--never") == "'|no|'|-|-|never"
 }
 
@@ -46,6 +52,9 @@ test "other digits after a period stay in their word" {
   expect cut_up("{word} ") == "{word}| "
 }
 
-test "each Chinese character is a word" { expect cut_up("北京ABC。") == "北|京|ABC|。" }
+test "each Chinese or Japanese character is a word" {
+  expect cut_up("北京ABC。") == "北|京|ABC|。"
+  expect cut_up("すし𠮷𠮷") == "す|し|𠮷|𠮷"
+}
 
 test "any text can be put together again" (text: Text) { expect text_of(tokenize(text)) == text }
