@@ -15,7 +15,7 @@ pub type Answer { pub readonly tokens: List<Token>, core_size: Size, key: Text, 
   claim @is_long == (@key.char_count() >= 4)
 
 pub fn Answer.new(tokens: [Token]) -> Answer {
-  claim result.tokens == tokens
+  claim result.tokens == tokens and is_core_size(tokens, result.core_size)
 
   core = core_of(tokens)
   key = core.map(token => token.key).join("")
@@ -24,14 +24,19 @@ pub fn Answer.new(tokens: [Token]) -> Answer {
 
 // A highlight may take in a footnote number, but "dominance" still gives "dominance.2" away.
 fn core_of(tokens: [Token]) -> [Token] {
-  // The only word that's left out is the footnote number.
-  claim result.is_prefix_of(tokens)
-  claim every at, token in without_footnote(tokens) { token.kind != :word or at < result.size }
+  claim result.is_prefix_of(tokens) and is_core_size(tokens, result.size)
 
   said = without_footnote(tokens)
   if said.size == tokens.size { return tokens }
   last_word = said.find_last_where(token => token.kind == :word) else return tokens
   tokens[..=last_word]
+}
+
+// The core leaves out nothing but a footnote number, and the punctuation before that.
+spec fn is_core_size(tokens: [Token], size: Int) -> Bool {
+  said = without_footnote(tokens)
+  if said.size == tokens.size { return size == tokens.size }
+  every at, token in said { token.kind != :word or at < size }
 }
 
 pub fn Answer.text(self) -> Text { text_of(@tokens) }
