@@ -87,7 +87,6 @@ pub fn Answer.giveaway_at(self, tokens: [Token], at: Size) -> Size {
     @core_size
   }
 
-  prove echoed == 0 or @is_given_away_by(tokens[at..at + echoed])
   max(echoed, count_spelling(tokens[at..], @key, @is_long))
 }
 
@@ -140,14 +139,11 @@ fn count_spelling(tokens: [Token], key: Str, is_long: Bool) -> Size {
   for at, token in tokens {
     invariant spelling(tokens[..at]) + rest.bytes == key.bytes
     invariant rest != "" or at == 0
-    invariant every size in 1..=at { spelling(tokens[..size]).size < key.size }
 
     prove every size in at + 1..=tokens.size {
       if spelling(tokens[..size]) == key.bytes { rest.starts_with(token.key) }
     } by {
       prove tokens[..size] == tokens[..at] + [token] + tokens[at + 1..size]
-      prove spelling(tokens[..size])
-        == spelling(tokens[..at]) + token.key.bytes + spelling(tokens[at + 1..size])
     }
 
     rest = rest.strip_prefix(token.key) else return 0

@@ -3,6 +3,8 @@ import ./answer { Answer }
 import ./span { Span }
 import ./tokens { Token, text_of }
 
+part proofs/cloze
+
 // A `repeat` wasn't highlighted, and is hidden because it would give an answer away.
 pub type Role = shown | answer | repeat
 
@@ -135,6 +137,8 @@ fn roles_of(tokens: [Token], highlights: [Span], answers: [Answer]) -> List<Role
     end = at + longest_giveaway(tokens, at, answers)
     spec hidden_from = if end > hidden_until { at } else { hidden_from }
     hidden_until = max(hidden_until, end)
+
+    // The giveaway that reaches furthest is the reason for hiding this token.
     prove if at < hidden_until { is_in_giveaway(token, tokens, answers) } by {
       prove tokens[hidden_from..hidden_until][at - hidden_from] == token
     }
@@ -181,42 +185,4 @@ fn into_pieces(tokens: [Token], roles: [Role]) -> List<Piece> {
   }
 
   pieces
-}
-
-spec fn is_clear_at(tokens: [Token], at: Int, answers: [Answer]) -> Bool {
-  not opens_giveaway(tokens, at, answers)
-    and every answer in answers { not answer.stands_at(tokens, at) }
-}
-
-spec fn Piece.is_clear_of(self, answers: [Answer]) -> Bool {
-  every at in 0..@tokens.size { is_clear_at(@tokens, at, answers) }
-}
-
-// What could be read in a piece could be read at the same place in the whole text.
-proof fn shown_piece_is_clear(piece: Piece, tokens: [Token], roles: [Role], answers: [Answer]) {
-  require any start in 0..tokens.size { piece.lies_at(start, tokens, roles) }
-  require every at, role in roles { role != :shown or is_clear_at(tokens, at, answers) }
-  claim piece.role != :shown or piece.is_clear_of(answers)
-
-  prove every start in 0..tokens.size {
-    every at in 0..piece.tokens.size {
-      if piece.lies_at(start, tokens, roles) and piece.role == :shown {
-        is_clear_at(piece.tokens, at, answers)
-      }
-    }
-  } by {
-    prove piece.tokens[at] == tokens[start + at] and roles[start + at] == :shown
-    prove is_clear_at(tokens, start + at, answers)
-    part_is_clear(piece.tokens, at, tokens, start, answers)
-  }
-}
-
-proof fn part_is_clear(part: [Token], at: Int, whole: [Token], start: Int, answers: [Answer]) {
-  require 0 <= start <= whole.size - part.size and 0 <= at < part.size
-  require part == whole[start..start + part.size] and is_clear_at(whole, start + at, answers)
-  claim is_clear_at(part, at, answers)
-
-  prove every end in at + 1..=part.size { not gives_any_away(part[at..end], answers) } by {
-    prove part[at..end] == whole[start + at..start + end]
-  }
 }

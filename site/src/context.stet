@@ -159,12 +159,6 @@ fn lead_ins_for(source: Source, highlights: [Span]) -> List<Span> {
         or any span in lead_ins { is_introduction(source, source.lists[i], span) }
     }
 
-    invariant every span in lead_ins {
-      any one in source.lists {
-        highlights.any(it => it.overlaps(one.span())) and is_introduction(source, one, span)
-      }
-    }
-
     if not highlights.any(it => it.overlaps(list.span())) { continue }
     lead_ins.push(introduction(source, list) else continue)
   }

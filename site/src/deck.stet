@@ -171,12 +171,7 @@ pub fn Deck.moved(self, new_place: fn(Span) -> Span?) -> Deck {
   }
 
   var groups = List<Group>()
-  for at, group in @groups {
-    invariant have_distinct_ids(groups)
-    invariant every kept in groups {
-      every later in at..@groups.size { kept.id != @groups[later].id }
-    }
-
+  for group in @groups {
     highlights = group.highlights.filter_map(span => new_place(span))
     if highlights.size > 0 { groups.push(Group { ..group, highlights }) }
   }

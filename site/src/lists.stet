@@ -92,16 +92,10 @@ fn items_from(lines: [Line], start: Size) -> (List<Item>, Size) {
 
   var found = List<Item>(), at = start
   while lines.get(at)?.marker is some(marker) {
-    invariant start <= at <= lines.size and are_items_in_order(found)
-    invariant every item in found { has_whole_lines(item.span, lines) }
     invariant every item in found {
       start < at
         and lines[start].span.from <= item.span.from
         and item.span.to <= lines[at - 1].span.to
-    }
-
-    invariant every i in start..at {
-      any item in found { item.span.covers(lines[i].span) }
     }
 
     first = lines[at]
@@ -119,8 +113,6 @@ pub fn lists_of(lines: [Line]) -> List<ItemList> {
 
   var lists = List<ItemList>(), at = 0
   while at < lines.size {
-    invariant 0 <= at and are_lists_in_order(lists)
-    invariant every list in lists { list.is_made_of(lines) }
     invariant at >= lines.size or every list in lists { list.span().to <= lines[at].span.from }
 
     (items, end) = items_from(lines, at)

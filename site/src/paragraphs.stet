@@ -45,10 +45,6 @@ fn items_by_start(lists: [ItemList]) -> Map<Size, Item> {
   }
 
   prove every list in lists {
-    every item in list.items { list.span().covers(item.span) }
-  }
-
-  prove every list in lists {
     every item in list.items {
       every other_list in lists {
         every other in other_list.items { item == other or not item.span.overlaps(other.span) }

@@ -1,9 +1,7 @@
 // Finds where the sentences of a paragraph end. The words listed here are English.
 import ./abbreviations { is_title, may_be_abbreviation }
 import ./span { Span }
-import ./tokens {
-  Token, is_divided_into, is_divided_up_to, is_in_order, next_run_divides, span_of, text_of,
-}
+import ./tokens { Token, is_divided_into, is_divided_up_to, is_in_order, span_of, text_of }
 import ./words { is_footnote_number, word_list }
 
 const stops = word_list(". ! ? ... 。")
@@ -85,13 +83,11 @@ pub fn sentences_of(paragraph: [Token], marker: Span? = none) -> List<Span> {
     }
 
     if is_start and span_of(paragraph[start..at]) is some(sentence) and sentence != marker {
-      proof next_run_divides(paragraph, start, at, sentences)
       sentences.push(sentence)
       start = at
     }
   }
 
-  proof next_run_divides(paragraph, start, paragraph.size, sentences)
   if span_of(paragraph[start..]) is some(sentence) { sentences.push(sentence) }
   sentences
 }

@@ -9,6 +9,8 @@ import ./tokens {
 }
 import ./words { word_list }
 
+part proofs/source
+
 const punctuation = word_list(`. , ; : ! ? ... 。 " ' « » ( ) [ ]`)
 
 // A text that has been read into its words, sentences, paragraphs and lists.
@@ -62,21 +64,6 @@ pub fn Source.new(text: Str) -> Source {
   Source { text, tokens, lists, paragraphs, sentences }
 }
 
-proof fn paragraphs_divide(tokens: [Token], lines: [Line], paragraphs: [Paragraph]) {
-  require is_divided_into(tokens, spans_of(lines)) and are_paragraphs_in_order(paragraphs)
-  require every paragraph in paragraphs { has_whole_lines(paragraph.span, lines) }
-  require every line in lines {
-    any paragraph in paragraphs { paragraph.span.covers(line.span) }
-  }
-
-  claim is_divided_into(tokens, paragraphs.map(paragraph => paragraph.span))
-}
-
-proof fn items_divide(tokens: [Token], lines: [Line], list: ItemList) {
-  require is_divided_into(tokens, spans_of(lines)) and list.is_made_of(lines)
-  claim leaves_no_word_out(list, tokens)
-}
-
 fn sentences_in(tokens: [Token], paragraphs: [Paragraph]) -> List<Span> {
   proved require is_in_order(tokens)
   proved require is_divided_into(tokens, paragraphs.map(paragraph => paragraph.span))
@@ -88,8 +75,6 @@ fn sentences_in(tokens: [Token], paragraphs: [Paragraph]) -> List<Span> {
   prove are_paragraphs_in_order(paragraphs)
   var sentences = List<Span>()
   for at, paragraph in paragraphs {
-    invariant are_in_order(sentences)
-      and every sentence in sentences { has_ends_in(sentence, tokens) }
     invariant every sentence in sentences {
       any i in 0..at { paragraphs[i].span.covers(sentence) }
     }

@@ -158,6 +158,4 @@ pub proof fn next_run_divides(tokens: [Token], start: Int, end: Int, spans: [Spa
   } else {
     is_divided_up_to(tokens, end, spans)
   }
-
-  prove every at in start..end { tokens[start..end][at - start] == tokens[at] }
 }

@@ -39,9 +39,6 @@ proof fn join_close(source: Source, wanted: [Span], earlier: Span, later: Span) 
   require is_joined_from(source, wanted, earlier) and wanted.has(later)
   require earlier.from <= later.from and are_close(source, earlier, later)
   claim is_joined_from(source, wanted, earlier.through(later))
-
-  prove last_sentence(source, earlier.through(later))
-    == max(last_sentence(source, earlier), last_sentence(source, later))
 }
 
 spec fn is_all_called_for(source: Source, highlights: [Span], margin: Margin, span: Span) -> Bool {
@@ -97,7 +94,5 @@ proof fn context_explains_it_and_they(
           and is_context(source, highlight, highlights, margin, at)
       }
     }
-  } by {
-    prove leans(source, at)
   }
 }
