@@ -65,8 +65,7 @@ pub spec fn has_context(
   }
 }
 
-// The brief's own two words. They're written out, so that a slip in the lists above can't lose
-// them.
+// The brief's own two words. They're written out, so that a slip in `pronouns` can't lose them.
 spec fn opens_with_it_or_they(source: Source, sentence: Span) -> Bool {
   opaque
 
@@ -104,8 +103,7 @@ pub spec fn has_lead_ins(source: Source, highlights: [Span], passages: [Span]) -
   }
 }
 
-// The sentence `at` is the list's lead-in, or is pulled in by that, or is up to `extra` further
-// back.
+// The sentence `at` is the list's lead-in, or is pulled in by that, or is up to `extra` before.
 spec fn introduces(source: Source, list: ItemList, extra: Int, at: Int) -> Bool {
   opaque
 

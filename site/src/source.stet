@@ -192,8 +192,7 @@ pub fn Source.snap(self, stroke: Span) -> Span? {
   tokens[first].span.through(tokens[if closes_bracket { last + 1 } else { last }].span)
 }
 
-// The highlight has all of each word, and no punctuation at its ends, unless that closes its
-// bracket.
+// The highlight has all of each word, and no punctuation at its ends but its own closing bracket.
 spec fn sheds_only_punctuation(highlight: Span, touched: [Token]) -> Bool {
   opens_bracket = any token in touched { token.key == "(" and highlight.covers(token.span) }
   every token in touched {

@@ -24,6 +24,8 @@ fn Token.new(chars: [Char], span: Span) -> Token {
 }
 
 fn kind_of(first: Char) -> Kind {
+  claim if first is 'a'..='z' | 'A'..='Z' | '0'..='9' { result == :word }
+
   if first.is_space() { :space } else if unicode.is_word_char(first) { :word } else { :symbol }
 }
 

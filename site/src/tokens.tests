@@ -20,6 +20,8 @@ test "punctuation inside a word doesn't split it" {
     "well\u{2011}known",
     "Hawai‘i",
     "snake_case",
+    "Sieyès",
+    "λόγος",
   )
   expect cut_up("({word})") == "(|{word}|)"
 }

@@ -13,6 +13,7 @@ fn stands_alone(c: Char) -> Bool {
 
 fn is_letter_at(chars: [Char], at: Int) -> Bool {
   claim if result { 0 <= at < chars.size and not chars[at].is_space() }
+  claim if 0 <= at < chars.size and chars[at] is 'a'..='z' | 'A'..='Z' | '0'..='9' { result }
 
   0 <= at < chars.size and unicode.is_word_char(chars[at]) and not stands_alone(chars[at])
 }
