@@ -25,36 +25,74 @@ The menu on the chapter's name switches chapters and edits the text. Press `?` f
 **No card shows its answer's exact wording on its front, including the hint.** Where the passage,
 the chapter's title or the hint repeats an answer, the card has ••• instead.
 
-- Proved: an answer never stands word for word, as whole words, in any part of the front that shows.
-- Only tested: that other case, accents, hyphens or spacing don't disguise an answer, that it's
-  hidden inside longer words too, and that nothing else is hidden.
+- Proved: no part of the front that shows has an answer word for word, or spaced another way, or, if
+  it has four or more characters, inside a longer word.
+- Proved: nothing else is hidden. Each ••• is on words that spell one of that card's answers, have it
+  inside them, or are its plain form, as "enzyme" is of "enzymes".
+- Only tested: that words are compared without regard to case, accents, hyphens or the style of
+  quotes, and where a shorter answer would be noticed inside a word.
 
 **Filling in a card's blanks reproduces the source passage exactly.**
 
 - Proved: cutting a chapter into words loses no character. Each passage, with its blanks and its •••
-  filled in, is an unbroken run of those words, spaces and punctuation. Every group of highlights
-  gets a card, whose passages cover them all.
-- Only tested: where a passage starts and ends. That's finding the sentences, and pulling in the
-  previous one after a word such as "it" or "they".
+  filled in, is an unbroken run of those words, spaces and punctuation. The title and the hint are
+  there in full too. Every group of highlights gets a card, whose passages cover them all, and the
+  cards and their answers are in the chapter's order.
 
 **Overlapping highlights on separate cards never leave half a word showing.**
 
 - Proved: a card blanks all of every word that its highlights touch, whatever other cards there are,
-  and no blank begins or ends inside a word.
-- Only tested: what counts as one word beyond a run of letters and digits, as "don't" and "1,000" do
-  and "dominance.2" doesn't.
+  and no blank begins or ends inside a word. Two words with white space between them are never taken
+  as one, unless that's a line break after a hyphen.
+- Only tested: what counts as one word beyond a run of English letters and digits, as "don't" and
+  "1,000" do and "dominance.2" doesn't.
+
+**A card pulls in the previous sentence when one opens with a word like "it" or "they".**
+
+- Proved: the sentences that are found are in order, don't overlap and leave no word out. The same
+  goes for the paragraphs, and no sentence runs from one into the next.
+- Proved: a highlighted sentence that opens with "it" or "they" is in the same passage as the one
+  before. A highlight's passage has all of its own sentences, up to three that they lean on, their
+  neighbors if they're blanked whole, and the extra ones that were asked for.
+- Proved: a card has no other sentence, apart from a list's lead-in with what that brings, and one
+  that's all that lies between two of these. Its passages cut no sentence, are in order, and have two
+  or more sentences between them.
+- Only tested: where a sentence or a paragraph ends, which other openings lean on the sentence
+  before, and setting a sentence's marker and footnote number aside to find its words.
 
 **A card cut from a list has the list's lead-in, if there is one.**
 
+- Proved: the lists that are found, and their items, are in order and don't overlap. Each word of a
+  list is in an item, and each item is a paragraph of its own.
 - Proved: for each list that was found, a card with a highlight in it has the whole of the last
-  sentence or heading before it. That's in a passage, so the rules above hold for it too.
-- Only tested: finding the lists and their items, and what a lead-in pulls in.
+  sentence or heading before it, and up to three that it leans on. They're in the card's passages, so
+  the rules above hold for them too. Extra sentences go back past those by no more than was asked.
+- Only tested: finding the lists and where their items end, and just how many extra sentences go
+  past a lead-in.
 
-It's also proved that linking and unlinking lose no highlight, that grading in practice loses no
-card, and that the grid of printed cards has each back beside or behind its own front.
+**A highlight is on the words that she chose, and stays on them.**
 
-All that's drawn is only tested, and so are saving, undo, carrying highlights through an edit, the
-size of printed type, and the sheets for cards that are too long for the grid.
+- Proved: a stroke's highlight has all of each word that the stroke touches, and no other word. Its
+  ends have no white space or punctuation, except a ")" after a "(" of its own. A stroke over a word
+  always makes one, unless the word is nothing but what's ignored in comparing, such as a lone accent.
+- Proved: no two cards share an id. Adding a highlight starts a card, unless one has it already.
+  Linking makes one card with the highlights and hints of both. Unlinking moves a highlight to a new
+  card, and the old one keeps its hint. Erasing takes just that highlight, and its card if it was the
+  last. None of those changes any other card, and nor does deleting a card, or setting its hint or
+  its extra sentences.
+- Checked on every edit: a highlight is kept only if its new place has the same words and symbols,
+  one for one. It's proved that none gets past that check, that a card that's kept has its id, hint
+  and extra sentences, and that changing only the title changes no highlight.
+- Only tested: which marks count as punctuation, and finding a highlight's new place. That's keeping
+  it when its words haven't changed, and not taking the same words elsewhere for it.
+
+It's also proved that grading in practice loses no card and sends a missed one to the bottom of the
+pile, and that the grid of printed cards has each side once, with each back beside or behind its own
+front.
+
+The proofs are about calls that return, so that no text makes the page panic is only tested. So are
+all that's drawn, which change each click or key makes, saving, undo, the size of printed type, and
+the sheets for cards that are too long for the grid. A saved deck's ids are checked as it's read.
 
 ## Lists
 
@@ -91,7 +129,8 @@ size of printed type, and the sheets for cards that are too long for the grid.
 - **What is "exact wording" inside a longer word?** An answer of four or more characters is hidden
   wherever it occurs, so "cell" hides "multicellular". A shorter one is hidden where a reader would
   notice it: "ion" hides "ions" and "RNA" hides "mRNA", but "ion" leaves "solution" showing.
-- A hint belongs to a card, and linking two cards joins their hints.
+- A hint belongs to a card, and linking two cards joins their hints. The selected card's extra
+  sentences then apply to both.
 - A highlight takes whole words, and a hyphenated word is one word. Each Chinese or Japanese
   character counts as a word.
 - If a pulled-in sentence leans on another, that comes too, up to three in all. A sentence that's
@@ -99,6 +138,11 @@ size of printed type, and the sheets for cards that are too long for the grid.
 - Linked highlights that are far apart get a passage each, with a dotted line between them.
 - A card keeps the source's white space, but draws wrapped lines and runs of spaces as one space.
 - Editing a chapter drops the highlights whose words changed, and says so. Undo brings them back.
+  Joining or splitting words changes them, but case, accents and line breaks don't.
+- An edit is worked out by comparing the two texts, first by sentences and then by words. So a
+  sentence that's moved past others may count as cut, or they may. If a highlight's own sentence is
+  changed or cut, and its words come twice in what changed there, it may be dropped, or land on the
+  other copy.
 - A printed card is 90 by 60 mm. One that won't fit at 8 points gets a sheet to itself. One that's
   longer than a page runs on, and then the page count and the two sides no longer match.
 
@@ -109,8 +153,9 @@ It's all in site/src, with each file's tests and styles beside it.
 | Part | Files |
 |-|-|
 | Reading a chapter | `span`, `abbreviations`, `words`, `tokens`, `sentences`, `markers`, `lines`, `lists`, `paragraphs`, `source` |
-| Cutting cards | `answer`, `cloze`, `context`, and `card`, which states the four rules |
+| Cutting cards | `answer`, `cloze`, `context`, `context_rules`, and `card`, which states a card's rules |
 | Other rules | `deck`, `chapter`, `revision`, `round`, `sheets`, `fitting` |
+| Lemmas | `proofs/` |
 | State | `library`, `desk`, `pen`, `caret`, `modes`, `commands` |
 | Views | `app`, and the files that it draws |
 
