@@ -209,3 +209,15 @@ test "footnote numbers change nothing on a card, and stay with their sentences" 
   expect after is none | some(' ' | '\n')
   expect not source.paragraphs.any(paragraph => paragraph.is_heading)
 }
+
+test "a drag that takes in a bullet or a note still hides its word" {
+  expect stroked("Mitosis is one way:\n<• Mitosis> makes two\n• Meiosis makes four").front()
+    == "~ is one way:\n_ makes two"
+  expect stroked("Mendel studied dominance. He named it <dominance¹> in 1866.").front()
+    == "Mendel studied ~. He named it _ in 1866."
+}
+
+test "a click on a word leaves out several footnote numbers, as it does one" {
+  expect stroked("Mendel studied dominance. He named it <d>ominance.2,3").sides()
+    == ("Mendel studied ~. He named it _.2,3", "dominance")
+}
