@@ -221,3 +221,23 @@ test "a click on a word leaves out several footnote numbers, as it does one" {
   expect stroked("Mendel studied dominance. He named it <d>ominance.2,3").sides()
     == ("Mendel studied ~. He named it _.2,3", "dominance")
 }
+
+test "whatever is picked up around a term, the card hides just what the term alone would" {
+  openings = ["", "• ", "- ", "* ", "2. ", "b) ", "**", "_", "1. **", "• “"]
+  endings = [
+    "", "**", ":**", "_", "†", "¹²", ".2", ",2", ".”2", ".2,3", ".2–4", ".2-4)", "[3]", ".[3][4]",
+  ]
+  for term in ["mitosis", "ion", "Third Estate", "Apollo 440", "1789–1799"] {
+    title = "The {term} of Apollo, in a solution, has 2 or 3 parts"
+    for opening in openings {
+      for ending in endings {
+        // After a number, these can't be told from a decimal.
+        if term[term.size - 1].is_digit() and ending.get(1) == '2' { continue }
+        (source, strokes) = read_marked("<{opening}{term}{ending}> Yes")
+        highlights = strokes.filter_map(stroke => source.snap(stroke))
+        expect Card(source, title, Group { id: 0, highlights }).topic.front()
+          == "The ~ of Apollo, in a solution, has 2 or 3 parts"
+      }
+    }
+  }
+}
