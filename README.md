@@ -114,21 +114,23 @@ the sheets for cards that are too long for the grid. A saved deck's ids are chec
 ## Footnote numbers
 
 - A footnote number is one to three digits straight after a sentence's ".", "!" or "?", or after its
-  closing quote or bracket, with white space or the text's end after them. So "it.2,3" has none.
+  closing quote or bracket, with white space or the text's end after them.
 - It's no part of the word before it. The sentence ends where it would without the number, keeps
   the number at its end, and can be blanked whole without it.
 - Plain digits after the period of a number, an initial or a known abbreviation aren't one, so
   "7.4", "p.12" and "Fig.2" are each one word. Raised digits, as in "1789.¹²", are one there too.
 - **A limit:** "1789.12" can't be told from a decimal, so it stays one word and doesn't end its
   sentence. The same goes for any word that ends in a digit, as in "CO2.3".
-- A highlight that takes in a footnote number keeps it, and its words are hidden elsewhere on the
-  card with or without the number.
+- Several numbers, as in "it.2,3" or "it.2–4", are no part of the word either, but their sentence
+  runs on into the next.
 
 ## Where the brief was silent
 
 - **What is "exact wording" inside a longer word?** An answer of four or more characters is hidden
   wherever it occurs, so "cell" hides "multicellular". A shorter one is hidden where a reader would
   notice it: "ion" hides "ions" and "RNA" hides "mRNA", but "ion" leaves "solution" showing.
+- A highlight that takes in an item's marker, Markdown's emphasis or a note such as "¹" or "[3]" keeps
+  it, and its words are hidden elsewhere on the card with or without it.
 - A hint belongs to a card, and linking two cards joins their hints. The selected card's extra
   sentences then apply to both.
 - A highlight takes whole words, and a hyphenated word is one word. Each Chinese or Japanese
@@ -153,7 +155,7 @@ It's all in site/src, with each file's tests and styles beside it.
 | Part | Files |
 |-|-|
 | Reading a chapter | `span`, `abbreviations`, `words`, `tokens`, `sentences`, `markers`, `lines`, `lists`, `paragraphs`, `source` |
-| Cutting cards | `answer`, `cloze`, `context`, `context_rules`, and `card`, which states a card's rules |
+| Cutting cards | `term`, `answer`, `cloze`, `context`, `context_rules`, and `card`, which states a card's rules |
 | Other rules | `deck`, `chapter`, `revision`, `round`, `sheets`, `fitting` |
 | Lemmas | `proofs/` |
 | State | `library`, `desk`, `pen`, `caret`, `modes`, `commands` |

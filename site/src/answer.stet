@@ -1,6 +1,6 @@
 // Decides which words would give an answer away.
 import unicode
-import ./sentences { without_footnote }
+import ./term { is_term_of, term_of }
 import ./tokens { Token, spelling, text_of }
 import ./words { key_of }
 
@@ -8,35 +8,17 @@ import ./words { key_of }
 // "multicellular". Doing that for a shorter one, such as "ion", would hide half of its card.
 const long_answer = 4
 
-// The wording of one highlight. Its first `core_size` tokens are enough to give it away.
-pub type Answer { pub readonly tokens: List<Token>, core_size: Size, key: Text, is_long: Bool }
-  claim @core_size <= @tokens.size
-  claim @key.bytes == spelling(@tokens[..@core_size])
+// The wording of one highlight. Its `term` is enough to give it away.
+pub type Answer { pub readonly tokens: List<Token>, term: List<Token>, key: Text, is_long: Bool }
+  claim @key.bytes == spelling(@term)
   claim @is_long == (@key.char_count() >= 4)
 
 pub fn Answer.new(tokens: [Token]) -> Answer {
-  claim result.tokens == tokens and is_core_size(tokens, result.core_size)
+  claim result.tokens == tokens and is_term_of(result.term, tokens)
 
-  core = core_of(tokens)
-  key = core.map(token => token.key).join("")
-  Answer { tokens, core_size: core.size, is_long: key.char_count() >= long_answer, key }
-}
-
-// A highlight may take in a footnote number, but "dominance" still gives "dominance.2" away.
-fn core_of(tokens: [Token]) -> [Token] {
-  claim result.is_prefix_of(tokens) and is_core_size(tokens, result.size)
-
-  said = without_footnote(tokens)
-  if said.size == tokens.size { return tokens }
-  last_word = said.find_last_where(token => token.kind == :word) else return tokens
-  tokens[..=last_word]
-}
-
-// The core leaves out nothing but a footnote number, and the punctuation before that.
-spec fn is_core_size(tokens: [Token], size: Int) -> Bool {
-  said = without_footnote(tokens)
-  if said.size == tokens.size { return size == tokens.size }
-  every at, token in said { token.kind != :word or at < size }
+  term = term_of(tokens)
+  key = term.map(token => token.key).join("")
+  Answer { tokens, term, is_long: key.char_count() >= long_answer, key }
 }
 
 pub fn Answer.text(self) -> Text { text_of(@tokens) }
@@ -52,9 +34,13 @@ pub spec fn Answer.stands_at(self, tokens: [Token], at: Int) -> Bool {
 pub spec fn Answer.is_given_away_by(self, words: [Token]) -> Bool {
   opaque
 
-  is_word_for_word = (words.size == @tokens.size or words.size == @core_size)
-    and every i, word in words { is_form_of(word, @tokens[i], @is_long) }
-  is_word_for_word or spells(words, @key, @is_long)
+  is_word_for_word(words, @tokens, @is_long)
+    or is_word_for_word(words, @term, @is_long)
+    or spells(words, @key, @is_long)
+}
+
+spec fn is_word_for_word(words: [Token], parts: [Token], is_long: Bool) -> Bool {
+  words.size == parts.size and every i, word in words { is_form_of(word, parts[i], is_long) }
 }
 
 // The word is this part of an answer, or its singular, or a longer word in which it can be seen.
@@ -79,25 +65,23 @@ pub fn Answer.giveaway_at(self, tokens: [Token], at: Size) -> Size {
   claim result == 0 or @is_given_away_by(tokens[at..at + result])
   claim result > 0 or every end in at + 1..=tokens.size { not @is_given_away_by(tokens[at..end]) }
 
-  echoed = if not @is_echoed_at(tokens, at, @core_size) {
-    0
-  } else if @is_echoed_at(tokens, at, @tokens.size) {
-    @tokens.size
-  } else {
-    @core_size
-  }
-
-  max(echoed, count_spelling(tokens[at..], @key, @is_long))
+  rest = tokens[at..]
+  echoed = max(count_echoing(rest, @tokens, @is_long), count_echoing(rest, @term, @is_long))
+  max(echoed, count_spelling(rest, @key, @is_long))
 }
 
-// Whether the tokens from this one on echo the answer's first `size` tokens.
-fn Answer.is_echoed_at(self, tokens: [Token], at: Size, size: Size) -> Bool {
-  proved require size <= @tokens.size
+// How many of the first tokens echo these parts of an answer, one for one, or 0 if they don't.
+fn count_echoing(tokens: [Token], parts: [Token], is_long: Bool) -> Size {
   claim result
-    == (at + size <= tokens.size
-      and every i, word in tokens[at..at + size] { is_form_of(word, @tokens[i], @is_long) })
+    == if parts.size <= tokens.size and is_word_for_word(tokens[..parts.size], parts, is_long) {
+      parts.size
+    } else {
+      0
+    }
 
-  at + size <= tokens.size and every i in 0..size { echoes(tokens[at + i], @tokens[i], @is_long) }
+  is_echo = parts.size <= tokens.size
+    and every i, part in parts { echoes(tokens[i], part, is_long) }
+  if is_echo { parts.size } else { 0 }
 }
 
 // Whether a word is a part of the answer, or some form of that part.

@@ -43,7 +43,7 @@ pub fn without_footnote(tokens: [Token]) -> [Token] {
 }
 
 // Whether the last token is a period that closes no word, as in "a .45 Colt" or "$.50".
-fn ends_with_decimal_point(tokens: [Token]) -> Bool {
+pub fn ends_with_decimal_point(tokens: [Token]) -> Bool {
   nearest = tokens.last_where(token => token.kind != :symbol or number_openers.has(token.text))
   tokens.last()?.text == "." and nearest?.kind != :word
 }

@@ -47,16 +47,17 @@ fn is_in_run(chars: [Char], at: Int) -> Bool {
     or is_broken_at(chars, at - 1)
 }
 
-fn is_raised_digit(c: Char) -> Bool { c is '⁰' | '¹' | '²' | '³' | '⁴'..='⁹' }
+pub fn is_raised_digit(c: Char) -> Bool { c is '⁰' | '¹' | '²' | '³' | '⁴'..='⁹' }
 
 // Whether these would be a footnote's number, if they came straight after a sentence.
 pub fn is_footnote_number(chars: [Char]) -> Bool {
   1 <= chars.size <= most_footnote_digits and chars.all(c => c.is_digit() or is_raised_digit(c))
 }
 
+// The number may be the first of several, as in "2,3", or have a bracket after it.
 fn is_footnote_number_at(chars: [Char], at: Int) -> Bool {
   ahead = chars[at..].first_items(most_footnote_digits + 1)
-  is_footnote_number(ahead[..ahead.find_where(c => c.is_space()) else ahead.size])
+  is_footnote_number(ahead[..ahead.find_where(c => not unicode.is_word_char(c)) else ahead.size])
 }
 
 // The key of the word that ends here. In a range such as "p.12-p.14", each end is a word.

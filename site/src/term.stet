@@ -1,0 +1,75 @@
+// Finds the term in a highlight. A drag may also take in a bullet, emphasis or a note, but
+// "mitosis" still gives away "• **Mitosis**.[3]".
+import ./markers { is_bullet, marker_at }
+import ./sentences { ends_with_decimal_point }
+import ./tokens { Token, text_of }
+import ./words { is_raised_digit, word_list }
+
+const trimmings = word_list(`* _ † ‡ . , ; : ! ? " ' ) ] » 」`)
+const note_openers = word_list(". , ; : ! ? [")
+
+// After a shorter word than this, as in "mc²", a raised digit is a power.
+const shortest_noted_word = 3
+
+fn is_trimming(token: Token) -> Bool {
+  claim token.kind != :word or not result
+
+  token.kind == :space
+    or (token.kind == :symbol
+      and (trimmings.has(token.key) or token.text.char_list().all(is_bullet)))
+}
+
+// Whether this could be a part of a note such as "¹²", ".2,3" or "[3][4]".
+fn is_part_of_note(token: Token) -> Bool {
+  (token.kind == :symbol and is_trimming(token))
+    or token.text.char_list().all(c => c.is_digit() or is_raised_digit(c) or c is ',' | '-' | '[')
+}
+
+// Whether the tokens from this one on are a note that comes straight after the earlier ones.
+fn is_note_at(tokens: [Token], at: Int) -> Bool {
+  require 0 < at < tokens.size
+
+  (before, first) = (tokens[at - 1], tokens[at])
+  opens_note = if first.text.char_list().all(is_raised_digit) {
+    is_trimming(before) or before.key.char_count() >= shortest_noted_word
+  } else {
+    note_openers.has(first.key) and not ends_with_decimal_point(tokens[..=at])
+  }
+
+  opens_note and before.kind != :space and tokens[at..].all(is_part_of_note)
+}
+
+fn without_note(tokens: [Token]) -> [Token] {
+  claim result.is_prefix_of(tokens)
+  claim every at in result.size..tokens.size { is_part_of_note(tokens[at]) }
+
+  for at in 1..tokens.size {
+    if is_note_at(tokens, at) { return tokens[..at] }
+  }
+
+  tokens
+}
+
+fn opens_with_marker(tokens: [Token]) -> Bool {
+  marker_at(text_of(tokens).char_list(), 0) is not none
+}
+
+// The term leaves out no word of the highlight, apart from a marker's label and a note's numbers.
+pub spec fn is_term_of(term: [Token], highlight: [Token]) -> Bool {
+  every at, token in highlight {
+    term.has(token)
+      or is_trimming(token)
+      or is_part_of_note(token)
+      or (at == 0 and opens_with_marker(highlight))
+  }
+}
+
+pub fn term_of(highlight: [Token]) -> [Token] {
+  claim is_term_of(result, highlight)
+
+  said = without_note(highlight)
+  start = if opens_with_marker(highlight) { 1 } else { 0 }
+  first = said[start..].find_where(token => not is_trimming(token)) else return highlight
+  last = said.find_last_where(token => not is_trimming(token)) else return highlight
+  said[start + first..=last]
+}
