@@ -241,3 +241,10 @@ test "whatever is picked up around a term, the card hides just what the term alo
     }
   }
 }
+
+test "a short answer doesn't show in a range, or after a number" {
+  expect front_of("Blood has a pH of <7.4>, in a range of 7.3-7.4.")
+    == "Blood has a pH of _, in a range of ~."
+  expect front_of("Leaves give off <O2>, at 6O2 for each sugar.")
+    == "Leaves give off _, at ~ for each sugar."
+}
