@@ -40,3 +40,24 @@ test "a short answer is found only where it would be noticed" {
   expect gives_away("14th", "14") and not gives_away("1492", "14")
   expect gives_away("K", "K") and not gives_away("Kidneys", "K")
 }
+
+test "a short answer is found wherever a mark, a number or a capital sets it off" {
+  // Each answer has what may come before it and after it.
+  for (answer, openings, endings) in [
+    ("7.4", ["", "7.3-", "pH"], ["", "-7.5", "mm"]),
+    ("14", ["", "12-", "C"], ["", "-fold", "th"]),
+    ("Hz", ["", "mega-", "50"], ["", "’s", "2"]),
+    ("O2", ["", "low-", "6"], ["", "-rich", "F"]),
+    ("Na", ["", "2", "Li"], ["", "2", "Cl"]),
+  ] {
+    for opening in openings {
+      for ending in endings { expect gives_away("{opening}{answer}{ending}", answer) }
+    }
+  }
+}
+
+test "it isn't found where it runs into more of the same" {
+  for (word, answer) in [("17.4", "7.4"), ("Nasal", "Na"), ("DNA", "Na"), ("O21", "O2")] {
+    expect not gives_away(word, answer)
+  }
+}
