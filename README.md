@@ -128,7 +128,8 @@ the sheets for cards that are too long for the grid. A saved deck's ids are chec
 
 - **What is "exact wording" inside a longer word?** An answer of four or more characters is hidden
   wherever it occurs, so "cell" hides "multicellular". A shorter one is hidden where a reader would
-  notice it: "ion" hides "ions" and "RNA" hides "mRNA", but "ion" leaves "solution" showing.
+  notice it: "ion" hides "ions", "RNA" hides "mRNA", "Hz" hides "50Hz" and "Na" hides "NaCl", but
+  "ion" leaves "solution" showing.
 - A highlight that takes in an item's marker, Markdown's emphasis or a note such as "¹" or "[3]" keeps
   it, and its words are hidden elsewhere on the card with or without it.
 - A hint belongs to a card, and linking two cards joins their hints. The selected card's extra

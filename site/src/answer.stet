@@ -102,10 +102,29 @@ fn echoes(word: Token, part: Token, is_long: Bool) -> Bool {
 fn stands_out_in(word: Token, part: Token) -> Bool {
   ending = word.key.strip_prefix(part.key) else ""
   is_stem = ending != "" and part.key.char_count() == long_answer - 1  // "ion" in "ionic"
-  is_number = part.key.to_int() is not none and ending.get(0) is some('a'..='z')  // "14" in "14th"
   is_acronym = part.text.char_list().count(unicode.is_upper) > 1 and word.text.contains(part.text)
-  halves = unicode.split_where(word.text, c => not unicode.is_word_char(c))  // "war" in "post-war"
-  is_stem or is_number or is_acronym or halves.any(half => key_of(half) == part.key)
+  is_stem or is_acronym or is_set_off_in(word, part.key)
+}
+
+// Whether the key is some whole segments of the word, as in "post-war", "50Hz" or "7.3-7.4".
+fn is_set_off_in(word: Token, key: Str) -> Bool {
+  chars = word.text.char_list()
+  var spelled = "", seams: List<Int> = [0], from = 0
+  for to in 1..=chars.size {
+    if to < chars.size and not is_seam(chars[to - 1], chars[to]) { continue }
+    spelled.add(key_of(Text.from_chars(chars[from..to])))
+    if spelled.ends_with(key) and seams.has(spelled.size - key.size) { return true }
+    seams.push(spelled.size)
+    from = to
+  }
+
+  false
+}
+
+fn is_seam(before: Char, after: Char) -> Bool {
+  not (unicode.is_word_char(before) and unicode.is_word_char(after))
+    or before.is_digit() != after.is_digit()
+    or (unicode.is_lower(before) and unicode.is_upper(after))
 }
 
 // How many of the first tokens spell this key between them, or 0 if they don't. This finds an
