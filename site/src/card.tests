@@ -248,3 +248,8 @@ test "a short answer doesn't show in a range, or after a number" {
   expect front_of("Leaves give off <O2>, at 6O2 for each sugar.")
     == "Leaves give off _, at ~ for each sugar."
 }
+
+test "a click on a formula or a broken word blanks all of it" {
+  expect stroked("Water is <H>₂O.").sides() == ("Water is _.", "H₂O")
+  expect stroked("The <m>ito- \nchondria make ATP.").front() == "The _ make ATP."
+}
