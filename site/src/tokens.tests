@@ -60,3 +60,25 @@ test "each Chinese or Japanese character is a word" {
 }
 
 test "any text can be put together again" (text: Text) { expect text_of(tokenize(text)) == text }
+
+test "a word is whole however its line is broken, but not across a space or a blank line" {
+  for hyphen in ["-", "\u{ad}", "\u{2010}"] {
+    for trailing in ["", " ", "\r", " \t"] {
+      for indent in ["", "   ", "\t"] {
+        expect tokenize("mito{hyphen}{trailing}\n{indent}chondria").size == 1
+        expect tokenize("pre{hyphen}{trailing} {indent}and").size == 4
+        expect tokenize("pre{hyphen}{trailing}\n\n{indent}and").size == 4
+        expect tokenize("a. pre{hyphen}{trailing}\n{indent}b. post")[3].text == "pre"
+      }
+    }
+  }
+}
+
+test "a formula is one word, with its subscripts and its charge" {
+  for body in ["Na", "H₂O", "C₆H₁₂O₆", "SO₄", "₂SO₄", "10", "AT&T"] {
+    for charge in ["", "⁺", "²⁻", "⁻¹⁴"] {
+      word = tokenize("({body}{charge}).¹²")[1]
+      expect word.text == "{body}{charge}" and word.kind == :word
+    }
+  }
+}
