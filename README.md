@@ -44,8 +44,8 @@ the chapter's title or the hint repeats an answer, the card has ••• instea
 - Proved: a card blanks all of every word that its highlights touch, whatever other cards there are,
   and no blank begins or ends inside a word. Two words with white space between them are never taken
   as one, unless that's a line break after a hyphen.
-- Only tested: what counts as one word beyond a run of English letters and digits, as "don't" and
-  "1,000" do and "dominance.2" doesn't.
+- Only tested: what counts as one word beyond a run of English letters and digits, as "don't",
+  "1,000" and "H₂O" do and "dominance.2" doesn't.
 
 **A card pulls in the previous sentence when one opens with a word like "it" or "they".**
 
@@ -134,7 +134,8 @@ the sheets for cards that are too long for the grid. A saved deck's ids are chec
   it, and its words are hidden elsewhere on the card with or without it.
 - A hint belongs to a card, and linking two cards joins their hints. The selected card's extra
   sentences then apply to both.
-- A highlight takes whole words, and a hyphenated word is one word. Each Chinese or Japanese
+- A highlight takes whole words. A hyphenated word is one word, and so are "AT&T", "H₂O" and "Ca²⁺".
+  A raised number with no sign may be a footnote's, so "m²" needs a drag. Each Chinese or Japanese
   character counts as a word.
 - If a pulled-in sentence leans on another, that comes too, up to three in all. A sentence that's
   blanked whole gets both its neighbors. The pronouns and abbreviations are English.

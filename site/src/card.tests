@@ -225,7 +225,8 @@ test "a click on a word leaves out several footnote numbers, as it does one" {
 test "whatever is picked up around a term, the card hides just what the term alone would" {
   openings = ["", "• ", "- ", "* ", "2. ", "b) ", "**", "_", "1. **", "• “"]
   endings = [
-    "", "**", ":**", "_", "†", "¹²", ".2", ",2", ".”2", ".2,3", ".2–4", ".2-4)", "[3]", ".[3][4]",
+    "", "**", ":**", "_", "†", "¹²", ".2", ",2", ".”2", ".2,3", ".2–4", "²⁻⁴", ".²⁻⁴", ".2-4)",
+    "[3]", ".[3][4]",
   ]
   for term in ["mitosis", "ion", "Third Estate", "Apollo 440", "1789–1799"] {
     title = "The {term} of Apollo, in a solution, has 2 or 3 parts"

@@ -17,10 +17,11 @@ pub fn marker_at(chars: [Char], from: Size) -> Span? {
   if after.is_space() { Span { from, to: from + size } } else { none }
 }
 
-// Whether the lines on both sides of this line break open with markers, and so are items of a list.
-pub fn is_between_items(chars: [Char], line_break: Size) -> Bool {
-  if marker_at(chars, line_break + 1) is none { return false }
-  var start: Size = chars[..line_break].find_last('\n') else 0
-  while start < line_break and chars[start].is_space() { start += 1 }
-  marker_at(chars, start) is not none
+// Whether the line after this gap is an item, as against the "19." of a wrapped "COVID-19.". It is
+// if it has a marker, and so does the line above, or the gap is more than a bare line break.
+pub fn comes_before_item(chars: [Char], gap: Span) -> Bool {
+  if marker_at(chars, gap.to) is none { return false }
+  var start: Size = chars[..gap.from].find_last('\n') else 0
+  while start < gap.from and chars[start].is_space() { start += 1 }
+  gap.to - gap.from > 1 or marker_at(chars, start) is not none
 }

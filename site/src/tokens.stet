@@ -1,7 +1,7 @@
 // Cuts a text into tokens, which are the smallest things that a card can hide or show.
 import unicode
 import ./span { Span, are_in_order }
-import ./words { key_of, may_be_in_word, splits_word }
+import ./words { is_word_char_at, key_of, may_be_in_word, splits_word }
 
 pub type Kind = word | space | symbol
 
@@ -20,19 +20,20 @@ fn Token.new(chars: [Char], span: Span) -> Token {
   claim result.text.char_list() == chars[span.from..span.to]
 
   text = Text.from_chars(chars[span.from..span.to])
-  Token { key: key_of(text), text, kind: kind_of(chars[span.from]), span }
+  Token { key: key_of(text), text, kind: kind_at(chars, span.from), span }
 }
 
-fn kind_of(first: Char) -> Kind {
-  claim if first is 'a'..='z' | 'A'..='Z' | '0'..='9' { result == :word }
+fn kind_at(chars: [Char], at: Size) -> Kind {
+  require at < chars.size
+  claim if chars[at] is 'a'..='z' | 'A'..='Z' | '0'..='9' { result == :word }
 
-  if first.is_space() { :space } else if unicode.is_word_char(first) { :word } else { :symbol }
+  if chars[at].is_space() { :space } else if is_word_char_at(chars, at) { :word } else { :symbol }
 }
 
 fn continues_token(chars: [Char], at: Size) -> Bool {
   require 0 < at < chars.size
 
-  splits_word(chars, at) or (chars[at - 1].is_space() and chars[at].is_space())
+  (chars[at - 1].is_space() and chars[at].is_space()) or splits_word(chars, at)
 }
 
 pub fn tokenize(text: Str) -> List<Token> {

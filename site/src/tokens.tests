@@ -82,3 +82,5 @@ test "a formula is one word, with its subscripts and its charge" {
     }
   }
 }
+
+expect cut_up("it²⁻⁴") == "it|²|⁻|⁴"

@@ -2,7 +2,8 @@
 import text_search
 import unicode
 import ./abbreviations { is_title, may_be_abbreviation }
-import ./markers { is_between_items }
+import ./markers { comes_before_item }
+import ./span { Span }
 
 const most_footnote_digits = 3
 
@@ -15,7 +16,18 @@ fn is_letter_at(chars: [Char], at: Int) -> Bool {
   claim if result { 0 <= at < chars.size and not chars[at].is_space() }
   claim if 0 <= at < chars.size and chars[at] is 'a'..='z' | 'A'..='Z' | '0'..='9' { result }
 
-  0 <= at < chars.size and unicode.is_word_char(chars[at]) and not stands_alone(chars[at])
+  0 <= at < chars.size and is_word_char_at(chars, at) and not stands_alone(chars[at])
+}
+
+// A formula's small characters count, as in "H₂O", "Ca²⁺" and "10⁻⁹". Raised digits may be a
+// footnote's, so they count only with a sign at one end.
+pub fn is_word_char_at(chars: [Char], at: Size) -> Bool {
+  require at < chars.size
+
+  if not is_raised(chars[at]) { return unicode.is_word_char(chars[at]) or chars[at] is '₀'..='₉' }
+  before = chars[..at].find_last_where(c => not is_raised(c)) else -1
+  after = at + (chars[at..].find_where(c => not is_raised(c)) else (chars.size - at))
+  is_raised_sign(chars[before + 1]) or is_raised_sign(chars[after - 1])
 }
 
 fn is_hyphen(c: Char) -> Bool { c is '-' | '\u{ad}' | '\u{2010}' | '\u{2011}' }
@@ -27,16 +39,24 @@ fn is_joiner_at(chars: [Char], at: Int) -> Bool {
   if not (is_letter_at(chars, at - 1) and is_letter_at(chars, at + 1)) { return false }
   c = chars[at]
   if c is ',' | ':' { return chars[at - 1].is_digit() and chars[at + 1].is_digit() }
-  is_hyphen(c) or is_apostrophe(c) or c is '.' | '_' or unicode.is_default_ignorable(c)
+  is_hyphen(c) or is_apostrophe(c) or c is '.' | '_' | '&' or unicode.is_default_ignorable(c)
+}
+
+// The white space around this place, if it follows a hyphen and has just one line break.
+fn break_after_hyphen(chars: [Char], at: Int) -> Span? {
+  claim if result is some(gap) { gap.from <= at < gap.to and is_hyphen_break(chars, gap.from, gap.to) }
+
+  if not (0 <= at < chars.size and chars[at].is_space()) { return none }
+  hyphen = try chars[..at].find_last_where(c => not c.is_space())
+  to = at + (try chars[at..].find_where(c => not c.is_space()))
+  is_break = is_hyphen(chars[hyphen]) and chars[hyphen + 1..to].count(c => c == '\n') == 1
+  if is_break { Span { from: hyphen + 1, to } } else { none }
 }
 
 // Text that's copied from a PDF has words that a hyphen breaks over two lines.
 fn is_broken_at(chars: [Char], at: Int) -> Bool {
-  is_letter_at(chars, at - 1)
-    and is_letter_at(chars, at + 2)
-    and is_hyphen(chars[at])
-    and chars[at + 1] == '\n'
-    and not is_between_items(chars, at + 1)
+  gap = break_after_hyphen(chars, at) else return false
+  is_letter_at(chars, gap.from - 2) and is_letter_at(chars, gap.to) and not comes_before_item(chars, gap)
 }
 
 // A run is some letters and digits, with the punctuation that joins them.
@@ -44,10 +64,14 @@ fn is_in_run(chars: [Char], at: Int) -> Bool {
   is_letter_at(chars, at)
     or is_joiner_at(chars, at)
     or is_broken_at(chars, at)
-    or is_broken_at(chars, at - 1)
+    or is_broken_at(chars, at + 1)
 }
 
-pub fn is_raised_digit(c: Char) -> Bool { c is '⁰' | '¹' | '²' | '³' | '⁴'..='⁹' }
+fn is_raised_digit(c: Char) -> Bool { c is '⁰' | '¹' | '²' | '³' | '⁴'..='⁹' }
+
+fn is_raised_sign(c: Char) -> Bool { c is '⁺' | '⁻' }
+
+pub fn is_raised(c: Char) -> Bool { is_raised_digit(c) or is_raised_sign(c) }
 
 // Whether these would be a footnote's number, if they came straight after a sentence.
 pub fn is_footnote_number(chars: [Char]) -> Bool {
@@ -85,13 +109,27 @@ fn is_in_word(chars: [Char], at: Int) -> Bool {
   is_in_run(chars, at) and not is_footnote_stop_at(chars, at)
 }
 
-// The only white space that a word may have in it is one line break after a hyphen.
+// The only white space that a word may have in it is where a line ends with a hyphen.
 pub spec fn may_be_in_word(chars: [Char], at: Int) -> Bool {
-  is_break = 0 < at < chars.size - 1
-    and is_hyphen(chars[at - 1])
-    and chars[at] == '\n'
-    and not chars[at + 1].is_space()
-  is_break or (0 <= at < chars.size and not chars[at].is_space())
+  0 <= at < chars.size and (not chars[at].is_space() or is_in_hyphen_break(chars, at))
+}
+
+spec fn is_in_hyphen_break(chars: [Char], at: Int) -> Bool {
+  opaque
+
+  any from in 1..=at {
+    any to in at + 1..chars.size { is_hyphen_break(chars, from, to) }
+  }
+}
+
+spec fn is_hyphen_break(chars: [Char], from: Int, to: Int) -> Bool {
+  opaque
+
+  0 < from < to < chars.size
+    and is_hyphen(chars[from - 1])
+    and (every at in from..to { chars[at].is_space() })
+    and chars[from..to].count(c => c == '\n') == 1
+    and not chars[to].is_space()
 }
 
 // Whether a cut just before this character would leave part of a word on each side.
