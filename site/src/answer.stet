@@ -109,16 +109,17 @@ fn stands_out_in(word: Token, part: Token) -> Bool {
 // Whether the key is some whole segments of the word, as in "post-war", "50Hz" or "7.3-7.4".
 fn is_set_off_in(word: Token, key: Str) -> Bool {
   chars = word.text.char_list()
-  var spelled = "", seams: List<Int> = [0], from = 0
+  var seams: List<Int> = [0], size = 0, from = 0
   for to in 1..=chars.size {
     if to < chars.size and not is_seam(chars[to - 1], chars[to]) { continue }
-    spelled.add(key_of(Text.from_chars(chars[from..to])))
-    if spelled.ends_with(key) and seams.has(spelled.size - key.size) { return true }
-    seams.push(spelled.size)
+    size += key_of(Text.from_chars(chars[from..to])).size
+    seams.push(size)
     from = to
   }
 
-  false
+  any at in 0..word.key.size {
+    word.key.bytes[at..].starts_with(key) and seams.has(at) and seams.has(at + key.size)
+  }
 }
 
 fn is_seam(before: Char, after: Char) -> Bool {
