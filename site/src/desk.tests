@@ -63,3 +63,15 @@ test "highlights that are far apart each have a passage, on both sides of their 
   expect tab.texts(css(".back mark")) == ["Ann", "Di"]
     and tab.texts(css(".back li")) == ["Ann", "Di"]
 }
+
+test "linked highlights that overlap are one blank, and have one answer on the back" {
+  tab = open_chapter(text)
+  sweep(tab, "Tennis", "Court")
+  tab.click("Link")
+  sweep(tab, "Court", "Oath")
+  tab.click("Link")
+  tab.click(word("1789"))
+  expect fronts(tab) == ["Paris swore the _____ in _____."]
+  tab.click("Print")
+  expect tab.texts(css(".back li")) == ["Tennis Court Oath", "1789"]
+}
