@@ -75,3 +75,23 @@ test "linked highlights that overlap are one blank, and have one answer on the b
   tab.click("Print")
   expect tab.texts(css(".back li")) == ["Tennis Court Oath", "1789"]
 }
+
+test "however two linked highlights lie, the back's answers fill the front's blanks exactly" {
+  set_time_limit(120s)
+  words = ["Paris", "swore", "the", "Tennis", "Court", "Oath"]
+  tab = open_chapter(text)
+  for at, first in words {
+    for last in words[at + 1..] {
+      sweep(tab, "swore", "Tennis")
+      tab.click("Link")
+      sweep(tab, first, last)
+      between = fronts(tab)[0].split_text("_____").list().map(part => "{part}")
+      tab.click("Print")
+      fillings = tab.texts(css(".back li")) + [""]
+      expect fillings.size == between.size
+      expect List.filled_by(between.size, i => between[i] + fillings[i]).join("") == text
+      tab.click("Highlight")
+      tab.click("Delete card")
+    }
+  }
+}
