@@ -38,6 +38,7 @@ the chapter's title or the hint repeats an answer, the card has ••• instea
   filled in, is an unbroken run of those words, spaces and punctuation. The title and the hint are
   there in full too. Every group of highlights gets a card, whose passages cover them all, and the
   cards and their answers are in the chapter's order.
+- Only tested: that the back lists one answer for each blank. Linked highlights that overlap make one.
 
 **Overlapping highlights on separate cards never leave half a word showing.**
 

@@ -1,6 +1,6 @@
 // Cuts a card around a group of highlights.
 import ./answer { Answer }
-import ./cloze { Cloze }
+import ./cloze { Cloze, Piece }
 import ./context {
   are_separate, explains_it_and_they, explains_lead_ins, has_context, has_lead_ins,
   has_nothing_more, passages_around,
@@ -78,6 +78,11 @@ pub fn Card.new(source: Source, title: Str, group: Group) -> Card {
   topic = Cloze(tokenize(title), [], answers)
   hint = Cloze(tokenize(group.hint.trim()), [], answers)
   Card { group, answers, topic, passages, hint }
+}
+
+// The blanks to answer, in order. Linked highlights that overlap make just one.
+pub fn Card.blanks(self) -> List<Piece> {
+  @passages.flat_map(passage => passage.cloze.pieces.filter(piece => piece.role == :answer))
 }
 
 // The cards, and the answers on each, are in the order in which the chapter has them.

@@ -67,9 +67,11 @@ view Lines(piece: Piece, breaks: [Size]) {
 }
 
 pub view Back(card: Card) {
+  blanks = card.blanks()
+
   <div class="face back" dir="auto" data-ink={ink(card.group.id)}>
-    <ol class="answer-list" class.numbered={card.answers.size > 1}>
-      for i, answer in card.answers key i { <li>{answer.text()}</li> }
+    <ol class="answer-list" class.numbered={blanks.size > 1}>
+      for i, blank in blanks key i { <li>{blank.text()}</li> }
     </ol>
     <div class="source"><FilledPassages card={card}/></div>
   </div>

@@ -36,7 +36,7 @@ fn back_height(card: Card, width: F64) -> F64 {
     passage => block_height(passage.cloze.pieces.sum(piece => length(piece.tokens)), width, 0.75)
       + F64(passage.breaks.size) * line_height
   )
-  passages + card.answers.sum(answer => block_height(length(answer.tokens) + 1.5, width, 1.25))
+  passages + card.blanks().sum(blank => block_height(length(blank.tokens) + 1.5, width, 1.25))
 }
 
 // The height of some text that's wrapped to a width, with the gap that follows it.
