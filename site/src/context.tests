@@ -171,3 +171,9 @@ test "after an opening phrase, a pronoun counts if it's among the first six word
     expect cut("Paris rose. {far}")[0].starts_with(opener)
   }
 }
+
+test "a card from a narrow column has its whole sentence, though a word is broken elsewhere" {
+  sentence = "Soon after that day\nthe deputies were locked out by King\nLouis XVI, who feared the power of the\nThird Estate."
+  opening = "The deputies who led the early revo-\nlution met in June."
+  expect cut("{opening} {sentence.replace("Louis", "<Louis>")}") == [sentence]
+}
