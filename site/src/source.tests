@@ -168,3 +168,47 @@ test "the sentences of any jumble, and its paragraphs, add up to its text" (pick
     expect without_spaces(Text.from_chars(found)) == without_spaces(text)
   }
 }
+
+// Sets some words in a column. A long word at a line's end may be broken with a hyphen.
+fn typeset(text: Str, width: Int, breaks_words: Bool) -> List<Text> {
+  var lines = List<Text>(), line = ""
+  for word in text.words() {
+    if line == "" {
+      line = word
+    } else if line.size + 1 + word.size <= width {
+      line = "{line} {word}"
+    } else if breaks_words and word.size > 6 {
+      lines.push("{line} {word[..3]}-")
+      line = word[3..]
+    } else {
+      lines.push(line)
+      line = word
+    }
+  }
+
+  lines + [line]
+}
+
+test "a column of any width has the same sentences, with broken words, a caption or a page break" {
+  sentences: List<Text> = [
+    "The deputies who led the early revolution met in June and were locked out by King Louis XVI, who feared the power of the Third Estate.",
+    "They gathered on a tennis court near the palace at Versailles, where Bailly read the oath that bound them to give France a constitution in 1789.",
+  ]
+  caption =
+    "This long caption runs across both columns of the page, as those in a textbook often do."
+  for width in 40..=90 {
+    for breaks_words in [false, true] {
+      lines = typeset(sentences.join(" "), width, breaks_words)
+      can_turn_page = lines[1][0] is 'a'..='z' and not lines[0].ends_with("-")
+      for gap in ["\n", if can_turn_page { "\n\n" } else { "\n" }] {
+        for ending in ["", "\n\n{caption}"] {
+          source = Source("The Oath\n{lines[0]}{gap}{lines[1..].join("\n")}{ending}")
+          found = source.sentences.map(
+            span => source.text_in(span).replace("-\n", "").words().list().join(" ")
+          )
+          expect found.first_items(3) == ["The Oath", sentences[0], sentences[1]]
+        }
+      }
+    }
+  }
+}
