@@ -141,6 +141,8 @@ the sheets for cards that are too long for the grid. A saved deck's ids are chec
 - If a pulled-in sentence leans on another, that comes too, up to three in all. A sentence that's
   blanked whole gets both its neighbors. The pronouns and abbreviations are English.
 - Linked highlights that are far apart get a passage each, with a dotted line between them.
+- A line that nearly fills its column is taken to wrap, unless it ends a sentence. A blank line ends a
+  paragraph, unless such a line stops at a word and the next goes on in lower case.
 - A card keeps the source's white space, but draws wrapped lines and runs of spaces as one space.
 - Editing a chapter drops the highlights whose words changed, and says so. Undo brings them back.
   Joining or splitting words changes them, but case, accents and line breaks don't.

@@ -3,7 +3,7 @@
 import ./markers { is_bullet, marker_at }
 import ./sentences { ends_sentence }
 import ./span { Span }
-import ./tokens { Token, is_divided_into, is_divided_up_to, is_in_order, next_run_divides, span_of }
+import ./tokens { Token, is_divided_into, is_divided_up_to, is_in_order, next_run_divides, span_of, text_of }
 
 // A line of more characters than this is too long for a heading.
 pub const longest_heading = 60
@@ -13,6 +13,9 @@ const shortest_wrapped_line = 30
 
 // No column is wider than this, so a longer line that ends a sentence is surely finished.
 const longest_wrapped_line = 100
+
+// A column's width is judged by this many lines on each side.
+const nearby_lines = 4
 
 // A line is `wrapped` if it was broken only because it ran out of room. It's `unclear` if it ran
 // out of room just as a sentence ended.
@@ -41,7 +44,26 @@ fn line_breaks(token: Token) -> Int {
 
 fn is_line_break(token: Token) -> Bool { line_breaks(token) > 0 }
 
-fn width(line: [Token]) -> Int { span_of(line).map(span => span.to - span.from) else 0 }
+// A broken word joins two printed lines into one of ours. This is the width of the last of them.
+fn width(line: [Token]) -> Int { text_of(line).trim().lines().last()?.trim().char_count() else 0 }
+
+// A line this wide has run out of room, if its column is as wide as `column`.
+fn full_width_of(column: Int) -> Int {
+  (column * 3 / 4).clamp(shortest_wrapped_line, longest_heading)
+}
+
+// How wide the column is at this row, going by the lines near it that plainly wrap. The chapter may
+// have wider lines elsewhere, such as a caption's.
+fn column_width_at(rows: [[Token]], at: Int) -> Int? {
+  var widest = 0
+  for i in max(0, at - nearby_lines)..min(at + nearby_lines + 1, rows.size - 1) {
+    // A lone letter may be an item's marker.
+    wraps = rows[i + 1].first() is some(next) and next.is_lowercase() and next.text.char_count() > 1
+    if wraps { widest = max(widest, width(rows[i])) }
+  }
+
+  if widest >= shortest_wrapped_line { widest } else { none }
+}
 
 pub fn opens_with_bullet(tokens: [Token]) -> Bool {
   tokens.first_where(token => token.kind != :space) is some(first)
@@ -51,7 +73,12 @@ pub fn opens_with_bullet(tokens: [Token]) -> Bool {
 // `rest` is all that follows the line, beginning with its line break.
 fn ending_of(line: [Token], rest: [Token], full_width: Int) -> Ending {
   [gap, next, ..] = rest else return :finished
-  if line_breaks(gap) > 1 { return :before_blank }
+  if line_breaks(gap) > 1 {
+    // A page may end in the middle of a sentence.
+    runs_on = width(line) >= full_width and line.last()?.kind == :word and next.is_lowercase()
+    return if runs_on { :wrapped } else { :before_blank }
+  }
+
   if opens_with_bullet(rest) { return :finished }
   if next.is_lowercase() or line.last()?.key == "," { return :wrapped }
   if width(line) < full_width { return :finished }
@@ -67,7 +94,6 @@ pub fn lines_of(chars: [Char], tokens: [Token]) -> List<Line> {
 
   rows = tokens.split_where(is_line_break)
   widest = rows.map(width).max() else 0
-  full_width = (widest * 3 / 4).clamp(shortest_wrapped_line, longest_heading)
 
   var lines = List<Line>(), start = 0
   for done, row in rows {
@@ -81,6 +107,7 @@ pub fn lines_of(chars: [Char], tokens: [Token]) -> List<Line> {
     if span_of(row) is some(span) {
       indent = span.from - (chars[..span.from].find_last('\n').map(at => at + 1) else 0)
       marker = marker_at(chars, span.from)
+      full_width = full_width_of(column_width_at(rows, done) else widest)
       lines.push(Line {
         tokens: row,
         span,
