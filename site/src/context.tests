@@ -177,3 +177,10 @@ test "a card from a narrow column has its whole sentence, though a word is broke
   opening = "The deputies who led the early revo-\nlution met in June."
   expect cut("{opening} {sentence.replace("Louis", "<Louis>")}") == [sentence]
 }
+
+test "a name or a date doesn't cut a card's sentence short" {
+  expect cut("It was written by W. A. Mozart in <1791>.")
+    == ["It was written by W. A. Mozart in 1791."]
+  expect cut("War began on Apr. 12, <1861>, at Ft. Sumter.")
+    == ["War began on Apr. 12, 1861, at Ft. Sumter."]
+}
