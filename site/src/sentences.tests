@@ -72,3 +72,17 @@ test "each other abbreviation ends one only before a usual first word" {
 }
 
 expect sentences_of([]).is_empty()
+
+test "no two initials end a sentence, and no month or rank does" {
+  for initial in "ABCDEFGHIJKLMNOPQRSTUVWXYZ".chars {
+    splits_at_bars("We met W. {initial}. Mozart and {initial}. W. Mozart.| A crowd came.")
+  }
+
+  for month in "Jan Feb Mar Apr Jun Jul Aug Sep Sept Oct Nov Dec".words() {
+    splits_at_bars("It ran from {month}. 12 to 14 {month}.| A crowd came.")
+  }
+
+  for rank in "Pres Rep Adm Maj Sgt Fr Mme Ft Dept Univ Ph.D".words() {
+    splits_at_bars("We saw {rank}. Lee.| A crowd came.")
+  }
+}
