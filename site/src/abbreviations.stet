@@ -5,8 +5,10 @@ import ./words { word_list }
 const titles = word_list("mr mrs dr prof st mt gen capt lt col gov rev sen vs cf e.g i.e approx")
 
 // The period of one of these, or of an initial, ends a sentence only if a usual first word follows.
-const abbreviations =
-  word_list("etc al fig figs no vol ch pp ca eq ms jr sr inc ltd co jan feb aug sept oct nov dec")
+const abbreviations = word_list("""
+  etc al fig figs no vol ch pp ca eq ms jr sr inc ltd co dept univ ph.d ft pres rep adm maj sgt fr mme
+  jan feb mar apr jun jul aug sep sept oct nov dec
+  """)
 
 pub fn is_title(key: Str) -> Bool { titles.has(key) }
 

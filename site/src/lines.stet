@@ -82,7 +82,7 @@ fn ending_of(line: [Token], rest: [Token], full_width: Int) -> Ending {
   if opens_with_bullet(rest) { return :finished }
   if next.is_lowercase() or line.last()?.key == "," { return :wrapped }
   if width(line) < full_width { return :finished }
-  if not ends_sentence(line, next) { return :wrapped }
+  if not ends_sentence(line, rest[1..]) { return :wrapped }
   if width(line) <= longest_wrapped_line { :unclear } else { :finished }
 }
 

@@ -48,7 +48,15 @@ pub fn ends_with_decimal_point(tokens: [Token]) -> Bool {
   tokens.last()?.text == "." and nearest?.kind != :word
 }
 
-pub fn ends_sentence(tokens: [Token], next: Token) -> Bool {
+// The "A" of "W. A. Mozart" isn't one.
+fn opens_with_usual_word(tokens: [Token]) -> Bool {
+  is_initial = tokens[0].key == "a" and tokens.get(1)?.key == "."
+  usual_first_words.has(tokens[0].key) and not is_initial
+}
+
+// `rest` is what follows, from the next word or symbol on.
+pub fn ends_sentence(tokens: [Token], rest: [Token]) -> Bool {
+  next = rest[0]
   so_far = without_footnote(tokens)
   if not ends_with_stop(so_far) or next.is_lowercase() or stops.has(next.key) { return false }
   [word, stop] = without_closers(so_far).last_items(2) else return false
@@ -56,7 +64,7 @@ pub fn ends_sentence(tokens: [Token], next: Token) -> Bool {
 
   is_list_number = so_far.size == 2 and word.key.to_int() is not none
   if is_list_number or is_title(word.key) { return false }
-  word.kind != :word or not may_be_abbreviation(word.key) or usual_first_words.has(next.key)
+  word.kind != :word or not may_be_abbreviation(word.key) or opens_with_usual_word(rest)
 }
 
 // Chinese and Japanese put no space after a full stop.
@@ -77,7 +85,7 @@ pub fn sentences_of(paragraph: [Token], marker: Span? = none) -> List<Span> {
       and is_divided_up_to(paragraph, start, sentences)
 
     is_start = if paragraph[at - 1].kind == :space {
-      ends_sentence(paragraph[start..at - 1], paragraph[at])
+      ends_sentence(paragraph[start..at - 1], paragraph[at..])
     } else {
       ends_without_space(paragraph[start..at], paragraph[at])
     }
