@@ -184,3 +184,7 @@ test "a name or a date doesn't cut a card's sentence short" {
   expect cut("War began on Apr. 12, <1861>, at Ft. Sumter.")
     == ["War began on Apr. 12, 1861, at Ft. Sumter."]
 }
+
+test "a label before “It” doesn't lose the sentence before" {
+  expect cut("Rome slept. Paris rose. [3] It <won>.") == ["Paris rose. [3] It won."]
+}
