@@ -188,3 +188,21 @@ test "a name or a date doesn't cut a card's sentence short" {
 test "a label before “It” doesn't lose the sentence before" {
   expect cut("Rome slept. Paris rose. [3] It <won>.") == ["Paris rose. [3] It won."]
 }
+
+test "no label changes whether a sentence leans on the one before" {
+  for name in ["1", "12", "2.3", "a", "B", "iv", "IX"] {
+    for label in ["({name})", "[{name}]", "[{name}][4]"] {
+      for (subject, leans) in [
+        ("It", true), ("However, Lyon", true), ("In July they", true), ("Lyon", false),
+      ] {
+        expect cut("Paris rose. {label} {subject} <won>.")[0].starts_with("Paris") == leans
+      }
+    }
+  }
+
+  for label in ["1.", "b)", "B.", "12", "2,3"] {
+    expect cut("Paris rose.\n\n{label} They <won>.")[0].starts_with("Paris")
+  }
+
+  expect cut("Paris rose. I then <won>.") == ["I then won."]
+}
