@@ -59,7 +59,7 @@ the chapter's title or the hint repeats an answer, the card has ••• instea
   that's all that lies between two of these. Its passages cut no sentence, are in order, and have two
   or more sentences between them.
 - Only tested: where a sentence or a paragraph ends, which other openings lean on the sentence
-  before, and setting a sentence's marker and footnote number aside to find its words.
+  before, and setting a sentence's marker, label and footnote number aside to find its words.
 
 **A card cut from a list has the list's lead-in, if there is one.**
 

@@ -1,6 +1,7 @@
 // Chooses how much of the chapter goes on a card.
 import json { Json }
 import ./lists { ItemList }
+import ./markers { may_be_label }
 import ./source { Source }
 import ./span { Span, are_in_order }
 import ./tokens { Token }
@@ -38,6 +39,12 @@ fn is_one_of(word: Token, list: [Text]) -> Bool { list.has(word.key.cut('\'').0)
 
 fn is_word_or_comma(token: Token) -> Bool { token.kind == :word or token.key == "," }
 
+// Leaves out the labels of "(a) It" or "[3] They", which the capital after them gives away.
+fn without_labels(words: [Token]) -> [Token] {
+  first = words.find_where(word => not may_be_label(word.key)) else return words
+  if words[first].is_lowercase() { words } else { words[first..] }
+}
+
 // The word in a sentence's opening that refers back to an earlier one, if there is any.
 fn leaning_word(source: Source, sentence: Span) -> Text? {
   claim if opens_with_it_or_they(source, sentence) { result is not none }
@@ -45,7 +52,7 @@ fn leaning_word(source: Source, sentence: Span) -> Text? {
     any word in source.wording_of(sentence) { word.text == text and refers_back(word) }
   }
 
-  words = source.wording_of(sentence).filter(is_word_or_comma)
+  words = without_labels(source.wording_of(sentence).filter(is_word_or_comma))
   first = try words.first()
   if is_one_of(first, connectives) or is_one_of(first, pointers) { return first.text }
 

@@ -17,6 +17,11 @@ pub fn marker_at(chars: [Char], from: Size) -> Span? {
   if after.is_space() { Span { from, to: from + size } } else { none }
 }
 
+// A number, a lone letter or a Roman numeral, which may label a sentence even outside a list.
+pub fn may_be_label(key: Str) -> Bool {
+  key.size == 1 or key.bytes.all(c => c.is_digit() or c is '.' | ',' | 'i' | 'v' | 'x')
+}
+
 // Whether the line after this gap is an item, as against the "19." of a wrapped "COVID-19.". It is
 // if it has a marker, and so does the line above, or the gap is more than a bare line break.
 pub fn comes_before_item(chars: [Char], gap: Span) -> Bool {

@@ -1,5 +1,6 @@
 // Finds where the sentences of a paragraph end. The words listed here are English.
 import ./abbreviations { is_title, may_be_abbreviation }
+import ./markers { may_be_label }
 import ./span { Span }
 import ./tokens { Token, is_divided_into, is_divided_up_to, is_in_order, span_of, text_of }
 import ./words { is_footnote_number, word_list }
@@ -62,8 +63,8 @@ pub fn ends_sentence(tokens: [Token], rest: [Token]) -> Bool {
   [word, stop] = without_closers(so_far).last_items(2) else return false
   if stop.key != "." { return true }
 
-  is_list_number = so_far.size == 2 and word.key.to_int() is not none
-  if is_list_number or is_title(word.key) { return false }
+  is_label = so_far.size == 2 and may_be_label(word.key)
+  if is_label or is_title(word.key) { return false }
   word.kind != :word or not may_be_abbreviation(word.key) or opens_with_usual_word(rest)
 }
 
