@@ -206,3 +206,10 @@ test "no label changes whether a sentence leans on the one before" {
 
   expect cut("Paris rose. I then <won>.") == ["I then won."]
 }
+
+test "a list from a word processor or a slide has its lead-in" {
+  for bullet in "●○■□◆‣►➢·\u{f0b7}\u{f0a7}".chars {
+    expect cut("Foes:\n# Ann\n# Bo\n# Old <Cy>".replace("#", "{bullet}"))
+      == ["Foes:", "{bullet} Old Cy"]
+  }
+}
