@@ -97,8 +97,8 @@ the sheets for cards that are too long for the grid. A saved deck's ids are chec
 
 ## Lists
 
-- An item begins at a line that opens with a marker and white space. A marker is a bullet
-  (`• ◦ ▪ * - –`), or one or two digits or one small letter followed by "." or ")".
+- An item begins at a line that opens with a marker and white space. A marker is a bullet, such as
+  `• ● ○ ▪ * -`, or one or two digits or one small letter followed by "." or ")".
 - A list is two or more items with no ordinary paragraph between them, though there may be blank
   lines. A list inside another is part of that one. A lone marked line is ordinary text.
 - An item wraps as a paragraph does, and also onto a line that's indented to its first word. If a

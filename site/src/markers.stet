@@ -2,7 +2,11 @@
 import unicode
 import ./span { Span }
 
-pub fn is_bullet(c: Char) -> Bool { c is '•' | '◦' | '▪' | '*' | '-' | '–' }
+// The last two are what Word's bullets become when they're copied.
+pub fn is_bullet(c: Char) -> Bool {
+  c is '•' | '◦' | '▪' | '*' | '-' | '–' | '●' | '○' | '■' | '□' | '◆' | '‣' | '►' | '➢' | '·'
+    or c is '\u{f0b7}' | '\u{f0a7}'
+}
 
 // The marker that begins here, such as "•", "12." or "b)", if white space follows it.
 pub fn marker_at(chars: [Char], from: Size) -> Span? {
