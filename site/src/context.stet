@@ -41,6 +41,9 @@ fn is_word_or_comma(token: Token) -> Bool { token.kind == :word or token.key == 
 
 // Leaves out the labels of "(a) It" or "[3] They", which the capital after them gives away.
 fn without_labels(words: [Token]) -> [Token] {
+  claim every word in result { words.has(word) }
+  claim if words.first() is some(word) and word.key is "it" | "they" { result == words }
+
   first = words.find_where(word => not may_be_label(word.key)) else return words
   if words[first].is_lowercase() { words } else { words[first..] }
 }
