@@ -91,3 +91,11 @@ test "a linked card keeps its hint and its other highlight, when one of them goe
   expect groups.map(group => (group.id, group.hint)) == [(id, "a year")]
   expect groups[0].highlights == [Span { from: 13, to: 17 }]
 }
+
+test "a highlight goes with a sentence that's moved" {
+  carries_over("<Paris> rose. Rome slept. Lyon wove.", "Rome slept. Lyon wove. <Paris> rose.")
+  carries_over(
+    "The <cell> divides. Rome slept. Lyon wove.",
+    "A cell died. Rome slept. Lyon wove. The <cell> divides.",
+  )
+}
