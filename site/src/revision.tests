@@ -99,3 +99,18 @@ test "a highlight goes with a sentence that's moved" {
     "A cell died. Rome slept. Lyon wove. The <cell> divides.",
   )
 }
+
+type Ranks = List<u8> where it.size <= 12
+
+test "every highlight keeps its own sentence, in whatever order they're put" (ranks: Ranks) {
+  sentences = List.filled_by(ranks.size, number => (number, "The <cell> had {number} walls. "))
+  moved = sentences.sorted_by(sentence => ranks[sentence.0])
+  (before, highlights) = read_marked(sentences.map(sentence => sentence.1).join(""))
+  (after, places) = read_marked(moved.map(sentence => sentence.1).join("A cell died. "))
+  var chapter = Chapter("", before.text)
+  for highlight in highlights { _ = chapter.deck.add(highlight) }
+
+  cards = revised(chapter, "", after.text).deck.groups.sorted_by(group => group.highlights[0].from)
+  expect cards.map(group => group.id) == moved.map(sentence => Int(sentence.0))
+  expect cards.map(group => group.highlights[0]) == places
+}
