@@ -146,8 +146,8 @@ the sheets for cards that are too long for the grid. A saved deck's ids are chec
 - A card keeps the source's white space, but draws wrapped lines and runs of spaces as one space.
 - Editing a chapter drops the highlights whose words changed, and says so. Undo brings them back.
   Joining or splitting words changes them, but case, accents and line breaks don't.
-- An edit is worked out by comparing the two texts, first by sentences and then by words. So a
-  sentence that's moved past others may count as cut, or they may. If a highlight's own sentence is
+- An edit is worked out by comparing the two texts, first by sentences and then by words. A sentence
+  that's moved keeps its highlights, unless it's also changed. If a highlight's own sentence is
   changed or cut, and its words come twice in what changed there, it may be dropped, or land on the
   other copy.
 - A printed card is 90 by 60 mm. One that won't fit at 8 points gets a sheet to itself. One that's

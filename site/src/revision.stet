@@ -17,17 +17,42 @@ fn pair_words(edit places: Map<Size, Span>, earlier: [Token], later: [Token]) {
   }
 }
 
+// A diff has a moved sentence as one that's cut and one that's added. This pairs them again.
+fn moved_sentences(
+  changes: [diff.ItemChange],
+  earlier: [List<Token>],
+  later: [List<Token>],
+) -> Map<Int, Int> {
+  var added = Map<List<Text>, List<Int>>(), moves = Map<Int, Int>()
+  for change in reverse changes {
+    if change is :added(j) { added.get_or_insert(keys_of(later[j]), []).push(j) }
+  }
+
+  for change in changes {
+    if change is :removed(i) and edit added.get(keys_of(earlier[i])) is some(twins) {
+      moves[i] = twins.pop() else continue
+    }
+  }
+
+  moves
+}
+
 // Where each word or symbol that survived the edit is now, by where it used to start. Whole
 // sentences are paired first, or else a word could be taken for its twin in a sentence that was
 // added or cut.
 fn surviving_tokens(before: Source, after: Source) -> Map<Size, Span> {
   earlier = before.sentences.map(sentence => without_spaces(before.tokens_in(sentence)))
   later = after.sentences.map(sentence => without_spaces(after.tokens_in(sentence)))
+  changes = diff.items(earlier.map(keys_of), later.map(keys_of))
+  moves = moved_sentences(changes, earlier, later)
+  arrivals = Set.of(moves.values())
+
   var places = Map<Size, Span>(), removed = List<Token>(), added = List<Token>()
-  for change in diff.items(earlier.map(keys_of), later.map(keys_of)) {
+  for i, j in moves { pair_words(edit places, earlier[i], later[j]) }
+  for change in changes {
     match change {
-      :removed(i) => removed += earlier[i]
-      :added(j) => added += later[j]
+      :removed(i) => if not moves.has(i) { removed += earlier[i] }
+      :added(j) => if not arrivals.has(j) { added += later[j] }
       :same(i, j) => {
         pair_words(edit places, removed, added)
         removed.clear()
