@@ -1,4 +1,4 @@
-import test_tabs { BrowserTab, css, role }
+import test_tabs { BrowserTab, css, open_tab, role, wait }
 import ./steps { answers, open_chapter, word }
 
 with test_tabs
@@ -52,4 +52,17 @@ test "deleting a chapter asks first" {
   tab.click("Delete")
   tab.reload()
   expect tab.is_visible("Start highlighting") and tab.count(css("#chapters")) == 0
+}
+
+test "a new title doesn't erase the text that another tab has added meanwhile" {
+  first = open_chapter("Paris rose.")
+  second = open_tab("/")
+  choose(first, "Edit title or text")
+  choose(second, "Edit title or text")
+  second.type("Chapter text", "Paris rose. Rome slept.")
+  second.click("Save")
+  wait(1s)
+  first.type("Title (optional)", "France")
+  first.click("Save")
+  expect first.texts(css("#chapter p")) == ["Paris rose. Rome slept."]
 }
