@@ -66,3 +66,21 @@ test "a new title doesn't erase the text that another tab has added meanwhile" {
   first.click("Save")
   expect first.texts(css("#chapter p")) == ["Paris rose. Rome slept."]
 }
+
+test "of two edits at once, both are kept, or else she's told and can undo" {
+  mine = each("Title (optional)", "Chapter text")
+  theirs = each("Title (optional)", "Chapter text")
+  first = open_chapter("Paris rose.", title: "France")
+  second = open_tab("/")
+  for tab in [first, second] { choose(tab, "Edit title or text") }
+  first.type(mine, "Lyon")
+  second.type(theirs, "Rome")
+  second.click("Save")
+  wait(1s)
+  first.click("Save")
+  expect first.has_text(css(".app"), "Lyon")
+  expect first.is_visible("That replaced an edit from another tab. You can undo it.")
+    == (mine == theirs)
+  if mine == theirs { first.click("Undo") }
+  expect first.has_text(css(".app"), "Rome")
+}
