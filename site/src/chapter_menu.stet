@@ -8,20 +8,30 @@ import ./chapter_form { ChapterForm }
 import ./library
 import ./revision { revised }
 
-var is_editing = false
+// The chapter as it was when its edit began, for as long as that goes on.
+var unedited: Chapter? = none
 
 // An edit belongs to one chapter, which another tab may delete meanwhile.
 task drop_edit {
   run while not library.is_open
 
-  @is_editing = false
+  @unedited = none
 }
 
-fn save_edit(edited: Chapter) {
-  chapter = revised(library.chapter, edited.title, edited.text)
-  lost = library.chapter.deck.count_highlights() - chapter.deck.count_highlights()
+// Another tab may have saved meanwhile, so a field that she left alone stays as it now is.
+fn save_edit(before: Chapter, edited: Chapter) {
+  current = library.chapter
+  title = if edited.title == before.title { current.title } else { edited.title }
+  text = if edited.text == before.text { current.text } else { edited.text }
+  chapter = revised(current, title, text)
   library.save(chapter)
-  @is_editing = false
+  @unedited = none
+
+  if not ([before.title, title].has(current.title) and [before.text, text].has(current.text)) {
+    toasts.show("That replaced an edit from another tab. You can undo it.", kind: :warning)
+  }
+
+  lost = current.deck.count_highlights() - chapter.deck.count_highlights()
   if lost > 0 {
     toasts.show(
       "That edit removed {lost.with_noun("highlight", "highlights")}. You can undo it.",
@@ -60,7 +70,7 @@ pub view ChapterMenu() {
       <menus.MenuItem on.click={library.close()}>
         <Icon name={icons.plus}/>"New chapter"
       </menus.MenuItem>
-      <menus.MenuItem on.click={@is_editing = true}>
+      <menus.MenuItem on.click={@unedited = library.chapter}>
         <Icon name={icons.pencil}/>"Edit title or text"
       </menus.MenuItem>
       <menus.MenuItem on.click={delete_chapter()}>
@@ -68,11 +78,11 @@ pub view ChapterMenu() {
       </menus.MenuItem>
     }
   </menus.Menu>
-  if @is_editing {
-    <dialog.AlertDialog class="edit" aria-label="Edit chapter" on.close={@is_editing = false}>
+  if @unedited is some(before) {
+    <dialog.AlertDialog class="edit" aria-label="Edit chapter" on.close={@unedited = none}>
       <h2>"Edit chapter"</h2>
-      <ChapterForm first={library.chapter} submit_label="Save" on.save={save_edit(value)}>
-        <button type="button" on.click={@is_editing = false}>"Cancel"</button>
+      <ChapterForm first={before} submit_label="Save" on.save={save_edit(before, value)}>
+        <button type="button" on.click={@unedited = none}>"Cancel"</button>
       </ChapterForm>
     </dialog.AlertDialog>
   }
