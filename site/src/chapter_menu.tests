@@ -84,3 +84,21 @@ test "of two edits at once, both are kept, or else she's told and can undo" {
   if mine == theirs { first.click("Undo") }
   expect first.has_text(css(".app"), "Rome")
 }
+
+test "Escape asks before it throws an edit away" {
+  tab = open_chapter("Paris rose.")
+  choose(tab, "Edit title or text")
+  tab.press("escape")
+  choose(tab, "Edit title or text")
+  tab.type("Chapter text", "Rome slept.")
+  for _ in 0..2 {
+    tab.press("escape")
+    expect tab.is_visible("Discard your changes?")
+    tab.press("escape")
+    expect tab.value("Chapter text") == "Rome slept."
+  }
+
+  tab.press("escape")
+  tab.click("Discard")
+  expect tab.count(css("textarea")) == 0 and tab.is_visible(word("Paris"))
+}
