@@ -102,3 +102,39 @@ test "Escape asks before it throws an edit away" {
   tab.click("Discard")
   expect tab.count(css("textarea")) == 0 and tab.is_visible(word("Paris"))
 }
+
+test "what's typed in either form outlasts a slip" {
+  form = each("New chapter", "Edit title or text")
+  slip = each("file", "leave")
+  tab = open_chapter("Paris rose.", title: "France")
+  choose(tab, form)
+  tab.type("Chapter text", "My notes")
+  if slip == "file" {
+    tab.add_file("cells.txt", "text/plain", "Cells".bytes)
+    tab.type(css("input[type=file]"), "cells.txt")
+  } else if form == "New chapter" {
+    choose(tab, role(:menuitemradio, "France"))
+    choose(tab, form)
+  } else {
+    tab.press("escape")
+  }
+
+  if tab.is_visible("Keep editing") { tab.click("Keep editing") }
+  expect tab.value("Chapter text") == "My notes"
+
+  wait(1s)
+  tab.reload()
+  expect tab.browser_messages() == ["Leave site?"]
+}
+
+test "a file replaces what's typed if she agrees, and the next new chapter starts blank" {
+  tab = open_tab("/")
+  tab.type("Chapter text", "My notes")
+  tab.add_file("cells.txt", "text/plain", "Cells".bytes)
+  tab.type(css("input[type=file]"), "cells.txt")
+  tab.click("Replace")
+  tab.click("Start highlighting")
+  expect tab.is_visible(word("Cells"))
+  choose(tab, "New chapter")
+  expect tab.value("Chapter text") == ""
+}
