@@ -1,19 +1,18 @@
 import icons { Icon }
 import unicode
 import uploads
+import widgets/dialog
 import ./chapter { Chapter }
 
-// Takes a chapter's title and text. `children` are more buttons for its footer.
-pub view ChapterForm(first: Chapter, submit_label: Str, children: view(), on.save: Chapter) {
-  var title = first.title
-  var text = first.text
+// Edits a draft's title and text. `children` are more buttons for its footer.
+pub view ChapterForm(edit draft: Chapter, submit_label: Str, children: view(), on.save: Chapter) {
   var problem = ""
 
   fn save() {
-    if unicode.trim(@text).is_empty() {
+    if unicode.trim(@draft.text).is_empty() {
       @problem = "Paste some text first."
     } else {
-      on.save(Chapter(@title, @text))
+      on.save(Chapter(@draft.title, @draft.text))
     }
   }
 
@@ -26,17 +25,20 @@ pub view ChapterForm(first: Chapter, submit_label: Str, children: view(), on.sav
       return
     }
 
-    @text = contents.replace("\r\n", "\n")
     @problem = ""
+    question = "Replace the text with this file?"
+    if @draft.text.is_blank() or await dialog.confirm(question, accept: "Replace", decline: "Keep editing") {
+      @draft.text = contents.replace("\r\n", "\n")
+    }
   }
 
   <form on.submit={save()}>
-    <label>"Title (optional)" <input placeholder="Biology, chapter 4" value={edit @title}/></label>
+    <label>"Title (optional)" <input placeholder="Biology, chapter 4" value={edit @draft.title}/></label>
     <label>
       "Chapter text"
       <textarea
         placeholder="Paste a chapter, an article or your lecture notes…"
-        value={edit @text}
+        value={edit @draft.text}
         on.input={@problem = ""}
       ></textarea>
     </label>

@@ -1,5 +1,6 @@
 // Switches between the saved chapters, and edits or deletes the open one.
 import icons { Icon }
+import router
 import widgets/dialog
 import widgets/menus
 import widgets/toasts
@@ -10,12 +11,41 @@ import ./revision { revised }
 
 // The chapter as it was when its edit began, for as long as that goes on.
 var unedited: Chapter? = none
+var draft = Chapter("", "")
+
+live has_changes = @unedited is some(before) and before != @draft
+
+task guard_changes {
+  run while @has_changes
+
+  await router.ask_before_leaving("Leave without saving your changes?")
+}
 
 // An edit belongs to one chapter, which another tab may delete meanwhile.
 task drop_edit {
   run while not library.is_open
 
   @unedited = none
+}
+
+fn begin_edit() {
+  @unedited = library.chapter
+  @draft = library.chapter
+}
+
+action close_edit() {
+  skip if running
+
+  question = "Discard your changes?"
+  if not @has_changes
+      or await dialog.confirm(
+        question,
+        accept: "Discard",
+        decline: "Keep editing",
+        is_destructive: true,
+      ) {
+    @unedited = none
+  }
 }
 
 // Another tab may have saved meanwhile, so a field that she left alone stays as it now is.
@@ -70,7 +100,7 @@ pub view ChapterMenu() {
       <menus.MenuItem on.click={library.close()}>
         <Icon name={icons.plus}/>"New chapter"
       </menus.MenuItem>
-      <menus.MenuItem on.click={@unedited = library.chapter}>
+      <menus.MenuItem on.click={begin_edit()}>
         <Icon name={icons.pencil}/>"Edit title or text"
       </menus.MenuItem>
       <menus.MenuItem on.click={delete_chapter()}>
@@ -79,9 +109,9 @@ pub view ChapterMenu() {
     }
   </menus.Menu>
   if @unedited is some(before) {
-    <dialog.AlertDialog class="edit" aria-label="Edit chapter" on.close={@unedited = none}>
+    <dialog.AlertDialog class="edit" aria-label="Edit chapter" on.close={close_edit()}>
       <h2>"Edit chapter"</h2>
-      <ChapterForm first={before} submit_label="Save" on.save={save_edit(before, value)}>
+      <ChapterForm draft={edit @draft} submit_label="Save" on.save={save_edit(before, value)}>
         <button type="button" on.click={@unedited = none}>"Cancel"</button>
       </ChapterForm>
     </dialog.AlertDialog>

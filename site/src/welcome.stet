@@ -1,4 +1,5 @@
 import icons { Icon }
+import router
 import ./card { cut_cards }
 import ./chapter { Chapter }
 import ./chapter_form { ChapterForm }
@@ -6,6 +7,20 @@ import ./faces { FilledPassages, Front }
 import ./library
 import ./sample { demo_chapter, sample_chapter }
 import ./source { Source }
+
+// This outlasts the screen, so that a look at another chapter doesn't lose it.
+var draft = Chapter("", "")
+
+task guard_draft {
+  run while not @draft.text.is_blank()
+
+  await router.ask_before_leaving("Leave without saving your new chapter?")
+}
+
+fn start(chapter: Chapter) {
+  library.add(chapter)
+  @draft = Chapter("", "")
+}
 
 pub view Welcome() {
   <main class="welcome">
@@ -19,9 +34,9 @@ pub view Welcome() {
     </div>
     <div class="paper">
       <ChapterForm
-        first={Chapter("", "")}
+        draft={edit @draft}
         submit_label="Start highlighting"
-        on.save={library.add(value)}
+        on.save={start(value)}
       >
         <button type="button" on.click={library.add(sample_chapter())}>"Try a sample"</button>
       </ChapterForm>
