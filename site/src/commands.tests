@@ -65,3 +65,10 @@ test "a question mark lists the shortcuts" {
   tab.press("?")
   expect tab.has_text(role(:dialog), "Link the next highlight to this card")
 }
+
+test "the keys can take in a sign at the end of a highlight" {
+  tab = open_chapter("50% rose.")
+  tab.focus(css("#chapter"))
+  for key in ["right", "shift+right", "enter"] { tab.press(key) }
+  expect answers(tab) == ["50%"]
+}
