@@ -72,3 +72,17 @@ test "the keys can take in a sign at the end of a highlight" {
   for key in ["right", "shift+right", "enter"] { tab.press(key) }
   expect answers(tab) == ["50%"]
 }
+
+test "the keys can highlight a term with signs at either end, in either direction" {
+  (term, tokens) = each(("-40", 2), ("$5", 2), ("C++", 3), ("±2°", 3), ("→", 1))
+  tab = open_chapter("So, ({term}) rose.")
+  tab.focus(css("#chapter"))
+  is_backward = each(false, true)
+  for _ in 0..=(if is_backward { tokens } else { 1 }) { tab.press("right") }
+  for _ in 1..tokens {
+    tab.press(if is_backward { "shift+left" } else { "shift+right" })
+  }
+
+  tab.press("enter")
+  expect answers(tab) == [term]
+}
