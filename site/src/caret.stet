@@ -1,6 +1,7 @@
 // Highlighting with the keyboard.
 import ./desk
 import ./library
+import ./source { can_end_highlight }
 import ./span { Span }
 
 var anchor: Span? = none
@@ -21,15 +22,19 @@ pub fn place(token: Span?) {
   @is_shown = false
 }
 
-fn word_after(at: Int) -> Span? {
-  library.source.tokens.first_where(token => token.kind == :word and token.span.from >= at)?.span
+// The caret stops wherever a drag could end, which is on a sign such as "%" as well as on a word.
+fn stop_after(at: Int) -> Span? {
+  library.source.tokens.first_where(token => token.span.from > at and can_end_highlight(token))?.span
 }
 
-fn word_before(at: Int) -> Span? {
-  library.source.tokens.last_where(token => token.kind == :word and token.span.from < at)?.span
+fn stop_before(at: Int) -> Span? {
+  library.source.tokens.last_where(token => token.span.from < at and can_end_highlight(token))?.span
 }
 
-fn first_word_of(sentence: Span?) -> Span? { word_after((try sentence).from) }
+fn first_word_of(sentence: Span?) -> Span? {
+  start = (try sentence).from
+  library.source.tokens.first_where(token => token.kind == :word and token.span.from >= start)?.span
+}
 
 fn move_to(target: Span?, extends: Bool) {
   word = target else return
@@ -51,8 +56,8 @@ pub fn press(event: KeyEvent) -> Bool {
   at = @tip?.from else -1
   sentences = library.source.sentences
   match event.key {
-    "ArrowRight" => move_to(word_after(at + 1), event.shift)
-    "ArrowLeft" => move_to(word_before(at), event.shift)
+    "ArrowRight" => move_to(stop_after(at), event.shift)
+    "ArrowLeft" => move_to(stop_before(at), event.shift)
     "ArrowDown" => move_to(first_word_of(sentences.first_where(it => it.from > at)), event.shift)
     "ArrowUp" => move_to(first_word_of(sentences.last_where(it => it.to <= at)), event.shift)
     "Enter" => highlight()

@@ -205,7 +205,7 @@ spec fn sheds_only_punctuation(highlight: Span, touched: [Token]) -> Bool {
   }
 }
 
-fn can_end_highlight(token: Token) -> Bool {
+pub fn can_end_highlight(token: Token) -> Bool {
   claim token.kind == :symbol or result == (token.kind == :word)
 
   token.kind == :word or (token.kind == :symbol and not is_punctuation(token))
