@@ -4,10 +4,10 @@ import ./steps { open_chapter, word }
 with test_tabs
 
 // Card n has the answer Wn, and `filler` times n more words.
-fn open_deck(cards: Int, filler: Str = "") -> BrowserTab {
+fn open_deck(cards: Int, filler: Str = "", title: Str = "Deck") -> BrowserTab {
   tab = open_chapter(
     List.filled_by(cards, n => "W{n} is S{n}{filler.repeat(n)}.").join(" "),
-    title: "Deck",
+    title: title,
   )
   for n in reverse 0..cards { tab.click(word("W{n}")) }
   tab.click("Print")
@@ -64,4 +64,19 @@ test "with no cards, there's a way back to the chapter" {
   tab.click("Print")
   tab.click("Highlight something")
   expect tab.is_visible(word("Paris"))
+}
+
+// A card that grows pushes down those below it, on just one side of the sheet.
+fn expect_no_card_to_grow(filler: Str) {
+  tab = open_deck(16, filler: filler, title: "")
+  tab.click("Double-sided")
+  tab.set_printing(true)
+  cells = tab.bounding_boxes(css(".grid:not(.one-card) .cell"))
+  expect cells.size >= 16
+  for cell in cells { expect (cell.height * 25.4 / 96.0).round() == 60.0 }
+}
+
+test "a card of long words doesn't outgrow its slot" {
+  set_time_limit(120s)
+  expect_no_card_to_grow(" ammonium homogeneous hemoglobin")
 }
