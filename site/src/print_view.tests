@@ -80,3 +80,16 @@ test "a card of long words doesn't outgrow its slot" {
   set_time_limit(120s)
   expect_no_card_to_grow(" ammonium homogeneous hemoglobin")
 }
+
+test "nor does a card of any other shape of text" {
+  set_time_limit(120s)
+  expect_no_card_to_grow(
+    each(
+      " Жизнь общества международных отношений",
+      " 1789—1799 → 50% —",
+      " electroencephalographically",
+      " WOMEN MAMMAL",
+      " 北京很大",
+    )
+  )
+}
