@@ -11,6 +11,7 @@ const type_sizes = [13, 12, 11, 10, 9, 8]
 const line_height = 1.45
 const gap = 0.6
 const blank_width = 4.6
+const space_width = 0.28
 
 // The largest size, in points, at which both sides fit. It's none if the card is too long for any.
 pub fn type_size(card: Card) -> Int? {
@@ -23,41 +24,62 @@ pub fn type_size(card: Card) -> Int? {
 
 fn front_height(card: Card, width: F64) -> F64 {
   passages = card.passages.sum(
-    passage => block_height(front_length(passage.cloze), width, 1.0)
+    passage => block_height(front_widths(passage.cloze), width, 1.0)
       + F64(passage.breaks.size) * line_height
   )
   passages
-    + block_height(front_length(card.topic), width, 0.8)
-    + block_height(front_length(card.hint), width - 1.3, 0.9)
+    + block_height(front_widths(card.topic), width, 0.8)
+    + block_height(front_widths(card.hint), width - 1.3, 0.9)
 }
 
 fn back_height(card: Card, width: F64) -> F64 {
   passages = card.passages.sum(
-    passage => block_height(passage.cloze.pieces.sum(piece => length(piece.tokens)), width, 0.75)
+    passage => block_height(filled_widths(passage.cloze), width, 0.75)
       + F64(passage.breaks.size) * line_height
   )
-  passages + card.blanks().sum(blank => block_height(length(blank.tokens) + 1.5, width, 1.25))
+  passages + card.blanks().sum(blank => block_height([1.5] + widths(blank.tokens), width, 1.25))
 }
 
-// The height of some text that's wrapped to a width, with the gap that follows it.
-fn block_height(unwrapped: F64, width: F64, scale: F64) -> F64 {
-  if unwrapped == 0.0 { return 0.0 }
-  ragged_width = width * 0.92
-  (unwrapped * scale / ragged_width).ceil() * scale * line_height + gap
+// The height of some words that are wrapped to a width, with the gap that follows them.
+fn block_height(words: [F64], width: F64, scale: F64) -> F64 {
+  if words.is_empty() { return 0.0 }
+  count_lines(words, width / scale) * scale * line_height + gap
 }
 
-fn front_length(cloze: Cloze) -> F64 {
-  cloze.pieces.sum(piece => if piece.role == :shown { length(piece.tokens) } else { blank_width })
+// A word that doesn't fit begins a new line, and is broken only if it's longer than that too.
+fn count_lines(words: [F64], width: F64) -> F64 {
+  var full_lines = 0.0, used = 0.0
+  for word in words {
+    if used + word > width {
+      full_lines += (used / width).ceil()
+      used = 0.0
+    }
+
+    used += word
+  }
+
+  full_lines + (used / width).ceil()
 }
 
-fn length(tokens: [Token]) -> F64 {
-  tokens.sum(token => if token.kind == :space {
-    0.28
+fn front_widths(cloze: Cloze) -> List<F64> {
+  cloze.pieces.flat_map(piece => if piece.role == :shown {
+    widths(piece.tokens)
+  } else {
+    [blank_width]
+  })
+}
+
+fn filled_widths(cloze: Cloze) -> List<F64> { cloze.pieces.flat_map(piece => widths(piece.tokens)) }
+
+fn widths(tokens: [Token]) -> List<F64> {
+  tokens.map(token => if token.kind == :space {
+    space_width
   } else {
     token.text.char_list().sum(char_width)
   })
 }
 
 fn char_width(c: Char) -> F64 {
-  if unicode.is_upper(c) { 0.78 } else { 0.53 * F64(unicode.char_width(c)) }
+  if c is '—' | '…' | '%' | '←'..='⇿' { return 1.0 }
+  if unicode.is_upper(c) or c is 'm' | 'w' { 0.78 } else { 0.53 * F64(unicode.char_width(c)) }
 }
