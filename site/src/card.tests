@@ -254,3 +254,40 @@ test "a click on a formula or a broken word blanks all of it" {
   expect stroked("Water is <H>₂O.").sides() == ("Water is _.", "H₂O")
   expect stroked("The <m>ito- \nchondria make ATP.").front() == "The _ make ATP."
 }
+
+const scraps: List<Text> = [
+  " ",
+  "\n",
+  "-",
+  "- \n ",
+  "\n1. ",
+  "● ",
+  ".",
+  ",",
+  "[",
+  "]",
+  "*",
+  "&",
+  "2",
+  "²",
+  "₂",
+  "⁻",
+  "\u{301}",
+  "A",
+  "It",
+  "ion",
+]
+
+// The proofs are only about calls that return, so this also looks for a panic.
+test "any stroke over a jumble of notes and signs is the one blank of its card" (
+  picks: List<u8>,
+  start: u8,
+  length: u8,
+) {
+  text = picks.map(pick => scraps[pick % scraps.size]).join("")
+  source = Source(text)
+  from = start % (text.char_count() + 1)
+  highlight = source.snap(Span { from, to: from + 1 + length % 16 }) else return
+  card = Card(source, text, Group { id: 0, highlights: [highlight] })
+  expect card.blanks().map(blank => blank.text()) == [source.text_in(highlight)]
+}
