@@ -9,6 +9,20 @@ browser. It's written in Stet, whose pages are experimental, and has been tried 
     stet test --thorough --scripts   # runs its tests, some of them in Chromium
     stet release                     # writes the site to site/dist
 
+## Questions for the owner
+
+- **Should a word that was pasted run together hide its first part?** A click on "1789.12",
+  "dominance2" or "dominance.Others" takes all of it, so "1789" or "dominance" can show elsewhere on
+  the card. Hiding those would also hide the "1789" of a real decimal, or the "BRCA" of "BRCA1".
+- **Should an edit drop any highlight that it isn't sure of?** If a highlight's own sentence is
+  changed or cut, the highlight may be dropped, or land unannounced on the same words in the new
+  text. Editing "The **cell** grows." to "The cell divides. The cell grows fast." moves it to the first
+  sentence. Dropping it would always warn her, but would lose more cards.
+- **Should page numbers and running heads be skipped?** They're read as text, so one that comes just
+  before "It" is the sentence that's pulled in. But a year alone on its line looks just the same.
+- **Should "(a)", "A." and "iv." begin items, and "it.2,3" end a sentence?** They don't, so such a
+  list's cards have no lead-in, and such a sentence brings the next one too.
+
 ## Using it
 
 1. **Paste** a chapter, open a text file, or try the sample.
@@ -28,9 +42,10 @@ the chapter's title or the hint repeats an answer, the card has ••• instea
 - Proved: no part of the front that shows has an answer word for word, or spaced another way, or, if
   it has four or more characters, inside a longer word.
 - Proved: nothing else is hidden. Each ••• is on words that spell one of that card's answers, have it
-  inside them, or are its plain form, as "enzyme" is of "enzymes".
+  inside them, or are its plain form, as "enzyme" is of "enzymes". An answer also counts without any
+  marker, emphasis or note at its ends, and that leaves out no word but a label or a number.
 - Only tested: that words are compared without regard to case, accents, hyphens or the style of
-  quotes, and where a shorter answer would be noticed inside a word.
+  quotes, where a shorter answer would be noticed inside a word, and which numbers are notes.
 
 **Filling in a card's blanks reproduces the source passage exactly.**
 
@@ -44,7 +59,7 @@ the chapter's title or the hint repeats an answer, the card has ••• instea
 
 - Proved: a card blanks all of every word that its highlights touch, whatever other cards there are,
   and no blank begins or ends inside a word. Two words with white space between them are never taken
-  as one, unless that's a line break after a hyphen.
+  as one, unless a hyphen ends one line and the word goes on in the next.
 - Only tested: what counts as one word beyond a run of English letters and digits, as "don't",
   "1,000" and "H₂O" do and "dominance.2" doesn't.
 
@@ -59,7 +74,8 @@ the chapter's title or the hint repeats an answer, the card has ••• instea
   that's all that lies between two of these. Its passages cut no sentence, are in order, and have two
   or more sentences between them.
 - Only tested: where a sentence or a paragraph ends, which other openings lean on the sentence
-  before, and setting a sentence's marker, label and footnote number aside to find its words.
+  before, whether a sentence is blanked whole, and setting its marker, label and footnote number aside
+  to find its words, as in "(a) It".
 
 **A card cut from a list has the list's lead-in, if there is one.**
 
@@ -82,8 +98,9 @@ the chapter's title or the hint repeats an answer, the card has ••• instea
   last. None of those changes any other card, and nor does deleting a card, or setting its hint or
   its extra sentences.
 - Checked on every edit: a highlight is kept only if its new place has the same words and symbols,
-  one for one. It's proved that none gets past that check, that a card that's kept has its id, hint
-  and extra sentences, and that changing only the title changes no highlight.
+  one for one, apart from case, accents and hyphens. It's proved that none gets past that check, that
+  a card that's kept has its id, hint and extra sentences, and that changing only the title changes no
+  highlight.
 - Only tested: which marks count as punctuation, and finding a highlight's new place. That's keeping
   it when its words haven't changed, and not taking the same words elsewhere for it.
 
@@ -147,11 +164,12 @@ the sheets for cards that are too long for the grid. A saved deck's ids are chec
 - Editing a chapter drops the highlights whose words changed, and says so. Undo brings them back.
   Joining or splitting words changes them, but case, accents and line breaks don't.
 - An edit is worked out by comparing the two texts, first by sentences and then by words. A sentence
-  that's moved keeps its highlights, unless it's also changed. If a highlight's own sentence is
-  changed or cut, and its words come twice in what changed there, it may be dropped, or land on the
-  other copy.
+  that's moved keeps its highlights, unless it's also changed.
+- Escape, opening a file and leaving the page ask before they throw typed text away. Cancel doesn't.
+  If two tabs edit the same title or text at once, the later save wins, says so and can be undone.
 - A printed card is 90 by 60 mm. One that won't fit at 8 points gets a sheet to itself. One that's
-  longer than a page runs on, and then the page count and the two sides no longer match.
+  longer than a page runs on, and then the page count and the two sides no longer match. The fit is
+  an estimate, so in a very wide font a card may grow, and push down those below it.
 
 ## The code
 
