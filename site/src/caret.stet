@@ -24,7 +24,9 @@ pub fn place(token: Span?) {
 
 // The caret stops wherever a drag could end, which is on a sign such as "%" as well as on a word.
 fn stop_after(at: Int) -> Span? {
-  library.source.tokens.first_where(token => token.span.from > at and can_end_highlight(token))?.span
+  library.source.tokens.first_where(
+    token => token.span.from > at and can_end_highlight(token)
+  )?.span
 }
 
 fn stop_before(at: Int) -> Span? {

@@ -27,13 +27,16 @@ pub view ChapterForm(edit draft: Chapter, submit_label: Str, children: view(), o
 
     @problem = ""
     question = "Replace the text with this file?"
-    if @draft.text.is_blank() or await dialog.confirm(question, accept: "Replace", decline: "Keep editing") {
+    if @draft.text.is_blank()
+        or await dialog.confirm(question, accept: "Replace", decline: "Keep editing") {
       @draft.text = contents.replace("\r\n", "\n")
     }
   }
 
   <form on.submit={save()}>
-    <label>"Title (optional)" <input placeholder="Biology, chapter 4" value={edit @draft.title}/></label>
+    <label>
+      "Title (optional)" <input placeholder="Biology, chapter 4" value={edit @draft.title}/>
+    </label>
     <label>
       "Chapter text"
       <textarea

@@ -3,7 +3,9 @@
 import ./markers { is_bullet, marker_at }
 import ./sentences { ends_sentence }
 import ./span { Span }
-import ./tokens { Token, is_divided_into, is_divided_up_to, is_in_order, next_run_divides, span_of, text_of }
+import ./tokens {
+  Token, is_divided_into, is_divided_up_to, is_in_order, next_run_divides, span_of, text_of,
+}
 
 // A line of more characters than this is too long for a heading.
 pub const longest_heading = 60
@@ -45,7 +47,9 @@ fn line_breaks(token: Token) -> Int {
 fn is_line_break(token: Token) -> Bool { line_breaks(token) > 0 }
 
 // A broken word joins two printed lines into one of ours. This is the width of the last of them.
-fn width(line: [Token]) -> Int { text_of(line).trim().lines().last()?.trim().char_count() else 0 }
+fn width(line: [Token]) -> Int {
+  text_of(line).trim().lines().last()?.trim().char_count() else 0
+}
 
 // A line this wide has run out of room, if its column is as wide as `column`.
 fn full_width_of(column: Int) -> Int {

@@ -33,11 +33,7 @@ pub view Welcome() {
       <Demo/>
     </div>
     <div class="paper">
-      <ChapterForm
-        draft={edit @draft}
-        submit_label="Start highlighting"
-        on.save={start(value)}
-      >
+      <ChapterForm draft={edit @draft} submit_label="Start highlighting" on.save={start(value)}>
         <button type="button" on.click={library.add(sample_chapter())}>"Try a sample"</button>
       </ChapterForm>
       <small class="muted">"Your chapters are saved in this browser, and never leave it."</small>

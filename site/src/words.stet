@@ -24,7 +24,10 @@ fn is_letter_at(chars: [Char], at: Int) -> Bool {
 pub fn is_word_char_at(chars: [Char], at: Size) -> Bool {
   require at < chars.size
 
-  if not is_raised(chars[at]) { return unicode.is_word_char(chars[at]) or chars[at] is '₀'..='₉' }
+  if not is_raised(chars[at]) {
+    return unicode.is_word_char(chars[at]) or chars[at] is '₀'..='₉'
+  }
+
   before = chars[..at].find_last_where(c => not is_raised(c)) else -1
   after = at + (chars[at..].find_where(c => not is_raised(c)) else (chars.size - at))
   is_raised_sign(chars[before + 1]) or is_raised_sign(chars[after - 1])
@@ -44,7 +47,9 @@ fn is_joiner_at(chars: [Char], at: Int) -> Bool {
 
 // The white space around this place, if it follows a hyphen and has just one line break.
 fn break_after_hyphen(chars: [Char], at: Int) -> Span? {
-  claim if result is some(gap) { gap.from <= at < gap.to and is_hyphen_break(chars, gap.from, gap.to) }
+  claim if result is some(gap) {
+    gap.from <= at < gap.to and is_hyphen_break(chars, gap.from, gap.to)
+  }
 
   if not (0 <= at < chars.size and chars[at].is_space()) { return none }
   hyphen = try chars[..at].find_last_where(c => not c.is_space())
@@ -56,7 +61,9 @@ fn break_after_hyphen(chars: [Char], at: Int) -> Span? {
 // Text that's copied from a PDF has words that a hyphen breaks over two lines.
 fn is_broken_at(chars: [Char], at: Int) -> Bool {
   gap = break_after_hyphen(chars, at) else return false
-  is_letter_at(chars, gap.from - 2) and is_letter_at(chars, gap.to) and not comes_before_item(chars, gap)
+  is_letter_at(chars, gap.from - 2)
+    and is_letter_at(chars, gap.to)
+    and not comes_before_item(chars, gap)
 }
 
 // A run is some letters and digits, with the punctuation that joins them.
