@@ -40,7 +40,8 @@ The menu on the chapter's name switches chapters and edits the text. Press `?` f
 the chapter's title or the hint repeats an answer, the card has ••• instead.
 
 - Proved: no part of the front that shows has an answer word for word, or spaced another way, or, if
-  it has four or more characters, inside a longer word.
+  it has four or more characters, inside a longer word. Both at once can show, as "cell walls" does
+  for "cell-wall".
 - Proved: nothing else is hidden. Each ••• is on words that spell one of that card's answers, have it
   inside them, or are its plain form, as "enzyme" is of "enzymes". An answer also counts without any
   marker, emphasis or note at its ends, and that leaves out no word but a label or a number.
