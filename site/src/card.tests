@@ -291,3 +291,14 @@ test "any stroke over a jumble of notes and signs is the one blank of its card" 
   card = Card(source, text, Group { id: 0, highlights: [highlight] })
   expect card.blanks().map(blank => blank.text()) == [source.text_in(highlight)]
 }
+
+test "an answer is hidden where it's both broken another way and lengthened or singular" {
+  (source, highlights) =
+    read_marked("Nerves have sodium–potassium pumps. This <sodium-potassium pump> uses ATP.")
+  card = Card(source, "", Group { id: 0, highlights, hint: "think of sodium potassium pumps" })
+  expect card.front() == "Nerves have ~. This _ uses ATP."
+  expect card.hint.front() == "think of ~"
+  expect front_of("Plants have a cell wall. These <cell-walls> are rigid.")
+    == "Plants have a ~. These _ are rigid."
+  expect front_of("In the <heat> he attacked.") == "In the _ he attacked."
+}
