@@ -61,3 +61,31 @@ test "it isn't found where it runs into more of the same" {
     expect not gives_away(word, answer)
   }
 }
+
+test "any break may stand for any of an answer's own, whatever becomes of its last word" {
+  breaks = [" ", "\n", "-", "\u{2011}", "-\n", "–", "—", "―", " – "]
+  for own in breaks {
+    for first in breaks {
+      for second in breaks {
+        for (asked, shown) in [
+          ("pump", "pump"), ("pump", "pumps"), ("pump", "Pumping"), ("pump", "pump-like"),
+          ("pumps", "pump"), ("pumps", "pump-like"), ("pump’s", "pump"),
+        ] {
+          answer = "sodium{own}potassium{second}{asked}"
+          expect gives_away("sodium{first}potassium{own}{shown}", answer)
+          expect gives_away("anti-sodium{first}potas-\nsium{own}{shown}", answer)
+        }
+      }
+    }
+  }
+}
+
+test "other words aren't taken for an answer, just because its letters run through them" {
+  for (words, answer) in [
+    ("he attacked", "heat"), ("he attacked", "he\u{ad}at"), ("he at pumps", "heat-pump"),
+    ("no tables", "not-able"), ("plant cells", "T-cell"), ("cell wallet", "cell-walls"),
+    ("cell, walls", "cell-wall"), ("protein", "protein S"), ("a bus", "A-B"),
+  ] {
+    expect Answer(tokenize(answer)).giveaway_at(tokenize(words), 0) == 0
+  }
+}
