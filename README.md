@@ -40,13 +40,15 @@ The menu on the chapter's name switches chapters and edits the text. Press `?` f
 the chapter's title or the hint repeats an answer, the card has ••• instead.
 
 - Proved: no part of the front that shows has an answer word for word, or spaced another way, or, if
-  it has four or more characters, inside a longer word. Both at once can show, as "cell walls" does
-  for "cell-wall".
+  it has four or more characters, inside a longer word. Nor does one of four or more show with its own
+  breaks written another way and its last word lengthened or without its "s", so "cell-wall" hides
+  "cell walls". That's only for its own breaks, so "heat" leaves "he attacked" showing.
 - Proved: nothing else is hidden. Each ••• is on words that spell one of that card's answers, have it
   inside them, or are its plain form, as "enzyme" is of "enzymes". An answer also counts without any
   marker, emphasis or note at its ends, and that leaves out no word but a label or a number.
 - Only tested: that words are compared without regard to case, accents, hyphens or the style of
-  quotes, where a shorter answer would be noticed inside a word, and which numbers are notes.
+  quotes, where a shorter answer would be noticed inside a word, which numbers are notes, and finding
+  an answer's breaks, which are its hyphens, dashes and spaces, and the "s" that it can lose.
 
 **Filling in a card's blanks reproduces the source passage exactly.**
 

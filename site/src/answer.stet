@@ -1,5 +1,6 @@
 // Decides which words would give an answer away.
 import unicode
+import ./phrase { Phrase }
 import ./term { is_term_of, term_of }
 import ./tokens { Token, spelling, text_of }
 import ./words { key_of }
@@ -9,16 +10,21 @@ import ./words { key_of }
 const long_answer = 4
 
 // The wording of one highlight. Its `term` is enough to give it away.
-pub type Answer { pub readonly tokens: List<Token>, term: List<Token>, key: Text, is_long: Bool }
-  claim @key.bytes == spelling(@term)
-  claim @is_long == (@key.char_count() >= 4)
+pub type Answer {
+  pub readonly tokens: List<Token>,
+  term: List<Token>,
+  phrase: Phrase,
+  is_long: Bool,
+}
+  claim @phrase.key.bytes == spelling(@term)
+  claim @is_long == (@phrase.key.char_count() >= 4)
 
 pub fn Answer.new(tokens: [Token]) -> Answer {
   claim result.tokens == tokens and is_term_of(result.term, tokens)
 
   term = term_of(tokens)
-  key = term.map(token => token.key).join("")
-  Answer { tokens, term, is_long: key.char_count() >= long_answer, key }
+  phrase = Phrase(term)
+  Answer { tokens, term, is_long: phrase.key.char_count() >= long_answer, phrase }
 }
 
 pub fn Answer.text(self) -> Text { text_of(@tokens) }
@@ -36,7 +42,8 @@ pub spec fn Answer.is_given_away_by(self, words: [Token]) -> Bool {
 
   is_word_for_word(words, @tokens, @is_long)
     or is_word_for_word(words, @term, @is_long)
-    or spells(words, @key, @is_long)
+    or spells(words, @phrase.key, @is_long)
+    or (@is_long and @phrase.runs_through(words))
 }
 
 spec fn is_word_for_word(words: [Token], parts: [Token], is_long: Bool) -> Bool {
@@ -67,7 +74,8 @@ pub fn Answer.giveaway_at(self, tokens: [Token], at: Size) -> Size {
 
   rest = tokens[at..]
   echoed = max(count_echoing(rest, @tokens, @is_long), count_echoing(rest, @term, @is_long))
-  max(echoed, count_spelling(rest, @key, @is_long))
+  rebroken = if @is_long { @phrase.count_in(rest) } else { 0 }
+  max(max(echoed, rebroken), count_spelling(rest, @phrase.key, @is_long))
 }
 
 // How many of the first tokens echo these parts of an answer, one for one, or 0 if they don't.

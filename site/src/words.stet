@@ -35,6 +35,9 @@ pub fn is_word_char_at(chars: [Char], at: Size) -> Bool {
 
 fn is_hyphen(c: Char) -> Bool { c is '-' | '\u{ad}' | '\u{2010}' | '\u{2011}' }
 
+// A hyphen that can be seen, a dash of any length or a minus sign.
+pub fn is_dash(c: Char) -> Bool { c is '-' | '\u{2010}'..='\u{2015}' | '−' }
+
 fn is_apostrophe(c: Char) -> Bool { c is '\'' | '’' | '‘' }
 
 // Whether this is the punctuation inside a word such as "don't", "well-known", "U.S" or "1,000".
@@ -152,7 +155,7 @@ pub fn splits_word(chars: [Char], at: Size) -> Bool {
 pub fn key_of(text: Str) -> Text {
   var key = ""
   for c in text_search.fold(unicode.nfkc(text)).chars {
-    if c.is_space() or is_hyphen(c) or c == '–' or unicode.is_default_ignorable(c) { continue }
+    if c.is_space() or is_hyphen(c) or is_dash(c) or unicode.is_default_ignorable(c) { continue }
     key.push_char(if is_apostrophe(c) { '\'' } else if c is '“' | '”' { '"' } else { c })
   }
 

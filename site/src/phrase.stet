@@ -1,0 +1,85 @@
+// Finds an answer of several words, whichever of a hyphen, a dash or a space is between them, and
+// though the last is lengthened or has lost its "s". So "cell walls" gives away "cell-wall".
+import ./tokens { Token, spelling }
+import ./words { is_dash, key_of }
+
+// `breaks` are the places in `key` where one word ends and another begins. `plain_key` is the key
+// without the last word's "s", if it has one to lose.
+pub type Phrase { pub readonly key: Text, plain_key: Text, breaks: Set<Int> }
+  claim @key == @plain_key or @key == "{@plain_key}s" or @key == "{@plain_key}'s"
+
+pub fn Phrase.new(term: [Token]) -> Phrase {
+  claim result.key.bytes == spelling(term)
+
+  key = term.map(token => token.key).join("")
+  breaks = breaks_in(term).filter(at => 0 < at < key.size)
+  stem = key.strip_suffix("'s") else key.trim_suffix("s")
+  keeps_last_word = breaks.all(at => at < stem.size)  // "protein S" doesn't.
+  Phrase { plain_key: if keeps_last_word { stem } else { key }, key, breaks: Set.of(breaks) }
+}
+
+// The places in the tokens' spelling where one of them begins or ends, or has a hyphen.
+fn breaks_in(tokens: [Token]) -> List<Size> {
+  var breaks: List<Size> = [0], size: Size = 0
+  for token in tokens {
+    chars = token.text.char_list()
+    for at, c in chars {
+      if is_dash(c) { breaks.push(size + key_of(Text.from_chars(chars[..at])).size) }
+    }
+
+    size += token.key.size
+    breaks.push(size)
+  }
+
+  breaks
+}
+
+// The phrase begins with the first of these words, or after a hyphen in it, and ends in the last.
+pub spec fn Phrase.runs_through(self, words: [Token]) -> Bool {
+  opaque
+
+  @breaks.size > 0
+    and words.size > 0
+    and any start in breaks_in(words[..1]) { @runs_from(start, words) }
+}
+
+// The words are divided only where the phrase is. They spell it and perhaps more, or else they spell
+// its plain form, and then end or have a hyphen.
+spec fn Phrase.runs_from(self, start: Size, words: [Token]) -> Bool {
+  opaque
+
+  (every size in 1..words.size { @breaks.has(spelling(words[..size]).size - start) })
+    and start <= spelling(words).size
+    and (@key.bytes.is_prefix_of(spelling(words)[start..])
+      or (@plain_key.bytes.is_prefix_of(spelling(words)[start..])
+        and breaks_in(words).any(end => end - start == @plain_key.size)))
+}
+
+// How many of the first tokens the phrase runs through, or 0 if it doesn't begin there.
+pub fn Phrase.count_in(self, tokens: [Token]) -> Size {
+  require tokens.size > 0
+  claim result <= tokens.size
+  claim result == 0 or @runs_through(tokens[..result])
+  claim result > 0 or every size in 1..=tokens.size { not @runs_through(tokens[..size]) }
+
+  if @breaks.size == 0 { return 0 }
+  breaks_in(tokens[..1]).map(start => @count_from(start, tokens)).max() else 0
+}
+
+fn Phrase.count_from(self, start: Size, tokens: [Token]) -> Size {
+  claim result <= tokens.size
+  claim result == 0 or @runs_from(start, tokens[..result])
+  claim result > 0 or every size in 1..=tokens.size { not @runs_from(start, tokens[..size]) }
+
+  var spelled = List<u8>()
+  for at, token in tokens {
+    spelled.extend(token.key)
+    found = spelled[start..]
+    is_plain = found.starts_with(@plain_key)
+      and breaks_in(tokens[..=at]).any(end => end - start == @plain_key.size)
+    if is_plain or found.starts_with(@key) { return at + 1 }
+    if not @breaks.has(found.size) { return 0 }
+  }
+
+  0
+}
