@@ -45,7 +45,8 @@ the chapter's title or the hint repeats an answer, the card has ••• instea
   "cell walls". That's only for its own breaks, so "heat" leaves "he attacked" showing.
 - Proved: nothing else is hidden. Each ••• is on words that spell one of that card's answers, have it
   inside them, or are its plain form, as "enzyme" is of "enzymes". An answer also counts without any
-  marker, emphasis or note at its ends, and that leaves out no word but a label or a number.
+  marker, emphasis or note at its ends. What's left is an unbroken run of its highlight, which lacks
+  no word but a label or a number.
 - Only tested: that words are compared without regard to case, accents, hyphens or the style of
   quotes, where a shorter answer would be noticed inside a word, which numbers are notes, and finding
   an answer's breaks, which are its hyphens, dashes and spaces, and the "s" that it can lose.

@@ -302,3 +302,8 @@ test "an answer is hidden where it's both broken another way and lengthened or s
     == "Plants have a ~. These _ are rigid."
   expect front_of("In the <heat> he attacked.") == "In the _ he attacked."
 }
+
+test "an item of several words, dragged over with its bullet, hides those words" {
+  expect front_of("The Krebs cycle follows glycolysis:\n<• Krebs cycle>\n• Electron transport")
+    == "The ~ follows glycolysis:\n_\n• Electron transport"
+}

@@ -54,13 +54,17 @@ fn opens_with_marker(tokens: [Token]) -> Bool {
   marker_at(text_of(tokens).char_list(), 0) is not none
 }
 
-// The term leaves out no word of the highlight, apart from a marker's label and a note's numbers.
+// The term is an unbroken run of the highlight. It leaves out no word, apart from a marker's label
+// before it and a note's numbers after it.
 pub spec fn is_term_of(term: [Token], highlight: [Token]) -> Bool {
-  every at, token in highlight {
-    term.has(token)
-      or is_trimming(token)
-      or is_part_of_note(token)
-      or (at == 0 and opens_with_marker(highlight))
+  any from in 0..=highlight.size - term.size {
+    term == highlight[from..from + term.size]
+      and (every at in 0..from {
+        is_trimming(highlight[at]) or (at == 0 and opens_with_marker(highlight))
+      })
+      and every at in from + term.size..highlight.size {
+        is_trimming(highlight[at]) or is_part_of_note(highlight[at])
+      }
   }
 }
 
