@@ -307,3 +307,8 @@ test "an item of several words, dragged over with its bullet, hides those words"
   expect front_of("The Krebs cycle follows glycolysis:\n<• Krebs cycle>\n• Electron transport")
     == "The ~ follows glycolysis:\n_\n• Electron transport"
 }
+
+test "a sentence ends with several footnote numbers, as it does with one" {
+  expect front_of("Peas vary.2,3 Mendel named it <dominance>.4–6 Others forgot it.")
+    == "Mendel named it _.4–6"
+}
