@@ -177,10 +177,21 @@ const annotated: List<Text> = [
   "“Why <p>eas?”# asked Dr.^ Unger.#",
 ]
 
-const numbers: List<(Text, Text)> = [("", ""), ("3", "³"), ("47", "⁴⁷"), ("934", "⁹³⁴"), ("⁷", "⁷")]
+const numbers: List<(Text, Text)> = [
+  ("", ""),
+  ("3", "³"),
+  ("47", "⁴⁷"),
+  ("934", "⁹³⁴"),
+  ("⁷", "⁷"),
+  ("3,4", "³,⁴"),
+  ("4–7", "⁴–⁷"),
+  ("3-9", "³⁻⁹"),
+  ("3,47—49,934", "³˒⁴⁷⁻⁴⁹"),
+  ("3\u{2011}7", "³-⁷"),
+]
 
 fn without_numbers(text: Str) -> Text {
-  Text.from_chars(text.char_list().filter(c => not "3479³⁴⁷⁹".char_list().has(c)))
+  Text.from_chars(text.char_list().filter(c => not "3479³⁴⁷⁹,˒-\u{2011}–—⁻".char_list().has(c)))
 }
 
 type Sentences = List<(u8, u8, u8)> where 1 <= it.size <= 6
@@ -226,7 +237,7 @@ test "whatever is picked up around a term, the card hides just what the term alo
   openings = ["", "• ", "- ", "* ", "2. ", "b) ", "**", "_", "1. **", "• “"]
   endings = [
     "", "**", ":**", "_", "†", "¹²", ".2", ",2", ".”2", ".2,3", ".2–4", "²⁻⁴", ".²⁻⁴", ".2-4)",
-    "[3]", ".[3][4]",
+    "[3]", ".[3][4]", ".2—4", ".2,4−6", ".²˒⁴",
   ]
   for term in ["mitosis", "ion", "Third Estate", "Apollo 440", "1789–1799"] {
     title = "The {term} of Apollo, in a solution, has 2 or 3 parts"

@@ -22,6 +22,14 @@ test "it keeps its footnote number too" {
   splits_at_bars("Paris rose!1789 Came.¹²³⁴ Then.")
 }
 
+test "numbers aren't a footnote's unless just one comma or dash joins each to the next" {
+  for numbers in [
+    "2,", "2–", ",2", "–2", "2,,3", "2––3", "2, 3", "2/3", "2:3", "2,3456", "1789–99",
+  ] {
+    splits_at_bars("Paris rose!{numbers} Rome slept.")
+  }
+}
+
 test "a decimal with no whole part isn't a footnote number" {
   splits_at_bars("A .45 Colt cost $.50 In Ohio.| We found p<.05 (r = +.45 (Table 2)).")
 }
