@@ -20,8 +20,7 @@ browser. It's written in Stet, whose pages are experimental, and has been tried 
   sentence. Dropping it would always warn her, but would lose more cards.
 - **Should page numbers and running heads be skipped?** They're read as text, so one that comes just
   before "It" is the sentence that's pulled in. But a year alone on its line looks just the same.
-- **Should "(a)", "A." and "iv." begin items, and "it.2,3" end a sentence?** They don't, so such a
-  list's cards have no lead-in, and such a sentence brings the next one too.
+- **Should "(a)", "A." and "iv." begin items?** They don't, so such a list's cards have no lead-in.
 
 ## Using it
 
@@ -141,10 +140,10 @@ the sheets for cards that are too long for the grid. A saved deck's ids are chec
   the number at its end, and can be blanked whole without it.
 - Plain digits after the period of a number, an initial or a known abbreviation aren't one, so
   "7.4", "p.12" and "Fig.2" are each one word. Raised digits, as in "1789.¹²", are one there too.
+- Numbers that commas or dashes join with no space, plain or raised, as in "it.2,3" and "it.⁴⁻⁶", are
+  read just as one is.
 - **A limit:** "1789.12" can't be told from a decimal, so it stays one word and doesn't end its
   sentence. The same goes for any word that ends in a digit, as in "CO2.3".
-- Several numbers, as in "it.2,3" or "it.2–4", are no part of the word either, but their sentence
-  runs on into the next.
 
 ## Where the brief was silent
 

@@ -3,7 +3,7 @@ import ./abbreviations { is_title, may_be_abbreviation }
 import ./markers { may_be_label }
 import ./span { Span }
 import ./tokens { Token, is_divided_into, is_divided_up_to, is_in_order, span_of, text_of }
-import ./words { is_footnote_number, word_list }
+import ./words { is_footnote_char, is_footnote_number, word_list }
 
 const stops = word_list(". ! ? ... 。")
 const closers = word_list(`" ' ) ] » 」`)
@@ -33,7 +33,7 @@ fn ends_with_stop(tokens: [Token]) -> Bool {
 
 // Leaves out a footnote number at the end. White space or the text's end has to come next.
 pub fn without_footnote(tokens: [Token]) -> [Token] {
-  before = tokens.find_last_where(token => not is_footnote_number(token.text.char_list()))
+  before = tokens.find_last_where(token => not token.text.char_list().all(is_footnote_char))
     else return tokens
   (said, number) = (tokens[..=before], text_of(tokens[before + 1..]).char_list())
   if not is_footnote_number(number) { return tokens }

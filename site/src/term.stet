@@ -3,7 +3,7 @@
 import ./markers { is_bullet, marker_at }
 import ./sentences { ends_with_decimal_point }
 import ./tokens { Token, text_of }
-import ./words { is_raised, word_list }
+import ./words { is_footnote_char, is_raised, word_list }
 
 const trimmings = word_list(`* _ † ‡ . , ; : ! ? " ' ) ] » 」`)
 const note_openers = word_list(". , ; : ! ? [")
@@ -22,7 +22,7 @@ fn is_trimming(token: Token) -> Bool {
 // Whether this could be a part of a note such as "¹²", ".2,3" or "[3][4]".
 fn is_part_of_note(token: Token) -> Bool {
   (token.kind == :symbol and is_trimming(token))
-    or token.text.char_list().all(c => c.is_digit() or is_raised(c) or c is ',' | '-' | '[')
+    or token.text.char_list().all(c => is_footnote_char(c) or is_raised(c) or c == '[')
 }
 
 // Whether the tokens from this one on are a note that comes straight after the earlier ones.

@@ -83,9 +83,16 @@ fn is_raised_sign(c: Char) -> Bool { c is '⁺' | '⁻' }
 
 pub fn is_raised(c: Char) -> Bool { is_raised_digit(c) or is_raised_sign(c) }
 
-// Whether these would be a footnote's number, if they came straight after a sentence.
+// A comma or a dash, plain or raised.
+fn joins_numbers(c: Char) -> Bool { c is ',' | '˒' | '⁻' or is_dash(c) }
+
+pub fn is_footnote_char(c: Char) -> Bool { c.is_digit() or is_raised_digit(c) or joins_numbers(c) }
+
+// Whether these would be a footnote's number, if they came straight after a sentence. Several that
+// are joined, as in "2,3" or "4–6", count as one.
 pub fn is_footnote_number(chars: [Char]) -> Bool {
-  1 <= chars.size <= most_footnote_digits and chars.all(c => c.is_digit() or is_raised_digit(c))
+  chars.all(is_footnote_char)
+    and chars.split_where(joins_numbers).all(digits => 1 <= digits.size <= most_footnote_digits)
 }
 
 // The number may be the first of several, as in "2,3", or have a bracket after it.
