@@ -111,3 +111,10 @@ test "a card has its highlight's color, and a click on it brings that into view"
   tab.click(css("#card-0 .choose"))
   expect tab.bounding_box(word("Rome")).y > 0.0
 }
+
+test "a paragraph that opens with a blank begins a new line" {
+  tab = open_chapter("Rome fell.\n\nParis rose. Others forgot it.")
+  sweep(tab, "Paris", "rose")
+  expect fronts(tab) == ["Rome fell. _____. Others forgot it."]
+  expect tab.count(css(".cards .front br + .blank")) == 1
+}
