@@ -118,3 +118,22 @@ test "a paragraph that opens with a blank begins a new line" {
   expect fronts(tab) == ["Rome fell. _____. Others forgot it."]
   expect tab.count(css(".cards .front br + .blank")) == 1
 }
+
+test "every paragraph begins a line on both sides of a card, whatever it opens with" {
+  set_time_limit(120s)
+  above = each("Rome fell.\n\n", "Rome fell\n")
+  tab = open_chapter("{above}Paris rose as PARIS does.")
+
+  // The paragraph opens with a word, a blank, a hidden repeat, or the middle of a blank.
+  for (from, to, front_breaks) in [
+    ("rose", "as", 1), ("Paris", "rose", 1), ("PARIS", "PARIS", 1), ("fell", "rose", 0),
+  ] {
+    sweep(tab, from, to)
+    if from != "fell" { tab.click("One more sentence before") }
+    tab.click("Print")
+    expect tab.count(css(".cell .front br")) == front_breaks
+    expect tab.count(css(".cell .back br")) == 1
+    tab.click("Highlight")
+    tab.click("Delete card")
+  }
+}
