@@ -125,7 +125,6 @@ the sheets for cards that are too long for the grid. A saved deck's ids are chec
   full line ends just as a sentence does, an unindented next line can't be told from a new
   paragraph. It's read as one, unless the list's numbering goes on below it and the full line has
   at most 100 characters.
-- Each item begins its own line, though a blank that runs from one item into the next is one blank.
 - A marker stays with its item's first sentence, but isn't one of its words. So "2. Executive" can
   be blanked whole, and "2. It failed" pulls in the sentence before.
 - The lead-in is the sentence or heading just before the first item, and pulls in earlier sentences
@@ -164,6 +163,8 @@ the sheets for cards that are too long for the grid. A saved deck's ids are chec
 - A line that nearly fills its column is taken to wrap, unless it ends a sentence. A blank line ends a
   paragraph, unless such a line stops at a word and the next goes on in lower case.
 - A card keeps the source's white space, but draws wrapped lines and runs of spaces as one space.
+  Each paragraph or item begins its own line, even if it opens with a blank, though a blank that runs
+  from one into the next is one blank.
 - Editing a chapter drops the highlights whose words changed, and says so. Undo brings them back.
   Joining or splitting words changes them, but case, accents and line breaks don't.
 - An edit is worked out by comparing the two texts, first by sentences and then by words. A sentence

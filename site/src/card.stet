@@ -10,9 +10,8 @@ import ./source { Source }
 import ./span { Span }
 import ./tokens { chars_of, tokenize }
 
-// `breaks` are the places in a passage where a new paragraph begins. Those beside an item are also
-// in `list_breaks`, and begin a line even where the first word is hidden.
-pub data Passage { span: Span, cloze: Cloze, breaks: List<Size>, list_breaks: List<Size> }
+// `breaks` are the places in a passage where a new paragraph begins.
+pub data Passage { span: Span, cloze: Cloze, breaks: List<Size> }
 
 // The topic, the passages and the hint are all the words that a card has on its front.
 pub type Card {
@@ -71,7 +70,6 @@ pub fn Card.new(source: Source, title: Str, group: Group) -> Card {
     span,
     cloze: Cloze(source.tokens_in(span), group.highlights, answers),
     breaks: source.breaks_in(span),
-    list_breaks: source.list_breaks_in(span),
   })
 
   prove passages.map(passage => passage.span) == places

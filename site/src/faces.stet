@@ -14,7 +14,7 @@ pub view Front(card: Card) {
     <div class="body">
       for i, passage in card.passages key i {
         <p class="passage">
-          <Blanked cloze={passage.cloze} breaks={passage.breaks} list_breaks={passage.list_breaks}/>
+          <Blanked cloze={passage.cloze} breaks={passage.breaks}/>
         </p>
       }
     </div>
@@ -25,9 +25,9 @@ pub view Front(card: Card) {
 }
 
 // Every blank has the same width, so that it doesn't even give away the answer's length.
-view Blanked(cloze: Cloze, breaks: [Size] = [], list_breaks: [Size] = []) {
+view Blanked(cloze: Cloze, breaks: [Size] = []) {
   for i, piece in cloze.pieces key i {
-    if opens_line(piece, list_breaks) { <br/> }
+    if opens_line(piece, breaks) { <br/> }
     match piece.role {
       :shown => <Lines piece={piece} breaks={breaks}/>
       :answer => <span class="blank" role="img" aria-label="blank">"_____"</span>
@@ -41,9 +41,9 @@ pub view FilledPassages(card: Card) {
   for at, passage in card.passages key at {
     <p class="passage">
       for i, piece in passage.cloze.pieces key i {
-        if opens_line(piece, passage.list_breaks) { <br/> }
+        if opens_line(piece, passage.breaks) { <br/> }
         if piece.role == :answer {
-          <mark><Lines piece={piece} breaks={passage.list_breaks}/></mark>
+          <mark><Lines piece={piece} breaks={passage.breaks}/></mark>
         } else {
           <Lines piece={piece} breaks={passage.breaks}/>
         }

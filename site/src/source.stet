@@ -163,14 +163,6 @@ pub fn Source.breaks_in(self, span: Span) -> List<Size> {
   @paragraphs.map(paragraph => paragraph.span.from).filter(from => span.from < from < span.to)
 }
 
-// The breaks that come before or after an item.
-pub fn Source.list_breaks_in(self, span: Span) -> List<Size> {
-  @breaks_in(span).filter(from => {
-    at = @paragraph_at(from)
-    @paragraphs[..=at].last_items(2).any(paragraph => paragraph.marker is not none)
-  })
-}
-
 // Turns a stroke of the pen into a highlight, which has whole words and no stray punctuation at its
 // ends. Returns none if there's nothing in it to remember.
 pub fn Source.snap(self, stroke: Span) -> Span? {
