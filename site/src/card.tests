@@ -323,3 +323,19 @@ test "a sentence ends with several footnote numbers, as it does with one" {
   expect front_of("Peas vary.2,3 Mendel named it <dominance>.4–6 Others forgot it.")
     == "Mendel named it _.4–6"
 }
+
+test "a list with bracketed, capital or Roman labels has its lead-in" {
+  for markers in [
+    "(a) (b) (c) (d)", "(1) (2) (3) (4)", "A. B. C. D.", "i. ii. iii. iv.", "I. II. III. IV.",
+  ] {
+    [a, b, c, d] = markers.words().list() else panic("there are four")
+    items = "{a} An offer\n{b} Acceptance\n{c} Capacity\n{d} Lawful <consideration>"
+    expect front_of("A contract needs four things:\n{items}")
+      == "A contract needs four things: … {d} Lawful _"
+  }
+}
+
+test "paragraphs that open with initials aren't a list" {
+  expect front_of("Music changed.\n\nJ. S. Bach wrote fugues.\n\nW. A. Mozart wrote <operas>.")
+    == "W. A. Mozart wrote _."
+}
