@@ -234,7 +234,7 @@ test "a click on a word leaves out several footnote numbers, as it does one" {
 }
 
 test "whatever is picked up around a term, the card hides just what the term alone would" {
-  openings = ["", "• ", "- ", "* ", "2. ", "b) ", "**", "_", "1. **", "• “"]
+  openings = ["", "• ", "- ", "* ", "2. ", "b) ", "**", "_", "1. **", "• “", "(b) ", "B) ", "XIV. "]
   endings = [
     "", "**", ":**", "_", "†", "¹²", ".2", ",2", ".”2", ".2,3", ".2–4", "²⁻⁴", ".²⁻⁴", ".2-4)",
     "[3]", ".[3][4]", ".2—4", ".2,4−6", ".²˒⁴",
@@ -338,4 +338,11 @@ test "a list with bracketed, capital or Roman labels has its lead-in" {
 test "paragraphs that open with initials aren't a list" {
   expect front_of("Music changed.\n\nJ. S. Bach wrote fugues.\n\nW. A. Mozart wrote <operas>.")
     == "W. A. Mozart wrote _."
+}
+
+test "a highlight hides its words without its item's marker, but not without an initial" {
+  (first, second) = each(("A.", "B."), ("I.", "II."), ("(a)", "(b)"), ("(xii)", "(xiii)"))
+  expect front_of("Ways besides mitosis:\n<{first} Mitosis> makes two\n{second} Meiosis")
+    == "Ways besides ~:\n_ makes two"
+  expect front_of("<E. coli> is a coliform.") == "_ is a coliform."
 }

@@ -68,6 +68,10 @@ table Numbering  | markers: Str {
   digits_closed  | "1) 2) 3) 4) 5) 6)"
   letters        | "a. b. c. d. e. f."
   letters_closed | "a) b) c) d) e) f)"
+  bracketed      | "(g) (h) (i) (j) (k) (l)"
+  capitals       | "A. B. C. D. E. F."
+  small_roman    | "xv. xvi. xvii. xviii. xix. xx."
+  roman          | "I. II. III. IV. V. VI."
 }
 
 // A bar divides sentences, and each sentence has one word that may be highlighted.

@@ -1,3 +1,5 @@
+import unicode
+
 fn outline(text: Str) -> List<Text> {
   source = Source(text)
   source.paragraphs.map(paragraph => {
@@ -83,8 +85,89 @@ test "a lone bullet begins a paragraph, even after a comma" {
 }
 
 test "other openings aren't markers" {
-  opening = each("100. ", "A. ", "ab) ", "(a) ", "1: ", "1.", "1.5 ", "-", "— ")
+  opening = each(
+    "100. ",
+    "(100) ",
+    "A. ",
+    "ab) ",
+    "xxi. ",
+    "Iv. ",
+    "iiii. ",
+    "(a. ",
+    "[a] ",
+    "() ",
+    "(a)",
+    "1: ",
+    "1.",
+    "1.5 ",
+    "-",
+    "— ",
+  )
   expect Source("{opening}Athens\n{opening}Sparta").lists.is_empty()
+}
+
+test "any label and the next make a list, in either case and in each form" {
+  for labels in [
+    "0 1 2",
+    "9 10",
+    "98 99",
+    "a b c d e f g h i j k l m n o p q r s t u v w x y z",
+    "α β γ",
+    "i ii iii iv v vi vii viii ix x xi xii xiii xiv xv xvi xvii xviii xix xx",
+  ] {
+    for cased in [unicode.lower(labels), unicode.upper(labels)] {
+      for form in ["#. Athens", "#) Athens", "(#) Athens"] {
+        items = cased.words().list().map(label => form.replace("#", label))
+        for at in 1..items.size {
+          expect items_of("{items[at - 1]}\n{items[at]}") == items[at - 1..=at]
+        }
+      }
+    }
+  }
+}
+
+test "the label before or after a lone capital may be anywhere in its list, but not in another" {
+  nested = "I. Greece\nA. Athens\n1. Ships\n2. Walls\nB. Sparta\nII. Persia"
+  expect items_of(nested).join("|") == nested.replace("\n", "|")
+  expect items_of("A. Lincoln won.\nb. Grant won.").is_empty()
+  expect items_of("A. Athens\nB. Sparta\n\nSo.\n\nC. Darwin wrote.\nG. Mendel read.")
+    == ["A. Athens", "B. Sparta"]
+
+  // Once "J." is known for an initial, its paragraph divides "A." from "B.".
+  expect items_of("1. Ships\nA. Smith wrote.\nJ. Bach played.\nB. Franklin read.\n2. Walls")
+    .is_empty()
+}
+
+type Rows = List<u8> where it.size <= 8
+
+test "a line that opens with an initial is read as one that opens with a title" (picks: Rows) {
+  rows: List<Text> = [
+    "",
+    "• Athens",
+    "Wages fell.",
+    "# Bach",
+    "# Bach had borrowed far more money than he could ever hope to repay.",
+    "1. The crown had borrowed far more money than it could ever repay.",
+    "2. Sparta",
+    "A. The crown had borrowed far more money than it could ever repay to",
+    "B. Thebes",
+  ]
+  text = picks.map(pick => rows[pick % rows.size]).join("\n")
+  expect outline(text.replace("#", "J.")).map(it => it.replace("J.", "Dr."))
+    == outline(text.replace("#", "Dr."))
+}
+
+test "a hyphen joins a word to a lone capital on the next line, unless that begins an item" {
+  nested = "A. hyper-\nB. hypo-\n(i) sub-\nii. infra-\nC. iso-"
+  expect items_of(nested).join("|") == nested.replace("\n", "|")
+  expect snapped("Take vitamin- \nC. It helps.", 5, 6) == "vitamin- \nC"
+  expect snapped("A. Take vitamin-\nD. It helps.\nB. Rest", 8, 9) == "vitamin-\nD"
+}
+
+test "a small Roman numeral is no sign that the line above it was wrapped" {
+  expect items_of(
+    "i. The crown had borrowed far too much\nii. The harvest failed two years running\nParis rose, and the crowd marched across the city to the old fortress."
+  ) == ["i. The crown had borrowed far too much", "ii. The harvest failed two years running"]
 }
 
 expect outline("Others forgot it.3\n\nSome did not.4 ") == ["Others forgot it.3", "Some did not.4"]
