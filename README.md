@@ -20,7 +20,6 @@ browser. It's written in Stet, whose pages are experimental, and has been tried 
   sentence. Dropping it would always warn her, but would lose more cards.
 - **Should page numbers and running heads be skipped?** They're read as text, so one that comes just
   before "It" is the sentence that's pulled in. But a year alone on its line looks just the same.
-- **Should "(a)", "A." and "iv." begin items?** They don't, so such a list's cards have no lead-in.
 
 ## Using it
 
@@ -118,7 +117,10 @@ the sheets for cards that are too long for the grid. A saved deck's ids are chec
 ## Lists
 
 - An item begins at a line that opens with a marker and white space. A marker is a bullet, such as
-  `• ● ○ ▪ * -`, or one or two digits or one small letter followed by "." or ")".
+  `• ● ○ ▪ * -`, or a label with "." or ")" after it or inside round brackets. A label is one or two
+  digits, one letter of either case, or a Roman numeral up to xx, all small or all capital.
+- A lone capital with "." may be an initial. It's a marker only if its list also has the label just
+  before or after it, as "A." has "B." and "I." has "II.".
 - A list is two or more items with no ordinary paragraph between them, though there may be blank
   lines. A list inside another is part of that one. A lone marked line is ordinary text.
 - An item wraps as a paragraph does, and also onto a line that's indented to its first word. If a

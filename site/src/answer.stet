@@ -19,10 +19,10 @@ pub type Answer {
   claim @phrase.key.bytes == spelling(@term)
   claim @is_long == (@phrase.key.char_count() >= 4)
 
-pub fn Answer.new(tokens: [Token]) -> Answer {
-  claim result.tokens == tokens and is_term_of(result.term, tokens)
+pub fn Answer.new(tokens: [Token], opens_item: Bool = false) -> Answer {
+  claim result.tokens == tokens and is_term_of(result.term, tokens, opens_item)
 
-  term = term_of(tokens)
+  term = term_of(tokens, opens_item: opens_item)
   phrase = Phrase(term)
   Answer { tokens, term, is_long: phrase.key.char_count() >= long_answer, phrase }
 }

@@ -64,7 +64,9 @@ pub fn Card.new(source: Source, title: Str, group: Group) -> Card {
   claim has_lead_ins(source, group.highlights, spans)
   claim explains_lead_ins(source, group.highlights, spans)
 
-  answers = group.highlights.map(highlight => Answer(source.tokens_in(highlight)))
+  answers = group.highlights.map(
+    highlight => Answer(source.tokens_in(highlight), opens_item: source.opens_item(highlight))
+  )
   places = passages_around(source, group.highlights, group.margin)
   passages = places.map(span => Passage {
     span,

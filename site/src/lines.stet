@@ -1,6 +1,6 @@
 // Finds the lines of pasted text. A line break may end a paragraph, as in text from a word
 // processor, or only a printed line, as in text from a PDF.
-import ./markers { is_bullet, marker_at }
+import ./markers { Marker, is_bullet, marker_at }
 import ./sentences { ends_sentence }
 import ./span { Span }
 import ./tokens {
@@ -24,7 +24,7 @@ const nearby_lines = 4
 pub type Ending = wrapped | unclear | finished | before_blank
 
 // A line that isn't blank.
-pub data Line { tokens: [Token], span: Span, indent: Int, marker: Span?, ending: Ending }
+pub data Line { tokens: [Token], span: Span, indent: Int, marker: Marker?, ending: Ending }
 
 pub spec fn spans_of(lines: [Line]) -> [Span] { lines.map(line => line.span) }
 
@@ -58,11 +58,11 @@ fn full_width_of(column: Int) -> Int {
 
 // How wide the column is at this row, going by the lines near it that plainly wrap. The chapter may
 // have wider lines elsewhere, such as a caption's.
-fn column_width_at(rows: [[Token]], at: Int) -> Int? {
+fn column_width_at(chars: [Char], rows: [[Token]], at: Int) -> Int? {
   var widest = 0
   for i in max(0, at - nearby_lines)..min(at + nearby_lines + 1, rows.size - 1) {
-    // A lone letter may be an item's marker.
-    wraps = rows[i + 1].first() is some(next) and next.is_lowercase() and next.text.char_count() > 1
+    // A lone letter or a Roman numeral may be an item's label.
+    wraps = rows[i + 1].first() is some(next) and next.is_lowercase() and next.text.char_count() > 1 and marker_at(chars, next.span.from) is none
     if wraps { widest = max(widest, width(rows[i])) }
   }
 
@@ -111,7 +111,7 @@ pub fn lines_of(chars: [Char], tokens: [Token]) -> List<Line> {
     if span_of(row) is some(span) {
       indent = span.from - (chars[..span.from].find_last('\n').map(at => at + 1) else 0)
       marker = marker_at(chars, span.from)
-      full_width = full_width_of(column_width_at(rows, done) else widest)
+      full_width = full_width_of(column_width_at(chars, rows, done) else widest)
       lines.push(Line {
         tokens: row,
         span,

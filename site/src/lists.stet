@@ -1,9 +1,10 @@
 // Finds the lists of pasted text.
 import ./lines { Line, are_lines_in_order, has_whole_lines }
+import ./markers { Marker, comes_after }
 import ./span { Span }
 
 // An item's span begins with its marker.
-pub data Item { marker: Span, span: Span }
+pub data Item { marker: Marker, span: Span }
 
 // A marked line on its own is no list, since it may only be where "April 2." was wrapped.
 pub data ItemList { items: List<Item> } where items.size >= 2
@@ -26,14 +27,7 @@ pub spec fn are_lists_in_order(lists: [ItemList]) -> Bool {
 
 // Whether the later line's marker is the next after the earlier one's, as "3." is after "2.".
 fn counts_on(earlier: Line, later: Line) -> Bool {
-  number_of(earlier) is some(number) and number_of(later) == number + 1
-}
-
-// A letter is numbered by its code, and a bullet has no number.
-fn number_of(line: Line) -> Int? {
-  marker = try line.marker
-  label = try line.tokens.first_where(token => token.kind == :word and marker.covers(token.span))
-  label.text.to_int() else Int(label.text.char_list()[0])
+  (earlier.marker, later.marker) is (some(first), some(next)) and comes_after(next.label, first.label)
 }
 
 // Whether a line begins just under an item's first word.
@@ -99,14 +93,15 @@ fn items_from(lines: [Line], start: Size) -> (List<Item>, Size) {
     }
 
     first = lines[at]
-    at += count_item_lines(lines[at..], marker)
+    at += count_item_lines(lines[at..], marker.span)
     found.push(Item { marker, span: first.span.through(lines[at - 1].span) })
   }
 
   (found, at)
 }
 
-pub fn lists_of(lines: [Line]) -> List<ItemList> {
+// The lists that there would be, if every marker were a true one.
+fn marked_lists(lines: [Line]) -> List<ItemList> {
   proved require are_lines_in_order(lines)
   claim are_lists_in_order(result)
   claim every list in result { list.is_made_of(lines) }
@@ -121,4 +116,44 @@ pub fn lists_of(lines: [Line]) -> List<ItemList> {
   }
 
   lists
+}
+
+// Where these markers begin, apart from any that the others show to be initials.
+fn starts_of_true_markers(markers: [Marker]) -> List<Size> {
+  labels = Set.of(markers.map(marker => marker.label))
+  markers.filter(marker => not marker.is_initial_among(labels)).map(marker => marker.span.from)
+}
+
+// Unmarks each line that opens with an initial, if the lists have these markers. Returns whether
+// there was any.
+fn unmark_initials(edit lines: List<Line>, lists: [List<Marker>]) -> Bool {
+  claim lines.size == old lines.size
+  claim every at, line in lines { line.span == (old lines)[at].span }
+
+  starts = Set.of(lists.flat_map(markers => starts_of_true_markers(markers)))
+  var has_found = false
+  for edit line in lines {
+    if line.marker?.may_be_initial == true and not starts.has(line.span.from) {
+      line.marker = none
+      has_found = true
+    }
+  }
+
+  has_found
+}
+
+// Whether "B." is a marker depends on its list, and where that list ends depends on its markers. So
+// this begins by taking the whole text for one list, and goes on until no more initials turn up.
+pub fn lists_of(lines: [Line]) -> List<ItemList> {
+  proved require are_lines_in_order(lines)
+  claim are_lists_in_order(result)
+  claim every list in result { list.is_made_of(lines) }
+
+  var marked = lines.list()
+  _ = unmark_initials(edit marked, [lines.filter_map(line => line.marker)])
+  loop {
+    lists = marked_lists(marked)
+    markers = lists.map(list => list.items.map(item => item.marker))
+    if not unmark_initials(edit marked, markers) { return lists }
+  }
 }

@@ -26,7 +26,7 @@ pub spec fn are_paragraphs_in_order(paragraphs: [Paragraph]) -> Bool {
 
 pub spec fn is_a_paragraph(item: Item, paragraphs: [Paragraph]) -> Bool {
   any paragraph in paragraphs {
-    paragraph.span == item.span and paragraph.marker == item.marker
+    paragraph.span == item.span and paragraph.marker == item.marker.span
   }
 }
 
@@ -95,7 +95,7 @@ pub fn paragraphs_of(lines: [Line], lists: [ItemList]) -> List<Paragraph> {
 
     if items.get(lines[start].span.from) is some(item) {
       if line.span.to < item.span.to { continue }
-      paragraphs.push(Paragraph { span: item.span, marker: item.marker })
+      paragraphs.push(Paragraph { span: item.span, marker: item.marker.span })
     } else {
       if line.ending == :wrapped and not items.has(lines[at + 1].span.from) { continue }
       paragraphs.push(ordinary_paragraph(lines[start], line))

@@ -141,6 +141,10 @@ fn Source.paragraph_at(self, from: Size) -> Int {
   @paragraphs.partition_point(paragraph => paragraph.span.to <= from)
 }
 
+pub fn Source.opens_item(self, span: Span) -> Bool {
+  @paragraphs.get(@paragraph_at(span.from))?.marker?.overlaps(span) else false
+}
+
 // What a sentence says, which leaves out its item's marker and its footnote number.
 pub fn Source.wording_of(self, sentence: Span) -> [Token] {
   tokens = without_footnote(@tokens_in(sentence))

@@ -50,17 +50,23 @@ fn without_note(tokens: [Token]) -> [Token] {
   tokens
 }
 
-fn opens_with_marker(tokens: [Token]) -> Bool {
-  marker_at(text_of(tokens).char_list(), 0) is not none
+// How many of the first tokens are a marker. The "E." of "E. coli" is one only if it opens an item.
+fn marker_size(tokens: [Token], opens_item: Bool) -> Size {
+  claim result <= tokens.size and every at in 0..result { tokens[at].kind != :space }
+  claim result == 0 or marker_at(text_of(tokens).char_list(), 0) is not none
+
+  marker = marker_at(text_of(tokens).char_list(), 0) else return 0
+  if marker.may_be_initial and not opens_item { return 0 }
+  tokens.find_where(token => token.kind == :space) else 0
 }
 
 // The term is an unbroken run of the highlight. It leaves out no word, apart from a marker's label
 // before it and a note's numbers after it.
-pub spec fn is_term_of(term: [Token], highlight: [Token]) -> Bool {
+pub spec fn is_term_of(term: [Token], highlight: [Token], opens_item: Bool) -> Bool {
   any from in 0..=highlight.size - term.size {
     term == highlight[from..from + term.size]
       and (every at in 0..from {
-        is_trimming(highlight[at]) or (at == 0 and opens_with_marker(highlight))
+        is_trimming(highlight[at]) or at < marker_size(highlight, opens_item)
       })
       and every at in from + term.size..highlight.size {
         is_trimming(highlight[at]) or is_part_of_note(highlight[at])
@@ -68,11 +74,11 @@ pub spec fn is_term_of(term: [Token], highlight: [Token]) -> Bool {
   }
 }
 
-pub fn term_of(highlight: [Token]) -> [Token] {
-  claim is_term_of(result, highlight)
+pub fn term_of(highlight: [Token], opens_item: Bool = false) -> [Token] {
+  claim is_term_of(result, highlight, opens_item)
 
   said = without_note(highlight)
-  start = if opens_with_marker(highlight) { 1 } else { 0 }
+  start = marker_size(highlight, opens_item)
   first = said[start..].find_where(token => not is_trimming(token)) else return highlight
   last = said.find_last_where(token => not is_trimming(token)) else return highlight
   said[start + first..=last]
