@@ -346,3 +346,8 @@ test "a highlight hides its words without its item's marker, but not without an 
     == "Ways besides ~:\n_ makes two"
   expect front_of("<E. coli> is a coliform.") == "_ is a coliform."
 }
+
+test "a reference doesn't show where a longer word meets its footnote number" {
+  expect front_of("cell <é.2 cell> cellé.2 cell") == "cell _ ~"
+  expect front_of("Read the config.2 It is in <Fig.2> too.") == "Read the ~ It is in _ too."
+}
