@@ -89,3 +89,16 @@ test "other words aren't taken for an answer, just because its letters run throu
     expect Answer(tokenize(answer)).giveaway_at(tokenize(words), 0) == 0
   }
 }
+
+test "a long answer is found with any letters before or after it, however they change its words" {
+  for answer in [
+    "Fig.2", "p.12-p.14", "U.S.3 map", "pp.4–6", "vol.2,3", "see it.2", "7.40", "mc² up",
+  ] {
+    for opening in ["", "con", "1", "é"] {
+      for ending in ["", "s", "345"] {
+        tokens = tokenize("{opening}{answer}{ending}")
+        expect Answer(tokenize(answer)).giveaway_at(tokens, 0) > 0
+      }
+    }
+  }
+}
