@@ -2,7 +2,7 @@
 import unicode
 import ./phrase { Phrase }
 import ./term { is_term_of, term_of }
-import ./tokens { Token, spelling, text_of }
+import ./tokens { Token, spelling, text_of, tokenize }
 import ./words { key_of }
 
 // An answer of this many characters is hidden even inside a longer word, as "cell" is in
@@ -13,6 +13,7 @@ const long_answer = 4
 pub type Answer {
   pub readonly tokens: List<Token>,
   term: List<Token>,
+  embedded_term: List<Token>,
   phrase: Phrase,
   is_long: Bool,
 }
@@ -24,7 +25,25 @@ pub fn Answer.new(tokens: [Token], opens_item: Bool = false) -> Answer {
 
   term = term_of(tokens, opens_item: opens_item)
   phrase = Phrase(term)
-  Answer { tokens, term, is_long: phrase.key.char_count() >= long_answer, phrase }
+  Answer {
+    tokens,
+    term,
+    embedded_term: embedded(term),
+    is_long: phrase.key.char_count() >= long_answer,
+    phrase,
+  }
+}
+
+// The tokens that a term has at the end of a longer word. "Fig.2" is one, but "config.2" is three.
+fn embedded(term: [Token]) -> List<Token> {
+  text = term.first()?.text else return []
+  for at in 2..text.size {
+    if text[at - 1] == '.' and text[at].is_digit() and not text[at - 2].is_digit() {
+      return tokenize(text[..at - 1]) + tokenize(text[at - 1..]) + term[1..]
+    }
+  }
+
+  term
 }
 
 pub fn Answer.text(self) -> Text { text_of(@tokens) }
@@ -43,7 +62,7 @@ pub spec fn Answer.is_given_away_by(self, words: [Token]) -> Bool {
   is_word_for_word(words, @tokens, @is_long)
     or is_word_for_word(words, @term, @is_long)
     or spells(words, @phrase.key, @is_long)
-    or (@is_long and @phrase.runs_through(words))
+    or (@is_long and (is_word_for_word(words, @embedded_term, true) or @phrase.runs_through(words)))
 }
 
 spec fn is_word_for_word(words: [Token], parts: [Token], is_long: Bool) -> Bool {
@@ -74,8 +93,9 @@ pub fn Answer.giveaway_at(self, tokens: [Token], at: Size) -> Size {
 
   rest = tokens[at..]
   echoed = max(count_echoing(rest, @tokens, @is_long), count_echoing(rest, @term, @is_long))
-  rebroken = if @is_long { @phrase.count_in(rest) } else { 0 }
-  max(max(echoed, rebroken), count_spelling(rest, @phrase.key, @is_long))
+  plain = max(echoed, count_spelling(rest, @phrase.key, @is_long))
+  if not @is_long { return plain }
+  max(plain, max(count_echoing(rest, @embedded_term, true), @phrase.count_in(rest)))
 }
 
 // How many of the first tokens echo these parts of an answer, one for one, or 0 if they don't.
