@@ -7,6 +7,7 @@ import ./words { is_dash, key_of }
 // without the last word's "s", if it has one to lose.
 pub type Phrase { pub readonly key: Text, plain_key: Text, breaks: Set<Int> }
   claim @key == @plain_key or @key == "{@plain_key}s" or @key == "{@plain_key}'s"
+  claim every at in @breaks { 0 < at < @plain_key.size }
 
 pub fn Phrase.new(term: [Token]) -> Phrase {
   claim result.key.bytes == spelling(term)
@@ -71,14 +72,18 @@ fn Phrase.count_from(self, start: Size, tokens: [Token]) -> Size {
   claim result == 0 or @runs_from(start, tokens[..result])
   claim result > 0 or every size in 1..=tokens.size { not @runs_from(start, tokens[..size]) }
 
-  var spelled = List<u8>()
+  var done: Size = 0
   for at, token in tokens {
-    spelled.extend(token.key)
-    found = spelled[start..]
-    is_plain = found.starts_with(@plain_key)
+    invariant done <= @plain_key.size
+    invariant if at == 0 { done == 0 } else { spelling(tokens[..at]).size == start + done and spelling(tokens[..at])[start..] == @key.bytes[..done] }
+    invariant every size in 1..=at { @breaks.has(spelling(tokens[..size]).size - start) and not @runs_from(start, tokens[..size]) }
+
+    (word, rest) = (token.key.bytes[if at == 0 { start } else { 0 }..], @key.bytes[done..])
+    is_plain = word.starts_with(@plain_key.bytes[done..])
       and breaks_in(tokens[..=at]).any(end => end - start == @plain_key.size)
-    if is_plain or found.starts_with(@key) { return at + 1 }
-    if not @breaks.has(found.size) { return 0 }
+    if is_plain or word.starts_with(rest) { return at + 1 }
+    if not (rest.starts_with(word) and @breaks.has(done + word.size)) { return 0 }
+    done += word.size
   }
 
   0
