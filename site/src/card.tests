@@ -351,3 +351,28 @@ test "a reference doesn't show where a longer word meets its footnote number" {
   expect front_of("cell <é.2 cell> cellé.2 cell") == "cell _ ~"
   expect front_of("Read the config.2 It is in <Fig.2> too.") == "Read the ~ It is in _ too."
 }
+
+test "a card goes past a page number for the sentence that it leans on, but not past a year" {
+  text = "Rome grew. The Senate met daily.\n\n214\n\nIt controlled the <treasury>."
+  expect front_of(text) == "The Senate met daily.\n\n214\n\nIt controlled the _."
+  expect front_of(text.replace("214", "1789")) == "1789\n\nIt controlled the _."
+}
+
+test "a sentence goes on across a page number" {
+  text = """
+    The Senate met daily in the old hall beside the Forum and
+    argued over the wars and taxes that were to be put to the
+
+    214
+
+    people in their <assembly> on the Field of Mars each year
+    in the early spring.
+    """
+  expect front_of(text) == text.replace("<assembly>", "_")
+}
+
+test "a list goes on across a page number" {
+  expect front_of(
+    "Four powers fought:\n1. Athens\n2. Sparta\n\n214\n\n3. Corinth\n4. Mighty <Thebes>"
+  ) == "Four powers fought: … 4. Mighty _"
+}
