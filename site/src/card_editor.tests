@@ -52,3 +52,15 @@ test "the notes say what was pulled in and what was hidden" {
     "2 repeats of the answer hidden as •••.",
   ]
 }
+
+test "a page number can be highlighted, but isn't a sentence to add" {
+  tab = open_chapter("213\n\nAnn sat.\n\n214\n\nBo ran.\n\n215")
+  tab.click(word("ran"))
+  tab.click("One more sentence before")
+  expect tab.is_disabled("One more sentence before") and tab.is_disabled("One more sentence after")
+  tab.click(word("213"))
+  expect tab.is_disabled("One more sentence before") and tab.is_enabled("One more sentence after")
+  tab.click(word("215"))
+  expect tab.is_enabled("One more sentence before") and tab.is_disabled("One more sentence after")
+  expect fronts(tab) == ["_____ Ann sat.", "Ann sat. 214 Bo _____.", "Bo ran. _____"]
+}

@@ -217,3 +217,61 @@ test "a list from a word processor or a slide has its lead-in" {
       == ["Foes:", "{bullet} Old Cy"]
   }
 }
+
+type Pages = List<(u8, Bool)> where 1 <= it.size <= 8
+
+// A "#" in the text stands for the turn of a page.
+test "a card has just what it would if each page number were a blank line" (
+  picks: Pages,
+  clicked: u8,
+  extra: (u8, u8),
+) {
+  rows: List<Text> = [
+    "<Causes>",
+    "Rome <slept>.",
+    "It <grew>. They ate.",
+    "The <Senate> met in the hall beside the",
+    "people in their <assembly> on the Field of",
+    "voted on the wars and <taxes> of the year.2",
+    "<Mars>.",
+    "1. Old <Athens>",
+    "2. <Sparta>",
+    "a) the crown had <borrowed> far more money than it could ever repay to the bankers of",
+    "b) It <failed>.",
+  ]
+  var text = "#"
+  for at, (pick, turns_page) in picks {
+    row = rows[pick % rows.size]
+    text.add(if at == clicked % picks.size { row } else { row.replace("<", "").replace(">", "") })
+    text.add(if turns_page { "#" } else { "\n" })
+  }
+
+  margin = Margin { before: extra.0 % 3, after: extra.1 % 3 }
+  expected = cut(text.replace("#", "\n\n"), margin: margin)
+  for turn in ["\n\n214\n\n", "\n7\n", " \r\n\t38 \r\n\r\n", "\n\n99\n100\n"] {
+    found = cut(text.replace("#", turn), margin: margin)
+    expect found.map(passage => passage.replace(turn, "\n\n")) == expected
+  }
+}
+
+test "a page number that's highlighted has a sentence on each side, and takes extra ones" {
+  text = "Ann sat. Bo ran. He hid.\n\n<214>\n\nIt rained. Di won. Ed lost."
+  expect cut(text) == ["He hid.\n\n214\n\nIt rained."]
+  expect cut(text, margin: Margin { before: 1, after: 1 })
+    == ["Bo ran. He hid.\n\n214\n\nIt rained. Di won."]
+  (source, highlights) = read_marked(text)
+  expect reason_to_pull_in(source, highlights[0]) is none
+  for alone in ["<214>", "<214>\n\nIt rained.", "It rained.\n\n<214>"] {
+    expect cut(alone) == [alone.replace("<214>", "214")]
+  }
+}
+
+test "a number that shares its line is no page number" {
+  for line in ["214 Rome", "Rome 214", "2 14", "214.", "-214", "21a"] {
+    expect cut("Paris rose.\n\n{line}\n\nIt <won>.") == ["{line}\n\nIt won."]
+  }
+}
+
+test "with no blank line around a page number, a sentence goes on from a comma too" {
+  expect cut("The Senate met,\n214\nand it <voted>.") == ["The Senate met,\n214\nand it voted."]
+}
