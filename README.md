@@ -18,8 +18,6 @@ browser. It's written in Stet, whose pages are experimental, and has been tried 
   changed or cut, the highlight may be dropped, or land unannounced on the same words in the new
   text. Editing "The **cell** grows." to "The cell divides. The cell grows fast." moves it to the first
   sentence. Dropping it would always warn her, but would lose more cards.
-- **Should page numbers and running heads be skipped?** They're read as text, so one that comes just
-  before "It" is the sentence that's pulled in. But a year alone on its line looks just the same.
 
 ## Using it
 
@@ -67,8 +65,9 @@ the chapter's title or the hint repeats an answer, the card has ••• instea
 
 **A card pulls in the previous sentence when one opens with a word like "it" or "they".**
 
-- Proved: the sentences that are found are in order, don't overlap and leave no word out. The same
-  goes for the paragraphs, and no sentence runs from one into the next.
+- Proved: the sentences that are found are in order, don't overlap and leave out no word but page
+  numbers. None is just a page number. The paragraphs are in order, don't overlap and leave out no
+  word at all, and no sentence runs from one into the next.
 - Proved: a highlighted sentence that opens with "it" or "they" is in the same passage as the one
   before. A highlight's passage has all of its own sentences, up to three that they lean on, their
   neighbors if they're blanked whole, and the extra ones that were asked for.
@@ -82,7 +81,7 @@ the chapter's title or the hint repeats an answer, the card has ••• instea
 **A card cut from a list has the list's lead-in, if there is one.**
 
 - Proved: the lists that are found, and their items, are in order and don't overlap. Each word of a
-  list is in an item, and each item is a paragraph of its own.
+  list is in an item, unless it's a page number, and each item is a paragraph of its own.
 - Proved: for each list that was found, a card with a highlight in it has the whole of the last
   sentence or heading before it, and up to three that it leans on. They're in the card's passages, so
   the rules above hold for them too. Extra sentences go back past those by no more than was asked.
@@ -145,6 +144,17 @@ the sheets for cards that are too long for the grid. A saved deck's ids are chec
   read just as one is.
 - **A limit:** "1789.12" can't be told from a decimal, so it stays one word and doesn't end its
   sentence. The same goes for any word that ends in a digit, as in "CO2.3".
+
+## Page numbers
+
+- A line that holds only one to three digits is a page number. It stays in any passage that runs
+  across it, but is never a sentence that a card brings in or counts. The card goes past it.
+- A sentence or a list goes on across it wherever it would go on across a blank line.
+- It can be highlighted. Between sentences it then gets both its neighbors, as a sentence that's
+  blanked whole does.
+- **Limits:** longer numbers and running heads are ordinary text, so one just before "It" is the
+  sentence that's pulled in. A number straight below a word's hyphen is the rest of that word, as in
+  "COVID-19", so that half of it never shows.
 
 ## Where the brief was silent
 

@@ -11,8 +11,10 @@ pub view CardEditor(card: Card) {
 
   // A lead-in may open the chapter, and still leave sentences to add between it and the item.
   live own_passage = card.passages.first_where(it => it.span.covers(card.group.highlights[0]))
-  live has_more_before = @own_passage?.span.from != library.source.sentences.first()?.from
-  live has_more_after = card.passages.last()?.span.to != library.source.sentences.last()?.to
+  live has_more_before =
+    @own_passage?.span.from is some(from) and library.source.sentences.any(it => it.from < from)
+  live has_more_after =
+    card.passages.last()?.span.to is some(to) and library.source.sentences.any(it => it.to > to)
 
   fn set_margin(wanted: Margin) {
     library.change_deck(deck => deck.set_margin(card.group.id, wanted))

@@ -33,8 +33,8 @@ fn stop_before(at: Int) -> Span? {
   library.source.tokens.last_where(token => token.span.from < at and can_end_highlight(token))?.span
 }
 
-fn first_word_of(sentence: Span?) -> Span? {
-  start = (try sentence).from
+fn first_word_of(segment: Span?) -> Span? {
+  start = (try segment).from
   library.source.tokens.first_where(token => token.kind == :word and token.span.from >= start)?.span
 }
 
@@ -56,12 +56,12 @@ fn highlight() {
 pub fn press(event: KeyEvent) -> Bool {
   if event.alt or event.meta { return false }
   at = @tip?.from else -1
-  sentences = library.source.sentences
+  segments = library.source.segments
   match event.key {
     "ArrowRight" => move_to(stop_after(at), event.shift)
     "ArrowLeft" => move_to(stop_before(at), event.shift)
-    "ArrowDown" => move_to(first_word_of(sentences.first_where(it => it.from > at)), event.shift)
-    "ArrowUp" => move_to(first_word_of(sentences.last_where(it => it.to <= at)), event.shift)
+    "ArrowDown" => move_to(first_word_of(segments.first_where(it => it.from > at)), event.shift)
+    "ArrowUp" => move_to(first_word_of(segments.last_where(it => it.to <= at)), event.shift)
     "Enter" => highlight()
     else => return false
   }

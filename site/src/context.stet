@@ -90,8 +90,8 @@ fn last_sentence(source: Source, span: Span) -> Int {
 // The word for whose sake this highlight's card also has the sentence before it.
 pub fn reason_to_pull_in(source: Source, highlight: Span) -> Text? {
   at = first_sentence(source, highlight)
-  if at == 0 { return none }
-  leaning_word(source, try source.sentences.get(at))
+  if at == 0 or last_sentence(source, highlight) < at { return none }
+  leaning_word(source, source.sentences[at])
 }
 
 // The earliest sentence that has to come with this one.
@@ -135,12 +135,13 @@ fn passage_around(source: Source, highlight: Span, linked: [Span], margin: Margi
     }
   }
 
-  (own, last) = (first_sentence(source, highlight), last_sentence(source, highlight))
-  if last < own { return highlight }
+  if source.sentences.is_empty() { return highlight }
 
-  is_blank = source.sentences[own..=last].all(sentence => is_all_blank(source, sentence, linked))
+  // A highlighted page number may have no sentence of its own, and then it gets its neighbors.
+  (own, last) = (first_sentence(source, highlight), last_sentence(source, highlight))
+  is_blank = source.sentences[own..last + 1].all(sentence => is_all_blank(source, sentence, linked))
   padding = if is_blank { 1 } else { 0 }
-  first = min(first_pulled_in(source, own), own - padding)
+  first = if last < own { last } else { min(first_pulled_in(source, own), own - padding) }
   opening = source.sentences[max(step_back(source, highlight, first, margin.before), 0)]
   closing = source.sentences[min(last + padding + margin.after, source.sentences.size - 1)]
   highlight.through(opening).through(closing)

@@ -22,7 +22,7 @@ spec fn is_pulled_in(source: Source, own: Int, at: Int) -> Bool {
   max(0, own - 3) <= at <= own and every later in at + 1..=own { leans(source, later) }
 }
 
-// Every word of the highlight's sentences is blanked.
+// Every word of the highlight's sentences is blanked, or it's on a page number and has none.
 spec fn is_blanked_whole(source: Source, highlight: Span, linked: [Span]) -> Bool {
   opaque
 
@@ -44,9 +44,9 @@ spec fn is_context(
 
   (own, last) = (first_sentence(source, highlight), last_sentence(source, highlight))
   neighbors = if is_blanked_whole(source, highlight, linked) { 1 } else { 0 }
-  own <= last
-    and at - margin.after <= last + neighbors
-    and (at + margin.before >= own - neighbors or is_pulled_in(source, own, at + margin.before))
+  at - margin.after <= last + neighbors
+    and (at + margin.before >= own - neighbors
+      or (own <= last and is_pulled_in(source, own, at + margin.before)))
 }
 
 // Each highlight is in a passage that has all of its context.
@@ -135,9 +135,6 @@ spec fn is_called_for(source: Source, highlights: [Span], margin: Margin, at: In
   any highlight in highlights {
     is_context(source, highlight, highlights, margin, at)
       or leads_in(source, highlight, margin.before, at)
-      // These add nothing, except for a saved highlight that's all white space, between sentences.
-      or at == first_sentence(source, highlight)
-      or at == last_sentence(source, highlight)
   }
 }
 

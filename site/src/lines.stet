@@ -4,7 +4,7 @@ import ./markers { Marker, is_bullet, marker_at }
 import ./sentences { ends_sentence }
 import ./span { Span }
 import ./tokens {
-  Token, is_divided_into, is_divided_up_to, is_in_order, next_run_divides, span_of, text_of,
+  Token, is_divided_into, is_divided_up_to, is_in_order, is_page_number_in, next_run_divides, span_of, text_of,
 }
 
 // A line of more characters than this is too long for a heading.
@@ -20,11 +20,11 @@ const longest_wrapped_line = 100
 const nearby_lines = 4
 
 // A line is `wrapped` if it was broken only because it ran out of room. It's `unclear` if it ran
-// out of room just as a sentence ended.
+// out of room just as a sentence ended. A page number below it counts as a blank line.
 pub type Ending = wrapped | unclear | finished | before_blank
 
 // A line that isn't blank.
-pub data Line { tokens: [Token], span: Span, indent: Int, marker: Marker?, ending: Ending }
+pub data Line { tokens: [Token], span: Span, indent: Int, marker: Marker?, ending: Ending, is_page_number: Bool }
 
 pub spec fn spans_of(lines: [Line]) -> [Span] { lines.map(line => line.span) }
 
@@ -74,13 +74,28 @@ pub fn opens_with_bullet(tokens: [Token]) -> Bool {
     and first.text.char_list().all(is_bullet)
 }
 
+fn has_page_number(row: [Token]) -> Bool { row.any(token => token.is_page_number) }
+
+// A page may end in the middle of a sentence. This is whether a line goes on after the blank lines
+// and page numbers that `rest` begins with.
+fn runs_onto_next_page(line: [Token], rest: [Token], full_width: Int) -> Bool {
+  next = rest.find_where(token => token.kind != :space and not token.is_page_number)
+    else return false
+  if not rest[next].is_lowercase() { return false }
+  is_full = width(line) >= full_width
+  if is_full and line.last()?.kind == :word { return true }
+
+  // With no blank line, it's enough that it would wrap onto the number.
+  rest[..next].all(token => line_breaks(token) <= 1)
+    and (line.last()?.key == "," or (is_full and not ends_sentence(line, rest[1..])))
+}
+
 // `rest` is all that follows the line, beginning with its line break.
 fn ending_of(line: [Token], rest: [Token], full_width: Int) -> Ending {
   [gap, next, ..] = rest else return :finished
-  if line_breaks(gap) > 1 {
-    // A page may end in the middle of a sentence.
-    runs_on = width(line) >= full_width and line.last()?.kind == :word and next.is_lowercase()
-    return if runs_on { :wrapped } else { :before_blank }
+  if has_page_number(line) { return :finished }
+  if line_breaks(gap) > 1 or next.is_page_number {
+    return if runs_onto_next_page(line, rest, full_width) { :wrapped } else { :before_blank }
   }
 
   if opens_with_bullet(rest) { return :finished }
@@ -95,11 +110,13 @@ pub fn lines_of(chars: [Char], tokens: [Token]) -> List<Line> {
   claim is_divided_into(tokens, spans_of(result))
   claim are_lines_in_order(result)
   claim every line in result { line.marker == marker_at(chars, line.span.from) }
+  claim every line in result { not line.is_page_number or is_page_number_in(line.span, tokens) }
 
   rows = tokens.split_where(is_line_break)
+  text_rows = rows.filter(row => not has_page_number(row))
   widest = rows.map(width).max() else 0
 
-  var lines = List<Line>(), start = 0
+  var lines = List<Line>(), start = 0, text_row = 0
   for done, row in rows {
     invariant 0 <= start and (done < rows.size) == (start <= tokens.size)
     invariant done == rows.size or rows[done..] == tokens[start..].split_where(is_line_break)
@@ -111,16 +128,18 @@ pub fn lines_of(chars: [Char], tokens: [Token]) -> List<Line> {
     if span_of(row) is some(span) {
       indent = span.from - (chars[..span.from].find_last('\n').map(at => at + 1) else 0)
       marker = marker_at(chars, span.from)
-      full_width = full_width_of(column_width_at(chars, rows, done) else widest)
+      full_width = full_width_of(column_width_at(chars, text_rows, text_row) else widest)
       lines.push(Line {
         tokens: row,
         span,
         indent,
         marker,
         ending: ending_of(row, rest, full_width),
+        is_page_number: is_page_number_in(span, row),
       })
     }
 
+    if not has_page_number(row) { text_row += 1 }
     start += row.size + 1
   }
 

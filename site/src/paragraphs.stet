@@ -55,6 +55,19 @@ fn items_by_start(lists: [ItemList]) -> Map<Size, Item> {
   Map.of(lists.flat_map(list => list.items), item => (item.span.from, item))
 }
 
+// Whether these lines begin with one that's no item, after any page numbers.
+fn opens_with_prose(lines: [Line], items: Map<Size, Item>) -> Bool {
+  claim if result { lines.size > 0 and not items.has(lines[0].span.from) }
+
+  for line in lines {
+    if items.has(line.span.from) { return false }
+    if not line.is_page_number { return true }
+  }
+
+  false
+}
+
+// A page number is a paragraph of its own, unless one runs across it.
 pub fn paragraphs_of(lines: [Line], lists: [ItemList]) -> List<Paragraph> {
   proved require are_lines_in_order(lines) and are_lists_in_order(lists)
   proved require every list in lists { list.is_made_of(lines) }
@@ -97,7 +110,8 @@ pub fn paragraphs_of(lines: [Line], lists: [ItemList]) -> List<Paragraph> {
       if line.span.to < item.span.to { continue }
       paragraphs.push(Paragraph { span: item.span, marker: item.marker.span })
     } else {
-      if line.ending == :wrapped and not items.has(lines[at + 1].span.from) { continue }
+      goes_on = if line.is_page_number { start < at } else { line.ending == :wrapped }
+      if goes_on and opens_with_prose(lines[at + 1..], items) { continue }
       paragraphs.push(ordinary_paragraph(lines[start], line))
     }
 

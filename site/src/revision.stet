@@ -41,8 +41,8 @@ fn moved_sentences(
 // sentences are paired first, or else a word could be taken for its twin in a sentence that was
 // added or cut.
 fn surviving_tokens(before: Source, after: Source) -> Map<Size, Span> {
-  earlier = before.sentences.map(sentence => without_spaces(before.tokens_in(sentence)))
-  later = after.sentences.map(sentence => without_spaces(after.tokens_in(sentence)))
+  earlier = before.segments.map(sentence => without_spaces(before.tokens_in(sentence)))
+  later = after.segments.map(sentence => without_spaces(after.tokens_in(sentence)))
   changes = diff.items(earlier.map(keys_of), later.map(keys_of))
   moves = moved_sentences(changes, earlier, later)
   arrivals = Set.of(moves.values())

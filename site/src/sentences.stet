@@ -86,7 +86,7 @@ pub fn sentences_of(paragraph: [Token], marker: Span? = none) -> List<Span> {
       and is_divided_up_to(paragraph, start, sentences)
 
     is_start = if paragraph[at - 1].kind == :space {
-      ends_sentence(paragraph[start..at - 1], paragraph[at..])
+      not paragraph[at].is_page_number and ends_sentence(paragraph[start..at - 1], paragraph[at..])
     } else {
       ends_without_space(paragraph[start..at], paragraph[at])
     }

@@ -4,8 +4,8 @@ import ./paragraphs { Paragraph, are_paragraphs_in_order, is_a_paragraph, paragr
 import ./sentences { sentences_of, without_footnote }
 import ./span { Span, are_in_order }
 import ./tokens {
-  Token, chars_of, has_ends_in, is_accounted_for, is_divided_into, is_in_order, is_single_in,
-  is_whole_in, text_of, tokenize,
+  Token, chars_of, has_ends_in, is_accounted_for, is_divided_into, is_in_order, is_page_number_in,
+  is_single_in, is_whole_in, text_of, tokenize,
 }
 import ./words { word_list }
 
@@ -13,36 +13,49 @@ part proofs/source
 
 const punctuation = word_list(`. , ; : ! ? ... 。 " ' « » ( ) [ ]`)
 
-// A text that has been read into its words, sentences, paragraphs and lists.
+// A text that has been read into its words, sentences, paragraphs and lists. A segment is a
+// sentence, or a page number that no sentence runs across.
 pub type Source {
   pub readonly text: Text,
   pub readonly tokens: List<Token>,
   pub readonly lists: List<ItemList>,
   pub readonly paragraphs: List<Paragraph>,
+  pub readonly segments: List<Span>,
   pub readonly sentences: List<Span>,
 }
   claim chars_of(@tokens) == @text.char_list()
   claim every token in @tokens { is_whole_in(token, @text.char_list()) }
   claim every token in @tokens { is_single_in(token, @text.char_list()) }
   claim is_in_order(@tokens)
-  // Each word is in just one paragraph and just one sentence, and no sentence leaves its paragraph.
+  // Each word is in just one paragraph and just one segment, and no segment leaves its paragraph.
   claim is_divided_into(@tokens, @paragraphs.map(paragraph => paragraph.span))
-  claim is_divided_into(@tokens, @sentences)
-  claim every sentence in @sentences {
-    any paragraph in @paragraphs { paragraph.span.covers(sentence) }
+  claim is_divided_into(@tokens, @segments)
+  claim every segment in @segments {
+    any paragraph in @paragraphs { paragraph.span.covers(segment) }
   }
-  // Each word of a list is in just one item, and each item is a paragraph.
+  claim are_sentences_of(@sentences, @segments, @tokens)
+  // Each word of a list but a page number is in just one item, and each item is a paragraph.
   claim are_lists_in_order(@lists)
   claim every list in @lists { leaves_no_word_out(list, @tokens) }
   claim every list in @lists {
     every item in list.items { is_a_paragraph(item, @paragraphs) }
   }
 
+// The sentences are just the segments that aren't page numbers.
+spec fn are_sentences_of(sentences: [Span], segments: [Span], tokens: [Token]) -> Bool {
+  are_in_order(sentences)
+    and (every sentence in sentences {
+      segments.has(sentence) and not is_page_number_in(sentence, tokens)
+    })
+    and every segment in segments { sentences.has(segment) or is_page_number_in(segment, tokens) }
+}
+
 spec fn leaves_no_word_out(list: ItemList, tokens: [Token]) -> Bool {
   opaque
 
   every token in tokens {
     token.kind == :space
+      or token.is_page_number
       or not list.span().overlaps(token.span)
       or any item in list.items { item.span.covers(token.span) }
   }
@@ -53,49 +66,56 @@ pub fn Source.new(text: Str) -> Source {
 
   tokens = tokenize(text)
   lines = lines_of(text.char_list(), tokens)
-  lists = lists_of(lines)
+  lists = lists_of(lines.filter(line => not line.is_page_number))
   paragraphs = paragraphs_of(lines, lists)
   proof paragraphs_divide(tokens, lines, paragraphs)
   prove every list in lists { leaves_no_word_out(list, tokens) } by {
     items_divide(tokens, lines, list)
   }
 
-  sentences = sentences_in(tokens, paragraphs)
-  Source { text, tokens, lists, paragraphs, sentences }
+  segments = segments_in(tokens, paragraphs)
+  Source { text, tokens, lists, paragraphs, segments, sentences: sentences_among(segments, tokens) }
 }
 
-fn sentences_in(tokens: [Token], paragraphs: [Paragraph]) -> List<Span> {
+fn sentences_among(segments: [Span], tokens: [Token]) -> List<Span> {
+  proved require is_in_order(tokens) and are_in_order(segments)
+  claim are_sentences_of(result, segments, tokens)
+
+  segments.filter(segment => not is_page_number_in(segment, touched_by(tokens, segment)))
+}
+
+fn segments_in(tokens: [Token], paragraphs: [Paragraph]) -> List<Span> {
   proved require is_in_order(tokens)
   proved require is_divided_into(tokens, paragraphs.map(paragraph => paragraph.span))
   claim is_divided_into(tokens, result)
-  claim every sentence in result {
-    any paragraph in paragraphs { paragraph.span.covers(sentence) }
+  claim every segment in result {
+    any paragraph in paragraphs { paragraph.span.covers(segment) }
   }
 
   prove are_paragraphs_in_order(paragraphs)
-  var sentences = List<Span>()
+  var segments = List<Span>()
   for at, paragraph in paragraphs {
-    invariant every sentence in sentences {
-      any i in 0..at { paragraphs[i].span.covers(sentence) }
+    invariant every segment in segments {
+      any i in 0..at { paragraphs[i].span.covers(segment) }
     }
 
     invariant every i in 0..at {
       every token in tokens {
-        not paragraphs[i].span.covers(token.span) or is_accounted_for(token, sentences)
+        not paragraphs[i].span.covers(token.span) or is_accounted_for(token, segments)
       }
     }
 
-    sentences += paragraph_sentences(tokens, paragraph)
+    segments += paragraph_segments(tokens, paragraph)
   }
 
-  sentences
+  segments
 }
 
-fn paragraph_sentences(tokens: [Token], paragraph: Paragraph) -> List<Span> {
+fn paragraph_segments(tokens: [Token], paragraph: Paragraph) -> List<Span> {
   proved require is_in_order(tokens) and has_ends_in(paragraph.span, tokens)
   claim are_in_order(result)
-  claim every sentence in result {
-    has_ends_in(sentence, tokens) and paragraph.span.covers(sentence)
+  claim every segment in result {
+    has_ends_in(segment, tokens) and paragraph.span.covers(segment)
   }
 
   claim every token in tokens {
@@ -145,11 +165,11 @@ pub fn Source.opens_item(self, span: Span) -> Bool {
   @paragraphs.get(@paragraph_at(span.from))?.marker?.overlaps(span) else false
 }
 
-// What a sentence says, which leaves out its item's marker and its footnote number.
-pub fn Source.wording_of(self, sentence: Span) -> [Token] {
-  tokens = without_footnote(@tokens_in(sentence))
-  marker = @paragraphs[@paragraph_at(sentence.from)].marker else return tokens
-  tokens[tokens.count(token => marker.covers(token.span))..]
+// What a sentence says, which leaves out its item's marker and any footnote or page number.
+pub fn Source.wording_of(self, sentence: Span) -> List<Token> {
+  start = @paragraphs[@paragraph_at(sentence.from)].marker?.to else 0
+  without_footnote(@tokens_in(sentence))
+    .filter(token => token.span.from >= start and not token.is_page_number)
 }
 
 // The position of the sentence or heading just before a list's first item.

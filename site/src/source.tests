@@ -243,12 +243,19 @@ const scraps: List<Text> = [
 fn without_spaces(text: Str) -> List<Char> { text.char_list().filter(c => not c.is_space()) }
 
 // The proofs are only about calls that return, so this also looks for a panic.
-test "the sentences of any jumble, and its paragraphs, add up to its text" (picks: List<u8>) {
+test "the sentences and page numbers of any jumble, and its paragraphs, add up to its text" (
+  picks: List<u8>,
+) {
   text = picks.map(pick => scraps[pick % scraps.size]).join("")
   source = Source(text)
-  for spans in [source.sentences, source.paragraphs.map(paragraph => paragraph.span)] {
+  for spans in [source.segments, source.paragraphs.map(paragraph => paragraph.span)] {
     found = spans.flat_map(span => text.char_list()[span.from..span.to])
     expect without_spaces(Text.from_chars(found)) == without_spaces(text)
+  }
+
+  for segment in source.segments.filter(it => not source.sentences.has(it)) {
+    number = source.text_in(segment)
+    expect number is "2" | "22" | "222" and text.lines().any(line => unicode.trim(line) == number)
   }
 }
 

@@ -3,6 +3,8 @@ import unicode
 import ./span { Span, are_in_order }
 import ./words { is_word_char_at, key_of, may_be_in_word, splits_word }
 
+const most_page_digits = 3
+
 pub type Kind = word | space | symbol
 
 // A whole word, a run of white space, or a symbol such as a comma.
@@ -11,8 +13,12 @@ pub type Token {
   pub readonly key: Text,
   pub readonly kind: Kind,
   pub readonly span: Span,
+  pub readonly is_page_number: Bool,
 }
   claim @key == key_of(@text)
+  claim if @is_page_number {
+    @text.char_list().size <= 3 and @text.char_list().all(c => c.is_digit())
+  }
 
 fn Token.new(chars: [Char], span: Span) -> Token {
   require span.to <= chars.size
@@ -20,7 +26,23 @@ fn Token.new(chars: [Char], span: Span) -> Token {
   claim result.text.char_list() == chars[span.from..span.to]
 
   text = Text.from_chars(chars[span.from..span.to])
-  Token { key: key_of(text), text, kind: kind_at(chars, span.from), span }
+  Token {
+    key: key_of(text),
+    text,
+    kind: kind_at(chars, span.from),
+    span,
+    is_page_number: is_page_number_at(chars, span),
+  }
+}
+
+// A page number is a few digits that have a line to themselves.
+fn is_page_number_at(chars: [Char], span: Span) -> Bool {
+  require span.to <= chars.size
+
+  span.to - span.from <= most_page_digits
+    and chars[span.from..span.to].all(c => c.is_digit())
+    and chars[..span.from].last_where(c => c == '\n' or not c.is_space()) is none | some('\n')
+    and chars[span.to..].first_where(c => c == '\n' or not c.is_space()) is none | some('\n')
 }
 
 fn kind_at(chars: [Char], at: Size) -> Kind {
@@ -110,6 +132,10 @@ pub spec fn is_accounted_for(token: Token, spans: [Span]) -> Bool {
 pub spec fn has_ends_in(span: Span, tokens: [Token]) -> Bool {
   (any token in tokens { token.kind != :space and token.span.from == span.from })
     and any token in tokens { token.kind != :space and token.span.to == span.to }
+}
+
+pub fn is_page_number_in(span: Span, tokens: [Token]) -> Bool {
+  tokens.any(token => token.is_page_number and token.span == span)
 }
 
 pub fn text_of(tokens: [Token]) -> Text {
