@@ -376,3 +376,13 @@ test "a list goes on across a page number" {
     "Four powers fought:\n1. Athens\n2. Sparta\n\n214\n\n3. Corinth\n4. Mighty <Thebes>"
   ) == "Four powers fought: … 4. Mighty _"
 }
+
+test "a page number in an answer, or in a repeat of it, doesn't leave the repeat showing" {
+  opening = "The deputies who met in the old hall at Versailles took the"
+  turn = each("\n\n214\n\n", "\n7\n")
+  broken = each("tennis{turn}court oath", "tennis court{turn}oath")
+  whole = each("Tennis Court Oath", "tennis-court oaths")
+  for (first, second) in [("<{broken}>", whole), (broken, "<{whole}>")] {
+    expect front_of("{opening} {first}, or {second}.").replace("~", "_") == "{opening} _, or _."
+  }
+}
