@@ -150,6 +150,8 @@ the sheets for cards that are too long for the grid. A saved deck's ids are chec
 - A line that holds only one to three digits is a page number. It stays in any passage that runs
   across it, but is never a sentence that a card brings in or counts. The card goes past it.
 - A sentence or a list goes on across it wherever it would go on across a blank line.
+- In the middle of an answer of four or more characters, or of a repeat, it doesn't stop that repeat
+  from being hidden.
 - It can be highlighted. Between sentences it then gets both its neighbors, as a sentence that's
   blanked whole does.
 - **Limits:** longer numbers and running heads are ordinary text, so one just before "It" is the

@@ -15,22 +15,25 @@ pub type Answer {
   term: List<Token>,
   embedded_term: List<Token>,
   phrase: Phrase,
+  key: Text,
   is_long: Bool,
 }
-  claim @phrase.key.bytes == spelling(@term)
-  claim @is_long == (@phrase.key.char_count() >= 4)
+  claim @key.bytes == spelling(@term)
+  claim @is_long == (@key.char_count() >= 4)
 
 pub fn Answer.new(tokens: [Token], opens_item: Bool = false) -> Answer {
   claim result.tokens == tokens and is_term_of(result.term, tokens, opens_item)
+  claim result.phrase == Phrase(result.term)
 
   term = term_of(tokens, opens_item: opens_item)
-  phrase = Phrase(term)
+  key = term.map(token => token.key).join("")
   Answer {
     tokens,
     term,
     embedded_term: embedded(term),
-    is_long: phrase.key.char_count() >= long_answer,
-    phrase,
+    is_long: key.char_count() >= long_answer,
+    phrase: Phrase(term),
+    key,
   }
 }
 
@@ -61,7 +64,7 @@ pub spec fn Answer.is_given_away_by(self, words: [Token]) -> Bool {
 
   is_word_for_word(words, @tokens, @is_long)
     or is_word_for_word(words, @term, @is_long)
-    or spells(words, @phrase.key, @is_long)
+    or spells(words, @key, @is_long)
     or (@is_long and (is_word_for_word(words, @embedded_term, true) or @phrase.runs_through(words)))
 }
 
@@ -93,7 +96,7 @@ pub fn Answer.giveaway_at(self, tokens: [Token], at: Size) -> Size {
 
   rest = tokens[at..]
   echoed = max(count_echoing(rest, @tokens, @is_long), count_echoing(rest, @term, @is_long))
-  plain = max(echoed, count_spelling(rest, @phrase.key, @is_long))
+  plain = max(echoed, count_spelling(rest, @key, @is_long))
   if not @is_long { return plain }
   max(plain, max(count_echoing(rest, @embedded_term, true), @phrase.count_in(rest)))
 }

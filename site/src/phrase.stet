@@ -1,25 +1,31 @@
 // Finds an answer of several words, whichever of a hyphen, a dash or a space is between them, and
 // though the last is lengthened or has lost its "s". So "cell walls" gives away "cell-wall".
-import ./tokens { Token, spelling }
+import ./tokens { Token }
 import ./words { is_dash, key_of }
 
 // `breaks` are the places in `key` where one word ends and another begins. `plain_key` is the key
 // without the last word's "s", if it has one to lose.
-pub type Phrase { pub readonly key: Text, plain_key: Text, breaks: Set<Int> }
+pub type Phrase { key: Text, plain_key: Text, breaks: Set<Int> }
   claim @key == @plain_key or @key == "{@plain_key}s" or @key == "{@plain_key}'s"
   claim every at in @breaks { 0 < at < @plain_key.size }
 
-pub fn Phrase.new(term: [Token]) -> Phrase {
-  claim result.key.bytes == spelling(term)
+// A page may turn in the middle of a phrase, and its number is no part of that.
+fn read_as(token: Token) -> Str { if token.is_page_number { "" } else { token.key } }
 
-  key = term.map(token => token.key).join("")
+spec fn reading(tokens: [Token]) -> [u8] { tokens.flat_map(token => read_as(token).bytes) }
+
+pub fn Phrase.new(term: [Token]) -> Phrase {
+  claim result.key.bytes == reading(term)
+
+  var key = ""
+  for token in term { key.add(read_as(token)) }
   breaks = breaks_in(term).filter(at => 0 < at < key.size)
   stem = key.strip_suffix("'s") else key.trim_suffix("s")
   keeps_last_word = breaks.all(at => at < stem.size)  // "protein S" doesn't.
   Phrase { plain_key: if keeps_last_word { stem } else { key }, key, breaks: Set.of(breaks) }
 }
 
-// The places in the tokens' spelling where one of them begins or ends, or has a hyphen.
+// The places in the tokens' reading where one of them begins or ends, or has a hyphen.
 fn breaks_in(tokens: [Token]) -> List<Size> {
   var breaks: List<Size> = [0], size: Size = 0
   for token in tokens {
@@ -28,7 +34,7 @@ fn breaks_in(tokens: [Token]) -> List<Size> {
       if is_dash(c) { breaks.push(size + key_of(Text.from_chars(chars[..at])).size) }
     }
 
-    size += token.key.size
+    size += read_as(token).size
     breaks.push(size)
   }
 
@@ -49,10 +55,10 @@ pub spec fn Phrase.runs_through(self, words: [Token]) -> Bool {
 spec fn Phrase.runs_from(self, start: Size, words: [Token]) -> Bool {
   opaque
 
-  (every size in 1..words.size { @breaks.has(spelling(words[..size]).size - start) })
-    and start <= spelling(words).size
-    and (@key.bytes.is_prefix_of(spelling(words)[start..])
-      or (@plain_key.bytes.is_prefix_of(spelling(words)[start..])
+  (every size in 1..words.size { @breaks.has(reading(words[..size]).size - start) })
+    and start <= reading(words).size
+    and (@key.bytes.is_prefix_of(reading(words)[start..])
+      or (@plain_key.bytes.is_prefix_of(reading(words)[start..])
         and breaks_in(words).any(end => end - start == @plain_key.size)))
 }
 
@@ -75,10 +81,10 @@ fn Phrase.count_from(self, start: Size, tokens: [Token]) -> Size {
   var done: Size = 0
   for at, token in tokens {
     invariant done <= @plain_key.size
-    invariant if at == 0 { done == 0 } else { spelling(tokens[..at]).size == start + done and spelling(tokens[..at])[start..] == @key.bytes[..done] }
-    invariant every size in 1..=at { @breaks.has(spelling(tokens[..size]).size - start) and not @runs_from(start, tokens[..size]) }
+    invariant if at == 0 { done == 0 } else { reading(tokens[..at]).size == start + done and reading(tokens[..at])[start..] == @key.bytes[..done] }
+    invariant every size in 1..=at { @breaks.has(reading(tokens[..size]).size - start) and not @runs_from(start, tokens[..size]) }
 
-    (word, rest) = (token.key.bytes[if at == 0 { start } else { 0 }..], @key.bytes[done..])
+    (word, rest) = (read_as(token).bytes[if at == 0 { start } else { 0 }..], @key.bytes[done..])
     is_plain = word.starts_with(@plain_key.bytes[done..])
       and breaks_in(tokens[..=at]).any(end => end - start == @plain_key.size)
     if is_plain or word.starts_with(rest) { return at + 1 }
