@@ -138,3 +138,15 @@ test "a file replaces what's typed if she agrees, and the next new chapter start
   choose(tab, "New chapter")
   expect tab.value("Chapter text") == ""
 }
+
+test "a rewrite drops its card and says so, and Undo brings it back" {
+  tab = open_chapter("Plants are green. The cell has a rigid wall.")
+  tab.click(word("cell"))
+  choose(tab, "Edit title or text")
+  tab.type("Chapter text", "Prisons were crowded. Each cell held ten men.")
+  tab.click("Save")
+  expect answers(tab).is_empty()
+  expect tab.is_visible("That edit removed 1 highlight. You can undo it.")
+  tab.click("Undo")
+  expect tab.texts(css(".cards .front")) == ["The _____ has a rigid wall."]
+}

@@ -114,3 +114,9 @@ test "every highlight keeps its own sentence, in whatever order they're put" (ra
   expect cards.map(group => group.id) == moved.map(sentence => Int(sentence.0))
   expect cards.map(group => group.highlights[0]) == places
 }
+
+test "a highlight goes if its sentence is rewritten, but not if it's corrected or shortened" {
+  carries_over("Plants are green. The <cell> has a rigid wall.", "Prisons were crowded. Each cell held ten men.")
+  carries_over("The <cell> has a rigd wall.", "The <cell> has a rigid wall.")
+  carries_over("The <cell> has a wall, which is made of long fibers of cellulose.", "The <cell> has a wall.")
+}
