@@ -77,9 +77,29 @@ fn wording(source: Source, span: Span) -> List<Text> {
   keys_of(without_spaces(source.tokens_in(span)))
 }
 
+// The words of a highlight's sentences, apart from its own.
+fn words_around(source: Source, highlight: Span) -> List<Text> {
+  source.sentences
+    .filter(sentence => sentence.overlaps(highlight))
+    .flat_map(sentence => source.wording_of(sentence))
+    .filter(token => token.kind == :word and not token.span.overlaps(highlight))
+    .map(token => token.key)
+}
+
+spec fn is_mostly_in(words: [Text], others: [Text]) -> Bool {
+  words.is_empty() or 2 * words.count(word => others.has(word)) > words.size
+}
+
+// The place has the highlight's words, and its sentence is much like the highlight's.
+spec fn may_take(after: Source, place: Span, before: Source, highlight: Span) -> Bool {
+  (was, now) = (words_around(before, highlight), words_around(after, place))
+  words_at(after, place) == words_at(before, highlight)
+    and if was.size <= now.size { is_mostly_in(was, now) } else { is_mostly_in(now, was) }
+}
+
 // The places are only a proposal, since the diff isn't proved. Comparing the words decides.
 fn follow(highlight: Span, before: Source, after: Source, places: Map<Size, Span>) -> Span? {
-  claim if result is some(place) { words_at(after, place) == words_at(before, highlight) }
+  claim if result is some(place) { may_take(after, place, before, highlight) }
 
   tokens = before.tokens_in(highlight)
   first = try places.get((try tokens.first()).span.from)
@@ -89,14 +109,14 @@ fn follow(highlight: Span, before: Source, after: Source, places: Map<Size, Span
 }
 
 // Each card is one of the old ones, with its hint and its extra sentences, and each of its
-// highlights is on the same words as one that it had.
+// highlights is on the same words as one that it had, in much the same sentence.
 spec fn has_the_same_words(deck: Deck, after: Source, old_deck: Deck, before: Source) -> Bool {
   every group in deck.groups {
     any was in old_deck.groups {
       (group.id, group.hint, group.margin) == (was.id, was.hint, was.margin)
         and group.highlights.size <= was.highlights.size
         and every place in group.highlights {
-          any highlight in was.highlights { words_at(after, place) == words_at(before, highlight) }
+          any highlight in was.highlights { may_take(after, place, before, highlight) }
         }
     }
   }

@@ -116,7 +116,48 @@ test "every highlight keeps its own sentence, in whatever order they're put" (ra
 }
 
 test "a highlight goes if its sentence is rewritten, but not if it's corrected or shortened" {
-  carries_over("Plants are green. The <cell> has a rigid wall.", "Prisons were crowded. Each cell held ten men.")
+  carries_over(
+    "Plants are green. The <cell> has a rigid wall.",
+    "Prisons were crowded. Each cell held ten men.",
+  )
   carries_over("The <cell> has a rigd wall.", "The <cell> has a rigid wall.")
-  carries_over("The <cell> has a wall, which is made of long fibers of cellulose.", "The <cell> has a wall.")
+  carries_over(
+    "The <cell> has a wall, which is made of long fibers of cellulose.",
+    "The <cell> has a wall.",
+  )
+}
+
+fn numbered(word: Str, count: Size) -> Text { List.filled_by(count, n => " {word}{n}").join("") }
+
+test "it stays just when most of the shorter sentence's other words are in both" {
+  for shared in 0..4 {
+    for cut in 0..4 {
+      for added in 0..4 {
+        word = if min(cut, added) < max(shared, 1) { "<Cell>" } else { "Cell" }
+        carries_over(
+          "Rome slept. <Cell>{numbered("kept", shared)}{numbered("cut", cut)}. Lyon wove.",
+          "Rome slept. {word}{numbered("new", added)}{numbered("KEPT", shared)}. Lyon wove.",
+        )
+      }
+    }
+  }
+}
+
+test "on a tie, it's the old sentence whose words are counted" {
+  carries_over("<Cells> grow, grow, die.", "<Cells> grow and split.")
+  carries_over("<Cells> grow and split.", "Cells grow, grow, die.")
+}
+
+test "punctuation, markers and footnote numbers don't make two sentences alike" {
+  carries_over("<Cells> (“grow”).", "Cells (“flood”).")
+  carries_over("1. <Cells> grow.2\n2. So", "1. Cells flood.2\n2. So")
+}
+
+test "a highlight over two sentences is judged by both" {
+  carries_over("Rome <slept. Paris> rose in July.", "Lyon <slept. Paris> rose in July.")
+  carries_over("Rome <slept. Paris> rose in July.", "Rome slept. Paris stole fair Helen.")
+}
+
+test "a highlighted page number stays through an edit" {
+  carries_over("Rome slept.\n\n<214>\n\nIt fell.", "Lyon wove silk.\n\n<214>\n\nIt fell.")
 }
