@@ -14,10 +14,6 @@ browser. It's written in Stet, whose pages are experimental, and has been tried 
 - **Should a word that was pasted run together hide its first part?** A click on "1789.12",
   "dominance2" or "dominance.Others" takes all of it, so "1789" or "dominance" can show elsewhere on
   the card. Hiding those would also hide the "1789" of a real decimal, or the "BRCA" of "BRCA1".
-- **Should an edit drop any highlight that it isn't sure of?** If a highlight's own sentence is
-  changed or cut, the highlight may be dropped, or land unannounced on the same words in the new
-  text. Editing "The **cell** grows." to "The cell divides. The cell grows fast." moves it to the first
-  sentence. Dropping it would always warn her, but would lose more cards.
 
 ## Using it
 
@@ -99,11 +95,12 @@ the chapter's title or the hint repeats an answer, the card has ••• instea
   last. None of those changes any other card, and nor does deleting a card, or setting its hint or
   its extra sentences.
 - Checked on every edit: a highlight is kept only if its new place has the same words and symbols,
-  one for one, apart from case, accents and hyphens. It's proved that none gets past that check, that
-  a card that's kept has its id, hint and extra sentences, and that changing only the title changes no
-  highlight.
-- Only tested: which marks count as punctuation, and finding a highlight's new place. That's keeping
-  it when its words haven't changed, and not taking the same words elsewhere for it.
+  one for one, apart from case, accents and hyphens, and is in a sentence much like its old one. It's
+  proved that none gets past that check, that a card that's kept has its id, hint and extra sentences,
+  and that changing only the title changes no highlight.
+- Only tested: which marks count as punctuation, gathering a sentence's other words, and finding a
+  highlight's new place. That's keeping it when its sentence has changed little or not at all, and not
+  taking the same words elsewhere for it.
 
 It's also proved that grading in practice loses no card and sends a missed one to the bottom of the
 pile, and that the grid of printed cards has each side once, with each back beside or behind its own
@@ -181,6 +178,11 @@ the sheets for cards that are too long for the grid. A saved deck's ids are chec
   from one into the next is one blank.
 - Editing a chapter drops the highlights whose words changed, and says so. Undo brings them back.
   Joining or splitting words changes them, but case, accents and line breaks don't.
+- If a highlight's sentence has changed, it's compared with the one where the highlight would land,
+  leaving the highlighted words out of both. The highlight is kept only if more than half of the
+  shorter one's words are also in the other, or the shorter has none. On a tie, the old one is the
+  shorter. Otherwise it's dropped in the same way. **A limit:** a very similar sentence can still take
+  it, and so can a heading that has no other words.
 - An edit is worked out by comparing the two texts, first by sentences and then by words. A sentence
   that's moved keeps its highlights, unless it's also changed.
 - Escape, opening a file and leaving the page ask before they throw typed text away. Cancel doesn't.

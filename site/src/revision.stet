@@ -97,6 +97,11 @@ spec fn may_take(after: Source, place: Span, before: Source, highlight: Span) ->
     and if was.size <= now.size { is_mostly_in(was, now) } else { is_mostly_in(now, was) }
 }
 
+fn are_alike(was: [Text], now: [Text]) -> Bool {
+  (shorter, longer) = if now.size < was.size { (now, Set.of(was)) } else { (was, Set.of(now)) }
+  shorter.is_empty() or 2 * shorter.count(word => longer.has(word)) > shorter.size
+}
+
 // The places are only a proposal, since the diff isn't proved. Comparing the words decides.
 fn follow(highlight: Span, before: Source, after: Source, places: Map<Size, Span>) -> Span? {
   claim if result is some(place) { may_take(after, place, before, highlight) }
@@ -105,7 +110,8 @@ fn follow(highlight: Span, before: Source, after: Source, places: Map<Size, Span
   first = try places.get((try tokens.first()).span.from)
   last = try places.get((try tokens.last()).span.from)
   moved = first.through(last)
-  if wording(after, moved) == wording(before, highlight) { moved } else { none }
+  if wording(after, moved) != wording(before, highlight) { return none }
+  if are_alike(words_around(before, highlight), words_around(after, moved)) { moved } else { none }
 }
 
 // Each card is one of the old ones, with its hint and its extra sentences, and each of its
@@ -129,7 +135,7 @@ fn carried_over(deck: Deck, before: Source, after: Source) -> Deck {
   deck.moved(span => follow(span, before, after, places))
 }
 
-// A highlight stays on its words, and is dropped if they've changed.
+// A highlight stays on its words, and is dropped if they've changed or its sentence is rewritten.
 pub fn revised(chapter: Chapter, title: Str, text: Str) -> Chapter {
   claim result.title == title and result.text == text
   claim if text == chapter.text {

@@ -17,7 +17,8 @@ test "highlights stay on their words through edits around them" {
     "Née Lutèce, <Paris> rose up in <July\n1789>!",
   )
   carries_over("A cell makes a <cell>.", "One old cell makes a new <cell>.")
-  carries_over("It is <dominance.2> So.", "It was <dominance.2> So.")
+  carries_over("It is <dominance.2> So.", "It was dominance.2 So.")
+  carries_over("It is <dominance.2> So.", "It is called <dominance.2> So.")
   carries_over("It is <dominance>. So.", "It is <dominance>.2 So.")
   carries_over("In <paris> it rained.", "In <Paris> it rained.")
 }
@@ -35,10 +36,17 @@ test "a highlight stays in its own sentence, when one that opens alike is added 
 }
 
 test "it stays through an edit that joins or splits its sentence" {
-  (split, joined) =
-    ("Rome slept. <Paris> rose. It <won>. So.", "Rome slept. <Paris> rose and <won>. So.")
+  (split, joined) = (
+    "Rome slept. <Paris> rose. It <won> in July. So.",
+    "Rome slept. <Paris> rose and <won> in July. So.",
+  )
   carries_over(split, joined)
   carries_over(joined, split)
+}
+
+test "unless that leaves too little of the shorter sentence" {
+  carries_over("Rome slept. <Paris> rose. It <won>. So.", "Rome slept. <Paris> rose and won. So.")
+  carries_over("Rome slept. <Paris> rose and <won>. So.", "Rome slept. <Paris> rose. It won. So.")
 }
 
 test "it doesn't jump from a sentence that's cut to one that's added further on" {
