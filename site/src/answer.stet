@@ -26,7 +26,8 @@ pub fn Answer.new(tokens: [Token], opens_item: Bool = false) -> Answer {
   claim result.phrase == Phrase(result.term)
 
   term = term_of(tokens, opens_item: opens_item)
-  key = term.map(token => token.key).join("")
+  var key = ""
+  for token in term { key.add(token.key) }
   Answer {
     tokens,
     term,

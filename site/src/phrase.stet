@@ -17,27 +17,27 @@ spec fn reading(tokens: [Token]) -> [u8] { tokens.flat_map(token => read_as(toke
 pub fn Phrase.new(term: [Token]) -> Phrase {
   claim result.key.bytes == reading(term)
 
-  var key = ""
-  for token in term { key.add(read_as(token)) }
-  breaks = breaks_in(term).filter(at => 0 < at < key.size)
+  var key = "", breaks = List<Int>()
+  for token in term {
+    breaks += breaks_in(token).map(at => key.size + at)
+    key.add(read_as(token))
+  }
+
+  breaks.retain(at => 0 < at < key.size)
   stem = key.strip_suffix("'s") else key.trim_suffix("s")
   keeps_last_word = breaks.all(at => at < stem.size)  // "protein S" doesn't.
   Phrase { plain_key: if keeps_last_word { stem } else { key }, key, breaks: Set.of(breaks) }
 }
 
-// The places in the tokens' reading where one of them begins or ends, or has a hyphen.
-fn breaks_in(tokens: [Token]) -> List<Size> {
-  var breaks: List<Size> = [0], size: Size = 0
-  for token in tokens {
-    chars = token.text.char_list()
-    for at, c in chars {
-      if is_dash(c) { breaks.push(size + key_of(Text.from_chars(chars[..at])).size) }
-    }
-
-    size += read_as(token).size
-    breaks.push(size)
+// The places in a word's key where it begins, has a hyphen or ends.
+fn breaks_in(word: Token) -> List<Size> {
+  var breaks: List<Size> = [0]
+  chars = word.text.char_list()
+  for at, c in chars {
+    if is_dash(c) { breaks.push(key_of(Text.from_chars(chars[..at])).size) }
   }
 
+  breaks.push(read_as(word).size)
   breaks
 }
 
@@ -47,7 +47,7 @@ pub spec fn Phrase.runs_through(self, words: [Token]) -> Bool {
 
   @breaks.size > 0
     and words.size > 0
-    and any start in breaks_in(words[..1]) { @runs_from(start, words) }
+    and any start in breaks_in(words[0]) { @runs_from(start, words) }
 }
 
 // The words are divided only where the phrase is. They spell it and perhaps more, or else they spell
@@ -59,7 +59,7 @@ spec fn Phrase.runs_from(self, start: Size, words: [Token]) -> Bool {
     and start <= reading(words).size
     and (@key.bytes.is_prefix_of(reading(words)[start..])
       or (@plain_key.bytes.is_prefix_of(reading(words)[start..])
-        and breaks_in(words).any(end => end - start == @plain_key.size)))
+        and words.size > 0 and any end in breaks_in(words[words.size - 1]) { reading(words[..words.size - 1]).size + end == start + @plain_key.size }))
 }
 
 // How many of the first tokens the phrase runs through, or 0 if it doesn't begin there.
@@ -70,7 +70,7 @@ pub fn Phrase.count_in(self, tokens: [Token]) -> Size {
   claim result > 0 or every size in 1..=tokens.size { not @runs_through(tokens[..size]) }
 
   if @breaks.size == 0 { return 0 }
-  breaks_in(tokens[..1]).map(start => @count_from(start, tokens)).max() else 0
+  breaks_in(tokens[0]).map(start => @count_from(start, tokens)).max() else 0
 }
 
 fn Phrase.count_from(self, start: Size, tokens: [Token]) -> Size {
@@ -84,9 +84,10 @@ fn Phrase.count_from(self, start: Size, tokens: [Token]) -> Size {
     invariant if at == 0 { done == 0 } else { reading(tokens[..at]).size == start + done and reading(tokens[..at])[start..] == @key.bytes[..done] }
     invariant every size in 1..=at { @breaks.has(reading(tokens[..size]).size - start) and not @runs_from(start, tokens[..size]) }
 
-    (word, rest) = (read_as(token).bytes[if at == 0 { start } else { 0 }..], @key.bytes[done..])
+    from = if at == 0 { start } else { 0 }
+    (word, rest) = (read_as(token).bytes[from..], @key.bytes[done..])
     is_plain = word.starts_with(@plain_key.bytes[done..])
-      and breaks_in(tokens[..=at]).any(end => end - start == @plain_key.size)
+      and breaks_in(token).any(end => done + end - from == @plain_key.size)
     if is_plain or word.starts_with(rest) { return at + 1 }
     if not (rest.starts_with(word) and @breaks.has(done + word.size)) { return 0 }
     done += word.size

@@ -66,13 +66,14 @@ pub fn Source.new(text: Str) -> Source {
 
   tokens = tokenize(text)
   lines = lines_of(text.char_list(), tokens)
-  lists = lists_of(lines.filter(line => not line.is_page_number))
-  paragraphs = paragraphs_of(lines, lists)
-  proof paragraphs_divide(tokens, lines, paragraphs)
-  prove every list in lists { leaves_no_word_out(list, tokens) } by {
-    items_divide(tokens, lines, list)
+  text_lines = lines.filter(line => not line.is_page_number)
+  lists = lists_of(text_lines)
+  prove every list in lists { leaves_no_word_out(list, tokens) and every item in list.items { has_whole_lines(item.span, lines) } } by {
+    items_divide(tokens, lines, text_lines, list)
   }
 
+  paragraphs = paragraphs_of(lines, lists)
+  proof paragraphs_divide(tokens, lines, paragraphs)
   segments = segments_in(tokens, paragraphs)
   Source { text, tokens, lists, paragraphs, segments, sentences: sentences_among(segments, tokens) }
 }

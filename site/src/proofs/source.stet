@@ -11,7 +11,11 @@ proof fn paragraphs_divide(tokens: [Token], lines: [Line], paragraphs: [Paragrap
   claim is_divided_into(tokens, paragraphs.map(paragraph => paragraph.span))
 }
 
-proof fn items_divide(tokens: [Token], lines: [Line], list: ItemList) {
-  require is_divided_into(tokens, spans_of(lines)) and list.is_made_of(lines)
+proof fn items_divide(tokens: [Token], lines: [Line], text_lines: [Line], list: ItemList) {
+  require is_in_order(tokens) and is_divided_into(tokens, spans_of(lines))
+  require list.is_made_of(text_lines)
+  require every line in text_lines { lines.has(line) }
+  require every line in lines { text_lines.has(line) or is_page_number_in(line.span, tokens) }
+  claim every item in list.items { has_whole_lines(item.span, lines) }
   claim leaves_no_word_out(list, tokens)
 }
