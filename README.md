@@ -69,10 +69,11 @@ the chapter's title or the hint repeats an answer, the card has ••• instea
   neighbors if they're blanked whole, and the extra ones that were asked for.
 - Proved: a card has no other sentence, apart from a list's lead-in with what that brings, and one
   that's all that lies between two of these. Its passages cut no sentence, are in order, and have two
-  or more sentences between them.
-- Only tested: where a sentence or a paragraph ends, which other openings lean on the sentence
-  before, whether a sentence is blanked whole, and setting its marker, label and footnote number aside
-  to find its words, as in "(a) It".
+  or more sentences between them. A page number between sentences neither begins nor ends a passage,
+  unless it's highlighted.
+- Only tested: where a sentence or a paragraph ends, which short numbers are page numbers, which other
+  openings lean on the sentence before, whether a sentence is blanked whole, and setting its marker,
+  label, footnote number and page numbers aside to find its words, as in "(a) It".
 
 **A card cut from a list has the list's lead-in, if there is one.**
 

@@ -2,7 +2,7 @@
 import unicode
 import ./phrase { Phrase }
 import ./term { is_term_of, term_of }
-import ./tokens { Token, spelling, text_of, tokenize }
+import ./tokens { Token, chars_of, spelling, text_of, tokenize }
 import ./words { key_of }
 
 // An answer of this many characters is hidden even inside a longer word, as "cell" is in
@@ -19,6 +19,7 @@ pub type Answer {
   is_long: Bool,
 }
   claim @key.bytes == spelling(@term)
+  claim chars_of(@embedded_term) == chars_of(@term)
   claim @is_long == (@key.char_count() >= 4)
 
 pub fn Answer.new(tokens: [Token], opens_item: Bool = false) -> Answer {
@@ -40,10 +41,13 @@ pub fn Answer.new(tokens: [Token], opens_item: Bool = false) -> Answer {
 
 // The tokens that a term has at the end of a longer word. "Fig.2" is one, but "config.2" is three.
 fn embedded(term: [Token]) -> List<Token> {
-  text = term.first()?.text else return []
-  for at in 2..text.size {
-    if text[at - 1] == '.' and text[at].is_digit() and not text[at - 2].is_digit() {
-      return tokenize(text[..at - 1]) + tokenize(text[at - 1..]) + term[1..]
+  claim chars_of(result) == chars_of(term)
+
+  chars = term.first()?.text.char_list() else return []
+  for at in 1..chars.size - 1 {
+    if chars[at] == '.' and chars[at + 1].is_digit() and not chars[at - 1].is_digit() {
+      (word, note) = (Text.from_chars(chars[..at]), Text.from_chars(chars[at..]))
+      return tokenize(word) + tokenize(note) + term[1..]
     }
   }
 

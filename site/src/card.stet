@@ -3,7 +3,7 @@ import ./answer { Answer }
 import ./cloze { Cloze, Piece }
 import ./context {
   are_separate, explains_it_and_they, explains_lead_ins, has_context, has_lead_ins,
-  has_nothing_more, passages_around,
+  has_no_loose_end, has_nothing_more, passages_around,
 }
 import ./deck { Deck, Group }
 import ./source { Source }
@@ -59,6 +59,7 @@ pub fn Card.new(source: Source, title: Str, group: Group) -> Card {
   claim has_context(source, group.highlights, group.margin, spans)
   claim explains_it_and_they(source, group.highlights, spans)
   claim has_nothing_more(source, group.highlights, group.margin, spans)
+  claim every span in spans { has_no_loose_end(source, group.highlights, span) }
 
   // A card that's cut from a list says what the list is about.
   claim has_lead_ins(source, group.highlights, spans)

@@ -126,6 +126,7 @@ fn step_back(source: Source, highlight: Span, first: Int, count: u8) -> Int {
 
 fn passage_around(source: Source, highlight: Span, linked: [Span], margin: Margin) -> Span {
   claim result.covers(highlight) and has_whole_sentences(source, result)
+  claim not linked.has(highlight) or has_no_loose_end(source, linked, result)
   claim result == highlight or first_sentence(source, result) <= last_sentence(source, result)
   claim every at, sentence in source.sentences {
     if is_context(source, highlight, linked, margin, at) {
@@ -150,6 +151,7 @@ fn passage_around(source: Source, highlight: Span, linked: [Span], margin: Margi
 fn lead_ins_for(source: Source, highlights: [Span]) -> List<Span> {
   claim has_lead_ins(source, highlights, result)
   claim explains_lead_ins(source, highlights, result)
+  claim every passage in result { has_no_loose_end(source, [], passage) }
   claim every passage in result {
     has_whole_sentences(source, passage)
       and first_sentence(source, passage) <= last_sentence(source, passage)
@@ -206,6 +208,7 @@ fn joined(source: Source, wanted: [Span]) -> List<Span> {
   }
 
   claim every passage in result { is_joined_from(source, wanted, passage) }
+  claim every passage in result { wanted.any(it => it.from == passage.from) and wanted.any(it => it.to == passage.to) }
 
   var passages = List<Span>()
   for done, passage in wanted {
@@ -236,6 +239,7 @@ fn wanted_spans(source: Source, highlights: [Span], margin: Margin) -> List<Span
   claim has_context(source, highlights, margin, result)
   claim has_lead_ins(source, highlights, result) and explains_lead_ins(source, highlights, result)
   claim every span in result { has_whole_sentences(source, span) }
+  claim every span in result { has_no_loose_end(source, highlights, span) }
   claim every span in result { is_all_called_for(source, highlights, margin, span) }
 
   lead_ins = lead_ins_for(source, highlights)
@@ -260,6 +264,7 @@ pub fn passages_around(source: Source, highlights: [Span], margin: Margin) -> Li
   claim has_context(source, highlights, margin, result)
   claim explains_it_and_they(source, highlights, result)
   claim has_nothing_more(source, highlights, margin, result)
+  claim every passage in result { has_no_loose_end(source, highlights, passage) }
   claim are_separate(source, result)
 
   wanted = wanted_spans(source, highlights, margin).sorted_by(span => span.from)

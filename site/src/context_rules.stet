@@ -160,6 +160,15 @@ pub spec fn has_nothing_more(
   }
 }
 
+// Each end of the passage is a sentence's or a highlight's. So it has no page number between
+// sentences, unless it runs across one or she has highlighted it.
+pub spec fn has_no_loose_end(source: Source, highlights: [Span], passage: Span) -> Bool {
+  opaque
+
+  (source.sentences.any(it => it.from == passage.from) or highlights.any(it => it.from == passage.from))
+    and (source.sentences.any(it => it.to == passage.to) or highlights.any(it => it.to == passage.to))
+}
+
 spec fn has_whole_sentences(source: Source, passage: Span) -> Bool {
   every sentence in source.sentences { passage.covers(sentence) or not passage.overlaps(sentence) }
 }

@@ -7,6 +7,7 @@ spec fn is_introduction(source: Source, list: ItemList, span: Span) -> Bool {
   source.lead_in(list) is some(lead_in)
     and span.covers(source.sentences[lead_in])
     and has_whole_sentences(source, span)
+    and has_no_loose_end(source, [], span)
     and first_sentence(source, span) <= last_sentence(source, span)
     and every at, sentence in source.sentences {
       span.overlaps(sentence) == introduces(source, list, 0, at)
