@@ -9,12 +9,6 @@ browser. It's written in Stet, whose pages are experimental, and has been tried 
     stet test --thorough --scripts   # runs its tests, some of them in Chromium
     stet release                     # writes the site to site/dist
 
-## Questions for the owner
-
-- **Should a word that was pasted run together hide its first part?** A click on "1789.12",
-  "dominance2" or "dominance.Others" takes all of it, so "1789" or "dominance" can show elsewhere on
-  the card. Hiding those would also hide the "1789" of a real decimal, or the "BRCA" of "BRCA1".
-
 ## Using it
 
 1. **Paste** a chapter, open a text file, or try the sample.
@@ -109,7 +103,7 @@ front.
 
 The proofs are about calls that return, so that no text makes the page panic is only tested. So are
 all that's drawn, which change each click or key makes, saving, undo, the size of printed type, and
-the sheets for cards that are too long for the grid. A saved deck's ids are checked as it's read.
+the sheets for cards that are too long for the grid. A saved deck that repeats an id doesn't load.
 
 ## Lists
 
@@ -161,7 +155,7 @@ the sheets for cards that are too long for the grid. A saved deck's ids are chec
 - **What is "exact wording" inside a longer word?** An answer of four or more characters is hidden
   wherever it occurs, so "cell" hides "multicellular". A shorter one is hidden where a reader would
   notice it: "ion" hides "ions", "RNA" hides "mRNA", "Hz" hides "50Hz" and "Na" hides "NaCl", but
-  "ion" leaves "solution" showing.
+  "ion" leaves "solution" showing. **A limit:** "oxen" may show for "ox".
 - A highlight that takes in an item's marker, Markdown's emphasis or a note such as "¹" or "[3]" keeps
   it, and its words are hidden elsewhere on the card with or without it.
 - A hint belongs to a card, and linking two cards joins their hints. The selected card's extra
@@ -169,6 +163,9 @@ the sheets for cards that are too long for the grid. A saved deck's ids are chec
 - A highlight takes whole words. A hyphenated word is one word, and so are "AT&T", "H₂O" and "Ca²⁺".
   A raised number with no sign may be a footnote's, so "m²" needs a drag. Each Chinese or Japanese
   character counts as a word.
+- **A limit:** words that were pasted run together, such as "1789.12", "dominance2" and
+  "dominance.Others", stay one word. A click takes all of one, so "1789" or "dominance" can show
+  elsewhere on its card.
 - If a pulled-in sentence leans on another, that comes too, up to three in all. A sentence that's
   blanked whole gets both its neighbors. The pronouns and abbreviations are English.
 - Linked highlights that are far apart get a passage each, with a dotted line between them.
