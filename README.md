@@ -142,13 +142,13 @@ the sheets for cards that are too long for the grid. A saved deck that repeats a
 - A line that holds only one to three digits is a page number. It stays in any passage that runs
   across it, but is never a sentence that a card brings in or counts. The card goes past it.
 - A sentence or a list goes on across it wherever it would go on across a blank line.
-- In the middle of an answer of four or more characters, or of a repeat, it doesn't stop that repeat
+- Between the words of an answer of four or more characters, or of a repeat, it doesn't stop that repeat
   from being hidden.
 - It can be highlighted. Between sentences it then gets both its neighbors, as a sentence that's
   blanked whole does.
 - **Limits:** longer numbers and running heads are ordinary text, so one just before "It" is the
-  sentence that's pulled in. A number straight below a word's hyphen is the rest of that word, as in
-  "COVID-19", so that half of it never shows.
+  sentence that's pulled in. A word that's broken across a page number is read as two words, as it is
+  across a blank line, so highlighting it takes a drag, and such a repeat can show.
 
 ## Where the brief was silent
 

@@ -68,7 +68,10 @@ pub fn Source.new(text: Str) -> Source {
   lines = lines_of(text.char_list(), tokens)
   text_lines = lines.filter(line => not line.is_page_number)
   lists = lists_of(text_lines)
-  prove every list in lists { leaves_no_word_out(list, tokens) and every item in list.items { has_whole_lines(item.span, lines) } } by {
+  prove every list in lists {
+    leaves_no_word_out(list, tokens)
+      and every item in list.items { has_whole_lines(item.span, lines) }
+  } by {
     items_divide(tokens, lines, text_lines, list)
   }
 

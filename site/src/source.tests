@@ -302,3 +302,9 @@ test "a column of any width has the same sentences, with broken words, a caption
     }
   }
 }
+
+test "a page number below a hyphen is no part of that word" {
+  expect items_of("a. hyper-\n214\nb. hypo-") == ["a. hyper-", "b. hypo-"]
+  text = "The deputies who met in June led the early revo-\n214\nlution."
+  expect Source(text).sentences.size == 1 and snapped(text, 49, 50) == "214"
+}

@@ -1,9 +1,7 @@
 // Cuts a text into tokens, which are the smallest things that a card can hide or show.
 import unicode
 import ./span { Span, are_in_order }
-import ./words { is_word_char_at, key_of, may_be_in_word, splits_word }
-
-const most_page_digits = 3
+import ./words { is_word_char_at, key_of, may_be_in_word, page_number_at, splits_word }
 
 pub type Kind = word | space | symbol
 
@@ -31,18 +29,8 @@ fn Token.new(chars: [Char], span: Span) -> Token {
     text,
     kind: kind_at(chars, span.from),
     span,
-    is_page_number: is_page_number_at(chars, span),
+    is_page_number: page_number_at(chars, span.from) == span,
   }
-}
-
-// A page number is a few digits that have a line to themselves.
-fn is_page_number_at(chars: [Char], span: Span) -> Bool {
-  require span.to <= chars.size
-
-  span.to - span.from <= most_page_digits
-    and chars[span.from..span.to].all(c => c.is_digit())
-    and chars[..span.from].last_where(c => c == '\n' or not c.is_space()) is none | some('\n')
-    and chars[span.to..].first_where(c => c == '\n' or not c.is_space()) is none | some('\n')
 }
 
 fn kind_at(chars: [Char], at: Size) -> Kind {

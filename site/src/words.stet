@@ -6,6 +6,7 @@ import ./markers { comes_before_item }
 import ./span { Span }
 
 const most_footnote_digits = 3
+const most_page_digits = 3
 
 // Chinese and Japanese have no spaces, so each of their characters is taken as a word.
 fn stands_alone(c: Char) -> Bool {
@@ -61,12 +62,27 @@ fn break_after_hyphen(chars: [Char], at: Int) -> Span? {
   if is_break { Span { from: hyphen + 1, to } } else { none }
 }
 
+// The page number that begins here, which is a few digits that have a line to themselves.
+pub fn page_number_at(chars: [Char], from: Size) -> Span? {
+  require from <= chars.size
+  claim if result is some(number) {
+    number.from == from and number.to <= min(from + 3, chars.size) and chars[from..number.to].all(c => c.is_digit())
+  }
+
+  to = from + (chars[from..].find_where(c => not c.is_digit()) else (chars.size - from))
+  is_page_number = 1 <= to - from <= most_page_digits
+    and chars[..from].last_where(c => c == '\n' or not c.is_space()) is none | some('\n')
+    and chars[to..].first_where(c => c == '\n' or not c.is_space()) is none | some('\n')
+  if is_page_number { Span { from, to } } else { none }
+}
+
 // Text that's copied from a PDF has words that a hyphen breaks over two lines.
 fn is_broken_at(chars: [Char], at: Int) -> Bool {
   gap = break_after_hyphen(chars, at) else return false
   is_letter_at(chars, gap.from - 2)
     and is_letter_at(chars, gap.to)
     and not comes_before_item(chars, gap)
+    and page_number_at(chars, gap.to) is none
 }
 
 // A run is some letters and digits, with the punctuation that joins them.
