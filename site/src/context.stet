@@ -208,7 +208,9 @@ fn joined(source: Source, wanted: [Span]) -> List<Span> {
   }
 
   claim every passage in result { is_joined_from(source, wanted, passage) }
-  claim every passage in result { wanted.any(it => it.from == passage.from) and wanted.any(it => it.to == passage.to) }
+  claim every passage in result {
+    wanted.any(it => it.from == passage.from) and wanted.any(it => it.to == passage.to)
+  }
 
   var passages = List<Span>()
   for done, passage in wanted {

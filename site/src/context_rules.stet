@@ -165,8 +165,10 @@ pub spec fn has_nothing_more(
 pub spec fn has_no_loose_end(source: Source, highlights: [Span], passage: Span) -> Bool {
   opaque
 
-  (source.sentences.any(it => it.from == passage.from) or highlights.any(it => it.from == passage.from))
-    and (source.sentences.any(it => it.to == passage.to) or highlights.any(it => it.to == passage.to))
+  (source.sentences.any(it => it.from == passage.from)
+      or highlights.any(it => it.from == passage.from))
+    and (source.sentences.any(it => it.to == passage.to)
+      or highlights.any(it => it.to == passage.to))
 }
 
 spec fn has_whole_sentences(source: Source, passage: Span) -> Bool {

@@ -4,7 +4,8 @@ import ./markers { Marker, is_bullet, marker_at }
 import ./sentences { ends_sentence }
 import ./span { Span }
 import ./tokens {
-  Token, is_divided_into, is_divided_up_to, is_in_order, is_page_number_in, next_run_divides, span_of, text_of,
+  Token, is_divided_into, is_divided_up_to, is_in_order, is_page_number_in, next_run_divides,
+  span_of, text_of,
 }
 
 // A line of more characters than this is too long for a heading.
@@ -24,7 +25,14 @@ const nearby_lines = 4
 pub type Ending = wrapped | unclear | finished | before_blank
 
 // A line that isn't blank.
-pub data Line { tokens: [Token], span: Span, indent: Int, marker: Marker?, ending: Ending, is_page_number: Bool }
+pub data Line {
+  tokens: [Token],
+  span: Span,
+  indent: Int,
+  marker: Marker?,
+  ending: Ending,
+  is_page_number: Bool,
+}
 
 pub spec fn spans_of(lines: [Line]) -> [Span] { lines.map(line => line.span) }
 
@@ -62,7 +70,10 @@ fn column_width_at(chars: [Char], rows: [[Token]], at: Int) -> Int? {
   var widest = 0
   for i in max(0, at - nearby_lines)..min(at + nearby_lines + 1, rows.size - 1) {
     // A lone letter or a Roman numeral may be an item's label.
-    wraps = rows[i + 1].first() is some(next) and next.is_lowercase() and next.text.char_count() > 1 and marker_at(chars, next.span.from) is none
+    wraps = rows[i + 1].first() is some(next)
+      and next.is_lowercase()
+      and next.text.char_count() > 1
+      and marker_at(chars, next.span.from) is none
     if wraps { widest = max(widest, width(rows[i])) }
   }
 
@@ -79,8 +90,8 @@ fn has_page_number(row: [Token]) -> Bool { row.any(token => token.is_page_number
 // A page may end in the middle of a sentence. This is whether a line goes on after the blank lines
 // and page numbers that `rest` begins with.
 fn runs_onto_next_page(line: [Token], rest: [Token], full_width: Int) -> Bool {
-  next = rest.find_where(token => token.kind != :space and not token.is_page_number)
-    else return false
+  next =
+    rest.find_where(token => token.kind != :space and not token.is_page_number) else return false
   if not rest[next].is_lowercase() { return false }
   is_full = width(line) >= full_width
   if is_full and line.last()?.kind == :word { return true }
@@ -110,7 +121,9 @@ pub fn lines_of(chars: [Char], tokens: [Token]) -> List<Line> {
   claim is_divided_into(tokens, spans_of(result))
   claim are_lines_in_order(result)
   claim every line in result { line.marker == marker_at(chars, line.span.from) }
-  claim every line in result { not line.is_page_number or is_page_number_in(line.span, tokens) }
+  claim every line in result {
+    not line.is_page_number or is_page_number_in(line.span, tokens)
+  }
 
   rows = tokens.split_where(is_line_break)
   text_rows = rows.filter(row => not has_page_number(row))

@@ -27,7 +27,8 @@ pub spec fn are_lists_in_order(lists: [ItemList]) -> Bool {
 
 // Whether the later line's marker is the next after the earlier one's, as "3." is after "2.".
 fn counts_on(earlier: Line, later: Line) -> Bool {
-  (earlier.marker, later.marker) is (some(first), some(next)) and comes_after(next.label, first.label)
+  (earlier.marker, later.marker) is (some(first), some(next))
+    and comes_after(next.label, first.label)
 }
 
 // Whether a line begins just under an item's first word.

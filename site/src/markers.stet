@@ -46,7 +46,9 @@ pub fn marker_at(chars: [Char], from: Size) -> Marker? {
 pub fn comes_after(later: Str, earlier: Str) -> Bool {
   if earlier.to_int() is some(number) { return later.to_int() == number + 1 }
   ((earlier.char_list(), later.char_list()) is ([letter], [next]) and Int(next) == Int(letter) + 1)
-    or roman_numerals.any(numerals => numerals.find(earlier) is some(at) and numerals.get(at + 1) == later)
+    or roman_numerals.any(
+      numerals => numerals.find(earlier) is some(at) and numerals.get(at + 1) == later
+    )
 }
 
 // A lone capital with a period is an initial, unless its list has the label just before or after.
@@ -86,7 +88,10 @@ fn labels_around(chars: [Char], at: Size) -> Set<Text> {
 // Words are found before lists are, so a lone capital is judged by the marked lines around it.
 pub fn comes_before_item(chars: [Char], gap: Span) -> Bool {
   marker = marker_at(chars, gap.to) else return false
-  if marker.may_be_initial { return not marker.is_initial_among(labels_around(chars, gap.to)) }
+  if marker.may_be_initial {
+    return not marker.is_initial_among(labels_around(chars, gap.to))
+  }
+
   start = chars[..gap.from].find_last('\n') else 0
   gap.to - gap.from > 1 or marker_of_line(chars[start..]) is not none
 }

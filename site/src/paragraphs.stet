@@ -70,7 +70,10 @@ fn opens_with_prose(lines: [Line], items: Map<Size, Item>) -> Bool {
 // A page number is a paragraph of its own, unless one runs across it.
 pub fn paragraphs_of(lines: [Line], lists: [ItemList]) -> List<Paragraph> {
   proved require are_lines_in_order(lines) and are_lists_in_order(lists)
-  proved require every list in lists { every item in list.items { has_whole_lines(item.span, lines) } }
+  proved require every list in lists {
+    every item in list.items { has_whole_lines(item.span, lines) }
+  }
+
   claim are_paragraphs_in_order(result)
   claim every paragraph in result { has_whole_lines(paragraph.span, lines) }
   claim every line in lines {

@@ -10,7 +10,9 @@ pub type Phrase { key: Text, plain_key: Text, breaks: Set<Int> }
   claim every at in @breaks { 0 < at < @plain_key.size }
 
 // A page may turn in the middle of a phrase, and its number is no part of that.
-fn read_as(token: Token) -> Str { if token.is_page_number { "" } else { token.key } }
+fn read_as(token: Token) -> Str {
+  if token.is_page_number { "" } else { token.key }
+}
 
 spec fn reading(tokens: [Token]) -> [u8] { tokens.flat_map(token => read_as(token).bytes) }
 
@@ -50,8 +52,8 @@ pub spec fn Phrase.runs_through(self, words: [Token]) -> Bool {
     and any start in breaks_in(words[0]) { @runs_from(start, words) }
 }
 
-// The words are divided only where the phrase is. They spell it and perhaps more, or else they spell
-// its plain form, and then end or have a hyphen.
+// The words are divided only where the phrase is. They spell it and perhaps more, or else they
+// spell its plain form, and then end or have a hyphen.
 spec fn Phrase.runs_from(self, start: Size, words: [Token]) -> Bool {
   opaque
 
@@ -59,7 +61,10 @@ spec fn Phrase.runs_from(self, start: Size, words: [Token]) -> Bool {
     and start <= reading(words).size
     and (@key.bytes.is_prefix_of(reading(words)[start..])
       or (@plain_key.bytes.is_prefix_of(reading(words)[start..])
-        and words.size > 0 and any end in breaks_in(words[words.size - 1]) { reading(words[..words.size - 1]).size + end == start + @plain_key.size }))
+        and words.size > 0
+        and any end in breaks_in(words[words.size - 1]) {
+          reading(words[..words.size - 1]).size + end == start + @plain_key.size
+        }))
 }
 
 // How many of the first tokens the phrase runs through, or 0 if it doesn't begin there.
@@ -81,8 +86,16 @@ fn Phrase.count_from(self, start: Size, tokens: [Token]) -> Size {
   var done: Size = 0
   for at, token in tokens {
     invariant done <= @plain_key.size
-    invariant if at == 0 { done == 0 } else { reading(tokens[..at]).size == start + done and reading(tokens[..at])[start..] == @key.bytes[..done] }
-    invariant every size in 1..=at { @breaks.has(reading(tokens[..size]).size - start) and not @runs_from(start, tokens[..size]) }
+    invariant if at == 0 {
+      done == 0
+    } else {
+      reading(tokens[..at]).size == start + done
+        and reading(tokens[..at])[start..] == @key.bytes[..done]
+    }
+
+    invariant every size in 1..=at {
+      @breaks.has(reading(tokens[..size]).size - start) and not @runs_from(start, tokens[..size])
+    }
 
     from = if at == 0 { start } else { 0 }
     (word, rest) = (read_as(token).bytes[from..], @key.bytes[done..])

@@ -66,7 +66,9 @@ fn break_after_hyphen(chars: [Char], at: Int) -> Span? {
 pub fn page_number_at(chars: [Char], from: Size) -> Span? {
   require from <= chars.size
   claim if result is some(number) {
-    number.from == from and number.to <= min(from + 3, chars.size) and chars[from..number.to].all(c => c.is_digit())
+    number.from == from
+      and number.to <= min(from + 3, chars.size)
+      and chars[from..number.to].all(c => c.is_digit())
   }
 
   to = from + (chars[from..].find_where(c => not c.is_digit()) else (chars.size - from))
