@@ -26,13 +26,13 @@ The menu on the chapter's name switches chapters and edits the text. Press `?` f
 the chapter's title or the hint repeats an answer, the card has ••• instead.
 
 - Proved: no part of the front that shows has an answer word for word, or spaced another way, or, if
-  it has four or more characters, inside a longer word. Nor does one of four or more show with its own
-  breaks written another way and its last word lengthened or without its "s", so "cell-wall" hides
-  "cell walls". That's only for its own breaks, so "heat" leaves "he attacked" showing.
-- Proved: nothing else is hidden. Each ••• is on words that spell one of that card's answers, have it
-  inside them, or are its plain form, as "enzyme" is of "enzymes". An answer also counts without any
-  marker, emphasis or note at its ends. What's left is an unbroken run of its highlight, which lacks
-  no word but a label or a number.
+  it has four or more characters, inside a longer word. Nor does one of four or more show with its
+  own breaks written another way and its last word lengthened or without its "s", so "cell-wall"
+  hides "cell walls". That's only for its own breaks, so "heat" leaves "he attacked" showing.
+- Proved: nothing else is hidden. Each ••• is on words that spell one of that card's answers, have
+  it inside them, or have its plain form, as "enzyme" is of "enzymes". A page number between them
+  goes too. An answer also counts without any marker, emphasis or note at its ends. What's left is
+  an unbroken run of its highlight, which lacks no word but a label or a number.
 - Only tested: that words are compared without regard to case, accents, hyphens or the style of
   quotes, where a shorter answer would be noticed inside a word, which numbers are notes, and finding
   an answer's breaks, which are its hyphens, dashes and spaces, and the "s" that it can lose.
@@ -43,7 +43,8 @@ the chapter's title or the hint repeats an answer, the card has ••• instea
   filled in, is an unbroken run of those words, spaces and punctuation. The title and the hint are
   there in full too. Every group of highlights gets a card, whose passages cover them all, and the
   cards and their answers are in the chapter's order.
-- Only tested: that the back lists one answer for each blank. Linked highlights that overlap make one.
+- Only tested: that the back lists one answer for each blank. Linked highlights that overlap make
+  one.
 
 **Overlapping highlights on separate cards never leave half a word showing.**
 
@@ -65,9 +66,9 @@ the chapter's title or the hint repeats an answer, the card has ••• instea
   that's all that lies between two of these. Its passages cut no sentence, are in order, and have two
   or more sentences between them. A page number between sentences neither begins nor ends a passage,
   unless it's highlighted.
-- Only tested: where a sentence or a paragraph ends, which short numbers are page numbers, which other
-  openings lean on the sentence before, whether a sentence is blanked whole, and setting its marker,
-  label, footnote number and page numbers aside to find its words, as in "(a) It".
+- Only tested: where a sentence or a paragraph ends, which short numbers are page numbers, which
+  other openings lean on the sentence before, whether a sentence is blanked whole, and setting its
+  marker, label, footnote number and page numbers aside to find its words, as in "(a) It".
 
 **A card cut from a list has the list's lead-in, if there is one.**
 
@@ -83,19 +84,20 @@ the chapter's title or the hint repeats an answer, the card has ••• instea
 
 - Proved: a stroke's highlight has all of each word that the stroke touches, and no other word. Its
   ends have no white space or punctuation, except a ")" after a "(" of its own. A stroke over a word
-  always makes one, unless the word is nothing but what's ignored in comparing, such as a lone accent.
+  always makes one, unless the word is nothing but what's ignored in comparing, such as a lone
+  accent.
 - Proved: no two cards share an id. Adding a highlight starts a card, unless one has it already.
   Linking makes one card with the highlights and hints of both. Unlinking moves a highlight to a new
   card, and the old one keeps its hint. Erasing takes just that highlight, and its card if it was the
   last. None of those changes any other card, and nor does deleting a card, or setting its hint or
   its extra sentences.
 - Checked on every edit: a highlight is kept only if its new place has the same words and symbols,
-  one for one, apart from case, accents and hyphens, and is in a sentence much like its old one. It's
-  proved that none gets past that check, that a card that's kept has its id, hint and extra sentences,
-  and that changing only the title changes no highlight.
+  one for one, apart from case, accents and hyphens, and is in a sentence much like its old one.
+  It's proved that none gets past that check, that a card that's kept has its id, hint and extra
+  sentences, and that changing only the title changes no highlight.
 - Only tested: which marks count as punctuation, gathering a sentence's other words, and finding a
-  highlight's new place. That's keeping it when its sentence has changed little or not at all, and not
-  taking the same words elsewhere for it.
+  highlight's new place. That's keeping it when its sentence has changed little or not at all, and
+  not taking the same words elsewhere for it.
 
 It's also proved that grading in practice loses no card and sends a missed one to the bottom of the
 pile, and that the grid of printed cards has each side once, with each back beside or behind its own
@@ -142,8 +144,8 @@ the sheets for cards that are too long for the grid. A saved deck that repeats a
 - A line that holds only one to three digits is a page number. It stays in any passage that runs
   across it, but is never a sentence that a card brings in or counts. The card goes past it.
 - A sentence or a list goes on across it wherever it would go on across a blank line.
-- Between the words of an answer of four or more characters, or of a repeat, it doesn't stop that repeat
-  from being hidden.
+- Between the words of an answer of four or more characters, or of a repeat, it doesn't stop that
+  repeat from being hidden.
 - It can be highlighted. Between sentences it then gets both its neighbors, as a sentence that's
   blanked whole does.
 - **Limits:** longer numbers and running heads are ordinary text, so one just before "It" is the
@@ -155,9 +157,11 @@ the sheets for cards that are too long for the grid. A saved deck that repeats a
 - **What is "exact wording" inside a longer word?** An answer of four or more characters is hidden
   wherever it occurs, so "cell" hides "multicellular". A shorter one is hidden where a reader would
   notice it: "ion" hides "ions", "RNA" hides "mRNA", "Hz" hides "50Hz" and "Na" hides "NaCl", but
-  "ion" leaves "solution" showing. **A limit:** "oxen" may show for "ox".
-- A highlight that takes in an item's marker, Markdown's emphasis or a note such as "¹" or "[3]" keeps
-  it, and its words are hidden elsewhere on the card with or without it.
+  "ion" leaves "solution" showing. **Limits:** "oxen" may show for "ox". An answer whose breaks are
+  written another way has to begin a word, or follow a hyphen, so "T-cell" leaves "plant cells"
+  showing.
+- A highlight that takes in an item's marker, Markdown's emphasis or a note such as "¹" or "[3]"
+  keeps it, and its words are hidden elsewhere on the card with or without it.
 - A hint belongs to a card, and linking two cards joins their hints. The selected card's extra
   sentences then apply to both.
 - A highlight takes whole words. A hyphenated word is one word, and so are "AT&T", "H₂O" and "Ca²⁺".
@@ -169,8 +173,8 @@ the sheets for cards that are too long for the grid. A saved deck that repeats a
 - If a pulled-in sentence leans on another, that comes too, up to three in all. A sentence that's
   blanked whole gets both its neighbors. The pronouns and abbreviations are English.
 - Linked highlights that are far apart get a passage each, with a dotted line between them.
-- A line that nearly fills its column is taken to wrap, unless it ends a sentence. A blank line ends a
-  paragraph, unless such a line stops at a word and the next goes on in lower case.
+- A line that nearly fills its column is taken to wrap, unless it ends a sentence. A blank line ends
+  a paragraph, unless such a line stops at a word and the next goes on in lower case.
 - A card keeps the source's white space, but draws wrapped lines and runs of spaces as one space.
   Each paragraph or item begins its own line, even if it opens with a blank, though a blank that runs
   from one into the next is one blank.
@@ -179,8 +183,8 @@ the sheets for cards that are too long for the grid. A saved deck that repeats a
 - If a highlight's sentence has changed, it's compared with the one where the highlight would land,
   leaving the highlighted words out of both. The highlight is kept only if more than half of the
   shorter one's words are also in the other, or the shorter has none. On a tie, the old one is the
-  shorter. Otherwise it's dropped in the same way. **A limit:** a very similar sentence can still take
-  it, and so can a heading that has no other words.
+  shorter. Otherwise it's dropped in the same way. **A limit:** a very similar sentence can still
+  take it, and so can a heading that has no other words.
 - An edit is worked out by comparing the two texts, first by sentences and then by words. A sentence
   that's moved keeps its highlights, unless it's also changed.
 - Escape, opening a file and leaving the page ask before they throw typed text away. Cancel doesn't.
