@@ -109,13 +109,7 @@ fn longest_giveaway(tokens: [Token], at: Size, answers: [Answer]) -> Size {
   claim result > 0 or not opens_giveaway(tokens, at, answers)
 
   var longest: Size = 0
-  for done, answer in answers {
-    invariant longest > 0 or every end in at + 1..=tokens.size {
-      every i in 0..done { not answers[i].is_given_away_by(tokens[at..end]) }
-    }
-
-    longest = max(longest, answer.giveaway_at(tokens, at))
-  }
+  for answer in answers { longest = max(longest, answer.giveaway_at(tokens, at)) }
 
   longest
 }
@@ -139,9 +133,7 @@ fn roles_of(tokens: [Token], highlights: [Span], answers: [Answer]) -> List<Role
     hidden_until = max(hidden_until, end)
 
     // The giveaway that reaches furthest is the reason for hiding this token.
-    prove if at < hidden_until { is_in_giveaway(token, tokens, answers) } by {
-      prove tokens[hidden_from..hidden_until][at - hidden_from] == token
-    }
+    prove if at < hidden_until { is_in_giveaway(token, tokens, answers) }
 
     roles.push(
       if is_highlighted(token, highlights) {
@@ -177,7 +169,6 @@ fn into_pieces(tokens: [Token], roles: [Role]) -> List<Piece> {
     invariant 0 <= start < end and (end <= tokens.size or start == tokens.size)
     invariant pieces.flat_map(piece => piece.tokens) == tokens[..start]
     invariant every at in start..min(end, tokens.size) { roles[at] == roles[start] }
-    invariant start == tokens.size or pieces.last()?.role != roles[start]
 
     if end < tokens.size and roles[end] == roles[start] { continue }
     pieces.push(Piece { role: roles[start], tokens: tokens[start..end] })

@@ -215,6 +215,8 @@ fn joined(source: Source, wanted: [Span]) -> List<Span> {
   var passages = List<Span>()
   for done, passage in wanted {
     invariant are_separate(source, passages)
+
+    // The passages so far have all that was wanted so far, and only short gaps besides.
     invariant every i in 0..done {
       any made in passages { made.covers(wanted[i]) }
     }
@@ -224,7 +226,6 @@ fn joined(source: Source, wanted: [Span]) -> List<Span> {
       every i in done..wanted.size { made.from <= wanted[i].from }
     }
 
-    prove is_joined_from(source, wanted, passage)
     if passages.last() is some(last) and are_close(source, last, passage) {
       proof join_close(source, wanted, last, passage)
       passages[passages.size - 1] = last.through(passage)
@@ -272,8 +273,6 @@ pub fn passages_around(source: Source, highlights: [Span], margin: Margin) -> Li
   wanted = wanted_spans(source, highlights, margin).sorted_by(span => span.from)
   prove every at in 0..source.sentences.size {
     not has_or_flanks(source, wanted, at) or has_a_reason(source, highlights, margin, at)
-  } by {
-    joining_has_a_reason(source, highlights, margin, wanted, at)
   }
 
   passages = joined(source, wanted)

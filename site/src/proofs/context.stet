@@ -68,17 +68,6 @@ proof fn lead_in_is_called_for(source: Source, highlights: [Span], margin: Margi
   }
 }
 
-proof fn joining_has_a_reason(
-  source: Source,
-  highlights: [Span],
-  margin: Margin,
-  wanted: [Span],
-  at: Int,
-) {
-  require every span in wanted { is_all_called_for(source, highlights, margin, span) }
-  claim not has_or_flanks(source, wanted, at) or has_a_reason(source, highlights, margin, at)
-}
-
 proof fn context_explains_it_and_they(
   source: Source,
   highlights: [Span],
