@@ -142,6 +142,7 @@ pub fn lines_of(chars: [Char], tokens: [Token]) -> List<Line> {
       indent = span.from - (chars[..span.from].find_last('\n').map(at => at + 1) else 0)
       marker = marker_at(chars, span.from)
       full_width = full_width_of(column_width_at(chars, text_rows, text_row) else widest)
+      spec earlier = spans_of(lines)
       lines.push(Line {
         tokens: row,
         span,
@@ -150,8 +151,11 @@ pub fn lines_of(chars: [Char], tokens: [Token]) -> List<Line> {
         ending: ending_of(row, rest, full_width),
         is_page_number: is_page_number_in(span, row),
       })
+
+      prove spans_of(lines) == earlier + [span]
     }
 
+    prove is_divided_up_to(tokens, start + row.size, spans_of(lines))
     if not has_page_number(row) { text_row += 1 }
     start += row.size + 1
   }
