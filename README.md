@@ -16,9 +16,11 @@ browser. It's written in Stet, whose pages are experimental, and has been tried 
    chapter, and the passage that it was cut from is shaded.
 3. **Link** highlights to blank them together: press Link and pick another, or hold Shift. The
    selected card also takes a **hint**, and extra sentences on either side.
-4. **Practice** on screen, or **print** the deck, to fold or double-sided.
+4. **Practice** on screen, or **print** the deck, to fold or double-sided. Either can take the whole
+   chapter or one section.
 
-The menu on the chapter's name switches chapters and edits the text. Press `?` for the keys.
+The menu on the chapter's name switches chapters and edits the text. The button beside a paragraph
+makes it a heading, or not one. Press `?` for the keys.
 
 ## The rules, and what's proved
 
@@ -107,6 +109,29 @@ The proofs are about calls that return, so that no text makes the page panic is 
 all that's drawn, which change each click or key makes, saving, undo, the size of printed type, and
 the sheets for cards that are too long for the grid. A saved deck that repeats an id doesn't load.
 
+## Headings and sections
+
+- A paragraph is guessed to be a heading if it has at most 60 characters, ends in a word and doesn't
+  open with a bullet. A list's item or a page number never is one.
+- One that opens with "#" or a number like "7.1" has level 1, with "##" or a number like "7.1.2"
+  level 2, and any other level 3. Its section begins with it, and ends before the next heading whose
+  level is the same or a smaller number.
+- **Limits of the guess:** a caption, a running head or a short line with no full stop is taken for a
+  heading. A longer heading is missed, and so is one that ends in a sign, as "What slows it?" does,
+  and numbered ones that stand together and so make a list. "Chapter 7" and "7. Cells" have level 3,
+  so they hold no other section, and "2.5 million years ago" has level 1.
+- She can set any paragraph but an item or a page number to a level, or to not a heading. Each choice
+  is saved, and is one step to undo. Through an edit it stays with its own paragraph, if that has the
+  same words, compared as a highlight's are. Otherwise the guess applies again.
+- A card has the heading of every section that its highlights touch, unless a passage has it whole.
+  Each comes once, in order, above the first passage that it leads to, with "›" between neighbors and
+  without its "#" signs. Answers are hidden in them as in the title, and the back has them in full.
+  They change no passage, but count toward whether a printed card fits.
+- Practice and Print share a choice of the whole chapter or any section that has cards, which are
+  those with a highlight that touches it. Changing it begins a new round. It goes back to the whole
+  chapter when she opens another, edits the text or reloads, or when the section is gone or has no
+  cards. With no such sections, no choice shows.
+
 ## Lists
 
 - An item begins at a line that opens with a marker and white space. A marker is a bullet, such as
@@ -124,7 +149,18 @@ the sheets for cards that are too long for the grid. A saved deck that repeats a
   be blanked whole, and "2. It failed" pulls in the sentence before.
 - The lead-in is the sentence or heading just before the first item, and pulls in earlier sentences
   as any other does. A gap of one sentence after it is filled, and a longer one gets a dotted line.
-  Extra sentences before an item first close that gap, and then go back past the lead-in.
+- An item is a sibling of the item before it, or else of the nearest of that one's parents, that has
+  its kind of marker and an indent within one space of its own, a tab being four. If none has, it's a
+  child of the item before.
+- Each bullet is a kind. So are digits, small letters, capitals, small Roman numerals and capital
+  ones, whatever their punctuation. In either case, "i", "v" or "x" is a letter just where it would be
+  the next sibling of "h", "u" or "w".
+- **Limits of the guess:** with no indent, an inner list that's marked like an outer one is read as
+  part of that, even "(1)" under "1.", and an "(i)" under "(h)" is a letter. A list that changes its
+  bullet, or shifts by two spaces either way, is read as going a level deeper.
+- A card also has the last sentence of each of its item's parents, all the way out, and treats each
+  as it does the lead-in. Extra sentences before an item close the nearest gap first, then the next,
+  and then go back past the lead-in.
 
 ## Footnote numbers
 
