@@ -17,7 +17,7 @@
 [data-ink="3"] { --ink: light-dark(#c4e4ff, #1f4a70); --ink-line: light-dark(#2b7fc7, #7dbdf5); }
 [data-ink="4"] { --ink: light-dark(#e2d5ff, #4b3980); --ink-line: light-dark(#7d57d1, #b59df5); }
 
-p, h1, h2 { margin: 0; }
+p, h1, h2, h3, h4 { margin: 0; }
 dialog > :is(h2, p) { margin-bottom: 0.75rem; }
 mark { background: var(--ink); color: inherit; }
 

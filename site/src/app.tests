@@ -6,7 +6,7 @@ with test_tabs
 test "a pasted chapter is shown, and is still there after a reload" {
   tab = open_chapter("Cells\nAll life has <b>cells</b>.\n\nThey divide.")
   tab.reload()
-  expect tab.texts(css("#chapter h2")) == ["Cells"]
+  expect tab.texts(css("#chapter h4")) == ["Cells"]
   expect tab.texts(css("#chapter p")) == ["All life has <b>cells</b>.", "They divide."]
 }
 

@@ -15,6 +15,7 @@ fn ordinary_paragraph(first: Line, last: Line) -> Paragraph {
   is_heading = span.to - span.from <= longest_heading
     and without_footnote(ending).last()?.kind == :word
     and not opens_with_bullet(first.tokens)
+    and not first.is_page_number
   Paragraph { span, is_heading }
 }
 

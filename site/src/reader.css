@@ -14,9 +14,11 @@ article {
 }
 
 article > * + * { margin-top: 0.9em; }
-h2 { font: 700 1.25em/1.4 var(--font-book); }
-p + h2 { margin-top: 1.4em; }
-h2 + p { margin-top: 0.4em; }
+h2 { font: 700 1.55em/1.3 var(--font-book); }
+h3 { font: 700 1.25em/1.4 var(--font-book); }
+h4 { font: italic 700 1.05em/1.5 var(--font-book); }
+p + :is(h2, h3, h4) { margin-top: 1.4em; }
+:is(h2, h3, h4) + p { margin-top: 0.4em; }
 
 /* The padding fills the gap between lines, so that the pointer is always over some word. */
 span { padding-block: 0.32em; scroll-margin: 3em; }

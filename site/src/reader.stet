@@ -4,6 +4,7 @@ import ./caret
 import ./desk { Mark }
 import ./faces { ink }
 import ./library
+import ./outline { level_of }
 import ./paragraphs { Paragraph }
 import ./pen
 import ./span { Span }
@@ -48,15 +49,22 @@ pub view Reader() {
       on.pointercancel={pen.cancel()}
     >
       for paragraph in library.source.paragraphs key paragraph.span.from {
-        if paragraph.is_heading {
-          <h2 dir="auto"><Words paragraph={paragraph}/></h2>
-        } else {
-          <p dir="auto"><Words paragraph={paragraph}/></p>
-        }
+        <Block paragraph={paragraph}/>
       }
     </article>
     <CaretAnnouncement/>
   </div>
+}
+
+view Block(paragraph: Paragraph) {
+  live level = level_of(library.source, paragraph)
+
+  match @level {
+    some(1) => <h2 dir="auto"><Words paragraph={paragraph}/></h2>
+    some(2) => <h3 dir="auto"><Words paragraph={paragraph}/></h3>
+    some(_) => <h4 dir="auto"><Words paragraph={paragraph}/></h4>
+    none => <p dir="auto"><Words paragraph={paragraph}/></p>
+  }
 }
 
 view CaretAnnouncement() {

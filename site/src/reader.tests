@@ -137,3 +137,11 @@ test "every paragraph begins a line on both sides of a card, whatever it opens w
     tab.click("Delete card")
   }
 }
+
+test "the chapter draws three levels of heading, and a page number as none of them" {
+  tab = open_chapter("# Rome\n\n7.1.2 Army\n\nPay\n\n214\n\nSoldiers got salt.")
+  expect ["h2", "h3", "h4", "p"].map(tag => tab.texts(css("#chapter {tag}")).join("|"))
+    == ["# Rome", "7.1.2 Army", "Pay", "214|Soldiers got salt."]
+  heights = ["Rome", "Army", "Pay"].map(name => tab.bounding_box(word(name)).height)
+  expect heights[0] > heights[1] > heights[2]
+}
