@@ -6,14 +6,23 @@ import ./context {
   has_no_loose_end, has_nothing_more, passages_around,
 }
 import ./deck { Deck, Group }
+import ./headings { sections_above, trail_of }
+import ./outline { Section }
 import ./source { Source }
 import ./span { Span }
 import ./tokens { chars_of, tokenize }
 
-// `breaks` are the places in a passage where a new paragraph begins.
-pub data Passage { span: Span, cloze: Cloze, breaks: List<Size> }
+// `breaks` are the places in a passage where a new paragraph begins. The headings of `sections` go
+// above it.
+pub data Passage {
+  span: Span,
+  cloze: Cloze,
+  breaks: List<Size>,
+  sections: List<Section>,
+  headings: Cloze,
+}
 
-// The topic, the passages and the hint are all the words that a card has on its front.
+// The topic, the passages with their headings, and the hint are all the words on a card's front.
 pub type Card {
   pub readonly group: Group,
   pub readonly answers: List<Answer>,
@@ -24,13 +33,16 @@ pub type Card {
   // No card shows an answer anywhere on its front.
   claim @topic.conceals(@answers) and @hint.conceals(@answers)
   claim every passage in @passages { passage.cloze.conceals(@answers) }
+  claim every passage in @passages { passage.headings.conceals(@answers) }
   claim @topic.conceals_disguised(@answers) and @hint.conceals_disguised(@answers)
   claim every passage in @passages { passage.cloze.conceals_disguised(@answers) }
+  claim every passage in @passages { passage.headings.conceals_disguised(@answers) }
   // Nor does it hide a word that gives nothing away.
   claim @topic.hides_only(@answers) and @hint.hides_only(@answers)
   claim every passage in @passages { passage.cloze.hides_only(@answers) }
+  claim every passage in @passages { passage.headings.hides_only(@answers) }
 
-pub fn Card.new(source: Source, title: Str, group: Group) -> Card {
+pub fn Card.new(source: Source, sections: [Section], title: Str, group: Group) -> Card {
   claim result.group == group and result.answers.size == group.highlights.size
   claim every i, highlight in group.highlights {
     result.answers[i].tokens == source.tokens_in(highlight)
@@ -69,10 +81,15 @@ pub fn Card.new(source: Source, title: Str, group: Group) -> Card {
     highlight => Answer(source.tokens_in(highlight), opens_item: source.opens_item(highlight))
   )
   places = passages_around(source, group.highlights, group.margin)
-  passages = places.map(span => Passage {
-    span,
-    cloze: Cloze(source.tokens_in(span), group.highlights, answers),
-    breaks: source.breaks_in(span),
+  passages = places.map(span => {
+    above = sections_above(span, places, group.highlights, sections)
+    Passage {
+      span,
+      cloze: Cloze(source.tokens_in(span), group.highlights, answers),
+      breaks: source.breaks_in(span),
+      sections: above,
+      headings: Cloze(tokenize(trail_of(above)), [], answers),
+    }
   })
 
   prove passages.map(passage => passage.span) == places
@@ -87,7 +104,7 @@ pub fn Card.blanks(self) -> List<Piece> {
 }
 
 // The cards, and the answers on each, are in the order in which the chapter has them.
-pub fn cut_cards(source: Source, title: Str, deck: Deck) -> List<Card> {
+pub fn cut_cards(source: Source, sections: [Section], title: Str, deck: Deck) -> List<Card> {
   claim result.size == deck.groups.size
   claim every group in deck.groups {
     any card in result {
@@ -98,7 +115,7 @@ pub fn cut_cards(source: Source, title: Str, deck: Deck) -> List<Card> {
   }
 
   // So all that `Card.new` claims is true of the cards that the page gets.
-  claim every card in result { card == Card(source, title, card.group) }
+  claim every card in result { card == Card(source, sections, title, card.group) }
 
   claim every i in 1..result.size {
     not comes_before(result[i].group.highlights[0], result[i - 1].group.highlights[0])
@@ -117,7 +134,7 @@ pub fn cut_cards(source: Source, title: Str, deck: Deck) -> List<Card> {
 
   groups
     .sorted_by(group => reading_order(group.highlights[0]))
-    .map(group => Card(source, title, group))
+    .map(group => Card(source, sections, title, group))
 }
 
 fn reading_order(span: Span) -> (Int, Int) { (span.from, span.to) }

@@ -1,5 +1,7 @@
 import unicode
-import ./helpers { read_marked }
+import ./context { Margin }
+import ./helpers { read_marked, respiration }
+import ./outline { sections_of }
 
 // A blank to answer is written as _, and a hidden repeat as ~.
 fn Cloze.front(self) -> Text {
@@ -17,7 +19,8 @@ fn Card.front(self) -> Text { @passages.map(passage => passage.cloze.front()).jo
 test "an answer is hidden in the pulled-in sentence, the topic and the hint" {
   (source, highlights) =
     read_marked("Rome slept. The Bastille stood. They took the <Bastille> in <1789>.")
-  card = Card(source, "France, 1789", Group { id: 0, highlights, hint: " think of BASTILLE Day " })
+  card =
+    Card(source, [], "France, 1789", Group { id: 0, highlights, hint: " think of BASTILLE Day " })
   expect card.front() == "The ~ stood. They took the _ in _."
   expect card.topic.front() == "France, ~"
   expect card.hint.front() == "think of ~ Day"
@@ -27,13 +30,13 @@ test "overlapping highlights on separate cards leave whole words, in reading ord
   var deck = Deck()
   _ = deck.add(Span { from: 13, to: 19 })
   _ = deck.add(Span { from: 6, to: 14 })
-  cards = cut_cards(Source("The Tennis Court Oath held."), "", deck)
+  cards = cut_cards(Source("The Tennis Court Oath held."), [], "", deck)
   expect cards.map(card => card.front()) == ["The _ Oath held.", "The Tennis _ held."]
 }
 
 fn front_of(marked: Str) -> Text {
   (source, highlights) = read_marked(marked)
-  Card(source, "", Group { id: 0, highlights }).front()
+  Card(source, [], "", Group { id: 0, highlights }).front()
 }
 
 test "an item that's blanked whole has its lead-in and both neighbors" {
@@ -73,7 +76,10 @@ test "the paragraph after a list has no lead-in" {
 // The card that a stroke over the marked letters makes.
 fn stroked(marked: Str) -> Card {
   (source, strokes) = read_marked(marked)
-  Card(source, "", Group { id: 0, highlights: strokes.filter_map(stroke => source.snap(stroke)) })
+  Card(source, [], "", Group {
+    id: 0,
+    highlights: strokes.filter_map(stroke => source.snap(stroke)),
+  })
 }
 
 fn Card.sides(self) -> (Text, Text) { (@front(), @answers.map(answer => answer.text()).join("|")) }
@@ -138,8 +144,9 @@ test "the three rules hold for the text that's drawn" (
   }
 
   deck.set_hint(0, text)
-  for card in cut_cards(source, text, deck) {
-    front = plain("{card.topic.front()} | {card.front()} | {card.hint.front()}")
+  for card in cut_cards(source, sections_of(source), text, deck) {
+    headings = card.passages.map(passage => passage.headings.front()).join(" | ")
+    front = plain("{card.topic.front()} | {headings} | {card.front()} | {card.hint.front()}")
     for answer in card.answers {
       wording = plain(answer.text())
       if wording.char_list().count(unicode.is_letter) >= 4 { expect not front.contains(wording) }
@@ -157,7 +164,8 @@ test "the three rules hold for the text that's drawn" (
 }
 
 test "any saved highlight makes a card of any text" (text: Text, group: Group) {
-  expect Card(Source(text), text, group).passages.size > 0
+  source = Source(text)
+  expect Card(source, sections_of(source), text, group).passages.size > 0
 }
 
 // Any footnote number may stand at a #, and only a raised one at a ^.
@@ -247,7 +255,7 @@ test "whatever is picked up around a term, the card hides just what the term alo
         if term[term.size - 1].is_digit() and ending.get(1) == '2' { continue }
         (source, strokes) = read_marked("<{opening}{term}{ending}> Yes")
         highlights = strokes.filter_map(stroke => source.snap(stroke))
-        expect Card(source, title, Group { id: 0, highlights }).topic.front()
+        expect Card(source, [], title, Group { id: 0, highlights }).topic.front()
           == "The ~ of Apollo, in a solution, has 2 or 3 parts"
       }
     }
@@ -299,14 +307,14 @@ test "any stroke over a jumble of notes and signs is the one blank of its card" 
   source = Source(text)
   from = start % (text.char_count() + 1)
   highlight = source.snap(Span { from, to: from + 1 + length % 16 }) else return
-  card = Card(source, text, Group { id: 0, highlights: [highlight] })
+  card = Card(source, sections_of(source), text, Group { id: 0, highlights: [highlight] })
   expect card.blanks().map(blank => blank.text()) == [source.text_in(highlight)]
 }
 
 test "an answer is hidden where it's both broken another way and lengthened or singular" {
   (source, highlights) =
     read_marked("Nerves have sodium–potassium pumps. This <sodium-potassium pump> uses ATP.")
-  card = Card(source, "", Group { id: 0, highlights, hint: "think of sodium potassium pumps" })
+  card = Card(source, [], "", Group { id: 0, highlights, hint: "think of sodium potassium pumps" })
   expect card.front() == "Nerves have ~. This _ uses ATP."
   expect card.hint.front() == "think of ~"
   expect front_of("Plants have a cell wall. These <cell-walls> are rigid.")
@@ -385,4 +393,98 @@ test "a page number in an answer, or in a repeat of it, doesn't leave the repeat
   for (first, second) in [("<{broken}>", whole), (broken, "<{whole}>")] {
     expect front_of("{opening} {first}, or {second}.").replace("~", "_") == "{opening} _, or _."
   }
+}
+
+// Each passage, after any headings that it has, which are in brackets.
+fn headed(marked: Str, margin: Margin = Margin {}) -> List<Text> {
+  (source, highlights) = read_marked(marked)
+  Card(source, sections_of(source), "", Group { id: 0, highlights, margin }).passages
+    .map(it => if it.sections.is_empty() {
+      it.cloze.front()
+    } else {
+      "[{it.headings.front()}] {it.cloze.front()}"
+    })
+}
+
+fn headed_for(words: [Str]) -> List<Text> {
+  var marked: Text = respiration
+  for word in words {
+    marked = marked.replace(word.replace("<", "").replace(">", ""), word)
+  }
+
+  headed(marked)
+}
+
+test "twins have the headings of their own sections" {
+  expect headed_for(["<two>"]) == ["[7.1 Glycolysis › Products] The net gain is _ ATP."]
+  expect headed_for(["<one>"]) == ["[7.2 The Krebs Cycle › Products] The net gain is _ ATP."]
+  expect headed_for(["<energy>"]) == ["Cells need _."]
+}
+
+test "a heading hides the answer, and isn't repeated if a passage has it whole" {
+  expect headed_for(["<Glycolysis> yields"]) == ["[7.1 ~ › Products] _ yields pyruvate."]
+  expect headed_for(["<matrix>"]) == ["7.2 The Krebs Cycle\n\nIt runs in the _."]
+  expect headed("7.1 Rome\n\nPay\n\nIt was <salt>.") == ["[7.1 Rome] Pay\n\nIt was _."]
+}
+
+test "each heading comes once, above the first passage that it leads to" {
+  expect headed_for(["<cytoplasm>", "<heat>"])
+    == ["[7.1 Glycolysis] The pathway runs in the _.", "[Products] Some _ is lost."]
+  expect headed("# Rome\n\nSo. Foes:\n1. Gauls\n2. Goths\n3. The <Huns>")
+    == ["[Rome] Foes:", "3. The _"]
+}
+
+test "Markdown's headings lose their signs" {
+  text = "# Rome\n\n## Army\n\nPay\n\nSoldiers got salt.\n\n## Law\n\nThe code had twelve tables."
+  expect headed(text.replace("salt", "<salt>")) == ["[Rome › Army › Pay] Soldiers got _."]
+  expect headed(text.replace("twelve", "<twelve>")) == ["[Rome › Law] The code had _ tables."]
+}
+
+test "a highlight that runs into another section has both, but context that does has not" {
+  text = "Army\n\nMen marched. Pay was salt.\n\nLaw\n\nIt had tables."
+  expect headed(text.replace("salt.\n\nLaw", "<salt.\n\nLaw>")) == ["[Army] Pay was _"]
+  expect headed(text.replace("tables", "<tables>"), margin: Margin { before: 1 })
+    == ["Pay was salt.\n\nLaw\n\nIt had _."]
+}
+
+test "a heading that a passage has only a part of is given in full" {
+  text = "Men ate salt.\n\nPart two. Roman law\n\nSo. Ok. Scribes cut tables."
+  expect headed(text.replace("Roman", "<Roman>")) == ["[Part two. ~ law] _ law"]
+  expect headed(text.replace("salt", "<salt>").replace("cut", "<cut>"), margin: Margin { after: 1 })
+    == ["Men ate _.\n\nPart two.", "[Part two. Roman law] Scribes _ tables."]
+}
+
+test "an answer doesn't show by running from one heading into the next" {
+  expect headed("# File\n\n## Save\n\nPick <File › Save> now.") == ["[~] Pick _ now."]
+}
+
+type Parts = List<(u8, Bool)> where 1 <= it.size <= 14
+
+// The chapter is built from its paragraphs, so the test knows their levels without having to guess.
+test "a card names, once and in order, just the headings that its highlights are under" (
+  parts: Parts,
+) {
+  var text = "", open = List<(Int, Text)>(), expected = List<Text>()
+  for at, (pick, is_marked) in parts {
+    level = Int(pick % 6) + 1
+    if level <= 3 {
+      open.retain(heading => heading.0 < level)
+      open.push((level, "Head{at}x"))
+    }
+
+    word = if is_marked { "<Word{at}x>" } else { "Word{at}x" }
+    text.add(
+      if level <= 3 { "{"#".repeat(level)} Head{at}x {word}\n\n" } else { "Men ate {word}.\n\n" }
+    )
+    if is_marked {
+      for (_, name) in open { expected.push_unique(name) }
+    }
+  }
+
+  if not text.has('<') { return }
+  (source, highlights) = read_marked(text)
+  card = Card(source, sections_of(source), "", Group { id: 0, highlights })
+  above = card.passages.flat_map(passage => tokenize(passage.headings.front()))
+  expect above.map(token => token.text).filter(word => word.starts_with("Head"))
+    == expected.filter(name => not card.front().contains(name))
 }

@@ -20,8 +20,11 @@
   color: var(--muted-foreground);
 }
 
+.headings { margin-bottom: 0.3em; font: 0.75em/1.45 var(--font-sans); color: var(--muted-foreground); }
+.source .headings { font-size: 0.9em; }
+
 /* This marks where some of the chapter is left out, between highlights that are far apart. */
-.passage + .passage { margin-top: 0.5em; padding-top: 0.5em; border-top: 1px dotted var(--muted-foreground); }
+.passage + :is(.headings, .passage) { margin-top: 0.5em; padding-top: 0.5em; border-top: 1px dotted var(--muted-foreground); }
 
 .hint { display: flex; gap: 0.4em; font-size: 0.9em; font-style: italic; color: var(--muted-foreground); }
 .hint :global(svg) { flex: none; width: 1em; height: 1.45em; color: var(--ink-line); }

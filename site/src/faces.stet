@@ -2,6 +2,7 @@
 import icons { Icon }
 import ./card { Card }
 import ./cloze { Cloze, Piece }
+import ./headings { trail_of }
 import ./tokens { text_of }
 
 // Which of the style sheet's five highlighters a card has.
@@ -13,6 +14,9 @@ pub view Front(card: Card) {
     if card.topic.pieces.size > 0 { <p class="topic"><Blanked cloze={card.topic}/></p> }
     <div class="body">
       for i, passage in card.passages key i {
+        if passage.sections.size > 0 {
+          <p class="headings"><Blanked cloze={passage.headings}/></p>
+        }
         <p class="passage">
           <Blanked cloze={passage.cloze} breaks={passage.breaks}/>
         </p>
@@ -39,6 +43,7 @@ view Blanked(cloze: Cloze, breaks: [Size] = []) {
 // The card's passages as the chapter has them, with the answers highlighted.
 pub view FilledPassages(card: Card) {
   for at, passage in card.passages key at {
+    if passage.sections.size > 0 { <p class="headings">{trail_of(passage.sections)}</p> }
     <p class="passage">
       for i, piece in passage.cloze.pieces key i {
         if opens_line(piece, passage.breaks) { <br/> }

@@ -24,7 +24,8 @@ pub fn type_size(card: Card) -> Int? {
 
 fn front_height(card: Card, width: F64) -> F64 {
   passages = card.passages.sum(
-    passage => block_height(front_widths(passage.cloze), width, 1.0)
+    passage => block_height(front_widths(passage.headings), width, 0.85)
+      + block_height(front_widths(passage.cloze), width, 1.0)
       + F64(passage.breaks.size) * line_height
   )
   passages
@@ -34,7 +35,8 @@ fn front_height(card: Card, width: F64) -> F64 {
 
 fn back_height(card: Card, width: F64) -> F64 {
   passages = card.passages.sum(
-    passage => block_height(filled_widths(passage.cloze), width, 0.75)
+    passage => block_height(filled_widths(passage.headings), width, 0.75)
+      + block_height(filled_widths(passage.cloze), width, 0.75)
       + F64(passage.breaks.size) * line_height
   )
   passages + card.blanks().sum(blank => block_height([1.5] + widths(blank.tokens), width, 1.25))

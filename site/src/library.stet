@@ -4,6 +4,7 @@ import storage
 import extra/undo { History }
 import ./chapter { Chapter }
 import ./deck { Deck }
+import ./outline { sections_of }
 import ./source { Source }
 
 const last_open_key = "last-open"
@@ -29,6 +30,7 @@ pub live shelf = @saved.all.map((id, it) => (it.name(), id)).sorted()
 // The text is a value of its own, so that a change to the deck doesn't have it read again.
 pub live text = @chapter.text
 pub live source = Source(@text)
+pub live sections = sections_of(@source)
 
 pub live can_undo = @history.can_undo()
 pub live can_redo = @history.can_redo()

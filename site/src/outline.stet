@@ -9,6 +9,10 @@ pub type Level = Int where 1 <= it <= 3
 // The span begins with the heading. The name is the heading's text, as a card has it.
 pub data Section { span: Span, heading: Span, name: Text }
 
+pub fn Section.is_touched_by(self, highlights: [Span]) -> Bool {
+  highlights.any(highlight => highlight.overlaps(@span))
+}
+
 data Heading { span: Span, level: Level }
 
 fn guessed_level(heading: Str) -> Level {

@@ -93,3 +93,17 @@ test "nor does a card of any other shape of text" {
     )
   )
 }
+
+test "nor does a card that has long headings" {
+  set_time_limit(120s)
+  name = "Homogeneous compounds of ammonium and hemoglobin in women"
+  cards = List.filled_by(16, n => "W{n} is S{n}{" and then the members met".repeat(n)}.").join(" ")
+  tab = open_chapter("# {name}\n\n## {name}\n\n{name}\n\n{cards}")
+  for n in 0..16 { tab.click(word("W{n}")) }
+  tab.click("Print")
+  tab.set_printing(true)
+  expect tab.count(css(".cell .headings")) == 32
+  heights = tab.bounding_boxes(css(".cell")).map(cell => (cell.height * 25.4 / 96.0).round())
+  expect heights[..16] == List.filled(16, 60.0)
+  expect tab.bounding_boxes(css(".grid")).all(grid => grid.height * 25.4 / 96.0 < 240.5)
+}

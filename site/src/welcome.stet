@@ -44,7 +44,7 @@ pub view Welcome() {
 view Demo() {
   chapter = demo_chapter()
 
-  for card in cut_cards(Source(chapter.text), chapter.title, chapter.deck) key card.group.id {
+  for card in cut_cards(Source(chapter.text), [], chapter.title, chapter.deck) key card.group.id {
     <figure aria-label="A passage and its card">
       <blockquote><FilledPassages card={card}/></blockquote>
       <span class="arrow"><Icon name={icons.corner_down_right}/></span>
