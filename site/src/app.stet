@@ -7,6 +7,7 @@ import widgets/tooltips
 import ./caret
 import ./commands
 import ./desk
+import ./heading_menu
 import ./library
 import ./modes
 import ./practice { Practice }
@@ -23,6 +24,7 @@ task start_afresh {
 
   desk.deselect()
   caret.place(none)
+  heading_menu.close()
   modes.switch_to(:highlight)
 }
 

@@ -144,7 +144,7 @@ test "the three rules hold for the text that's drawn" (
   }
 
   deck.set_hint(0, text)
-  for card in cut_cards(source, sections_of(source), text, deck) {
+  for card in cut_cards(source, sections_of(source, []), text, deck) {
     headings = card.passages.map(passage => passage.headings.front()).join(" | ")
     front = plain("{card.topic.front()} | {headings} | {card.front()} | {card.hint.front()}")
     for answer in card.answers {
@@ -165,7 +165,7 @@ test "the three rules hold for the text that's drawn" (
 
 test "any saved highlight makes a card of any text" (text: Text, group: Group) {
   source = Source(text)
-  expect Card(source, sections_of(source), text, group).passages.size > 0
+  expect Card(source, sections_of(source, []), text, group).passages.size > 0
 }
 
 // Any footnote number may stand at a #, and only a raised one at a ^.
@@ -307,7 +307,7 @@ test "any stroke over a jumble of notes and signs is the one blank of its card" 
   source = Source(text)
   from = start % (text.char_count() + 1)
   highlight = source.snap(Span { from, to: from + 1 + length % 16 }) else return
-  card = Card(source, sections_of(source), text, Group { id: 0, highlights: [highlight] })
+  card = Card(source, sections_of(source, []), text, Group { id: 0, highlights: [highlight] })
   expect card.blanks().map(blank => blank.text()) == [source.text_in(highlight)]
 }
 
@@ -398,7 +398,7 @@ test "a page number in an answer, or in a repeat of it, doesn't leave the repeat
 // Each passage, after any headings that it has, which are in brackets.
 fn headed(marked: Str, margin: Margin = Margin {}) -> List<Text> {
   (source, highlights) = read_marked(marked)
-  Card(source, sections_of(source), "", Group { id: 0, highlights, margin }).passages
+  Card(source, sections_of(source, []), "", Group { id: 0, highlights, margin }).passages
     .map(it => if it.sections.is_empty() {
       it.cloze.front()
     } else {
@@ -483,7 +483,7 @@ test "a card names, once and in order, just the headings that its highlights are
 
   if not text.has('<') { return }
   (source, highlights) = read_marked(text)
-  card = Card(source, sections_of(source), "", Group { id: 0, highlights })
+  card = Card(source, sections_of(source, []), "", Group { id: 0, highlights })
   above = card.passages.flat_map(passage => tokenize(passage.headings.front()))
   expect above.map(token => token.text).filter(word => word.starts_with("Head"))
     == expected.filter(name => not card.front().contains(name))

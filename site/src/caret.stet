@@ -5,7 +5,7 @@ import ./source { can_end_highlight }
 import ./span { Span }
 
 var anchor: Span? = none
-var tip: Span? = none
+pub var tip: Span? = none
 
 // The pointer moves the caret too, but it only shows once a key has been used.
 var is_shown = false

@@ -1,14 +1,23 @@
 import json { Json }
 import unicode
 import ./deck { Deck }
+import ./outline { Correction }
 
 // All that's saved about a chapter. Its cards are cut afresh from this whenever it changes.
-pub data Chapter { title: Text, text: Text, deck: Deck }
+pub data Chapter { title: Text, text: Text, deck: Deck, corrections: List<Correction> = [] }
 
 pub Chapter is Json
 
 pub fn Chapter.new(title: Str, text: Str) -> Chapter {
   Chapter { title: unicode.trim(title), text, deck: Deck() }
+}
+
+// Takes the place of any earlier correction to the same paragraph.
+pub fn Chapter.correct(edit self, correction: Correction) {
+  match @corrections.find_where(it => it.paragraph == correction.paragraph) {
+    some(at) => @corrections[at] = correction
+    none => @corrections.push(correction)
+  }
 }
 
 // A chapter with no title is known by its first words.

@@ -2,16 +2,18 @@
 import widgets/dialog
 import widgets/shortcuts { Command }
 import ./desk
+import ./heading_menu
 import ./library
 import ./modes
 import ./pen
 
-pub type Action = link | hint | delete | cancel | undo | redo | help
+pub type Action = link | hint | heading | delete | cancel | undo | redo | help
 
 const all_commands: List<Command<Action>> = [
   Command { id: :link, label: "Link the next highlight to this card", keys: "l" },
   Command { id: :hint, label: "Write this card’s hint", keys: "h" },
   Command { id: :delete, label: "Delete this card", keys: "delete" },
+  Command { id: :heading, label: "Set this paragraph’s heading level", keys: "o" },
   Command { id: :cancel, label: "Cancel or deselect", keys: "escape" },
   Command { id: :undo, label: "Undo", keys: "mod+z" },
   Command { id: :redo, label: "Redo", keys: "mod+shift+z" },
@@ -25,7 +27,7 @@ var listener = shortcuts.Listener()
 var shows_help = false
 
 pub fn press(event: KeyEvent) {
-  if not library.is_open or modes.current != :highlight { return }
+  if not library.is_open or modes.current != :highlight or heading_menu.is_open { return }
   if @listener.press(event, all_commands + aliases) is some(chosen) { run(chosen) }
 }
 
@@ -33,6 +35,7 @@ pub fn run(chosen: Action) {
   match chosen {
     :link => desk.toggle_linking()
     :hint => if desk.selected is not none { Window.focus("hint") }
+    :heading => heading_menu.open_at_caret()
     :delete => if desk.selected_id is some(id) { desk.remove(id) }
     :cancel => cancel()
     :undo => library.undo()

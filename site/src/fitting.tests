@@ -24,5 +24,5 @@ test "headings take room too" {
     read_marked("# {name}\n\n## {name}\n\n{name}\n\n<Paris>" + " rose".repeat(135))
   group = Group { id: 0, highlights }
   expect type_size(Card(source, [], "", group)) is not none
-  expect type_size(Card(source, sections_of(source), "", group)) is none
+  expect type_size(Card(source, sections_of(source, []), "", group)) is none
 }

@@ -4,7 +4,8 @@ import storage
 import extra/undo { History }
 import ./chapter { Chapter }
 import ./deck { Deck }
-import ./outline { sections_of }
+import ./outline { Correction, Level }
+import ./paragraphs { Paragraph }
 import ./source { Source }
 
 const last_open_key = "last-open"
@@ -30,7 +31,10 @@ pub live shelf = @saved.all.map((id, it) => (it.name(), id)).sorted()
 // The text is a value of its own, so that a change to the deck doesn't have it read again.
 pub live text = @chapter.text
 pub live source = Source(@text)
-pub live sections = sections_of(@source)
+
+// So are the corrections, so that it doesn't have the sections found again.
+live corrections = @chapter.corrections
+pub live sections = outline.sections_of(@source, @corrections)
 
 pub live can_undo = @history.can_undo()
 pub live can_redo = @history.can_redo()
@@ -73,6 +77,16 @@ pub fn set_hint(id: Int, hint: Str) {
   var changed = copy @chapter
   changed.deck.set_hint(id, hint)
   save(changed, hinted_card: id)
+}
+
+pub fn level_of(paragraph: Paragraph) -> Level? {
+  outline.level_of(@source, @corrections, paragraph)
+}
+
+pub fn set_level(paragraph: Paragraph, level: Level?) {
+  var changed = copy @chapter
+  changed.correct(Correction { paragraph: paragraph.span, level })
+  save(changed)
 }
 
 pub fn undo() {

@@ -1,10 +1,16 @@
 // Finds a chapter's sections, from its headings.
+import json { Json }
 import ./paragraphs { Paragraph }
 import ./source { Source }
 import ./span { Span }
 
 // Level 1 is the outermost.
 pub type Level = Int where 1 <= it <= 3
+
+// The level that the student chose for a paragraph, which is none if she said it's no heading.
+pub data Correction { paragraph: Span, level: Level? }
+
+pub Correction is Json
 
 // The span begins with the heading. The name is the heading's text, as a card has it.
 pub data Section { span: Span, heading: Span, name: Text }
@@ -27,7 +33,12 @@ fn guessed_level(heading: Str) -> Level {
 }
 
 // It's none if the paragraph isn't a heading.
-pub fn level_of(source: Source, paragraph: Paragraph) -> Level? {
+pub fn level_of(source: Source, corrections: [Correction], paragraph: Paragraph) -> Level? {
+  if not paragraph.may_be_heading { return none }
+  if corrections.first_where(it => it.paragraph == paragraph.span) is some(hers) {
+    return hers.level
+  }
+
   if paragraph.is_heading { guessed_level(source.text_in(paragraph.span)) } else { none }
 }
 
@@ -43,9 +54,10 @@ fn without_signs(heading: Str) -> Str {
 }
 
 // The chapter's sections, in the order of their headings.
-pub fn sections_of(source: Source) -> List<Section> {
+pub fn sections_of(source: Source, corrections: [Correction]) -> List<Section> {
   headings = source.paragraphs.filter_map(
-    paragraph => level_of(source, paragraph).map(level => Heading { span: paragraph.span, level })
+    paragraph => level_of(source, corrections, paragraph)
+      .map(level => Heading { span: paragraph.span, level })
   )
   last = source.paragraphs.last() else return []
 

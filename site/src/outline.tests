@@ -1,6 +1,6 @@
 fn level_in(text: Str) -> Level? {
   source = Source(text)
-  level_of(source, source.paragraphs[0])
+  level_of(source, [], source.paragraphs[0])
 }
 
 test "a heading's level goes by how it opens" {
@@ -23,7 +23,7 @@ test "a heading's level goes by how it opens" {
 
 fn sections_in(text: Str) -> List<(Text, Text)> {
   source = Source(text.replace("|", "\n\n"))
-  sections_of(source).map(it => (it.name, source.text_in(it.span).trim().replace("\n\n", "|")))
+  sections_of(source, []).map(it => (it.name, source.text_in(it.span).trim().replace("\n\n", "|")))
 }
 
 expect sections_in("").is_empty() and sections_in("Rome fell.|214").is_empty()
@@ -45,4 +45,12 @@ test "a name loses Markdown's signs, and no others" {
   expect without_signs("### Pay") == "Pay" and without_signs("## Army  ##") == "Army"
   expect without_signs("# Rule #1 of C#") == "Rule #1 of C#"
   expect without_signs("###") == "###"
+}
+
+test "a correction overrules the guess, but makes no heading of an item or a page number" {
+  source = Source("# Rome\n\nWhy?\n\n214\n\n- Gauls\n- Goths")
+  level: Level? = each(some(1), some(2), some(3), none)
+  corrections = source.paragraphs.map(paragraph => Correction { paragraph: paragraph.span, level })
+  expect source.paragraphs.map(paragraph => level_of(source, corrections, paragraph))
+    == [level, level, none, none, none]
 }

@@ -4,8 +4,14 @@ import ./lists { Item, ItemList, are_lists_in_order }
 import ./sentences { without_footnote }
 import ./span { Span }
 
-// Each item of a list is a paragraph, and only those have a marker.
-pub data Paragraph { span: Span, is_heading: Bool = false, marker: Span? = none }
+// Each item of a list is a paragraph, and only those have a marker. `is_heading` is a guess, which
+// the student can correct unless the paragraph is an item or a page number.
+pub data Paragraph {
+  span: Span,
+  is_heading: Bool = false,
+  may_be_heading: Bool = false,
+  marker: Span? = none,
+}
 
 fn ordinary_paragraph(first: Line, last: Line) -> Paragraph {
   claim result.span == first.span.through(last.span) and result.marker is none
@@ -16,7 +22,7 @@ fn ordinary_paragraph(first: Line, last: Line) -> Paragraph {
     and without_footnote(ending).last()?.kind == :word
     and not opens_with_bullet(first.tokens)
     and not first.is_page_number
-  Paragraph { span, is_heading }
+  Paragraph { span, is_heading, may_be_heading: not first.is_page_number }
 }
 
 pub spec fn are_paragraphs_in_order(paragraphs: [Paragraph]) -> Bool {

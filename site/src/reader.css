@@ -4,6 +4,7 @@ article {
   max-width: 44rem;
   margin: 0 auto;
   padding: calc(var(--gutter) * 1.5) calc(var(--gutter) * 2);
+  padding-inline-start: max(2rem, var(--gutter) * 2);
   font: clamp(1.08rem, 2.5vw, 1.2rem) / 1.75 var(--font-book);
   overflow-wrap: anywhere;
   cursor: text;
@@ -13,12 +14,17 @@ article {
   touch-action: pan-y pinch-zoom;
 }
 
-article > * + * { margin-top: 0.9em; }
+.block { position: relative; }
+.block + :where(.block) { margin-top: 0.9em; }
 h2 { font: 700 1.55em/1.3 var(--font-book); }
 h3 { font: 700 1.25em/1.4 var(--font-book); }
 h4 { font: italic 700 1.05em/1.5 var(--font-book); }
-p + :is(h2, h3, h4) { margin-top: 1.4em; }
-:is(h2, h3, h4) + p { margin-top: 0.4em; }
+:not(.heading) + .heading { margin-top: 1.75em; }
+.heading + :not(.heading) { margin-top: 0.4em; }
+
+/* A phone moves a tap to the nearest thing that responds to one. Without an :active rule, a tap on a
+   paragraph's first word would go to the button beside it. */
+:is(p, h2, h3, h4):active { cursor: text; }
 
 /* The padding fills the gap between lines, so that the pointer is always over some word. */
 span { padding-block: 0.32em; scroll-margin: 3em; }

@@ -3,8 +3,8 @@ import browser
 import ./caret
 import ./desk { Mark }
 import ./faces { ink }
+import ./heading_menu { HeadingButton, HeadingMenu }
 import ./library
-import ./outline { level_of }
 import ./paragraphs { Paragraph }
 import ./pen
 import ./span { Span }
@@ -32,7 +32,7 @@ pub view Reader() {
       id="chapter"
       class="paper"
       tabindex="0"
-      aria-label="Chapter. The arrow keys move by word, Shift selects more, and Enter highlights."
+      aria-label="Chapter. Arrows move by word, Shift selects, Enter highlights and O sets a heading."
       on.keydown={if caret.press(event) { event.prevent_default() }}
       on.pointerdown={
         if event.button == 0 and token_under(event.client_x, event.client_y) is some(token) {
@@ -53,18 +53,22 @@ pub view Reader() {
       }
     </article>
     <CaretAnnouncement/>
+    <HeadingMenu/>
   </div>
 }
 
 view Block(paragraph: Paragraph) {
-  live level = level_of(library.source, paragraph)
+  live level = library.level_of(paragraph)
 
-  match @level {
-    some(1) => <h2 dir="auto"><Words paragraph={paragraph}/></h2>
-    some(2) => <h3 dir="auto"><Words paragraph={paragraph}/></h3>
-    some(_) => <h4 dir="auto"><Words paragraph={paragraph}/></h4>
-    none => <p dir="auto"><Words paragraph={paragraph}/></p>
-  }
+  <div class="block" class.heading={@level is not none}>
+    if paragraph.may_be_heading { <HeadingButton paragraph={paragraph} level={@level}/> }
+    match @level {
+      some(1) => <h2 dir="auto"><Words paragraph={paragraph}/></h2>
+      some(2) => <h3 dir="auto"><Words paragraph={paragraph}/></h3>
+      some(_) => <h4 dir="auto"><Words paragraph={paragraph}/></h4>
+      none => <p dir="auto"><Words paragraph={paragraph}/></p>
+    }
+  </div>
 }
 
 view CaretAnnouncement() {

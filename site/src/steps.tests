@@ -1,5 +1,5 @@
 // Steps that the page tests share.
-import test_tabs { BrowserTab, css, open_tab }
+import test_tabs { BrowserTab, css, open_tab, role }
 
 pub fn open_chapter(text: Str, title: Str = "") -> BrowserTab {
   tab = open_tab("/")
@@ -22,3 +22,11 @@ pub fn sweep(tab: BrowserTab, from: Str, to: Str) {
 pub fn fronts(tab: BrowserTab) -> List<Text> { tab.texts(css(".cards .front .body")) }
 
 pub fn answers(tab: BrowserTab) -> List<Text> { tab.texts(css(".cards .answers")) }
+
+pub fn trails(tab: BrowserTab) -> List<Text> { tab.texts(css(".cards .headings")) }
+
+// Corrects the first paragraph of the chapter's text that has this opening.
+pub fn set_level(tab: BrowserTab, text: Str, opening: Str, choice: Str) {
+  tab.click(css("#level-{text.cut_text(opening).0.char_count()}"))
+  tab.click(role(:menuitemradio, choice))
+}
