@@ -1,6 +1,6 @@
 import test_tabs { css, open_blank_tab, open_tab, role, wait }
 import ./helpers { respiration }
-import ./steps { answers, fronts, open_chapter, set_level, trails, word }
+import ./steps { answers, edit_text, fronts, open_chapter, set_level, trails, word }
 
 with test_tabs
 
@@ -24,6 +24,10 @@ test "cards follow a correction at once, which is saved and is one step to undo"
   expect trails(tab) == corrected
   tab.reload()
   expect trails(tab) == corrected
+  edit_text(tab, "Read this first.\n\n{respiration}")
+  expect trails(tab) == corrected
+  edit_text(tab, respiration.replace("slows", "stops"))
+  expect trails(tab) == [first, "7.2 The Krebs Cycle", "7.2 The Krebs Cycle"]
 }
 
 test "the keys set the level of the caret's paragraph, and do nothing else meanwhile" {

@@ -1,10 +1,12 @@
-// Carries a chapter's highlights over to an edited text.
+// Carries a chapter's highlights and corrections over to an edited text.
 import diff
 import ./chapter { Chapter }
 import ./deck { Deck }
+import ./outline { Correction }
 import ./source { Source }
 import ./span { Span }
 import ./tokens { Token }
+import ./twins { surviving_paragraphs }
 
 fn without_spaces(tokens: [Token]) -> List<Token> { tokens.filter(token => token.kind != :space) }
 
@@ -71,7 +73,7 @@ spec fn words_at(source: Source, span: Span) -> [Text] {
   source.tokens_in(span).filter(token => token.kind != :space).map(token => token.key)
 }
 
-fn wording(source: Source, span: Span) -> List<Text> {
+pub fn wording(source: Source, span: Span) -> List<Text> {
   claim result == words_at(source, span)
 
   keys_of(without_spaces(source.tokens_in(span)))
@@ -128,22 +130,66 @@ spec fn has_the_same_words(deck: Deck, after: Source, old_deck: Deck, before: So
   }
 }
 
-fn carried_over(deck: Deck, before: Source, after: Source) -> Deck {
+fn carried_over(deck: Deck, before: Source, after: Source, places: Map<Size, Span>) -> Deck {
   claim has_the_same_words(result, after, deck, before)
 
-  places = surviving_tokens(before, after)
   deck.moved(span => follow(span, before, after, places))
 }
 
+// Each correction is one of the old ones, and is on the same words.
+spec fn corrects_the_same_words(
+  corrections: [Correction],
+  after: Source,
+  old_corrections: [Correction],
+  before: Source,
+) -> Bool {
+  every now in corrections {
+    any was in old_corrections {
+      now.level == was.level and words_at(after, now.paragraph) == words_at(before, was.paragraph)
+    }
+  }
+}
+
+fn corrections_carried_over(
+  corrections: [Correction],
+  before: Source,
+  after: Source,
+  places: Map<Size, Span>,
+) -> List<Correction> {
+  claim corrects_the_same_words(result, after, corrections, before)
+
+  if corrections.is_empty() { return [] }
+  paragraphs = surviving_paragraphs(before, after, places)
+  corrections.filter_map(was => {
+    paragraph = try paragraphs.get(was.paragraph)
+    if wording(after, paragraph) != wording(before, was.paragraph) { return none }
+    Correction { paragraph, level: was.level }
+  })
+}
+
 // A highlight stays on its words, and is dropped if they've changed or its sentence is rewritten.
+// A correction stays with its paragraph, unless that has changed its words.
 pub fn revised(chapter: Chapter, title: Str, text: Str) -> Chapter {
   claim result.title == title and result.text == text
   claim if text == chapter.text {
-    result.deck == chapter.deck
+    result.deck == chapter.deck and result.corrections == chapter.corrections
   } else {
     has_the_same_words(result.deck, Source(text), chapter.deck, Source(chapter.text))
+      and corrects_the_same_words(
+        result.corrections,
+        Source(text),
+        chapter.corrections,
+        Source(chapter.text),
+      )
   }
 
   if text == chapter.text { return Chapter { ..chapter, title } }
-  Chapter { title, text, deck: carried_over(chapter.deck, Source(chapter.text), Source(text)) }
+  (before, after) = (Source(chapter.text), Source(text))
+  places = surviving_tokens(before, after)
+  Chapter {
+    title,
+    text,
+    deck: carried_over(chapter.deck, before, after, places),
+    corrections: corrections_carried_over(chapter.corrections, before, after, places),
+  }
 }

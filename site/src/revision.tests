@@ -169,3 +169,60 @@ test "a highlight over two sentences is judged by both" {
 test "a highlighted page number stays through an edit" {
   carries_over("Rome slept.\n\n<214>\n\nIt fell.", "Lyon wove silk.\n\n<214>\n\nIt fell.")
 }
+
+// Edits the first text into the second. A bar divides paragraphs, and the corrected ones are
+// marked.
+fn stays_corrected(before: Str, after: Str) {
+  (source, paragraphs) = read_marked(before.replace("|", "\n\n"))
+  var chapter = Chapter("", source.text)
+  for paragraph in paragraphs { chapter.correct(Correction { paragraph, level: 2 }) }
+
+  (edited, expected) = read_marked(after.replace("|", "\n\n"))
+  expect revised(chapter, "", edited.text).corrections.sorted_by(it => it.paragraph.from)
+    == expected.map(paragraph => Correction { paragraph, level: 2 })
+}
+
+test "a correction stays with a paragraph that has the same words, even if it's moved" {
+  stays_corrected("<Why now?>|Rome fell.", "Read this.|<WHY\nnow?>|Paris rose.")
+  stays_corrected("<Why?>|Rome fell.|Paris rose.", "Rome fell.|Paris rose.|<Why?>")
+  stays_corrected("<Why?>|Rome fell.", "So. Why? Ask.|Lyon wove.|<Why?>|Paris rose.")
+}
+
+test "it goes if its paragraph is reworded, lengthened, joined, split or cut" {
+  for after in ["Why? Ask them.", "Why? Ask. Now.", "Why? Ask. Rome fell.", "Why?|Ask.", "So."] {
+    stays_corrected("<Why? Ask.>|Rome fell.", "{after}|Rome fell.")
+  }
+}
+
+test "it never passes to its paragraph's twin" {
+  before = "So.|<Aims>|Rome fell.|Aims|Paris rose."
+  stays_corrected(before, "So.|Aims|Paris rose.")
+  stays_corrected(before, "So.|Goals|Rome fell.|Aims|Paris rose.")
+  stays_corrected(before, "So.|Aims|Lyon wove.|<Aims>|Rome fell.|Aims|Paris rose.")
+  stays_corrected(before, "So.|Aims|Paris rose.|<Aims>|Rome fell.")
+  stays_corrected("So.|Aims|Rome fell.|<Aims>|Paris rose.", "So.|<Aims>|Paris rose.")
+}
+
+test "it stays among twins whose neighbors are alike too, or have all changed" {
+  stays_corrected(
+    "Aims|So.|Aims|So.|<Aims>|So.|Aims|So.",
+    "Hi.|Aims|So.|Aims|So.|<Aims>|So.|Aims|So.",
+  )
+  stays_corrected("Ann.|Aims|Bo.|<Aims>|Cy.", "Di.|Aims|Ed.|<Aims>|Flo.")
+}
+
+type Shuffle = List<(Fate, u8, Bool)> where it.size <= 10
+
+test "each correction keeps its own twin, however sections are added, cut and moved" (
+  sections: Shuffle,
+) {
+  var before = "", after = List<(u8, Text)>()
+  for number, (fate, rank, is_corrected) in sections {
+    heading = if is_corrected and fate == :kept { "<Products>" } else { "Products" }
+    section = "{heading}|Step {number} yields ATP.|"
+    if fate != :added { before.add(section) }
+    if fate != :cut { after.push((rank, section)) }
+  }
+
+  stays_corrected(before, after.sorted_by(it => it.0).map(it => it.1).join(""))
+}

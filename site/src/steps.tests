@@ -30,3 +30,11 @@ pub fn set_level(tab: BrowserTab, text: Str, opening: Str, choice: Str) {
   tab.click(css("#level-{text.cut_text(opening).0.char_count()}"))
   tab.click(role(:menuitemradio, choice))
 }
+
+pub fn edit_text(tab: BrowserTab, text: Str) {
+  tab.click(css("#chapters"))
+  tab.click("Edit title or text")
+  tab.type("Chapter text", "")
+  tab.paste("Chapter text", text)
+  tab.click("Save")
+}
