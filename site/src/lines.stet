@@ -20,15 +20,18 @@ const longest_wrapped_line = 100
 // A column's width is judged by this many lines on each side.
 const nearby_lines = 4
 
+const tab_width = 4
+
 // A line is `wrapped` if it was broken only because it ran out of room. It's `unclear` if it ran
 // out of room just as a sentence ended. A page number below it counts as a blank line.
 pub type Ending = wrapped | unclear | finished | before_blank
 
-// A line that isn't blank.
+// A line that isn't blank. Its `indent` is a count of characters, and `indent_width` is in spaces.
 pub data Line {
   tokens: [Token],
   span: Span,
   indent: Int,
+  indent_width: Int,
   marker: Marker?,
   ending: Ending,
   is_page_number: Bool,
@@ -116,6 +119,8 @@ fn ending_of(line: [Token], rest: [Token], full_width: Int) -> Ending {
   if width(line) <= longest_wrapped_line { :unclear } else { :finished }
 }
 
+fn indent_before(chars: [Char]) -> [Char] { chars[(chars.find_last('\n') else -1) + 1..] }
+
 pub fn lines_of(chars: [Char], tokens: [Token]) -> List<Line> {
   proved require is_in_order(tokens)
   claim is_divided_into(tokens, spans_of(result))
@@ -139,14 +144,15 @@ pub fn lines_of(chars: [Char], tokens: [Token]) -> List<Line> {
     proof next_run_divides(tokens, start, start + row.size, spans_of(lines))
     rest = tokens[start + row.size..]
     if span_of(row) is some(span) {
-      indent = span.from - (chars[..span.from].find_last('\n').map(at => at + 1) else 0)
+      indent = indent_before(chars[..span.from])
       marker = marker_at(chars, span.from)
       full_width = full_width_of(column_width_at(chars, text_rows, text_row) else widest)
       spec earlier = spans_of(lines)
       lines.push(Line {
         tokens: row,
         span,
-        indent,
+        indent: indent.size,
+        indent_width: indent.sum(c => if c == '\t' { tab_width } else { 1 }),
         marker,
         ending: ending_of(row, rest, full_width),
         is_page_number: is_page_number_in(span, row),

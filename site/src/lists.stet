@@ -1,10 +1,11 @@
 // Finds the lists of pasted text.
 import ./lines { Line, are_lines_in_order, has_whole_lines }
 import ./markers { Marker, comes_after }
+import ./nesting { Nesting }
 import ./span { Span }
 
-// An item's span begins with its marker.
-pub data Item { marker: Marker, span: Span }
+// An item's span begins with its marker. Its parents are the items that it's inside, all the way out.
+pub data Item { marker: Marker, span: Span, parents: List<Span> }
 
 // A marked line on its own is no list, since it may only be where "April 2." was wrapped.
 pub data ItemList { items: List<Item> } where items.size >= 2
@@ -85,7 +86,7 @@ fn items_from(lines: [Line], start: Size) -> (List<Item>, Size) {
     any item in items { item.span.covers(lines[i].span) }
   }
 
-  var found = List<Item>(), at = start
+  var found = List<Item>(), nesting = Nesting(), at = start
   while lines.get(at)?.marker is some(marker) {
     invariant every item in found {
       start < at
@@ -95,7 +96,8 @@ fn items_from(lines: [Line], start: Size) -> (List<Item>, Size) {
 
     first = lines[at]
     at += count_item_lines(lines[at..], marker.span)
-    found.push(Item { marker, span: first.span.through(lines[at - 1].span) })
+    span = first.span.through(lines[at - 1].span)
+    found.push(Item { marker, span, parents: nesting.add(span, marker, first.indent_width) })
   }
 
   (found, at)

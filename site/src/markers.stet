@@ -7,8 +7,11 @@ const small_numerals = "i ii iii iv v vi vii viii ix x xi xii xiii xiv xv xvi xv
 const roman_numerals = [word_list(small_numerals), word_list(small_numerals.upper_ascii())]
 const longest_marker = "(xviii)".size
 
-// A bullet has an empty label. Only its list can tell whether a marker such as "A." is an initial.
-pub data Marker { span: Span, label: Text = "", may_be_initial: Bool = false }
+pub type Kind = bullet(Char) | digits | letter(is_capital: Bool) | roman(is_capital: Bool)
+
+// A bullet has an empty label. Only its list can tell whether a marker such as "A." is an initial,
+// or whether the numeral "i" is really a letter.
+pub data Marker { span: Span, kind: Kind, label: Text = "", may_be_initial: Bool = false }
 
 // The last two are what Word's bullets become when they're copied.
 pub fn is_bullet(c: Char) -> Bool {
@@ -18,11 +21,13 @@ pub fn is_bullet(c: Char) -> Bool {
 
 fn is_cased(c: Char) -> Bool { unicode.is_lower(c) or unicode.is_upper(c) }
 
-fn is_label(label: [Char]) -> Bool {
+// It's none if these characters are no label.
+fn kind_of(label: [Char]) -> Kind? {
   match label {
-    [c] => c.is_digit() or is_cased(c)
-    ['0'..='9', '0'..='9'] => true
-    else => roman_numerals.any(numerals => numerals.has(Text.from_chars(label)))
+    ['0'..='9'] | ['0'..='9', '0'..='9'] => :digits
+    [c, ..] if roman_numerals.any(it => it.has(Text.from_chars(label))) => :roman(unicode.is_upper(c))
+    [c] if is_cased(c) => :letter(unicode.is_upper(c))
+    else => none
   }
 }
 
@@ -31,15 +36,17 @@ pub fn marker_at(chars: [Char], from: Size) -> Marker? {
   size = try chars[from..].first_items(longest_marker + 1).find_where(c => c.is_space())
   written = chars[from..from + size]
   label = match written {
-    [bullet] if is_bullet(bullet) => return Marker { span: Span { from, to: from + 1 } }
+    [bullet] if is_bullet(bullet) => {
+      return Marker { span: Span { from, to: from + 1 }, kind: :bullet(bullet) }
+    }
     ['(', .., ')'] => written[1..size - 1]
     [.., '.' | ')'] => written[..size - 1]
     else => return none
   }
 
-  if not is_label(label) { return none }
+  kind = try kind_of(label)
   may_be_initial = written is [letter, '.'] and unicode.is_upper(letter)
-  Marker { span: Span { from, to: from + size }, label: Text.from_chars(label), may_be_initial }
+  Marker { span: Span { from, to: from + size }, kind, label: Text.from_chars(label), may_be_initial }
 }
 
 // Whether one label is the next after another. Both "j" and "ii" are after "i".
