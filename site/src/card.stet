@@ -3,7 +3,7 @@ import ./answer { Answer }
 import ./cloze { Cloze, Piece }
 import ./context {
   are_separate, explains_it_and_they, explains_lead_ins, has_context, has_lead_ins,
-  has_no_loose_end, has_nothing_more, passages_around,
+  has_no_loose_end, has_nothing_more, has_parents, passages_around,
 }
 import ./deck { Deck, Group }
 import ./headings { sections_above, trail_of }
@@ -73,8 +73,9 @@ pub fn Card.new(source: Source, sections: [Section], title: Str, group: Group) -
   claim has_nothing_more(source, group.highlights, group.margin, spans)
   claim every span in spans { has_no_loose_end(source, group.highlights, span) }
 
-  // A card that's cut from a list says what the list is about.
+  // A card that's cut from a list says what the list is about, and what its item is inside.
   claim has_lead_ins(source, group.highlights, spans)
+  claim has_parents(source, group.highlights, spans)
   claim explains_lead_ins(source, group.highlights, spans)
 
   answers = group.highlights.map(

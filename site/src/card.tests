@@ -488,3 +488,28 @@ test "a card names, once and in order, just the headings that its highlights are
   expect above.map(token => token.text).filter(word => word.starts_with("Head"))
     == expected.filter(name => not card.front().contains(name))
 }
+
+test "an inner item has its parent, by its bullet or by its indent" {
+  text = "Fermentation has two kinds:\n• Lactic\n◦ In muscle\n◦ No gas\n• Alcoholic\n◦ In <yeast>"
+  expect front_of(text) == "Fermentation has two kinds: … • Alcoholic\n◦ In _"
+  expect front_of(text.replace("◦", "  •")) == "Fermentation has two kinds: … • Alcoholic\n  • In _"
+  expect front_of(text.replace("◦", "•")) == "Fermentation has two kinds: … • In _"
+}
+
+test "it has its parents all the way out, and an outer item has none" {
+  text = """
+    Know these:
+    1. Torts
+    2. Crimes
+    3. A contract needs:
+    (a) An offer
+    (b) Acceptance
+    (c) Capacity
+    (i) Full age
+    (ii) Sound mind
+    4. Living trusts
+    """
+  expect front_of(text.replace("age", "<age>"))
+    == "Know these: … 3. A contract needs: … (c) Capacity\n(i) Full _"
+  expect front_of(text.replace("trusts", "<trusts>")) == "Know these: … 4. Living _"
+}

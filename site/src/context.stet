@@ -1,6 +1,5 @@
 // Chooses how much of the chapter goes on a card.
 import json { Json }
-import ./lists { ItemList }
 import ./markers { may_be_label }
 import ./source { Source }
 import ./span { Span, are_in_order }
@@ -112,16 +111,42 @@ fn first_pulled_in(source: Source, own: Int) -> Int {
   first
 }
 
+// The sentences that introduce a highlight in a list, which are the list's lead-in and the last of
+// each of its item's parents. The nearest is first.
+fn lead_ins_of(source: Source, highlight: Span) -> List<Int> {
+  claim every at in result { is_lead_in(source, highlight, at) }
+  claim every at in 0..source.sentences.size {
+    result.has(at) or not is_lead_in(source, highlight, at)
+  }
+
+  var found = List<Int>()
+  for list in source.lists {
+    if not highlight.overlaps(list.span()) { continue }
+    if source.lead_in(list) is some(at) { found.push(at) }
+    for item in list.items {
+      if highlight.overlaps(item.span) {
+        found += item.parents.map(parent => last_sentence(source, parent))
+      }
+    }
+  }
+
+  found.sorted_by(at => -at)
+}
+
 // Goes back from a passage's first sentence by this many that the card wouldn't have anyway.
 fn step_back(source: Source, highlight: Span, first: Int, count: u8) -> Int {
   claim result <= first - count
   claim every at in max(0, result)..first - count { leads_in(source, highlight, count, at) }
 
-  list = source.lists.first_where(it => it.span().overlaps(highlight)) else return first - count
-  lead_in = source.lead_in(list) else return first - count
-  steps_to_join = max(0, first - lead_in - 1 - longest_filled_gap)
-  if count <= steps_to_join { return first - count }
-  min(first, first_pulled_in(source, lead_in)) - (count - steps_to_join)
+  var start = first, left = Int(count)
+  for lead_in in lead_ins_of(source, highlight) {
+    steps_to_join = max(0, start - lead_in - 1 - longest_filled_gap)
+    if left <= steps_to_join { break }
+    left -= steps_to_join
+    start = min(start, first_pulled_in(source, lead_in))
+  }
+
+  start - left
 }
 
 fn passage_around(source: Source, highlight: Span, linked: [Span], margin: Margin) -> Span {
@@ -149,7 +174,7 @@ fn passage_around(source: Source, highlight: Span, linked: [Span], margin: Margi
 }
 
 fn lead_ins_for(source: Source, highlights: [Span]) -> List<Span> {
-  claim has_lead_ins(source, highlights, result)
+  claim has_lead_ins(source, highlights, result) and has_parents(source, highlights, result)
   claim explains_lead_ins(source, highlights, result)
   claim every passage in result { has_no_loose_end(source, [], passage) }
   claim every passage in result {
@@ -164,31 +189,17 @@ fn lead_ins_for(source: Source, highlights: [Span]) -> List<Span> {
     }
   }
 
-  var lead_ins = List<Span>()
-  for done, list in source.lists {
-    invariant every i in 0..done {
-      not highlights.any(it => it.overlaps(source.lists[i].span()))
-        or source.lead_in(source.lists[i]) is none
-        or any span in lead_ins { is_introduction(source, source.lists[i], span) }
-    }
-
-    if not highlights.any(it => it.overlaps(list.span())) { continue }
-    lead_ins.push(introduction(source, list) else continue)
-  }
-
-  lead_ins
+  highlights
+    .flat_map(highlight => lead_ins_of(source, highlight))
+    .map(at => introduction(source, at))
 }
 
-// A list's lead-in, with the sentences that it pulls in.
-fn introduction(source: Source, list: ItemList) -> Span? {
-  claim if result is some(span) {
-    is_introduction(source, list, span)
-  } else {
-    source.lead_in(list) is none
-  }
+// A lead-in, with the sentences that it pulls in.
+fn introduction(source: Source, lead_in: Int) -> Span {
+  require 0 <= lead_in < source.sentences.size
+  claim is_introduction(source, lead_in, result)
 
-  at = try source.lead_in(list)
-  source.sentences[first_pulled_in(source, at)].through(source.sentences[at])
+  source.sentences[first_pulled_in(source, lead_in)].through(source.sentences[lead_in])
 }
 
 fn are_close(source: Source, earlier: Span, later: Span) -> Bool {
@@ -240,7 +251,8 @@ fn joined(source: Source, wanted: [Span]) -> List<Span> {
 // What each highlight and each of their lists would have on a card by itself.
 fn wanted_spans(source: Source, highlights: [Span], margin: Margin) -> List<Span> {
   claim has_context(source, highlights, margin, result)
-  claim has_lead_ins(source, highlights, result) and explains_lead_ins(source, highlights, result)
+  claim has_lead_ins(source, highlights, result) and has_parents(source, highlights, result)
+  claim explains_lead_ins(source, highlights, result)
   claim every span in result { has_whole_sentences(source, span) }
   claim every span in result { has_no_loose_end(source, highlights, span) }
   claim every span in result { is_all_called_for(source, highlights, margin, span) }
@@ -256,13 +268,13 @@ fn wanted_spans(source: Source, highlights: [Span], margin: Margin) -> List<Span
 }
 
 // The passages of a card, in reading order. There's just one unless the highlights are far from
-// each other, or from their list's lead-in.
+// each other, or from their items' parents or their list's lead-in.
 pub fn passages_around(source: Source, highlights: [Span], margin: Margin) -> List<Span> {
   claim every highlight in highlights {
     any passage in result { passage.covers(highlight) }
   }
 
-  claim has_lead_ins(source, highlights, result)
+  claim has_lead_ins(source, highlights, result) and has_parents(source, highlights, result)
   claim explains_lead_ins(source, highlights, result)
   claim has_context(source, highlights, margin, result)
   claim explains_it_and_they(source, highlights, result)

@@ -122,26 +122,37 @@ fn want(edit wanted: List<Int>, chapter: [Written], sentence: Int) {
 type MoreItems = List<Wording> where it.size <= 4
 
 // The chapter is built from its sentences, so the test knows them without having to find them.
-test "a card from any list has its own sentence, the lead-in, what they lean on and no more" (
+test "a card from any list has its own sentence, its lead-ins, what they lean on and no more" (
   lead_in: LeadIn,
   numbering: Numbering,
   items: (Wording, Wording, MoreItems),
   gaps: (u8, u8),
 ) {
   line_breaks: List<Text> = ["\n", "\n\n", "\n  ", " \r\n\t"]
-  var chapter = written(lead_in.sentences, "")
+  var chapter = written(lead_in.sentences, ""), item_ends = List<Int>()
   start = chapter.size
   markers = numbering.markers.words().list()
   for i, item in [items.0, items.1] + items.2 {
     gap = line_breaks[(if i == 0 { gaps.0 } else { gaps.1 }) % line_breaks.size]
     chapter += written(item.sentences, gap, marker: "{markers[i]} ")
+    item_ends.push(chapter.size - 1)
   }
+
+  // Each new bullet goes a level deeper. So does the second item, if it's indented another way.
+  indents = [0, 0, 2, 4]
+  is_shifted = indents[gaps.0 % indents.size] != indents[gaps.1 % indents.size]
+  parents =
+    item_ends[..if numbering == :bullets { item_ends.size } else if is_shifted { 1 } else { 0 }]
 
   chapter += written("Persia paid for the <fleet>.", "\n\n")
   for at, sentence in chapter {
     var wanted = List<Int>()
     want(edit wanted, chapter, at)
     if 0 < start <= at < chapter.size - 1 { want(edit wanted, chapter, start - 1) }
+    for parent in parents {
+      if parent < at < chapter.size - 1 { want(edit wanted, chapter, parent) }
+    }
+
     if not sentence.words.has(' ') { wanted += [max(0, at - 1), at + 1] }
     wanted.sort()
 
@@ -274,4 +285,64 @@ test "a number that shares its line is no page number" {
 
 test "with no blank line around a page number, a sentence goes on from a comma too" {
   expect cut("The Senate met,\n214\nand it <voted>.") == ["The Senate met,\n214\nand it voted."]
+}
+
+test "a parent gives its last sentence, with what that leans on" {
+  text = "• Rome slept. Paris rose. It had foes:\n◦ Ann\n◦ Bo\n◦ Old <Cy>"
+  expect cut(text) == ["Paris rose. It had foes:", "◦ Old Cy"]
+  expect cut(text.replace("It had", "Lyon had")) == ["Lyon had foes:", "◦ Old Cy"]
+  expect cut(text.replace("◦ Bo\n", "")) == ["Paris rose. It had foes:\n◦ Ann\n◦ Old Cy"]
+}
+
+test "a highlight over two items, or linked ones, have the parents of both" {
+  text = "• Foes\n◦ Ann\n◦ Bo\n◦ Old Cy\n• New allies\n◦ Di\n◦ Ed\n◦ Big Flo"
+  expect cut(text.replace("Cy\n• New", "<Cy\n• New>")) == ["• Foes", "◦ Old Cy\n• New allies"]
+  expect cut(text.replace("Ann", "Old <Ann>").replace("Flo", "<Flo>"))
+    == ["• Foes\n◦ Old Ann", "• New allies", "◦ Big Flo"]
+}
+
+// The runs of these sentences, after any gap of just one has been filled.
+fn runs_of(wanted: [Int]) -> List<(Int, Int)> {
+  var runs = List<(Int, Int)>()
+  for at in wanted.sorted() {
+    if runs.last() is some((from, to)) and at - to <= 2 {
+      runs[runs.size - 1] = (from, at)
+    } else {
+      runs.push((at, at))
+    }
+  }
+
+  runs
+}
+
+type Branches = List<(u8, Wording)> where 2 <= it.size <= 9
+
+// This adds extra sentences one at a time, each just before the highlight's own passage.
+test "a card from lists inside lists has its parents, and extra sentences close the nearest gap" (
+  lead_in: LeadIn,
+  items: Branches,
+  clicked: u8,
+) {
+  markers: List<Text> = ["• ", "1. ", "a) ", "◦ "]
+  var chapter = written(lead_in.sentences, ""), open = List<Int>(), leads = List<List<Int>>()
+  start = chapter.size
+  for (depth, wording) in items {
+    open.truncate(min(depth % markers.size, open.size))
+    chapter += written(wording.sentences, "\n", marker: markers[open.size])
+    while start + leads.size < chapter.size { leads.push(open) }
+    open.push(chapter.size - 1)
+  }
+
+  at = start + clicked % leads.size
+  var wanted = List<Int>()
+  for sentence in leads[at - start] + [at, start - 1] { want(edit wanted, chapter, sentence) }
+  if not chapter[at].words.has(' ') { wanted += [max(0, at - 1), min(at + 1, chapter.size - 1)] }
+
+  marked = unmarked(chapter[..at]) + typed([chapter[at]]) + unmarked(chapter[at + 1..])
+  for before in u8(0)..10 {
+    runs = runs_of(wanted)
+    expect cut(marked, margin: Margin { before })
+      == runs.map(((from, to)) => Text(unmarked(chapter[from..=to]).trim()))
+    wanted.push(max(0, runs[runs.size - 1].0 - 1))
+  }
 }

@@ -103,19 +103,43 @@ pub spec fn has_lead_ins(source: Source, highlights: [Span], passages: [Span]) -
   }
 }
 
-// The sentence `at` is the list's lead-in, or is pulled in by that, or is up to `extra` before.
-spec fn introduces(source: Source, list: ItemList, extra: Int, at: Int) -> Bool {
-  opaque
-
-  source.lead_in(list) is some(lead_in)
-    and at <= lead_in
-    and is_pulled_in(source, lead_in, min(at + extra, lead_in))
+// Each item that has a highlight in it has the last sentence of each of its parents there too.
+pub spec fn has_parents(source: Source, highlights: [Span], passages: [Span]) -> Bool {
+  every list in source.lists {
+    every item in list.items {
+      not highlights.any(it => it.overlaps(item.span)) or every parent in item.parents {
+        if source.sentences.get(last_sentence(source, parent)) is some(sentence) {
+          any passage in passages { passage.covers(sentence) }
+        }
+      }
+    }
+  }
 }
 
-// The sentence `at` introduces a list that the highlight is in.
-spec fn leads_in(source: Source, highlight: Span, extra: Int, at: Int) -> Bool {
+// The sentence `at` is the lead-in of a list that the highlight is in, or else is the last of a
+// parent of one of its items, which counts as a lead-in too.
+spec fn is_lead_in(source: Source, highlight: Span, at: Int) -> Bool {
+  opaque
+
   any list in source.lists {
-    highlight.overlaps(list.span()) and introduces(source, list, extra, at)
+    (highlight.overlaps(list.span()) and source.lead_in(list) == at) or any item in list.items {
+      highlight.overlaps(item.span)
+        and any parent in item.parents { last_sentence(source, parent) == at }
+    }
+  }
+}
+
+// The sentence `at` is the lead-in, or is pulled in by that, or is up to `extra` before.
+spec fn introduces(source: Source, lead_in: Int, extra: Int, at: Int) -> Bool {
+  opaque
+
+  at <= lead_in and is_pulled_in(source, lead_in, min(at + extra, lead_in))
+}
+
+// The sentence `at` introduces a list or an item that the highlight is in.
+spec fn leads_in(source: Source, highlight: Span, extra: Int, at: Int) -> Bool {
+  any lead_in in 0..source.sentences.size {
+    is_lead_in(source, highlight, lead_in) and introduces(source, lead_in, extra, at)
   }
 }
 

@@ -1,16 +1,16 @@
 // The steps from each highlight's own passage to a card's passages.
 part of context
 
-spec fn is_introduction(source: Source, list: ItemList, span: Span) -> Bool {
+spec fn is_introduction(source: Source, lead_in: Int, span: Span) -> Bool {
   opaque
 
-  source.lead_in(list) is some(lead_in)
+  0 <= lead_in < source.sentences.size
     and span.covers(source.sentences[lead_in])
     and has_whole_sentences(source, span)
     and has_no_loose_end(source, [], span)
     and first_sentence(source, span) <= last_sentence(source, span)
     and every at, sentence in source.sentences {
-      span.overlaps(sentence) == introduces(source, list, 0, at)
+      span.overlaps(sentence) == introduces(source, lead_in, 0, at)
     }
 }
 
@@ -62,8 +62,8 @@ proof fn lead_in_is_called_for(source: Source, highlights: [Span], margin: Margi
     is_called_for(source, highlights, margin, at)
   } by {
     prove span.overlaps(source.sentences[at])
-    prove every list in source.lists {
-      not introduces(source, list, 0, at) or introduces(source, list, margin.before, at)
+    prove every lead_in in 0..source.sentences.size {
+      not introduces(source, lead_in, 0, at) or introduces(source, lead_in, margin.before, at)
     }
   }
 }
