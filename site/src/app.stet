@@ -12,19 +12,21 @@ import ./library
 import ./modes
 import ./practice { Practice }
 import ./print_view { PrintView }
+import ./study
 import ./top_bar { TopBar }
 import ./welcome { Welcome }
 import ./workspace { Workspace }
 
 const config = site.Config { base: "./" }
 
-// The selection and the caret point into one text, and mean nothing in another.
+// The selection, the caret and the chosen section point into one text, and mean nothing in another.
 task start_afresh {
   restart on library.open_id, library.text
 
   desk.deselect()
   caret.place(none)
   heading_menu.close()
+  study.choose_whole_chapter()
   modes.switch_to(:highlight)
 }
 

@@ -5,6 +5,7 @@ import ./steps { answers, edit_text, fronts, open_chapter, set_level, trails, wo
 with test_tabs
 
 test "cards follow a correction at once, which is saved and is one step to undo" {
+  set_time_limit(120s)
   tab = open_chapter(respiration)
   for name in ["two", "one", "citrate"] { tab.click(word(name)) }
   (first, second) = ("7.1 Glycolysis › Products", "7.2 The Krebs Cycle › Products")

@@ -2,9 +2,9 @@
 import icons { Icon }
 import random
 import ./card { Card }
-import ./desk
 import ./faces { Back, Front }
 import ./round { Round }
+import ./study { SectionChoice }
 
 fn shuffled_round(count: Size) -> Round {
   var order = List.filled_by(count, i => i)
@@ -14,28 +14,33 @@ fn shuffled_round(count: Size) -> Round {
 }
 
 pub view Practice() {
-  // This is a copy, so that a change in another tab can't disturb the round.
-  var cards = desk.cards
-  var round = shuffled_round(desk.cards.size)
-
   <div class="practice">
-    <div class="progress">
-      <progress aria-label="Cards known" max={@cards.size} value={@round.known.size}></progress>
-      <span role="status">"{@round.known.size} of {@cards.size} known"</span>
-    </div>
-    if @round.waiting.first() is some(at) {
-      <Question card={@cards[at]} on.grade={@round.grade(value)}/>
-    } else {
-      <div class="paper finished">
-        <span class="cheer"><Icon name={icons.party_popper}/></span>
-        <h2>"That’s the whole deck"</h2>
-        <p>"You knew {@cards.size - @round.missed.size} of {@cards.size} on the first try."</p>
-        <button class="primary" autofocus on.click={@round = shuffled_round(@cards.size)}>
-          "Shuffle and go again"
-        </button>
-      </div>
-    }
+    <SectionChoice/>
+    <Quiz key={study.section?.heading.from else -1}/>
   </div>
+}
+
+view Quiz() {
+  // This is a copy, so that a change in another tab can't disturb the round.
+  var cards = study.cards
+  var round = shuffled_round(study.cards.size)
+
+  <div class="progress">
+    <progress aria-label="Cards known" max={@cards.size} value={@round.known.size}></progress>
+    <span role="status">"{@round.known.size} of {@cards.size} known"</span>
+  </div>
+  if @round.waiting.first() is some(at) {
+    <Question card={@cards[at]} on.grade={@round.grade(value)}/>
+  } else {
+    <div class="paper finished">
+      <span class="cheer"><Icon name={icons.party_popper}/></span>
+      <h2>"That’s the whole {if study.section is none { "deck" } else { "section" }}"</h2>
+      <p>"You knew {@cards.size - @round.missed.size} of {@cards.size} on the first try."</p>
+      <button class="primary" autofocus on.click={@round = shuffled_round(@cards.size)}>
+        "Shuffle and go again"
+      </button>
+    </div>
+  }
 }
 
 view Question(card: Card, on.grade: Bool) {

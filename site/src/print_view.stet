@@ -1,18 +1,18 @@
 // The deck as it will be printed, with the choices about that.
 import icons { Icon }
 import ./card { Card }
-import ./desk
 import ./faces { Back, Front }
 import ./fitting { type_size }
 import ./sheets { Layout, slots_per_page }
+import ./study { SectionChoice }
 
 const long_card_points = 10
 
 var layout = Layout.folded
 
 pub view PrintView() {
-  live regular = desk.cards.filter(card => type_size(card) is not none)
-  live long = desk.cards.filter(card => type_size(card) is none)
+  live regular = study.cards.filter(card => type_size(card) is not none)
+  live long = study.cards.filter(card => type_size(card) is none)
   live regular_pages = @layout.count_pages(@regular.size)
 
   <div class="print-view">
@@ -39,9 +39,10 @@ view Settings(pages: Int, long_cards: Int) {
     <hgroup>
       <h2>"Print your deck"</h2>
       <p class="total">
-        "{desk.cards.size.with_noun("card", "cards")} on {pages.with_noun("page", "pages")}"
+        "{study.cards.size.with_noun("card", "cards")} on {pages.with_noun("page", "pages")}"
       </p>
     </hgroup>
+    <SectionChoice/>
     <div class="segmented" role="group" aria-label="Layout">
       for choice in Layout.all {
         <button aria-pressed={@layout == choice} on.click={@layout = choice}>{choice.label}</button>
