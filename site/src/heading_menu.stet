@@ -1,5 +1,4 @@
 // Lets the student correct the guess at which paragraphs are headings.
-import icons { Icon }
 import widgets/menus
 import ./caret
 import ./library
@@ -42,20 +41,14 @@ pub view HeadingButton(paragraph: Paragraph, level: Level?) {
     type="button"
     id="level-{paragraph.span.from}"
     class="ghost icon small"
+    data-level={level}
     tabindex="-1"
     aria-haspopup="menu"
     aria-label="{state}. Change"
     data-tip="{state}. Press to change"
     on.pointerdown={event.stop_propagation()}
     on.click={open(paragraph)}
-  >
-    match level {
-      some(1) => <Icon name={icons.heading_1}/>
-      some(2) => <Icon name={icons.heading_2}/>
-      some(_) => <Icon name={icons.heading_3}/>
-      none => <Icon name={icons.pilcrow}/>
-    }
-  </button>
+  ></button>
 }
 
 pub view HeadingMenu() {

@@ -14,7 +14,6 @@ article {
   touch-action: pan-y pinch-zoom;
 }
 
-.block { position: relative; }
 .block + :where(.block) { margin-top: 0.9em; }
 h2 { font: 700 1.55em/1.3 var(--font-book); }
 h3 { font: 700 1.25em/1.4 var(--font-book); }
