@@ -6,8 +6,11 @@ import ./context {
   has_no_loose_end, has_nothing_more, has_parents, passages_around,
 }
 import ./deck { Deck, Group }
-import ./headings { sections_above, trail_of }
-import ./outline { Section }
+import ./headings {
+  has_headings, has_headings_in_order, headings_are_placed, is_given_no_other, sections_above,
+  trail_of,
+}
+import ./outline { Section, are_sections_in_order }
 import ./source { Source }
 import ./span { Span }
 import ./tokens { chars_of, tokenize }
@@ -78,6 +81,16 @@ pub fn Card.new(source: Source, sections: [Section], title: Str, group: Group) -
   claim has_parents(source, group.highlights, spans)
   claim explains_lead_ins(source, group.highlights, spans)
 
+  // It has the heading of each section that its highlights touch, and is given no other.
+  spec given = result.passages.map(passage => passage.sections)
+  claim has_headings(given, spans, group.highlights, sections)
+  claim is_given_no_other(given, spans, group.highlights, sections)
+  claim if are_sections_in_order(sections) { has_headings_in_order(given) }
+  claim every passage in result.passages {
+    chars_of(passage.headings.filled()) == trail_of(passage.sections).char_list()
+      and passage.headings.asks_for([])
+  }
+
   answers = group.highlights.map(
     highlight => Answer(source.tokens_in(highlight), opens_item: source.opens_item(highlight))
   )
@@ -94,6 +107,12 @@ pub fn Card.new(source: Source, sections: [Section], title: Str, group: Group) -
   })
 
   prove passages.map(passage => passage.span) == places
+  proof headings_are_placed(
+    passages.map(passage => passage.sections),
+    places,
+    group.highlights,
+    sections,
+  )
   topic = Cloze(tokenize(title), [], answers)
   hint = Cloze(tokenize(group.hint.trim()), [], answers)
   Card { group, answers, topic, passages, hint }
@@ -133,9 +152,14 @@ pub fn cut_cards(source: Source, sections: [Section], title: Str, deck: Deck) ->
     highlights: group.highlights.sorted_by(reading_order),
   })
 
-  groups
-    .sorted_by(group => reading_order(group.highlights[0]))
-    .map(group => Card(source, sections, title, group))
+  ordered = groups.sorted_by(group => reading_order(group.highlights[0]))
+  prove every group in ordered {
+    every i in 1..group.highlights.size {
+      not comes_before(group.highlights[i], group.highlights[i - 1])
+    }
+  }
+
+  ordered.map(group => Card(source, sections, title, group))
 }
 
 fn reading_order(span: Span) -> (Int, Int) { (span.from, span.to) }

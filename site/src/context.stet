@@ -1,5 +1,6 @@
 // Chooses how much of the chapter goes on a card.
 import json { Json }
+import ./lists { ItemList }
 import ./markers { may_be_label }
 import ./source { Source }
 import ./span { Span, are_in_order }
@@ -114,23 +115,60 @@ fn first_pulled_in(source: Source, own: Int) -> Int {
 // The sentences that introduce a highlight in a list, which are the list's lead-in and the last of
 // each of its item's parents. The nearest is first.
 fn lead_ins_of(source: Source, highlight: Span) -> List<Int> {
-  claim every at in result { is_lead_in(source, highlight, at) }
+  claim every at in result {
+    0 <= at < source.sentences.size and is_lead_in(source, highlight, at)
+  }
+
   claim every at in 0..source.sentences.size {
     result.has(at) or not is_lead_in(source, highlight, at)
   }
 
   var found = List<Int>()
-  for list in source.lists {
-    if not highlight.overlaps(list.span()) { continue }
-    if source.lead_in(list) is some(at) { found.push(at) }
-    for item in list.items {
-      if highlight.overlaps(item.span) {
-        found += item.parents.map(parent => last_sentence(source, parent))
+  for done, list in source.lists {
+    invariant every at in found {
+      0 <= at < source.sentences.size and is_lead_in(source, highlight, at)
+    }
+
+    invariant every i in 0..done {
+      not highlight.overlaps(source.lists[i].span()) or every at in 0..source.sentences.size {
+        found.has(at) or not is_lead_in_of(source, source.lists[i], highlight, at)
       }
     }
+
+    if highlight.overlaps(list.span()) { found += lead_ins_in(source, list, highlight) }
   }
 
   found.sorted_by(at => -at)
+}
+
+fn lead_ins_in(source: Source, list: ItemList, highlight: Span) -> List<Int> {
+  claim every at in result {
+    0 <= at < source.sentences.size and is_lead_in_of(source, list, highlight, at)
+  }
+
+  claim every at in 0..source.sentences.size {
+    result.has(at) or not is_lead_in_of(source, list, highlight, at)
+  }
+
+  var found = List<Int>()
+  for done, item in list.items {
+    invariant every at in found {
+      at < source.sentences.size and is_lead_in_of(source, list, highlight, at)
+    }
+
+    invariant every i in 0..done {
+      not highlight.overlaps(list.items[i].span)
+        or every parent in list.items[i].parents { found.has(last_sentence(source, parent)) }
+    }
+
+    if highlight.overlaps(item.span) {
+      found += item.parents.map(parent => last_sentence(source, parent))
+    }
+  }
+
+  if found.any(at => at < 0) { panic("every item has a sentence") }
+  if source.lead_in(list) is some(at) { found.push(at) }
+  found
 }
 
 // Goes back from a passage's first sentence by this many that the card wouldn't have anyway.
@@ -140,6 +178,11 @@ fn step_back(source: Source, highlight: Span, first: Int, count: u8) -> Int {
 
   var start = first, left = Int(count)
   for lead_in in lead_ins_of(source, highlight) {
+    invariant 0 <= left <= count and start - left <= first - count
+    invariant every at in max(0, start - left)..first - count {
+      leads_in(source, highlight, count, at)
+    }
+
     steps_to_join = max(0, start - lead_in - 1 - longest_filled_gap)
     if left <= steps_to_join { break }
     left -= steps_to_join
@@ -189,9 +232,23 @@ fn lead_ins_for(source: Source, highlights: [Span]) -> List<Span> {
     }
   }
 
-  highlights
-    .flat_map(highlight => lead_ins_of(source, highlight))
-    .map(at => introduction(source, at))
+  var spans = List<Span>()
+  for done, highlight in highlights {
+    invariant every i in 0..done { has_introductions(source, highlights[i], spans) }
+    invariant every span in spans { highlights.any(it => is_introduction_for(source, it, span)) }
+
+    spans += introductions(source, highlight)
+  }
+
+  proof introductions_explain(source, highlights, spans)
+  spans
+}
+
+fn introductions(source: Source, highlight: Span) -> List<Span> {
+  claim has_introductions(source, highlight, result)
+  claim every span in result { is_introduction_for(source, highlight, span) }
+
+  lead_ins_of(source, highlight).map(at => introduction(source, at))
 }
 
 // A lead-in, with the sentences that it pulls in.

@@ -116,16 +116,22 @@ pub spec fn has_parents(source: Source, highlights: [Span], passages: [Span]) ->
   }
 }
 
-// The sentence `at` is the lead-in of a list that the highlight is in, or else is the last of a
-// parent of one of its items, which counts as a lead-in too.
+// The sentence `at` is the list's lead-in, or else is the last of a parent of one of the
+// highlight's items, which counts as a lead-in too.
+spec fn is_lead_in_of(source: Source, list: ItemList, highlight: Span, at: Int) -> Bool {
+  opaque
+
+  source.lead_in(list) == at or any item in list.items {
+    highlight.overlaps(item.span)
+      and item.parents.any(parent => last_sentence(source, parent) == at)
+  }
+}
+
 spec fn is_lead_in(source: Source, highlight: Span, at: Int) -> Bool {
   opaque
 
   any list in source.lists {
-    (highlight.overlaps(list.span()) and source.lead_in(list) == at) or any item in list.items {
-      highlight.overlaps(item.span)
-        and any parent in item.parents { last_sentence(source, parent) == at }
-    }
+    highlight.overlaps(list.span()) and is_lead_in_of(source, list, highlight, at)
   }
 }
 

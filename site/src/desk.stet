@@ -6,7 +6,8 @@ import ./span { Span }
 // One highlight, with the id of its card.
 pub data Mark { id: Int, span: Span }
 
-pub live cards = cut_cards(library.source, library.sections, library.chapter.title, library.chapter.deck)
+pub live cards =
+  cut_cards(library.source, library.sections, library.chapter.title, library.chapter.deck)
 
 // The shortest come first, so that a highlight inside another can be seen and clicked.
 pub live marks = library.chapter.deck.groups

@@ -4,7 +4,8 @@ import ./markers { Marker, comes_after }
 import ./nesting { Nesting }
 import ./span { Span }
 
-// An item's span begins with its marker. Its parents are the items that it's inside, all the way out.
+// An item's span begins with its marker. Its parents are the items that it's inside, all the way
+// out.
 pub data Item { marker: Marker, span: Span, parents: List<Span> }
 
 // A marked line on its own is no list, since it may only be where "April 2." was wrapped.

@@ -25,7 +25,8 @@ fn is_cased(c: Char) -> Bool { unicode.is_lower(c) or unicode.is_upper(c) }
 fn kind_of(label: [Char]) -> Kind? {
   match label {
     ['0'..='9'] | ['0'..='9', '0'..='9'] => :digits
-    [c, ..] if roman_numerals.any(it => it.has(Text.from_chars(label))) => :roman(unicode.is_upper(c))
+    [c, ..] if roman_numerals.any(it => it.has(Text.from_chars(label))) =>
+      :roman(unicode.is_upper(c))
     [c] if is_cased(c) => :letter(unicode.is_upper(c))
     else => none
   }
@@ -46,7 +47,12 @@ pub fn marker_at(chars: [Char], from: Size) -> Marker? {
 
   kind = try kind_of(label)
   may_be_initial = written is [letter, '.'] and unicode.is_upper(letter)
-  Marker { span: Span { from, to: from + size }, kind, label: Text.from_chars(label), may_be_initial }
+  Marker {
+    span: Span { from, to: from + size },
+    kind,
+    label: Text.from_chars(label),
+    may_be_initial,
+  }
 }
 
 // Whether one label is the next after another. Both "j" and "ii" are after "i".

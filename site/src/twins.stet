@@ -1,5 +1,5 @@
-// Finds which paragraph of an edited text is which of the old one's. A chapter may have "Summary" in
-// every section, and a diff alone mixes those up when sections are added, cut or moved.
+// Finds which paragraph of an edited text is which of the old one's. A chapter may have "Summary"
+// in every section, and a diff alone mixes those up when sections are added, cut or moved.
 import ./revision { wording }
 import ./source { Source }
 import ./span { Span }
@@ -15,18 +15,23 @@ table Clue   | has_above: Bool | has_below: Bool {
   own_words  | false           | false
 }
 
-fn wording_of(source: Source, span: Span?) -> List<Text> { span.map(it => wording(source, it)) else [] }
+fn wording_of(source: Source, span: Span?) -> List<Text> {
+  span.map(it => wording(source, it)) else []
+}
 
 fn settings_of(source: Source) -> Map<Span, Setting> {
   Map.of(source.paragraphs, paragraph => {
     span = paragraph.span
     above = source.sentences.partition_point(sentence => sentence.to <= span.from) - 1
     below = source.sentences.partition_point(sentence => sentence.from < span.to)
-    (span, Setting {
-      above: wording_of(source, source.sentences.get(above)),
-      own: wording(source, span),
-      below: wording_of(source, source.sentences.get(below)),
-    })
+    (
+      span,
+      Setting {
+        above: wording_of(source, source.sentences.get(above)),
+        own: wording(source, span),
+        below: wording_of(source, source.sentences.get(below)),
+      },
+    )
   })
 }
 
@@ -38,6 +43,7 @@ fn grouped_by(clue: Clue, settings: Map<Span, Setting>) -> Map<Setting, List<Spa
       own: setting.own,
       below: if clue.has_below { setting.below } else { [] },
     }
+
     groups.get_or_insert(seen, []).push(span)
   }
 
@@ -46,7 +52,11 @@ fn grouped_by(clue: Clue, settings: Map<Span, Setting>) -> Map<Setting, List<Spa
 
 // Proposes a new place for each paragraph. One that no clue picks out goes with its first word, by
 // `places`, which has each word's new place by where it used to start.
-pub fn surviving_paragraphs(before: Source, after: Source, places: Map<Size, Span>) -> Map<Span, Span> {
+pub fn surviving_paragraphs(
+  before: Source,
+  after: Source,
+  places: Map<Size, Span>,
+) -> Map<Span, Span> {
   var earlier = settings_of(before), later = settings_of(after), pairs = Map<Span, Span>()
   for clue in Clue.all {
     candidates = grouped_by(clue, later)
@@ -61,7 +71,9 @@ pub fn surviving_paragraphs(before: Source, after: Source, places: Map<Size, Spa
 
   starts = Map.of(later.keys(), span => (span.from, span))
   for was, _ in earlier {
-    if places.get(was.from) is some(word) and starts.get(word.from) is some(now) { pairs[was] = now }
+    if places.get(was.from) is some(word) and starts.get(word.from) is some(now) {
+      pairs[was] = now
+    }
   }
 
   pairs

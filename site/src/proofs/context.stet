@@ -14,6 +14,27 @@ spec fn is_introduction(source: Source, lead_in: Int, span: Span) -> Bool {
     }
 }
 
+spec fn is_introduction_for(source: Source, highlight: Span, span: Span) -> Bool {
+  opaque
+
+  any at in 0..source.sentences.size {
+    is_lead_in(source, highlight, at) and is_introduction(source, at, span)
+  }
+}
+
+spec fn has_introductions(source: Source, highlight: Span, spans: [Span]) -> Bool {
+  every at in 0..source.sentences.size {
+    not is_lead_in(source, highlight, at) or any span in spans { is_introduction(source, at, span) }
+  }
+}
+
+proof fn introductions_explain(source: Source, highlights: [Span], spans: [Span]) {
+  require every highlight in highlights { has_introductions(source, highlight, spans) }
+  claim has_lead_ins(source, highlights, spans)
+  claim has_parents(source, highlights, spans)
+  claim explains_lead_ins(source, highlights, spans)
+}
+
 // One of the spans has the sentence `at`, or else it's all that lies between two of them.
 spec fn has_or_flanks(source: Source, spans: [Span], at: Int) -> Bool {
   opaque
