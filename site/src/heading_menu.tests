@@ -85,3 +85,12 @@ test "two tabs' corrections add up" {
   wait(1s)
   expect trails(first) == ["Why? › How?"]
 }
+
+test "the keys bring the menu into view, from the end of a long paragraph" {
+  tab = open_chapter("Time passed and passed. ".repeat(60) + "Paris rose.")
+  tab.resize(390, 800)
+  tab.click(word("Paris"))
+  expect tab.bounding_box(css("#level-0")).y < 0.0
+  tab.press("o")
+  expect tab.bounding_box(css("#level-0")).y > 0.0 and tab.bounding_box(role(:menu)).y > 0.0
+}
