@@ -10,6 +10,7 @@ const card_height_points = 170.0
 const type_sizes = [13, 12, 11, 10, 9, 8]
 const line_height = 1.45
 const gap = 0.6
+const dotted_line_height = 0.5
 const blank_width = 4.6
 const space_width = 0.28
 
@@ -29,6 +30,7 @@ fn front_height(card: Card, width: F64) -> F64 {
       + F64(passage.breaks.size) * line_height
   )
   passages
+    + dotted_lines_height(card)
     + block_height(front_widths(card.topic), width, 0.8)
     + block_height(front_widths(card.hint), width - 1.3, 0.9)
 }
@@ -39,8 +41,13 @@ fn back_height(card: Card, width: F64) -> F64 {
       + block_height(filled_widths(passage.cloze), width, 0.75)
       + F64(passage.breaks.size) * line_height
   )
-  passages + card.blanks().sum(blank => block_height([1.5] + widths(blank.tokens), width, 1.25))
+  passages
+    + dotted_lines_height(card)
+    + card.blanks().sum(blank => block_height([1.5] + widths(blank.tokens), width, 1.25))
 }
+
+// What the dotted lines add to the gaps between passages.
+fn dotted_lines_height(card: Card) -> F64 { F64(card.passages.size - 1) * dotted_line_height }
 
 // The height of some words that are wrapped to a width, with the gap that follows them.
 fn block_height(words: [F64], width: F64, scale: F64) -> F64 {

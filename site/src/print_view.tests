@@ -107,3 +107,17 @@ test "nor does a card that has long headings" {
   expect heights[..16] == List.filled(16, 60.0)
   expect tab.bounding_boxes(css(".grid")).all(grid => grid.height * 25.4 / 96.0 < 240.5)
 }
+
+test "nor does a card with a dotted line below each of many parents" {
+  set_time_limit(120s)
+  bullets = ["•", "◦", "▪", "●", "○", "■", "□", "◆"]
+  lines = List.filled_by(8, n => "{bullets[n]} Ann\n{bullets[n]} Bo\n{bullets[n]} Old W{n}")
+  tab = open_chapter("Foes:\n{lines.join("\n")}", title: each("", "Rome"))
+  for n in 0..8 { tab.click(word("W{n}")) }
+  tab.click("Print")
+  tab.click("Double-sided")
+  tab.set_printing(true)
+  cells = tab.bounding_boxes(css(".grid:not(.one-card) .cell"))
+  expect cells.size >= 10
+  for cell in cells { expect (cell.height * 25.4 / 96.0 - 60.0).abs() < 0.1 }
+}
