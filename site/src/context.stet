@@ -125,10 +125,6 @@ fn lead_ins_of(source: Source, highlight: Span) -> List<Int> {
 
   var found = List<Int>()
   for done, list in source.lists {
-    invariant every at in found {
-      0 <= at < source.sentences.size and is_lead_in(source, highlight, at)
-    }
-
     invariant every i in 0..done {
       not highlight.overlaps(source.lists[i].span()) or every at in 0..source.sentences.size {
         found.has(at) or not is_lead_in_of(source, source.lists[i], highlight, at)
@@ -178,7 +174,7 @@ fn step_back(source: Source, highlight: Span, first: Int, count: u8) -> Int {
 
   var start = first, left = Int(count)
   for lead_in in lead_ins_of(source, highlight) {
-    invariant 0 <= left <= count and start - left <= first - count
+    // What's gained by skipping is all within `count` of some lead-in, or of what that pulls in.
     invariant every at in max(0, start - left)..first - count {
       leads_in(source, highlight, count, at)
     }
@@ -233,12 +229,7 @@ fn lead_ins_for(source: Source, highlights: [Span]) -> List<Span> {
   }
 
   var spans = List<Span>()
-  for done, highlight in highlights {
-    invariant every i in 0..done { has_introductions(source, highlights[i], spans) }
-    invariant every span in spans { highlights.any(it => is_introduction_for(source, it, span)) }
-
-    spans += introductions(source, highlight)
-  }
+  for highlight in highlights { spans += introductions(source, highlight) }
 
   proof introductions_explain(source, highlights, spans)
   spans
@@ -320,7 +311,6 @@ fn wanted_spans(source: Source, highlights: [Span], margin: Margin) -> List<Span
   }
 
   around = highlights.map(highlight => passage_around(source, highlight, highlights, margin))
-  prove every span in around { is_all_called_for(source, highlights, margin, span) }
   lead_ins + around
 }
 

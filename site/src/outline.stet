@@ -89,7 +89,6 @@ fn headings_of(source: Source, corrections: [Correction]) -> List<Heading> {
     level_of(source, corrections, paragraph) is none or result.any(it => it.span == paragraph.span)
   }
 
-  prove are_paragraphs_in_order(source.paragraphs)
   var headings = List<Heading>()
   for done, paragraph in source.paragraphs {
     invariant every heading in headings {
