@@ -25,7 +25,7 @@ makes it a heading, or not one. Press `?` for the keys.
 ## The rules, and what's proved
 
 **No card shows its answer's exact wording on its front, including the hint.** Where the passage,
-the chapter's title or the hint repeats an answer, the card has ••• instead.
+a heading, the chapter's title or the hint repeats an answer, the card has ••• instead.
 
 - Proved: no part of the front that shows has an answer word for word, or spaced another way, or, if
   it has four or more characters, inside a longer word. Nor does one of four or more show with its
@@ -42,9 +42,9 @@ the chapter's title or the hint repeats an answer, the card has ••• instea
 **Filling in a card's blanks reproduces the source passage exactly.**
 
 - Proved: cutting a chapter into words loses no character. Each passage, with its blanks and its •••
-  filled in, is an unbroken run of those words, spaces and punctuation. The title and the hint are
-  there in full too. Every group of highlights gets a card, whose passages cover them all, and the
-  cards and their answers are in the chapter's order.
+  filled in, is an unbroken run of those words, spaces and punctuation. The title, the headings and
+  the hint are there in full too. Every group of highlights gets a card, whose passages cover them
+  all, and the cards and their answers are in the chapter's order.
 - Only tested: that the back lists one answer for each blank. Linked highlights that overlap make
   one.
 
@@ -64,23 +64,39 @@ the chapter's title or the hint repeats an answer, the card has ••• instea
 - Proved: a highlighted sentence that opens with "it" or "they" is in the same passage as the one
   before. A highlight's passage has all of its own sentences, up to three that they lean on, their
   neighbors if they're blanked whole, and the extra ones that were asked for.
-- Proved: a card has no other sentence, apart from a list's lead-in with what that brings, and one
-  that's all that lies between two of these. Its passages cut no sentence, are in order, and have two
-  or more sentences between them. A page number between sentences neither begins nor ends a passage,
-  unless it's highlighted.
+- Proved: a card has no other sentence, apart from a list's lead-in and the last of each of its
+  item's parents, with what those bring, and one that's all that lies between two of these. Its
+  passages cut no sentence, are in order, and have two or more sentences between them. A page number
+  between sentences neither begins nor ends a passage, unless it's highlighted.
 - Only tested: where a sentence or a paragraph ends, which short numbers are page numbers, which
   other openings lean on the sentence before, whether a sentence is blanked whole, and setting its
   marker, label, footnote number and page numbers aside to find its words, as in "(a) It".
 
-**A card cut from a list has the list's lead-in, if there is one.**
+**A card cut from a list has the list's lead-in, if there is one, and its item's parents.**
 
 - Proved: the lists that are found, and their items, are in order and don't overlap. Each word of a
   list is in an item, unless it's a page number, and each item is a paragraph of its own.
 - Proved: for each list that was found, a card with a highlight in it has the whole of the last
-  sentence or heading before it, and up to three that it leans on. They're in the card's passages, so
-  the rules above hold for them too. Extra sentences go back past those by no more than was asked.
-- Only tested: finding the lists and where their items end, and just how many extra sentences go
-  past a lead-in.
+  sentence or heading before it, and up to three that it leans on. The same goes for the last
+  sentence of each parent that was found for its item. They're in the card's passages, so the rules
+  above hold for them too. Extra sentences go back past those by no more than was asked.
+- Only tested: finding the lists, where their items end and which are whose parents, and just how
+  many extra sentences go past a parent or a lead-in.
+
+**A card has the heading of every section that its highlights touch, and is given no other.**
+
+- Proved: just the paragraphs that have a level begin sections. Each section ends at the next heading
+  whose level is the same or a smaller number, or else with the chapter.
+- Proved: each section that a card's highlights touch has its heading whole in a passage, or else
+  above one. No other section's is above any. They come once each, in order, above a passage that
+  reaches into their section, and no earlier passage gets as far as the heading's end.
+- Proved: the sections that are offered for study are just those with cards. Each has every card that
+  touches it, once, and no other, and its count is how many those are.
+- Proved: correcting a paragraph changes no other correction, and no card's highlights or hint.
+- Checked on every edit: a correction is kept only on the same words. It's proved that none gets past
+  that check or changes its level, and that changing only the title changes none.
+- Only tested: the guess at a paragraph's level, that a correction overrules it, taking off the "#"
+  signs and joining the headings, and finding a correction's own paragraph after an edit.
 
 **A highlight is on the words that she chose, and stays on them.**
 
@@ -122,7 +138,12 @@ the sheets for cards that are too long for the grid. A saved deck that repeats a
   so they hold no other section, and "2.5 million years ago" has level 1.
 - She can set any paragraph but an item or a page number to a level, or to not a heading. Each choice
   is saved, and is one step to undo. Through an edit it stays with its own paragraph, if that has the
-  same words, compared as a highlight's are. Otherwise the guess applies again.
+  same words and symbols, compared as a highlight's are. Otherwise the guess applies again.
+- Paragraphs with the same words are told apart by the sentences on both sides, then by the one
+  below, then by the one above, and last by comparing the texts. **A limit:** one that's cut, while
+  the same words are added elsewhere, is taken to have moved.
+- With the keys, O opens the caret's paragraph's menu, where 1, 2, 3 and 0 pick. The caret doesn't
+  stop in a paragraph that's nothing but punctuation, so that takes the pointer.
 - A card has the heading of every section that its highlights touch, unless a passage has it whole.
   Each comes once, in order, above the first passage that it leads to, with "›" between neighbors and
   without its "#" signs. Answers are hidden in them as in the title, and the back has them in full.
@@ -130,7 +151,8 @@ the sheets for cards that are too long for the grid. A saved deck that repeats a
 - Practice and Print share a choice of the whole chapter or any section that has cards, which are
   those with a highlight that touches it. Changing it begins a new round. It goes back to the whole
   chapter when she opens another, edits the text or reloads, or when the section is gone or has no
-  cards. With no such sections, no choice shows.
+  cards. With no such sections, no choice shows. The chosen section's name is no part of a card, so
+  like the chapter's name in the top bar, it shows in full during practice.
 
 ## Lists
 
@@ -235,13 +257,14 @@ It's all in site/src, with each file's tests and styles beside it.
 
 | Part | Files |
 |-|-|
-| Reading a chapter | `span`, `abbreviations`, `words`, `tokens`, `sentences`, `markers`, `lines`, `lists`, `paragraphs`, `source` |
-| Cutting cards | `term`, `answer`, `cloze`, `context`, `context_rules`, and `card`, which states a card's rules |
-| Other rules | `deck`, `chapter`, `revision`, `round`, `sheets`, `fitting` |
+| Reading a chapter | `span`, `abbreviations`, `words`, `tokens`, `sentences`, `markers`, `lines`, `nesting`, `lists`, `paragraphs`, `source`, `outline` |
+| Cutting cards | `term`, `answer`, `cloze`, `context`, `context_rules`, `headings`, and `card`, which states a card's rules |
+| Other rules | `deck`, `chapter`, `revision`, `twins`, `contents`, `round`, `sheets`, `fitting` |
 | Lemmas | `proofs/` |
-| State | `library`, `desk`, `pen`, `caret`, `modes`, `commands` |
+| State | `library`, `desk`, `pen`, `caret`, `modes`, `commands`, `study` |
 | Views | `app`, and the files that it draws |
 
 The page uses Stet's look, icons, panes, tabs, menus, dialogs, toasts, tooltips, shortcuts, file
 button and undo. It leaves out extra/sortable, because cards stay in the chapter's order so that
-they can be read beside it.
+they can be read beside it. It leaves out extra/tree_view, because the choice of a section is one
+field beside the cards, with no branches to open or close, and the menus' Select does that.
