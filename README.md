@@ -125,6 +125,20 @@ The proofs are about calls that return, so that no text makes the page panic is 
 all that's drawn, which change each click or key makes, saving, undo, the size of printed type, and
 the sheets for cards that are too long for the grid. A saved deck that repeats an id doesn't load.
 
+## Card numbers
+
+- Each card has a label such as "Card 3 of 12": its place in the list beside the chapter, counting
+  from 1, and how many cards the whole chapter has. No number is skipped or used twice.
+- The label is in a bottom corner of each card beside the chapter, and of both sides of each printed
+  card, where it counts toward whether the card fits. Practice has none.
+- A card keeps both numbers in either layout, when just one section is printed, and when it's too
+  long for the grid and is printed at the end.
+- Numbers aren't saved, and follow each change to the cards or the text at once. **So a changed deck
+  may no longer match an earlier printout.**
+- **A label doesn't show an answer on a printed front.** Answers are hidden in it as in the title, so
+  if the third card's answer is "3", its front has "Card ••• of 12". The back has the label in full.
+  So does the card beside the chapter, where it's below the answers and no part of the front.
+
 ## Headings and sections
 
 - A paragraph is guessed to be a heading if it has at most 60 characters, ends in a word and doesn't
