@@ -10,6 +10,7 @@ import ./headings {
   has_headings, has_headings_in_order, headings_are_placed, is_given_no_other, sections_above,
   trail_of,
 }
+import ./label { Label }
 import ./outline { Section, are_sections_in_order }
 import ./source { Source }
 import ./span { Span }
@@ -27,6 +28,8 @@ pub data Passage {
 
 // The topic, the passages with their headings, and the hint are all the words on a card's front.
 pub type Card {
+  // This is first because it changes most often, so comparing two cards can stop here.
+  pub readonly label: Label,
   pub readonly group: Group,
   pub readonly answers: List<Answer>,
   pub readonly topic: Cloze,
@@ -45,7 +48,14 @@ pub type Card {
   claim every passage in @passages { passage.cloze.hides_only(@answers) }
   claim every passage in @passages { passage.headings.hides_only(@answers) }
 
-pub fn Card.new(source: Source, sections: [Section], title: Str, group: Group) -> Card {
+pub fn Card.new(
+  source: Source,
+  sections: [Section],
+  title: Str,
+  group: Group,
+  label: Label = Label { number: 1, total: 1 },
+) -> Card {
+  claim result.label == label
   claim result.group == group and result.answers.size == group.highlights.size
   claim every i, highlight in group.highlights {
     result.answers[i].tokens == source.tokens_in(highlight)
@@ -115,7 +125,7 @@ pub fn Card.new(source: Source, sections: [Section], title: Str, group: Group) -
   )
   topic = Cloze(tokenize(title), [], answers)
   hint = Cloze(tokenize(group.hint.trim()), [], answers)
-  Card { group, answers, topic, passages, hint }
+  Card { label, group, answers, topic, passages, hint }
 }
 
 // The blanks to answer, in order. Linked highlights that overlap make just one.
@@ -135,7 +145,14 @@ pub fn cut_cards(source: Source, sections: [Section], title: Str, deck: Deck) ->
   }
 
   // So all that `Card.new` claims is true of the cards that the page gets.
-  claim every card in result { card == Card(source, sections, title, card.group) }
+  claim every card in result {
+    card == Card(source, sections, title, card.group, label: card.label)
+  }
+
+  // They're numbered from 1 in that order, with no number skipped or used twice.
+  claim every i, card in result {
+    card.label == Label { number: i + 1, total: deck.groups.size }
+  }
 
   claim every i in 1..result.size {
     not comes_before(result[i].group.highlights[0], result[i - 1].group.highlights[0])
@@ -159,7 +176,10 @@ pub fn cut_cards(source: Source, sections: [Section], title: Str, deck: Deck) ->
     }
   }
 
-  ordered.map(group => Card(source, sections, title, group))
+  List.filled_by(ordered.size, i => {
+    label = Label { number: i + 1, total: ordered.size }
+    Card(source, sections, title, ordered[i], label: label)
+  })
 }
 
 fn reading_order(span: Span) -> (Int, Int) { (span.from, span.to) }

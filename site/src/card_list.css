@@ -21,3 +21,6 @@ footer { display: flex; align-items: start; gap: 0.25rem; padding: 0 0.6rem 0.7r
 }
 
 .answers li:has(:global(button)) { padding-inline-end: 0; }
+
+/* This takes up some of the padding above it. */
+.card-label { margin-top: -0.45rem; padding: 0 1.15rem 0.45rem; font-size: 0.72rem; text-align: end; color: var(--muted-foreground); }

@@ -43,6 +43,7 @@ view Preview(card: Card) {
       </IconButton>
     </footer>
     if @is_selected { <CardEditor card={card}/> }
+    <p class="card-label">{card.label.text()}</p>
   </article>
 }
 
