@@ -76,7 +76,7 @@ test "her place in a long chapter is kept while she looks at the printout" {
   tab.click(word("Paris"))
   place = tab.bounding_box(word("Paris"))
   tab.click("Print")
-  expect tab.texts(css(".front")) == ["_____ starved."]
+  expect tab.texts(css(".front")) == ["_____ starved. Card 1 of 1"]
   tab.click("Highlight")
   expect tab.bounding_box(word("Paris")) == place
 }

@@ -26,7 +26,8 @@ pub data Passage {
   headings: Cloze,
 }
 
-// The topic, the passages with their headings, and the hint are all the words on a card's front.
+// The topic, the passages with their headings, and the hint are all the words on a card's front,
+// except that a printed one also has `front_label`.
 pub type Card {
   // This is first because it changes most often, so comparing two cards can stop here.
   pub readonly label: Label,
@@ -126,6 +127,15 @@ pub fn Card.new(
   topic = Cloze(tokenize(title), [], answers)
   hint = Cloze(tokenize(group.hint.trim()), [], answers)
   Card { label, group, answers, topic, passages, hint }
+}
+
+// The label as it's printed on the front. An answer such as "3" or "card" is hidden there too.
+pub fn Card.front_label(self) -> Cloze {
+  claim result.conceals(@answers) and result.conceals_disguised(@answers)
+  claim result.hides_only(@answers)
+  claim chars_of(result.filled()) == @label.text().char_list() and result.asks_for([])
+
+  Cloze(tokenize(@label.text()), [], @answers)
 }
 
 // The blanks to answer, in order. Linked highlights that overlap make just one.

@@ -517,3 +517,21 @@ test "it has its parents all the way out, and an outer item has none" {
     == "Know these: … 3. A contract needs: … (c) Capacity\n(i) Full _"
   expect front_of(text.replace("trusts", "<trusts>")) == "Know these: … 4. Living _"
 }
+
+test "a label hides an answer that's any part of it, but not a digit of a longer number" {
+  for (answer, front) in [
+    ("3", "Card ~ of 12"),
+    ("12", "Card 3 of ~"),
+    ("cards", "~ 3 of 12"),
+    ("car", "~ 3 of 12"),
+    ("of", "Card 3 ~ 12"),
+    ("3 of 12", "Card ~"),
+    ("1", "Card 3 of 12"),
+    ("2", "Card 3 of 12"),
+    ("cardiac", "Card 3 of 12"),
+  ] {
+    (source, highlights) = read_marked("She said <{answer}> twice.")
+    card = Card(source, [], "", Group { id: 0, highlights }, label: Label { number: 3, total: 12 })
+    expect card.front_label().front() == front
+  }
+}

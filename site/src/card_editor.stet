@@ -93,4 +93,10 @@ view Notes(card: Card) {
       "{repeats.with_noun("repeat", "repeats")} of the answer hidden as •••."
     </p>
   }
+
+  if card.front_label().count_repeats() > 0 {
+    <p class="note">
+      <Icon name={icons.eye_off}/>"The printed front hides the answer in its label as •••."
+    </p>
+  }
 }

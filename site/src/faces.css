@@ -29,6 +29,9 @@
 .hint { display: flex; gap: 0.4em; font-size: 0.9em; font-style: italic; color: var(--muted-foreground); }
 .hint :global(svg) { flex: none; width: 1em; height: 1.45em; color: var(--ink-line); }
 
+/* Only printed cards have this. It's 6.5 points on all of them, whatever the size of their type. */
+.card-label { font: calc(6.5em / var(--points)) / 1 var(--font-sans); text-align: end; color: var(--muted-foreground); }
+
 /* These stay inline, so that a comma after one never drops to the next line. */
 .blank, .repeat { white-space: nowrap; }
 
@@ -42,10 +45,11 @@
 
 .repeat { padding-inline: 0.5em; border: 1px dashed var(--ink-line); border-radius: 0.25em; color: var(--ink-line); }
 
-.back { justify-content: center; text-align: center; }
-.answer-list { margin: 0; padding: 0; font-size: 1.25em; font-weight: 700; list-style: none; }
+/* The auto margins center the answers and their source in the room that any label leaves. */
+.back { text-align: center; }
+.answer-list { margin: auto 0 0; padding: 0; font-size: 1.25em; font-weight: 700; list-style: none; }
 .answer-list li { margin: 0; }
 .numbered { list-style: decimal inside; }
 .numbered ::marker { font: 600 0.7em var(--font-sans); color: var(--ink-line); }
-.source { font-size: 0.75em; color: var(--muted-foreground); }
+.source { margin-bottom: auto; font-size: 0.75em; color: var(--muted-foreground); }
 mark { border-radius: 0.15em; color: var(--foreground); }

@@ -8,8 +8,8 @@ import ./tokens { text_of }
 // Which of the style sheet's five highlighters a card has.
 pub fn ink(id: Int) -> Int { id.floor_mod(5) }
 
-// The front has no words of its own, not even "Hint" or a number, since one could be the answer.
-pub view Front(card: Card) {
+// Every word on the front comes from a Cloze, since even "Hint" or a number could be the answer.
+pub view Front(card: Card, has_label: Bool = false) {
   <div class="face front" dir="auto" data-ink={ink(card.group.id)}>
     if card.topic.pieces.size > 0 { <p class="topic"><Blanked cloze={card.topic}/></p> }
     <div class="body">
@@ -24,6 +24,9 @@ pub view Front(card: Card) {
     </div>
     if card.hint.pieces.size > 0 {
       <p class="hint"><Icon name={icons.lightbulb}/><span><Blanked cloze={card.hint}/></span></p>
+    }
+    if has_label {
+      <p class="card-label" dir="ltr"><Blanked cloze={card.front_label()}/></p>
     }
   </div>
 }
@@ -71,7 +74,7 @@ view Lines(piece: Piece, breaks: [Size]) {
   }
 }
 
-pub view Back(card: Card) {
+pub view Back(card: Card, has_label: Bool = false) {
   blanks = card.blanks()
 
   <div class="face back" dir="auto" data-ink={ink(card.group.id)}>
@@ -79,5 +82,6 @@ pub view Back(card: Card) {
       for i, blank in blanks key i { <li>{blank.text()}</li> }
     </ol>
     <div class="source"><FilledPassages card={card}/></div>
+    if has_label { <p class="card-label" dir="ltr">{card.label.text()}</p> }
   </div>
 }

@@ -26,7 +26,8 @@ test "twins have their headings beside the chapter, in practice and in both layo
   tab.click("Print")
   for layout in ["Fold in half", "Double-sided"] {
     tab.click(layout)
-    expect tab.texts(css(".cell .front")).sorted() == expected
+    expect tab.texts(css(".cell .front"))
+      == ["{expected[2]} Card 1 of 3", "{expected[0]} Card 2 of 3", "{expected[1]} Card 3 of 3"]
   }
 }
 
@@ -42,10 +43,20 @@ test "a heading hides the answer on the front, and is in full on the back" {
 test "a later passage has just the headings that are new, on both sides" {
   tab = open_chapter(respiration)
   for step in [word("cytoplasm"), "Link", word("heat"), "Print"] { tab.click(step) }
-  expect tab.texts(css(".cell .front p"))
-    == ["7.1 Glycolysis", "The pathway runs in the _____.", "Products", "Some _____ is lost."]
-  expect tab.texts(css(".back p"))
-    == ["7.1 Glycolysis", "The pathway runs in the cytoplasm.", "Products", "Some heat is lost."]
+  expect tab.texts(css(".cell .front p")) == [
+    "7.1 Glycolysis",
+    "The pathway runs in the _____.",
+    "Products",
+    "Some _____ is lost.",
+    "Card 1 of 1",
+  ]
+  expect tab.texts(css(".back p")) == [
+    "7.1 Glycolysis",
+    "The pathway runs in the cytoplasm.",
+    "Products",
+    "Some heat is lost.",
+    "Card 1 of 1",
+  ]
 }
 
 test "a card with three long headings is whole on a phone and in print" {

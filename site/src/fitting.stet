@@ -7,6 +7,7 @@ import ./tokens { Token }
 
 const card_width_points = 255.0
 const card_height_points = 170.0
+const label_points = 6.5
 const type_sizes = [13, 12, 11, 10, 9, 8]
 const line_height = 1.45
 const gap = 0.6
@@ -14,11 +15,12 @@ const dotted_line_height = 0.5
 const blank_width = 4.6
 const space_width = 0.28
 
-// The largest size, in points, at which both sides fit. It's none if the card is too long for any.
+// The largest size, in points, at which both sides fit above their labels. It's none if the card is
+// too long for any.
 pub fn type_size(card: Card) -> Int? {
   type_sizes.first_where(points => {
     width = card_width_points / F64(points) - 2.2
-    height = card_height_points / F64(points) - 1.8
+    height = (card_height_points - label_points) / F64(points) - 1.8 - gap
     max(front_height(card, width), back_height(card, width)) <= height
   })
 }

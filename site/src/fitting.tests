@@ -26,3 +26,9 @@ test "headings take room too" {
   expect type_size(Card(source, [], "", group)) is not none
   expect type_size(Card(source, sections_of(source, []), "", group)) is none
 }
+
+test "so does the label" {
+  // With no label, this would have its last line at the very bottom of the card.
+  expect size_for(130) is none
+  expect size_for(118) == 8
+}

@@ -83,6 +83,10 @@ view Cell(card: Card, is_front: Bool) {
     class.folded={@layout == :folded}
     style.--points={type_size(card) else long_card_points}
   >
-    if is_front { <Front card={card}/> } else { <Back card={card}/> }
+    if is_front {
+      <Front card={card} has_label={true}/>
+    } else {
+      <Back card={card} has_label={true}/>
+    }
   </div>
 }

@@ -18,7 +18,8 @@ test "a folded deck has each front beside its back" {
   tab = open_deck(5)
   expect tab.texts(css(".total")) == ["5 cards on 2 pages"]
   expect tab.texts(css(".page:nth-child(1) .answer-list")) == ["W0", "W1", "W2", "W3"]
-  expect tab.texts(css(".page:nth-child(2) .cell")) == ["Deck _____ is S4.", "W4 W4 is S4."]
+  expect tab.texts(css(".page:nth-child(2) .cell"))
+    == ["Deck _____ is S4. Card 5 of 5", "W4 W4 is S4. Card 5 of 5"]
 }
 
 test "a double-sided deck has each back behind its front" {
@@ -56,7 +57,7 @@ test "the browser's own Print command prints just the deck" {
   tab = open_chapter("Paris rose. Rome slept.")
   tab.click(word("Paris"))
   tab.set_printing(true)
-  expect tab.texts(css(".app")) == ["_____ rose. Paris Paris rose."]
+  expect tab.texts(css(".app")) == ["_____ rose. Card 1 of 1 Paris Paris rose. Card 1 of 1"]
 }
 
 test "with no cards, there's a way back to the chapter" {
