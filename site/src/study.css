@@ -6,3 +6,7 @@
 
 /* The button has one line, but the list gives each name in full. */
 :global([role="option"]) .name { padding-block: 0.2rem; white-space: normal; overflow-wrap: anywhere; }
+
+/* Every row leaves room for the chosen one's tick, so that the counts line up. */
+.choice :global([role="option"]) { position: relative; padding-inline-end: 2rem; }
+.choice :global([role="option"])::after { position: absolute; inset-inline-end: 0.5rem; }

@@ -167,3 +167,16 @@ test "the choices are an outline, which fits a phone however long a heading is" 
     expect not tab.overflows_horizontally(css("html, .practice, .print-view"))
   }
 }
+
+test "the counts line up, whichever row has the tick" {
+  set_time_limit(120s)
+  tab = open_deck()
+  tab.resize(each(1280, 390), 800)
+  for (mode, choice) in [("Practice", "Products 1 card"), ("Print", "Whole chapter 4 cards")] {
+    tab.click(mode)
+    tab.click(picker)
+    ends = tab.bounding_boxes(css("[role=option] .count")).map(box => box.x + box.width)
+    expect ends.size == 5 and ends.all(end => (end - ends[0]).abs() < 0.5)
+    tab.click(role(:option, choice))
+  }
+}
