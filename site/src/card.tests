@@ -163,13 +163,38 @@ test "the three rules hold for the text that's drawn" (
   }
 }
 
-// An answer of thousands of tokens takes over a second to hide in a text that only repeats one.
-type SavedGroup = Group where it.highlights.size <= 8
-
-test "any saved highlight makes a card of any text" (text: Text, group: SavedGroup) {
-  set_time_limit(120s)
+fn expect_a_card(text: Str, group: Group) {
   source = Source(text)
-  expect Card(source, sections_of(source, []), text, group).passages.size > 0
+  card = Card(source, sections_of(source, []), text, group)
+  expect card.passages.size > 0 and card.answers.size == group.highlights.size
+}
+
+// An answer of thousands of tokens takes over a second to hide in a text that only repeats one. So
+// a text of any length gets a few highlights, and a short one gets hundreds.
+type SmallGroup = Group where it.highlights.size <= 8
+type ShortText = Text where it.size <= 200
+type Hundreds = List<(u8, u8)> where 200 <= it.size <= 400
+
+test "any saved highlight makes a card of any text" (text: Text, group: SmallGroup) {
+  set_time_limit(120s)
+  expect_a_card(text, group)
+}
+
+test "any number of saved highlights make a card of a short text" (
+  text: ShortText,
+  group: Group,
+  more: Hundreds,
+) {
+  set_time_limit(120s)
+  expect_a_card(text, group)
+
+  // A drawn group is seldom large, and its highlights may all be past the text's end.
+  inside = more.map(((start, length)) => {
+    from = start % (text.char_count() + 1)
+    Span { from, to: from + 1 + length % 16 }
+  })
+
+  expect_a_card(text, Group { ..group, highlights: group.highlights + inside })
 }
 
 // Any footnote number may stand at a #, and only a raised one at a ^.
