@@ -9,6 +9,22 @@ import ./paragraphs { Paragraph }
 import ./pen
 import ./span { Span }
 
+// Each paragraph's marks, by where it begins, so that it doesn't have to search them all.
+live paragraph_marks = by_paragraph(desk.marks, library.source.paragraphs)
+
+fn by_paragraph(marks: [Mark], paragraphs: [Paragraph]) -> Map<Size, List<Mark>> {
+  var found = Map<Size, List<Mark>>()
+  for mark in marks {
+    first = paragraphs.partition_point(it => it.span.to <= mark.span.from)
+    for paragraph in paragraphs[first..] {
+      if not paragraph.span.overlaps(mark.span) { break }
+      found.get_or_insert(paragraph.span.from, []).push(mark)
+    }
+  }
+
+  found
+}
+
 fn token_under(x: F64, y: F64) -> Span? {
   element = try document.element_from_point(x, y)
   from = try Size.of(try element.id.strip_prefix("word-")?.to_int())
@@ -83,7 +99,7 @@ fn if_in(paragraph: Paragraph, span: Span?) -> Span? {
 
 view Words(paragraph: Paragraph) {
   // Each of these is narrowed to the paragraph, so that a change elsewhere doesn't redraw it.
-  live marks: List<Mark> = desk.marks.filter(mark => mark.span.overlaps(paragraph.span))
+  live marks: List<Mark> = @paragraph_marks.get(paragraph.span.from) else []
   live stroke = if_in(paragraph, pen.covered)
   live cursor = if_in(paragraph, caret.covered)
   live passages = desk.selected_passages.filter(span => span.overlaps(paragraph.span))

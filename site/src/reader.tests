@@ -1,4 +1,5 @@
 import test_tabs { css }
+import ./source { Source }
 import ./steps { answers, fronts, open_chapter, sweep, word }
 
 with test_tabs
@@ -144,4 +145,19 @@ test "the chapter draws three levels of heading, and a page number as none of th
     == ["# Rome", "7.1.2 Army", "Pay", "214|Soldiers got salt."]
   heights = ["Rome", "Army", "Pay"].map(name => tab.bounding_box(word(name)).height)
   expect heights[0] > heights[1] > heights[2]
+}
+
+test "each paragraph has just the marks that touch it, in their order" {
+  paragraphs = Source("Rome\n\nMen ate.\n1. Salt\n2. Oil\n\n").paragraphs
+  var marks = List<Mark>()
+  for from in reverse 0..34 {
+    for to in from + 1..=34 { marks.push(Mark { id: marks.size, span: Span { from, to } }) }
+  }
+
+  found = by_paragraph(marks, paragraphs)
+  expect paragraphs.size == 4 and found.size == 4
+  for paragraph in paragraphs {
+    expect found.get(paragraph.span.from)
+      == marks.filter(mark => mark.span.overlaps(paragraph.span))
+  }
 }

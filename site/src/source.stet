@@ -188,7 +188,14 @@ pub fn Source.lead_in(self, list: ItemList) -> Int? {
 }
 
 pub fn Source.breaks_in(self, span: Span) -> List<Size> {
-  @paragraphs.map(paragraph => paragraph.span.from).filter(from => span.from < from < span.to)
+  claim every from: Size {
+    result.has(from)
+      == (span.from < from < span.to and @paragraphs.any(paragraph => paragraph.span.from == from))
+  }
+
+  first = @paragraphs.partition_point(paragraph => paragraph.span.from <= span.from)
+  end = @paragraphs.partition_point(paragraph => paragraph.span.from < span.to)
+  @paragraphs[first..end].map(paragraph => paragraph.span.from)
 }
 
 // Turns a stroke of the pen into a highlight, which has whole words and no stray punctuation at its
