@@ -25,7 +25,7 @@ makes it a heading, or not one. Press `?` for the keys.
 ## The rules, and what's proved
 
 **No card shows its answer's exact wording on its front, including the hint.** Where the passage,
-a heading, the chapter's title or the hint repeats an answer, the card has ••• instead.
+a heading, the chapter's title, the hint or a printed label repeats an answer, it has ••• instead.
 
 - Proved: no part of the front that shows has an answer word for word, or spaced another way, or, if
   it has four or more characters, inside a longer word. Nor does one of four or more show with its
@@ -98,6 +98,15 @@ a heading, the chapter's title or the hint repeats an answer, the card has •�
 - Only tested: the guess at a paragraph's level, that a correction overrules it, taking off the "#"
   signs and joining the headings, and finding a correction's own paragraph after an edit.
 
+**A chapter's cards are numbered from 1 in its order, whatever the layout or the section.**
+
+- Proved: each card's first number is its place in the chapter's order, so none is skipped or used
+  twice, and its second is how many cards the chapter has. A section's cards keep both.
+- Proved: the label for a printed front hides the card's answers as the first rule says, and with its
+  ••• filled in, it's the whole label.
+- Only tested: the label's wording, and that each side is drawn with its own, in both layouts and on
+  a long card's sheet.
+
 **A highlight is on the words that she chose, and stays on them.**
 
 - Proved: a stroke's highlight has all of each word that the stroke touches, and no other word. Its
@@ -136,8 +145,11 @@ the sheets for cards that are too long for the grid. A saved deck that repeats a
 - Numbers aren't saved, and follow each change to the cards or the text at once. **So a changed deck
   may no longer match an earlier printout.**
 - **A label doesn't show an answer on a printed front.** Answers are hidden in it as in the title, so
-  if the third card's answer is "3", its front has "Card ••• of 12". The back has the label in full.
-  So does the card beside the chapter, where it's below the answers and no part of the front.
+  if the third card's answer is "3", its front has "Card ••• of 12", and a note on the selected card
+  says so. The back has the label in full. So does the card beside the chapter, where it's below the
+  answers and no part of the front.
+- **Limits:** she may work a hidden part out from the other cards' labels. A card that's longer than
+  a page has its label on its last page.
 
 ## Headings and sections
 
@@ -272,7 +284,7 @@ It's all in site/src, with each file's tests and styles beside it.
 | Part | Files |
 |-|-|
 | Reading a chapter | `span`, `abbreviations`, `words`, `tokens`, `sentences`, `markers`, `lines`, `nesting`, `lists`, `paragraphs`, `source`, `outline` |
-| Cutting cards | `term`, `answer`, `cloze`, `context`, `context_rules`, `headings`, and `card`, which states a card's rules |
+| Cutting cards | `term`, `answer`, `cloze`, `context`, `context_rules`, `headings`, `label`, and `card`, which states a card's rules |
 | Other rules | `deck`, `chapter`, `revision`, `twins`, `contents`, `round`, `sheets`, `fitting` |
 | Lemmas | `proofs/` |
 | State | `library`, `desk`, `pen`, `caret`, `modes`, `commands`, `study` |
