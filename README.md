@@ -24,77 +24,83 @@ makes it a heading, or not one. Press `?` for the keys.
 
 ## The rules, and what's proved
 
+The page reads a chapter into words, sentences, paragraphs, lists and headings. The proofs are about
+the ones that it finds. That it finds them where a reader would is only tested, and so is all that's
+drawn. [REVIEWS.md](REVIEWS.md) has the known bugs.
+
 **No card shows its answer's exact wording on its front, including the hint.** Where the passage,
 a heading, the chapter's title, the hint or a printed label repeats an answer, it has ••• instead.
+Nothing else should be hidden.
 
-- Proved: no part of the front that shows has an answer word for word, or spaced another way, or, if
-  it has four or more characters, inside a longer word. Nor does one of four or more show with its
-  own breaks written another way and its last word lengthened or without its "s", so "cell-wall"
-  hides "cell walls". That's only for its own breaks, so "heat" leaves "he attacked" showing.
-- Proved: nothing else is hidden. Each ••• is on words that spell one of that card's answers, have
-  it inside them, or have its plain form, as "enzyme" is of "enzymes". A page number between them
-  goes too. An answer also counts without any marker, emphasis or note at its ends. What's left is
-  an unbroken run of its highlight, which lacks no word but a label or a number.
-- Only tested: that words are compared without regard to case, accents, hyphens or the style of
-  quotes, where a shorter answer would be noticed inside a word, which numbers are notes, and finding
-  an answer's breaks, which are its hyphens, dashes and spaces, and the "s" that it can lose.
+- Proved: no answer shows word for word, or spaced another way. Any marks inside it count as part of
+  its wording, so the proof doesn't cover `lac* operon` against "lac operon", and that does show.
+- Proved: an answer of four or more characters doesn't show inside a longer word. Nor does it show
+  with its hyphens, dashes and spaces swapped for one another, even if its last word is lengthened or
+  has lost its "s". So "cell-wall" hides "cell walls".
+- Proved: each ••• is on words that resemble one of that card's answers, with any page number between
+  them. They spell it, or have it inside them, or are its plain form, as "enzyme" is of "enzymes". Or
+  else each has one of its words inside it, which hides too much: "B cells" hides "blood cells".
+- Only tested: ignoring case, accents, hyphens and the style of quotes, and any marker, emphasis or
+  note at an answer's ends. So is finding an answer's hyphens, dashes, spaces and last "s", and
+  hiding an answer of up to three characters inside a longer word.
 
 **Filling in a card's blanks reproduces the source passage exactly.**
 
-- Proved: cutting a chapter into words loses no character. Each passage, with its blanks and its •••
-  filled in, is an unbroken run of those words, spaces and punctuation. The title, the headings and
-  the hint are there in full too. Every group of highlights gets a card, whose passages cover them
-  all, and the cards and their answers are in the chapter's order.
+- Proved: each passage, with its blanks and its ••• filled in, is an unbroken run of the chapter, with
+  all its spaces and punctuation. With their ••• filled in, the title, the headings and the hint are
+  whole too.
+- Proved: every highlight is on its card. The cards and their answers are in the chapter's order.
 - Only tested: that the back lists one answer for each blank. Linked highlights that overlap make
   one.
 
 **Overlapping highlights on separate cards never leave half a word showing.**
 
-- Proved: a card blanks all of every word that its highlights touch, whatever other cards there are,
-  and no blank begins or ends inside a word. Two words with white space between them are never taken
-  as one, unless a hyphen ends one line and the word goes on in the next.
-- Only tested: what counts as one word beyond a run of English letters and digits, as "don't",
-  "1,000" and "H₂O" do and "dominance.2" doesn't.
+- Proved: a card blanks all of every word that its highlights touch, whatever other cards there are.
+  A run of English letters and digits is never split. Two words with white space between them are
+  never taken as one, unless a hyphen ends one line and the word goes on in the next.
+- Only tested: what else counts as one word, as "don't", "1,000" and "H₂O" do and "dominance.2"
+  doesn't.
 
 **A card pulls in the previous sentence when one opens with a word like "it" or "they".**
 
-- Proved: the sentences that are found are in order, don't overlap and leave out no word but page
-  numbers. None is just a page number. The paragraphs are in order, don't overlap and leave out no
-  word at all, and no sentence runs from one into the next.
+- Proved: the sentences and the paragraphs are in order, don't overlap and leave out no word, except
+  that a page number is never a sentence. No sentence runs from one paragraph into the next.
 - Proved: a highlighted sentence that opens with "it" or "they" is in the same passage as the one
-  before. A highlight's passage has all of its own sentences, up to three that they lean on, their
-  neighbors if they're blanked whole, and the extra ones that were asked for.
-- Proved: a card has no other sentence, apart from a list's lead-in and the last of each of its
-  item's parents, with what those bring, and one that's all that lies between two of these. Its
-  passages cut no sentence, are in order, and have two or more sentences between them. A page number
-  between sentences neither begins nor ends a passage, unless it's highlighted.
-- Only tested: where a sentence or a paragraph ends, which short numbers are page numbers, which
-  other openings lean on the sentence before, whether a sentence is blanked whole, and setting its
-  marker, label, footnote number and page numbers aside to find its words, as in "(a) It".
+  before. That may not explain it, since a heading or a divider such as "---" counts as a sentence.
+- Proved: a highlight's passage has its own sentences, up to three earlier ones that they refer back
+  to, and the extra ones that she asked for. If its sentences are blanked whole, it has their
+  neighbors too.
+- Proved: a card has no other sentence, apart from those that a list brings (below), and a single one
+  that fills a gap. Its passages are in order, cut no sentence, and are at least two sentences apart.
+  None begins or ends with a page number between sentences, unless she has highlighted it.
+- Only tested: which other openings refer back, whether a sentence is blanked whole, and looking past
+  a marker, a label, a footnote number or a page number to find its words, as in "(a) It".
 
-**A card cut from a list has the list's lead-in, if there is one, and its item's parents.**
+**A card cut from a list has the list's lead-in, if there is one, and its item's parents.** The
+lead-in is the sentence or heading just before the list. An item's parents are the items that it's
+inside.
 
-- Proved: the lists that are found, and their items, are in order and don't overlap. Each word of a
-  list is in an item, unless it's a page number, and each item is a paragraph of its own.
-- Proved: for each list that was found, a card with a highlight in it has the whole of the last
-  sentence or heading before it, and up to three that it leans on. The same goes for the last
-  sentence of each parent that was found for its item. They're in the card's passages, so the rules
-  above hold for them too. Extra sentences go back past those by no more than was asked.
-- Only tested: finding the lists, where their items end and which are whose parents, and just how
-  many extra sentences go past a parent or a lead-in.
+- Proved: the lists and their items are in order and don't overlap. Each word of a list is in an item,
+  unless it's a page number, and each item is a paragraph of its own.
+- Proved: the card has the lead-in and each parent's last sentence, each with up to three that it
+  refers back to. They're in its passages, so the rules above hold for them too. Extra sentences go
+  back past them by no more than she asked.
+- Only tested: which items are whose parents, and just how many extra sentences go past a parent or a
+  lead-in.
 
 **A card has the heading of every section that its highlights touch, and is given no other.**
 
-- Proved: just the paragraphs that have a level begin sections. Each section ends at the next heading
+- Proved: each heading begins a section, and nothing else does. The section ends at the next heading
   whose level is the same or a smaller number, or else with the chapter.
-- Proved: each section that a card's highlights touch has its heading whole in a passage, or else
-  above one. No other section's is above any. They come once each, in order, above a passage that
-  reaches into their section, and no earlier passage gets as far as the heading's end.
+- Proved: the card has each of those headings, either whole in a passage or above the first passage
+  that it leads to. The headings above its passages are in order, come once each, and are of no other
+  section.
 - Proved: the sections that are offered for study are just those with cards. Each has every card that
-  touches it, once, and no other, and its count is how many those are.
-- Proved: correcting a paragraph changes no other correction, and no card's highlights or hint.
+  touches it, once, and no other, and its count is right.
+- Proved: correcting a paragraph's level changes no other correction, and no card's highlights or
+  hint. Changing only the title changes no correction.
 - Checked on every edit: a correction is kept only on the same words. It's proved that none gets past
-  that check or changes its level, and that changing only the title changes none.
+  that check or changes its level.
 - Only tested: the guess at a paragraph's level, that a correction overrules it, taking off the "#"
   signs and joining the headings, and finding a correction's own paragraph after an edit.
 
@@ -109,30 +115,29 @@ a heading, the chapter's title, the hint or a printed label repeats an answer, i
 
 **A highlight is on the words that she chose, and stays on them.**
 
-- Proved: a stroke's highlight has all of each word that the stroke touches, and no other word. Its
-  ends have no white space or punctuation, except a ")" after a "(" of its own. A stroke over a word
-  always makes one, unless the word is nothing but what's ignored in comparing, such as a lone
-  accent.
-- Proved: no two cards share an id. Adding a highlight starts a card, unless one has it already.
-  Linking makes one card with the highlights and hints of both. Unlinking moves a highlight to a new
-  card, and the old one keeps its hint. Erasing takes just that highlight, and its card if it was the
-  last. None of those changes any other card, and nor does deleting a card, or setting its hint or
-  its extra sentences.
-- Checked on every edit: a highlight is kept only if its new place has the same words and symbols,
-  one for one, apart from case, accents and hyphens, and is in a sentence much like its old one.
-  It's proved that none gets past that check, that a card that's kept has its id, hint and extra
-  sentences, and that changing only the title changes no highlight.
-- Only tested: which marks count as punctuation, gathering a sentence's other words, and finding a
-  highlight's new place. That's keeping it when its sentence has changed little or not at all, and
-  not taking the same words elsewhere for it.
+- Proved: a new highlight has all of each word that her click or drag touches, and no other word. Its
+  ends have no white space or punctuation, except a ")" after a "(" of its own. Any word can be
+  highlighted, unless it's nothing but what's ignored in comparing, such as a lone accent.
+- Proved: adding a highlight starts a card, unless one has it already. Linking makes one card with the
+  highlights and hints of both. Unlinking moves a highlight to a new card, and the old one keeps its
+  hint. Erasing takes just that highlight, and its card if it was the last.
+- Proved: none of those changes another card's highlights, hint or extra sentences. Nor does deleting
+  a card, or setting its hint or its extra sentences. Changing only the title changes no highlight.
+- Checked on every edit: a highlight is kept only on the same words and symbols, apart from case,
+  accents and hyphens, in a sentence much like its old one. It's proved that none gets past that
+  check, and that a card that's kept has its hint and extra sentences.
+- Only tested: that an edit keeps the highlights that it should, each in its own sentence. The check
+  can't tell twins apart, so **where a sentence comes twice, an edit can move a highlight to the other
+  one with no warning.** Which marks are punctuation, and which of a sentence's words are compared,
+  are only tested too.
 
 It's also proved that grading in practice loses no card and sends a missed one to the bottom of the
 pile, and that the grid of printed cards has each side once, with each back beside or behind its own
 front.
 
-The proofs are about calls that return, so that no text makes the page panic is only tested. So are
-all that's drawn, which change each click or key makes, saving, undo, the size of printed type, and
-the sheets for cards that are too long for the grid. A saved deck that repeats an id doesn't load.
+The proofs don't rule out a crash on some odd text, so that's only tested. So are which change each
+click or key makes, saving, undo, whether a printed card fits its place, and the sheets for cards that
+are too long for the grid. A saved deck in which two cards have the same id doesn't load.
 
 ## Card numbers
 
