@@ -95,3 +95,102 @@ README.md doesn't name these.
 
 I also saw the limits that the owner has already accepted: "oxen" shows for "ox", and "1789" for
 "1789.12".
+
+## 2027-01-08, a second look, at a8ae2f5
+
+The code is the same, so the bugs above stand, and these are numbered on from them. I tried the built
+page in Chromium where that review didn't: text as a PDF or a Markdown file wraps it, signs at an
+answer's ends, edits within a sentence or a list, hints and Undo, and chapters of odd shapes.
+
+I found nothing wrong with touch, a drag that ends outside the chapter, a tab that's frozen or left
+while another saves, a full store, control characters, the browser's own Print, or printing in dark
+mode. With 400 cards, a click took 0.2 seconds, and wrapping the text afresh kept them all. Of 315
+printed cards in seven kinds of text, one outgrew its place (below).
+
+### Bugs, worst first
+
+9. **A heading that's on two lines shows the answer.**
+   - Input: "7.2 The French⏎Revolution⏎⏎France was poor. The {French Revolution} began in 1789."
+   - Right: the heading has •••, as one on a single line does. SPEC.md rules out the answer's wording
+     anywhere on the front.
+   - Seen: "7.2 The French › Revolution" is above "The _____ began in 1789.", on screen and in Print.
+
+10. **A drag that takes in a heading's "#" signs leaves the answer showing everywhere.**
+    - Input: "Cells grow.⏎⏎{## Mitosis}⏎⏎Mitosis makes two cells.", by a drag across the heading, with
+      the title "Mitosis" and the hint "mitosis".
+    - Right: all three have •••. The signs are no part of the wording, and the page itself takes them
+      off a heading. With "## {Mitosis}", the repeat is hidden.
+    - Seen: the title, the hint and "Mitosis makes two cells." all show, with no warning.
+    - Other signs at an answer's ends do it too. The repeat shows in ``Call {`malloc`} to get memory,
+      since malloc returns a pointer.``, in "{Tylenol®} is sold widely, and Tylenol is cheap." and in
+      "有{叶绿体、}线粒体，叶绿体是绿的。", where the sign is a comma.
+
+11. **A card loses the start of its sentence if a wrapped line opens with "-", "–" or "\*".**
+    - Input: "A neuron that is at rest holds its membrane at a potential of about⏎-70 {millivolts}
+      until a signal arrives."
+    - Right: the card has the whole sentence, as it does with "70". SPEC.md asks for enough context,
+      and README.md says that a full line wraps, and that a marker needs white space after it.
+    - Seen: "-70 _____ until a signal arrives."
+    - `The bacterium that is most often used in the teaching laboratory is⏎*{Escherichia coli}*, which
+      lives in the gut.` gives `*_____*, which lives in the gut.` And "Cells divide. The one organelle
+      that makes most of the ATP in a cell⏎– the {mitochondrion} – has two membranes." gives
+      "– the _____ – has two membranes."
+
+12. **An edit moves a highlight to the same word elsewhere in its sentence, with no warning.**
+    - Input: "Mars has {two} moons, and Earth has two poles.", with the hint "Phobos and Deimos". Edit
+      it to "Earth has two poles, and Mars has two moons."
+    - Right: the card still asks about Mars, or else it's dropped with the warning. README.md says that
+      a highlight stays on the words that she chose. Its limits are about a second sentence.
+    - Seen: "Earth has _____ poles, and Mars has ••• moons.", with "Phobos and Deimos".
+
+13. **Undo can't bring back a hint that she has typed over.**
+    - Input: "{Rome} slept. {Paris} rose." Give Rome the hint "city of seven hills", and press Enter.
+      Select Paris, visit Practice and come back. Select Rome, type "on the Seine" over its hint, and
+      press Enter and then the Undo button.
+    - Right: the hint is "city of seven hills" again, since that was finished and saved before.
+    - Seen: the card has no hint, and Redo gives "on the Seine". The first hint is lost.
+
+14. **Adding an item to a numbered list drops the cards of the items below it.**
+    - Input: edit "Stages:⏎1. {Prophase}⏎2. {Metaphase}⏎3. {Anaphase}" to "Stages:⏎1. Interphase⏎2.
+      Prophase⏎3. Metaphase⏎4. Anaphase".
+    - Right: all three are kept. Unlike the list above, this one keeps its order, and README.md says
+      that a marker isn't one of a sentence's words.
+    - Seen: only Anaphase is left, with "That edit removed 2 highlights". Taking out the first item
+      and renumbering drops Metaphase as well as Prophase.
+
+15. **A long text with no paragraph breaks, such as a transcript, takes minutes.**
+    - Input: 50,000 words in sentences of 15, all on one line. Then add a sentence at the start.
+    - Right: about what the same words take in paragraphs, which is 4 seconds to open, 7 to save the
+      edit, 4 to undo it and 4 to reload.
+    - Seen: 46, 104, 112 and 88 seconds. At 25,000 words it's 11, 29, 30 and 15.
+
+16. **A linked card can't be given extra sentences, though there are some to add.**
+    - Input: "{Rome} slept. Paris rose. Lyon fell. The general crossed the river. The battle was at
+      {Zama}.", with the two linked.
+    - Right: "+" before adds "The general crossed the river.", and "+" after adds "Paris rose."
+      README.md says that a linked card's extra sentences apply to both highlights.
+    - Seen: the card is "_____ slept." and "The battle was at _____.", and both "+" are disabled.
+
+### For the owner to decide
+
+README.md names these gaps, and each could hurt a student.
+
+- **A word that's broken across a page also cuts its sentence.** "The nerve fibres in the spinal cord
+  are wrapped in a layer of mye-⏎⏎214⏎⏎lin, and {myelin} speeds up signals." gives "lin, and _____
+  speeds up signals.", which opens with half of the answer.
+- **A card that grows puts a double-sided sheet out of line,** and it needs no wide font. A Russian
+  answer of 12 words made one back 64 mm high, so the six backs below it were 4 mm off their fronts.
+
+README.md doesn't name these.
+
+- **A click can take half of a word that pasting has broken.** It gives "The mito- _____ make ATP" for
+  "mito- chondria", and "Schr¨_____" for "Schr¨odinger". A formula does it too, as in "_____(OH)₂".
+- **"They" after a list gets only the last item.** "Three branches share power:⏎- Congress⏎- The
+  President⏎- The courts⏎⏎They were set up in {1787}." gives "- The courts They were set up in _____."
+- **"Later he" and "Today it" pull in nothing.** "The king fled. Later he was caught at {Varennes}."
+  gives a card with no king.
+- **A short answer of three letters is hidden in the wrong words.** "war" hides "warm" and "warning",
+  and leaves "postwar" showing.
+- **A round of practice is lost without a word** if she looks at the Highlight tab, or uses the
+  browser's Print. "1 of 3 known" goes back to "0 of 3 known".
+- **A .txt file in UTF-16, or in Windows-1252 with an accent, is refused** as not "a plain text file".
