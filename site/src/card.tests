@@ -560,3 +560,36 @@ test "a label hides an answer that's any part of it, but not a digit of a longer
     expect card.front_label().front() == front
   }
 }
+
+// The title, the passages and the hint of the card that a stroke over the marked letters makes.
+fn faced(marked: Str, title: Str, hint: Str) -> (Text, Text, Text) {
+  (source, strokes) = read_marked(marked)
+  highlights = strokes.filter_map(stroke => source.snap(stroke))
+  card = Card(source, [], title, Group { id: 0, highlights, hint })
+  (card.topic.front(), card.front(), card.hint.front())
+}
+
+test "emphasis, a quote mark or a note between its words doesn't leave an answer showing" {
+  expect faced(
+    "The *<lac* operon> controls how lactose is used.",
+    "The lac operon",
+    "The lac operon",
+  ) == ("The ~", "The *_ controls how lactose is used.", "The ~")
+  expect faced("The “<Glorious” Revolution> came in 1688.", "The Glorious Revolution", "").0
+    == "The ~"
+  expect stroked("The <Krebs[3] cycle> is slow, so the Krebs cycle limits it.").sides()
+    == ("The _ is slow, so the ~ limits it.", "Krebs[3] cycle")
+  expect stroked("The <Krebs cycle> is slow, so the **Krebs** cycle limits it.").front()
+    == "The _ is slow, so the **~ limits it."
+}
+
+test "nor does a mark at its end, though a sign that's part of it still counts" {
+  expect faced("Cells grow.\n\n<## Mitosis>\n\nMitosis makes two cells.", "Mitosis", "mitosis")
+    == ("~", "Cells grow.\n\n_\n\n~ makes two cells.", "~")
+  expect stroked("Call <`malloc`> first, since malloc returns a pointer.").sides()
+    == ("Call _ first, since ~ returns a pointer.", "`malloc`")
+  expect stroked("<Tylenol®> is sold widely, and Tylenol is cheap.").front()
+    == "_ is sold widely, and ~ is cheap."
+  expect stroked("有<叶绿体、>线粒体，叶绿体是绿的。").front() == "有_线粒体，~是绿的。"
+  expect stroked("<C#> is not C.").front() == "_ is not C."
+}

@@ -1,6 +1,6 @@
 import test_tabs { css }
 import ./helpers { respiration }
-import ./steps { fronts, open_chapter, word }
+import ./steps { fronts, open_chapter, sweep, word }
 
 with test_tabs
 
@@ -77,4 +77,15 @@ test "a card with three long headings is whole on a phone and in print" {
   tab.set_printing(true)
   heights = tab.bounding_boxes(css(".cell")).map(cell => (cell.height * 25.4 / 96.0).round())
   expect heights == [60.0, 60.0]
+}
+
+test "an answer with emphasis in it is hidden in the title and the hint, on screen and in print" {
+  tab = open_chapter("The *lac* operon controls how lactose is used.", title: "The lac operon")
+  sweep(tab, "lac", "operon")
+  tab.type("Hint", "The lac operon")
+  expect tab.texts(css(".cards .topic, .cards .hint")) == ["The •••", "The •••"]
+  expect tab.is_visible("Your hint gives the answer away, so that part is hidden.")
+  tab.click("Print")
+  expect tab.texts(css(".cell .topic, .cell .hint")) == ["The •••", "The •••"]
+  expect tab.texts(css(".cell .answer-list")) == ["lac* operon"]
 }
