@@ -593,3 +593,69 @@ test "nor does a mark at its end, though a sign that's part of it still counts" 
   expect stroked("有<叶绿体、>线粒体，叶绿体是绿的。").front() == "有_线粒体，~是绿的。"
   expect stroked("<C#> is not C.").front() == "_ is not C."
 }
+
+// What may come before a word and after it, and be no part of the wording.
+const wrappings: List<(Text, Text)> = [
+  ("", ""), ("*", "*"), ("**", "**"), ("_", "_"), ("***", "***"), ("`", "`"), ("“", "”"),
+  ("\"", "\""), ("‘", "’"), ("'", "'"), ("« ", " »"), ("„", "“"), ("**“", "”**"), ("", "®"),
+  ("", "™"), ("", "†"), ("", "[3]"), ("", " [3, 4]"), ("", "[3–4][9]"), ("", "[^3]"), ("", "³⁴"),
+  ("", "³,⁴"), ("*", "*³"), ("「", "」"), ("《", "》"), ("（", "）"), ("", "、"), ("", "，"),
+  ("", "・"), ("\n## ", ""), ("\n# ", " #\n"),
+]
+
+// Each answer, and some ways in which it may be repeated.
+const repeated: List<(Text, List<Text>)> = [
+  ("Krebs cycle", ["Krebs cycle", "KREBS cycles", "Krebs-cycle", "anti-Krebs cycle", "Krebscycle"]),
+  ("cell walls", ["cell wall", "cells walls", "multicell walls"]),
+  ("Little Ice Age", ["little ice age", "Little-Ice ages"]),
+  ("Newton’s laws", ["Newton's laws"]),
+  ("vitamin C", ["vitamin C", "vitamins C"]),
+  ("Apollo 11 crew", ["Apollo 11 crew"]),
+  ("pH 7", ["pH 7", "pH7"]),
+  ("ion", ["ion", "ions"]),
+  ("叶绿 体", ["叶 绿体", "叶绿体"]),
+]
+
+type Wrappings = List<u8> where it.size == 3
+
+fn wrapped(words: Str, picks: Wrappings) -> Text {
+  var text = ""
+  for at, word in words.words().list() {
+    (opening, closing) = wrappings[picks[at] % wrappings.size]
+
+    // After a word as short as the "mc" of "mc²", a raised number is a power.
+    is_power = word.size < 3 and closing.starts_with("³")
+    text.add(" {opening}{word}{if is_power { "" } else { closing }}")
+  }
+
+  text
+}
+
+fn letters_of(text: Str) -> Text { Text.from_chars(text.char_list().filter(unicode.is_letter)) }
+
+test "no marks around the words of an answer, or of its repeat, leave any of those showing" (
+  in_answer: Wrappings,
+  in_repeat: Wrappings,
+) {
+  for (answer, repeats) in repeated {
+    for repeat in repeats {
+      other = "Ask{wrapped(repeat, in_repeat)} now"
+      (title, _, hint) = faced("Say<{wrapped(answer, in_answer)}> twice.", other, other)
+      expect letters_of(title) == "Asknow" and letters_of(hint) == "Asknow"
+    }
+  }
+}
+
+test "a sign that's part of a term is no mark" {
+  for (term, other) in [
+    ("C#", "C"), ("F# minor", "F minor"), ("50%", "50"), ("50％", "50"), ("C++", "C"), ("$5", "5"),
+    ("#1 hit", "1 hit"), ("#include", "include"), ("2*3", "23"), ("2 * 3", "2 3"), ("a*b", "ab"),
+    ("A* search", "a search"), ("5' end", "5 end"), ("f'(x)", "f(x)"), ("x² + 1", "x + 1"),
+    ("¹⁴C", "C"), ("N·m", "Nm"), ("in [0, 1] too", "in too"), ("cell, wall", "cell wall"),
+  ] {
+    expect faced("<{term}> is one.", "{other}; {term}", "").0 == "{other}; ~"
+    if not term.contains(other) {
+      expect faced("Say <{other}>.", "Ask {term}", "").0 != "Ask ~"
+    }
+  }
+}
