@@ -32,16 +32,16 @@ drawn. [REVIEWS.md](REVIEWS.md) has the known bugs.
 a heading, the chapter's title, the hint or a printed label repeats an answer, it has ••• instead.
 Nothing else should be hidden.
 
-- Proved: no answer shows word for word, or spaced another way. Any marks inside it count as part of
-  its wording, so the proof doesn't cover `lac* operon` against "lac operon", and that does show.
+- Proved: no answer shows word for word, or spaced another way, whatever marks (below) are in it or
+  in its repeat. So `lac* operon` hides "lac operon".
 - Proved: an answer of four or more characters doesn't show inside a longer word. Nor does it show
   with its hyphens, dashes and spaces swapped for one another, even if its last word is lengthened or
   has lost its "s". So "cell-wall" hides "cell walls".
-- Proved: each ••• is on words that resemble one of that card's answers, with any page number between
-  them. They spell it, or have it inside them, or are its plain form, as "enzyme" is of "enzymes". Or
+- Proved: each ••• is on words that resemble one of that card's answers, with any marks or page number
+  between them. They spell it, or have it inside them, or are its plain form, as "enzyme" is of "enzymes". Or
   else each has one of its words inside it, which hides too much: "B cells" hides "blood cells".
-- Only tested: ignoring case, accents, hyphens and the style of quotes, and any marker, emphasis or
-  note at an answer's ends. So is finding an answer's hyphens, dashes, spaces and last "s", and
+- Only tested: which signs are marks, and ignoring case, accents, hyphens, the style of quotes and any
+  marker at an answer's start. So is finding an answer's hyphens, dashes, spaces and last "s", and
   hiding an answer of up to three characters inside a longer word.
 
 **Filling in a card's blanks reproduces the source passage exactly.**
@@ -138,6 +138,21 @@ front.
 The proofs don't rule out a crash on some odd text, so that's only tested. So are which change each
 click or key makes, saving, undo, whether a printed card fits its place, and the sheets for cards that
 are too long for the grid. A saved deck in which two cards have the same id doesn't load.
+
+## Marks
+
+- A mark is emphasis (`*` or `_`), a backtick, a quote mark, a note, "®", "™", a heading's "#" signs,
+  or Chinese or Japanese punctuation. A note is "†", "‡", a raised number, numbers in square brackets
+  as in "[3]", "[3, 4]" or "[^3]", or a footnote number.
+- A mark doesn't stop a repeat from being hidden, whether it's at an answer's ends, between its words
+  or between the repeat's. The highlight keeps its marks, and they don't count toward its length.
+- A sign that's part of a term is no mark, as in "C#", "50%", "#1", "mc²", "¹⁴C" and "[0, 1]". Nor is
+  a star or a single quote that closes nothing, if it stands alone or follows a number or a lone
+  letter, as in "2 \* 3", "A\* search" and "5' end".
+- **Limits:** a raised number is a power after a word of one or two characters, and a note after a
+  longer one, so "T¹ cell" shows for "T cell", and "sin² x" hides "sin x". A note in words, such as
+  "[citation needed]", is ordinary text. A repeat with a mark in the middle of a word is hidden if
+  it's exact, but may show if it's lengthened, as `**Newton**'s laws` does for "Newton's law".
 
 ## Card numbers
 
@@ -249,8 +264,8 @@ are too long for the grid. A saved deck in which two cards have the same id does
   "ion" leaves "solution" showing. **Limits:** "oxen" may show for "ox". An answer whose breaks are
   written another way has to begin a word, or follow a hyphen, so "T-cell" leaves "plant cells"
   showing.
-- A highlight that takes in an item's marker, Markdown's emphasis or a note such as "¹" or "[3]"
-  keeps it, and its words are hidden elsewhere on the card with or without it.
+- A highlight that takes in an item's marker keeps it, and its words are hidden elsewhere on the card
+  with or without it.
 - A hint belongs to a card, and linking two cards joins their hints. The selected card's extra
   sentences then apply to both.
 - A highlight takes whole words. A hyphenated word is one word, and so are "AT&T", "H₂O" and "Ca²⁺".
@@ -288,7 +303,7 @@ It's all in site/src, with each file's tests and styles beside it.
 
 | Part | Files |
 |-|-|
-| Reading a chapter | `span`, `abbreviations`, `words`, `tokens`, `sentences`, `markers`, `lines`, `nesting`, `lists`, `paragraphs`, `source`, `outline` |
+| Reading a chapter | `span`, `abbreviations`, `words`, `marks`, `tokens`, `sentences`, `markers`, `lines`, `nesting`, `lists`, `paragraphs`, `source`, `outline` |
 | Cutting cards | `term`, `answer`, `cloze`, `context`, `context_rules`, `headings`, `label`, and `card`, which states a card's rules |
 | Other rules | `deck`, `chapter`, `revision`, `twins`, `contents`, `round`, `sheets`, `fitting` |
 | Lemmas | `proofs/` |

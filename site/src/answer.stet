@@ -1,7 +1,7 @@
 // Decides which words would give an answer away.
 import unicode
 import ./phrase { Phrase }
-import ./term { is_term_of, term_of }
+import ./term { is_term_of, term_of, without_marks }
 import ./tokens { Token, chars_of, spelling, text_of, tokenize }
 import ./words { key_of }
 
@@ -9,34 +9,51 @@ import ./words { key_of }
 // "multicellular". Doing that for a shorter one, such as "ion", would hide half of its card.
 const long_answer = 4
 
-// The wording of one highlight. Its `term` is enough to give it away.
+// The wording of one highlight. Its `term` is enough to give it away. So are its `words`, which are
+// what's read of the term that it would have without its marks.
 pub type Answer {
   pub readonly tokens: List<Token>,
   term: List<Token>,
   embedded_term: List<Token>,
+  words: List<Token>,
   phrase: Phrase,
   key: Text,
+  words_key: Text,
   is_long: Bool,
 }
-  claim @key.bytes == spelling(@term)
+  claim @key.bytes == spelling(@term) and @words_key.bytes == spelling(@words)
   claim chars_of(@embedded_term) == chars_of(@term)
-  claim @is_long == (@key.char_count() >= 4)
+  claim @is_long == (@words_key.char_count() >= 4)
 
 pub fn Answer.new(tokens: [Token], opens_item: Bool = false) -> Answer {
   claim result.tokens == tokens and is_term_of(result.term, tokens, opens_item)
-  claim result.phrase == Phrase(result.term)
+  spec bare = term_of(without_marks(tokens), opens_item: opens_item)
+  claim result.words == said(bare) and result.phrase == Phrase(bare)
 
   term = term_of(tokens, opens_item: opens_item)
-  var key = ""
-  for token in term { key.add(token.key) }
+  unmarked = term_of(without_marks(tokens), opens_item: opens_item).list()
+  words = unmarked.filter(token => not token.is_silent())
+  words_key = joined_keys(words)
   Answer {
     tokens,
     term,
     embedded_term: embedded(term),
-    is_long: key.char_count() >= long_answer,
-    phrase: Phrase(term),
-    key,
+    words,
+    phrase: Phrase(unmarked),
+    key: joined_keys(term),
+    words_key,
+    is_long: words_key.char_count() >= long_answer,
   }
+}
+
+spec fn said(tokens: [Token]) -> [Token] { tokens.filter(token => not token.is_silent()) }
+
+fn joined_keys(tokens: [Token]) -> Text {
+  claim result.bytes == spelling(tokens)
+
+  var key = ""
+  for token in tokens { key.add(token.key) }
+  key
 }
 
 // The tokens that a term has at the end of a longer word. "Fig.2" is one, but "config.2" is three.
@@ -69,12 +86,22 @@ pub spec fn Answer.is_given_away_by(self, words: [Token]) -> Bool {
 
   is_word_for_word(words, @tokens, @is_long)
     or is_word_for_word(words, @term, @is_long)
-    or spells(words, @key, @is_long)
+    or spells(words, @key, @is_long, false)
+    or is_word_for_word_past_marks(words, @words, @is_long)
+    or spells(words, @words_key, @is_long, true)
     or (@is_long and (is_word_for_word(words, @embedded_term, true) or @phrase.runs_through(words)))
 }
 
 spec fn is_word_for_word(words: [Token], parts: [Token], is_long: Bool) -> Bool {
   words.size == parts.size and every i, word in words { is_form_of(word, parts[i], is_long) }
+}
+
+// The run begins and ends with a word, so that it hides no more than it has to.
+spec fn is_word_for_word_past_marks(run: [Token], parts: [Token], is_long: Bool) -> Bool {
+  run.size > 0
+    and not run[0].is_silent()
+    and not run[run.size - 1].is_silent()
+    and is_word_for_word(said(run), parts, is_long)
 }
 
 // The word is this part of an answer, or its singular, or a longer word in which it can be seen.
@@ -85,10 +112,19 @@ spec fn is_form_of(word: Token, part: Token, is_long: Bool) -> Bool {
 }
 
 // The words have this key, however they're spaced, or they're one word with a long key inside it.
-spec fn spells(words: [Token], key: Str, is_long: Bool) -> Bool {
+spec fn spells(words: [Token], key: Str, is_long: Bool, skips_marks: Bool) -> Bool {
   words.first() is some(first)
-    and first.key != ""
-    and (spelling(words) == key.bytes or (is_long and words.size == 1 and first.key.contains(key)))
+    and key_in(first, skips_marks) != ""
+    and (keys_in(words, skips_marks) == key.bytes
+      or (is_long and words.size == 1 and first.key.contains(key)))
+}
+
+fn key_in(token: Token, skips_marks: Bool) -> Str {
+  if skips_marks and token.is_silent() { "" } else { token.key }
+}
+
+spec fn keys_in(tokens: [Token], skips_marks: Bool) -> [u8] {
+  tokens.flat_map(token => key_in(token, skips_marks).bytes)
 }
 
 // How many tokens, beginning at this one, would give the answer away. It's 0 if none would.
@@ -101,7 +137,13 @@ pub fn Answer.giveaway_at(self, tokens: [Token], at: Size) -> Size {
 
   rest = tokens[at..]
   echoed = max(count_echoing(rest, @tokens, @is_long), count_echoing(rest, @term, @is_long))
-  plain = max(echoed, count_spelling(rest, @key, @is_long))
+  as_written = max(echoed, count_spelling(rest, @key, @is_long, false))
+  past_marks = max(
+    count_echoing_past_marks(rest, @words, @is_long),
+    count_spelling(rest, @words_key, @is_long, true),
+  )
+
+  plain = max(as_written, past_marks)
   if not @is_long { return plain }
   max(plain, max(count_echoing(rest, @embedded_term, true), @phrase.count_in(rest)))
 }
@@ -118,6 +160,27 @@ fn count_echoing(tokens: [Token], parts: [Token], is_long: Bool) -> Size {
   is_echo = parts.size <= tokens.size
     and every i, part in parts { echoes(tokens[i], part, is_long) }
   if is_echo { parts.size } else { 0 }
+}
+
+// The same, though any marks or white space may come between them.
+fn count_echoing_past_marks(tokens: [Token], parts: [Token], is_long: Bool) -> Size {
+  require tokens.size > 0
+  claim result <= tokens.size
+  claim result == 0 or is_word_for_word_past_marks(tokens[..result], parts, is_long)
+  claim result > 0 or every size in 1..=tokens.size {
+    not is_word_for_word_past_marks(tokens[..size], parts, is_long)
+  }
+
+  if parts.is_empty() or tokens[0].is_silent() { return 0 }
+  var done = 0
+  for at, token in tokens {
+    if token.is_silent() { continue }
+    if not echoes(token, parts[done], is_long) { return 0 }
+    done += 1
+    if done == parts.size { return at + 1 }
+  }
+
+  0
 }
 
 // Whether a word is a part of the answer, or some form of that part.
@@ -166,27 +229,30 @@ fn is_seam(before: Char, after: Char) -> Bool {
 
 // How many of the first tokens spell this key between them, or 0 if they don't. This finds an
 // answer that's spaced another way, as "Estates General" is for "Estates-General".
-fn count_spelling(tokens: [Token], key: Str, is_long: Bool) -> Size {
+fn count_spelling(tokens: [Token], key: Str, is_long: Bool, skips_marks: Bool) -> Size {
   claim result <= tokens.size
-  claim result == 0 or spells(tokens[..result], key, is_long)
-  claim result > 0 or every size in 1..=tokens.size { not spells(tokens[..size], key, is_long) }
+  claim result == 0 or spells(tokens[..result], key, is_long, skips_marks)
+  claim result > 0
+    or every size in 1..=tokens.size { not spells(tokens[..size], key, is_long, skips_marks) }
 
   first = tokens.first() else return 0
-  if first.key.is_empty() { return 0 }
+  if key_in(first, skips_marks).is_empty() { return 0 }
   if is_long and first.key.contains(key) { return 1 }
 
   var rest = key
   for at, token in tokens {
-    invariant spelling(tokens[..at]) + rest.bytes == key.bytes
+    invariant keys_in(tokens[..at], skips_marks) + rest.bytes == key.bytes
     invariant rest != "" or at == 0
 
     prove every size in at + 1..=tokens.size {
-      if spelling(tokens[..size]) == key.bytes { rest.starts_with(token.key) }
+      if keys_in(tokens[..size], skips_marks) == key.bytes {
+        rest.starts_with(key_in(token, skips_marks))
+      }
     } by {
       prove tokens[..size] == tokens[..at] + [token] + tokens[at + 1..size]
     }
 
-    rest = rest.strip_prefix(token.key) else return 0
+    rest = rest.strip_prefix(key_in(token, skips_marks)) else return 0
     if rest.is_empty() { return at + 1 }
   }
 

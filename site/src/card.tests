@@ -609,6 +609,7 @@ const repeated: List<(Text, List<Text>)> = [
   ("cell walls", ["cell wall", "cells walls", "multicell walls"]),
   ("Little Ice Age", ["little ice age", "Little-Ice ages"]),
   ("Newton’s laws", ["Newton's laws"]),
+  ("Newton’s law 2", ["Newton's law 2"]),
   ("vitamin C", ["vitamin C", "vitamins C"]),
   ("Apollo 11 crew", ["Apollo 11 crew"]),
   ("pH 7", ["pH 7", "pH7"]),
@@ -644,6 +645,25 @@ test "no marks around the words of an answer, or of its repeat, leave any of tho
       expect letters_of(title) == "Asknow" and letters_of(hint) == "Asknow"
     }
   }
+}
+
+test "an apostrophe is neither a quote mark nor hidden by one" {
+  for marked in ["<**Newton**'s laws>", "<‘Newton’s’ laws>", "‘<Newton’s laws>’"] {
+    expect faced("Learn {marked}.", "Newton’s laws", "*Newton*’s laws") is ("~", _, "*~")
+  }
+}
+
+test "a footnote number between two sentences of an answer is a mark too" {
+  expect faced("He said <“I came.”2 I saw>.", "I came. I saw", "I came.3,4 I saw") is ("~", _, "~")
+}
+
+test "a number that has a line to itself may still be a word of a repeat with marks" {
+  expect front_of("The <Apollo 11 crew> met the *Apollo*\n11\ncrew.") == "The _ met the *~."
+}
+
+test "a marker inside emphasis, or after a heading's signs, is still no part of the term" {
+  marked = each("<## 1. Mitosis>", "<**1. Mitosis**>", "<**1.** Mitosis>", "<#Mitosis>")
+  expect faced("Cells grow.\n\n{marked}\n\nSo.", "Mitosis", "").0 == "~"
 }
 
 test "a sign that's part of a term is no mark" {

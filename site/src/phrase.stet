@@ -9,9 +9,9 @@ pub type Phrase { key: Text, plain_key: Text, breaks: Set<Int> }
   claim @key == @plain_key or @key == "{@plain_key}s" or @key == "{@plain_key}'s"
   claim every at in @breaks { 0 < at < @plain_key.size }
 
-// A page may turn in the middle of a phrase, and its number is no part of that.
+// A page may turn in the middle of a phrase, and its number is no part of that. Nor is a mark.
 fn read_as(token: Token) -> Str {
-  if token.is_page_number { "" } else { token.key }
+  if token.is_page_number or token.is_mark { "" } else { token.key }
 }
 
 spec fn reading(tokens: [Token]) -> [u8] { tokens.flat_map(token => read_as(token).bytes) }
@@ -34,6 +34,7 @@ pub fn Phrase.new(term: [Token]) -> Phrase {
 // The places in a word's key where it begins, has a hyphen or ends.
 fn breaks_in(word: Token) -> List<Size> {
   var breaks: List<Size> = [0]
+  if word.is_mark { return breaks }
   chars = word.text.char_list()
   for at, c in chars {
     if is_dash(c) { breaks.push(key_of(Text.from_chars(chars[..at])).size) }

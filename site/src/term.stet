@@ -1,15 +1,13 @@
 // Finds the term in a highlight. A drag may also take in a bullet, emphasis or a note, but
 // "mitosis" still gives away "• **Mitosis**.[3]".
 import ./markers { is_bullet, marker_at }
+import ./marks { shortest_noted_word }
 import ./sentences { ends_with_decimal_point }
 import ./tokens { Token, text_of }
 import ./words { is_footnote_char, is_raised, word_list }
 
 const trimmings = word_list(`* _ † ‡ . , ; : ! ? " ' ) ] » 」`)
 const note_openers = word_list(". , ; : ! ? [")
-
-// After a shorter word than this, as in "mc²", a raised digit is a power.
-const shortest_noted_word = 3
 
 fn is_trimming(token: Token) -> Bool {
   claim token.kind != :word or not result
@@ -82,4 +80,10 @@ pub fn term_of(highlight: [Token], opens_item: Bool = false) -> [Token] {
   first = said[start..].find_where(token => not is_trimming(token)) else return highlight
   last = said.find_last_where(token => not is_trimming(token)) else return highlight
   said[start + first..=last]
+}
+
+// Any white space that would then come first goes too.
+pub fn without_marks(highlight: [Token]) -> List<Token> {
+  start = highlight.find_where(token => token.kind != :space and not token.is_mark) else return []
+  highlight[start..].filter(token => not token.is_mark)
 }

@@ -1,5 +1,6 @@
 // Cuts a text into tokens, which are the smallest things that a card can hide or show.
 import unicode
+import ./marks { is_mark }
 import ./span { Span, are_in_order }
 import ./words { is_word_char_at, key_of, may_be_in_word, page_number_at, splits_word }
 
@@ -12,6 +13,7 @@ pub type Token {
   pub readonly kind: Kind,
   pub readonly span: Span,
   pub readonly is_page_number: Bool,
+  pub readonly is_mark: Bool,
 }
   claim @key == key_of(@text)
   claim if @is_page_number {
@@ -30,6 +32,7 @@ fn Token.new(chars: [Char], span: Span) -> Token {
     kind: kind_at(chars, span.from),
     span,
     is_page_number: page_number_at(chars, span.from) == span,
+    is_mark: is_mark(chars, span),
   }
 }
 
@@ -78,6 +81,9 @@ pub spec fn chars_of(tokens: [Token]) -> [Char] { tokens.flat_map(token => token
 
 // The tokens' keys, run together.
 pub spec fn spelling(tokens: [Token]) -> [u8] { tokens.flat_map(token => token.key.bytes) }
+
+// Whether a reader passes over the token, on her way from one word of an answer to the next.
+pub fn Token.is_silent(self) -> Bool { @kind == :space or @is_mark }
 
 // The token is what the text has at its span, and neither of its ends is in the middle of a word.
 pub spec fn is_whole_in(token: Token, chars: [Char]) -> Bool {

@@ -9,11 +9,11 @@ const most_footnote_digits = 3
 const most_page_digits = 3
 
 // Chinese and Japanese have no spaces, so each of their characters is taken as a word.
-fn stands_alone(c: Char) -> Bool {
+pub fn stands_alone(c: Char) -> Bool {
   c is '\u{3040}'..='\u{30ff}' | '\u{3400}'..='\u{9fff}' | '\u{20000}'..='\u{3ffff}'
 }
 
-fn is_letter_at(chars: [Char], at: Int) -> Bool {
+pub fn is_letter_at(chars: [Char], at: Int) -> Bool {
   claim if result { 0 <= at < chars.size and not chars[at].is_space() }
   claim if 0 <= at < chars.size and chars[at] is 'a'..='z' | 'A'..='Z' | '0'..='9' { result }
 
@@ -39,7 +39,7 @@ fn is_hyphen(c: Char) -> Bool { c is '-' | '\u{ad}' | '\u{2010}' | '\u{2011}' }
 // A hyphen that can be seen, a dash of any length or a minus sign.
 pub fn is_dash(c: Char) -> Bool { c is '-' | '\u{2010}'..='\u{2015}' | '−' }
 
-fn is_apostrophe(c: Char) -> Bool { c is '\'' | '’' | '‘' }
+pub fn is_apostrophe(c: Char) -> Bool { c is '\'' | '’' | '‘' }
 
 // Whether this is the punctuation inside a word such as "don't", "well-known", "U.S" or "1,000".
 fn is_joiner_at(chars: [Char], at: Int) -> Bool {
@@ -120,7 +120,7 @@ fn is_footnote_number_at(chars: [Char], at: Int) -> Bool {
 }
 
 // The key of the word that ends here. In a range such as "p.12-p.14", each end is a word.
-fn key_before(chars: [Char], end: Int) -> Text {
+pub fn key_before(chars: [Char], end: Int) -> Text {
   var start = end
   while is_in_run(chars, start - 1) {
     if is_hyphen(chars[start - 1]) and chars[start - 2].is_digit() { break }
