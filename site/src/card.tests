@@ -679,3 +679,11 @@ test "a sign that's part of a term is no mark" {
     }
   }
 }
+
+test "an answer doesn't show in a heading that's on two lines" {
+  heading = "7.2 The French\nRevolution"
+  expect headed("{heading}\n\nFrance was poor. The <French Revolution> began in 1789.")
+    == ["[7.2 The ~] The _ began in 1789."]
+  expect headed("{heading}\n\nIt is called the <French Revolution>.")
+    == ["[7.2 The ~] ~\n\nIt is called the _."]
+}

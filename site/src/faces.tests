@@ -89,3 +89,23 @@ test "an answer with emphasis in it is hidden in the title and the hint, on scre
   expect tab.texts(css(".cell .topic, .cell .hint")) == ["The •••", "The •••"]
   expect tab.texts(css(".cell .answer-list")) == ["lac* operon"]
 }
+
+test "an answer that runs from a heading into the passage is hidden, but is on the back" {
+  tab = open_chapter("7.2 The French\nRevolution\n\nIt is called the french revolution.")
+  sweep(tab, "french", "revolution")
+  expect fronts(tab) == ["7.2 The ••• ••• It is called the _____."]
+  tab.click("Print")
+  expect tab.texts(css(".cell .front .body")) == ["7.2 The ••• ••• It is called the _____."]
+  expect tab.texts(css(".back .source p"))
+    == ["7.2 The French", "Revolution It is called the french revolution."]
+}
+
+test "a heading on two lines keeps both on the back" {
+  tab = open_chapter(
+    "7.2 The French\nRevolution\n\nFrance was poor. The french revolution began in 1789."
+  )
+  sweep(tab, "french", "revolution")
+  expect fronts(tab) == ["7.2 The ••• The _____ began in 1789."]
+  tab.click("Print")
+  expect tab.texts(css(".back .headings")) == ["7.2 The French › Revolution"]
+}
