@@ -687,3 +687,24 @@ test "an answer doesn't show in a heading that's on two lines" {
   expect headed("{heading}\n\nIt is called the <French Revolution>.")
     == ["[7.2 The ~] ~\n\nIt is called the _."]
 }
+
+type Breaks = List<u8> where it.size == 3
+
+// This reads the front as a student would, from top to bottom, and knows nothing of its parts.
+test "however an answer is broken over headings, it can't be read down the front" (
+  breaks: Breaks,
+  is_linked: Bool,
+  pulls_in: Bool,
+  before: u8,
+  after: u8,
+) {
+  gaps: List<Text> = [" ", "\n", "\n\n", "\n## ", "\n\n## ", "\n\n### "]
+  var text = "So. Men ate {if is_linked { "<salt>" } else { "salt" }}.\n\n# Great"
+  for at, word in ["Northern", "Trade", "War"] { text.add("{gaps[breaks[at] % gaps.size]}{word}") }
+  text.add(
+    "\n\n{if pulls_in { "It was" } else { "Ships sank. Men call" }} the <great northern trade war>."
+  )
+
+  front = headed(text, margin: Margin { before: before % 4, after: after % 4 }).join("")
+  expect not letters_of(front).lower_ascii().contains("greatnortherntradewar")
+}
