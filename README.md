@@ -34,6 +34,8 @@ Nothing else should be hidden.
 
 - Proved: no answer shows word for word, or spaced another way, whatever marks (below) are in it or
   in its repeat. So `lac* operon` hides "lac operon".
+- Proved: a card's headings and passages are read as one text, so no answer shows by running from one
+  into the next. That the "›" between two headings is a mark is only tested.
 - Proved: an answer of four or more characters doesn't show inside a longer word. Nor does it show
   with its hyphens, dashes and spaces swapped for one another, even if its last word is lengthened or
   has lost its "s". So "cell-wall" hides "cell walls".
@@ -192,8 +194,11 @@ are too long for the grid. A saved deck in which two cards have the same id does
   stop in a paragraph that's nothing but punctuation, so that takes the pointer.
 - A card has the heading of every section that its highlights touch, unless a passage has it whole.
   Each comes once, in order, above the first passage that it leads to, with "›" between neighbors and
-  without its "#" signs. Answers are hidden in them as in the title, and the back has them in full.
-  They change no passage, but count toward whether a printed card fits.
+  without its "#" signs. They bring no sentence into a passage, but count toward whether a printed
+  card fits.
+- Answers are hidden in them as in the title, and the back has them in full. A repeat is also hidden
+  where it runs from one heading into the next or into the passage below, even past a dotted line. So
+  a heading that's on two lines can't show it, though it's still read as two headings.
 - Practice and Print share a choice of the whole chapter or any section that has cards, which are
   those with a highlight that touches it. Changing it begins a new round. It goes back to the whole
   chapter when she opens another, edits the text or reloads, or when the section is gone or has no

@@ -1,6 +1,6 @@
 // Cuts a card around a group of highlights.
 import ./answer { Answer }
-import ./cloze { Cloze, Piece }
+import ./cloze { Cloze, Piece, body_of, conceals_throughout, hides_only_throughout }
 import ./context {
   are_separate, explains_it_and_they, explains_lead_ins, has_context, has_lead_ins,
   has_no_loose_end, has_nothing_more, has_parents, passages_around,
@@ -44,10 +44,14 @@ pub type Card {
   claim @topic.conceals_disguised(@answers) and @hint.conceals_disguised(@answers)
   claim every passage in @passages { passage.cloze.conceals_disguised(@answers) }
   claim every passage in @passages { passage.headings.conceals_disguised(@answers) }
+  claim conceals_throughout(body(@passages), @answers)
   // Nor does it hide a word that gives nothing away.
   claim @topic.hides_only(@answers) and @hint.hides_only(@answers)
-  claim every passage in @passages { passage.cloze.hides_only(@answers) }
-  claim every passage in @passages { passage.headings.hides_only(@answers) }
+  claim hides_only_throughout(body(@passages), @answers)
+
+spec fn body(passages: [Passage]) -> [(Cloze, Cloze)] {
+  passages.map(passage => (passage.headings, passage.cloze))
+}
 
 pub fn Card.new(
   source: Source,
@@ -106,17 +110,19 @@ pub fn Card.new(
     highlight => Answer(source.tokens_in(highlight), opens_item: source.opens_item(highlight))
   )
   places = passages_around(source, group.highlights, group.margin)
-  passages = places.map(span => {
-    above = sections_above(span, places, group.highlights, sections)
-    Passage {
-      span,
-      cloze: Cloze(source.tokens_in(span), group.highlights, answers),
-      breaks: source.breaks_in(span),
-      sections: above,
-      headings: Cloze(tokenize(trail_of(above)), [], answers),
-    }
+  above = places.map(span => sections_above(span, places, group.highlights, sections))
+  parts =
+    List.filled_by(places.size, i => (tokenize(trail_of(above[i])), source.tokens_in(places[i]).list()))
+  clozes = body_of(parts, group.highlights, answers)
+  passages = List.filled_by(places.size, i => Passage {
+    span: places[i],
+    cloze: clozes[i].1,
+    breaks: source.breaks_in(places[i]),
+    sections: above[i],
+    headings: clozes[i].0,
   })
 
+  prove body(passages) == clozes
   prove passages.map(passage => passage.span) == places
   proof headings_are_placed(
     passages.map(passage => passage.sections),

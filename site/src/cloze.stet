@@ -46,10 +46,42 @@ pub spec fn Cloze.asks_for(self, highlights: [Span]) -> Bool {
 }
 
 // Nothing else is hidden, unless it's among some words that would give an answer away.
-pub spec fn Cloze.hides_only(self, answers: [Answer]) -> Bool {
+pub spec fn Cloze.hides_only(self, answers: [Answer]) -> Bool { @hides_only_in(@filled(), answers) }
+
+// The same, for a part of a longer text.
+spec fn Cloze.hides_only_in(self, whole: [Token], answers: [Answer]) -> Bool {
   every piece in @pieces {
-    piece.role != :repeat
-      or every token in piece.tokens { is_in_giveaway(token, @filled(), answers) }
+    piece.role != :repeat or every token in piece.tokens { is_in_giveaway(token, whole, answers) }
+  }
+}
+
+// Each token's role.
+spec fn Cloze.roles(self) -> [Role] { @pieces.flat_map(piece => piece.roles()) }
+
+spec fn Piece.roles(self) -> [Role] { @tokens.map(_ => @role) }
+
+// A card's body has each of its passages, paired with the headings that come before it.
+spec fn tokens_in(body: [(Cloze, Cloze)]) -> [Token] {
+  body.flat_map(part => part.0.filled() + part.1.filled())
+}
+
+spec fn roles_in(body: [(Cloze, Cloze)]) -> [Role] {
+  body.flat_map(part => part.0.roles() + part.1.roles())
+}
+
+// No answer begins at a token that shows, even one that runs on into a later heading or passage.
+pub spec fn conceals_throughout(body: [(Cloze, Cloze)], answers: [Answer]) -> Bool {
+  opaque
+
+  every at, role in roles_in(body) { role != :shown or is_clear_at(tokens_in(body), at, answers) }
+}
+
+pub spec fn hides_only_throughout(body: [(Cloze, Cloze)], answers: [Answer]) -> Bool {
+  opaque
+
+  every part in body {
+    part.0.hides_only_in(tokens_in(body), answers)
+      and part.1.hides_only_in(tokens_in(body), answers)
   }
 }
 
@@ -82,13 +114,39 @@ pub fn Cloze.new(tokens: [Token], highlights: [Span], answers: [Answer]) -> Cloz
   claim result.asks_for(highlights)
   claim result.hides_only(answers)
 
-  roles = roles_of(tokens, highlights, answers)
-  pieces = into_pieces(tokens, roles)
-  prove every piece in pieces { piece.role != :shown or piece.is_clear_of(answers) } by {
-    shown_piece_is_clear(piece, tokens, roles, answers)
+  Repeats(tokens, answers).cloze(0, tokens.size, highlights)
+}
+
+// Cuts a card's body, from the tokens of each passage's headings and of the passage itself. It's
+// searched as one text, since that's how it's read.
+pub fn body_of(
+  parts: [(List<Token>, List<Token>)],
+  highlights: [Span],
+  answers: [Answer],
+) -> List<(Cloze, Cloze)> {
+  claim result.size == parts.size
+  claim every i, part in result { part.0.is_cut_from(parts[i].0, [], answers) }
+  claim every i, part in result { part.1.is_cut_from(parts[i].1, highlights, answers) }
+  claim conceals_throughout(result, answers) and hides_only_throughout(result, answers)
+
+  whole = parts.flat_map(part => part.0 + part.1)
+  repeats = Repeats(whole, answers)
+  var body = List<(Cloze, Cloze)>(), start = 0
+  for (headings, passage) in parts {
+    middle = start + headings.size
+    end = middle + passage.size
+    body.push((repeats.cloze(start, middle, []), repeats.cloze(middle, end, highlights)))
+    start = end
   }
 
-  Cloze { pieces }
+  body
+}
+
+spec fn Cloze.is_cut_from(self, tokens: [Token], highlights: [Span], answers: [Answer]) -> Bool {
+  @filled() == tokens
+    and @asks_for(highlights)
+    and @conceals(answers)
+    and @conceals_disguised(answers)
 }
 
 pub fn Cloze.count_repeats(self) -> Int { @pieces.count(piece => piece.role == :repeat) }
@@ -114,15 +172,21 @@ fn longest_giveaway(tokens: [Token], at: Size, answers: [Answer]) -> Size {
   longest
 }
 
-fn roles_of(tokens: [Token], highlights: [Span], answers: [Answer]) -> List<Role> {
-  claim result.size == tokens.size
-  claim every at, token in tokens { (result[at] == :answer) == is_highlighted(token, highlights) }
-  claim every at, role in result { role != :shown or is_clear_at(tokens, at, answers) }
-  claim every at, token in tokens {
-    result[at] != :repeat or is_in_giveaway(token, tokens, answers)
+// Which of a text's tokens are among some words that would give an answer away.
+type Repeats { tokens: [Token], answers: [Answer], is_hidden: List<Bool> }
+  claim @is_hidden.size == @tokens.size
+  claim every at, token in @tokens {
+    if @is_hidden[at] {
+      is_in_giveaway(token, @tokens, @answers)
+    } else {
+      is_clear_at(@tokens, at, @answers)
+    }
   }
 
-  var roles = List<Role>(), hidden_until = 0
+fn Repeats.new(tokens: [Token], answers: [Answer]) -> Repeats {
+  claim result.tokens == tokens and result.answers == answers
+
+  var is_hidden = List<Bool>(), hidden_until = 0
   spec var hidden_from = 0
   for at, token in tokens {
     invariant 0 <= hidden_from <= at and hidden_until <= tokens.size
@@ -135,18 +199,41 @@ fn roles_of(tokens: [Token], highlights: [Span], answers: [Answer]) -> List<Role
     // The giveaway that reaches furthest is the reason for hiding this token.
     prove if at < hidden_until { is_in_giveaway(token, tokens, answers) }
 
-    roles.push(
-      if is_highlighted(token, highlights) {
-        :answer
-      } else if at < hidden_until {
-        :repeat
-      } else {
-        :shown
-      }
-    )
+    is_hidden.push(at < hidden_until)
   }
 
-  roles
+  Repeats { tokens, answers, is_hidden }
+}
+
+// Puts the blanks in one part of the text.
+fn Repeats.cloze(self, from: Int, to: Int, highlights: [Span]) -> Cloze {
+  require 0 <= from <= to <= @tokens.size
+  claim result.is_cut_from(@tokens[from..to], highlights, @answers)
+  claim result.hides_only_in(@tokens, @answers)
+  claim result.roles().size == to - from
+  claim every at, role in result.roles() {
+    role != :shown or is_clear_at(@tokens, from + at, @answers)
+  }
+
+  tokens = @tokens[from..to]
+  roles = List<Role>.filled_by(tokens.size, at => if is_highlighted(tokens[at], highlights) {
+    :answer
+  } else if @is_hidden[from + at] {
+    :repeat
+  } else {
+    :shown
+  })
+
+  prove every at, role in roles { role != :shown or is_clear_at(tokens, at, @answers) } by {
+    if role == :shown { part_is_clear(tokens, at, @tokens, from, @answers) }
+  }
+
+  pieces = into_pieces(tokens, roles)
+  prove every piece in pieces { piece.role != :shown or piece.is_clear_of(@answers) } by {
+    shown_piece_is_clear(piece, tokens, roles, @answers)
+  }
+
+  Cloze { pieces }
 }
 
 // The piece is the tokens from `start` on, and they all have its role.
@@ -159,6 +246,7 @@ spec fn Piece.lies_at(self, start: Int, tokens: [Token], roles: [Role]) -> Bool 
 fn into_pieces(tokens: [Token], roles: [Role]) -> List<Piece> {
   require roles.size == tokens.size
   claim result.flat_map(piece => piece.tokens) == tokens
+  claim result.flat_map(piece => piece.roles()) == roles
   claim every i in 1..result.size { result[i - 1].role != result[i].role }
   claim every piece in result {
     any at in 0..tokens.size { piece.lies_at(at, tokens, roles) }

@@ -24,7 +24,7 @@ pub fn sections_above(
   )
 }
 
-// The headings are one text, so that an answer is hidden even where it runs from one to the next.
+// The "›" is a mark, so an answer is hidden even where it runs from one heading to the next.
 pub fn trail_of(sections: [Section]) -> Text { sections.map(section => section.name).join(" › ") }
 
 // In these rules, `given` has the sections whose headings are above each of a card's passages.
