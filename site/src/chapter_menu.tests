@@ -1,5 +1,5 @@
 import test_tabs { BrowserTab, css, open_tab, role, wait }
-import ./steps { answers, open_chapter, word }
+import ./steps { answers, edit_text, fronts, open_chapter, word }
 
 with test_tabs
 
@@ -149,4 +149,18 @@ test "a rewrite drops its card and says so, and Undo brings it back" {
   expect tab.is_visible("That edit removed 1 highlight. You can undo it.")
   tab.click("Undo")
   expect tab.texts(css(".cards .front")) == ["The _____ has a rigid wall."]
+}
+
+test "a card and its hint stay with their section when it's moved, and go when it's cut" {
+  plant = "Plant cells\n- Nucleus\n- Ribosomes\n- Mitochondria\n- Cell wall"
+  animal = "Animal cells\n- Nucleus\n- Ribosomes\n- Mitochondria\n- Centrioles"
+  warning = "That edit removed 1 highlight. You can undo it."
+  tab = open_chapter("{plant}\n\n{animal}")
+  tab.click(css("#word-{plant.cut_text("Ribosomes").0.size}"))
+  tab.type("Hint", "in a leaf")
+  edit_text(tab, "{animal}\n\n{plant}")
+  expect fronts(tab) == ["Plant cells - Nucleus - _____ - Mitochondria"]
+  expect tab.texts(css(".cards .hint")) == ["in a leaf"] and not tab.is_visible(warning)
+  edit_text(tab, animal)
+  expect fronts(tab).is_empty() and tab.is_visible(warning)
 }

@@ -226,3 +226,22 @@ test "each correction keeps its own twin, however sections are added, cut and mo
 
   stays_corrected(before, after.sorted_by(it => it.0).map(it => it.1).join(""))
 }
+
+const plant = "Plant cells\n- Nucleus\n- <Ribosomes>\n- Mitochondria\n- Cell wall\n\n"
+const animal = "Animal cells\n- Nucleus\n- Ribosomes\n- Mitochondria\n- Centrioles\n\n"
+const marked_yield = "It yields two <ATP>. It also makes NADH. Some heat is lost.\n\n"
+const plain_yield = "It yields two ATP. It also makes NADH. Some heat is lost.\n\n"
+
+test "a highlight stays under its heading, when it's swapped with a section that has a copy" {
+  carries_over("{plant}{animal}", "{animal}{plant}")
+  carries_over(
+    "Glycolysis\n\n{marked_yield}Krebs cycle\n\n{plain_yield}",
+    "Krebs cycle\n\n{plain_yield}Glycolysis\n\n{marked_yield}",
+  )
+}
+
+test "it's kept if that heading is renamed, and dropped if its section is cut" {
+  krebs = "Krebs cycle\n\n{plain_yield}"
+  carries_over("Glycolysis\n\n{marked_yield}{krebs}", "Splitting sugar\n\n{marked_yield}{krebs}")
+  carries_over("Glycolysis\n\n{marked_yield}{krebs}", krebs)
+}
