@@ -245,3 +245,64 @@ test "it's kept if that heading is renamed, and dropped if its section is cut" {
   carries_over("Glycolysis\n\n{marked_yield}{krebs}", "Splitting sugar\n\n{marked_yield}{krebs}")
   carries_over("Glycolysis\n\n{marked_yield}{krebs}", krebs)
 }
+
+type Change = cut | added | renamed
+data Land { is_changed: Bool, is_marked: Bool, rank: u8, padding: u8 }
+type Lands = List<Land> where it.size <= 6
+
+// Every section has the same sentences, so only its headings say which it is. The edit may also
+// number them afresh, and change the heading that they're all under.
+test "a card is never handed to another section, however they're moved, cut, added or renamed" (
+  lands: Lands,
+  change: Change,
+  has_numbers: Bool,
+  has_inner_headings: Bool,
+  is_retitled: Bool,
+) {
+  names = ["Rome", "Gaul", "Troy", "Ur", "Kush", "Tyre"]
+  var earlier = List<Text>(), later = List<(u8, Text)>()
+  for at, land in lands {
+    plain = (if has_inner_headings { "Products\n\n" } else { "" })
+      + "It yields ATP. Heat is lost.\n\n"
+      + "So it goes.\n\n".repeat(land.padding % 3)
+    body = if land.is_marked { plain.replace("ATP", "<ATP>") } else { plain }
+    if not (land.is_changed and change == :added) { earlier.push("{names[at]}\n\n{body}") }
+    match (land.is_changed, change) {
+      (true, :cut) => continue
+      (true, :added) => later.push((land.rank, "{names[at]}\n\n{plain}"))
+      // If two were renamed, nothing would say which is which.
+      (true, :renamed) if at == 0 => later.push((land.rank, "Nubia\n\n{body}"))
+      else => later.push((land.rank, "{names[at]}\n\n{body}"))
+    }
+  }
+
+  title = if is_retitled { "Realms" } else { "Lands" }
+  (before, highlights) = read_marked(chapter_of("Lands", earlier, has_numbers))
+  (after, places) =
+    read_marked(chapter_of(title, later.sorted_by(it => it.0).map(it => it.1), has_numbers))
+  var chapter = Chapter("", before.text)
+  for highlight in highlights { _ = chapter.deck.add(highlight) }
+
+  cards = revised(chapter, "", after.text).deck.groups.sorted_by(group => group.highlights[0].from)
+  expect cards.map(card => card.highlights[0]) == places
+  for card in cards {
+    expect land_at(after.text.replace("Nubia", "Rome "), card.highlights[0])
+      == land_at(before.text, highlights[card.id])
+  }
+}
+
+fn chapter_of(title: Str, sections: [Text], has_numbers: Bool) -> Text {
+  var text = "# {title}\n\n"
+  for at, section in sections {
+    text.add(if has_numbers { "7.1.{at + 1} {section}" } else { "## {section}" })
+  }
+
+  text
+}
+
+// The name in the nearest section's heading.
+fn land_at(text: Str, span: Span) -> Text? {
+  lines = text[..span.from].lines()
+  heading = try lines.last_where(line => line.starts_with("##") or line.starts_with("7."))
+  heading.trim().cut_last(' ').1
+}
