@@ -126,12 +126,12 @@ inside.
 - Proved: none of those changes another card's highlights, hint or extra sentences. Nor does deleting
   a card, or setting its hint or its extra sentences. Changing only the title changes no highlight.
 - Checked on every edit: a highlight is kept only on the same words and symbols, apart from case,
-  accents and hyphens, in a sentence much like its old one. It's proved that none gets past that
-  check, and that a card that's kept has its hint and extra sentences.
-- Only tested: that an edit keeps the highlights that it should, each in its own sentence. The check
-  can't tell twins apart, so **where a sentence comes twice, an edit can move a highlight to the other
-  one with no warning.** Which marks are punctuation, and which of a sentence's words are compared,
-  are only tested too.
+  accents and hyphens, in a sentence much like its old one, and never under other headings that
+  already had their own copy of that sentence. It's proved that none gets past that check, and that a
+  card that's kept has its hint and extra sentences.
+- Only tested: that an edit keeps the highlights that it should, each in its own sentence and under
+  its own headings. Which signs are punctuation, and which of a sentence's words are compared, are
+  only tested too. "Edits", below, has the limits.
 
 It's also proved that grading in practice loses no card and sends a missed one to the bottom of the
 pile, and that the grid of printed cards has each side once, with each back beside or behind its own
@@ -261,6 +261,28 @@ are too long for the grid. A saved deck in which two cards have the same id does
   sentence that's pulled in. A word that's broken across a page number is read as two words, as it is
   across a blank line, so highlighting it takes a drag, and such a repeat can show.
 
+## Edits
+
+- Editing a chapter drops the highlights whose words changed, and says so. Undo brings them back.
+  Joining or splitting words changes them, but case, accents and line breaks don't.
+- If a highlight's sentence has changed, it's compared with the one where the highlight would land,
+  leaving the highlighted words out of both. The highlight is kept only if more than half of the
+  shorter one's words are also in the other, or the shorter has none. On a tie, the old one is the
+  shorter. Otherwise it's dropped in the same way. **A limit:** a very similar sentence can still
+  take it, and so can a heading that has no other words.
+- An edit is worked out by comparing the two texts, first by sentences and then by words. A sentence
+  that's moved keeps its highlights, unless it's also changed.
+- If the edited text still has a highlight's sentence under the same headings, the highlight stays
+  under them. It never goes to a copy under other headings that already had their own, but is dropped
+  with the usual warning. Headings are compared without their "#" signs, case, accents or spacing.
+- Copies that no longer have just the same headings are paired by those without their numbers, and
+  then by the inner ones alone. So sections can be moved or cut, and numbered afresh, in one edit.
+- **Limits:** copies under the same headings, or under none, are told apart only by comparing the
+  texts. So **an edit can move a highlight from one to another with no warning,** and if one is cut or
+  moved away, it may take the highlight though the other stays. The same goes for sections whose
+  headings are all cut or reworded in one edit. And **where a sentence has the same word twice,
+  rewording it can move a highlight to the other one with no warning.**
+
 ## Where the brief was silent
 
 - **What is "exact wording" inside a longer word?** An answer of four or more characters is hidden
@@ -287,15 +309,6 @@ are too long for the grid. A saved deck in which two cards have the same id does
 - A card keeps the source's white space, but draws wrapped lines and runs of spaces as one space.
   Each paragraph or item begins its own line, even if it opens with a blank, though a blank that runs
   from one into the next is one blank.
-- Editing a chapter drops the highlights whose words changed, and says so. Undo brings them back.
-  Joining or splitting words changes them, but case, accents and line breaks don't.
-- If a highlight's sentence has changed, it's compared with the one where the highlight would land,
-  leaving the highlighted words out of both. The highlight is kept only if more than half of the
-  shorter one's words are also in the other, or the shorter has none. On a tie, the old one is the
-  shorter. Otherwise it's dropped in the same way. **A limit:** a very similar sentence can still
-  take it, and so can a heading that has no other words.
-- An edit is worked out by comparing the two texts, first by sentences and then by words. A sentence
-  that's moved keeps its highlights, unless it's also changed.
 - Escape, opening a file and leaving the page ask before they throw typed text away. Cancel doesn't.
   If two tabs edit the same title or text at once, the later save wins, says so and can be undone.
 - A printed card is 90 by 60 mm. One that won't fit at 8 points gets a sheet to itself. One that's
@@ -310,7 +323,7 @@ It's all in site/src, with each file's tests and styles beside it.
 |-|-|
 | Reading a chapter | `span`, `abbreviations`, `words`, `marks`, `tokens`, `sentences`, `markers`, `lines`, `nesting`, `lists`, `paragraphs`, `source`, `outline` |
 | Cutting cards | `term`, `answer`, `cloze`, `context`, `context_rules`, `headings`, `label`, and `card`, which states a card's rules |
-| Other rules | `deck`, `chapter`, `revision`, `twins`, `contents`, `round`, `sheets`, `fitting` |
+| Other rules | `deck`, `chapter`, `revision`, `copies`, `twins`, `contents`, `round`, `sheets`, `fitting` |
 | Lemmas | `proofs/` |
 | State | `library`, `desk`, `pen`, `caret`, `modes`, `commands`, `study` |
 | Views | `app`, and the files that it draws |

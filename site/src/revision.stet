@@ -1,6 +1,7 @@
 // Carries a chapter's highlights and corrections over to an edited text.
 import diff
 import ./chapter { Chapter }
+import ./copies { Identity, Outlined, is_anothers_copy, tell_apart }
 import ./deck { Deck }
 import ./outline { Correction }
 import ./source { Source }
@@ -19,34 +20,47 @@ fn pair_words(edit places: Map<Size, Span>, earlier: [Token], later: [Token]) {
   }
 }
 
-// A diff has a moved sentence as one that's cut and one that's added. This pairs them again.
-fn moved_sentences(
+// A diff has a moved sentence as one that's cut and one that's added. This pairs them again, apart
+// from those that are paired already.
+fn pair_moved<T: Key + Copy>(
+  edit moves: Map<Int, Int>,
   changes: [diff.ItemChange],
-  earlier: [List<Token>],
-  later: [List<Token>],
-) -> Map<Int, Int> {
-  var added = Map<List<Text>, List<Int>>(), moves = Map<Int, Int>()
+  earlier: fn(Int) -> T,
+  later: fn(Int) -> T,
+) {
+  arrivals = Set.of(moves.values())
+  var added = Map<T, List<Int>>()
   for change in reverse changes {
-    if change is :added(j) { added.get_or_insert(keys_of(later[j]), []).push(j) }
+    if change is :added(j) and not arrivals.has(j) { added.get_or_insert(later(j), []).push(j) }
   }
 
   for change in changes {
-    if change is :removed(i) and edit added.get(keys_of(earlier[i])) is some(twins) {
+    if change is :removed(i) and not moves.has(i) and edit added.get(earlier(i)) is some(twins) {
       moves[i] = twins.pop() else continue
     }
   }
+}
 
-  moves
+fn segments_of(source: Source) -> List<List<Token>> {
+  source.segments.map(sentence => without_spaces(source.tokens_in(sentence)))
 }
 
 // Where each word or symbol that survived the edit is now, by where it used to start. Whole
 // sentences are paired first, or else a word could be taken for its twin in a sentence that was
-// added or cut.
-fn surviving_tokens(before: Source, after: Source) -> Map<Size, Span> {
-  earlier = before.segments.map(sentence => without_spaces(before.tokens_in(sentence)))
-  later = after.segments.map(sentence => without_spaces(after.tokens_in(sentence)))
-  changes = diff.items(earlier.map(keys_of), later.map(keys_of))
-  moves = moved_sentences(changes, earlier, later)
+// added or cut. `refine` may add to what a sentence is known by, which is at first just its words.
+fn surviving_tokens(
+  before: Source,
+  after: Source,
+  refine: fn(edit List<Identity>, edit List<Identity>),
+) -> Map<Size, Span> {
+  (earlier, later) = (segments_of(before), segments_of(after))
+  var was = earlier.map(tokens => Identity { words: keys_of(tokens) })
+  var now = later.map(tokens => Identity { words: keys_of(tokens) })
+  refine(edit was, edit now)
+  changes = diff.items(was, now)
+  var moves = Map<Int, Int>()
+  pair_moved(edit moves, changes, i => was[i], j => now[j])
+  pair_moved(edit moves, changes, i => was[i].words, j => now[j].words)
   arrivals = Set.of(moves.values())
 
   var places = Map<Size, Span>(), removed = List<Token>(), added = List<Token>()
@@ -92,10 +106,12 @@ spec fn is_mostly_in(words: [Text], others: [Text]) -> Bool {
   words.is_empty() or 2 * words.count(word => others.has(word)) > words.size
 }
 
-// The place has the highlight's words, and its sentence is much like the highlight's.
-spec fn may_take(after: Source, place: Span, before: Source, highlight: Span) -> Bool {
-  (was, now) = (words_around(before, highlight), words_around(after, place))
-  words_at(after, place) == words_at(before, highlight)
+// The place has the highlight's words, and its sentence is much like the highlight's, but isn't
+// another section's own copy of it.
+spec fn may_take(after: Outlined, place: Span, before: Outlined, highlight: Span) -> Bool {
+  (was, now) = (words_around(before.source, highlight), words_around(after.source, place))
+  words_at(after.source, place) == words_at(before.source, highlight)
+    and not is_anothers_copy(after, place, before, highlight)
     and if was.size <= now.size { is_mostly_in(was, now) } else { is_mostly_in(now, was) }
 }
 
@@ -105,20 +121,22 @@ fn are_alike(was: [Text], now: [Text]) -> Bool {
 }
 
 // The places are only a proposal, since the diff isn't proved. Comparing the words decides.
-fn follow(highlight: Span, before: Source, after: Source, places: Map<Size, Span>) -> Span? {
+fn follow(highlight: Span, before: Outlined, after: Outlined, places: Map<Size, Span>) -> Span? {
   claim if result is some(place) { may_take(after, place, before, highlight) }
 
-  tokens = before.tokens_in(highlight)
+  tokens = before.source.tokens_in(highlight)
   first = try places.get((try tokens.first()).span.from)
   last = try places.get((try tokens.last()).span.from)
   moved = first.through(last)
-  if wording(after, moved) != wording(before, highlight) { return none }
-  if are_alike(words_around(before, highlight), words_around(after, moved)) { moved } else { none }
+  if wording(after.source, moved) != wording(before.source, highlight) { return none }
+  if is_anothers_copy(after, moved, before, highlight) { return none }
+  (was, now) = (words_around(before.source, highlight), words_around(after.source, moved))
+  if are_alike(was, now) { moved } else { none }
 }
 
 // Each card is one of the old ones, with its hint and its extra sentences, and each of its
 // highlights is on the same words as one that it had, in much the same sentence.
-spec fn has_the_same_words(deck: Deck, after: Source, old_deck: Deck, before: Source) -> Bool {
+spec fn has_the_same_words(deck: Deck, after: Outlined, old_deck: Deck, before: Outlined) -> Bool {
   every group in deck.groups {
     any was in old_deck.groups {
       (group.id, group.hint, group.margin) == (was.id, was.hint, was.margin)
@@ -130,9 +148,14 @@ spec fn has_the_same_words(deck: Deck, after: Source, old_deck: Deck, before: So
   }
 }
 
-fn carried_over(deck: Deck, before: Source, after: Source, places: Map<Size, Span>) -> Deck {
+fn carried_over(deck: Deck, before: Outlined, after: Outlined) -> Deck {
   claim has_the_same_words(result, after, deck, before)
 
+  places = surviving_tokens(
+    before.source,
+    after.source,
+    (was, now) => tell_apart(edit was, before, edit now, after),
+  )
   deck.moved(span => follow(span, before, after, places))
 }
 
@@ -154,11 +177,13 @@ fn corrections_carried_over(
   corrections: [Correction],
   before: Source,
   after: Source,
-  places: Map<Size, Span>,
 ) -> List<Correction> {
   claim corrects_the_same_words(result, after, corrections, before)
 
   if corrections.is_empty() { return [] }
+
+  // The headings can't help here, since they depend on the corrections.
+  places = surviving_tokens(before, after, (_, _) => {})
   paragraphs = surviving_paragraphs(before, after, places)
   corrections.filter_map(was => {
     paragraph = try paragraphs.get(was.paragraph)
@@ -174,7 +199,12 @@ pub fn revised(chapter: Chapter, title: Str, text: Str) -> Chapter {
   claim if text == chapter.text {
     result.deck == chapter.deck and result.corrections == chapter.corrections
   } else {
-    has_the_same_words(result.deck, Source(text), chapter.deck, Source(chapter.text))
+    has_the_same_words(
+      result.deck,
+      Outlined(Source(text), result.corrections),
+      chapter.deck,
+      Outlined(Source(chapter.text), chapter.corrections),
+    )
       and corrects_the_same_words(
         result.corrections,
         Source(text),
@@ -185,11 +215,8 @@ pub fn revised(chapter: Chapter, title: Str, text: Str) -> Chapter {
 
   if text == chapter.text { return Chapter { ..chapter, title } }
   (before, after) = (Source(chapter.text), Source(text))
-  places = surviving_tokens(before, after)
-  Chapter {
-    title,
-    text,
-    deck: carried_over(chapter.deck, before, after, places),
-    corrections: corrections_carried_over(chapter.corrections, before, after, places),
-  }
+  corrections = corrections_carried_over(chapter.corrections, before, after)
+  deck =
+    carried_over(chapter.deck, Outlined(before, chapter.corrections), Outlined(after, corrections))
+  Chapter { title, text, deck, corrections }
 }

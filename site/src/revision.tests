@@ -246,6 +246,41 @@ test "it's kept if that heading is renamed, and dropped if its section is cut" {
   carries_over("Glycolysis\n\n{marked_yield}{krebs}", krebs)
 }
 
+test "it's dropped if it would go to another section's copy, even one that's changed or added" {
+  before = "Rome\n\nMen ate <salt> daily.\n\nGaul\n\nMen ate salt daily."
+  carries_over(before, "Gaul\n\nMen ate salt weekly.")
+  carries_over(before, "Rome\n\nGaul\n\nMen ate salt daily. Men ate salt daily.")
+  carries_over("Rome\n1. <Salt>\n2. Oil\n\nGaul\n1. Ale\n2. Salt", "Gaul\n1. Salt\n2. Ale")
+}
+
+test "it stays if its sentence is copied to a new section, and follows if that's moved to one" {
+  carries_over("Rome\n\nMen ate <salt>.", "Gaul\n\nMen ate salt.\n\nRome\n\nMen ate <salt>.")
+  carries_over(
+    "Rome\n\nMen ate <salt>. So.\n\nGaul\n\nMen ate salt.",
+    "Rome\n\nSo.\n\nGaul\n\nMen ate salt.\n\nTroy\n\nMen ate <salt>.",
+  )
+}
+
+test "of two copies under the same headings, the one that's cut or moved takes its highlight" {
+  before = "Rome\n\nMen ate salt. So. Men ate <salt>.\n\nGaul\n\nIt fell."
+  carries_over(before, "Rome\n\nMen ate salt. So.\n\nGaul\n\nIt fell.")
+  carries_over(before, "Rome\n\nMen ate salt. So.\n\nGaul\n\nIt fell. Men ate <salt>.")
+}
+
+test "a heading that she has corrected tells copies apart too" {
+  (rome, gaul) =
+    ("Why Rome?\n\nMen ate salt. So. Ok.\n\n", "Why Gaul?\n\nMen ate salt. So. Ok.\n\n")
+  var chapter = Chapter("", "{rome}{gaul}")
+  for from in [0, rome.size] {
+    chapter.correct(Correction { paragraph: Span { from, to: from + 9 }, level: 1 })
+  }
+
+  _ = chapter.deck.add(Span { from: 19, to: 23 })
+  expect revised(chapter, "", "{gaul}{rome}").deck.groups.map(group => group.highlights[0].from)
+    == [gaul.size + 19]
+  expect revised(chapter, "", gaul).deck.groups.is_empty()
+}
+
 type Change = cut | added | renamed
 data Land { is_changed: Bool, is_marked: Bool, rank: u8, padding: u8 }
 type Lands = List<Land> where it.size <= 6

@@ -1,0 +1,107 @@
+// Tells the copies of a sentence apart by the headings that they're under. "Plant cells" and
+// "Animal cells" may both list "Ribosomes", and a diff alone mixes those up.
+import ./outline { Correction, sections_of }
+import ./source { Source }
+import ./span { Span }
+import ./words { key_of }
+
+// A section's heading, in the form in which wording is compared.
+data Scope { span: Span, heading: Text }
+
+// A text, with the headings that each of its segments is under.
+pub type Outlined { pub readonly source: Source, scopes: List<Scope>, trails: List<List<Text>> }
+  claim @trails == @source.segments.map(segment => headings_in(@scopes, segment))
+
+pub fn Outlined.new(take source: Source, corrections: [Correction]) -> Outlined {
+  claim result.source == source
+
+  scopes = sections_of(source, corrections)
+    .map(section => Scope { span: section.span, heading: key_of(section.name) })
+  trails = source.segments.map(segment => headings_in(scopes, segment))
+  Outlined { source, scopes, trails }
+}
+
+// The headings over the span's start, from the outermost in.
+fn headings_in(scopes: [Scope], span: Span) -> List<Text> {
+  scopes.filter(scope => scope.span.from <= span.from < scope.span.to).map(scope => scope.heading)
+}
+
+// A copy is still a copy if it has another marker or footnote number.
+fn words_of(source: Source, sentence: Span) -> List<Text> {
+  source.wording_of(sentence).filter(token => token.kind != :space).map(token => token.key)
+}
+
+// Whether the place is under other headings than the highlight was, which already had their own
+// copy of its sentence.
+pub fn is_anothers_copy(after: Outlined, place: Span, before: Outlined, highlight: Span) -> Bool {
+  spec theirs = headings_in(after.scopes, place)
+  claim result
+    == (theirs != headings_in(before.scopes, highlight) and any own in before.source.sentences {
+      own.overlaps(highlight) and any other in before.source.segments {
+        headings_in(before.scopes, other) == theirs
+          and words_of(before.source, other) == words_of(before.source, own)
+      }
+    })
+
+  there = headings_in(after.scopes, place)
+  if there == headings_in(before.scopes, highlight) { return false }
+  for own in before.source.sentences.filter(sentence => sentence.overlaps(highlight)) {
+    words = words_of(before.source, own)
+    for at, other in before.source.segments {
+      if before.trails[at] == there and words_of(before.source, other) == words { return true }
+    }
+  }
+
+  false
+}
+
+// An edit that moves or cuts a section may also number the rest afresh, or change the headings that
+// they're inside. So where no copy has just the same headings, less and less of them is compared.
+table Clue  | has_numbers: Bool | depth: Int {
+  exact     | true              | 3
+  names     | false             | 3
+  inner_two | false             | 2
+  innermost | false             | 1
+}
+
+// A segment's words, and as much of its headings as a copy in the other text shares by that clue.
+pub data Identity { words: List<Text>, clue: Clue? = none, headings: List<Text> = [] }
+
+fn without_numbers(heading: Str) -> Text {
+  Text.from_chars(heading.char_list().filter(c => not c.is_digit() and c != '.'))
+}
+
+// How each segment looks by this clue, if no earlier one has found it a copy.
+fn seen_by(clue: Clue, text: Outlined, identities: [Identity]) -> Map<Int, Identity> {
+  var seen = Map<Int, Identity>()
+  for at, identity in identities {
+    if identity.clue is not none { continue }
+    headings = text.trails[at]
+      .last_items(clue.depth)
+      .map(heading => if clue.has_numbers { heading } else { without_numbers(heading) })
+    seen[at] = Identity { words: identity.words, clue, headings }
+  }
+
+  seen
+}
+
+fn keep_shared(edit identities: List<Identity>, seen: Map<Int, Identity>, other: Map<Int, Identity>) {
+  shared = Set.of(other.values())
+  for at, identity in seen {
+    if shared.has(identity) { identities[at] = identity }
+  }
+}
+
+// Adds headings to the identities of both texts' segments, so that only the right copies are equal.
+pub fn tell_apart(
+  edit earlier: List<Identity>,
+  before: Outlined,
+  edit later: List<Identity>,
+  after: Outlined,
+) {
+  for clue in Clue.all {
+    (was, now) = (seen_by(clue, before, earlier), seen_by(clue, after, later))
+    keep_shared(edit earlier, was, now)
+    keep_shared(edit later, now, was)
+  }
+}
