@@ -111,8 +111,10 @@ pub fn Card.new(
   )
   places = passages_around(source, group.highlights, group.margin)
   above = places.map(span => sections_above(span, places, group.highlights, sections))
-  parts =
-    List.filled_by(places.size, i => (tokenize(trail_of(above[i])), source.tokens_in(places[i]).list()))
+  parts = List.filled_by(
+    places.size,
+    i => (tokenize(trail_of(above[i])), source.tokens_in(places[i]).list()),
+  )
   clozes = body_of(parts, group.highlights, answers)
   passages = List.filled_by(places.size, i => Passage {
     span: places[i],

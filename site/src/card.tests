@@ -708,3 +708,17 @@ test "however an answer is broken over headings, it can't be read down the front
   front = headed(text, margin: Margin { before: before % 4, after: after % 4 }).join("")
   expect not letters_of(front).lower_ascii().contains("greatnortherntradewar")
 }
+
+test "a short word in an answer doesn't hide other words that happen to have its letters" {
+  for marked in [
+    "Some white blood cells make antibodies, and are called <B cells>.",
+    "Scurvy is a vitamin deficiency, and this vitamin cures it: <vitamin C>.",
+    "<World War I> led to World War II.",
+  ] {
+    expect not front_of(marked).has('~')
+  }
+
+  expect front_of("A <T cell> kills the cell, as all T cells and T-cells do.")
+    == "A _ kills the cell, as all ~ and ~ do."
+  expect front_of("The last <Ice Age> was one of many ice ages.") == "The last _ was one of many ~."
+}
