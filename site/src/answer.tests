@@ -102,3 +102,38 @@ test "a long answer is found with any letters before or after it, however they c
     }
   }
 }
+
+const short_words: List<Text> = ["B", "c", "I", "II", "Na", "of", "Age", "ion", "RNA", "14", "O2"]
+const additions: List<Text> = ["", "", "s", "I", "m", "un", "ures", "Cl", "5", "’s"]
+
+// The longer word is made by adding to the short one, and the rest of the repeat is exact.
+test "a short word is found inside a longer one just where it would be as an answer by itself" (
+  pick: u8,
+  before: u8,
+  after: u8,
+  is_set_off: Bool,
+) {
+  word = short_words[pick % short_words.size]
+  (opening, ending) = (additions[before % (additions.size - 1)], additions[after % additions.size])
+  longer = "{opening}{word}{ending}{if is_set_off { "-like" } else { "" }}"
+  for answer in ["# cells", "vitamin #", "type # cells", "big type #", "red, #", "*#* cells"] {
+    expect gives_away(answer.replace("#", longer).trim_prefix("*"), answer.replace("#", word))
+      == gives_away(longer, word)
+  }
+
+  // Other breaks may stand for the answer's own, and then only its end can be lengthened.
+  for repeat in ["big-type #", "big type–#", "big\n214\ntype #"] {
+    expect gives_away(repeat.replace("#", "{word}{ending}"), "big type {word}")
+      == gives_away("{word}{ending}", word)
+  }
+}
+
+test "that doesn't go for a hyphenated answer, or a repeat that's hyphenated or run together" {
+  for (words, answer) in [
+    ("vitamin cures", "vitamin-C"), ("vitamin-cures", "vitamin C"), ("vitamincures", "vitamin C"),
+    ("subcells", "B cells"), ("World War-II", "World War I"), ("mmol/L", "mol/L"),
+    ("config.2 maps", "Fig.2 map"), ("CD player", "CDs player"),
+  ] {
+    expect gives_away(words, answer)
+  }
+}
