@@ -37,14 +37,15 @@ Nothing else should be hidden.
 - Proved: a card's headings and passages are read as one text, so no answer shows by running from one
   into the next. That the "›" between two headings is a mark is only tested.
 - Proved: an answer of four or more characters doesn't show inside a longer word. Nor does it show
-  with its hyphens, dashes and spaces swapped for one another, even if its last word is lengthened or
-  has lost its "s". So "cell-wall" hides "cell walls".
+  with its hyphens, dashes and spaces swapped for one another, even if its last word has lost its "s",
+  or is a long one that's lengthened. So "cell-wall" hides "cell walls".
 - Proved: each ••• is on words that resemble one of that card's answers, with any marks or page number
-  between them. They spell it, or have it inside them, or are its plain form, as "enzyme" is of "enzymes". Or
-  else each has one of its words inside it, which hides too much: "B cells" hides "blood cells".
+  between them. They spell it, or have it inside them, or are its plain form, as "enzyme" is of
+  "enzymes". Or else each has one of its words inside it, which has to stand out there if it has up to
+  three characters and is one of several. So "B cells" doesn't hide "blood cells".
 - Only tested: which signs are marks, and ignoring case, accents, hyphens, the style of quotes and any
   marker at an answer's start. So is finding an answer's hyphens, dashes, spaces and last "s", and
-  hiding an answer of up to three characters inside a longer word.
+  where a word of up to three characters stands out inside a longer one.
 
 **Filling in a card's blanks reproduces the source passage exactly.**
 
@@ -291,6 +292,10 @@ are too long for the grid. A saved deck in which two cards have the same id does
   "ion" leaves "solution" showing. **Limits:** "oxen" may show for "ox". An answer whose breaks are
   written another way has to begin a word, or follow a hyphen, so "T-cell" leaves "plant cells"
   showing.
+- In an answer of several words, one of up to three characters is found inside a longer word only
+  where it would be by itself. So "vitamin C" leaves "vitamin cures" showing, and "World War I" leaves
+  "World War II", but "Ice Age" hides "ice ages". An answer with no white space, such as "vitamin-C" or
+  "mol/L", is one word here, and so are any words that its repeat hyphenates or runs together.
 - A highlight that takes in an item's marker keeps it, and its words are hidden elsewhere on the card
   with or without it.
 - A hint belongs to a card, and linking two cards joins their hints. The selected card's extra

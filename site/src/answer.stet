@@ -10,7 +10,8 @@ import ./words { key_of }
 const long_answer = 4
 
 // The wording of one highlight. Its `term` is enough to give it away. So are its `words`, which are
-// what's read of the term that it would have without its marks.
+// what's read of the term that it would have without its marks. If those are several, each of its
+// `short_words` is looked for as a short answer is, or else "B cells" would hide "blood cells".
 pub type Answer {
   pub readonly tokens: List<Token>,
   term: List<Token>,
@@ -20,6 +21,7 @@ pub type Answer {
   key: Text,
   words_key: Text,
   is_long: Bool,
+  short_words: List<Token>,
 }
   claim @key.bytes == spelling(@term) and @words_key.bytes == spelling(@words)
   claim chars_of(@embedded_term) == chars_of(@term)
@@ -28,21 +30,28 @@ pub type Answer {
 pub fn Answer.new(tokens: [Token], opens_item: Bool = false) -> Answer {
   claim result.tokens == tokens and is_term_of(result.term, tokens, opens_item)
   spec bare = term_of(without_marks(tokens), opens_item: opens_item)
-  claim result.words == said(bare) and result.phrase == Phrase(bare)
+  claim result.words == said(bare) and result.phrase == Phrase(bare, result.short_words)
+  claim every token in tokens {
+    result.short_words.has(token)
+      == (bare.any(it => it.kind == :space) and token.key.char_count() <= 3)
+  }
 
   term = term_of(tokens, opens_item: opens_item)
   unmarked = term_of(without_marks(tokens), opens_item: opens_item).list()
   words = unmarked.filter(token => not token.is_silent())
   words_key = joined_keys(words)
+  has_several = unmarked.any(token => token.kind == :space)
+  short_words = tokens.filter(token => has_several and token.key.char_count() < long_answer)
   Answer {
     tokens,
     term,
-    embedded_term: embedded(term),
+    embedded_term: embedded(term, short_words),
     words,
-    phrase: Phrase(unmarked),
+    phrase: Phrase(unmarked, short_words),
     key: joined_keys(term),
     words_key,
     is_long: words_key.char_count() >= long_answer,
+    short_words,
   }
 }
 
@@ -57,10 +66,11 @@ fn joined_keys(tokens: [Token]) -> Text {
 }
 
 // The tokens that a term has at the end of a longer word. "Fig.2" is one, but "config.2" is three.
-fn embedded(term: [Token]) -> List<Token> {
+fn embedded(term: [Token], short_words: [Token]) -> List<Token> {
   claim chars_of(result) == chars_of(term)
 
   chars = term.first()?.text.char_list() else return []
+  if short_words.has(term[0]) { return term }
   for at in 1..chars.size - 1 {
     if chars[at] == '.' and chars[at + 1].is_digit() and not chars[at - 1].is_digit() {
       (word, note) = (Text.from_chars(chars[..at]), Text.from_chars(chars[at..]))
@@ -84,30 +94,31 @@ pub spec fn Answer.stands_at(self, tokens: [Token], at: Int) -> Bool {
 pub spec fn Answer.is_given_away_by(self, words: [Token]) -> Bool {
   opaque
 
-  is_word_for_word(words, @tokens, @is_long)
-    or is_word_for_word(words, @term, @is_long)
+  @is_word_for_word(words, @tokens)
+    or @is_word_for_word(words, @term)
     or spells(words, @key, @is_long, false)
-    or is_word_for_word_past_marks(words, @words, @is_long)
+    or @is_word_for_word_past_marks(words, @words)
     or spells(words, @words_key, @is_long, true)
-    or (@is_long and (is_word_for_word(words, @embedded_term, true) or @phrase.runs_through(words)))
+    or (@is_long and (@is_word_for_word(words, @embedded_term) or @phrase.runs_through(words)))
 }
 
-spec fn is_word_for_word(words: [Token], parts: [Token], is_long: Bool) -> Bool {
-  words.size == parts.size and every i, word in words { is_form_of(word, parts[i], is_long) }
+spec fn Answer.is_word_for_word(self, words: [Token], parts: [Token]) -> Bool {
+  words.size == parts.size and every i, word in words { @is_form_of(word, parts[i]) }
 }
 
 // The run begins and ends with a word, so that it hides no more than it has to.
-spec fn is_word_for_word_past_marks(run: [Token], parts: [Token], is_long: Bool) -> Bool {
+spec fn Answer.is_word_for_word_past_marks(self, run: [Token], parts: [Token]) -> Bool {
   run.size > 0
     and not run[0].is_silent()
     and not run[run.size - 1].is_silent()
-    and is_word_for_word(said(run), parts, is_long)
+    and @is_word_for_word(said(run), parts)
 }
 
 // The word is this part of an answer, or its singular, or a longer word in which it can be seen.
-spec fn is_form_of(word: Token, part: Token, is_long: Bool) -> Bool {
-  is_singular = part.key == "{word.key}'s" or (is_long and part.key == "{word.key}s")
-  is_longer = word.key.contains(part.key) and (is_long or stands_out_in(word, part))
+spec fn Answer.is_form_of(self, word: Token, part: Token) -> Bool {
+  is_singular = part.key == "{word.key}'s" or (@is_long and part.key == "{word.key}s")
+  is_longer =
+    word.key.contains(part.key) and (@is_found_anywhere(part) or stands_out_in(word, part))
   word.key == part.key or (word.kind == :word and part.kind == :word and (is_singular or is_longer))
 }
 
@@ -136,46 +147,42 @@ pub fn Answer.giveaway_at(self, tokens: [Token], at: Size) -> Size {
   claim result > 0 or every end in at + 1..=tokens.size { not @is_given_away_by(tokens[at..end]) }
 
   rest = tokens[at..]
-  echoed = max(count_echoing(rest, @tokens, @is_long), count_echoing(rest, @term, @is_long))
+  echoed = max(@count_echoing(rest, @tokens), @count_echoing(rest, @term))
   as_written = max(echoed, count_spelling(rest, @key, @is_long, false))
-  past_marks = max(
-    count_echoing_past_marks(rest, @words, @is_long),
-    count_spelling(rest, @words_key, @is_long, true),
-  )
+  past_marks =
+    max(@count_echoing_past_marks(rest, @words), count_spelling(rest, @words_key, @is_long, true))
 
   plain = max(as_written, past_marks)
   if not @is_long { return plain }
-  max(plain, max(count_echoing(rest, @embedded_term, true), @phrase.count_in(rest)))
+  max(plain, max(@count_echoing(rest, @embedded_term), @phrase.count_in(rest)))
 }
 
 // How many of the first tokens echo these parts of an answer, one for one, or 0 if they don't.
-fn count_echoing(tokens: [Token], parts: [Token], is_long: Bool) -> Size {
+fn Answer.count_echoing(self, tokens: [Token], parts: [Token]) -> Size {
   claim result
-    == if parts.size <= tokens.size and is_word_for_word(tokens[..parts.size], parts, is_long) {
+    == if parts.size <= tokens.size and @is_word_for_word(tokens[..parts.size], parts) {
       parts.size
     } else {
       0
     }
 
-  is_echo = parts.size <= tokens.size
-    and every i, part in parts { echoes(tokens[i], part, is_long) }
+  is_echo = parts.size <= tokens.size and every i, part in parts { @echoes(tokens[i], part) }
   if is_echo { parts.size } else { 0 }
 }
 
 // The same, though any marks or white space may come between them.
-fn count_echoing_past_marks(tokens: [Token], parts: [Token], is_long: Bool) -> Size {
+fn Answer.count_echoing_past_marks(self, tokens: [Token], parts: [Token]) -> Size {
   require tokens.size > 0
   claim result <= tokens.size
-  claim result == 0 or is_word_for_word_past_marks(tokens[..result], parts, is_long)
-  claim result > 0 or every size in 1..=tokens.size {
-    not is_word_for_word_past_marks(tokens[..size], parts, is_long)
-  }
+  claim result == 0 or @is_word_for_word_past_marks(tokens[..result], parts)
+  claim result > 0
+    or every size in 1..=tokens.size { not @is_word_for_word_past_marks(tokens[..size], parts) }
 
   if parts.is_empty() or tokens[0].is_silent() { return 0 }
   var done = 0
   for at, token in tokens {
     if token.is_silent() { continue }
-    if not echoes(token, parts[done], is_long) { return 0 }
+    if not @echoes(token, parts[done]) { return 0 }
     done += 1
     if done == parts.size { return at + 1 }
   }
@@ -184,21 +191,23 @@ fn count_echoing_past_marks(tokens: [Token], parts: [Token], is_long: Bool) -> S
 }
 
 // Whether a word is a part of the answer, or some form of that part.
-fn echoes(word: Token, part: Token, is_long: Bool) -> Bool {
+fn Answer.echoes(self, word: Token, part: Token) -> Bool {
   claim if word.key == part.key { result }
-  claim result == is_form_of(word, part, is_long)
+  claim result == @is_form_of(word, part)
 
   if word.key == part.key { return true }
   if word.kind != :word or part.kind != :word { return false }
   if part.key.strip_prefix(word.key) is some(ending) {
-    return ending == "'s" or (ending == "s" and is_long)
+    return ending == "'s" or (ending == "s" and @is_long)
   }
 
-  word.key.contains(part.key) and (is_long or stands_out_in(word, part))
+  word.key.contains(part.key) and (@is_found_anywhere(part) or stands_out_in(word, part))
 }
 
+fn Answer.is_found_anywhere(self, part: Token) -> Bool { @is_long and not @short_words.has(part) }
+
 // Whether a reader would notice a short answer inside a longer word.
-fn stands_out_in(word: Token, part: Token) -> Bool {
+pub fn stands_out_in(word: Token, part: Token) -> Bool {
   ending = word.key.strip_prefix(part.key) else ""
   is_stem = ending != "" and part.key.char_count() == long_answer - 1  // "ion" in "ionic"
   is_acronym = part.text.char_list().count(unicode.is_upper) > 1 and word.text.contains(part.text)

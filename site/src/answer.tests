@@ -92,7 +92,8 @@ test "other words aren't taken for an answer, just because its letters run throu
 
 test "a long answer is found with any letters before or after it, however they change its words" {
   for answer in [
-    "Fig.2", "p.12-p.14", "U.S.3 map", "pp.4–6", "vol.2,3", "see it.2", "7.40", "mc² up",
+    "Fig.2", "p.12-p.14", "U.S.3 map", "pp.4–6", "vol.2,3", "7.40", "read it.2",
+    "mass² down",
   ] {
     for opening in ["", "con", "1", "é"] {
       for ending in ["", "s", "345"] {

@@ -127,6 +127,20 @@ fn plain(text: Str) -> Text {
 
 fn is_letter(c: Char?) -> Bool { c is some(letter) and unicode.is_letter(letter) }
 
+fn is_in_word(c: Char) -> Bool { unicode.is_letter(c) or c is '-' | '’' }
+
+// A short word at one end of several isn't there, if it's only a part of a longer word.
+fn shows_in(front: Str, wording: Str) -> Bool {
+  (chars, wanted) = (front.char_list(), wording.char_list())
+  words = wanted.split_where(c => not is_in_word(c))
+  is_short = [words[0], words[words.size - 1]].map(word => wording.has(' ') and word.size <= 3)
+  any at in 0..chars.size {
+    chars[at..].starts_with(wanted)
+      and not (is_short[0] and is_letter(chars.get(at - 1)))
+      and not (is_short[1] and is_letter(chars.get(at + wanted.size)))
+  }
+}
+
 // This looks only at the characters, so it shares none of the code's ideas about tokens.
 test "the three rules hold for the text that's drawn" (
   words: List<(u8, u8)>,
@@ -149,7 +163,7 @@ test "the three rules hold for the text that's drawn" (
     front = plain("{card.topic.front()} | {headings} | {card.front()} | {card.hint.front()}")
     for answer in card.answers {
       wording = plain(answer.text())
-      if wording.char_list().count(unicode.is_letter) >= 4 { expect not front.contains(wording) }
+      if wording.char_list().count(unicode.is_letter) >= 4 { expect not shows_in(front, wording) }
       expect not unicode.split_where(front, c => not unicode.is_letter(c)).has(wording)
     }
 
@@ -385,7 +399,10 @@ test "a highlight hides its words without its item's marker, but not without an 
 }
 
 test "a reference doesn't show where a longer word meets its footnote number" {
-  expect front_of("cell <é.2 cell> cellé.2 cell") == "cell _ ~"
+  expect front_of("cell <Fig.2 cell> config.2 cell") == "cell _ ~"
+
+  // One of up to three characters is found there no more than it would be by itself.
+  expect front_of("cell <é.2 cell> cellé.2 cell") == "cell _ cellé.2 cell"
   expect front_of("Read the config.2 It is in <Fig.2> too.") == "Read the ~ It is in _ too."
 }
 
