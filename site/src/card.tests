@@ -739,3 +739,21 @@ test "a short word in an answer doesn't hide other words that happen to have its
     == "A _ kills the cell, as all ~ and ~ do."
   expect front_of("The last <Ice Age> was one of many ice ages.") == "The last _ was one of many ~."
 }
+
+test "a wrapped line that opens with a sign has the start of its sentence" {
+  for sentence in [
+    "A neuron that is at rest holds its membrane at a potential of about\n-70 <millivolts> until a signal arrives.",
+    "The bacterium that is most often used in the teaching laboratory is\n*<Escherichia coli>*, which lives in the gut.",
+    "The one organelle that makes most of the ATP in a cell\n– the <mitochondrion> – has two membranes.",
+  ] {
+    card = stroked("{each("", "Cells divide. ")}{sentence}")
+    expect card.front() == "{sentence.cut('<').0}_{sentence.cut_last('>').1 else ""}"
+    expect card.passages[0].breaks.is_empty()
+  }
+}
+
+test "a list whose items have those signs is still a list" {
+  opening = "Causes:\n- The crown had borrowed far more money than it could ever repay\n- The"
+  card = stroked("{opening} <harvest> failed\n- New ideas spread")
+  expect card.front() == "{opening} _ failed" and card.passages[0].breaks.size == 2
+}
