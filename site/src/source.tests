@@ -308,3 +308,64 @@ test "a page number below a hyphen is no part of that word" {
   text = "The deputies who met in June led the early revo-\n214\nlution."
   expect Source(text).sentences.size == 1 and snapped(text, 49, 50) == "214"
 }
+
+const upper_lines: List<Text> = [
+  "Cells",
+  "They need water,",
+  "They rest.",
+  "A neuron that is at rest holds its membrane at a potential of about",
+  "A neuron that is at rest holds its membrane at the same potential.",
+  "1. A neuron that is at rest holds its membrane at a potential of",
+  "Ions\n\n1. A neuron that is at rest holds its membrane at the same potential.",
+]
+
+const lower_lines: List<Text> = [
+  "70 mV or so.",
+  "the same.",
+  "Escherichia coli",
+  "It rests.\n2. Signals",
+  "less.\n2. Signals",
+  "or so, when it has been left alone by all of its neighbors in the\nBrain.",
+]
+
+fn without_signs(text: Str) -> Text {
+  Text.from_chars(text.char_list().filter(c => c is not ('-' | '–' | '*' | ' ')))
+}
+
+test "a line wraps onto one that opens with a sign just as it would without that" {
+  for upper in upper_lines {
+    for lower in lower_lines {
+      for gap in ["\n", "\n  ", "\n\n", "\n214\n", "\n\n214\n\n"] {
+        plain = Source("{upper}{gap}{lower}")
+        for sign in ["-", "–", "*", "**", "- ", "– ", "* ", "– *"] {
+          signed = Source("{upper}{gap}{sign}{lower}")
+
+          // Beside another marked line, a sign with a space after it begins an item.
+          if sign.has(' ') and (upper.has('1') or lower.has('2')) { continue }
+          expect signed.paragraphs.map(it => without_signs(signed.text_in(it.span)))
+            == plain.paragraphs.map(it => without_signs(plain.text_in(it.span)))
+        }
+      }
+    }
+  }
+}
+
+test "it doesn't wrap onto an item, a divider, or a line that opens with its own sign" {
+  full = "the crown had borrowed far more money than it could ever hope to"
+  sign = each("-", "–", "*")
+  for gap in ["\n", "\n\n"] {
+    expect outline("{full}{gap}{sign} pay\n{sign} owe").size == 3
+    expect outline("1. {full}{gap}{sign} pay").size == 2
+    expect outline("{sign}{full}{gap}{sign}pay").size == 2
+    expect outline("{full}{gap}{sign} {sign} {sign}\npay").first() == full
+  }
+
+  other = if sign == "*" { "-" } else { "*" }
+  expect outline("{other}{full}\n{sign}pay").size == 1
+}
+
+test "a line that wraps onto a sign shows how wide its column is" {
+  caption = "This long caption runs across both columns of the page, as those in a textbook do."
+  text = "Cells that are in the gut make use of the\n*lac* operon, as was shown in Paris by\nMonod."
+  expect outline("{text}\n\n{caption}") == [text.replace("\n", " "), caption]
+}
