@@ -311,6 +311,10 @@ are too long for the grid. A saved deck in which two cards have the same id does
 - Linked highlights that are far apart get a passage each, with a dotted line between them.
 - A line that nearly fills its column is taken to wrap, unless it ends a sentence. A blank line ends
   a paragraph, unless such a line stops at a word and the next goes on in lower case.
+- A line wraps onto one that opens with "-", "–" or "\*" just as it would without that sign, unless
+  that line has nothing else. **Limits of the guess:** it doesn't if the second line is a list's item,
+  as a "– the" below an item is, or if both lines open with the same sign. Then a card may lose the
+  start of its sentence.
 - A card keeps the source's white space, but draws wrapped lines and runs of spaces as one space.
   Each paragraph or item begins its own line, even if it opens with a blank, though a blank that runs
   from one into the next is one blank.

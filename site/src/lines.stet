@@ -57,9 +57,22 @@ fn line_breaks(token: Token) -> Int {
 
 fn is_line_break(token: Token) -> Bool { line_breaks(token) > 0 }
 
-// A broken word joins two printed lines into one of ours. This is the width of the last of them.
-fn width(line: [Token]) -> Int {
-  text_of(line).trim().lines().last()?.trim().char_count() else 0
+// A broken word joins two printed lines into one of ours. This is the last of them.
+fn last_printed(line: [Token]) -> Text { text_of(line).trim().lines().last()?.trim() else "" }
+
+fn width(line: [Token]) -> Int { last_printed(line).char_count() }
+
+// These may be bullets, but prose has them too, as in "-70", "– the" and "*lac*".
+fn is_sign(token: Token) -> Bool { token.text is "-" | "–" | "*" }
+
+// The tokens that come after a line, less any signs that open them. Those stay if the line opens
+// with the same sign, or if theirs has nothing else, as a divider hasn't.
+fn past_signs(line: [Token], next: [Token]) -> [Token] {
+  sign = next.first() else return next
+  if not is_sign(sign) or last_printed(line).starts_with(sign.text) { return next }
+  start = next.find_where(it => is_line_break(it) or (it.kind != :space and not is_sign(it)))
+    else return next
+  if is_line_break(next[start]) { next } else { next[start..] }
 }
 
 // A line this wide has run out of room, if its column is as wide as `column`.
@@ -73,10 +86,10 @@ fn column_width_at(chars: [Char], rows: [[Token]], at: Int) -> Int? {
   var widest = 0
   for i in max(0, at - nearby_lines)..min(at + nearby_lines + 1, rows.size - 1) {
     // A lone letter or a Roman numeral may be an item's label.
-    wraps = rows[i + 1].first() is some(next)
+    wraps = past_signs(rows[i], rows[i + 1]).first() is some(next)
       and next.is_lowercase()
       and next.text.char_count() > 1
-      and marker_at(chars, next.span.from) is none
+      and marker_at(chars, rows[i + 1][0].span.from) is none
     if wraps { widest = max(widest, width(rows[i])) }
   }
 
@@ -95,7 +108,7 @@ fn has_page_number(row: [Token]) -> Bool { row.any(token => token.is_page_number
 fn runs_onto_next_page(line: [Token], rest: [Token], full_width: Int) -> Bool {
   next =
     rest.find_where(token => token.kind != :space and not token.is_page_number) else return false
-  if not rest[next].is_lowercase() { return false }
+  if not past_signs(line, rest[next..])[0].is_lowercase() { return false }
   is_full = width(line) >= full_width
   if is_full and line.last()?.kind == :word { return true }
 
@@ -112,10 +125,12 @@ fn ending_of(line: [Token], rest: [Token], full_width: Int) -> Ending {
     return if runs_onto_next_page(line, rest, full_width) { :wrapped } else { :before_blank }
   }
 
-  if opens_with_bullet(rest) { return :finished }
-  if next.is_lowercase() or line.last()?.key == "," { return :wrapped }
+  // An item begins a paragraph however the line above it ends, so it needn't be told apart here.
+  below = past_signs(line, rest[1..])
+  if opens_with_bullet(below) { return :finished }
+  if below[0].is_lowercase() or line.last()?.key == "," { return :wrapped }
   if width(line) < full_width { return :finished }
-  if not ends_sentence(line, rest[1..]) { return :wrapped }
+  if not ends_sentence(line, below) { return :wrapped }
   if width(line) <= longest_wrapped_line { :unclear } else { :finished }
 }
 
