@@ -2,7 +2,7 @@
 // "Animal cells" may both list "Ribosomes", and a diff alone mixes those up.
 import ./outline { Correction, sections_of }
 import ./source { Source }
-import ./span { Span }
+import ./span { Span, are_in_order }
 import ./words { key_of }
 
 // A section's heading, in the form in which wording is compared.
@@ -17,13 +17,38 @@ pub fn Outlined.new(take source: Source, corrections: [Correction]) -> Outlined 
 
   scopes = sections_of(source, corrections)
     .map(section => Scope { span: section.span, heading: key_of(section.name) })
-  trails = source.segments.map(segment => headings_in(scopes, segment))
+  trails = trails_of(source.segments, scopes)
   Outlined { source, scopes, trails }
 }
 
 // The headings over the span's start, from the outermost in.
 fn headings_in(scopes: [Scope], span: Span) -> List<Text> {
   scopes.filter(scope => scope.span.from <= span.from < scope.span.to).map(scope => scope.heading)
+}
+
+// A chapter may have thousands of headings, so this goes through them just once.
+fn trails_of(segments: [Span], scopes: [Scope]) -> List<List<Text>> {
+  proved require are_in_order(segments) and every later in 0..scopes.size {
+    every earlier in 0..later { scopes[earlier].span.from <= scopes[later].span.from }
+  }
+
+  claim result == segments.map(segment => headings_in(scopes, segment))
+
+  var trails = List<List<Text>>(), open = List<Scope>(), begun = 0
+  spec var reached = -1
+  for at, segment in segments {
+    invariant 0 <= begun <= scopes.size and (at == segments.size or reached <= segments[at].from)
+    invariant every i, scope in scopes { (i < begun) == (scope.span.from <= reached) }
+    invariant open == scopes[..begun].filter(scope => reached < scope.span.to)
+
+    end = scopes.partition_point(scope => scope.span.from <= segment.from)
+    open = (open + scopes[begun..end]).filter(scope => segment.from < scope.span.to)
+    trails.push(open.map(scope => scope.heading))
+    begun = end
+    spec reached = segment.from
+  }
+
+  trails
 }
 
 // A copy is still a copy if it has another marker or footnote number.
@@ -64,8 +89,9 @@ table Clue  | has_numbers: Bool | depth: Int {
   innermost | false             | 1
 }
 
-// A segment's words, and as much of its headings as a copy in the other text shares by that clue.
-pub data Identity { words: List<Text>, clue: Clue? = none, headings: List<Text> = [] }
+// What a segment is known by. Its copies have the same number for their `words`. It has as much of
+// its headings as one in the other text shares by that clue.
+pub data Identity { words: Int, clue: Clue? = none, headings: List<Text> = [] }
 
 fn without_numbers(heading: Str) -> Text {
   Text.from_chars(heading.char_list().filter(c => not c.is_digit() and c != '.'))

@@ -45,6 +45,14 @@ fn segments_of(source: Source) -> List<List<Token>> {
   source.segments.map(sentence => without_spaces(source.tokens_in(sentence)))
 }
 
+// Numbers are much quicker to compare than words, so each wording gets one.
+fn identities_of(segments: [List<Token>], edit numbers: Map<List<Text>, Int>) -> List<Identity> {
+  segments.map(tokens => {
+    next = numbers.size
+    Identity { words: numbers.get_or_insert(keys_of(tokens), next) }
+  })
+}
+
 // Where each word or symbol that survived the edit is now, by where it used to start. Whole
 // sentences are paired first, or else a word could be taken for its twin in a sentence that was
 // added or cut. `refine` may add to what a sentence is known by, which is at first just its words.
@@ -54,8 +62,8 @@ fn surviving_tokens(
   refine: fn(edit List<Identity>, edit List<Identity>),
 ) -> Map<Size, Span> {
   (earlier, later) = (segments_of(before), segments_of(after))
-  var was = earlier.map(tokens => Identity { words: keys_of(tokens) })
-  var now = later.map(tokens => Identity { words: keys_of(tokens) })
+  var numbers = Map<List<Text>, Int>()
+  var was = identities_of(earlier, edit numbers), now = identities_of(later, edit numbers)
   refine(edit was, edit now)
   changes = diff.items(was, now)
   var moves = Map<Int, Int>()

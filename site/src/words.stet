@@ -178,6 +178,10 @@ pub fn splits_word(chars: [Char], at: Size) -> Bool {
 // The form in which wording is compared. It ignores what a reader would, which is case, accents,
 // hyphens, spacing, and the style of quotes and dashes.
 pub fn key_of(text: Str) -> Text {
+  // Most of a chapter is plain words and spaces, which are much quicker to do by hand.
+  if text == " " { return "" }
+  if text.bytes.all(c => c is 'a'..='z' | 'A'..='Z' | '0'..='9') { return text.lower_ascii() }
+
   var key = ""
   for c in text_search.fold(unicode.nfkc(text)).chars {
     if c.is_space() or is_hyphen(c) or is_dash(c) or unicode.is_default_ignorable(c) { continue }
@@ -191,5 +195,6 @@ pub fn word_list(words: Str) -> List<Text> { words.words().list().map(word => "{
 
 expect key_of("Sieyès’s") == "sieyes's"
 expect key_of("Revo-\nlution") == "revolution"
+expect key_of("AZaz09") == key_of("AZ az-09")
 expect key_of("ﬁssion") == "fission"
 expect key_of("ΟΔΟΣ") == key_of("οδος")
