@@ -181,7 +181,15 @@ fn Answer.count_echoing_past_marks(self, tokens: [Token], parts: [Token]) -> Siz
   if parts.is_empty() or tokens[0].is_silent() { return 0 }
   var done = 0
   for at, token in tokens {
+    invariant 0 <= done < parts.size and @is_word_for_word(said(tokens[..at]), parts[..done])
+    invariant every size in 0..=at { said(tokens[..size]).size <= done }
+
     if token.is_silent() { continue }
+    prove every size in at + 1..=tokens.size { said(tokens[..size]).get(done) == token } by {
+      prove tokens[..size] == tokens[..at] + [token] + tokens[at + 1..size]
+    }
+
+    prove said(tokens[..at + 1]) == said(tokens[..at]) + [token]
     if not @echoes(token, parts[done]) { return 0 }
     done += 1
     if done == parts.size { return at + 1 }

@@ -50,6 +50,8 @@ pub spec fn Cloze.hides_only(self, answers: [Answer]) -> Bool { @hides_only_in(@
 
 // The same, for a part of a longer text.
 spec fn Cloze.hides_only_in(self, whole: [Token], answers: [Answer]) -> Bool {
+  opaque
+
   every piece in @pieces {
     piece.role != :repeat or every token in piece.tokens { is_in_giveaway(token, whole, answers) }
   }
@@ -132,9 +134,24 @@ pub fn body_of(
   whole = parts.flat_map(part => part.0 + part.1)
   repeats = Repeats(whole, answers)
   var body = List<(Cloze, Cloze)>(), start = 0
-  for (headings, passage) in parts {
+  for done, (headings, passage) in parts {
+    invariant body.size == done and start == tokens_in(body).size and roles_in(body).size == start
+    invariant tokens_in(body) == parts[..done].flat_map(part => part.0 + part.1)
+    invariant every i, part in body {
+      part.0.is_cut_from(parts[i].0, [], answers)
+        and part.1.is_cut_from(parts[i].1, highlights, answers)
+        and part.0.hides_only_in(whole, answers)
+        and part.1.hides_only_in(whole, answers)
+    }
+
+    invariant every at, role in roles_in(body) { role != :shown or is_clear_at(whole, at, answers) }
+
+    prove parts == parts[..done] + [(headings, passage)] + parts[done + 1..]
+    prove whole
+      == tokens_in(body) + headings + passage + parts[done + 1..].flat_map(part => part.0 + part.1)
     middle = start + headings.size
     end = middle + passage.size
+    prove whole[start..middle] == headings and whole[middle..end] == passage
     body.push((repeats.cloze(start, middle, []), repeats.cloze(middle, end, highlights)))
     start = end
   }
@@ -143,6 +160,8 @@ pub fn body_of(
 }
 
 spec fn Cloze.is_cut_from(self, tokens: [Token], highlights: [Span], answers: [Answer]) -> Bool {
+  opaque
+
   @filled() == tokens
     and @asks_for(highlights)
     and @conceals(answers)
@@ -256,10 +275,13 @@ fn into_pieces(tokens: [Token], roles: [Role]) -> List<Piece> {
   for end in 1..=tokens.size {
     invariant 0 <= start < end and (end <= tokens.size or start == tokens.size)
     invariant pieces.flat_map(piece => piece.tokens) == tokens[..start]
+    invariant pieces.flat_map(piece => piece.roles()) == roles[..start]
     invariant every at in start..min(end, tokens.size) { roles[at] == roles[start] }
 
     if end < tokens.size and roles[end] == roles[start] { continue }
-    pieces.push(Piece { role: roles[start], tokens: tokens[start..end] })
+    piece = Piece { role: roles[start], tokens: tokens[start..end] }
+    prove piece.lies_at(start, tokens, roles) and piece.roles() == roles[start..end]
+    pieces.push(piece)
     start = end
   }
 

@@ -40,8 +40,10 @@ fn trails_of(segments: [Span], scopes: [Scope]) -> List<List<Text>> {
     invariant 0 <= begun <= scopes.size and (at == segments.size or reached <= segments[at].from)
     invariant every i, scope in scopes { (i < begun) == (scope.span.from <= reached) }
     invariant open == scopes[..begun].filter(scope => reached < scope.span.to)
+    invariant trails == segments[..at].map(it => headings_in(scopes, it))
 
     end = scopes.partition_point(scope => scope.span.from <= segment.from)
+    proof still_open(scopes, begun, end, reached, segment.from)
     open = (open + scopes[begun..end]).filter(scope => segment.from < scope.span.to)
     trails.push(open.map(scope => scope.heading))
     begun = end
@@ -49,6 +51,27 @@ fn trails_of(segments: [Span], scopes: [Scope]) -> List<List<Text>> {
   }
 
   trails
+}
+
+proof fn still_open(scopes: [Scope], begun: Int, end: Int, reached: Int, from: Int) {
+  require 0 <= begun <= end <= scopes.size and reached <= from
+  require every i, scope in scopes { (i < end) == (scope.span.from <= from) }
+
+  spec open = scopes[..end].filter(scope => from < scope.span.to)
+  claim open
+    == (scopes[..begun].filter(scope => reached < scope.span.to) + scopes[begun..end]).filter(
+      scope => from < scope.span.to
+    )
+  claim open == scopes.filter(scope => scope.span.from <= from < scope.span.to)
+
+  prove scopes[..end] == scopes[..begun] + scopes[begun..end]
+  prove scopes[..begun]
+      .filter(scope => reached < scope.span.to)
+      .filter(scope => from < scope.span.to)
+    == scopes[..begun].filter(scope => from < scope.span.to)
+  prove scopes == scopes[..end] + scopes[end..]
+  prove scopes[end..].filter(scope => scope.span.from <= from < scope.span.to).is_empty()
+  prove scopes[..end].filter(scope => scope.span.from <= from < scope.span.to) == open
 }
 
 // A copy is still a copy if it has another marker or footnote number.
@@ -69,15 +92,19 @@ pub fn is_anothers_copy(after: Outlined, place: Span, before: Outlined, highligh
     })
 
   there = headings_in(after.scopes, place)
-  if there == headings_in(before.scopes, highlight) { return false }
-  for own in before.source.sentences.filter(sentence => sentence.overlaps(highlight)) {
-    words = words_of(before.source, own)
-    for at, other in before.source.segments {
-      if before.trails[at] == there and words_of(before.source, other) == words { return true }
-    }
+  there != headings_in(before.scopes, highlight) and before.source.sentences.any(own => {
+    own.overlaps(highlight) and before.has_copy_under(there, words_of(before.source, own))
+  })
+}
+
+fn Outlined.has_copy_under(self, headings: [Text], words: [Text]) -> Bool {
+  claim result == any other in @source.segments {
+    headings_in(@scopes, other) == headings and words_of(@source, other) == words
   }
 
-  false
+  any at, other in @source.segments {
+    @trails[at] == headings and words_of(@source, other) == words
+  }
 }
 
 // An edit that moves or cuts a section may also number the rest afresh, or change the headings that
@@ -102,8 +129,7 @@ fn seen_by(clue: Clue, text: Outlined, identities: [Identity]) -> Map<Int, Ident
   var seen = Map<Int, Identity>()
   for at, identity in identities {
     if identity.clue is not none { continue }
-    headings = text.trails[at]
-      .last_items(clue.depth)
+    headings = text.trails[at].last_items(clue.depth)
       .map(heading => if clue.has_numbers { heading } else { without_numbers(heading) })
     seen[at] = Identity { words: identity.words, clue, headings }
   }
@@ -111,7 +137,11 @@ fn seen_by(clue: Clue, text: Outlined, identities: [Identity]) -> Map<Int, Ident
   seen
 }
 
-fn keep_shared(edit identities: List<Identity>, seen: Map<Int, Identity>, other: Map<Int, Identity>) {
+fn keep_shared(
+  edit identities: List<Identity>,
+  seen: Map<Int, Identity>,
+  other: Map<Int, Identity>,
+) {
   shared = Set.of(other.values())
   for at, identity in seen {
     if shared.has(identity) { identities[at] = identity }

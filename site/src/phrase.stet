@@ -19,7 +19,8 @@ spec fn reading(tokens: [Token]) -> [u8] { tokens.flat_map(token => read_as(toke
 
 pub fn Phrase.new(term: [Token], short_words: [Token]) -> Phrase {
   claim result.key.bytes == reading(term)
-  claim result.short_end == if term.last() is some(last) and short_words.has(last) { some(last) } else { none }
+  claim result.short_end
+    == if term.last() is some(last) and short_words.has(last) { some(last) } else { none }
 
   var key = "", breaks = List<Int>()
   for token in term {

@@ -82,8 +82,12 @@ pub fn term_of(highlight: [Token], opens_item: Bool = false) -> [Token] {
   said[start + first..=last]
 }
 
-// Any white space that would then come first goes too.
+// Leaves out the marks, and any white space that would then come first.
 pub fn without_marks(highlight: [Token]) -> List<Token> {
-  start = highlight.find_where(token => token.kind != :space and not token.is_mark) else return []
+  claim not result.any(token => token.is_mark)
+  claim result.filter(token => not token.is_silent())
+    == highlight.filter(token => not token.is_silent())
+
+  start = highlight.find_where(token => not token.is_silent()) else return []
   highlight[start..].filter(token => not token.is_mark)
 }
