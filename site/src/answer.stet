@@ -185,9 +185,7 @@ fn Answer.count_echoing_past_marks(self, tokens: [Token], parts: [Token]) -> Siz
     invariant every size in 0..=at { said(tokens[..size]).size <= done }
 
     if token.is_silent() { continue }
-    prove every size in at + 1..=tokens.size { said(tokens[..size]).get(done) == token } by {
-      prove tokens[..size] == tokens[..at] + [token] + tokens[at + 1..size]
-    }
+    prove every size in at + 1..=tokens.size { said(tokens[..size]).get(done) == token }
 
     prove said(tokens[..at + 1]) == said(tokens[..at]) + [token]
     if not @echoes(token, parts[done]) { return 0 }

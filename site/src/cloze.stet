@@ -151,7 +151,6 @@ pub fn body_of(
       == tokens_in(body) + headings + passage + parts[done + 1..].flat_map(part => part.0 + part.1)
     middle = start + headings.size
     end = middle + passage.size
-    prove whole[start..middle] == headings and whole[middle..end] == passage
     body.push((repeats.cloze(start, middle, []), repeats.cloze(middle, end, highlights)))
     start = end
   }
@@ -276,6 +275,8 @@ fn into_pieces(tokens: [Token], roles: [Role]) -> List<Piece> {
     invariant 0 <= start < end and (end <= tokens.size or start == tokens.size)
     invariant pieces.flat_map(piece => piece.tokens) == tokens[..start]
     invariant pieces.flat_map(piece => piece.roles()) == roles[..start]
+
+    // The piece that's being gathered has just one role.
     invariant every at in start..min(end, tokens.size) { roles[at] == roles[start] }
 
     if end < tokens.size and roles[end] == roles[start] { continue }

@@ -5,6 +5,8 @@ import ./source { Source }
 import ./span { Span, are_in_order }
 import ./words { key_of }
 
+part proofs/copies
+
 // A section's heading, in the form in which wording is compared.
 data Scope { span: Span, heading: Text }
 
@@ -53,43 +55,32 @@ fn trails_of(segments: [Span], scopes: [Scope]) -> List<List<Text>> {
   trails
 }
 
-proof fn still_open(scopes: [Scope], begun: Int, end: Int, reached: Int, from: Int) {
-  require 0 <= begun <= end <= scopes.size and reached <= from
-  require every i, scope in scopes { (i < end) == (scope.span.from <= from) }
-
-  spec open = scopes[..end].filter(scope => from < scope.span.to)
-  claim open
-    == (scopes[..begun].filter(scope => reached < scope.span.to) + scopes[begun..end]).filter(
-      scope => from < scope.span.to
-    )
-  claim open == scopes.filter(scope => scope.span.from <= from < scope.span.to)
-
-  prove scopes[..end] == scopes[..begun] + scopes[begun..end]
-  prove scopes[..begun]
-      .filter(scope => reached < scope.span.to)
-      .filter(scope => from < scope.span.to)
-    == scopes[..begun].filter(scope => from < scope.span.to)
-  prove scopes == scopes[..end] + scopes[end..]
-  prove scopes[end..].filter(scope => scope.span.from <= from < scope.span.to).is_empty()
-  prove scopes[..end].filter(scope => scope.span.from <= from < scope.span.to) == open
-}
-
 // A copy is still a copy if it has another marker or footnote number.
 fn words_of(source: Source, sentence: Span) -> List<Text> {
   source.wording_of(sentence).filter(token => token.kind != :space).map(token => token.key)
 }
 
-// Whether the place is under other headings than the highlight was, which already had their own
-// copy of its sentence.
-pub fn is_anothers_copy(after: Outlined, place: Span, before: Outlined, highlight: Span) -> Bool {
-  spec theirs = headings_in(after.scopes, place)
-  claim result
-    == (theirs != headings_in(before.scopes, highlight) and any own in before.source.sentences {
-      own.overlaps(highlight) and any other in before.source.segments {
-        headings_in(before.scopes, other) == theirs
-          and words_of(before.source, other) == words_of(before.source, own)
-      }
-    })
+// The place is under other headings than the highlight was, which already had their own copy of its
+// sentence.
+pub spec fn is_anothers_copy(
+  after: Outlined,
+  place: Span,
+  before: Outlined,
+  highlight: Span,
+) -> Bool {
+  opaque
+
+  theirs = headings_in(after.scopes, place)
+  theirs != headings_in(before.scopes, highlight) and any own in before.source.sentences {
+    own.overlaps(highlight) and any other in before.source.segments {
+      headings_in(before.scopes, other) == theirs
+        and words_of(before.source, other) == words_of(before.source, own)
+    }
+  }
+}
+
+pub fn would_change_hands(after: Outlined, place: Span, before: Outlined, highlight: Span) -> Bool {
+  claim result == is_anothers_copy(after, place, before, highlight)
 
   there = headings_in(after.scopes, place)
   there != headings_in(before.scopes, highlight) and before.source.sentences.any(own => {

@@ -1,7 +1,7 @@
 // Carries a chapter's highlights and corrections over to an edited text.
 import diff
 import ./chapter { Chapter }
-import ./copies { Identity, Outlined, is_anothers_copy, tell_apart }
+import ./copies { Identity, Outlined, is_anothers_copy, tell_apart, would_change_hands }
 import ./deck { Deck }
 import ./outline { Correction }
 import ./source { Source }
@@ -114,16 +114,24 @@ spec fn is_mostly_in(words: [Text], others: [Text]) -> Bool {
   words.is_empty() or 2 * words.count(word => others.has(word)) > words.size
 }
 
+spec fn is_much_like(was: [Text], now: [Text]) -> Bool {
+  opaque
+
+  if was.size <= now.size { is_mostly_in(was, now) } else { is_mostly_in(now, was) }
+}
+
 // The place has the highlight's words, and its sentence is much like the highlight's, but isn't
 // another section's own copy of it.
 spec fn may_take(after: Outlined, place: Span, before: Outlined, highlight: Span) -> Bool {
   (was, now) = (words_around(before.source, highlight), words_around(after.source, place))
   words_at(after.source, place) == words_at(before.source, highlight)
     and not is_anothers_copy(after, place, before, highlight)
-    and if was.size <= now.size { is_mostly_in(was, now) } else { is_mostly_in(now, was) }
+    and is_much_like(was, now)
 }
 
 fn are_alike(was: [Text], now: [Text]) -> Bool {
+  claim result == is_much_like(was, now)
+
   (shorter, longer) = if now.size < was.size { (now, Set.of(was)) } else { (was, Set.of(now)) }
   shorter.is_empty() or 2 * shorter.count(word => longer.has(word)) > shorter.size
 }
@@ -137,7 +145,7 @@ fn follow(highlight: Span, before: Outlined, after: Outlined, places: Map<Size, 
   last = try places.get((try tokens.last()).span.from)
   moved = first.through(last)
   if wording(after.source, moved) != wording(before.source, highlight) { return none }
-  if is_anothers_copy(after, moved, before, highlight) { return none }
+  if would_change_hands(after, moved, before, highlight) { return none }
   (was, now) = (words_around(before.source, highlight), words_around(after.source, moved))
   if are_alike(was, now) { moved } else { none }
 }
@@ -200,7 +208,8 @@ fn corrections_carried_over(
   })
 }
 
-// A highlight stays on its words, and is dropped if they've changed or its sentence is rewritten.
+// A highlight stays on its words and under its headings. It's dropped if those words have changed,
+// its sentence is rewritten, or all that's left of that is another section's copy.
 // A correction stays with its paragraph, unless that has changed its words.
 pub fn revised(chapter: Chapter, title: Str, text: Str) -> Chapter {
   claim result.title == title and result.text == text
