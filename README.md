@@ -26,7 +26,7 @@ makes it a heading, or not one. Press `?` for the keys.
 
 The page reads a chapter into words, sentences, paragraphs, lists and headings. The proofs are about
 the ones that it finds. That it finds them where a reader would is only tested, and so is all that's
-drawn. [REVIEWS.md](REVIEWS.md) has the known bugs.
+drawn. "Known limits", below, has what's known to go wrong.
 
 **No card shows its answer's exact wording on its front, including the hint.** Where the passage,
 a heading, the chapter's title, the hint or a printed label repeats an answer, it has ••• instead.
@@ -116,7 +116,7 @@ inside.
 - Only tested: the label's wording, and that each side is drawn with its own, in both layouts and on
   a long card's sheet.
 
-**A highlight is on the words that she chose, and stays on them.**
+**A highlight is on the words that she chose, and an edit keeps it only on the same words.**
 
 - Proved: a new highlight has all of each word that her click or drag touches, and no other word. Its
   ends have no white space or punctuation, except a ")" after a "(" of its own. Any word can be
@@ -131,8 +131,8 @@ inside.
   already had their own copy of that sentence. It's proved that none gets past that check, and that a
   card that's kept has its hint and extra sentences.
 - Only tested: that an edit keeps the highlights that it should, each in its own sentence and under
-  its own headings. Which signs are punctuation, and which of a sentence's words are compared, are
-  only tested too. "Edits", below, has the limits.
+  its own headings. Which signs are punctuation, and which of a sentence's or a heading's words are
+  compared, are only tested too. "Edits", below, has the limits.
 
 It's also proved that grading in practice loses no card and sends a missed one to the bottom of the
 pile, and that the grid of printed cards has each side once, with each back beside or behind its own
@@ -171,8 +171,8 @@ are too long for the grid. A saved deck in which two cards have the same id does
   if the third card's answer is "3", its front has "Card ••• of 12", and a note on the selected card
   says so. The back has the label in full. So does the card beside the chapter, where it's below the
   answers and no part of the front.
-- **Limits:** she may work a hidden part out from the other cards' labels. A card that's longer than
-  a page has its label on its last page.
+- **Limits:** she may work a hidden part out from the other cards' labels, so "Card ••• of •••" beside
+  "Card 2 of 3" points to the answer. A card that's longer than a page has its label on its last page.
 
 ## Headings and sections
 
@@ -184,7 +184,8 @@ are too long for the grid. A saved deck in which two cards have the same id does
 - **Limits of the guess:** a caption, a running head or a short line with no full stop is taken for a
   heading. A longer heading is missed, and so is one that ends in a sign, as "What slows it?" does,
   and numbered ones that stand together and so make a list. "Chapter 7" and "7. Cells" have level 3,
-  so they hold no other section, and "2.5 million years ago" has level 1.
+  so they hold no other section, and "2.5 million years ago" has level 1. Until she corrects a missed
+  heading, its cards have the one before it.
 - She can set any paragraph but an item or a page number to a level, or to not a heading. Each choice
   is saved, and is one step to undo. Through an edit it stays with its own paragraph, if that has the
   same words and symbols, compared as a highlight's are. Otherwise the guess applies again.
@@ -219,8 +220,8 @@ are too long for the grid. A saved deck in which two cards have the same id does
   full line ends just as a sentence does, an unindented next line can't be told from a new
   paragraph. It's read as one, unless the list's numbering goes on below it and the full line has
   at most 100 characters.
-- A marker stays with its item's first sentence, but isn't one of its words. So "2. Executive" can
-  be blanked whole, and "2. It failed" pulls in the sentence before.
+- A marker stays with its item's first sentence, but isn't one of its words when a card is cut. So
+  "2. Executive" can be blanked whole, and "2. It failed" pulls in the sentence before.
 - The lead-in is the sentence or heading just before the first item, and pulls in earlier sentences
   as any other does. A gap of one sentence after it is filled, and a longer one gets a dotted line.
 - An item is a sibling of the item before it, or else of the nearest of that one's parents, that has
@@ -260,11 +261,13 @@ are too long for the grid. A saved deck in which two cards have the same id does
   blanked whole does.
 - **Limits:** longer numbers and running heads are ordinary text, so one just before "It" is the
   sentence that's pulled in. A word that's broken across a page number is read as two words, as it is
-  across a blank line, so highlighting it takes a drag, and such a repeat can show.
+  across a blank line, so highlighting it takes a drag, and such a repeat can show. It also cuts its
+  sentence, so a card may open with the "lin" of "myelin".
 
 ## Edits
 
-- Editing a chapter drops the highlights whose words changed, and says so. Undo brings them back.
+- Editing a chapter drops the highlights whose words changed, and any others that it can't place, and
+  says so. Undo brings them back, for as long as it lasts (see "Known limits").
   Joining or splitting words changes them, but case, accents and line breaks don't.
 - If a highlight's sentence has changed, it's compared with the one where the highlight would land,
   leaving the highlighted words out of both. The highlight is kept only if more than half of the
@@ -287,8 +290,8 @@ are too long for the grid. A saved deck in which two cards have the same id does
 ## Where the brief was silent
 
 - **What is "exact wording" inside a longer word?** An answer of four or more characters is hidden
-  wherever it occurs, so "cell" hides "multicellular". A shorter one is hidden where a reader would
-  notice it: "ion" hides "ions", "RNA" hides "mRNA", "Hz" hides "50Hz" and "Na" hides "NaCl", but
+  wherever it occurs, so "cell" hides "multicellular". A shorter one is hidden only where it
+  stands out: "ion" hides "ions", "RNA" hides "mRNA", "Hz" hides "50Hz" and "Na" hides "NaCl", but
   "ion" leaves "solution" showing. **Limits:** "oxen" may show for "ox". An answer whose breaks are
   written another way has to begin a word, or follow a hyphen, so "T-cell" leaves "plant cells"
   showing.
@@ -322,7 +325,36 @@ are too long for the grid. A saved deck in which two cards have the same id does
   If two tabs edit the same title or text at once, the later save wins, says so and can be undone.
 - A printed card is 90 by 60 mm. One that won't fit at 8 points gets a sheet to itself. One that's
   longer than a page runs on, and then the page count and the two sides no longer match. The fit is
-  an estimate, so in a very wide font a card may grow, and push down those below it.
+  an estimate, so a card may grow, as a long Russian answer can in any font. That pushes down those
+  below it, and puts a double-sided sheet out of line.
+
+## Known limits
+
+These come from two reviews, and are besides the limits above. [REVIEWS.md](REVIEWS.md) has a case
+for each.
+
+- **Answers that show.** In Practice, the top bar's name for the chapter and the chosen section's name
+  are in full, and may have the answer. A short answer shows beside a capital, as "Hz" does in "MHz".
+  One of three letters may be hidden in the wrong words: "war" hides "warm", and leaves "postwar".
+- **Half words.** A click can take half of a word that pasting has broken, as in "mito- chondria" or
+  "Schr¨odinger", or half of a formula such as "Ca(OH)₂".
+- **Context.** A divider such as "---", a running head or what follows an unknown abbreviation such as
+  "Sec." can be pulled in, in place of the sentence before. "They" after a list gets only its last
+  item. "Later he" and "Today it" pull in nothing.
+- **Extra sentences.** A linked card whose passages reach the chapter's start or end can't be given
+  more on that side, though there are some between them.
+- **Edits** can drop a card that they needn't, with the warning. That happens when its sentence is
+  slightly changed and a similar one is added before it, and when a numbered list is put in order, or
+  numbered afresh for an item that's added or cut.
+- **Undo** is lost if she reloads, picks any chapter in the menu, or saves anything in another tab.
+  Dropped cards are then gone for good. Nor can it always bring back a hint that she has typed over.
+- **Lost without a word** are an unsaved edit, if another tab deletes its chapter, and a round of
+  practice, if she looks at the Highlight tab or uses the browser's Print.
+- **Keys.** Backspace or Delete in the open chapter menu deletes the selected card. ↑ can't get past a
+  divider.
+- **Long text with no paragraph breaks** is slow: 50,000 words take a minute or two to open, edit or
+  undo. With no capitals or full stops either, its cards can run to many printed pages.
+- **Files** in UTF-16, or in Windows-1252 with an accent, are refused.
 
 ## The code
 

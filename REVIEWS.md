@@ -1,5 +1,7 @@
 # Reviews
 
+Bugs 1, 2, 3, 9, 10 and 11 have since been fixed. README.md gives the others, and the gaps, as limits.
+
 ## 2027-01-08, at 35b4d1f
 
 I tried the built page in Chromium, and its rules by `stet eval`. That took in odd text and files,
