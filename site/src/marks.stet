@@ -98,6 +98,9 @@ fn is_heading_sign(chars: [Char], at: Int) -> Bool {
 
 fn is_in_note(chars: [Char], token: Span) -> Bool {
   if not chars[token.from..token.to].all(is_footnote_char) { return false }
+
+  // A comma or a dash has to follow a number. Asking that first keeps a long rule of dashes quick.
+  if not chars[..=token.from].last_items(2).any(c => c.is_digit() or is_raised(c)) { return false }
   is_in_bracketed_note(chars, token.from)
     or is_in_raised_note(chars, token.from)
     or is_in_footnote_number(chars, token.from)
