@@ -1,29 +1,17 @@
 import unicode
 import ./context { Margin }
-import ./helpers { read_marked, respiration }
+import ./helpers { drawn, drawn_body, drawn_card, letters_of, read_marked, respiration }
 import ./outline { sections_of }
 
-// A blank to answer is written as _, and a hidden repeat as ~.
-fn Cloze.front(self) -> Text {
-  @pieces
-    .map(piece => match piece.role {
-      :shown => piece.text()
-      :answer => "_"
-      :repeat => "~"
-    })
-    .join("")
-}
-
-fn Card.front(self) -> Text { @passages.map(passage => passage.cloze.front()).join(" … ") }
-
 test "an answer is hidden in the pulled-in sentence, the topic and the hint" {
-  (source, highlights) =
-    read_marked("Rome slept. The Bastille stood. They took the <Bastille> in <1789>.")
-  card =
-    Card(source, [], "France, 1789", Group { id: 0, highlights, hint: " think of BASTILLE Day " })
-  expect card.front() == "The ~ stood. They took the _ in _."
-  expect card.topic.front() == "France, ~"
-  expect card.hint.front() == "think of ~ Day"
+  card = drawn_card(
+    "Rome slept. The Bastille stood. They took the <Bastille> in <1789>.",
+    title: "France, 1789",
+    hint: " think of BASTILLE Day ",
+  )
+  expect card.body == "The ~ stood. They took the _ in _."
+  expect card.title == "France, ~"
+  expect card.hint == "think of ~ Day"
 }
 
 test "overlapping highlights on separate cards leave whole words, in reading order" {
@@ -31,16 +19,11 @@ test "overlapping highlights on separate cards leave whole words, in reading ord
   _ = deck.add(Span { from: 13, to: 19 })
   _ = deck.add(Span { from: 6, to: 14 })
   cards = cut_cards(Source("The Tennis Court Oath held."), [], "", deck)
-  expect cards.map(card => card.front()) == ["The _ Oath held.", "The Tennis _ held."]
-}
-
-fn front_of(marked: Str) -> Text {
-  (source, highlights) = read_marked(marked)
-  Card(source, [], "", Group { id: 0, highlights }).front()
+  expect cards.map(drawn_body) == ["The _ Oath held.", "The Tennis _ held."]
 }
 
 test "an item that's blanked whole has its lead-in and both neighbors" {
-  expect front_of("Three branches share power:\n1. Legislative\n2. <Executive>\n3. Judicial")
+  expect drawn_card("Three branches share power:\n1. Legislative\n2. <Executive>\n3. Judicial").body
     == "Three branches share power:\n1. Legislative\n2. _\n3. Judicial"
 }
 
@@ -52,64 +35,56 @@ test "a lead-in that's far from the item is a passage of its own" {
     3) Chromatids part.
     4) Two <nuclei> form.
     """
-  expect front_of(text) == "Mitosis has four stages: … 4) Two _ form."
+  expect drawn_card(text).body == "Mitosis has four stages: … 4) Two _ form."
 }
 
 test "a lead-in pulls in what it leans on, and neither shows the answer" {
   text = "Rome grew. Blood is mostly plasma. It has two parts:\n• Living cells\n• Liquid <plasma>"
-  expect front_of(text) == "Blood is mostly ~. It has two parts:\n• Living cells\n• Liquid _"
-  expect front_of("Kinds of rock\na) Lava\nb) Chalk\nc) Folded <rock>")
+  expect drawn_card(text).body == "Blood is mostly ~. It has two parts:\n• Living cells\n• Liquid _"
+  expect drawn_card("Kinds of rock\na) Lava\nb) Chalk\nc) Folded <rock>").body
     == "Kinds of ~ … c) Folded _"
 }
 
 test "a long item ends before the next one's marker" {
   opening = "Causes:\n1. The crown had borrowed far more money than it could ever repay\n2. The"
   rest = "failed in two years running and bread was very dear"
-  expect front_of("{opening} <harvest> {rest}\n3. New ideas spread") == "{opening} _ {rest}"
+  expect drawn_card("{opening} <harvest> {rest}\n3. New ideas spread").body == "{opening} _ {rest}"
 }
 
 test "the paragraph after a list has no lead-in" {
-  expect front_of("Two powers fought:\n1. Athens\n2. Sparta\n\nPersia paid for the <fleet>.")
+  expect drawn_card("Two powers fought:\n1. Athens\n2. Sparta\n\nPersia paid for the <fleet>.").body
     == "Persia paid for the _."
 }
 
-// The card that a stroke over the marked letters makes.
-fn stroked(marked: Str) -> Card {
-  (source, strokes) = read_marked(marked)
-  Card(source, [], "", Group {
-    id: 0,
-    highlights: strokes.filter_map(stroke => source.snap(stroke)),
-  })
-}
-
-fn Card.sides(self) -> (Text, Text) { (@front(), @answers.map(answer => answer.text()).join("|")) }
-
 test "a footnote number is no part of the word before it" {
-  card = stroked("Mendel studied dominance. He named it <d>ominance.2 Others forgot it.3")
+  card = drawn_card(
+    "Mendel studied dominance. He named it <d>ominance.2 Others forgot it.3",
+    snaps: true,
+  )
   expect card.sides() == ("Mendel studied ~. He named it _.2", "dominance")
 }
 
 test "a sentence ends with its footnote number" {
   text =
     "Paris rose in 1789.¹² The king said “I go.”13 He was caught at <Varennes>.¹⁴ War followed."
-  expect front_of(text) == "The king said “I go.”13 He was caught at _.¹⁴"
+  expect drawn_card(text).body == "The king said “I go.”13 He was caught at _.¹⁴"
 }
 
 test "a decimal or a reference has no footnote number" {
-  expect stroked("Blood has a pH of <7>.4 (Fig.2 Left, p.12 Top).").sides()
+  expect drawn_card("Blood has a pH of <7>.4 (Fig.2 Left, p.12 Top).", snaps: true).sides()
     == ("Blood has a pH of _ (Fig.2 Left, p.12 Top).", "7.4")
 }
 
 test "a lead-in and its items may have footnote numbers" {
-  expect front_of(
+  expect drawn_card(
     "Rome slept.1 Kings had foes.2\n1. Lords.3\n2. Popes.4\n3. <Towns>.5\n4. Peasants.6"
-  ) == "Kings had foes.2\n1. Lords.3\n2. Popes.4\n3. _.5\n4. Peasants.6"
+  ).body == "Kings had foes.2\n1. Lords.3\n2. Popes.4\n3. _.5\n4. Peasants.6"
 }
 
 test "a saved highlight that takes in a footnote number still hides its word" {
-  expect front_of("Mendel studied dominance. He named it <dominance.2> Others forgot it.3")
+  expect drawn_card("Mendel studied dominance. He named it <dominance.2> Others forgot it.3").body
     == "Mendel studied ~. He named it _"
-  expect front_of("Salt has ions. It loses an <ion.12>") == "Salt has ~. It loses an _"
+  expect drawn_card("Salt has ions. It loses an <ion.12>").body == "Salt has ~. It loses an _"
 }
 
 // These words are chosen to contain one another, and to end or lean on sentences.
@@ -159,8 +134,9 @@ test "the three rules hold for the text that's drawn" (
 
   deck.set_hint(0, text)
   for card in cut_cards(source, sections_of(source, []), text, deck) {
-    headings = card.passages.map(passage => passage.headings.front()).join(" | ")
-    front = plain("{card.topic.front()} | {headings} | {card.front()} | {card.hint.front()}")
+    headings = card.passages.map(passage => drawn(passage.headings)).join(" | ")
+    passages = card.passages.map(passage => drawn(passage.cloze)).join(" … ")
+    front = plain("{drawn(card.topic)} | {headings} | {passages} | {drawn(card.hint)}")
     for answer in card.answers {
       wording = plain(answer.text())
       if wording.char_list().count(unicode.is_letter) >= 4 { expect not shows_in(front, wording) }
@@ -262,25 +238,27 @@ test "footnote numbers change nothing on a card, and stay with their sentences" 
     )
   }
 
-  card = stroked(text)
-  (front, answer) = card.sides()
-  expect (without_numbers(front), answer) == stroked(without_numbers(text)).sides()
+  cut = drawn_card(text, snaps: true)
+  (front, answer) = cut.sides()
+  expect (without_numbers(front), answer) == drawn_card(without_numbers(text), snaps: true).sides()
 
   source = read_marked(text).0
-  after = source.text.char_list().get(card.passages[0].span.to)
+  after = source.text.char_list().get(cut.card.passages[0].span.to)
   expect after is none | some(' ' | '\n')
   expect not source.paragraphs.any(paragraph => paragraph.is_heading)
 }
 
 test "a drag that takes in a bullet or a note still hides its word" {
-  expect stroked("Mitosis is one way:\n<• Mitosis> makes two\n• Meiosis makes four").front()
-    == "~ is one way:\n_ makes two"
-  expect stroked("Mendel studied dominance. He named it <dominance¹> in 1866.").front()
+  expect drawn_card(
+    "Mitosis is one way:\n<• Mitosis> makes two\n• Meiosis makes four",
+    snaps: true,
+  ).body == "~ is one way:\n_ makes two"
+  expect drawn_card("Mendel studied dominance. He named it <dominance¹> in 1866.", snaps: true).body
     == "Mendel studied ~. He named it _ in 1866."
 }
 
 test "a click on a word leaves out several footnote numbers, as it does one" {
-  expect stroked("Mendel studied dominance. He named it <d>ominance.2,3").sides()
+  expect drawn_card("Mendel studied dominance. He named it <d>ominance.2,3", snaps: true).sides()
     == ("Mendel studied ~. He named it _.2,3", "dominance")
 }
 
@@ -296,9 +274,7 @@ test "whatever is picked up around a term, the card hides just what the term alo
       for ending in endings {
         // After a number, these can't be told from a decimal.
         if term[term.size - 1].is_digit() and ending.get(1) == '2' { continue }
-        (source, strokes) = read_marked("<{opening}{term}{ending}> Yes")
-        highlights = strokes.filter_map(stroke => source.snap(stroke))
-        expect Card(source, [], title, Group { id: 0, highlights }).topic.front()
+        expect drawn_card("<{opening}{term}{ending}> Yes", snaps: true, title: title).title
           == "The ~ of Apollo, in a solution, has 2 or 3 parts"
       }
     }
@@ -306,15 +282,15 @@ test "whatever is picked up around a term, the card hides just what the term alo
 }
 
 test "a short answer doesn't show in a range, or after a number" {
-  expect front_of("Blood has a pH of <7.4>, in a range of 7.3-7.4.")
+  expect drawn_card("Blood has a pH of <7.4>, in a range of 7.3-7.4.").body
     == "Blood has a pH of _, in a range of ~."
-  expect front_of("Leaves give off <O2>, at 6O2 for each sugar.")
+  expect drawn_card("Leaves give off <O2>, at 6O2 for each sugar.").body
     == "Leaves give off _, at ~ for each sugar."
 }
 
 test "a click on a formula or a broken word blanks all of it" {
-  expect stroked("Water is <H>₂O.").sides() == ("Water is _.", "H₂O")
-  expect stroked("The <m>ito- \nchondria make ATP.").front() == "The _ make ATP."
+  expect drawn_card("Water is <H>₂O.", snaps: true).sides() == ("Water is _.", "H₂O")
+  expect drawn_card("The <m>ito- \nchondria make ATP.", snaps: true).body == "The _ make ATP."
 }
 
 const scraps: List<Text> = [
@@ -355,23 +331,25 @@ test "any stroke over a jumble of notes and signs is the one blank of its card" 
 }
 
 test "an answer is hidden where it's both broken another way and lengthened or singular" {
-  (source, highlights) =
-    read_marked("Nerves have sodium–potassium pumps. This <sodium-potassium pump> uses ATP.")
-  card = Card(source, [], "", Group { id: 0, highlights, hint: "think of sodium potassium pumps" })
-  expect card.front() == "Nerves have ~. This _ uses ATP."
-  expect card.hint.front() == "think of ~"
-  expect front_of("Plants have a cell wall. These <cell-walls> are rigid.")
+  card = drawn_card(
+    "Nerves have sodium–potassium pumps. This <sodium-potassium pump> uses ATP.",
+    hint: "think of sodium potassium pumps",
+  )
+  expect card.body == "Nerves have ~. This _ uses ATP."
+  expect card.hint == "think of ~"
+  expect drawn_card("Plants have a cell wall. These <cell-walls> are rigid.").body
     == "Plants have a ~. These _ are rigid."
-  expect front_of("In the <heat> he attacked.") == "In the _ he attacked."
+  expect drawn_card("In the <heat> he attacked.").body == "In the _ he attacked."
 }
 
 test "an item of several words, dragged over with its bullet, hides those words" {
-  expect front_of("The Krebs cycle follows glycolysis:\n<• Krebs cycle>\n• Electron transport")
-    == "The ~ follows glycolysis:\n_\n• Electron transport"
+  expect drawn_card(
+    "The Krebs cycle follows glycolysis:\n<• Krebs cycle>\n• Electron transport"
+  ).body == "The ~ follows glycolysis:\n_\n• Electron transport"
 }
 
 test "a sentence ends with several footnote numbers, as it does with one" {
-  expect front_of("Peas vary.2,3 Mendel named it <dominance>.4–6 Others forgot it.")
+  expect drawn_card("Peas vary.2,3 Mendel named it <dominance>.4–6 Others forgot it.").body
     == "Mendel named it _.4–6"
 }
 
@@ -381,35 +359,36 @@ test "a list with bracketed, capital or Roman labels has its lead-in" {
   ] {
     [a, b, c, d] = markers.words().list() else panic("there are four")
     items = "{a} An offer\n{b} Acceptance\n{c} Capacity\n{d} Lawful <consideration>"
-    expect front_of("A contract needs four things:\n{items}")
+    expect drawn_card("A contract needs four things:\n{items}").body
       == "A contract needs four things: … {d} Lawful _"
   }
 }
 
 test "paragraphs that open with initials aren't a list" {
-  expect front_of("Music changed.\n\nJ. S. Bach wrote fugues.\n\nW. A. Mozart wrote <operas>.")
-    == "W. A. Mozart wrote _."
+  expect drawn_card(
+    "Music changed.\n\nJ. S. Bach wrote fugues.\n\nW. A. Mozart wrote <operas>."
+  ).body == "W. A. Mozart wrote _."
 }
 
 test "a highlight hides its words without its item's marker, but not without an initial" {
   (first, second) = each(("A.", "B."), ("I.", "II."), ("(a)", "(b)"), ("(xii)", "(xiii)"))
-  expect front_of("Ways besides mitosis:\n<{first} Mitosis> makes two\n{second} Meiosis")
+  expect drawn_card("Ways besides mitosis:\n<{first} Mitosis> makes two\n{second} Meiosis").body
     == "Ways besides ~:\n_ makes two"
-  expect front_of("<E. coli> is a coliform.") == "_ is a coliform."
+  expect drawn_card("<E. coli> is a coliform.").body == "_ is a coliform."
 }
 
 test "a reference doesn't show where a longer word meets its footnote number" {
-  expect front_of("cell <Fig.2 cell> config.2 cell") == "cell _ ~"
+  expect drawn_card("cell <Fig.2 cell> config.2 cell").body == "cell _ ~"
 
   // One of up to three characters is found there no more than it would be by itself.
-  expect front_of("cell <é.2 cell> cellé.2 cell") == "cell _ cellé.2 cell"
-  expect front_of("Read the config.2 It is in <Fig.2> too.") == "Read the ~ It is in _ too."
+  expect drawn_card("cell <é.2 cell> cellé.2 cell").body == "cell _ cellé.2 cell"
+  expect drawn_card("Read the config.2 It is in <Fig.2> too.").body == "Read the ~ It is in _ too."
 }
 
 test "a card goes past a page number for the sentence that it leans on, but not past a year" {
   text = "Rome grew. The Senate met daily.\n\n214\n\nIt controlled the <treasury>."
-  expect front_of(text) == "The Senate met daily.\n\n214\n\nIt controlled the _."
-  expect front_of(text.replace("214", "1789")) == "1789\n\nIt controlled the _."
+  expect drawn_card(text).body == "The Senate met daily.\n\n214\n\nIt controlled the _."
+  expect drawn_card(text.replace("214", "1789")).body == "1789\n\nIt controlled the _."
 }
 
 test "a sentence goes on across a page number" {
@@ -422,13 +401,13 @@ test "a sentence goes on across a page number" {
     people in their <assembly> on the Field of Mars each year
     in the early spring.
     """
-  expect front_of(text) == text.replace("<assembly>", "_")
+  expect drawn_card(text).body == text.replace("<assembly>", "_")
 }
 
 test "a list goes on across a page number" {
-  expect front_of(
+  expect drawn_card(
     "Four powers fought:\n1. Athens\n2. Sparta\n\n214\n\n3. Corinth\n4. Mighty <Thebes>"
-  ) == "Four powers fought: … 4. Mighty _"
+  ).body == "Four powers fought: … 4. Mighty _"
 }
 
 test "a page number in an answer, or in a repeat of it, doesn't leave the repeat showing" {
@@ -437,71 +416,74 @@ test "a page number in an answer, or in a repeat of it, doesn't leave the repeat
   broken = each("tennis{turn}court oath", "tennis court{turn}oath")
   whole = each("Tennis Court Oath", "tennis-court oaths")
   for (first, second) in [("<{broken}>", whole), (broken, "<{whole}>")] {
-    expect front_of("{opening} {first}, or {second}.").replace("~", "_") == "{opening} _, or _."
+    expect drawn_card("{opening} {first}, or {second}.").body.replace("~", "_")
+      == "{opening} _, or _."
   }
 }
 
-// Each passage, after any headings that it has, which are in brackets.
-fn headed(marked: Str, margin: Margin = Margin {}) -> List<Text> {
-  (source, highlights) = read_marked(marked)
-  Card(source, sections_of(source, []), "", Group { id: 0, highlights, margin }).passages
-    .map(it => if it.sections.is_empty() {
-      it.cloze.front()
-    } else {
-      "[{it.headings.front()}] {it.cloze.front()}"
-    })
-}
-
-fn headed_for(words: [Str]) -> List<Text> {
+// The body of the card for these highlights in `respiration`.
+fn respiration_body(words: [Str]) -> Text {
   var marked: Text = respiration
   for word in words {
     marked = marked.replace(word.replace("<", "").replace(">", ""), word)
   }
 
-  headed(marked)
+  drawn_card(marked, finds_sections: true).body
 }
 
 test "twins have the headings of their own sections" {
-  expect headed_for(["<two>"]) == ["[7.1 Glycolysis › Products] The net gain is _ ATP."]
-  expect headed_for(["<one>"]) == ["[7.2 The Krebs Cycle › Products] The net gain is _ ATP."]
-  expect headed_for(["<energy>"]) == ["Cells need _."]
+  expect respiration_body(["<two>"]) == "[7.1 Glycolysis › Products] The net gain is _ ATP."
+  expect respiration_body(["<one>"]) == "[7.2 The Krebs Cycle › Products] The net gain is _ ATP."
+  expect respiration_body(["<energy>"]) == "Cells need _."
 }
 
 test "a heading hides the answer, and isn't repeated if a passage has it whole" {
-  expect headed_for(["<Glycolysis> yields"]) == ["[7.1 ~ › Products] _ yields pyruvate."]
-  expect headed_for(["<matrix>"]) == ["7.2 The Krebs Cycle\n\nIt runs in the _."]
-  expect headed("7.1 Rome\n\nPay\n\nIt was <salt>.") == ["[7.1 Rome] Pay\n\nIt was _."]
+  expect respiration_body(["<Glycolysis> yields"]) == "[7.1 ~ › Products] _ yields pyruvate."
+  expect respiration_body(["<matrix>"]) == "7.2 The Krebs Cycle\n\nIt runs in the _."
+  expect drawn_card("7.1 Rome\n\nPay\n\nIt was <salt>.", finds_sections: true).body
+    == "[7.1 Rome] Pay\n\nIt was _."
 }
 
 test "each heading comes once, above the first passage that it leads to" {
-  expect headed_for(["<cytoplasm>", "<heat>"])
-    == ["[7.1 Glycolysis] The pathway runs in the _.", "[Products] Some _ is lost."]
-  expect headed("# Rome\n\nSo. Foes:\n1. Gauls\n2. Goths\n3. The <Huns>")
-    == ["[Rome] Foes:", "3. The _"]
+  expect respiration_body(["<cytoplasm>", "<heat>"])
+    == "[7.1 Glycolysis] The pathway runs in the _. … [Products] Some _ is lost."
+  expect drawn_card(
+    "# Rome\n\nSo. Foes:\n1. Gauls\n2. Goths\n3. The <Huns>",
+    finds_sections: true,
+  ).body == "[Rome] Foes: … 3. The _"
 }
 
 test "Markdown's headings lose their signs" {
   text = "# Rome\n\n## Army\n\nPay\n\nSoldiers got salt.\n\n## Law\n\nThe code had twelve tables."
-  expect headed(text.replace("salt", "<salt>")) == ["[Rome › Army › Pay] Soldiers got _."]
-  expect headed(text.replace("twelve", "<twelve>")) == ["[Rome › Law] The code had _ tables."]
+  expect drawn_card(text.replace("salt", "<salt>"), finds_sections: true).body
+    == "[Rome › Army › Pay] Soldiers got _."
+  expect drawn_card(text.replace("twelve", "<twelve>"), finds_sections: true).body
+    == "[Rome › Law] The code had _ tables."
 }
 
 test "a highlight that runs into another section has both, but context that does has not" {
   text = "Army\n\nMen marched. Pay was salt.\n\nLaw\n\nIt had tables."
-  expect headed(text.replace("salt.\n\nLaw", "<salt.\n\nLaw>")) == ["[Army] Pay was _"]
-  expect headed(text.replace("tables", "<tables>"), margin: Margin { before: 1 })
-    == ["Pay was salt.\n\nLaw\n\nIt had _."]
+  expect drawn_card(text.replace("salt.\n\nLaw", "<salt.\n\nLaw>"), finds_sections: true).body
+    == "[Army] Pay was _"
+  expect drawn_card(text.replace("tables", "<tables>"), finds_sections: true, margin: Margin {
+    before: 1,
+  }).body == "Pay was salt.\n\nLaw\n\nIt had _."
 }
 
 test "a heading that a passage has only a part of is given in full" {
   text = "Men ate salt.\n\nPart two. Roman law\n\nSo. Ok. Scribes cut tables."
-  expect headed(text.replace("Roman", "<Roman>")) == ["[Part two. ~ law] _ law"]
-  expect headed(text.replace("salt", "<salt>").replace("cut", "<cut>"), margin: Margin { after: 1 })
-    == ["Men ate _.\n\nPart two.", "[Part two. Roman law] Scribes _ tables."]
+  expect drawn_card(text.replace("Roman", "<Roman>"), finds_sections: true).body
+    == "[Part two. ~ law] _ law"
+  expect drawn_card(
+    text.replace("salt", "<salt>").replace("cut", "<cut>"),
+    finds_sections: true,
+    margin: Margin { after: 1 },
+  ).body == "Men ate _.\n\nPart two. … [Part two. Roman law] Scribes _ tables."
 }
 
 test "an answer doesn't show by running from one heading into the next" {
-  expect headed("# File\n\n## Save\n\nPick <File › Save> now.") == ["[~] Pick _ now."]
+  expect drawn_card("# File\n\n## Save\n\nPick <File › Save> now.", finds_sections: true).body
+    == "[~] Pick _ now."
 }
 
 type Parts = List<(u8, Bool)> where 1 <= it.size <= 14
@@ -528,18 +510,18 @@ test "a card names, once and in order, just the headings that its highlights are
   }
 
   if not text.has('<') { return }
-  (source, highlights) = read_marked(text)
-  card = Card(source, sections_of(source, []), "", Group { id: 0, highlights })
-  above = card.passages.flat_map(passage => tokenize(passage.headings.front()))
+  card = drawn_card(text, finds_sections: true).card
+  above = card.passages.flat_map(passage => tokenize(drawn(passage.headings)))
   expect above.map(token => token.text).filter(word => word.starts_with("Head"))
-    == expected.filter(name => not card.front().contains(name))
+    == expected.filter(name => not card.passages.any(it => drawn(it.cloze).contains(name)))
 }
 
 test "an inner item has its parent, by its bullet or by its indent" {
   text = "Fermentation has two kinds:\n• Lactic\n◦ In muscle\n◦ No gas\n• Alcoholic\n◦ In <yeast>"
-  expect front_of(text) == "Fermentation has two kinds: … • Alcoholic\n◦ In _"
-  expect front_of(text.replace("◦", "  •")) == "Fermentation has two kinds: … • Alcoholic\n  • In _"
-  expect front_of(text.replace("◦", "•")) == "Fermentation has two kinds: … • In _"
+  expect drawn_card(text).body == "Fermentation has two kinds: … • Alcoholic\n◦ In _"
+  expect drawn_card(text.replace("◦", "  •")).body
+    == "Fermentation has two kinds: … • Alcoholic\n  • In _"
+  expect drawn_card(text.replace("◦", "•")).body == "Fermentation has two kinds: … • In _"
 }
 
 test "it has its parents all the way out, and an outer item has none" {
@@ -555,9 +537,9 @@ test "it has its parents all the way out, and an outer item has none" {
     (ii) Sound mind
     4. Living trusts
     """
-  expect front_of(text.replace("age", "<age>"))
+  expect drawn_card(text.replace("age", "<age>")).body
     == "Know these: … 3. A contract needs: … (c) Capacity\n(i) Full _"
-  expect front_of(text.replace("trusts", "<trusts>")) == "Know these: … 4. Living _"
+  expect drawn_card(text.replace("trusts", "<trusts>")).body == "Know these: … 4. Living _"
 }
 
 test "a label hides an answer that's any part of it, but not a digit of a longer number" {
@@ -574,41 +556,45 @@ test "a label hides an answer that's any part of it, but not a digit of a longer
   ] {
     (source, highlights) = read_marked("She said <{answer}> twice.")
     card = Card(source, [], "", Group { id: 0, highlights }, label: Label { number: 3, total: 12 })
-    expect card.front_label().front() == front
+    expect drawn(card.front_label()) == front
   }
 }
 
-// The title, the passages and the hint of the card that a stroke over the marked letters makes.
-fn faced(marked: Str, title: Str, hint: Str) -> (Text, Text, Text) {
-  (source, strokes) = read_marked(marked)
-  highlights = strokes.filter_map(stroke => source.snap(stroke))
-  card = Card(source, [], title, Group { id: 0, highlights, hint })
-  (card.topic.front(), card.front(), card.hint.front())
-}
-
 test "emphasis, a quote mark or a note between its words doesn't leave an answer showing" {
-  expect faced(
+  expect drawn_card(
     "The *<lac* operon> controls how lactose is used.",
-    "The lac operon",
-    "The lac operon",
-  ) == ("The ~", "The *_ controls how lactose is used.", "The ~")
-  expect faced("The “<Glorious” Revolution> came in 1688.", "The Glorious Revolution", "").0
-    == "The ~"
-  expect stroked("The <Krebs[3] cycle> is slow, so the Krebs cycle limits it.").sides()
+    snaps: true,
+    title: "The lac operon",
+    hint: "The lac operon",
+  ).front() == ("The ~", "The *_ controls how lactose is used.", "The ~")
+  expect drawn_card(
+    "The “<Glorious” Revolution> came in 1688.",
+    snaps: true,
+    title: "The Glorious Revolution",
+  ).title == "The ~"
+  expect drawn_card("The <Krebs[3] cycle> is slow, so the Krebs cycle limits it.", snaps: true)
+      .sides()
     == ("The _ is slow, so the ~ limits it.", "Krebs[3] cycle")
-  expect stroked("The <Krebs cycle> is slow, so the **Krebs** cycle limits it.").front()
-    == "The _ is slow, so the **~ limits it."
+  expect drawn_card(
+    "The <Krebs cycle> is slow, so the **Krebs** cycle limits it.",
+    snaps: true,
+  ).body == "The _ is slow, so the **~ limits it."
 }
 
 test "nor does a mark at its end, though a sign that's part of it still counts" {
-  expect faced("Cells grow.\n\n<## Mitosis>\n\nMitosis makes two cells.", "Mitosis", "mitosis")
-    == ("~", "Cells grow.\n\n_\n\n~ makes two cells.", "~")
-  expect stroked("Call <`malloc`> first, since malloc returns a pointer.").sides()
+  expect drawn_card(
+    "Cells grow.\n\n<## Mitosis>\n\nMitosis makes two cells.",
+    snaps: true,
+    title: "Mitosis",
+    hint: "mitosis",
+  ).front() == ("~", "Cells grow.\n\n_\n\n~ makes two cells.", "~")
+  expect drawn_card("Call <`malloc`> first, since malloc returns a pointer.", snaps: true).sides()
     == ("Call _ first, since ~ returns a pointer.", "`malloc`")
-  expect stroked("<Tylenol®> is sold widely, and Tylenol is cheap.").front()
+  expect drawn_card("<Tylenol®> is sold widely, and Tylenol is cheap.", snaps: true).body
     == "_ is sold widely, and ~ is cheap."
-  expect stroked("有<叶绿体、>线粒体，叶绿体是绿的。").front() == "有_线粒体，~是绿的。"
-  expect stroked("<C#> is not C.").front() == "_ is not C."
+  expect drawn_card("有<叶绿体、>线粒体，叶绿体是绿的。", snaps: true).body
+    == "有_线粒体，~是绿的。"
+  expect drawn_card("<C#> is not C.", snaps: true).body == "_ is not C."
 }
 
 // What may come before a word and after it, and be no part of the wording.
@@ -649,8 +635,6 @@ fn wrapped(words: Str, picks: Wrappings) -> Text {
   text
 }
 
-fn letters_of(text: Str) -> Text { Text.from_chars(text.char_list().filter(unicode.is_letter)) }
-
 test "no marks around the words of an answer, or of its repeat, leave any of those showing" (
   in_answer: Wrappings,
   in_repeat: Wrappings,
@@ -658,7 +642,12 @@ test "no marks around the words of an answer, or of its repeat, leave any of tho
   for (answer, repeats) in repeated {
     for repeat in repeats {
       other = "Ask{wrapped(repeat, in_repeat)} now"
-      (title, _, hint) = faced("Say<{wrapped(answer, in_answer)}> twice.", other, other)
+      (title, _, hint) = drawn_card(
+        "Say<{wrapped(answer, in_answer)}> twice.",
+        snaps: true,
+        title: other,
+        hint: other,
+      ).front()
       expect letters_of(title) == "Asknow" and letters_of(hint) == "Asknow"
     }
   }
@@ -666,21 +655,31 @@ test "no marks around the words of an answer, or of its repeat, leave any of tho
 
 test "an apostrophe is neither a quote mark nor hidden by one" {
   for marked in ["<**Newton**'s laws>", "<‘Newton’s’ laws>", "‘<Newton’s laws>’"] {
-    expect faced("Learn {marked}.", "Newton’s laws", "*Newton*’s laws") is ("~", _, "*~")
+    expect drawn_card(
+      "Learn {marked}.",
+      snaps: true,
+      title: "Newton’s laws",
+      hint: "*Newton*’s laws",
+    ).front() is ("~", _, "*~")
   }
 }
 
 test "a footnote number between two sentences of an answer is a mark too" {
-  expect faced("He said <“I came.”2 I saw>.", "I came. I saw", "I came.3,4 I saw") is ("~", _, "~")
+  expect drawn_card(
+    "He said <“I came.”2 I saw>.",
+    snaps: true,
+    title: "I came. I saw",
+    hint: "I came.3,4 I saw",
+  ).front() is ("~", _, "~")
 }
 
 test "a number that has a line to itself may still be a word of a repeat with marks" {
-  expect front_of("The <Apollo 11 crew> met the *Apollo*\n11\ncrew.") == "The _ met the *~."
+  expect drawn_card("The <Apollo 11 crew> met the *Apollo*\n11\ncrew.").body == "The _ met the *~."
 }
 
 test "a marker inside emphasis, or after a heading's signs, is still no part of the term" {
   marked = each("<## 1. Mitosis>", "<**1. Mitosis**>", "<**1.** Mitosis>", "<#Mitosis>")
-  expect faced("Cells grow.\n\n{marked}\n\nSo.", "Mitosis", "").0 == "~"
+  expect drawn_card("Cells grow.\n\n{marked}\n\nSo.", snaps: true, title: "Mitosis").title == "~"
 }
 
 test "a sign that's part of a term is no mark" {
@@ -690,19 +689,22 @@ test "a sign that's part of a term is no mark" {
     ("A* search", "a search"), ("5' end", "5 end"), ("f'(x)", "f(x)"), ("x² + 1", "x + 1"),
     ("¹⁴C", "C"), ("N·m", "Nm"), ("in [0, 1] too", "in too"), ("cell, wall", "cell wall"),
   ] {
-    expect faced("<{term}> is one.", "{other}; {term}", "").0 == "{other}; ~"
+    expect drawn_card("<{term}> is one.", snaps: true, title: "{other}; {term}").title
+      == "{other}; ~"
     if not term.contains(other) {
-      expect faced("Say <{other}>.", "Ask {term}", "").0 != "Ask ~"
+      expect drawn_card("Say <{other}>.", snaps: true, title: "Ask {term}").title != "Ask ~"
     }
   }
 }
 
 test "an answer doesn't show in a heading that's on two lines" {
   heading = "7.2 The French\nRevolution"
-  expect headed("{heading}\n\nFrance was poor. The <French Revolution> began in 1789.")
-    == ["[7.2 The ~] The _ began in 1789."]
-  expect headed("{heading}\n\nIt is called the <French Revolution>.")
-    == ["[7.2 The ~] ~\n\nIt is called the _."]
+  expect drawn_card(
+    "{heading}\n\nFrance was poor. The <French Revolution> began in 1789.",
+    finds_sections: true,
+  ).body == "[7.2 The ~] The _ began in 1789."
+  expect drawn_card("{heading}\n\nIt is called the <French Revolution>.", finds_sections: true).body
+    == "[7.2 The ~] ~\n\nIt is called the _."
 }
 
 type Breaks = List<u8> where it.size == 3
@@ -722,7 +724,11 @@ test "however an answer is broken over headings, it can't be read down the front
     "\n\n{if pulls_in { "It was" } else { "Ships sank. Men call" }} the <great northern trade war>."
   )
 
-  front = headed(text, margin: Margin { before: before % 4, after: after % 4 }).join("")
+  front = drawn_card(text, finds_sections: true, margin: Margin {
+    before: before % 4,
+    after: after % 4,
+  }).body
+
   expect not letters_of(front).lower_ascii().contains("greatnortherntradewar")
 }
 
@@ -732,12 +738,13 @@ test "a short word in an answer doesn't hide other words that happen to have its
     "Scurvy is a vitamin deficiency, and this vitamin cures it: <vitamin C>.",
     "<World War I> led to World War II.",
   ] {
-    expect not front_of(marked).has('~')
+    expect not drawn_card(marked).body.has('~')
   }
 
-  expect front_of("A <T cell> kills the cell, as all T cells and T-cells do.")
+  expect drawn_card("A <T cell> kills the cell, as all T cells and T-cells do.").body
     == "A _ kills the cell, as all ~ and ~ do."
-  expect front_of("The last <Ice Age> was one of many ice ages.") == "The last _ was one of many ~."
+  expect drawn_card("The last <Ice Age> was one of many ice ages.").body
+    == "The last _ was one of many ~."
 }
 
 test "a wrapped line that opens with a sign has the start of its sentence" {
@@ -746,14 +753,14 @@ test "a wrapped line that opens with a sign has the start of its sentence" {
     "The bacterium that is most often used in the teaching laboratory is\n*<Escherichia coli>*, which lives in the gut.",
     "The one organelle that makes most of the ATP in a cell\n– the <mitochondrion> – has two membranes.",
   ] {
-    card = stroked("{each("", "Cells divide. ")}{sentence}")
-    expect card.front() == "{sentence.cut('<').0}_{sentence.cut_last('>').1 else ""}"
-    expect card.passages[0].breaks.is_empty()
+    cut = drawn_card("{each("", "Cells divide. ")}{sentence}", snaps: true)
+    expect cut.body == "{sentence.cut('<').0}_{sentence.cut_last('>').1 else ""}"
+    expect cut.card.passages[0].breaks.is_empty()
   }
 }
 
 test "a list whose items have those signs is still a list" {
   opening = "Causes:\n- The crown had borrowed far more money than it could ever repay\n- The"
-  card = stroked("{opening} <harvest> failed\n- New ideas spread")
-  expect card.front() == "{opening} _ failed" and card.passages[0].breaks.size == 2
+  cut = drawn_card("{opening} <harvest> failed\n- New ideas spread", snaps: true)
+  expect cut.body == "{opening} _ failed" and cut.card.passages[0].breaks.size == 2
 }

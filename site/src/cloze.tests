@@ -1,20 +1,20 @@
+import ./helpers { drawn }
 import ./tokens { tokenize }
 
-fn masked(text: Str, answers: [Str]) -> Text {
-  cloze = Cloze(tokenize(text), [], answers.map(answer => Answer(tokenize(answer))))
-  cloze.pieces.map(piece => if piece.role == :shown { piece.text() } else { "~" }).join("")
+fn hiding(text: Str, answers: [Str]) -> Cloze {
+  Cloze(tokenize(text), [], answers.map(answer => Answer(tokenize(answer))))
 }
 
-expect masked("", ["cell"]) == ""
+expect drawn(hiding("", ["cell"])) == ""
 
 test "every repeat of every answer is hidden, and nothing else is" {
-  expect masked("A cell, two Cells, a wall.", ["cell"]) == "A ~, two ~, a wall."
-  expect masked("A cell wall is a wall.", ["cell wall", "is"]) == "A ~ ~ a wall."
+  expect drawn(hiding("A cell, two Cells, a wall.", ["cell"])) == "A ~, two ~, a wall."
+  expect drawn(hiding("A cell wall is a wall.", ["cell wall", "is"])) == "A ~ ~ a wall."
 }
 
 test "repeats that overlap are hidden together" {
-  expect masked("so very very very far", ["very very"]) == "so ~ far"
-  expect masked("in New York City now", ["New York City", "York"]) == "in ~ now"
+  expect drawn(hiding("so very very very far", ["very very"])) == "so ~ far"
+  expect drawn(hiding("in New York City now", ["New York City", "York"])) == "in ~ now"
 }
 
 test "a highlight that cuts into a word blanks all of it" {
