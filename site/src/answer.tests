@@ -1,3 +1,4 @@
+import ./helpers { drawn_card }
 import ./tokens { tokenize }
 
 fn gives_away(words: Str, answer: Str) -> Bool {
@@ -137,4 +138,46 @@ test "that doesn't go for a hyphenated answer, or a repeat that's hyphenated or 
   ] {
     expect gives_away(words, answer)
   }
+}
+
+test "a short word in an answer doesn't hide other words that happen to have its letters" {
+  for marked in [
+    "Some white blood cells make antibodies, and are called <B cells>.",
+    "Scurvy is a vitamin deficiency, and this vitamin cures it: <vitamin C>.",
+    "<World War I> led to World War II.",
+  ] {
+    expect not drawn_card(marked).body.has('~')
+  }
+
+  expect drawn_card("A <T cell> kills the cell, as all T cells and T-cells do.").body
+    == "A _ kills the cell, as all ~ and ~ do."
+  expect drawn_card("The last <Ice Age> was one of many ice ages.").body
+    == "The last _ was one of many ~."
+}
+
+test "a short answer doesn't show in a range, or after a number" {
+  expect drawn_card("Blood has a pH of <7.4>, in a range of 7.3-7.4.").body
+    == "Blood has a pH of _, in a range of ~."
+  expect drawn_card("Leaves give off <O2>, at 6O2 for each sugar.").body
+    == "Leaves give off _, at ~ for each sugar."
+}
+
+test "an answer is hidden where it's both broken another way and lengthened or singular" {
+  card = drawn_card(
+    "Nerves have sodium–potassium pumps. This <sodium-potassium pump> uses ATP.",
+    hint: "think of sodium potassium pumps",
+  )
+  expect card.body == "Nerves have ~. This _ uses ATP."
+  expect card.hint == "think of ~"
+  expect drawn_card("Plants have a cell wall. These <cell-walls> are rigid.").body
+    == "Plants have a ~. These _ are rigid."
+  expect drawn_card("In the <heat> he attacked.").body == "In the _ he attacked."
+}
+
+test "a reference doesn't show where a longer word meets its footnote number" {
+  expect drawn_card("cell <Fig.2 cell> config.2 cell").body == "cell _ ~"
+
+  // One of up to three characters is found there no more than it would be by itself.
+  expect drawn_card("cell <é.2 cell> cellé.2 cell").body == "cell _ cellé.2 cell"
+  expect drawn_card("Read the config.2 It is in <Fig.2> too.").body == "Read the ~ It is in _ too."
 }
