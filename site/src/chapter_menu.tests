@@ -3,7 +3,7 @@ import ./steps { answers, edit_text, fronts, open_chapter, word }
 
 with test_tabs
 
-fn choose(tab: BrowserTab, item: Str) {
+fn choose_from_menu(tab: BrowserTab, item: Str) {
   tab.click(css("#chapters"))
   tab.click(item)
 }
@@ -12,10 +12,10 @@ test "each chapter has its own cards, and nothing half done follows to another" 
   tab = open_chapter("Paris rose.", title: "France")
   tab.click(word("Paris"))
   tab.click("Link")
-  choose(tab, "New chapter")
+  choose_from_menu(tab, "New chapter")
   tab.click("Try a sample")
   expect answers(tab).size == 5 and tab.is_disabled("Undo") and tab.count(css(".selected")) == 0
-  choose(tab, role(:menuitemradio, "France"))
+  choose_from_menu(tab, role(:menuitemradio, "France"))
   tab.click(word("rose"))
   expect answers(tab) == ["Paris", "rose"]
 }
@@ -24,7 +24,7 @@ test "an edit keeps the cards that it can, and can be undone" {
   tab = open_chapter("Paris rose in 1798.")
   tab.click(word("Paris"))
   tab.click(word("1798"))
-  choose(tab, "Edit title or text")
+  choose_from_menu(tab, "Edit title or text")
   tab.type("Title (optional)", "Old Paris")
   tab.type("Chapter text", "All Paris rose in 1789.")
   tab.click("Save")
@@ -36,19 +36,19 @@ test "an edit keeps the cards that it can, and can be undone" {
 
 test "an edit that's canceled is forgotten" {
   tab = open_chapter("Paris rose.")
-  choose(tab, "Edit title or text")
+  choose_from_menu(tab, "Edit title or text")
   tab.type("Chapter text", "Oops")
   tab.click("Cancel")
-  choose(tab, "Edit title or text")
+  choose_from_menu(tab, "Edit title or text")
   expect tab.value("Chapter text") == "Paris rose."
 }
 
 test "deleting a chapter asks first" {
   tab = open_chapter("Paris rose.")
-  choose(tab, "Delete chapter")
+  choose_from_menu(tab, "Delete chapter")
   tab.click("Cancel")
   expect tab.is_visible(word("Paris"))
-  choose(tab, "Delete chapter")
+  choose_from_menu(tab, "Delete chapter")
   tab.click("Delete")
   tab.reload()
   expect tab.is_visible("Start highlighting") and tab.count(css("#chapters")) == 0
@@ -57,8 +57,8 @@ test "deleting a chapter asks first" {
 test "a new title doesn't erase the text that another tab has added meanwhile" {
   first = open_chapter("Paris rose.")
   second = open_tab("/")
-  choose(first, "Edit title or text")
-  choose(second, "Edit title or text")
+  choose_from_menu(first, "Edit title or text")
+  choose_from_menu(second, "Edit title or text")
   second.type("Chapter text", "Paris rose. Rome slept.")
   second.click("Save")
   wait(1s)
@@ -72,7 +72,7 @@ test "of two edits at once, both are kept, or else she's told and can undo" {
   theirs = each("Title (optional)", "Chapter text")
   first = open_chapter("Paris rose.", title: "France")
   second = open_tab("/")
-  for tab in [first, second] { choose(tab, "Edit title or text") }
+  for tab in [first, second] { choose_from_menu(tab, "Edit title or text") }
   first.type(mine, "Lyon")
   second.type(theirs, "Rome")
   second.click("Save")
@@ -87,9 +87,9 @@ test "of two edits at once, both are kept, or else she's told and can undo" {
 
 test "Escape asks before it throws an edit away" {
   tab = open_chapter("Paris rose.")
-  choose(tab, "Edit title or text")
+  choose_from_menu(tab, "Edit title or text")
   tab.press("escape")
-  choose(tab, "Edit title or text")
+  choose_from_menu(tab, "Edit title or text")
   tab.type("Chapter text", "Rome slept.")
   for _ in 0..2 {
     tab.press("escape")
@@ -107,14 +107,14 @@ test "what's typed in either form outlasts a slip" {
   form = each("New chapter", "Edit title or text")
   slip = each("file", "leave")
   tab = open_chapter("Paris rose.", title: "France")
-  choose(tab, form)
+  choose_from_menu(tab, form)
   tab.type("Chapter text", "My notes")
   if slip == "file" {
     tab.add_file("cells.txt", "text/plain", "Cells".bytes)
     tab.type(css("input[type=file]"), "cells.txt")
   } else if form == "New chapter" {
-    choose(tab, role(:menuitemradio, "France"))
-    choose(tab, form)
+    choose_from_menu(tab, role(:menuitemradio, "France"))
+    choose_from_menu(tab, form)
   } else {
     tab.press("escape")
   }
@@ -135,14 +135,14 @@ test "a file replaces what's typed if she agrees, and the next new chapter start
   tab.click("Replace")
   tab.click("Start highlighting")
   expect tab.is_visible(word("Cells"))
-  choose(tab, "New chapter")
+  choose_from_menu(tab, "New chapter")
   expect tab.value("Chapter text") == ""
 }
 
 test "a rewrite drops its card and says so, and Undo brings it back" {
   tab = open_chapter("Plants are green. The cell has a rigid wall.")
   tab.click(word("cell"))
-  choose(tab, "Edit title or text")
+  choose_from_menu(tab, "Edit title or text")
   tab.type("Chapter text", "Prisons were crowded. Each cell held ten men.")
   tab.click("Save")
   expect answers(tab).is_empty()

@@ -40,7 +40,7 @@ fn listed(tab: BrowserTab) -> List<Text> {
 }
 
 // The labels of the printed sides that match a selector, in the order of their slots.
-fn printed(tab: BrowserTab, sides: Str) -> List<Text> {
+fn printed_labels(tab: BrowserTab, sides: Str) -> List<Text> {
   tab.texts(css(".pages {sides} .card-label"))
 }
 
@@ -128,32 +128,33 @@ test "they follow an edit that moves one card and drops another" {
 test "both sides are labeled in both layouts, and an empty slot isn't" {
   tab = open_deck()
   tab.click("Print")
-  expect printed(tab, ".cell") == [1, 1, 2, 2, 3, 3, 4, 4, 5, 5].map(n => "Card {n} of 5")
+  expect printed_labels(tab, ".cell") == [1, 1, 2, 2, 3, 3, 4, 4, 5, 5].map(n => "Card {n} of 5")
   expect tab.texts(css(".cell"))[4..6] == [
     "7.1 Glycolysis The pathway runs in the cytoplasm. It yields _____. Card 3 of 5",
     "pyruvate 7.1 Glycolysis The pathway runs in the cytoplasm. It yields pyruvate. Card 3 of 5",
   ]
 
   tab.click("Double-sided")
-  expect printed(tab, ".page:nth-child(1)") == [1, 2, 3, 4, 5].map(n => "Card {n} of 5")
-  expect printed(tab, ".page:nth-child(2)") == [2, 1, 4, 3, 5].map(n => "Card {n} of 5")
+  expect printed_labels(tab, ".page:nth-child(1)") == [1, 2, 3, 4, 5].map(n => "Card {n} of 5")
+  expect printed_labels(tab, ".page:nth-child(2)") == [2, 1, 4, 3, 5].map(n => "Card {n} of 5")
   expect tab.count(css(".spare")) == 6 and tab.count(css(".spare *")) == 0
 }
 
 test "a section's cards keep their numbers" {
   tab = open_deck()
   print_krebs_cycle(tab)
-  expect printed(tab, ".front") == ["Card 4 of 5", "Card 5 of 5"]
-  expect printed(tab, ".back") == ["Card 4 of 5", "Card 5 of 5"]
+  expect printed_labels(tab, ".front") == ["Card 4 of 5", "Card 5 of 5"]
+  expect printed_labels(tab, ".back") == ["Card 4 of 5", "Card 5 of 5"]
   tab.click("Double-sided")
-  expect printed(tab, ".cell") == ["Card 4 of 5", "Card 5 of 5", "Card 5 of 5", "Card 4 of 5"]
+  expect printed_labels(tab, ".cell")
+    == ["Card 4 of 5", "Card 5 of 5", "Card 5 of 5", "Card 4 of 5"]
 }
 
 test "so does a linked card that begins outside the section" {
   tab = open_deck()
   link_energy_with_nadh(tab)
   print_krebs_cycle(tab)
-  expect printed(tab, ".front") == ["Card 1 of 4", "Card 4 of 4"]
+  expect printed_labels(tab, ".front") == ["Card 1 of 4", "Card 4 of 4"]
 }
 
 test "so does a long card that's printed at the end" {
@@ -161,11 +162,11 @@ test "so does a long card that's printed at the end" {
     "Rome grew. Its army marched {"on and ".repeat(150)}on to Gaul. Trade followed."
   )
   for step in [word("Rome"), word("Gaul"), word("Trade"), "Print"] { tab.click(step) }
-  expect printed(tab, ".cell") == [1, 1, 3, 3, 2, 2].map(n => "Card {n} of 3")
+  expect printed_labels(tab, ".cell") == [1, 1, 3, 3, 2, 2].map(n => "Card {n} of 3")
   expect tab.texts(css(".page:last-child .answer-list")) == ["Gaul"]
   tab.click("Double-sided")
-  expect printed(tab, ".cell") == [1, 3, 3, 1, 2, 2].map(n => "Card {n} of 3")
-  expect printed(tab, ".one-card") == ["Card 2 of 3", "Card 2 of 3"]
+  expect printed_labels(tab, ".cell") == [1, 3, 3, 1, 2, 2].map(n => "Card {n} of 3")
+  expect printed_labels(tab, ".one-card") == ["Card 2 of 3", "Card 2 of 3"]
 }
 
 test "a printed label is at the bottom of its side, and below all else" {
@@ -202,7 +203,8 @@ test "a printed front's label hides its own card's answer, and nothing else" {
   tab.click("Print")
   for layout in ["Fold in half", "Double-sided"] {
     tab.click(layout)
-    expect printed(tab, ".front") == ["••• 1 of 4", "Card ••• of 4", "Card 3 of •••", "Card 4 of 4"]
-    expect printed(tab, ".back").sorted() == [1, 2, 3, 4].map(n => "Card {n} of 4")
+    expect printed_labels(tab, ".front")
+      == ["••• 1 of 4", "Card ••• of 4", "Card 3 of •••", "Card 4 of 4"]
+    expect printed_labels(tab, ".back").sorted() == [1, 2, 3, 4].map(n => "Card {n} of 4")
   }
 }

@@ -21,12 +21,12 @@ fn choices(tab: BrowserTab) -> List<Text> {
   found
 }
 
-fn choose(tab: BrowserTab, choice: Str) {
+fn choose_section(tab: BrowserTab, choice: Str) {
   tab.click(picker)
   tab.click(role(:option, choice))
 }
 
-fn printed(tab: BrowserTab) -> List<Text> {
+fn printed_answers(tab: BrowserTab) -> List<Text> {
   tab.click("Print")
   tab.texts(css(".cell .answer-list"))
 }
@@ -43,17 +43,17 @@ test "practice and print have just the chosen section's cards, until it has none
     "Products 2 cards",
   ]
 
-  choose(tab, "Products 1 card")
+  choose_section(tab, "Products 1 card")
   tab.click("Show answer")
   expect tab.texts(css(".answer-list")) == ["two NADH"]
   tab.click("I knew it")
   expect tab.is_visible("You knew 1 of 1 on the first try.")
-  expect printed(tab) == ["two NADH"] and tab.count(css(".cell .blank")) == 2
+  expect printed_answers(tab) == ["two NADH"] and tab.count(css(".cell .blank")) == 2
   expect tab.texts(css(".total")) == ["1 card on 1 page"]
 
   tab.click("Highlight")
   tab.click(css(".selected [aria-label='Delete card']"))
-  expect printed(tab) == ["energy", "cytoplasm", "one"]
+  expect printed_answers(tab) == ["energy", "cytoplasm", "one"]
   expect choices(tab) == [
     "Whole chapter 3 cards",
     "7.1 Glycolysis 1 card",
@@ -62,7 +62,7 @@ test "practice and print have just the chosen section's cards, until it has none
   ]
   tab.click("Highlight")
   tab.click("Undo")
-  expect printed(tab).size == 4
+  expect printed_answers(tab).size == 4
 }
 
 test "changing the choice begins a new round, and keeping it doesn't" {
@@ -78,7 +78,7 @@ test "changing the choice begins a new round, and keeping it doesn't" {
     tab.click("Show answer")
     tab.click("I knew it")
     tab.click("Show answer")
-    choose(tab, choice)
+    choose_section(tab, choice)
     expect tab.texts(css(".progress")) == [progress] and tab.is_focused(picker)
     if progress.starts_with("1") { tab.click("Ask me again") }
   }
@@ -89,7 +89,7 @@ test "the choice goes back to the whole chapter when its text or its section goe
   event = each("reload", "edit", "switch", "unmake")
   tab = open_deck()
   tab.click("Print")
-  choose(tab, "7.1 Glycolysis 2 cards")
+  choose_section(tab, "7.1 Glycolysis 2 cards")
   tab.click("Highlight")
   match event {
     "reload" => tab.reload()
@@ -106,30 +106,30 @@ test "the choice goes back to the whole chapter when its text or its section goe
     }
   }
 
-  expect printed(tab).size == 4 and tab.texts(css("#section")) == ["Whole chapter 4 cards"]
+  expect printed_answers(tab).size == 4 and tab.texts(css("#section")) == ["Whole chapter 4 cards"]
 }
 
 test "it stays through a new title, a new card or a new level" {
   set_time_limit(120s)
   tab = open_deck()
   tab.click("Print")
-  choose(tab, "7.1 Glycolysis 2 cards")
+  choose_section(tab, "7.1 Glycolysis 2 cards")
   for step in ["Highlight", word("heat"), css("#chapters"), "Edit title or text"] {
     tab.click(step)
   }
 
   tab.type("Title (optional)", "Cells")
   tab.click("Save")
-  expect printed(tab) == ["cytoplasm", "two NADH", "heat"]
+  expect printed_answers(tab) == ["cytoplasm", "two NADH", "heat"]
   tab.click("Highlight")
   set_level(tab, respiration, "7.1", "Level 3")
-  expect printed(tab) == ["cytoplasm"]
+  expect printed_answers(tab) == ["cytoplasm"]
 }
 
 test "a round begins again if another tab deletes its section's last card" {
   first = open_deck()
   first.click("Practice")
-  choose(first, "Products 1 card")
+  choose_section(first, "Products 1 card")
   second = open_tab("/")
   second.click(css("#card-3 [aria-label='Delete card']"))
   wait(1s)
