@@ -181,3 +181,8 @@ test "a reference doesn't show where a longer word meets its footnote number" {
   expect drawn_card("cell <é.2 cell> cellé.2 cell").body == "cell _ cellé.2 cell"
   expect drawn_card("Read the config.2 It is in <Fig.2> too.").body == "Read the ~ It is in _ too."
 }
+
+test "a repeat has to have all of an answer's words, each in one of its forms" {
+  text = "The <War of 1812> was not the warm spell of 1812, nor one of the wars of 1812."
+  expect drawn_card(text).body == "The _ was not the warm spell of 1812, nor one of the ~."
+}

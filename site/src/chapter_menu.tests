@@ -164,3 +164,14 @@ test "a card and its hint stay with their section when it's moved, and go when i
   edit_text(tab, animal)
   expect fronts(tab).is_empty() and tab.is_visible(warning)
 }
+
+test "a linked card loses the highlight whose section is cut, and keeps the one that's moved" {
+  tab = open_chapter(
+    "Rome\n\nMen ate salt daily. Wine was cheap.\n\nGaul\n\nMen ate salt daily. Ale was dear."
+  )
+  for step in [css("#word-{"Rome\n\nMen ate ".size}"), "Link", word("cheap")] { tab.click(step) }
+  tab.type("Hint", "prices")
+  edit_text(tab, "Gaul\n\nMen ate salt daily. Ale was dear. Wine was cheap.")
+  expect tab.is_visible("That edit removed 1 highlight. You can undo it.")
+  expect tab.texts(css(".cards .front p")) == ["Gaul", "Wine was _____.", "prices"]
+}

@@ -31,6 +31,19 @@ test "cards are joined by Shift or from the list, and can be taken apart" {
   expect answers(tab) == ["Oath", "1789"]
 }
 
+test "a linked card has the extra sentences of the one that was selected, at each highlight" {
+  tab = open_chapter("Ann sat. Bo ran. Cy hid. Di won. Ed lost. Flo sang. Gus ate. Hal slept.")
+  for step in [word("Gus"), "One more sentence before", word("Bo"), "One more sentence after"] {
+    tab.click(step)
+  }
+
+  expect fronts(tab) == ["_____ ran. Cy hid.", "Flo sang. _____ ate."]
+  tab.click("Link")
+  tab.click(word("Gus"))
+  expect answers(tab) == ["Bo Gus"]
+  expect tab.texts(css(".front .passage")) == ["_____ ran. Cy hid.", "_____ ate. Hal slept."]
+}
+
 test "linking ends if it's canceled, or if its card is deleted" {
   tab = open_chapter(text)
   tab.click(word("Paris"))

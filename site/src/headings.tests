@@ -107,6 +107,18 @@ test "an answer doesn't show in a heading that's on two lines" {
     == "[7.2 The ~] ~\n\nIt is called the _."
 }
 
+test "nor does one show by running from a passage into the next, past the dotted line" {
+  text = """
+    7.1 Acids
+
+    A <buffer> resists a change in pH
+
+    Rome slept. Paris rose. Scale readings use the <pH scale>.
+    """
+  expect drawn_card(text, finds_sections: true).body
+    == "[7.1 Acids] A _ resists a change in ~ … ~ readings use the _."
+}
+
 type Breaks = List<u8> where it.size == 3
 
 // This reads the front as a student would, from top to bottom, and knows nothing of its parts.

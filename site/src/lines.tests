@@ -17,3 +17,8 @@ test "a list whose items have those signs is still a list" {
   cut = drawn_card("{opening} <harvest> failed\n- New ideas spread", snaps: true)
   expect cut.body == "{opening} _ failed" and cut.card.passages[0].breaks.size == 2
 }
+
+test "a lone line with a bullet is no list, and joins the line above as it would without one" {
+  cut = drawn_card("Plants are green. They need:\n- <water>", finds_sections: true)
+  expect cut.body == "Plants are green. They need:\n- _" and cut.card.passages[0].breaks.is_empty()
+}

@@ -156,3 +156,10 @@ test "a sign that's part of a term is no mark" {
     }
   }
 }
+
+test "a repeat is hidden from its first word to its last, and the marks outside those show" {
+  text = "Some **B** cells[3] live long. They are memory <B cells>, unlike other blood cells."
+  card = drawn_card(text, snaps: true, title: "B-cells and T cells")
+  expect card.body == "Some **~[3] live long. They are memory _, unlike other blood cells."
+  expect card.title == "~ and T cells"
+}

@@ -24,6 +24,11 @@ test "a sentence ends with several footnote numbers, as it does with one" {
     == "Mendel named it _.4–6"
 }
 
+test "a note may come after a closing quote, or be in brackets" {
+  text = "Peas vary. He said “it is dominant.”3 It hides the <other> gene.[4] Nobody read it."
+  expect drawn_card(text).body == "Peas vary. He said “it is dominant.”3 It hides the _ gene.[4]"
+}
+
 test "a decimal or a reference has no footnote number" {
   expect drawn_card("Blood has a pH of <7>.4 (Fig.2 Left, p.12 Top).", snaps: true).sides()
     == ("Blood has a pH of _ (Fig.2 Left, p.12 Top).", "7.4")
