@@ -26,27 +26,27 @@ pub data Passage {
   headings: Cloze,
 }
 
-// The topic, the passages with their headings, and the hint are all the words on a card's front,
+// The title, the passages with their headings, and the hint are all the words on a card's front,
 // except that a printed one also has `front_label`.
 pub type Card {
   // This is first because it changes most often, so comparing two cards can stop here.
   pub readonly label: Label,
   pub readonly group: Group,
   pub readonly answers: List<Answer>,
-  pub readonly topic: Cloze,
+  pub readonly title: Cloze,
   pub readonly passages: List<Passage>,
   pub readonly hint: Cloze,
 }
   // No card shows an answer anywhere on its front.
-  claim @topic.conceals(@answers) and @hint.conceals(@answers)
+  claim @title.conceals(@answers) and @hint.conceals(@answers)
   claim every passage in @passages { passage.cloze.conceals(@answers) }
   claim every passage in @passages { passage.headings.conceals(@answers) }
-  claim @topic.conceals_disguised(@answers) and @hint.conceals_disguised(@answers)
+  claim @title.conceals_disguised(@answers) and @hint.conceals_disguised(@answers)
   claim every passage in @passages { passage.cloze.conceals_disguised(@answers) }
   claim every passage in @passages { passage.headings.conceals_disguised(@answers) }
   claim conceals_throughout(body(@passages), @answers)
   // Nor does it hide a word that gives nothing away.
-  claim @topic.hides_only(@answers) and @hint.hides_only(@answers)
+  claim @title.hides_only(@answers) and @hint.hides_only(@answers)
   claim hides_only_throughout(body(@passages), @answers)
 
 spec fn body(passages: [Passage]) -> [(Cloze, Cloze)] {
@@ -80,7 +80,7 @@ pub fn Card.new(
   claim every passage in result.passages { passage.cloze.asks_for(group.highlights) }
 
   // The title and the hint are there in full, and have no blanks to answer.
-  claim chars_of(result.topic.filled()) == title.char_list() and result.topic.asks_for([])
+  claim chars_of(result.title.filled()) == title.char_list() and result.title.asks_for([])
   claim chars_of(result.hint.filled()) == group.hint.trim().char_list() and result.hint.asks_for([])
 
   // The passages are in order, and have all the context that the rules call for, and no more.
@@ -132,9 +132,14 @@ pub fn Card.new(
     group.highlights,
     sections,
   )
-  topic = Cloze(tokenize(title), [], answers)
-  hint = Cloze(tokenize(group.hint.trim()), [], answers)
-  Card { label, group, answers, topic, passages, hint }
+  Card {
+    label,
+    group,
+    title: Cloze(tokenize(title), [], answers),
+    passages,
+    hint: Cloze(tokenize(group.hint.trim()), [], answers),
+    answers,
+  }
 }
 
 // The label as it's printed on the front. An answer such as "3" or "card" is hidden there too.

@@ -2,7 +2,7 @@ import unicode
 import ./helpers { drawn, drawn_body, drawn_card, read_marked }
 import ./outline { sections_of }
 
-test "an answer is hidden in the pulled-in sentence, the topic and the hint" {
+test "an answer is hidden in the pulled-in sentence, the title and the hint" {
   card = drawn_card(
     "Rome slept. The Bastille stood. They took the <Bastille> in <1789>.",
     title: "France, 1789",
@@ -93,7 +93,7 @@ test "the three rules hold for the text that's drawn" (
   for card in cut_cards(source, sections_of(source, []), text, deck) {
     headings = card.passages.map(passage => drawn(passage.headings)).join(" | ")
     passages = card.passages.map(passage => drawn(passage.cloze)).join(" … ")
-    front = plain("{drawn(card.topic)} | {headings} | {passages} | {drawn(card.hint)}")
+    front = plain("{drawn(card.title)} | {headings} | {passages} | {drawn(card.hint)}")
     for answer in card.answers {
       wording = plain(answer.text())
       if wording.char_list().count(unicode.is_letter) >= 4 { expect not shows_in(front, wording) }

@@ -84,7 +84,7 @@ view Notes(card: Card) {
     </p>
   }
 
-  repeats = card.topic.count_repeats()
+  repeats = card.title.count_repeats()
     + card.passages.sum(passage => passage.headings.count_repeats() + passage.cloze.count_repeats())
 
   if repeats > 0 {

@@ -4,15 +4,15 @@ import ./library
 import ./span { Span }
 
 // One highlight, with the id of its card.
-pub data Mark { id: Int, span: Span }
+pub data Highlight { id: Int, span: Span }
 
 pub live cards =
   cut_cards(library.source, library.sections, library.chapter.title, library.chapter.deck)
 
 // The shortest come first, so that a highlight inside another can be seen and clicked.
-pub live marks = library.chapter.deck.groups
-  .flat_map(group => group.highlights.map(span => Mark { id: group.id, span }))
-  .sorted_by(mark => mark.span.to - mark.span.from)
+pub live highlights = library.chapter.deck.groups
+  .flat_map(group => group.highlights.map(span => Highlight { id: group.id, span }))
+  .sorted_by(it => it.span.to - it.span.from)
 
 pub var selected_id: Int? = none
 pub live selected = @cards.first_where(card => card.group.id == @selected_id)
@@ -70,14 +70,14 @@ pub fn highlight(stroke: Span, links: Bool = false) {
 // Highlights one word. If it's highlighted already, each tap picks the next card that has it.
 pub fn tap(word: Span, links: Bool = false) {
   var ids = List<Int>()
-  for mark in @marks {
-    if mark.span.overlaps(word) { ids.push_unique(mark.id) }
+  for it in @highlights {
+    if it.span.overlaps(word) { ids.push_unique(it.id) }
   }
 
   if ids.is_empty() { return highlight(word, links: links) }
   current = ids.find_where(id => id == @selected_id) else -1
   pick(ids[(current + 1) % ids.size], links: links)
-  if @marks.all(mark => mark.span != word) { @inner_word = library.source.snap(word) }
+  if @highlights.all(it => it.span != word) { @inner_word = library.source.snap(word) }
 }
 
 pub fn remove(id: Int) { library.change_deck(deck => deck.remove(id)) }

@@ -12,7 +12,7 @@
 
 .body { margin-block: auto; }
 
-.topic {
+.title {
   padding-bottom: 0.5em;
   border-bottom: 1px solid var(--ink-line);
   font: 600 0.7em var(--font-sans);

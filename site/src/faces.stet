@@ -11,7 +11,7 @@ pub fn ink(id: Int) -> Int { id.floor_mod(5) }
 // Every word on the front comes from a Cloze, since even "Hint" or a number could be the answer.
 pub view Front(card: Card, has_label: Bool = false) {
   <div class="face front" dir="auto" data-ink={ink(card.group.id)}>
-    if card.topic.pieces.size > 0 { <p class="topic"><Blanked cloze={card.topic}/></p> }
+    if card.title.pieces.size > 0 { <p class="title"><Blanked cloze={card.title}/></p> }
     <div class="body">
       for i, passage in card.passages key i {
         if passage.sections.size > 0 {

@@ -83,10 +83,10 @@ test "an answer with emphasis in it is hidden in the title and the hint, on scre
   tab = open_chapter("The *lac* operon controls how lactose is used.", title: "The lac operon")
   sweep(tab, "lac", "operon")
   tab.type("Hint", "The lac operon")
-  expect tab.texts(css(".cards .topic, .cards .hint")) == ["The •••", "The •••"]
+  expect tab.texts(css(".cards .title, .cards .hint")) == ["The •••", "The •••"]
   expect tab.is_visible("Your hint gives the answer away, so that part is hidden.")
   tab.click("Print")
-  expect tab.texts(css(".cell .topic, .cell .hint")) == ["The •••", "The •••"]
+  expect tab.texts(css(".cell .title, .cell .hint")) == ["The •••", "The •••"]
   expect tab.texts(css(".cell .answer-list")) == ["lac* operon"]
 }
 

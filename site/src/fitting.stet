@@ -33,7 +33,7 @@ fn front_height(card: Card, width: F64) -> F64 {
   )
   passages
     + dotted_lines_height(card)
-    + block_height(front_widths(card.topic), width, 0.8)
+    + block_height(front_widths(card.title), width, 0.8)
     + block_height(front_widths(card.hint), width - 1.3, 0.9)
 }
 

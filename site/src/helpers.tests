@@ -67,7 +67,7 @@ pub fn drawn_card(
   highlights = if snaps { strokes.filter_map(stroke => source.snap(stroke)) } else { strokes }
   sections = if finds_sections { sections_of(source, []) } else { [] }
   card = Card(source, sections, title, Group { id: 0, highlights, hint, margin })
-  DrawnCard { title: drawn(card.topic), body: drawn_body(card), hint: drawn(card.hint), card }
+  DrawnCard { title: drawn(card.title), body: drawn_body(card), hint: drawn(card.hint), card }
 }
 
 pub fn letters_of(text: Str) -> Text { Text.from_chars(text.char_list().filter(unicode.is_letter)) }

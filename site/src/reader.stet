@@ -1,7 +1,7 @@
 // Draws the chapter with its highlights, and lets the pointer and the keys add more.
 import browser
 import ./caret
-import ./desk { Mark }
+import ./desk { Highlight }
 import ./faces { ink }
 import ./heading_menu { HeadingButton, HeadingMenu }
 import ./library
@@ -9,16 +9,16 @@ import ./paragraphs { Paragraph }
 import ./pen
 import ./span { Span }
 
-// Each paragraph's marks, by where it begins, so that it doesn't have to search them all.
-live paragraph_marks = by_paragraph(desk.marks, library.source.paragraphs)
+// Each paragraph's highlights, by where it begins, so that it doesn't have to search them all.
+live paragraph_highlights = by_paragraph(desk.highlights, library.source.paragraphs)
 
-fn by_paragraph(marks: [Mark], paragraphs: [Paragraph]) -> Map<Size, List<Mark>> {
-  var found = Map<Size, List<Mark>>()
-  for mark in marks {
-    first = paragraphs.partition_point(it => it.span.to <= mark.span.from)
+fn by_paragraph(highlights: [Highlight], paragraphs: [Paragraph]) -> Map<Size, List<Highlight>> {
+  var found = Map<Size, List<Highlight>>()
+  for highlight in highlights {
+    first = paragraphs.partition_point(it => it.span.to <= highlight.span.from)
     for paragraph in paragraphs[first..] {
-      if not paragraph.span.overlaps(mark.span) { break }
-      found.get_or_insert(paragraph.span.from, []).push(mark)
+      if not paragraph.span.overlaps(highlight.span) { break }
+      found.get_or_insert(paragraph.span.from, []).push(highlight)
     }
   }
 
@@ -99,13 +99,13 @@ fn if_in(paragraph: Paragraph, span: Span?) -> Span? {
 
 view Words(paragraph: Paragraph) {
   // Each of these is narrowed to the paragraph, so that a change elsewhere doesn't redraw it.
-  live marks: List<Mark> = @paragraph_marks.get(paragraph.span.from) else []
+  live highlights: List<Highlight> = @paragraph_highlights.get(paragraph.span.from) else []
   live stroke = if_in(paragraph, pen.covered)
   live cursor = if_in(paragraph, caret.covered)
   live passages = desk.selected_passages.filter(span => span.overlaps(paragraph.span))
 
   for token in library.source.tokens_in(paragraph.span) key token.span.from {
-    inks = @marks.filter(mark => mark.span.overlaps(token.span)).map(mark => ink(mark.id))
+    inks = @highlights.filter(it => it.span.overlaps(token.span)).map(it => ink(it.id))
     <span
       id="word-{token.span.from}"
       data-ink={inks.first()}

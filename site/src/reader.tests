@@ -147,17 +147,19 @@ test "the chapter draws three levels of heading, and a page number as none of th
   expect heights[0] > heights[1] > heights[2]
 }
 
-test "each paragraph has just the marks that touch it, in their order" {
+test "each paragraph has just the highlights that touch it, in their order" {
   paragraphs = Source("Rome\n\nMen ate.\n1. Salt\n2. Oil\n\n").paragraphs
-  var marks = List<Mark>()
+  var highlights = List<Highlight>()
   for from in reverse 0..34 {
-    for to in from + 1..=34 { marks.push(Mark { id: marks.size, span: Span { from, to } }) }
+    for to in from + 1..=34 {
+      highlights.push(Highlight { id: highlights.size, span: Span { from, to } })
+    }
   }
 
-  found = by_paragraph(marks, paragraphs)
+  found = by_paragraph(highlights, paragraphs)
   expect paragraphs.size == 4 and found.size == 4
   for paragraph in paragraphs {
     expect found.get(paragraph.span.from)
-      == marks.filter(mark => mark.span.overlaps(paragraph.span))
+      == highlights.filter(it => it.span.overlaps(paragraph.span))
   }
 }
