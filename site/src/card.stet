@@ -2,7 +2,7 @@
 import ./answer { Answer }
 import ./cloze { Cloze, Piece, body_of, conceals_throughout, hides_only_throughout }
 import ./context {
-  are_separate, explains_it_and_they, explains_lead_ins, has_context, has_lead_ins,
+  are_separate, explains_it_and_they, explains_introducers, has_context, has_lead_ins,
   has_no_loose_end, has_nothing_more, has_parents, passages_around,
 }
 import ./deck { Deck, Group }
@@ -94,7 +94,7 @@ pub fn Card.new(
   // A card that's cut from a list says what the list is about, and what its item is inside.
   claim has_lead_ins(source, group.highlights, spans)
   claim has_parents(source, group.highlights, spans)
-  claim explains_lead_ins(source, group.highlights, spans)
+  claim explains_introducers(source, group.highlights, spans)
 
   // It has the heading of each section that its highlights touch, and is given no other.
   spec given = result.passages.map(passage => passage.sections)

@@ -112,44 +112,44 @@ fn first_pulled_in(source: Source, own: Int) -> Int {
   first
 }
 
-// The sentences that introduce a highlight in a list, which are the list's lead-in and the last of
-// each of its item's parents. The nearest is first.
-fn lead_ins_of(source: Source, highlight: Span) -> List<Int> {
+// A highlight in a list has introducers, which are the list's lead-in and the last sentence of each
+// of its item's parents. This gives their positions, with the nearest first.
+fn introducers_of(source: Source, highlight: Span) -> List<Int> {
   claim every at in result {
-    0 <= at < source.sentences.size and is_lead_in(source, highlight, at)
+    0 <= at < source.sentences.size and is_introducer(source, highlight, at)
   }
 
   claim every at in 0..source.sentences.size {
-    result.has(at) or not is_lead_in(source, highlight, at)
+    result.has(at) or not is_introducer(source, highlight, at)
   }
 
   var found = List<Int>()
   for done, list in source.lists {
     invariant every i in 0..done {
       not highlight.overlaps(source.lists[i].span()) or every at in 0..source.sentences.size {
-        found.has(at) or not is_lead_in_of(source, source.lists[i], highlight, at)
+        found.has(at) or not is_introducer_in_list(source, source.lists[i], highlight, at)
       }
     }
 
-    if highlight.overlaps(list.span()) { found += lead_ins_in(source, list, highlight) }
+    if highlight.overlaps(list.span()) { found += introducers_in_list(source, list, highlight) }
   }
 
   found.sorted_by(at => -at)
 }
 
-fn lead_ins_in(source: Source, list: ItemList, highlight: Span) -> List<Int> {
+fn introducers_in_list(source: Source, list: ItemList, highlight: Span) -> List<Int> {
   claim every at in result {
-    0 <= at < source.sentences.size and is_lead_in_of(source, list, highlight, at)
+    0 <= at < source.sentences.size and is_introducer_in_list(source, list, highlight, at)
   }
 
   claim every at in 0..source.sentences.size {
-    result.has(at) or not is_lead_in_of(source, list, highlight, at)
+    result.has(at) or not is_introducer_in_list(source, list, highlight, at)
   }
 
   var found = List<Int>()
   for done, item in list.items {
     invariant every at in found {
-      at < source.sentences.size and is_lead_in_of(source, list, highlight, at)
+      at < source.sentences.size and is_introducer_in_list(source, list, highlight, at)
     }
 
     invariant every i in 0..done {
@@ -170,19 +170,21 @@ fn lead_ins_in(source: Source, list: ItemList, highlight: Span) -> List<Int> {
 // Goes back from a passage's first sentence by this many that the card wouldn't have anyway.
 fn step_back(source: Source, highlight: Span, first: Int, count: u8) -> Int {
   claim result <= first - count
-  claim every at in max(0, result)..first - count { leads_in(source, highlight, count, at) }
+  claim every at in max(0, result)..first - count {
+    is_in_introduction(source, highlight, count, at)
+  }
 
   var start = first, left = Int(count)
-  for lead_in in lead_ins_of(source, highlight) {
-    // What's gained by skipping is all within `count` of some lead-in, or of what that pulls in.
+  for introducer in introducers_of(source, highlight) {
+    // What's gained by skipping is all within `count` of some introduction.
     invariant every at in max(0, start - left)..first - count {
-      leads_in(source, highlight, count, at)
+      is_in_introduction(source, highlight, count, at)
     }
 
-    steps_to_join = max(0, start - lead_in - 1 - longest_filled_gap)
+    steps_to_join = max(0, start - introducer - 1 - longest_filled_gap)
     if left <= steps_to_join { break }
     left -= steps_to_join
-    start = min(start, first_pulled_in(source, lead_in))
+    start = min(start, first_pulled_in(source, introducer))
   }
 
   start - left
@@ -196,7 +198,7 @@ fn passage_around(source: Source, highlight: Span, linked: [Span], margin: Margi
     if is_context(source, highlight, linked, margin, at) {
       result.covers(sentence)
     } else {
-      not result.overlaps(sentence) or leads_in(source, highlight, margin.before, at)
+      not result.overlaps(sentence) or is_in_introduction(source, highlight, margin.before, at)
     }
   }
 
@@ -212,9 +214,9 @@ fn passage_around(source: Source, highlight: Span, linked: [Span], margin: Margi
   highlight.through(opening).through(closing)
 }
 
-fn lead_ins_for(source: Source, highlights: [Span]) -> List<Span> {
+fn all_introductions(source: Source, highlights: [Span]) -> List<Span> {
   claim has_lead_ins(source, highlights, result) and has_parents(source, highlights, result)
-  claim explains_lead_ins(source, highlights, result)
+  claim explains_introducers(source, highlights, result)
   claim every passage in result { has_no_loose_end(source, [], passage) }
   claim every passage in result {
     has_whole_sentences(source, passage)
@@ -224,30 +226,30 @@ fn lead_ins_for(source: Source, highlights: [Span]) -> List<Span> {
   claim every passage in result {
     every at, sentence in source.sentences {
       not passage.overlaps(sentence)
-        or any highlight in highlights { leads_in(source, highlight, 0, at) }
+        or any highlight in highlights { is_in_introduction(source, highlight, 0, at) }
     }
   }
 
   var spans = List<Span>()
-  for highlight in highlights { spans += introductions(source, highlight) }
+  for highlight in highlights { spans += introductions_of(source, highlight) }
 
   proof introductions_explain(source, highlights, spans)
   spans
 }
 
-fn introductions(source: Source, highlight: Span) -> List<Span> {
+fn introductions_of(source: Source, highlight: Span) -> List<Span> {
   claim has_introductions(source, highlight, result)
   claim every span in result { is_introduction_for(source, highlight, span) }
 
-  lead_ins_of(source, highlight).map(at => introduction(source, at))
+  introducers_of(source, highlight).map(at => introduction(source, at))
 }
 
-// A lead-in, with the sentences that it pulls in.
-fn introduction(source: Source, lead_in: Int) -> Span {
-  require 0 <= lead_in < source.sentences.size
-  claim is_introduction(source, lead_in, result)
+// An introduction is an introducer, with the sentences that it pulls in.
+fn introduction(source: Source, introducer: Int) -> Span {
+  require 0 <= introducer < source.sentences.size
+  claim is_introduction(source, introducer, result)
 
-  source.sentences[first_pulled_in(source, lead_in)].through(source.sentences[lead_in])
+  source.sentences[first_pulled_in(source, introducer)].through(source.sentences[introducer])
 }
 
 fn are_close(source: Source, earlier: Span, later: Span) -> Bool {
@@ -300,18 +302,18 @@ fn joined(source: Source, wanted: [Span]) -> List<Span> {
 fn wanted_spans(source: Source, highlights: [Span], margin: Margin) -> List<Span> {
   claim has_context(source, highlights, margin, result)
   claim has_lead_ins(source, highlights, result) and has_parents(source, highlights, result)
-  claim explains_lead_ins(source, highlights, result)
+  claim explains_introducers(source, highlights, result)
   claim every span in result { has_whole_sentences(source, span) }
   claim every span in result { has_no_loose_end(source, highlights, span) }
   claim every span in result { is_all_called_for(source, highlights, margin, span) }
 
-  lead_ins = lead_ins_for(source, highlights)
-  prove every span in lead_ins { is_all_called_for(source, highlights, margin, span) } by {
-    lead_in_is_called_for(source, highlights, margin, span)
+  introductions = all_introductions(source, highlights)
+  prove every span in introductions { is_all_called_for(source, highlights, margin, span) } by {
+    introduction_is_called_for(source, highlights, margin, span)
   }
 
   around = highlights.map(highlight => passage_around(source, highlight, highlights, margin))
-  lead_ins + around
+  introductions + around
 }
 
 // The passages of a card, in reading order. There's just one unless the highlights are far from
@@ -322,7 +324,7 @@ pub fn passages_around(source: Source, highlights: [Span], margin: Margin) -> Li
   }
 
   claim has_lead_ins(source, highlights, result) and has_parents(source, highlights, result)
-  claim explains_lead_ins(source, highlights, result)
+  claim explains_introducers(source, highlights, result)
   claim has_context(source, highlights, margin, result)
   claim explains_it_and_they(source, highlights, result)
   claim has_nothing_more(source, highlights, margin, result)

@@ -117,8 +117,8 @@ pub spec fn has_parents(source: Source, highlights: [Span], passages: [Span]) ->
 }
 
 // The sentence `at` is the list's lead-in, or else is the last of a parent of one of the
-// highlight's items, which counts as a lead-in too.
-spec fn is_lead_in_of(source: Source, list: ItemList, highlight: Span, at: Int) -> Bool {
+// highlight's items.
+spec fn is_introducer_in_list(source: Source, list: ItemList, highlight: Span, at: Int) -> Bool {
   opaque
 
   source.lead_in(list) == at or any item in list.items {
@@ -127,33 +127,34 @@ spec fn is_lead_in_of(source: Source, list: ItemList, highlight: Span, at: Int) 
   }
 }
 
-spec fn is_lead_in(source: Source, highlight: Span, at: Int) -> Bool {
+spec fn is_introducer(source: Source, highlight: Span, at: Int) -> Bool {
   opaque
 
   any list in source.lists {
-    highlight.overlaps(list.span()) and is_lead_in_of(source, list, highlight, at)
+    highlight.overlaps(list.span()) and is_introducer_in_list(source, list, highlight, at)
   }
 }
 
-// The sentence `at` is the lead-in, or is pulled in by that, or is up to `extra` before.
-spec fn introduces(source: Source, lead_in: Int, extra: Int, at: Int) -> Bool {
+// The sentence `at` is the introducer, or is pulled in by that, or is up to `extra` before.
+spec fn comes_with(source: Source, introducer: Int, extra: Int, at: Int) -> Bool {
   opaque
 
-  at <= lead_in and is_pulled_in(source, lead_in, min(at + extra, lead_in))
+  at <= introducer and is_pulled_in(source, introducer, min(at + extra, introducer))
 }
 
-// The sentence `at` introduces a list or an item that the highlight is in.
-spec fn leads_in(source: Source, highlight: Span, extra: Int, at: Int) -> Bool {
-  any lead_in in 0..source.sentences.size {
-    is_lead_in(source, highlight, lead_in) and introduces(source, lead_in, extra, at)
+// The sentence `at` is in one of the highlight's introductions, or is up to `extra` before.
+spec fn is_in_introduction(source: Source, highlight: Span, extra: Int, at: Int) -> Bool {
+  any introducer in 0..source.sentences.size {
+    is_introducer(source, highlight, introducer) and comes_with(source, introducer, extra, at)
   }
 }
 
-// Each lead-in comes with the sentences that it pulls in.
-pub spec fn explains_lead_ins(source: Source, highlights: [Span], passages: [Span]) -> Bool {
+// Each introducer comes with the sentences that it pulls in.
+pub spec fn explains_introducers(source: Source, highlights: [Span], passages: [Span]) -> Bool {
   every highlight in highlights {
     every at, sentence in source.sentences {
-      not leads_in(source, highlight, 0, at) or any passage in passages { passage.covers(sentence) }
+      not is_in_introduction(source, highlight, 0, at)
+        or any passage in passages { passage.covers(sentence) }
     }
   }
 }
@@ -164,7 +165,7 @@ spec fn is_called_for(source: Source, highlights: [Span], margin: Margin, at: In
 
   any highlight in highlights {
     is_context(source, highlight, highlights, margin, at)
-      or leads_in(source, highlight, margin.before, at)
+      or is_in_introduction(source, highlight, margin.before, at)
   }
 }
 

@@ -1,16 +1,16 @@
 // The steps from each highlight's own passage to a card's passages.
 part of context
 
-spec fn is_introduction(source: Source, lead_in: Int, span: Span) -> Bool {
+spec fn is_introduction(source: Source, introducer: Int, span: Span) -> Bool {
   opaque
 
-  0 <= lead_in < source.sentences.size
-    and span.covers(source.sentences[lead_in])
+  0 <= introducer < source.sentences.size
+    and span.covers(source.sentences[introducer])
     and has_whole_sentences(source, span)
     and has_no_loose_end(source, [], span)
     and first_sentence(source, span) <= last_sentence(source, span)
     and every at, sentence in source.sentences {
-      span.overlaps(sentence) == introduces(source, lead_in, 0, at)
+      span.overlaps(sentence) == comes_with(source, introducer, 0, at)
     }
 }
 
@@ -18,13 +18,14 @@ spec fn is_introduction_for(source: Source, highlight: Span, span: Span) -> Bool
   opaque
 
   any at in 0..source.sentences.size {
-    is_lead_in(source, highlight, at) and is_introduction(source, at, span)
+    is_introducer(source, highlight, at) and is_introduction(source, at, span)
   }
 }
 
 spec fn has_introductions(source: Source, highlight: Span, spans: [Span]) -> Bool {
   every at in 0..source.sentences.size {
-    not is_lead_in(source, highlight, at) or any span in spans { is_introduction(source, at, span) }
+    not is_introducer(source, highlight, at)
+      or any span in spans { is_introduction(source, at, span) }
   }
 }
 
@@ -32,7 +33,7 @@ proof fn introductions_explain(source: Source, highlights: [Span], spans: [Span]
   require every highlight in highlights { has_introductions(source, highlight, spans) }
   claim has_lead_ins(source, highlights, spans)
   claim has_parents(source, highlights, spans)
-  claim explains_lead_ins(source, highlights, spans)
+  claim explains_introducers(source, highlights, spans)
 }
 
 // One of the spans has the sentence `at`, or else it's all that lies between two of them.
@@ -70,11 +71,16 @@ spec fn is_all_called_for(source: Source, highlights: [Span], margin: Margin, sp
   every at in min(first, last)..=max(first, last) { is_called_for(source, highlights, margin, at) }
 }
 
-proof fn lead_in_is_called_for(source: Source, highlights: [Span], margin: Margin, span: Span) {
+proof fn introduction_is_called_for(
+  source: Source,
+  highlights: [Span],
+  margin: Margin,
+  span: Span,
+) {
   require first_sentence(source, span) <= last_sentence(source, span)
   require every at, sentence in source.sentences {
     not span.overlaps(sentence)
-      or any highlight in highlights { leads_in(source, highlight, 0, at) }
+      or any highlight in highlights { is_in_introduction(source, highlight, 0, at) }
   }
 
   claim is_all_called_for(source, highlights, margin, span)
@@ -83,8 +89,8 @@ proof fn lead_in_is_called_for(source: Source, highlights: [Span], margin: Margi
     is_called_for(source, highlights, margin, at)
   } by {
     prove span.overlaps(source.sentences[at])
-    prove every lead_in in 0..source.sentences.size {
-      not introduces(source, lead_in, 0, at) or introduces(source, lead_in, margin.before, at)
+    prove every introducer in 0..source.sentences.size {
+      not comes_with(source, introducer, 0, at) or comes_with(source, introducer, margin.before, at)
     }
   }
 }
