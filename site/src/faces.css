@@ -1,4 +1,5 @@
-/* A face takes its size from the font size of whatever it's drawn in. */
+/* A face takes its size from the font size of whatever it's drawn in.
+   fitting.stet has a measure for each size and space here, so change the two together. */
 .face {
   display: flex;
   flex-direction: column;

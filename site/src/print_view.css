@@ -2,6 +2,7 @@
 .page { --mm: 1mm; background: white; color: var(--foreground); print-color-adjust: exact; }
 .page + .page { break-before: page; }
 
+/* fitting.stet has the size of a cell too, in points. */
 .grid {
   display: grid;
   grid-template-columns: repeat(2, calc(90 * var(--mm)));
