@@ -1,5 +1,5 @@
 // The English words that have a period of their own. Each is looked up by its key.
-import ./words { word_list }
+import ./word_list { word_list }
 
 // These come before a name or an example, so their period never ends a sentence.
 const titles = word_list("mr mrs dr prof st mt gen capt lt col gov rev sen vs cf e.g i.e approx")

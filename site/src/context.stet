@@ -5,7 +5,7 @@ import ./markers { may_be_label }
 import ./source { Source }
 import ./span { Span, are_in_order }
 import ./tokens { Token }
-import ./words { word_list }
+import ./word_list { word_list }
 
 part context_rules
 part proofs/context

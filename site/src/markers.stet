@@ -1,7 +1,7 @@
 // What a list's items are marked with.
 import unicode
 import ./span { Span }
-import ./words { word_list }
+import ./word_list { word_list }
 
 const small_numerals = "i ii iii iv v vi vii viii ix x xi xii xiii xiv xv xvi xvii xviii xix xx"
 const roman_numerals = [word_list(small_numerals), word_list(small_numerals.upper_ascii())]

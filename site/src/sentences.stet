@@ -3,7 +3,8 @@ import ./abbreviations { is_title, may_be_abbreviation }
 import ./markers { may_be_label }
 import ./span { Span }
 import ./tokens { Token, is_divided_into, is_divided_up_to, is_in_order, span_of, text_of }
-import ./words { is_footnote_char, is_footnote_number, word_list }
+import ./word_list { word_list }
+import ./words { is_footnote_char, is_footnote_number }
 
 const stops = word_list(". ! ? ... 。")
 const closers = word_list(`" ' ) ] » 」`)

@@ -7,7 +7,7 @@ import ./tokens {
   Token, chars_of, has_ends_in, is_accounted_for, is_divided_into, is_in_order, is_page_number_in,
   is_single_in, is_whole_in, text_of, tokenize,
 }
-import ./words { word_list }
+import ./word_list { word_list }
 
 part proofs/source
 

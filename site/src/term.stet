@@ -4,7 +4,8 @@ import ./markers { is_bullet, marker_at }
 import ./marks { shortest_noted_word }
 import ./sentences { ends_with_decimal_point }
 import ./tokens { Token, text_of }
-import ./words { is_footnote_char, is_raised, word_list }
+import ./word_list { word_list }
+import ./words { is_footnote_char, is_raised }
 
 const trimmings = word_list(`* _ † ‡ . , ; : ! ? " ' ) ] » 」`)
 const note_openers = word_list(". , ; : ! ? [")

@@ -1,8 +1,9 @@
 // Cuts a text into tokens, which are the smallest things that a card can hide or show.
 import unicode
 import ./marks { is_mark }
+import ./page_numbers { page_number_at }
 import ./span { Span, are_in_order }
-import ./words { is_word_char_at, key_of, may_be_in_word, page_number_at, splits_word }
+import ./words { is_word_char_at, key_of, may_be_in_word, splits_word }
 
 pub type Kind = word | space | symbol
 

@@ -3,10 +3,10 @@ import text_search
 import unicode
 import ./abbreviations { is_title, may_be_abbreviation }
 import ./markers { comes_before_item }
+import ./page_numbers { page_number_at }
 import ./span { Span }
 
 const most_footnote_digits = 3
-const most_page_digits = 3
 
 // Chinese and Japanese have no spaces, so each of their characters is taken as a word.
 pub fn stands_alone(c: Char) -> Bool {
@@ -60,22 +60,6 @@ fn break_after_hyphen(chars: [Char], at: Int) -> Span? {
   to = at + (try chars[at..].find_where(c => not c.is_space()))
   is_break = is_hyphen(chars[hyphen]) and chars[hyphen + 1..to].count(c => c == '\n') == 1
   if is_break { Span { from: hyphen + 1, to } } else { none }
-}
-
-// The page number that begins here, which is a few digits that have a line to themselves.
-pub fn page_number_at(chars: [Char], from: Size) -> Span? {
-  require from <= chars.size
-  claim if result is some(number) {
-    number.from == from
-      and number.to <= min(from + 3, chars.size)
-      and chars[from..number.to].all(c => c.is_digit())
-  }
-
-  to = from + (chars[from..].find_where(c => not c.is_digit()) else (chars.size - from))
-  is_page_number = 1 <= to - from <= most_page_digits
-    and chars[..from].last_where(c => c == '\n' or not c.is_space()) is none | some('\n')
-    and chars[to..].first_where(c => c == '\n' or not c.is_space()) is none | some('\n')
-  if is_page_number { Span { from, to } } else { none }
 }
 
 // Text that's copied from a PDF has words that a hyphen breaks over two lines.
@@ -190,8 +174,6 @@ pub fn key_of(text: Str) -> Text {
 
   key
 }
-
-pub fn word_list(words: Str) -> List<Text> { words.words().list().map(word => "{word}") }
 
 expect key_of("Sieyès’s") == "sieyes's"
 expect key_of("Revo-\nlution") == "revolution"
