@@ -2,7 +2,8 @@
 import unicode
 import ./phrase { Phrase }
 import ./term { is_term_of, term_of, without_marks }
-import ./tokens { Token, chars_of, spelling, text_of, tokenize }
+import ./tokenizer { tokenize }
+import ./tokens { Token, chars_of, spelling, text_of }
 import ./words { key_of }
 
 // An answer of this many characters is hidden even inside a longer word, as "cell" is in

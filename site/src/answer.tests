@@ -1,5 +1,5 @@
 import ./helpers { drawn_card }
-import ./tokens { tokenize }
+import ./tokenizer { tokenize }
 
 fn gives_away(words: Str, answer: Str) -> Bool {
   tokens = tokenize(words)

@@ -14,7 +14,8 @@ import ./label { Label }
 import ./outline { Section, are_sections_in_order }
 import ./source { Source }
 import ./span { Span }
-import ./tokens { chars_of, tokenize }
+import ./tokenizer { tokenize }
+import ./tokens { chars_of }
 
 // `breaks` are the places in a passage where a new paragraph begins. The headings of `sections` go
 // above it.

@@ -1,5 +1,5 @@
 import ./helpers { drawn }
-import ./tokens { tokenize }
+import ./tokenizer { tokenize }
 
 fn hiding(text: Str, answers: [Str]) -> Cloze {
   Cloze(tokenize(text), [], answers.map(answer => Answer(tokenize(answer))))

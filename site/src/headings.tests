@@ -1,6 +1,6 @@
 import ./context { Margin }
 import ./helpers { drawn, drawn_card, letters_of, respiration }
-import ./tokens { tokenize }
+import ./tokenizer { tokenize }
 
 // The body of the card for these highlights in `respiration`.
 fn respiration_body(words: [Str]) -> Text {

@@ -1,5 +1,5 @@
 import ./helpers { drawn_card, letters_of }
-import ./tokens { tokenize }
+import ./tokenizer { tokenize }
 
 fn unmarked(text: Str) -> Text {
   tokenize(text).filter(token => not token.is_mark).map(token => token.text).join("")

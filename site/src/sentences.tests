@@ -1,4 +1,4 @@
-import ./tokens { tokenize }
+import ./tokenizer { tokenize }
 
 // The text has a bar at the end of each sentence but the last.
 fn splits_at_bars(marked: Str) {

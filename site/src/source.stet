@@ -3,9 +3,10 @@ import ./lists { ItemList, are_lists_in_order, lists_of }
 import ./paragraphs { Paragraph, are_paragraphs_in_order, is_a_paragraph, paragraphs_of }
 import ./sentences { sentences_of, without_footnote }
 import ./span { Span, are_in_order }
+import ./tokenizer { is_single_in, is_whole_in, tokenize }
 import ./tokens {
   Token, chars_of, has_ends_in, is_accounted_for, is_divided_into, is_in_order, is_page_number_in,
-  is_single_in, is_whole_in, text_of, tokenize,
+  text_of,
 }
 import ./word_list { word_list }
 

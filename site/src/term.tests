@@ -1,5 +1,5 @@
 import ./helpers { drawn_card }
-import ./tokens { tokenize }
+import ./tokenizer { tokenize }
 
 fn term_in(highlight: Str) -> Text { text_of(term_of(tokenize(highlight))) }
 

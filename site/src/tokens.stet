@@ -1,9 +1,8 @@
-// Cuts a text into tokens, which are the smallest things that a card can hide or show.
+// Tokens are the smallest things that a card can hide or show.
 import unicode
-import ./marks { is_mark }
 import ./page_numbers { page_number_at }
 import ./span { Span, are_in_order }
-import ./words { is_word_char_at, key_of, may_be_in_word, splits_word }
+import ./words { is_word_char_at, key_of }
 
 pub type Kind = word | space | symbol
 
@@ -21,7 +20,7 @@ pub type Token {
     @text.char_list().size <= 3 and @text.char_list().all(c => c.is_digit())
   }
 
-fn Token.new(chars: [Char], span: Span) -> Token {
+pub fn Token.new(chars: [Char], span: Span, is_mark: Bool) -> Token {
   require span.to <= chars.size
   claim result.span == span and (result.kind == :space) == chars[span.from].is_space()
   claim result.text.char_list() == chars[span.from..span.to]
@@ -33,7 +32,7 @@ fn Token.new(chars: [Char], span: Span) -> Token {
     kind: kind_at(chars, span.from),
     span,
     is_page_number: page_number_at(chars, span.from) == span,
-    is_mark: is_mark(chars, span),
+    is_mark,
   }
 }
 
@@ -44,40 +43,6 @@ fn kind_at(chars: [Char], at: Size) -> Kind {
   if chars[at].is_space() { :space } else if is_word_char_at(chars, at) { :word } else { :symbol }
 }
 
-fn continues_token(chars: [Char], at: Size) -> Bool {
-  require 0 < at < chars.size
-
-  (chars[at - 1].is_space() and chars[at].is_space()) or splits_word(chars, at)
-}
-
-pub fn tokenize(text: Str) -> List<Token> {
-  // Nothing is lost, added or moved.
-  claim chars_of(result) == text.char_list()
-
-  claim every token in result { is_whole_in(token, text.char_list()) }
-  claim every token in result { is_single_in(token, text.char_list()) }
-  claim is_in_order(result)
-
-  chars = text.char_list()
-  var tokens = List<Token>(), from: Size = 0
-  for to in 1..=chars.size {
-    invariant from < to and (to <= chars.size or from == chars.size)
-    invariant chars_of(tokens) == chars[..from] and not splits_word(chars, from)
-    invariant every token in tokens { is_whole_in(token, chars) and token.span.to <= from }
-    invariant is_in_order(tokens)
-    invariant every token in tokens { is_single_in(token, chars) }
-    invariant every at in from..min(to, chars.size) {
-      if chars[from].is_space() { chars[at].is_space() } else { may_be_in_word(chars, at) }
-    }
-
-    if to < chars.size and continues_token(chars, to) { continue }
-    tokens.push(Token(chars, Span { from, to }))
-    from = to
-  }
-
-  tokens
-}
-
 pub spec fn chars_of(tokens: [Token]) -> [Char] { tokens.flat_map(token => token.text.char_list()) }
 
 // The tokens' keys, run together.
@@ -85,25 +50,6 @@ pub spec fn spelling(tokens: [Token]) -> [u8] { tokens.flat_map(token => token.k
 
 // Whether a reader passes over the token, on her way from one word of an answer to the next.
 pub fn Token.is_silent(self) -> Bool { @kind == :space or @is_mark }
-
-// The token is what the text has at its span, and neither of its ends is in the middle of a word.
-pub spec fn is_whole_in(token: Token, chars: [Char]) -> Bool {
-  (from, to) = (token.span.from, token.span.to)
-  to <= chars.size
-    and token.text.char_list() == chars[from..to]
-    and not splits_word(chars, from)
-    and not splits_word(chars, to)
-}
-
-// The token is all white space, or else has none that divides words.
-pub spec fn is_single_in(token: Token, chars: [Char]) -> Bool {
-  opaque
-
-  (from, to) = (token.span.from, token.span.to)
-  to <= chars.size and every at in from..to {
-    if token.kind == :space { chars[at].is_space() } else { may_be_in_word(chars, at) }
-  }
-}
 
 pub spec fn is_in_order(tokens: [Token]) -> Bool {
   every later in 0..tokens.size {

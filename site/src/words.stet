@@ -71,8 +71,9 @@ fn is_broken_at(chars: [Char], at: Int) -> Bool {
     and page_number_at(chars, gap.to) is none
 }
 
-// A run is some letters and digits, with the punctuation that joins them.
-fn is_in_run(chars: [Char], at: Int) -> Bool {
+// A run is some letters and digits, with the punctuation that joins them. It's one word, unless a
+// footnote number ends it.
+pub fn is_in_run(chars: [Char], at: Int) -> Bool {
   is_letter_at(chars, at)
     or is_joiner_at(chars, at)
     or is_broken_at(chars, at)
@@ -115,17 +116,13 @@ pub fn key_before(chars: [Char], end: Int) -> Text {
 }
 
 // Whether this is the period of "dominance.2", as against that of "7.4", "p.12" or "Fig.2".
-fn is_footnote_stop_at(chars: [Char], at: Int) -> Bool {
+pub fn is_footnote_stop_at(chars: [Char], at: Int) -> Bool {
   if chars[at] != '.' or chars[at - 1].is_digit() or not is_footnote_number_at(chars, at + 1) {
     return false
   }
 
   key = key_before(chars, at)
   not is_title(key) and not may_be_abbreviation(key)
-}
-
-fn is_in_word(chars: [Char], at: Int) -> Bool {
-  is_in_run(chars, at) and not is_footnote_stop_at(chars, at)
 }
 
 // The only white space that a word may have in it is where a line ends with a hyphen.
@@ -149,14 +146,6 @@ spec fn is_hyphen_break(chars: [Char], from: Int, to: Int) -> Bool {
     and (every at in from..to { chars[at].is_space() })
     and chars[from..to].count(c => c == '\n') == 1
     and not chars[to].is_space()
-}
-
-// Whether a cut just before this character would leave part of a word on each side.
-pub fn splits_word(chars: [Char], at: Size) -> Bool {
-  claim if is_letter_at(chars, at - 1) and is_letter_at(chars, at) { result }
-  claim if result { may_be_in_word(chars, at - 1) and may_be_in_word(chars, at) }
-
-  is_in_word(chars, at - 1) and is_in_word(chars, at)
 }
 
 // The form in which wording is compared. It ignores what a reader would, which is case, accents,

@@ -1,3 +1,5 @@
+import ./tokens { text_of }
+
 fn cut_up(text: Str) -> Text { tokenize(text).map(token => token.text).join("|") }
 
 expect tokenize("").is_empty()
