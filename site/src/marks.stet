@@ -1,19 +1,14 @@
 // Tells a mark, which is no part of any wording, from a sign that's part of a term. The stars of
 // "*lac* operon" are marks, and the one in "2*3" isn't.
 import unicode
+import ./chars { char_at, run_at }
 import ./lines { longest_heading }
+import ./notes { is_in_note, may_be_in_note }
 import ./span { Span }
-import ./words {
-  is_apostrophe, is_footnote_char, is_footnote_number, is_letter_at, is_raised, is_word_char_at,
-  key_before, stands_alone,
-}
+import ./words { is_apostrophe, is_letter_at, is_word_char_at, key_before, stands_alone }
 
-// After a shorter word than this, as in "mc²", a raised digit is a power.
-pub const shortest_noted_word = 3
-
-const plain_marks = "`\"“”„\u{201f}‚«»‹›®™†‡".char_list()
+const plain_marks = "`\"“”„\u{201f}‚«»‹›®™".char_list()
 const wrappers = "*_`®™".char_list()
-const closers = "\"”'’)]*_".char_list()
 
 // These have the width of Chinese punctuation, but mean what they do in English.
 const wide_signs = "＃％＆\u{ff0f}＠\u{ff3c}".char_list()
@@ -28,8 +23,7 @@ pub fn is_mark(chars: [Char], token: Span) -> Bool {
       not joins_letters(chars, at) and is_one_of_a_pair(chars, at, is_apostrophe)
     '#' => is_heading_sign(chars, at)
     '·' | '…' => chars[..at].last_where(c => c != '…') is some(before) and stands_alone(before)
-    '[' | ']' | '^' => is_in_bracketed_note(chars, at)
-    c if is_footnote_char(c) => is_in_note(chars, token)
+    c if may_be_in_note(c) => is_in_note(chars, token)
     c => plain_marks.has(c) or is_wide_punctuation(c)
   }
 }
@@ -38,17 +32,6 @@ fn is_wide_punctuation(c: Char) -> Bool {
   c is '\u{3001}'..='\u{303f}' | '・' | '\u{fe10}'..='\u{fe19}' | '\u{ff01}'..='\u{ff65}'
     and unicode.category(c).label.starts_with("P")
     and not wide_signs.has(c)
-}
-
-// The text has white space beyond both its ends.
-fn char_at(chars: [Char], at: Int) -> Char { chars.get(at) else ' ' }
-
-// The unbroken run of such characters that this one is in, as its start and its end.
-fn run_at(chars: [Char], at: Int, belongs: fn(Char) -> Bool) -> (Int, Int) {
-  var from = at, to = at + 1
-  while from > 0 and belongs(chars[from - 1]) { from -= 1 }
-  while to < chars.size and belongs(chars[to]) { to += 1 }
-  (from, to)
 }
 
 // Emphasis and single quotes come in pairs. A sign that closes nothing may be part of a term, if it
@@ -94,51 +77,4 @@ fn is_heading_sign(chars: [Char], at: Int) -> Bool {
       not next.is_digit() and line.size <= longest_heading and is_word_char_at(line, line.size - 1)
     else => false
   }
-}
-
-fn is_in_note(chars: [Char], token: Span) -> Bool {
-  if not chars[token.from..token.to].all(is_footnote_char) { return false }
-
-  // A comma or a dash has to follow a number. Asking that first keeps a long rule of dashes quick.
-  if not chars[..=token.from].last_items(2).any(c => c.is_digit() or is_raised(c)) { return false }
-  is_in_bracketed_note(chars, token.from)
-    or is_in_raised_note(chars, token.from)
-    or is_in_footnote_number(chars, token.from)
-}
-
-// Such as "[3]", "[3, 4]" or "[^3]". No note is numbered 0, so "[0, 1]" isn't one.
-fn is_in_bracketed_note(chars: [Char], at: Int) -> Bool {
-  inside = at + match chars[at] {
-    '[' => 1
-    ']' => -1
-    else => 0
-  }
-
-  (from, to) = run_at(chars, inside, c => is_footnote_char(c) or c is ' ' | '^')
-  if char_at(chars, from - 1) != '[' or char_at(chars, to) != ']' { return false }
-  number = chars[from..to].filter(c => c is not (' ' | '^'))
-  is_footnote_number(number) and number[0] != '0'
-}
-
-// Raised numbers are a note, unless they're the power of "mc²" or the mass of "¹⁴C".
-fn is_in_raised_note(chars: [Char], at: Int) -> Bool {
-  (start, end) = run_at(chars, at, c => is_footnote_char(c) and not c.is_digit())
-  from = start + (chars[start..=at].find_where(is_raised) else return false)
-  if not chars[at..end].any(is_raised) or is_word_char_at(chars, from) { return false }
-
-  is_power = 0 < key_before(chars, from).char_count() < shortest_noted_word
-  before = char_at(chars, from - 1)
-  is_mass = (before.is_space() or before == '(') and is_letter_at(chars, end)
-  not is_power and not is_mass
-}
-
-// Plain digits are a note straight after a word's punctuation, as in "dominance.2 Others".
-fn is_in_footnote_number(chars: [Char], at: Int) -> Bool {
-  (start, to) = run_at(chars, at, is_footnote_char)
-  from = start + (chars[start..=at].find_where(c => c.is_digit()) else return false)
-  stop = chars[..from].find_last_where(c => not closers.has(c)) else return false
-  chars[stop] is '.' | ',' | ';' | ':' | '!' | '?'
-    and (is_letter_at(chars, stop - 1) or closers.has(char_at(chars, stop - 1)))
-    and is_footnote_number(chars[from..to])
-    and char_at(chars, to).is_space()
 }

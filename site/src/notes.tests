@@ -1,4 +1,34 @@
 import ./helpers { drawn_card, read_marked }
+import ./term { term_of }
+import ./tokenizer { tokenize }
+
+test "a word, a mark, a sentence and a term each leave out their own kinds of note" {
+  // Each row has a text, its first word, and what's left of it without its marks, without what may
+  // follow a sentence's stop, and as a term.
+  for (text, word, unmarked, sentence, term) in [
+    ("cell.2", "cell", "cell.", "cell.", "cell"),
+    ("cell.”2", "cell", "cell.", "cell.", "cell"),
+    ("cell.[3]", "cell", "cell.", "cell.", "cell"),
+    ("Fig.2", "Fig.2", "Fig.2", "Fig.2", "Fig.2"),
+    ("mc²", "mc", "mc²", "mc²", "mc²"),
+    ("cell²", "cell", "cell", "cell²", "cell"),
+    ("cell,2", "cell", "cell,", "cell,2", "cell"),
+    ("cell.†", "cell", "cell.", "cell.†", "cell"),
+    ("cell.**2", "cell", "cell.", "cell.**2", "cell"),
+    ("cell.»2", "cell", "cell.2", "cell.", "cell"),
+    ("50%.2", "50", "50%.2", "50%.", "50%"),
+    ("cell.[a]", "cell", "cell.[a]", "cell.", "cell.[a"),
+    ("cell.[3, 4]", "cell", "cell. ", "cell.[3, 4", "cell.[3, 4"),
+    ("cell[3", "cell", "cell[3", "cell[3", "cell"),
+    ("cell,1789", "cell", "cell,1789", "cell,1789", "cell"),
+  ] {
+    tokens = tokenize(text)
+    expect tokens[0].text == word
+    expect text_of(tokens.filter(token => not token.is_mark)) == unmarked
+    expect text_of(without_closers(without_footnote(tokens))) == sentence
+    expect text_of(term_of(tokens)) == term
+  }
+}
 
 test "a footnote number is no part of the word before it" {
   card = drawn_card(

@@ -1,7 +1,7 @@
 // Finds the paragraphs and headings of pasted text.
 import ./lines { Line, are_lines_in_order, has_whole_lines, longest_heading, opens_with_bullet }
 import ./lists { Item, ItemList, are_lists_in_order }
-import ./sentences { without_footnote }
+import ./notes { without_footnote }
 import ./span { Span }
 
 // Each item of a list is a paragraph, and only those have a marker. `is_heading` is a guess, which

@@ -1,53 +1,22 @@
 // Finds where the sentences of a paragraph end. The words listed here are English.
 import ./abbreviations { is_title, may_be_abbreviation }
 import ./markers { may_be_label }
+import ./notes { without_closers, without_footnote }
+import ./punctuation { as_keys, is_closer, stops }
 import ./span { Span }
-import ./tokens { Token, is_divided_into, is_divided_up_to, is_in_order, span_of, text_of }
+import ./tokens { Token, is_divided_into, is_divided_up_to, is_in_order, span_of }
 import ./word_list { word_list }
-import ./words { is_footnote_char, is_footnote_number }
 
-const stops = word_list(". ! ? ... 。")
-const closers = word_list(`" ' ) ] » 」`)
-
-// A period after one of these is a decimal point, as in "p<.05".
-const number_openers = word_list("= < > ≤ ≥ ≈ ± × / , : ( [ - –")
+// An ellipsis or a Chinese full stop may end a sentence too, though no footnote number follows one.
+const endings = as_keys(stops) + word_list("... 。")
 
 const usual_first_words = word_list("""
   a an the it its they their he his she her we this that these those there such in on at by for
   after before during when while as if but yet however many most some each both
   """)
 
-// Leaves out what may come after a full stop, which is a quote, a bracket or a note such as [12].
-fn without_closers(tokens: [Token]) -> [Token] {
-  var end = tokens.size
-  while end > 0 and closers.has(tokens[end - 1].key) {
-    is_note = end >= 3 and tokens[end - 3].key == "[" and tokens[end - 1].key == "]"
-    end -= if is_note { 3 } else { 1 }
-  }
-
-  tokens[..end]
-}
-
 fn ends_with_stop(tokens: [Token]) -> Bool {
-  without_closers(tokens).last() is some(last) and stops.has(last.key)
-}
-
-// Leaves out a footnote number at the end. White space or the text's end has to come next.
-pub fn without_footnote(tokens: [Token]) -> [Token] {
-  before = tokens.find_last_where(token => not token.text.char_list().all(is_footnote_char))
-    else return tokens
-  (said, number) = (tokens[..=before], text_of(tokens[before + 1..]).char_list())
-  if not is_footnote_number(number) { return tokens }
-
-  follows_stop = without_closers(said).last() is some(stop) and stop.text is "." | "!" | "?"
-  is_decimal = number[0].is_digit() and ends_with_decimal_point(said)
-  if follows_stop and not is_decimal { said } else { tokens }
-}
-
-// Whether the last token is a period that closes no word, as in "a .45 Colt" or "$.50".
-pub fn ends_with_decimal_point(tokens: [Token]) -> Bool {
-  nearest = tokens.last_where(token => token.kind != :symbol or number_openers.has(token.text))
-  tokens.last()?.text == "." and nearest?.kind != :word
+  without_closers(tokens).last() is some(last) and endings.has(last.key)
 }
 
 // The "A" of "W. A. Mozart" isn't one.
@@ -60,7 +29,7 @@ fn opens_with_usual_word(tokens: [Token]) -> Bool {
 pub fn ends_sentence(tokens: [Token], rest: [Token]) -> Bool {
   next = rest[0]
   so_far = without_footnote(tokens)
-  if not ends_with_stop(so_far) or next.is_lowercase() or stops.has(next.key) { return false }
+  if not ends_with_stop(so_far) or next.is_lowercase() or endings.has(next.key) { return false }
   [word, stop] = without_closers(so_far).last_items(2) else return false
   if stop.key != "." { return true }
 
@@ -72,7 +41,7 @@ pub fn ends_sentence(tokens: [Token], rest: [Token]) -> Bool {
 // Chinese and Japanese put no space after a full stop.
 fn ends_without_space(so_far: [Token], next: Token) -> Bool {
   last = without_closers(so_far).last() else return false
-  last.text is "。" | "！" | "？" and not closers.has(next.key)
+  last.text is "。" | "！" | "？" and not is_closer(next)
 }
 
 // An item's marker stays with its first sentence.

@@ -1,7 +1,8 @@
 import ./lines { Line, has_whole_lines, lines_of, spans_of }
 import ./lists { ItemList, are_lists_in_order, lists_of }
+import ./notes { without_footnote }
 import ./paragraphs { Paragraph, are_paragraphs_in_order, is_a_paragraph, paragraphs_of }
-import ./sentences { sentences_of, without_footnote }
+import ./sentences { sentences_of }
 import ./span { Span, are_in_order }
 import ./tokenizer { is_single_in, is_whole_in, tokenize }
 import ./tokens {

@@ -1,53 +1,9 @@
 // Finds the term in a highlight. A drag may also take in a bullet, emphasis or a note, but
 // "mitosis" still gives away "• **Mitosis**.[3]".
-import ./markers { is_bullet, marker_at }
-import ./marks { shortest_noted_word }
-import ./sentences { ends_with_decimal_point }
+import ./markers { marker_at }
+import ./notes { is_part_of_note, without_note }
+import ./punctuation { is_trimming }
 import ./tokens { Token, text_of }
-import ./word_list { word_list }
-import ./words { is_footnote_char, is_raised }
-
-const trimmings = word_list(`* _ † ‡ . , ; : ! ? " ' ) ] » 」`)
-const note_openers = word_list(". , ; : ! ? [")
-
-fn is_trimming(token: Token) -> Bool {
-  claim token.kind != :word or not result
-
-  token.kind == :space
-    or (token.kind == :symbol
-      and (trimmings.has(token.key) or token.text.char_list().all(is_bullet)))
-}
-
-// Whether this could be a part of a note such as "¹²", ".2,3" or "[3][4]".
-fn is_part_of_note(token: Token) -> Bool {
-  (token.kind == :symbol and is_trimming(token))
-    or token.text.char_list().all(c => is_footnote_char(c) or is_raised(c) or c == '[')
-}
-
-// Whether the tokens from this one on are a note that comes straight after the earlier ones.
-fn is_note_at(tokens: [Token], at: Int) -> Bool {
-  require 0 < at < tokens.size
-
-  (before, first) = (tokens[at - 1], tokens[at])
-  opens_note = if first.text.char_list().all(is_raised) {
-    is_trimming(before) or before.key.char_count() >= shortest_noted_word
-  } else {
-    note_openers.has(first.key) and not ends_with_decimal_point(tokens[..=at])
-  }
-
-  opens_note and before.kind != :space and tokens[at..].all(is_part_of_note)
-}
-
-fn without_note(tokens: [Token]) -> [Token] {
-  claim result.is_prefix_of(tokens)
-  claim every at in result.size..tokens.size { is_part_of_note(tokens[at]) }
-
-  for at in 1..tokens.size {
-    if is_note_at(tokens, at) { return tokens[..at] }
-  }
-
-  tokens
-}
 
 // How many of the first tokens are a marker. The "E." of "E. coli" is one only if it opens an item.
 fn marker_size(tokens: [Token], opens_item: Bool) -> Size {

@@ -1,8 +1,9 @@
 // Cuts a text into its tokens.
 import ./marks { is_mark }
+import ./notes { is_footnote_stop_at }
 import ./span { Span }
 import ./tokens { Token, chars_of, is_in_order }
-import ./words { is_footnote_stop_at, is_in_run, is_letter_at, may_be_in_word }
+import ./words { is_in_run, is_letter_at, may_be_in_word }
 
 fn is_in_word(chars: [Char], at: Int) -> Bool {
   is_in_run(chars, at) and not is_footnote_stop_at(chars, at)

@@ -1,12 +1,9 @@
 // What counts as one word, and when two words count as the same.
 import text_search
 import unicode
-import ./abbreviations { is_title, may_be_abbreviation }
 import ./markers { comes_before_item }
 import ./page_numbers { page_number_at }
 import ./span { Span }
-
-const most_footnote_digits = 3
 
 // Chinese and Japanese have no spaces, so each of their characters is taken as a word.
 pub fn stands_alone(c: Char) -> Bool {
@@ -80,29 +77,11 @@ pub fn is_in_run(chars: [Char], at: Int) -> Bool {
     or is_broken_at(chars, at + 1)
 }
 
-fn is_raised_digit(c: Char) -> Bool { c is '⁰' | '¹' | '²' | '³' | '⁴'..='⁹' }
+pub fn is_raised_digit(c: Char) -> Bool { c is '⁰' | '¹' | '²' | '³' | '⁴'..='⁹' }
 
 fn is_raised_sign(c: Char) -> Bool { c is '⁺' | '⁻' }
 
 pub fn is_raised(c: Char) -> Bool { is_raised_digit(c) or is_raised_sign(c) }
-
-// A comma or a dash, plain or raised.
-fn joins_numbers(c: Char) -> Bool { c is ',' | '˒' | '⁻' or is_dash(c) }
-
-pub fn is_footnote_char(c: Char) -> Bool { c.is_digit() or is_raised_digit(c) or joins_numbers(c) }
-
-// Whether these would be a footnote's number, if they came straight after a sentence. Several that
-// are joined, as in "2,3" or "4–6", count as one.
-pub fn is_footnote_number(chars: [Char]) -> Bool {
-  chars.all(is_footnote_char)
-    and chars.split_where(joins_numbers).all(digits => 1 <= digits.size <= most_footnote_digits)
-}
-
-// The number may be the first of several, as in "2,3", or have a bracket after it.
-fn is_footnote_number_at(chars: [Char], at: Int) -> Bool {
-  ahead = chars[at..].first_items(most_footnote_digits + 1)
-  is_footnote_number(ahead[..ahead.find_where(c => not unicode.is_word_char(c)) else ahead.size])
-}
 
 // The key of the word that ends here. In a range such as "p.12-p.14", each end is a word.
 pub fn key_before(chars: [Char], end: Int) -> Text {
@@ -113,16 +92,6 @@ pub fn key_before(chars: [Char], end: Int) -> Text {
   }
 
   key_of(Text.from_chars(chars[start..end]))
-}
-
-// Whether this is the period of "dominance.2", as against that of "7.4", "p.12" or "Fig.2".
-pub fn is_footnote_stop_at(chars: [Char], at: Int) -> Bool {
-  if chars[at] != '.' or chars[at - 1].is_digit() or not is_footnote_number_at(chars, at + 1) {
-    return false
-  }
-
-  key = key_before(chars, at)
-  not is_title(key) and not may_be_abbreviation(key)
 }
 
 // The only white space that a word may have in it is where a line ends with a hyphen.
