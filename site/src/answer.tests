@@ -6,6 +6,18 @@ fn gives_away(words: Str, answer: Str) -> Bool {
   Answer(tokenize(answer)).giveaway_at(tokens, 0) == tokens.size
 }
 
+test "each search has a repeat that no other one finds" {
+  for (answer, repeat) in [
+    ("**Mitosis**", "**Mitosis**"), ("ion pump", "ions[3] pump"), ("pH7", "pH** 7"),
+    ("• m² plot", "sq-m² plots"), ("sin2 x", "sin² x"), ("cell-walls", "cell wall"),
+    ("Fig.2", "config.2"),
+  ] {
+    (wanted, tokens) = (Answer(tokenize(answer)), tokenize(repeat))
+    expect wanted.searches.count(search => search.count_in(tokens, wanted.forms) == tokens.size)
+      == 1
+  }
+}
+
 test "case, accents, hyphens and spacing don't disguise an answer" {
   expect gives_away("BASTILLE", "Bastille")
   expect gives_away("sieyes", "Sieyès")

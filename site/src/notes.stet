@@ -52,6 +52,17 @@ pub fn is_footnote_stop_at(chars: [Char], at: Int) -> Bool {
   not is_title(key) and not may_be_abbreviation(key)
 }
 
+// The first period inside a word that could be such a one, if the word began some other way.
+pub fn find_possible_footnote_stop(word: [Char]) -> Int? {
+  claim if result is some(at) { 0 < at < word.size }
+
+  for at in 1..word.size - 1 {
+    if word[at] == '.' and word[at + 1].is_digit() and not word[at - 1].is_digit() { return at }
+  }
+
+  none
+}
+
 // The number may be the first of several, as in "2,3", or have a bracket after it.
 fn is_footnote_number_at(chars: [Char], at: Int) -> Bool {
   ahead = chars[at..].first_items(most_footnote_digits + 1)

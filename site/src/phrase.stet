@@ -1,6 +1,6 @@
 // Finds an answer of several words, whichever of a hyphen, a dash or a space is between them, and
 // though the last is lengthened or has lost its "s". So "cell walls" gives away "cell-wall".
-import ./answer { stands_out_in }
+import ./forms { stands_out_in }
 import ./tokens { Token }
 import ./words { is_dash, key_of }
 
