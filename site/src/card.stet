@@ -1,14 +1,14 @@
 // Cuts a card around a group of highlights.
 import ./answer { Answer }
-import ./cloze { Cloze, Piece, body_of, conceals_throughout, hides_only_throughout }
+import ./body { Passage, body_of, pieces_of }
+import ./cloze { Cloze, Piece, hides_just_the_answers }
 import ./context {
   are_separate, explains_it_and_they, explains_introducers, has_context, has_lead_ins,
   has_no_loose_end, has_nothing_more, has_parents, passages_around,
 }
 import ./deck { Deck, Group }
 import ./headings {
-  has_headings, has_headings_in_order, headings_are_placed, is_given_no_other, sections_above,
-  trail_of,
+  has_headings, has_headings_in_order, headings_are_placed, is_given_no_other, trail_of,
 }
 import ./label { Label }
 import ./outline { Section, are_sections_in_order }
@@ -16,16 +16,6 @@ import ./source { Source }
 import ./span { Span }
 import ./tokenizer { tokenize }
 import ./tokens { chars_of }
-
-// `breaks` are the places in a passage where a new paragraph begins. The headings of `sections` go
-// above it.
-pub data Passage {
-  span: Span,
-  cloze: Cloze,
-  breaks: List<Size>,
-  sections: List<Section>,
-  headings: Cloze,
-}
 
 // The title, the passages with their headings, and the hint are all the words on a card's front,
 // except that a printed one also has `front_label`.
@@ -38,21 +28,10 @@ pub type Card {
   pub readonly passages: List<Passage>,
   pub readonly hint: Cloze,
 }
-  // No card shows an answer anywhere on its front.
-  claim @title.conceals(@answers) and @hint.conceals(@answers)
-  claim every passage in @passages { passage.cloze.conceals(@answers) }
-  claim every passage in @passages { passage.headings.conceals(@answers) }
-  claim @title.conceals_disguised(@answers) and @hint.conceals_disguised(@answers)
-  claim every passage in @passages { passage.cloze.conceals_disguised(@answers) }
-  claim every passage in @passages { passage.headings.conceals_disguised(@answers) }
-  claim conceals_throughout(body(@passages), @answers)
-  // Nor does it hide a word that gives nothing away.
-  claim @title.hides_only(@answers) and @hint.hides_only(@answers)
-  claim hides_only_throughout(body(@passages), @answers)
-
-spec fn body(passages: [Passage]) -> [(Cloze, Cloze)] {
-  passages.map(passage => (passage.headings, passage.cloze))
-}
+  // No card shows an answer anywhere on its front, or hides a word that gives nothing away.
+  claim hides_just_the_answers(@title.pieces, @answers)
+  claim hides_just_the_answers(pieces_of(@passages), @answers)
+  claim hides_just_the_answers(@hint.pieces, @answers)
 
 pub fn Card.new(
   source: Source,
@@ -111,22 +90,7 @@ pub fn Card.new(
     highlight => Answer(source.tokens_in(highlight), opens_item: source.opens_item(highlight))
   )
   places = passages_around(source, group.highlights, group.margin)
-  above = places.map(span => sections_above(span, places, group.highlights, sections))
-  parts = List.filled_by(
-    places.size,
-    i => (tokenize(trail_of(above[i])), source.tokens_in(places[i]).list()),
-  )
-  clozes = body_of(parts, group.highlights, answers)
-  passages = List.filled_by(places.size, i => Passage {
-    span: places[i],
-    cloze: clozes[i].1,
-    breaks: source.breaks_in(places[i]),
-    sections: above[i],
-    headings: clozes[i].0,
-  })
-
-  prove body(passages) == clozes
-  prove passages.map(passage => passage.span) == places
+  passages = body_of(source, sections, places, group.highlights, answers)
   proof headings_are_placed(
     passages.map(passage => passage.sections),
     places,
@@ -145,8 +109,7 @@ pub fn Card.new(
 
 // The label as it's printed on the front. An answer such as "3" or "card" is hidden there too.
 pub fn Card.front_label(self) -> Cloze {
-  claim result.conceals(@answers) and result.conceals_disguised(@answers)
-  claim result.hides_only(@answers)
+  claim hides_just_the_answers(result.pieces, @answers)
   claim chars_of(result.filled()) == @label.text().char_list() and result.asks_for([])
 
   Cloze(tokenize(@label.text()), [], @answers)

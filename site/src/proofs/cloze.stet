@@ -1,30 +1,48 @@
-// The steps from each token's role to the pieces that show.
+// What follows from hiding the answers in a whole text.
 part of cloze
 
-spec fn is_clear_at(tokens: [Token], at: Int, answers: [Answer]) -> Bool {
-  not opens_giveaway(tokens, at, answers)
-    and every answer in answers { not answer.stands_at(tokens, at) }
-}
+// No piece that shows has an answer in it when it's read by itself, so no passage or heading has.
+pub proof fn no_piece_shows_an_answer(pieces: [Piece], answers: [Answer]) {
+  require hides_just_the_answers(pieces, answers)
+  claim every piece in pieces {
+    piece.role != :shown
+      or every at in 0..piece.tokens.size { is_clear_at(piece.tokens, at, answers) }
+  }
 
-spec fn Piece.is_clear_of(self, answers: [Answer]) -> Bool {
-  every at in 0..@tokens.size { is_clear_at(@tokens, at, answers) }
-}
-
-// What could be read in a piece could be read at the same place in the whole text.
-proof fn shown_piece_is_clear(piece: Piece, tokens: [Token], roles: [Role], answers: [Answer]) {
-  require any start in 0..tokens.size { piece.lies_at(start, tokens, roles) }
-  require every at, role in roles { role != :shown or is_clear_at(tokens, at, answers) }
-  claim piece.role != :shown or piece.is_clear_of(answers)
-
-  prove every start in 0..tokens.size {
-    every at in 0..piece.tokens.size {
-      if piece.lies_at(start, tokens, roles) and piece.role == :shown {
-        is_clear_at(piece.tokens, at, answers)
+  prove every i, piece in pieces {
+    piece.role != :shown
+      or every at in 0..piece.tokens.size { is_clear_at(piece.tokens, at, answers) }
+  } by {
+    (before, after) = (pieces[..i], pieces[i + 1..])
+    prove pieces == before + [piece] + after
+    roles_match_tokens(before)
+    prove tokens_in(pieces) == tokens_in(before) + piece.tokens + tokens_in(after)
+    prove roles_in(pieces) == roles_in(before) + piece.roles() + roles_in(after)
+    prove every at in 0..piece.tokens.size {
+      piece.role != :shown or is_clear_at(piece.tokens, at, answers)
+    } by {
+      prove roles_in(pieces)[tokens_in(before).size + at] == piece.role
+      if piece.role == :shown {
+        part_is_clear(piece.tokens, at, tokens_in(pieces), tokens_in(before).size, answers)
       }
     }
-  } by {
-    part_is_clear(piece.tokens, at, tokens, start, answers)
   }
+}
+
+// The rule holds for two parts together, if the second begins where the first ends.
+pub proof fn parts_join(first: [Piece], second: [Piece], whole: [Token], answers: [Answer]) {
+  require hides_just_the_answers_in(first, whole, 0, answers)
+  require hides_just_the_answers_in(second, whole, tokens_in(first).size, answers)
+  claim hides_just_the_answers_in(first + second, whole, 0, answers)
+
+  roles_match_tokens(first)
+  prove roles_in(first + second) == roles_in(first) + roles_in(second)
+}
+
+proof fn roles_match_tokens(pieces: [Piece]) {
+  claim roles_in(pieces).size == tokens_in(pieces).size
+
+  if pieces.size > 0 { roles_match_tokens(pieces[..pieces.size - 1]) }
 }
 
 proof fn part_is_clear(part: [Token], at: Int, whole: [Token], start: Int, answers: [Answer]) {
