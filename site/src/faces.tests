@@ -4,7 +4,7 @@ import ./steps { fronts, open_chapter, sweep, word }
 
 with test_tabs
 
-test "twins have their headings beside the chapter, in practice and in both layouts" {
+test "like sentences have their headings beside the chapter, in practice and in both layouts" {
   tab = open_chapter(respiration)
   for name in ["energy", "two", "one"] { tab.click(word(name)) }
   expected: List<Text> = [

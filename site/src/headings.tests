@@ -12,7 +12,7 @@ fn respiration_body(words: [Str]) -> Text {
   drawn_card(marked, finds_sections: true).body
 }
 
-test "twins have the headings of their own sections" {
+test "like sentences have the headings of their own sections" {
   expect respiration_body(["<two>"]) == "[7.1 Glycolysis › Products] The net gain is _ ATP."
   expect respiration_body(["<one>"]) == "[7.2 The Krebs Cycle › Products] The net gain is _ ATP."
   expect respiration_body(["<energy>"]) == "Cells need _."

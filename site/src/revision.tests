@@ -1,4 +1,6 @@
 import ./helpers { read_marked }
+import ./span { Span }
+import ./outline { Correction }
 
 // Edits the first marked text into the second, and expects the second one's highlights.
 fn carries_over(before: Str, after: Str) {
@@ -59,7 +61,7 @@ test "it doesn't jump from a sentence that's cut to one that's added further on"
 type Fate = kept | cut | added
 type Fates = List<(Fate, u8)> where it.size <= 12
 
-// The sentences differ only in their numbers, so each highlight has twins all around it.
+// The sentences differ only in their numbers, so each highlight has the same words all around it.
 test "the highlights of untouched sentences stay put, whatever is added and cut" (fates: Fates) {
   patterns: List<Text> = [
     "The <cell> had # walls. ",
@@ -194,7 +196,7 @@ test "it goes if its paragraph is reworded, lengthened, joined, split or cut" {
   }
 }
 
-test "it never passes to its paragraph's twin" {
+test "it never passes to another paragraph with the same words" {
   before = "So.|<Aims>|Rome fell.|Aims|Paris rose."
   stays_corrected(before, "So.|Aims|Paris rose.")
   stays_corrected(before, "So.|Goals|Rome fell.|Aims|Paris rose.")
@@ -203,7 +205,7 @@ test "it never passes to its paragraph's twin" {
   stays_corrected("So.|Aims|Rome fell.|<Aims>|Paris rose.", "So.|<Aims>|Paris rose.")
 }
 
-test "it stays among twins whose neighbors are alike too, or have all changed" {
+test "it stays among like paragraphs whose neighbors are alike too, or have all changed" {
   stays_corrected(
     "Aims|So.|Aims|So.|<Aims>|So.|Aims|So.",
     "Hi.|Aims|So.|Aims|So.|<Aims>|So.|Aims|So.",
@@ -213,7 +215,7 @@ test "it stays among twins whose neighbors are alike too, or have all changed" {
 
 type Shuffle = List<(Fate, u8, Bool)> where it.size <= 10
 
-test "each correction keeps its own twin, however sections are added, cut and moved" (
+test "each correction keeps its own paragraph, however sections are added, cut and moved" (
   sections: Shuffle,
 ) {
   var before = "", after = List<(u8, Text)>()

@@ -1,9 +1,11 @@
-// Tells the copies of a sentence apart by the headings that they're under. "Plant cells" and
-// "Animal cells" may both list "Ribosomes", and a diff alone mixes those up.
-import ./outline { Correction, sections_of }
-import ./source { Source }
-import ./span { Span, are_in_order }
-import ./words { key_of }
+// Keeps a highlight from another section's copy of its sentence, by the headings that each is
+// under. "Plant cells" and "Animal cells" may both list "Ribosomes", and a diff alone mixes those
+// up.
+import ../outline { Correction, sections_of }
+import ../source { Source }
+import ../span { Span, are_in_order }
+import ../words { key_of }
+import ./comparison { Comparison, keys_of }
 
 part proofs/copies
 
@@ -55,13 +57,8 @@ fn trails_of(segments: [Span], scopes: [Scope]) -> List<List<Text>> {
   trails
 }
 
-// A copy is still a copy if it has another marker or footnote number.
-fn words_of(source: Source, sentence: Span) -> List<Text> {
-  source.wording_of(sentence).filter(token => token.kind != :space).map(token => token.key)
-}
-
 // The place is under other headings than the highlight was, which already had their own copy of its
-// sentence.
+// sentence. A copy is still a copy if it has another marker or footnote number.
 pub spec fn is_anothers_copy(
   after: Outlined,
   place: Span,
@@ -74,7 +71,7 @@ pub spec fn is_anothers_copy(
   theirs != headings_in(before.scopes, highlight) and any own in before.source.sentences {
     own.overlaps(highlight) and any other in before.source.segments {
       headings_in(before.scopes, other) == theirs
-        and words_of(before.source, other) == words_of(before.source, own)
+        and keys_of(before.source.wording_of(other)) == keys_of(before.source.wording_of(own))
     }
   }
 }
@@ -84,45 +81,45 @@ pub fn would_change_hands(after: Outlined, place: Span, before: Outlined, highli
 
   there = headings_in(after.scopes, place)
   there != headings_in(before.scopes, highlight) and before.source.sentences.any(own => {
-    own.overlaps(highlight) and before.has_copy_under(there, words_of(before.source, own))
+    own.overlaps(highlight) and before.has_copy_under(there, keys_of(before.source.wording_of(own)))
   })
 }
 
 fn Outlined.has_copy_under(self, headings: [Text], words: [Text]) -> Bool {
   claim result == any other in @source.segments {
-    headings_in(@scopes, other) == headings and words_of(@source, other) == words
+    headings_in(@scopes, other) == headings and keys_of(@source.wording_of(other)) == words
   }
 
   any at, other in @source.segments {
-    @trails[at] == headings and words_of(@source, other) == words
+    @trails[at] == headings and keys_of(@source.wording_of(other)) == words
   }
 }
 
 // An edit that moves or cuts a section may also number the rest afresh, or change the headings that
 // they're inside. So where no copy has just the same headings, less and less of them is compared.
-table Clue  | has_numbers: Bool | depth: Int {
-  exact     | true              | 3
-  names     | false             | 3
-  inner_two | false             | 2
-  innermost | false             | 1
+table HeadingMatch | has_numbers: Bool | depth: Int {
+  exact            | true              | 3
+  names            | false             | 3
+  inner_two        | false             | 2
+  innermost        | false             | 1
 }
 
-// What a segment is known by. Its copies have the same number for their `words`. It has as much of
-// its headings as one in the other text shares by that clue.
-pub data Identity { words: Int, clue: Clue? = none, headings: List<Text> = [] }
+// What a segment is known by. That's the number of its number, and as much of its headings as a
+// copy in the other text shares. It has no `shared` if there's no such copy.
+pub data Identity { number: Int, shared: HeadingMatch? = none, headings: List<Text> = [] }
 
 fn without_numbers(heading: Str) -> Text {
   Text.from_chars(heading.char_list().filter(c => not c.is_digit() and c != '.'))
 }
 
-// How each segment looks by this clue, if no earlier one has found it a copy.
-fn seen_by(clue: Clue, text: Outlined, identities: [Identity]) -> Map<Int, Identity> {
+// How each segment looks by this match, if no stricter one has found it a copy.
+fn seen_by(way: HeadingMatch, text: Outlined, identities: [Identity]) -> Map<Int, Identity> {
   var seen = Map<Int, Identity>()
   for at, identity in identities {
-    if identity.clue is not none { continue }
-    headings = text.trails[at].last_items(clue.depth)
-      .map(heading => if clue.has_numbers { heading } else { without_numbers(heading) })
-    seen[at] = Identity { words: identity.words, clue, headings }
+    if identity.shared is not none { continue }
+    headings = text.trails[at].last_items(way.depth)
+      .map(heading => if way.has_numbers { heading } else { without_numbers(heading) })
+    seen[at] = Identity { number: identity.number, shared: way, headings }
   }
 
   seen
@@ -139,16 +136,19 @@ fn keep_shared(
   }
 }
 
-// Adds headings to the identities of both texts' segments, so that only the right copies are equal.
+// The identities of the earlier text's segments and the later's. Only the right copies are equal.
 pub fn tell_apart(
-  edit earlier: List<Identity>,
+  comparison: Comparison,
   before: Outlined,
-  edit later: List<Identity>,
   after: Outlined,
-) {
-  for clue in Clue.all {
-    (was, now) = (seen_by(clue, before, earlier), seen_by(clue, after, later))
+) -> (List<Identity>, List<Identity>) {
+  var earlier = comparison.earlier.numbers.map(number => Identity { number })
+  var later = comparison.later.numbers.map(number => Identity { number })
+  for way in HeadingMatch.all {
+    (was, now) = (seen_by(way, before, earlier), seen_by(way, after, later))
     keep_shared(edit earlier, was, now)
     keep_shared(edit later, now, was)
   }
+
+  (earlier, later)
 }
