@@ -1,6 +1,6 @@
 import ./helpers { read_marked }
-import ./span { Span }
 import ./outline { Correction }
+import ./span { Span }
 
 // Edits the first marked text into the second, and expects the second one's highlights.
 fn carries_over(before: Str, after: Str) {

@@ -36,7 +36,8 @@ pub fn tokenize(text: Str) -> List<Token> {
   for to in 1..=chars.size {
     invariant from < to and (to <= chars.size or from == chars.size)
     invariant chars_of(tokens) == chars[..from] and not splits_word(chars, from)
-    invariant every token in tokens { is_whole_in(token, chars) and token.span.to <= from }
+    invariant every token in tokens { token.span.to <= from }
+    invariant every token in tokens { is_whole_in(token, chars) }
     invariant is_in_order(tokens)
     invariant every token in tokens { is_single_in(token, chars) }
     invariant every at in from..min(to, chars.size) {
@@ -54,6 +55,8 @@ pub fn tokenize(text: Str) -> List<Token> {
 
 // The token is what the text has at its span, and neither of its ends is in the middle of a word.
 pub spec fn is_whole_in(token: Token, chars: [Char]) -> Bool {
+  opaque
+
   (from, to) = (token.span.from, token.span.to)
   to <= chars.size
     and token.text.char_list() == chars[from..to]

@@ -26,7 +26,7 @@ pub fn keys_of(tokens: [Token]) -> List<Text> {
 pub type Places = Map<Size, Span>
 
 // One text's segments, without their white space. Numbers are much quicker to compare than words,
-// so each has a number, which its copies in both texts share.
+// so each segment has one, which its copies in both texts share.
 pub type Version { segments: List<List<Token>>, pub readonly numbers: List<Int> }
 
 fn Version.new(source: Source, edit seen: Map<List<Text>, Int>) -> Version {

@@ -104,7 +104,7 @@ table HeadingMatch | has_numbers: Bool | depth: Int {
   innermost        | false             | 1
 }
 
-// What a segment is known by. That's the number of its number, and as much of its headings as a
+// What a segment is known by. That's its number in the comparison, and as much of its headings as a
 // copy in the other text shares. It has no `shared` if there's no such copy.
 pub data Identity { number: Int, shared: HeadingMatch? = none, headings: List<Text> = [] }
 
