@@ -48,6 +48,28 @@ test "the welcome screen shows a card, and offers a sample that has more" {
     == ["1614", "Third Estate", "Tennis Court Oath", "Bastille 14 July 1789", "Olympe de Gouges"]
 }
 
+test "README.md's example works as it's shown" {
+  text = "Mitochondria supply a cell with ATP. They make ATP by using oxygen. Plants have them too."
+  front: List<Text> = [
+    "How cells make •••",
+    "Mitochondria supply a cell with •••. They make _____ by using oxygen.",
+    "a fuel",
+  ]
+  tab = open_chapter(text, title: "How cells make ATP")
+  tab.click(css("#word-{text.cut_text("ATP by").0.size}"))
+  tab.type(css("[placeholder='Add a hint']"), "a fuel")
+  expect tab.texts(css(".cards .front p")) == front
+  tab.click("Print")
+  for layout in ["Fold in half", "Double-sided"] {
+    tab.click(layout)
+    expect tab.texts(css(".cell .front p")) == front + ["Card 1 of 1"]
+    expect tab.texts(css(".back li, .back .passage"))
+      == ["ATP", "Mitochondria supply a cell with ATP. They make ATP by using oxygen."]
+  }
+
+  expect tab.is_enabled("Print deck")
+}
+
 test "every screen fits a phone" {
   tab = open_tab("/")
   tab.resize(360, 740)
