@@ -17,7 +17,7 @@ const wide_signs = "＃％＆\u{ff0f}＠\u{ff3c}".char_list()
 pub fn is_mark(chars: [Char], token: Span) -> Bool {
   at = token.from
   match chars[at] {
-    'a'..='z' | 'A'..='Z' | ' ' => false
+    'a'..='z' | 'A'..='Z' | ' ' | '\n' | '.' => false
     '*' | '_' => is_one_of_a_pair(chars, at, c => c == chars[at])
     c if is_apostrophe(c) =>
       not joins_letters(chars, at) and is_one_of_a_pair(chars, at, is_apostrophe)

@@ -149,8 +149,8 @@ const stop_texts = as_keys(stops)
 
 // Leaves out a footnote number at the end. White space or the text's end has to come next.
 pub fn without_footnote(tokens: [Token]) -> [Token] {
-  before = tokens.find_last_where(token => not token.text.char_list().all(is_footnote_char))
-    else return tokens
+  before =
+    tokens.find_last_where(token => not token.text.chars.all(is_footnote_char)) else return tokens
   (said, number) = (tokens[..=before], text_of(tokens[before + 1..]).char_list())
   if not is_footnote_number(number) { return tokens }
 

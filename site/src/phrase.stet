@@ -50,9 +50,10 @@ fn Phrase.may_end_inside(self, word: Token, done: Int) -> Bool {
 fn breaks_in(word: Token) -> List<Size> {
   var breaks: List<Size> = [0]
   if word.is_mark { return breaks }
-  chars = word.text.char_list()
-  for at, c in chars {
-    if is_dash(c) { breaks.push(key_of(Text.from_chars(chars[..at])).size) }
+  var before = ""
+  for c in word.text.chars {
+    if is_dash(c) { breaks.push(key_of(before).size) }
+    before.push_char(c)
   }
 
   breaks.push(read_as(word).size)
