@@ -189,7 +189,6 @@ fn into_pieces(tokens: [Token], roles: [Role]) -> List<Piece> {
 
   var pieces = List<Piece>(), start = 0
   for end in 1..=tokens.size {
-    invariant 0 <= start < end and (end <= tokens.size or start == tokens.size)
     invariant tokens_in(pieces) == tokens[..start]
     invariant roles_in(pieces) == roles[..start]
 

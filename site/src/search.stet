@@ -87,12 +87,10 @@ fn count_echoing_past_marks(tokens: [Token], parts: [Token], forms: Forms) -> Si
   var done = 0
   for at, token in tokens {
     invariant 0 <= done < parts.size and is_word_for_word(said(tokens[..at]), parts[..done], forms)
-    invariant every size in 0..=at { said(tokens[..size]).size <= done }
 
     if token.is_silent() { continue }
     prove every size in at + 1..=tokens.size { said(tokens[..size]).get(done) == token }
 
-    prove said(tokens[..at + 1]) == said(tokens[..at]) + [token]
     if not forms.echoes(token, parts[done]) { return 0 }
     done += 1
     if done == parts.size { return at + 1 }

@@ -16,12 +16,9 @@ pub proof fn no_piece_shows_an_answer(pieces: [Piece], answers: [Answer]) {
     (before, after) = (pieces[..i], pieces[i + 1..])
     prove pieces == before + [piece] + after
     roles_match_tokens(before)
-    prove tokens_in(pieces) == tokens_in(before) + piece.tokens + tokens_in(after)
-    prove roles_in(pieces) == roles_in(before) + piece.roles() + roles_in(after)
     prove every at in 0..piece.tokens.size {
       piece.role != :shown or is_clear_at(piece.tokens, at, answers)
     } by {
-      prove roles_in(pieces)[tokens_in(before).size + at] == piece.role
       if piece.role == :shown {
         part_is_clear(piece.tokens, at, tokens_in(pieces), tokens_in(before).size, answers)
       }
@@ -36,7 +33,6 @@ pub proof fn parts_join(first: [Piece], second: [Piece], whole: [Token], answers
   claim hides_just_the_answers_in(first + second, whole, 0, answers)
 
   roles_match_tokens(first)
-  prove roles_in(first + second) == roles_in(first) + roles_in(second)
 }
 
 proof fn roles_match_tokens(pieces: [Piece]) {
@@ -49,8 +45,4 @@ proof fn part_is_clear(part: [Token], at: Int, whole: [Token], start: Int, answe
   require 0 <= start <= whole.size - part.size and 0 <= at < part.size
   require part == whole[start..start + part.size] and is_clear_at(whole, start + at, answers)
   claim is_clear_at(part, at, answers)
-
-  prove every end in at + 1..=part.size { not gives_any_away(part[at..end], answers) } by {
-    prove part[at..end] == whole[start + at..start + end]
-  }
 }

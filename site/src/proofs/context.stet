@@ -88,7 +88,6 @@ proof fn introduction_is_called_for(
   prove every at in first_sentence(source, span)..=last_sentence(source, span) {
     is_called_for(source, highlights, margin, at)
   } by {
-    prove span.overlaps(source.sentences[at])
     prove every introducer in 0..source.sentences.size {
       not comes_with(source, introducer, 0, at) or comes_with(source, introducer, margin.before, at)
     }
